@@ -1,0 +1,27 @@
+# Notes
+
+## Open questions
+SPEC.md leaves these open. Each has the answer that the program gives today.
+
+- **What if a record fits none of a split's successors?** It stays in the group of all of them, and
+  goes to the reviewers. A bird outside every known range isn't evidence for any one species.
+- **How does a newer record count under an older edition?** The changes are undone. A merged species
+  becomes the group of those that it was merged from, and a species that was added later gets a line
+  of its own that says so. Reviewers can't rule on these groups.
+- **May a reviewer rule after publication?** Yes, since old records may be filed at any time. So a
+  published checklist is fixed, but its totals can still move from a group to one of its species.
+- **May a reviewer overrule a range, as for a vagrant with a photograph?** No. They rule only on an
+  ambiguous record, and choose one species of its group for all of its birds.
+- **Can a record that was filed by mistake be corrected or removed?** No. For that reason only
+  appointed recorders may file.
+- **What if species are merged, and later split again?** Their old records go through both changes,
+  so they may become ambiguous. The new species needn't have the old limits, even with the old names.
+
+## Rules that must always hold
+1. The total number of birds is the same under every edition.
+2. A record that fits several successor species stays in a combined group, unless a reviewer decides
+   it.
+3. What an observer reported is never overwritten or lost.
+4. Only a reviewer for a record's region rules on it, and no ruling is ever erased.
+5. A published checklist never changes.
+6. Volunteers see nothing of a draft until it's published.
