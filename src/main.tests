@@ -1,16 +1,16 @@
 // Tests of the whole server. The ones that use `set_up` find each route by themselves.
-import json
 import server/access_test { Customer }
 import server/request_search
 import server/scenarios { day, wait }
-import ./scenes { log_in, sign_up, with_server }
+import ./scenes { add_region, log_in, member_id, sign_up, with_server }
 
 with scenarios
 
 fn set_up(name: Str) -> Customer {
   (admin, volunteer) = (log_in("root"), sign_up(name))
-  _ = admin.post("/regions", json.object().put("code", name).put("name", "West").finish())
-  Customer { people: [volunteer], staff: [admin], staff_only: ["POST /regions"] }
+  add_region(admin, name)
+  _ = admin.put("/members/{member_id(admin, name)}/duties", "\{}")
+  Customer { people: [volunteer], staff: [admin], staff_only: ["POST /regions", "/members/*"] }
 }
 
 // There's one national count, so members share everything that's published.

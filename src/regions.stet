@@ -3,7 +3,7 @@ import error
 import json { Json }
 import server/http { Created, Request, Response, SignedIn, Staff }
 import server/verbs { Verbs }
-import ./state { database }
+import ./state { database, State }
 
 pub type RegionCode = Text
   where is_code(it), "must be 1 to 32 lower-case letters, digits or hyphens"
@@ -39,4 +39,11 @@ fn add(admin: Staff<Text>, request: Request, new: NewRegion) -> Response {
     state.regions.insert(new.code, Region { name: new.name })
     Created(RegionView { code: new.code, name: new.name }).respond()
   })
+}
+
+// Fails with 400 if the input's `field` names a region that there isn't.
+pub fn check_exists(state: State, code: Str, field: Str) {
+  if not state.regions.has(code) {
+    fail error.with_field(error.bad_request("names an unknown region", "unknown_region"), field)
+  }
 }

@@ -1,0 +1,31 @@
+import server/scenarios
+import ./scenes { add_region, log_in, member_id, sign_up, with_server }
+
+with scenarios
+
+test "only an admin appoints a member, and only to regions that exist" {
+  with_server(() => {
+    (admin, ann) = (log_in("root"), sign_up("ann"))
+    add_region(admin, "west")
+    path = "/members/{member_id(admin, "ann")}/duties"
+    expect ann.get("/me/duties").body == `{"is_editor":false,"is_recorder":false,"reviews":[]}`
+
+    expect ann.put(path, `{"is_editor":true}`).status() == 403
+    expect ann.get("/members").status() == 403
+    expect admin.put("/members/nobody/duties", `{"is_editor":true}`).status() == 404
+    expect admin.put(path, `{"reviews":["east"]}`).text_at("error") == "unknown_region"
+
+    expect admin.put(path, `{"is_editor":true,"reviews":["west"]}`).status() == 200
+    expect ann.get("/me/duties").body == `{"is_editor":true,"is_recorder":false,"reviews":["west"]}`
+  })
+}
+
+test "members are listed a page at a time" {
+  with_server(() => {
+    (admin, _) = (log_in("root"), sign_up("ann"))
+    first = admin.get("/members?limit=1")
+    second = admin.get("/members?limit=1&from={first.text_at("next")}")
+    expect [first.text_at("members.0.name"), second.text_at("members.0.name")].sorted()
+      == ["ann", "root"]
+  })
+}

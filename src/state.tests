@@ -1,0 +1,41 @@
+// These tests break each rule in `State.rules` on purpose. The routes never do, so nothing else
+// would notice if a rule were weakened or removed.
+
+fn sample() -> State {
+  var state = State {}
+  state.regions.insert("west", Region { name: "West" })
+  state.duties.insert("editor", Duties { is_editor: true })
+  state.duties.insert("recorder", Duties { is_recorder: true })
+  state.duties.insert("western", Duties { reviews: ["west"] })
+  state.duties.insert("eastern", Duties { reviews: ["east"] })
+  state
+}
+
+// Returns whether the rules let `user_id` make this edit to the sample.
+fn is_allowed(user_id: Str, make_edit: fn(edit State)) -> Bool {
+  role = if user_id == "admin" { admin_role } else { 0 }
+  before = sample()
+  var after = copy before, tx = saved_state.fake_tx(user_id, Moment.epoch(), role)
+  make_edit(edit after)
+  saved_state.run_rules(before, after, edit tx)
+  tx.broken_rule is none
+}
+
+test "only an admin sets up a region, and none is removed" {
+  expect is_allowed("admin", state => state.regions.insert("east", Region { name: "East" }))
+  expect not is_allowed("editor", state => state.regions.insert("east", Region { name: "East" }))
+  expect not is_allowed("admin", state => state.regions.remove("west"))
+}
+
+test "only an admin gives out duties" {
+  expect is_allowed("admin", state => state.duties.put("ann", Duties { is_editor: true }))
+  expect not is_allowed("ann", state => state.duties.put("ann", Duties { is_editor: true }))
+  expect not is_allowed("ann", state => state.duties.remove("editor"))
+  expect is_allowed("editor", state => state.duties.remove("editor"))
+}
+
+test "a member who leaves loses their duties" {
+  var state = sample(), tx = saved_state.fake_tx("editor", Moment.epoch())
+  state.remove_member(edit tx, "editor")
+  expect state.duties.all().keys() == ["eastern", "recorder", "western"]
+}
