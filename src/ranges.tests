@@ -1,0 +1,34 @@
+fn includes(range: Str, region: Str, date: Str) -> Bool {
+  json.decode<Range>(range).includes(region, time.Date.parse(date) else panic("that's no date"))
+}
+
+test "a season includes both of its ends" {
+  summer = `{"season":{"from":"05-15","to":"08-10"}}`
+  expect includes(summer, "west", each("1990-05-15", "1990-06-01", "1990-07-31", "2020-08-10"))
+  expect not includes(summer, "west", each("1990-05-14", "1990-04-20", "1990-08-11", "1990-09-01"))
+}
+
+test "a season may run over the new year" {
+  winter = `{"season":{"from":"11-01","to":"02-29"}}`
+  expect includes(winter, "west", each("1990-11-01", "1990-12-31", "1991-01-01", "1992-02-29"))
+  expect not includes(winter, "west", each("1990-10-31", "1991-03-01", "1992-03-01"))
+}
+
+test "a season may be one day" {
+  christmas = `{"season":{"from":"12-25","to":"12-25"}}`
+  expect includes(christmas, "west", "1990-12-25")
+  expect not includes(christmas, "west", each("1990-12-24", "1990-12-26"))
+}
+
+test "a range needs both its region and its season" {
+  range = `{"regions":["west","north"],"season":{"from":"05-01","to":"05-31"}}`
+  expect includes(range, each("west", "north"), "1990-05-10")
+  expect not includes(range, "east", "1990-05-10")
+  expect not includes(range, "west", "1990-06-10")
+  expect includes(`{"regions":["west"]}`, "west", "1990-06-10")
+}
+
+test "only a real day is read" {
+  expect MonthDay.read(each("02-30", "13-01", "00-10", "3-1", "", "03-01x")) is none
+  expect json.encode(MonthDay { month: 2, day: 9 }) == `"02-09"`
+}
