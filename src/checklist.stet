@@ -1,0 +1,78 @@
+// A checklist's species, and the changes by which one edition differs from the one before.
+import json { Json }
+import time
+import unicode
+import ./ranges { Range }
+
+pub type Name = Text
+  where is_name(it), "must have 1 to 200 printable characters, with no space at either end"
+
+fn is_name(text: Str) -> Bool {
+  1 <= text.char_count() <= 200
+    and unicode.trim(text) == text
+    and text.chars.all(char => not char.is_unsafe_to_print())
+}
+
+pub type Change = add(Addition) | rename(Rename) | merge(Merger) | split(Split)
+pub Change is Json { tag = :member("type") }
+
+pub data Addition { species: List<Name> } where not species.is_empty(), "needs a species to add"
+pub data Rename { from: Name, to: Name }
+pub data Merger { from: List<Name>, to: Name } where from.size >= 2, "needs two species to merge"
+pub data Split { from: Name, into: List<Successor> } where into.size >= 2, "needs two successors"
+
+// A successor with no ranges may be found anywhere, all year.
+pub data Successor { name: Name, ranges: List<Range> = [] }
+
+pub fn Successor.fits(self, region: Str, date: time.Date) -> Bool {
+  @ranges.is_empty() or @ranges.any(range => range.includes(region, date))
+}
+
+// The species of the edition before that this change replaces.
+pub fn Change.old_names(self) -> List<Text> {
+  match self {
+    :add(_) => []
+    :rename(rename) => [rename.from]
+    :merge(merger) => merger.from
+    :split(split) => [split.from]
+  }
+}
+
+// The species that it puts in their place. One of them may keep an old name.
+pub fn Change.new_names(self) -> List<Text> {
+  match self {
+    :add(addition) => addition.species
+    :rename(rename) => [rename.to]
+    :merge(merger) => [merger.to]
+    :split(split) => split.into.map(successor => successor.name)
+  }
+}
+
+pub type Problem = not_listed | changed_twice | listed_twice
+
+// `at` is the position of the change that's at fault.
+pub data Flaw { at: Int, problem: Problem }
+
+// Returns the species that are listed after these changes. They all take effect at once, so their
+// order doesn't matter, and two species may swap names.
+pub fn revise(listed: Set<Text>, changes: [Change]) -> Set<Text> {
+  var replaced = Set<Text>()
+  for at, change in changes {
+    for name in change.old_names() {
+      if not listed.has(name) { fail Flaw { at, problem: :not_listed } }
+      if not replaced.add(name) { fail Flaw { at, problem: :changed_twice } }
+    }
+  }
+
+  // Two names that differ only in case would be taken for one species.
+  var revised = listed.difference(replaced)
+  var name_keys = Set.of(revised.map(name => unicode.name_key(name)))
+  for at, change in changes {
+    for name in change.new_names() {
+      if not name_keys.add(unicode.name_key(name)) { fail Flaw { at, problem: :listed_twice } }
+      revised.add(name)
+    }
+  }
+
+  revised
+}
