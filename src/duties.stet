@@ -17,6 +17,8 @@ pub data Duties is Json {
 pub fn add_routes(edit router: http.Router<Text>) {
   router.read("GET /me/duties", show_own)
   router.read("GET /members", list_members)
+
+  // allow(mass-assignment): An admin is meant to set every duty.
   router.write("PUT /members/:id/duties", appoint)
 }
 

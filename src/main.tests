@@ -1,16 +1,45 @@
 // Tests of the whole server. The ones that use `set_up` find each route by themselves.
 import server/access_test { Customer }
 import server/request_search
-import server/scenarios { day, wait }
-import ./scenes { add_region, log_in, member_id, sign_up, with_server }
+import server/scenarios { Reply, TestClient, day, wait }
+import ./scenes { add_region, appointed, log_in, sign_up, with_server }
 
 with scenarios
 
+// These put the client's name in place of NAME.
+fn post_as(client: TestClient, path: Str, body: Str) -> Reply {
+  client.post(path, body.replace("NAME", client.name))
+}
+
+fn put_as(client: TestClient, path: Str, body: Str) -> Reply {
+  client.put(path, body.replace("NAME", client.name))
+}
+
+// Each of the two names gets its own region and species, and takes them through a split.
 fn set_up(name: Str) -> Customer {
-  (admin, volunteer) = (log_in("root"), sign_up(name))
+  admin = log_in("root")
   add_region(admin, name)
-  _ = admin.put("/members/{member_id(admin, name)}/duties", "\{}")
-  Customer { people: [volunteer], staff: [admin], staff_only: ["POST /regions", "/members/*"] }
+  duties = `{"is_editor":true,"is_recorder":true,"reviews":["NAME"]}`
+  (worker, volunteer) = (appointed(admin, name, duties.replace("NAME", name)), sign_up("{name}2"))
+
+  first = post_as(
+    worker,
+    "/editions",
+    `{"title":"A","changes":[{"type":"add","species":["NAME"]}]}`,
+  ).int_at("number")
+  _ = post_as(worker, "/editions/{first}/publish", `{"revision":1}`)
+
+  second = post_as(worker, "/editions", `{"title":"B","changes":[]}`).int_at("number")
+  split = `{"type":"split","from":"NAME","into":[{"name":"NAME"},{"name":"Lesser NAME"}]}`
+  _ = put_as(worker, "/editions/{second}", `{"revision":1,"title":"B","changes":[` + split + "]}")
+  _ = post_as(worker, "/editions/{second}/publish", `{"revision":2}`)
+
+  Customer {
+    people: [worker, volunteer],
+    staff: [admin],
+    staff_only: ["POST /regions", "/members/*"],
+    refused: [(volunteer, "POST PUT /editions/*")],
+  }
 }
 
 // There's one national count, so members share everything that's published.

@@ -1,7 +1,7 @@
 // Steps that the tests of the routes share. They run the real server on a simulated network, disk
 // and clock.
 import json
-import server/scenarios { TestClient, anonymous, as_user }
+import server/scenarios { Reply, TestClient, anonymous, as_user }
 import ./main
 
 pub fn with_server(scene: fn()) {
@@ -29,4 +29,62 @@ pub fn member_id(admin: TestClient, name: Str) -> Text {
   }
 
   panic("there's no such member")
+}
+
+pub fn appointed(admin: TestClient, name: Str, duties: Str) -> TestClient {
+  member = sign_up(name)
+  expect admin.put("/members/{member_id(admin, name)}/duties", duties).status() == 200
+  member
+}
+
+pub data People {
+  admin: TestClient,
+  editor: TestClient,
+  recorder: TestClient,
+  western: TestClient,   // reviews the west
+  northern: TestClient,  // reviews the north
+  volunteer: TestClient,
+}
+
+// Starts a count that has three regions, and a first edition of Crow, Raven and Wren.
+pub fn with_count(scene: fn(People)) {
+  with_server(() => {
+    admin = log_in("root")
+    for code in ["east", "north", "west"] { add_region(admin, code) }
+    people = People {
+      admin,
+      editor: appointed(admin, "editor", `{"is_editor":true}`),
+      recorder: appointed(admin, "recorder", `{"is_recorder":true}`),
+      western: appointed(admin, "western", `{"reviews":["west"]}`),
+      northern: appointed(admin, "northern", `{"reviews":["north"]}`),
+      volunteer: sign_up("volunteer"),
+    }
+
+    people.publish(`{"type":"add","species":["Wren","Crow","Raven"]}`)
+    scene(people)
+  })
+}
+
+// The Pacific Wren lives in the west, and the Winter Wren in the east. Both breed in the north, and
+// the Winter Wren visits the west in winter.
+pub const wren_split: Str = `{"type":"split","from":"Wren","into":[`
+  + `{"name":"Pacific Wren","ranges":[{"regions":["west","north"]}]},`
+  + `{"name":"Winter Wren","ranges":[{"regions":["east","north"]},`
+  + `{"regions":["west"],"season":{"from":"11-01","to":"03-31"}}]}]}`
+
+pub fn People.draft(self, changes: Str) -> Reply {
+  @editor.post("/editions", `{"title":"Next","changes":[` + changes + "]}")
+}
+
+pub fn People.redraft(self, number: Int, revision: Int, changes: Str) -> Reply {
+  body = "\{\"revision\":{revision},\"title\":\"Next\",\"changes\":[{changes}]}"
+  @editor.put("/editions/{number}", body)
+}
+
+pub fn People.publish_draft(self, number: Int, revision: Int = 1) -> Reply {
+  @editor.post("/editions/{number}/publish", json.object().put("revision", revision).finish())
+}
+
+pub fn People.publish(self, changes: Str) {
+  expect @publish_draft(@draft(changes).int_at("number")).status() == 200
 }

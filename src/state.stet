@@ -2,13 +2,15 @@
 import server/saved_state { Tx }
 import server/store
 import ./duties { Duties }
+import ./editions { Edition }
 import ./regions { Region }
 
 pub const admin_role = 1
 
 pub type State {
-  pub regions: store.Table<Text, Region> = store.Table(),  // by code
-  pub duties: store.Table<Text, Duties> = store.Table(),   // by member's id
+  pub regions: store.Table<Text, Region> = store.Table(),   // by code
+  pub duties: store.Table<Text, Duties> = store.Table(),    // by member's id
+  pub editions: store.Table<Int, Edition> = store.Table(),  // by number
 }
 
 pub State is store.Tables
@@ -16,6 +18,14 @@ pub State is store.Tables
 pub const database = saved_state.Database<State>.new()
 
 pub fn State.duties_of(self, member_id: Str) -> Duties { @duties.get(member_id) else Duties {} }
+
+pub fn State.published(self) -> List<Edition> {
+  @editions.all().values().filter(edition => edition.is_published())
+}
+
+fn State.is_published(self, number: Int) -> Bool {
+  @editions.read(number, edition => edition.is_published()) == true
+}
 
 // The library calls this as the member who has left.
 pub fn State.remove_member(edit self, edit tx: Tx, _member_id: Str) { @duties.remove(tx.user_id) }
@@ -25,7 +35,9 @@ pub State is saved_state.Stored {
 
   // This runs after every change, whichever route made it. If a rule is broken, nothing is saved.
   fn rules(before: State, after: State, edit tx: Tx) {
-    State { regions, duties } = after  // A new table won't compile until it's listed here.
+    // A new table won't compile until it's listed here.
+    State { regions, duties, editions } = after
+    author = before.duties_of(tx.user_id)
 
     regions_stay = regions.all_changes(before.regions, (_, _, region) => {
       region is not none and tx.role >= admin_role
@@ -38,5 +50,18 @@ pub State is saved_state.Stored {
     })
 
     tx.guard_rule("only an admin gives out duties", appointed_by_admin)
+
+    edited_by_editor = editions.all_changes(before.editions, (_, _, _) => author.is_editor)
+    tx.guard_rule("only an editor changes the editions", edited_by_editor)
+
+    only_drafts_change =
+      editions.all_old_rows(before.editions, edition => not edition.is_published())
+    tx.guard_rule("a published edition never changes", only_drafts_change)
+
+    in_sequence = editions.all_changes(before.editions, (number, old_edition, _) => {
+      old_edition is not none or number == 1 or (number > 1 and before.is_published(number - 1))
+    })
+
+    tx.guard_rule("an edition follows one that's published", in_sequence)
   }
 }

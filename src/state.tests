@@ -1,5 +1,6 @@
 // These tests break each rule in `State.rules` on purpose. The routes never do, so nothing else
 // would notice if a rule were weakened or removed.
+import ./checklist { Addition, Change }
 
 fn sample() -> State {
   var state = State {}
@@ -8,6 +9,9 @@ fn sample() -> State {
   state.duties.insert("recorder", Duties { is_recorder: true })
   state.duties.insert("western", Duties { reviews: ["west"] })
   state.duties.insert("eastern", Duties { reviews: ["east"] })
+  changes: List<Change> = [:add(Addition { species: ["Wren"] })]
+  state.editions.insert(1, Edition { title: "First", changes, published_at: Moment.epoch() })
+  state.editions.insert(2, Edition { title: "Draft", changes: [] })
   state
 }
 
@@ -38,4 +42,24 @@ test "a member who leaves loses their duties" {
   var state = sample(), tx = saved_state.fake_tx("editor", Moment.epoch())
   state.remove_member(edit tx, "editor")
   expect state.duties.all().keys() == ["eastern", "recorder", "western"]
+}
+
+test "only an editor changes the editions" {
+  draft = Edition { title: "Other", changes: [] }
+  expect is_allowed("editor", state => state.editions.put(2, draft))
+  expect not is_allowed(each("admin", "western"), state => state.editions.put(2, draft))
+}
+
+test "a published edition never changes" {
+  expect not is_allowed("editor", state => state.editions.remove(1))
+  expect not is_allowed("editor", state => _ = state.editions.update(1, it => it.changes.clear()))
+  expect not is_allowed(
+    "editor",
+    state => _ = state.editions.update(1, it => it.published_at = none),
+  )
+}
+
+test "an edition follows one that's published" {
+  draft = Edition { title: "Other", changes: [] }
+  expect not is_allowed("editor", state => state.editions.insert(each(0, 3, 4), draft))
 }

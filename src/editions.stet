@@ -1,0 +1,167 @@
+// Drafting, publishing and reading the editions of the checklist. They're numbered from 1, and each
+// is stored as its changes to the one before. The first adds its species to an empty list.
+import error
+import json { Json }
+import server/http { Created, Request, Response, SignedIn }
+import server/verbs { Verbs }
+import ./access
+import ./checklist { Change, Flaw }
+import ./regions
+import ./state { database, State }
+
+pub type Title = Text
+  where not it.is_blank() and it.char_count() <= 200, "must have 1 to 200 characters"
+
+// `revision` goes up with each edit of the draft, so that nobody overwrites or publishes changes
+// that they haven't seen.
+pub data Edition {
+  title: Title,
+  changes: List<Change>,
+  revision: Int = 1,
+  published_at: Moment? = none,
+}
+
+pub fn Edition.is_published(self) -> Bool { @published_at is not none }
+
+// Returns the species of the last of these editions.
+pub fn species_of(editions: [Edition]) -> Set<Text> {
+  var listed = Set<Text>()
+  for edition in editions {
+    listed = checklist.revise(listed, edition.changes) catch _ {
+      panic("an edition's changes are checked before they're saved")
+    }
+  }
+
+  listed
+}
+
+pub fn add_routes(edit router: http.Router<Text>) {
+  router.read("GET /editions", list)
+  router.read("GET /editions/:number", show)
+  router.read("GET /editions/:number/species", list_species)
+  router.write("POST /editions/:number/publish", publish)
+
+  // There's room for a first edition that lists every bird in the world.
+  router.with(http.Options { max_body: 1 << 20 }, group => {
+    group.write("POST /editions", start_draft)
+    group.write("PUT /editions/:number", replace_draft)
+  })
+}
+
+data EditionView is Json {
+  number: Int,
+  title: Text,
+  revision: Int,
+  published_at: Moment?,
+  changes: List<Change>? = none,
+}
+
+fn Edition.summary(self, number: Int) -> EditionView {
+  EditionView { number, title: @title, revision: @revision, published_at: @published_at }
+}
+
+data EditionList is Json { editions: List<EditionView> }
+
+fn list(caller: SignedIn<Text>, request: Request) -> EditionList {
+  database.read(request, state => {
+    visible = access.visible_editions(state, caller.id)
+    EditionList { editions: List.filled_by(visible.size, i => visible[i].summary(i + 1)) }
+  })
+}
+
+fn show(caller: SignedIn<Text>, request: Request, number: Int) -> EditionView {
+  database.read(request, state => {
+    edition = access.editions_through(state, caller.id, number)[number - 1]
+    EditionView { ..edition.summary(number), changes: edition.changes }
+  })
+}
+
+data SpeciesList is Json { species: List<Text> }
+
+fn list_species(caller: SignedIn<Text>, request: Request, number: Int) -> SpeciesList {
+  database.read(request, state => {
+    listed = species_of(access.editions_through(state, caller.id, number))
+    SpeciesList { species: listed.keys().sorted() }
+  })
+}
+
+data NewDraft is Json { title: Title, changes: List<Change> }
+
+fn start_draft(caller: SignedIn<Text>, request: Request, new: NewDraft) -> Response {
+  database.write(request, caller, (state, tx) => {
+    access.check_editor(state, tx)
+    if state.editions.get(state.editions.size()) is some(last) and not last.is_published() {
+      fail error.conflict("there's already a draft", "draft_exists")
+    }
+
+    check_changes(state, new.changes)
+    number = state.editions.size() + 1
+    draft = Edition { title: new.title, changes: new.changes }
+    state.editions.insert(number, draft)
+    Created(draft.summary(number)).respond()
+  })
+}
+
+data EditedDraft is Json { revision: Int, title: Title, changes: List<Change> }
+
+fn replace_draft(
+  caller: SignedIn<Text>,
+  request: Request,
+  number: Int,
+  edited: EditedDraft,
+) -> Response {
+  database.write(request, caller, (state, tx) => {
+    access.check_editor(state, tx)
+    revision = find_draft(state, number, edited.revision).revision + 1
+    check_changes(state, edited.changes)
+    draft = Edition { title: edited.title, changes: edited.changes, revision }
+    state.editions.put(number, draft)
+    http.json_of(200, draft.summary(number))
+  })
+}
+
+data Approval is Json { revision: Int }
+
+fn publish(caller: SignedIn<Text>, request: Request, number: Int, approval: Approval) -> Response {
+  database.write(request, caller, (state, tx) => {
+    access.check_editor(state, tx)
+    edition = Edition { ..find_draft(state, number, approval.revision), published_at: tx.now }
+    state.editions.put(number, edition)
+    http.json_of(200, edition.summary(number))
+  })
+}
+
+fn find_draft(state: State, number: Int, revision: Int) -> Edition {
+  edition = error.found(state.editions.get(number))
+  if edition.is_published() {
+    fail error.conflict("that edition is published", "published")
+  }
+
+  if edition.revision != revision {
+    fail error.conflict("the draft is now at revision {edition.revision}", "stale_revision")
+  }
+
+  edition
+}
+
+// Fails with 400 unless these changes can follow the last edition that was published.
+fn check_changes(state: State, changes: [Change]) {
+  _ = checklist.revise(species_of(state.published()), changes) catch flaw { fail refusal(flaw) }
+
+  for at, change in changes {
+    :split(split) = change else continue
+    for range in split.into.flat_map(successor => successor.ranges) {
+      for code in range.regions { regions.check_exists(state, code, field: "changes[{at}]") }
+    }
+  }
+}
+
+fn refusal(flaw: Flaw) -> error.Error {
+  reason: error.Sentence = match flaw.problem {
+    :not_listed => "changes a species that the edition before doesn't list"
+    :changed_twice => "changes a species that this edition has already changed"
+    :listed_twice => "gives a species the name of another"
+  }
+
+  error.with_field(error.bad_request(reason, "{flaw.problem}"), "changes[{flaw.at}]")
+}
