@@ -10,6 +10,12 @@ pub fn check_editor(state: State, tx: Tx) {
   }
 }
 
+pub fn check_recorder(state: State, tx: Tx) {
+  if not state.duties_of(tx.user_id).is_recorder {
+    fail error.forbidden("only a recorder may do that", "not_allowed")
+  }
+}
+
 fn sees_drafts(state: State, member_id: Str) -> Bool {
   duties = state.duties_of(member_id)
   duties.is_editor or not duties.reviews.is_empty()

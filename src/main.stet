@@ -10,6 +10,7 @@ import server/saved_state
 import ./accounts
 import ./duties
 import ./editions
+import ./records
 import ./regions
 import ./state { admin_role, database }
 
@@ -17,6 +18,7 @@ fn add_routes(edit router: http.Router<Text>) {
   accounts.add_routes(edit router)
   duties.add_routes(edit router)
   editions.add_routes(edit router)
+  records.add_routes(edit router)
   regions.add_routes(edit router)
   router.health("/healthz", () => true)
 }

@@ -2,7 +2,7 @@
 import server/access_test { Customer }
 import server/request_search
 import server/scenarios { Reply, TestClient, day, wait }
-import ./scenes { add_region, appointed, log_in, sign_up, with_server }
+import ./scenes { add_region, appointed, filing, log_in, sighting, sign_up, with_server }
 
 with scenarios
 
@@ -29,6 +29,8 @@ fn set_up(name: Str) -> Customer {
   ).int_at("number")
   _ = post_as(worker, "/editions/{first}/publish", `{"revision":1}`)
 
+  _ = worker.post("/records", filing(first, [sighting(name, name, "1975-12-20", 2)]))
+
   second = post_as(worker, "/editions", `{"title":"B","changes":[]}`).int_at("number")
   split = `{"type":"split","from":"NAME","into":[{"name":"NAME"},{"name":"Lesser NAME"}]}`
   _ = put_as(worker, "/editions/{second}", `{"revision":1,"title":"B","changes":[` + split + "]}")
@@ -38,7 +40,7 @@ fn set_up(name: Str) -> Customer {
     people: [worker, volunteer],
     staff: [admin],
     staff_only: ["POST /regions", "/members/*"],
-    refused: [(volunteer, "POST PUT /editions/*")],
+    refused: [(volunteer, "POST PUT /editions/*"), (volunteer, "POST /records")],
   }
 }
 

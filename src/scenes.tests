@@ -88,3 +88,23 @@ pub fn People.publish_draft(self, number: Int, revision: Int = 1) -> Reply {
 pub fn People.publish(self, changes: Str) {
   expect @publish_draft(@draft(changes).int_at("number")).status() == 200
 }
+
+pub fn sighting(species: Str, region: Str, date: Str, count: Int) -> Text {
+  json.object()
+    .put("species", species)
+    .put("region", region)
+    .put("date", date)
+    .put("count", count)
+    .put("observer", "A. Wilson")
+    .finish()
+}
+
+pub fn filing(edition: Int, sightings: [Text]) -> Text {
+  "\{\"edition\":{edition},\"records\":[{sightings.join(",")}]}"
+}
+
+// Files one record, and returns its id.
+pub fn People.file(self, edition: Int, species: Str, region: Str, date: Str, count: Int) -> Text {
+  @recorder.post("/records", filing(edition, [sighting(species, region, date, count)]))
+    .text_at("ids.0")
+}

@@ -3,6 +3,7 @@ import server/saved_state { Tx }
 import server/store
 import ./duties { Duties }
 import ./editions { Edition }
+import ./records { Record }
 import ./regions { Region }
 
 pub const admin_role = 1
@@ -11,6 +12,7 @@ pub type State {
   pub regions: store.Table<Text, Region> = store.Table(),   // by code
   pub duties: store.Table<Text, Duties> = store.Table(),    // by member's id
   pub editions: store.Table<Int, Edition> = store.Table(),  // by number
+  pub records: store.Table<Text, Record> = store.Table(),   // by id
 }
 
 pub State is store.Tables
@@ -36,7 +38,7 @@ pub State is saved_state.Stored {
   // This runs after every change, whichever route made it. If a rule is broken, nothing is saved.
   fn rules(before: State, after: State, edit tx: Tx) {
     // A new table won't compile until it's listed here.
-    State { regions, duties, editions } = after
+    State { regions, duties, editions, records } = after
     author = before.duties_of(tx.user_id)
 
     regions_stay = regions.all_changes(before.regions, (_, _, region) => {
@@ -63,5 +65,18 @@ pub State is saved_state.Stored {
     })
 
     tx.guard_rule("an edition follows one that's published", in_sequence)
+
+    filed_properly = records.all_changes(before.records, (_, old_record, new_record) => {
+      (none, some(record)) = (old_record, new_record) else return true
+      author.is_recorder and before.is_published(record.observation.edition)
+    })
+
+    tx.guard_rule("only a recorder files a record, and under a published edition", filed_properly)
+
+    observations_stay = records.all_changes(before.records, (_, old_record, new_record) => {
+      old_record is none or old_record?.observation == new_record?.observation
+    })
+
+    tx.guard_rule("what an observer reported is never overwritten or removed", observations_stay)
   }
 }

@@ -1,6 +1,8 @@
 // These tests break each rule in `State.rules` on purpose. The routes never do, so nothing else
 // would notice if a rule were weakened or removed.
+import time
 import ./checklist { Addition, Change }
+import ./records { Observation }
 
 fn sample() -> State {
   var state = State {}
@@ -12,7 +14,22 @@ fn sample() -> State {
   changes: List<Change> = [:add(Addition { species: ["Wren"] })]
   state.editions.insert(1, Edition { title: "First", changes, published_at: Moment.epoch() })
   state.editions.insert(2, Edition { title: "Draft", changes: [] })
+  state.records.insert("wrens", wrens(edition: 1))
   state
+}
+
+fn wrens(edition: Int) -> Record {
+  date = time.date(Moment.epoch())
+  observation = Observation {
+    edition,
+    species: "Wren",
+    region: "west",
+    date,
+    count: 3,
+    observer: "A",
+  }
+
+  Record { observation, filed_by: "recorder", filed_at: Moment.epoch() }
 }
 
 // Returns whether the rules let `user_id` make this edit to the sample.
@@ -62,4 +79,18 @@ test "a published edition never changes" {
 test "an edition follows one that's published" {
   draft = Edition { title: "Other", changes: [] }
   expect not is_allowed("editor", state => state.editions.insert(each(0, 3, 4), draft))
+}
+
+test "only a recorder files a record, and under a published edition" {
+  expect is_allowed("recorder", state => state.records.insert("new", wrens(edition: 1)))
+  expect not is_allowed("editor", state => state.records.insert("new", wrens(edition: 1)))
+  expect not is_allowed("recorder", state => state.records.insert("new", wrens(edition: 2)))
+}
+
+test "what an observer reported is never overwritten or removed" {
+  user_id = each("admin", "recorder", "western")
+  expect not is_allowed(user_id, state => state.records.remove("wrens"))
+  expect not is_allowed(user_id, state => {
+    _ = state.records.update("wrens", record => record.observation.species = "Crow")
+  })
 }

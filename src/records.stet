@@ -1,0 +1,95 @@
+// Filing the count's records, and reading one back.
+import error
+import json { Json }
+import time
+import server/http { Created, Request, Response, SignedIn }
+import server/verbs { Verbs }
+import ./access
+import ./checklist { Name }
+import ./editions
+import ./regions { RegionCode }
+import ./state { database, State }
+
+pub type Count = Int where 1 <= it <= 1_000_000_000
+
+pub type Observer = Text
+  where not it.is_blank() and it.char_count() <= 200, "must have 1 to 200 characters"
+
+// What the observer reported. A name may mean another species in another edition, so it's kept with
+// the edition that the observer went by.
+pub data Observation is Json {
+  edition: Int,
+  species: Text,
+  region: Text,
+  date: time.Date,
+  count: Count,
+  observer: Text,
+}
+
+pub data Record { observation: Observation, filed_by: Text, filed_at: Moment }
+
+pub fn add_routes(edit router: http.Router<Text>) {
+  router.read("GET /records/:id", show)
+  router.with(http.Options { max_body: 2 << 20 }, group => group.write("POST /records", file))
+}
+
+data NewRecord is Json {
+  species: Name,
+  region: RegionCode,
+  date: time.Date,
+  count: Count,
+  observer: Observer,
+}
+
+type NewRecords = List<NewRecord> where 1 <= it.size <= 1_000, "must have 1 to 1,000 records"
+data Filing is Json { edition: Int, records: NewRecords }
+data Filed is Json { ids: List<Text> }
+
+// Files all of the records, or none.
+fn file(caller: SignedIn<Text>, request: Request, filing: Filing) -> Response {
+  database.write(request, caller, (state, tx) => {
+    access.check_recorder(state, tx)
+    listed = published_species(state, filing.edition)
+    var ids = List<Text>()
+    for at, new in filing.records {
+      if not listed.has(new.species) {
+        refusal = error.bad_request("isn't a species of that edition", "not_listed")
+        fail error.with_field(refusal, "records[{at}].species")
+      }
+
+      if is_in_future(new.date, tx.now) {
+        refusal = error.bad_request("is in the future", "future_date")
+        fail error.with_field(refusal, "records[{at}].date")
+      }
+
+      regions.check_exists(state, new.region, field: "records[{at}].region")
+
+      NewRecord { species, region, date, count, observer } = new
+      observation = Observation { edition: filing.edition, species, region, date, count, observer }
+      id = tx.new_id()
+      state.records.insert(id, Record { observation, filed_by: tx.user_id, filed_at: tx.now })
+      ids.push(id)
+    }
+
+    Created(Filed { ids }).respond()
+  })
+}
+
+fn published_species(state: State, edition: Int) -> Set<Text> {
+  published = state.published()
+  if not 1 <= edition <= published.size {
+    fail error.with_field(error.bad_request("isn't published", "not_published"), "edition")
+  }
+
+  editions.species_of(published[..edition])
+}
+
+// A date is the observer's own, and no time zone is more than 14 hours ahead of UTC.
+fn is_in_future(date: time.Date, now: Moment) -> Bool { date > time.date(now + 14h) }
+
+data RecordView is Json { id: Text, observation: Observation, filed_at: Moment }
+
+fn show(_: SignedIn<Text>, id: Str) -> RecordView {
+  record = error.found(database.state().records.get(id))
+  RecordView { id, observation: record.observation, filed_at: record.filed_at }
+}

@@ -1,0 +1,61 @@
+import server/scenarios
+import ./scenes { filing, sighting, with_count, wren_split }
+
+with scenarios
+
+test "a record keeps what its observer reported, after its species is split" {
+  with_count(people => {
+    id = people.file(1, "Wren", "east", "1975-12-20", 7)
+    people.publish(wren_split)
+    expect people.volunteer.get("/records/{id}").json_at("observation")
+      == `{"edition":1,"species":"Wren","region":"east","date":"1975-12-20","count":7,`
+        + `"observer":"A. Wilson"}`
+    expect people.volunteer.get("/records/nothing").status() == 404
+  })
+}
+
+test "only a recorder files records" {
+  with_count(people => {
+    body = filing(1, [sighting("Wren", "east", "1975-12-20", 7)])
+    for other in [people.volunteer, people.editor, people.western, people.admin] {
+      expect other.post("/records", body).status() == 403
+    }
+  })
+}
+
+test "a bad record is refused, and the reply says which" {
+  with_count(people => {
+    good = sighting("Wren", "east", "1975-12-20", 7)
+    for (bad, field) in [
+      (sighting("Jay", "east", "1975-12-20", 7), "species"),
+      (sighting("Wren", "south", "1975-12-20", 7), "region"),
+      (sighting("Wren", "east", "1975-02-29", 7), "date"),
+      (sighting("Wren", "east", "2099-01-01", 7), "date"),
+      (sighting("Wren", "east", "1975-12-20", 0), "count"),
+    ] {
+      reply = people.recorder.post("/records", filing(1, [good, bad]))
+      expect reply.status() == 400 and reply.text_at("field") == "records[1].{field}"
+    }
+  })
+}
+
+test "a record uses the names of a published edition" {
+  with_count(people => {
+    old_name = sighting("Wren", "east", "1975-12-20", 7)
+    new_name = sighting("Winter Wren", "east", "1975-12-20", 7)
+    _ = people.draft(wren_split)
+    expect people.recorder.post("/records", filing(2, [new_name])).text_at("error")
+      == "not_published"
+
+    _ = people.publish_draft(2)
+    expect people.recorder.post("/records", filing(2, [new_name])).status() == 201
+    expect people.recorder.post("/records", filing(1, [old_name])).status() == 201
+    expect people.recorder.post("/records", filing(2, [old_name])).text_at("error") == "not_listed"
+  })
+}
+
+test "a date may be tomorrow's only once that has begun somewhere" {
+  date = time.Date.of(1970, 1, 2) else panic("that's a date")
+  expect is_in_future(date, Moment.epoch() + 9h + 59m)
+  expect not is_in_future(date, Moment.epoch() + 10h)
+}
