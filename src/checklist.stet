@@ -48,6 +48,11 @@ pub fn Change.new_names(self) -> List<Text> {
   }
 }
 
+// The same species, with the ranges that tell them apart if it's a split.
+pub fn Change.successors(self) -> List<Successor> {
+  if self is :split(split) { split.into } else { @new_names().map(name => Successor { name }) }
+}
+
 pub type Problem = not_listed | changed_twice | listed_twice
 
 // `at` is the position of the change that's at fault.

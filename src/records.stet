@@ -7,8 +7,10 @@ import server/verbs { Verbs }
 import ./access
 import ./checklist { Name }
 import ./editions
+import ./history { History }
 import ./regions { RegionCode }
 import ./state { database, State }
+import ./views { RestatedView }
 
 pub type Count = Int where 1 <= it <= 1_000_000_000
 
@@ -87,9 +89,21 @@ fn published_species(state: State, edition: Int) -> Set<Text> {
 // A date is the observer's own, and no time zone is more than 14 hours ahead of UTC.
 fn is_in_future(date: time.Date, now: Moment) -> Bool { date > time.date(now + 14h) }
 
-data RecordView is Json { id: Text, observation: Observation, filed_at: Moment }
+data RecordView is Json {
+  id: Text,
+  observation: Observation,
+  filed_at: Moment,
+  restated: List<RestatedView>,
+}
 
-fn show(_: SignedIn<Text>, id: Str) -> RecordView {
-  record = error.found(database.state().records.get(id))
-  RecordView { id, observation: record.observation, filed_at: record.filed_at }
+fn show(caller: SignedIn<Text>, request: Request, id: Str) -> RecordView {
+  database.read(request, state => {
+    record = error.found(state.records.get(id))
+    history = History(access.visible_editions(state, caller.id))
+    restated = List.filled_by(history.last_edition(), i => {
+      views.restated_view(history.restate(record, i + 1), i + 1)
+    })
+
+    RecordView { id, observation: record.observation, filed_at: record.filed_at, restated }
+  })
 }

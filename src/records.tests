@@ -59,3 +59,15 @@ test "a date may be tomorrow's only once that has begun somewhere" {
   expect is_in_future(date, Moment.epoch() + 9h + 59m)
   expect not is_in_future(date, Moment.epoch() + 10h)
 }
+
+test "a record is shown under each edition that the caller may see" {
+  with_count(people => {
+    path = "/records/{people.file(1, "Wren", "north", "1975-12-20", 7)}"
+    _ = people.draft(wren_split)
+    expect people.volunteer.get(path).json_at("restated")
+      == `[{"edition":1,"label":"Wren","is_ambiguous":false,"species":["Wren"]}]`
+    expect people.northern.get(path).json_at("restated.1")
+      == `{"edition":2,"label":"Pacific Wren / Winter Wren","is_ambiguous":true,`
+        + `"species":["Pacific Wren","Winter Wren"],"ambiguous_since":2}`
+  })
+}

@@ -1,0 +1,109 @@
+// Carries a record from the edition that it was filed under to any other. Nothing that's worked out
+// here is stored, so it can't go stale when a draft is edited or an old record is filed late.
+import json { Json }
+import time
+import ./checklist { Change, Successor }
+import ./editions { Edition }
+import ./records { Record }
+
+// A species that an older edition has no name for, as it was called by the edition that added it.
+pub data LaterSpecies is Json { name: Text, added_in: Int }
+
+// The species that a record may belong to under one edition. Both lists are sorted and have no
+// repeats, so records that fit the same species have equal groups.
+pub data Group { species: List<Text>, added_later: List<LaterSpecies> = [] }
+
+pub fn Group.is_ambiguous(self) -> Bool { @species.size + @added_later.size > 1 }
+
+// One edition's changes, by the names that they touch.
+type Step {
+  successors: Map<Text, List<Successor>> = Map(),  // by old name
+  predecessors: Map<Text, List<Text>> = Map(),     // by new name, and empty for an addition
+}
+
+fn Step.new(changes: [Change]) -> Step {
+  var step = Step {}
+  for change in changes {
+    for name in change.old_names() { step.successors[name] = change.successors() }
+    for name in change.new_names() { step.predecessors[name] = change.old_names() }
+  }
+
+  step
+}
+
+// Returns the species that a bird of any of `species`, seen there and then, may be after this step.
+fn Step.carry(self, species: [Text], region: Str, date: time.Date) -> List<Text> {
+  var carried = List<Text>()
+  for name in species {
+    if @successors.get(name) is some(successors) {
+      carried.append(candidates(successors, region, date))
+    } else {
+      carried.push(name)
+    }
+  }
+
+  carried.sort()
+  carried.dedup()
+  carried
+}
+
+// A bird that's outside every successor's range could be any of them.
+fn candidates(successors: [Successor], region: Str, date: time.Date) -> List<Text> {
+  fitting = successors.filter(successor => successor.fits(region, date))
+  if fitting.is_empty() { successors.map(it => it.name) } else { fitting.map(it => it.name) }
+}
+
+// Takes a group from edition `number`, which this step leads to, back to the one before.
+fn Step.undo(self, edit group: Group, number: Int) {
+  if not group.species.any(name => @predecessors.has(name)) { return }
+
+  for name in replace(edit group.species, []) {
+    match @predecessors.get(name) {
+      none => group.species.push(name)
+      some([]) => group.added_later.push(LaterSpecies { name, added_in: number })
+      some(predecessors) => group.species.extend(predecessors)
+    }
+  }
+
+  group.species.sort()
+  group.species.dedup()
+  group.added_later.sort_by(later => (later.added_in, later.name[..]))
+}
+
+// The step at position n - 1 leads to edition n.
+pub type History { steps: List<Step> }
+
+pub fn History.new(editions: [Edition]) -> History {
+  History { steps: editions.map(edition => Step(edition.changes)) }
+}
+
+pub fn History.last_edition(self) -> Int { @steps.size }
+
+// How a record counts under one edition. `ambiguous_since` is the edition whose split made it
+// ambiguous, if one did.
+pub data Restated { group: Group, ambiguous_since: Int? = none }
+
+pub fn History.restate(self, record: Record, edition: Int) -> Restated {
+  require 1 <= edition <= @last_edition(), 1 <= record.observation.edition <= @last_edition()
+
+  if edition >= record.observation.edition { return @carry_forward(record, edition) }
+
+  var group = Group { species: [record.observation.species] }
+  for at in reverse edition..record.observation.edition { @steps[at].undo(edit group, at + 1) }
+  Restated { group }
+}
+
+fn History.carry_forward(self, record: Record, edition: Int) -> Restated {
+  seen = record.observation
+  var species: List<Text> = [seen.species], ambiguous_since: Int? = none
+  for at in seen.edition..edition {
+    (step, number) = (@steps[at], at + 1)
+    if species.any(name => step.successors.has(name)) {
+      species = step.carry(species, seen.region, seen.date)
+    }
+
+    ambiguous_since = if species.size > 1 { ambiguous_since else number } else { none }
+  }
+
+  Restated { group: Group { species }, ambiguous_since }
+}

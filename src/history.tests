@@ -1,0 +1,85 @@
+import ./records { Observation }
+import ./scenes { wren_split }
+import ./views
+
+// Each text is the changes of one edition, from the second on.
+fn history_of(later: [Str]) -> History {
+  var texts: List<Text> = [`{"type":"add","species":["Crow","Raven","Wren"]}`]
+  for text in later { texts.push(text) }
+  History(texts.map(text => Edition { title: "T", changes: json.decode<List<Change>>("[{text}]") }))
+}
+
+fn record(edition: Int, species: Str, region: Str, date: Str = "1980-06-15") -> Record {
+  day = time.Date.parse(date) else panic("that's no date")
+  observation = Observation { edition, species, region, date: day, count: 1, observer: "A" }
+  Record { observation, filed_by: "recorder", filed_at: Moment.epoch() }
+}
+
+fn History.labels(self, filed: Record) -> List<Text> {
+  List.filled_by(@last_edition(), i => views.group_view(@restate(filed, i + 1).group).label)
+}
+
+const either_wren = "Pacific Wren / Winter Wren"
+const merge_wrens = `{"type":"merge","from":["Pacific Wren","Winter Wren"],"to":"Wren"}`
+
+test "regions and seasons tell the successors of a split apart" {
+  history = history_of([wren_split])
+  expect history.labels(record(1, "Wren", "east")) == ["Wren", "Winter Wren"]
+  expect history.labels(record(1, "Wren", "west", "1980-10-31")) == ["Wren", "Pacific Wren"]
+  expect history.labels(record(1, "Wren", "west", "1980-11-01")) == ["Wren", either_wren]
+  expect history.labels(record(1, "Wren", "north")) == ["Wren", either_wren]
+  expect history.labels(record(1, "Crow", "north")) == ["Crow", "Crow"]
+}
+
+test "a record that fits no successor stays in the group of them all" {
+  expect history_of([wren_split]).labels(record(1, "Wren", "south")) == ["Wren", either_wren]
+}
+
+test "a group goes through later changes, and a merger can settle it" {
+  history = history_of([
+    wren_split,
+    `{"type":"rename","from":"Winter Wren","to":"Eastern Wren"}`,
+    `{"type":"split","from":"Pacific Wren","into":[{"name":"Coast Wren"},{"name":"Hill Wren"}]}`,
+    `{"type":"merge","from":["Coast Wren","Hill Wren","Eastern Wren"],"to":"Wren"}`,
+  ])
+
+  northern = record(1, "Wren", "north")
+  expect history.labels(northern) == [
+    "Wren",
+    either_wren,
+    "Eastern Wren / Pacific Wren",
+    "Coast Wren / Eastern Wren / Hill Wren",
+    "Wren",
+  ]
+  expect List.filled_by(5, i => history.restate(northern, i + 1).ambiguous_since else 0)
+    == [0, 2, 2, 2, 0]
+}
+
+test "a name means what it meant in the observer's edition" {
+  history =
+    history_of([`{"type":"split","from":"Crow","into":[{"name":"Crow"},{"name":"Fish Crow"}]}`])
+  expect history.labels(record(1, "Crow", "east")) == ["Crow", "Crow / Fish Crow"]
+  expect history.labels(record(2, "Crow", "east")) == ["Crow", "Crow"]
+}
+
+test "names that are swapped move once" {
+  swap = `{"type":"rename","from":"Crow","to":"Raven"},{"type":"rename","from":"Raven","to":"Crow"}`
+  expect history_of([swap]).labels(record(1, "Crow", "east")) == ["Crow", "Raven"]
+  expect history_of([swap]).labels(record(2, "Crow", "east")) == ["Raven", "Crow"]
+}
+
+test "under an older edition, a merged species is a group" {
+  history = history_of([wren_split, merge_wrens])
+  expect history.labels(record(3, "Wren", "east")) == ["Wren", either_wren, "Wren"]
+}
+
+test "under an older edition, an added species isn't taken for one that had its name" {
+  history = history_of([
+    `{"type":"rename","from":"Crow","to":"Rook"},{"type":"add","species":["Crow"]}`,
+    `{"type":"merge","from":["Crow","Raven"],"to":"Raven"}`,
+  ])
+
+  expect history.labels(record(2, "Crow", "east")) == ["Crow (added in edition 2)", "Crow", "Raven"]
+  expect history.labels(record(3, "Raven", "east"))
+    == ["Raven / Crow (added in edition 2)", "Crow / Raven", "Raven"]
+}

@@ -1,0 +1,32 @@
+// The parts that several replies share.
+import format
+import json { Json }
+import ./history { Group, LaterSpecies, Restated }
+
+// `label` names every species of the group, so a client that shows only that still shows the doubt.
+pub data GroupView is Json {
+  label: Text,
+  is_ambiguous: Bool,
+  species: List<Text>,
+  added_later: List<LaterSpecies>?,
+}
+
+pub fn group_view(group: Group) -> GroupView {
+  later = group.added_later.map(it => "{it.name} (added in edition {it.added_in})")
+  GroupView {
+    label: (group.species + later).join(" / "),
+    is_ambiguous: group.is_ambiguous(),
+    species: group.species,
+    added_later: if later.is_empty() { none } else { group.added_later },
+  }
+}
+
+pub data RestatedView is Json { edition: Int, group: format.Flat<GroupView>, ambiguous_since: Int? }
+
+pub fn restated_view(restated: Restated, edition: Int) -> RestatedView {
+  RestatedView {
+    edition,
+    group: format.Flat(group_view(restated.group)),
+    ambiguous_since: restated.ambiguous_since,
+  }
+}
