@@ -2,6 +2,7 @@
 import error
 import server/saved_state { Tx }
 import ./editions { Edition }
+import ./history { History }
 import ./state { State }
 
 pub fn check_editor(state: State, tx: Tx) {
@@ -34,4 +35,12 @@ pub fn editions_through(state: State, member_id: Str, number: Int) -> List<Editi
   if not 1 <= number <= editions.size { fail error.not_found() }
   editions.truncate(number)
   editions
+}
+
+// Returns all of the history that this member may see, or fails with 404 if edition `number` isn't
+// in it. The later editions are needed for the records that were filed under them.
+pub fn history_with(state: State, member_id: Str, number: Int) -> History {
+  editions = visible_editions(state, member_id)
+  if not 1 <= number <= editions.size { fail error.not_found() }
+  History(editions)
 }

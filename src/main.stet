@@ -13,6 +13,7 @@ import ./editions
 import ./records
 import ./regions
 import ./state { admin_role, database }
+import ./totals
 
 fn add_routes(edit router: http.Router<Text>) {
   accounts.add_routes(edit router)
@@ -20,6 +21,7 @@ fn add_routes(edit router: http.Router<Text>) {
   editions.add_routes(edit router)
   records.add_routes(edit router)
   regions.add_routes(edit router)
+  totals.add_routes(edit router)
   router.health("/healthz", () => true)
 }
 

@@ -108,3 +108,10 @@ pub fn People.file(self, edition: Int, species: Str, region: Str, date: Str, cou
   @recorder.post("/records", filing(edition, [sighting(species, region, date, count)]))
     .text_at("ids.0")
 }
+
+// Returns each line of some totals as "label: birds".
+pub fn lines(totals: Reply) -> List<Text> {
+  List.filled_by(totals.int_at("lines.size"), i => {
+    "{totals.text_at("lines.{i}.label")}: {totals.int_at("lines.{i}.birds")}"
+  })
+}
