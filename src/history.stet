@@ -5,6 +5,7 @@ import time
 import ./checklist { Change, Successor }
 import ./editions { Edition }
 import ./records { Record }
+import ./rulings
 
 // A species that an older edition has no name for, as it was called by the edition that added it.
 pub data LaterSpecies is Json { name: Text, added_in: Int }
@@ -80,8 +81,8 @@ pub fn History.new(editions: [Edition]) -> History {
 pub fn History.last_edition(self) -> Int { @steps.size }
 
 // How a record counts under one edition. `ambiguous_since` is the edition whose split made it
-// ambiguous, if one did.
-pub data Restated { group: Group, ambiguous_since: Int? = none }
+// ambiguous, if one did, and `ruled_in` is that of the last ruling that this rests on.
+pub data Restated { group: Group, ambiguous_since: Int? = none, ruled_in: Int? = none }
 
 pub fn History.restate(self, record: Record, edition: Int) -> Restated {
   require 1 <= edition <= @last_edition(), 1 <= record.observation.edition <= @last_edition()
@@ -95,15 +96,20 @@ pub fn History.restate(self, record: Record, edition: Int) -> Restated {
 
 fn History.carry_forward(self, record: Record, edition: Int) -> Restated {
   seen = record.observation
-  var species: List<Text> = [seen.species], ambiguous_since: Int? = none
+  var species: List<Text> = [seen.species], ambiguous_since: Int? = none, ruled_in: Int? = none
   for at in seen.edition..edition {
     (step, number) = (@steps[at], at + 1)
     if species.any(name => step.successors.has(name)) {
       species = step.carry(species, seen.region, seen.date)
     }
 
+    if rulings.chosen(record.rulings, number, species) is some(name) {
+      species = [name]
+      ruled_in = number
+    }
+
     ambiguous_since = if species.size > 1 { ambiguous_since else number } else { none }
   }
 
-  Restated { group: Group { species }, ambiguous_since }
+  Restated { group: Group { species }, ambiguous_since, ruled_in }
 }

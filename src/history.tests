@@ -1,4 +1,5 @@
 import ./records { Observation }
+import ./rulings { Decision, Ruling }
 import ./scenes { wren_split }
 import ./views
 
@@ -82,4 +83,54 @@ test "under an older edition, an added species isn't taken for one that had its 
   expect history.labels(record(2, "Crow", "east")) == ["Crow (added in edition 2)", "Crow", "Raven"]
   expect history.labels(record(3, "Raven", "east"))
     == ["Raven / Crow (added in edition 2)", "Crow / Raven", "Raven"]
+}
+
+fn Record.rule(edit self, edition: Int, take decision: Decision?) {
+  @rulings.push(Ruling { edition, decision, reason: "R", reviewer: "R", made_at: Moment.epoch() })
+}
+
+const wrens: List<Text> = ["Pacific Wren", "Winter Wren"]
+
+const split_pacific =
+  `{"type":"split","from":"Pacific Wren","into":[{"name":"Coast"},{"name":"Hill"}]}`
+
+test "a ruling holds from its edition on, until the species is split again" {
+  history = history_of([wren_split, "", "", split_pacific])
+  var northern = record(1, "Wren", "north")
+  northern.rule(3, Decision { species: "Pacific Wren", among: wrens })
+  expect history.labels(northern)
+    == ["Wren", either_wren, "Pacific Wren", "Pacific Wren", "Coast / Hill"]
+  expect history.restate(northern, 2).ruled_in is none
+  expect history.restate(northern, 4) is Restated { ruled_in: some(3), ambiguous_since: none, .. }
+  expect history.restate(northern, 5).ambiguous_since == 5
+}
+
+test "the latest ruling under an edition counts" {
+  history = history_of([wren_split])
+  var northern = record(1, "Wren", "north")
+  northern.rule(2, Decision { species: "Pacific Wren", among: wrens })
+  northern.rule(2, Decision { species: "Winter Wren", among: wrens })
+  expect history.labels(northern) == ["Wren", "Winter Wren"]
+  northern.rule(2, none)
+  expect history.labels(northern) == ["Wren", either_wren]
+}
+
+test "a ruling lapses if its species is ruled out, or another becomes possible" {
+  var northern = record(1, "Wren", "north")
+  northern.rule(2, Decision { species: "A", among: ["A", "B", "C"] })
+  for (successors, label) in [("A B", "A"), ("B C", "B / C"), ("A B C D", "A / B / C / D")] {
+    into = successors.words().map(name => json.object().put("name", name).finish()).join(",")
+    history = history_of([`{"type":"split","from":"Wren","into":[` + into + "]}"])
+    expect history.labels(northern) == ["Wren", label]
+  }
+}
+
+test "a ruling that rested on an earlier one lapses with it" {
+  history = history_of([wren_split, split_pacific])
+  var northern = record(1, "Wren", "north")
+  northern.rule(2, Decision { species: "Pacific Wren", among: wrens })
+  northern.rule(3, Decision { species: "Hill", among: ["Coast", "Hill"] })
+  expect history.labels(northern) == ["Wren", "Pacific Wren", "Hill"]
+  northern.rule(2, none)
+  expect history.labels(northern) == ["Wren", either_wren, "Coast / Hill / Winter Wren"]
 }

@@ -9,6 +9,7 @@ import ./checklist { Name }
 import ./editions
 import ./history { History }
 import ./regions { RegionCode }
+import ./rulings { Ruling }
 import ./state { database, State }
 import ./views { RestatedView }
 
@@ -28,7 +29,13 @@ pub data Observation is Json {
   observer: Text,
 }
 
-pub data Record { observation: Observation, filed_by: Text, filed_at: Moment }
+// `rulings` has every ruling that was ever made on it, oldest first.
+pub data Record {
+  observation: Observation,
+  filed_by: Text,
+  filed_at: Moment,
+  rulings: List<Ruling> = [],
+}
 
 pub fn add_routes(edit router: http.Router<Text>) {
   router.read("GET /records/:id", show)

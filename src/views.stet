@@ -21,12 +21,18 @@ pub fn group_view(group: Group) -> GroupView {
   }
 }
 
-pub data RestatedView is Json { edition: Int, group: format.Flat<GroupView>, ambiguous_since: Int? }
+pub data RestatedView is Json {
+  edition: Int,
+  group: format.Flat<GroupView>,
+  ambiguous_since: Int?,
+  ruled_in: Int?,
+}
 
 pub fn restated_view(restated: Restated, edition: Int) -> RestatedView {
   RestatedView {
     edition,
     group: format.Flat(group_view(restated.group)),
     ambiguous_since: restated.ambiguous_since,
+    ruled_in: restated.ruled_in,
   }
 }

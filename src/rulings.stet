@@ -1,0 +1,25 @@
+// Reviewers' rulings on ambiguous records.
+
+// `among` is the group that the reviewer chose from.
+pub data Decision { species: Text, among: List<Text> }
+
+// A ruling with no decision withdraws the one before it, under the same edition.
+pub data Ruling { edition: Int, decision: Decision?, reason: Text, reviewer: Text, made_at: Moment }
+
+// A record's group can change after a ruling, if a draft is edited or a ruling under an earlier
+// edition changes. The decision then lapses, unless it's still possible and the reviewer considered
+// every alternative.
+pub fn Decision.settles(self, group: [Text]) -> Bool {
+  group.size > 1 and group.has(@species) and group.all(name => @among.has(name))
+}
+
+// Returns the position of the ruling that counts under this edition, which is the latest.
+pub fn latest(rulings: [Ruling], edition: Int) -> Int? {
+  rulings.find_last_where(ruling => ruling.edition == edition)
+}
+
+// Returns the species that a reviewer has chosen from this group, if their decision stands.
+pub fn chosen(rulings: [Ruling], edition: Int, group: [Text]) -> Text? {
+  decision = try rulings[try latest(rulings, edition)].decision
+  if decision.settles(group) { decision.species } else { none }
+}
