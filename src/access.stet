@@ -3,6 +3,7 @@ import error
 import server/saved_state { Tx }
 import ./editions { Edition }
 import ./history { History }
+import ./records { Record }
 import ./state { State }
 
 pub fn check_editor(state: State, tx: Tx) {
@@ -15,6 +16,10 @@ pub fn check_recorder(state: State, tx: Tx) {
   if not state.duties_of(tx.user_id).is_recorder {
     fail error.forbidden("only a recorder may do that", "not_allowed")
   }
+}
+
+pub fn may_rule_on(state: State, tx: Tx, record: Record) -> Bool {
+  state.duties_of(tx.user_id).reviews.has(record.observation.region)
 }
 
 fn sees_drafts(state: State, member_id: Str) -> Bool {

@@ -113,3 +113,14 @@ fn History.carry_forward(self, record: Record, edition: Int) -> Restated {
 
   Restated { group: Group { species }, ambiguous_since, ruled_in }
 }
+
+// Returns the species that a reviewer may choose from under this edition, whether or not one has
+// already been chosen. There are none unless the record was filed under an earlier edition.
+pub fn History.choices(self, record: Record, edition: Int) -> List<Text> {
+  require 1 <= edition <= @last_edition()
+
+  seen = record.observation
+  if edition <= seen.edition { return [] }
+  earlier = @restate(record, edition - 1).group
+  @steps[edition - 1].carry(earlier.species, seen.region, seen.date)
+}

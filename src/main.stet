@@ -12,6 +12,7 @@ import ./duties
 import ./editions
 import ./records
 import ./regions
+import ./review
 import ./state { admin_role, database }
 import ./totals
 
@@ -21,6 +22,7 @@ fn add_routes(edit router: http.Router<Text>) {
   editions.add_routes(edit router)
   records.add_routes(edit router)
   regions.add_routes(edit router)
+  review.add_routes(edit router)
   totals.add_routes(edit router)
   router.health("/healthz", () => true)
 }

@@ -2,7 +2,9 @@
 import server/access_test { Customer }
 import server/request_search
 import server/scenarios { Reply, TestClient, day, wait }
-import ./scenes { add_region, appointed, filing, log_in, sighting, sign_up, with_server }
+import ./scenes {
+  add_region, appointed, filing, log_in, rule, sighting, sign_up, with_server, withdraw,
+}
 
 with scenarios
 
@@ -29,12 +31,16 @@ fn set_up(name: Str) -> Customer {
   ).int_at("number")
   _ = post_as(worker, "/editions/{first}/publish", `{"revision":1}`)
 
-  _ = worker.post("/records", filing(first, [sighting(name, name, "1975-12-20", 2)]))
+  id = worker.post("/records", filing(first, [sighting(name, name, "1975-12-20", 2)]))
+    .text_at("ids.0")
 
   second = post_as(worker, "/editions", `{"title":"B","changes":[]}`).int_at("number")
   split = `{"type":"split","from":"NAME","into":[{"name":"NAME"},{"name":"Lesser NAME"}]}`
   _ = put_as(worker, "/editions/{second}", `{"revision":1,"title":"B","changes":[` + split + "]}")
+  _ = rule(worker, second, [id], name, among: [name, "Lesser {name}"])
+  _ = withdraw(worker, second, [id])
   _ = post_as(worker, "/editions/{second}/publish", `{"revision":2}`)
+  _ = rule(worker, second, [id], name, among: [name, "Lesser {name}"])
 
   Customer {
     people: [worker, volunteer],

@@ -9,7 +9,7 @@ import ./checklist { Name }
 import ./editions
 import ./history { History }
 import ./regions { RegionCode }
-import ./rulings { Ruling }
+import ./rulings { Decision, Ruling }
 import ./state { database, State }
 import ./views { RestatedView }
 
@@ -101,6 +101,16 @@ data RecordView is Json {
   observation: Observation,
   filed_at: Moment,
   restated: List<RestatedView>,
+  rulings: List<RulingView>,
+}
+
+data RulingView is Json {
+  edition: Int,
+  decision: Decision?,
+  reason: Text,
+  reviewer: Text,
+  made_at: Moment,
+  is_in_force: Bool,
 }
 
 fn show(caller: SignedIn<Text>, request: Request, id: Str) -> RecordView {
@@ -111,6 +121,26 @@ fn show(caller: SignedIn<Text>, request: Request, id: Str) -> RecordView {
       views.restated_view(history.restate(record, i + 1), i + 1)
     })
 
-    RecordView { id, observation: record.observation, filed_at: record.filed_at, restated }
+    RecordView {
+      id,
+      observation: record.observation,
+      filed_at: record.filed_at,
+      restated,
+      rulings: ruling_views(record, history),
+    }
   })
+}
+
+// Leaves out the rulings under a draft, unless `history` has the draft.
+fn ruling_views(record: Record, history: History) -> List<RulingView> {
+  var shown = List<RulingView>()
+  for at, ruling in record.rulings {
+    Ruling { edition, decision, reason, reviewer, made_at } = ruling
+    if edition > history.last_edition() { continue }
+    is_in_force = rulings.latest(record.rulings, edition) == at
+      and history.restate(record, edition).ruled_in == edition
+    shown.push(RulingView { edition, decision, reason, reviewer, made_at, is_in_force })
+  }
+
+  shown
 }

@@ -1,7 +1,8 @@
 // Reviewers' rulings on ambiguous records.
+import json { Json }
 
 // `among` is the group that the reviewer chose from.
-pub data Decision { species: Text, among: List<Text> }
+pub data Decision is Json { species: Text, among: List<Text> }
 
 // A ruling with no decision withdraws the one before it, under the same edition.
 pub data Ruling { edition: Int, decision: Decision?, reason: Text, reviewer: Text, made_at: Moment }

@@ -115,3 +115,21 @@ pub fn lines(totals: Reply) -> List<Text> {
     "{totals.text_at("lines.{i}.label")}: {totals.int_at("lines.{i}.birds")}"
   })
 }
+
+pub const wrens: List<Text> = ["Winter Wren", "Pacific Wren"]
+
+pub fn rule(
+  reviewer: TestClient,
+  edition: Int,
+  ids: List<Text>,
+  species: Str,
+  among: List<Text> = wrens,
+) -> Reply {
+  body = json.object().put("records", ids).put("species", species).put("among", among)
+  reviewer.post("/editions/{edition}/rulings", body.put("reason", "By its song").finish())
+}
+
+pub fn withdraw(reviewer: TestClient, edition: Int, ids: List<Text>) -> Reply {
+  body = json.object().put("records", ids).put("reason", "The tape was mislabeled").finish()
+  reviewer.post("/editions/{edition}/withdrawals", body)
+}

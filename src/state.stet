@@ -78,5 +78,20 @@ pub State is saved_state.Stored {
     })
 
     tx.guard_rule("what an observer reported is never overwritten or removed", observations_stay)
+
+    ruled_by_reviewer = records.all_changes(before.records, (_, old_record, new_record) => {
+      record = new_record else return true
+      record.rulings.size == (old_record?.rulings.size else 0)
+        or author.reviews.has(record.observation.region)
+    })
+
+    tx.guard_rule("only a reviewer for its region rules on a record", ruled_by_reviewer)
+
+    rulings_stay = records.all_changes(before.records, (_, old_record, new_record) => {
+      (some(was), some(now)) = (old_record, new_record) else return true
+      now.rulings.first_items(was.rulings.size) == was.rulings
+    })
+
+    tx.guard_rule("no ruling is erased or rewritten", rulings_stay)
   }
 }

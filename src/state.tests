@@ -3,6 +3,7 @@
 import time
 import ./checklist { Addition, Change }
 import ./records { Observation }
+import ./rulings { Ruling }
 
 fn sample() -> State {
   var state = State {}
@@ -14,7 +15,7 @@ fn sample() -> State {
   changes: List<Change> = [:add(Addition { species: ["Wren"] })]
   state.editions.insert(1, Edition { title: "First", changes, published_at: Moment.epoch() })
   state.editions.insert(2, Edition { title: "Draft", changes: [] })
-  state.records.insert("wrens", wrens(edition: 1))
+  state.records.insert("wrens", Record { ..wrens(edition: 1), rulings: [ruling("First")] })
   state
 }
 
@@ -92,5 +93,30 @@ test "what an observer reported is never overwritten or removed" {
   expect not is_allowed(user_id, state => state.records.remove("wrens"))
   expect not is_allowed(user_id, state => {
     _ = state.records.update("wrens", record => record.observation.species = "Crow")
+  })
+}
+
+fn ruling(reason: Str) -> Ruling {
+  Ruling { edition: 2, decision: none, reason, reviewer: "western", made_at: Moment.epoch() }
+}
+
+fn add_ruling(edit state: State) {
+  _ = state.records.update("wrens", record => record.rulings.push(ruling("Later")))
+}
+
+test "only a reviewer for its region rules on a record" {
+  expect is_allowed("western", add_ruling)
+  expect not is_allowed(each("eastern", "editor", "recorder", "admin"), add_ruling)
+  ruled = Record { ..wrens(edition: 1), rulings: [ruling("Mine")] }
+  expect not is_allowed("recorder", state => state.records.insert("new", ruled))
+}
+
+test "no ruling is erased or rewritten" {
+  expect not is_allowed(
+    "western",
+    state => _ = state.records.update("wrens", it => it.rulings.clear()),
+  )
+  expect not is_allowed("western", state => {
+    _ = state.records.update("wrens", record => record.rulings[0].reason = "Other")
   })
 }

@@ -1,0 +1,95 @@
+// The routes by which regional reviewers rule on ambiguous records.
+import error
+import json { Json }
+import server/http { Request, Response, SignedIn }
+import server/saved_state { Tx }
+import server/verbs { Verbs }
+import ./access
+import ./checklist { Name }
+import ./records { Record }
+import ./rulings { Decision, Ruling }
+import ./state { database, State }
+
+pub fn add_routes(edit router: http.Router<Text>) {
+  router.write("POST /editions/:number/rulings", make_rulings)
+  router.write("POST /editions/:number/withdrawals", withdraw_rulings)
+}
+
+type RecordIds = List<Text>
+  where 1 <= it.size <= 1_000 and Set.of(it).size == it.size, "must have 1 to 1,000 different ids"
+
+type Reason = Text
+  where not it.is_blank() and it.char_count() <= 1_000, "must have 1 to 1,000 characters"
+
+// `among` is the group as the reviewer saw it, in any order.
+data NewRuling is Json { records: RecordIds, species: Name, among: List<Name>, reason: Reason }
+
+// Rules on all of the records, or on none.
+fn make_rulings(caller: SignedIn<Text>, request: Request, number: Int, new: NewRuling) -> Response {
+  database.write(request, caller, (state, tx) => {
+    history = access.history_with(state, tx.user_id, number)
+    decision = Decision { species: new.species, among: new.among.sorted() }
+    ruling = signed_ruling(tx, number, decision, new.reason)
+    for at, id in new.records {
+      choices = history.choices(record_to_review(state, tx, id, at), number)
+      if choices.size < 2 {
+        fail about_record(at, error.conflict("has no successors to choose from", "not_ambiguous"))
+      }
+
+      if choices != decision.among {
+        fail about_record(at, error.conflict("is in another group than that", "other_group"))
+      }
+
+      if not choices.has(decision.species) {
+        fail error.with_field(error.bad_request("isn't in the group", "not_in_group"), "species")
+      }
+
+      _ = state.records.update(id, record => record.rulings.push(ruling))
+    }
+
+    http.empty(204)
+  })
+}
+
+data Withdrawal is Json { records: RecordIds, reason: Reason }
+
+fn withdraw_rulings(
+  caller: SignedIn<Text>,
+  request: Request,
+  number: Int,
+  new: Withdrawal,
+) -> Response {
+  database.write(request, caller, (state, tx) => {
+    _ = access.editions_through(state, tx.user_id, number)
+    ruling = signed_ruling(tx, number, none, new.reason)
+    for at, id in new.records {
+      earlier = record_to_review(state, tx, id, at).rulings
+      if not (rulings.latest(earlier, number) is some(last)
+          and earlier[last].decision is not none) {
+        fail about_record(at, error.conflict("has no ruling under that edition", "no_ruling"))
+      }
+
+      _ = state.records.update(id, record => record.rulings.push(ruling))
+    }
+
+    http.empty(204)
+  })
+}
+
+fn signed_ruling(tx: Tx, edition: Int, take decision: Decision?, reason: Str) -> Ruling {
+  reviewer = tx.members.get(tx.user_id) else panic("a change's author is a member")
+  Ruling { edition, decision, reason, reviewer: reviewer.name, made_at: tx.now }
+}
+
+fn record_to_review(state: State, tx: Tx, id: Str, at: Int) -> Record {
+  record = state.records.get(id) else fail about_record(at, error.not_found())
+  if not access.may_rule_on(state, tx, record) {
+    fail about_record(at, error.forbidden("isn't in a region that you review", "not_allowed"))
+  }
+
+  record
+}
+
+fn about_record(at: Int, take refusal: error.Error) -> error.Error {
+  error.with_field(refusal, "records[{at}]")
+}

@@ -1,0 +1,115 @@
+import tasks
+import server/scenarios
+import ./scenes { People, lines, member_id, rule, with_count, withdraw, wren_split }
+
+with scenarios
+
+// Drafts the split, and gives the scene a northern record of five wrens that it makes ambiguous.
+fn with_doubt(scene: fn(People, Text)) {
+  with_count(people => {
+    id = people.file(1, "Wren", "north", "1975-06-20", 5)
+    _ = people.draft(wren_split)
+    scene(people, id)
+  })
+}
+
+fn totals(people: People) -> List<Text> { lines(people.editor.get("/editions/2/totals")) }
+
+const undecided: List<Text> = ["Pacific Wren / Winter Wren: 5"]
+const third_wren = `"into":[{"name":"Arctic Wren"},`
+
+test "a ruling on a draft is published with it, and leaves the observation alone" {
+  with_doubt((people, id) => {
+    before = people.volunteer.get("/records/{id}")
+    expect rule(people.northern, 2, [id], "Winter Wren").status() == 204
+    expect people.volunteer.get("/records/{id}").body == before.body
+
+    _ = people.publish_draft(2)
+    after = people.volunteer.get("/records/{id}")
+    expect totals(people) == ["Winter Wren: 5"]
+    expect after.json_at("observation") == before.json_at("observation")
+    expect after.int_at("restated.1.ruled_in") == 2
+    expect after.text_at("rulings.0.reviewer") == "northern"
+    expect after.text_at("rulings.0.reason") == "By its song"
+  })
+}
+
+test "a ruling can be replaced or withdrawn after publication, and each is kept" {
+  with_doubt((people, id) => {
+    _ = people.publish_draft(2)
+    expect withdraw(people.northern, 2, [id]).text_at("error") == "no_ruling"
+    _ = rule(people.northern, 2, [id], "Winter Wren")
+    _ = rule(people.northern, 2, [id], "Pacific Wren")
+    expect totals(people) == ["Pacific Wren: 5"]
+    shown = people.volunteer.get("/records/{id}")
+    expect [0, 1].map(i => shown.json_at("rulings.{i}.is_in_force")) == ["false", "true"]
+
+    expect withdraw(people.western, 2, [id]).status() == 403
+    expect withdraw(people.northern, 2, [id]).status() == 204
+    expect withdraw(people.northern, 2, [id]).text_at("error") == "no_ruling"
+    expect totals(people) == undecided
+    expect people.volunteer.get("/records/{id}").int_at("rulings.size") == 3
+  })
+}
+
+test "only a current reviewer for the record's region rules on it" {
+  with_doubt((people, id) => {
+    expect rule(people.volunteer, 2, [id], "Winter Wren").status() == 404  // It's a draft.
+    _ = people.publish_draft(2)
+    _ = people.admin.put("/members/{member_id(people.admin, "northern")}/duties", `{}`)
+    for other in [people.western, people.editor, people.admin, people.volunteer, people.northern] {
+      expect rule(other, 2, [id], "Winter Wren").status() == 403
+    }
+
+    expect totals(people) == undecided
+  })
+}
+
+test "a reviewer chooses from the group of an ambiguous record" {
+  with_doubt((people, id) => {
+    crow = people.file(1, "Crow", "north", "1975-06-20", 1)
+    expect rule(people.northern, 2, [id], "Crow").text_at("error") == "not_in_group"
+    expect rule(people.northern, 2, [id], "Crow", ["Crow", "Raven"]).text_at("error")
+      == "other_group"
+    expect rule(people.northern, 1, [id], "Winter Wren").text_at("error") == "not_ambiguous"
+    expect rule(people.northern, 2, [id, id], "Winter Wren").status() == 400
+    expect rule(people.northern, 2, [id, "nothing"], "Winter Wren").status() == 404
+    expect rule(people.northern, 2, [id, crow], "Winter Wren").text_at("field") == "records[1]"
+    expect totals(people) == ["Crow: 1"] + undecided
+  })
+}
+
+test "a ruling lapses when the draft gains a successor that its reviewer didn't consider" {
+  with_doubt((people, id) => {
+    _ = rule(people.northern, 2, [id], "Winter Wren")
+    _ = people.redraft(2, 1, `{"type":"rename","from":"Crow","to":"Rook"},` + wren_split)
+    expect totals(people) == ["Winter Wren: 5"]
+
+    _ = people.redraft(2, 2, wren_split.replace(`"into":[`, third_wren))
+    expect totals(people) == ["Arctic Wren / Pacific Wren / Winter Wren: 5"]
+    expect people.northern.get("/records/{id}").json_at("rulings.0.is_in_force") == "false"
+  })
+}
+
+test "a ruling that races with such an edit never settles the wider group" {
+  with_doubt((people, id) => {
+    _ = simulate(only: [], () => tasks.map_index(2, i => match i {
+      0 => rule(people.northern, 2, [id], "Winter Wren").status()
+      else => people.redraft(2, 1, wren_split.replace(`"into":[`, third_wren)).status()
+    }))
+
+    expect totals(people) == ["Arctic Wren / Pacific Wren / Winter Wren: 5"]
+  })
+}
+
+test "two rulings at once are both kept, and the later one counts" {
+  with_doubt((people, id) => {
+    _ = simulate(only: [], () => {
+      tasks.map_index(2, i => rule(people.northern, 2, [id], scenes.wrens[i]).status())
+    })
+
+    shown = people.northern.get("/records/{id}")
+    expect shown.int_at("rulings.size") == 2
+    expect totals(people) == ["{shown.text_at("rulings.1.decision.species")}: 5"]
+  })
+}
