@@ -10,6 +10,7 @@ import server/saved_state
 import ./accounts
 import ./duties
 import ./editions
+import ./preview
 import ./records
 import ./regions
 import ./review
@@ -20,6 +21,7 @@ fn add_routes(edit router: http.Router<Text>) {
   accounts.add_routes(edit router)
   duties.add_routes(edit router)
   editions.add_routes(edit router)
+  preview.add_routes(edit router)
   records.add_routes(edit router)
   regions.add_routes(edit router)
   review.add_routes(edit router)

@@ -1,0 +1,65 @@
+import server/scenarios
+import ./scenes { People, rule, with_count, wren_split }
+
+with scenarios
+
+// Returns the count of each record that's listed, which tells these tests' records apart.
+fn listed(people: People, query: Str) -> List<Int> {
+  page = people.northern.get("/editions/3/records?{query}")
+  List.filled_by(page.int_at("records.size"), i => page.int_at("records.{i}.observation.count"))
+}
+
+// The wrens were split in edition 2, and the draft of edition 3 splits the crows.
+fn with_second_split(scene: fn(People)) {
+  with_count(people => {
+    _ = people.file(1, "Wren", "north", "1975-06-20", 1)
+    _ = people.file(1, "Wren", "west", "1975-06-20", 2)
+    _ = people.file(1, "Crow", "north", "1975-06-20", 4)
+    _ = people.file(1, "Crow", "west", "1975-06-20", 8)
+    decided = people.file(1, "Crow", "north", "1976-06-20", 16)
+    people.publish(wren_split)
+    _ = people.draft(`{"type":"split","from":"Crow","into":[{"name":"Crow"},{"name":"Fish Crow"}]}`)
+    _ = rule(people.northern, 3, [decided], "Crow", among: ["Crow", "Fish Crow"])
+    scene(people)
+  })
+}
+
+test "a preview says how much each region has to review" {
+  with_second_split(people => {
+    preview = people.editor.get("/editions/3/preview")
+    expect preview.json_at("regions.0")
+      == `{"region":"north","ambiguous":{"birds":5,"records":2},`
+        + `"newly_ambiguous":{"birds":4,"records":1},"ruled":{"birds":16,"records":1}}`
+    expect preview.int_at("regions.1.ambiguous.birds") == 8
+    expect people.editor.get("/editions/3/preview?region=west").int_at("regions.size") == 1
+  })
+}
+
+test "a reviewer lists the records that a draft makes ambiguous" {
+  with_second_split(people => {
+    expect listed(people, "") == [1, 2, 4, 8, 16]
+    expect listed(people, "status=ambiguous") == [1, 4, 8]
+    expect listed(people, "status=newly_ambiguous") == [4, 8]
+    expect listed(people, "status=newly_ambiguous&region=north") == [4]
+    expect listed(people, "status=ruled") == [16]
+    expect people.northern.get("/editions/3/records?status=odd").status() == 400
+  })
+}
+
+test "the list comes in pages" {
+  with_second_split(people => {
+    query = "status=ambiguous&limit=2"
+    next = people.northern.get("/editions/3/records?{query}").text_at("next")
+    expect listed(people, query) == [1, 4]
+    expect listed(people, "{query}&from={next}") == [8]
+  })
+}
+
+test "volunteers can't preview a draft" {
+  with_second_split(people => {
+    for page in ["preview", "records"] {
+      expect people.volunteer.get("/editions/3/{page}").status() == 404
+      expect people.volunteer.get("/editions/2/{page}").status() == 200
+    }
+  })
+}
