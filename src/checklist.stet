@@ -53,14 +53,20 @@ pub fn Change.successors(self) -> List<Successor> {
   if self is :split(split) { split.into } else { @new_names().map(name => Successor { name }) }
 }
 
+// The changes all take effect at once, so their order doesn't matter, and two species may swap
+// names.
+pub fn apply(edit species: Set<Text>, changes: [Change]) {
+  for name in changes.flat_map(change => change.old_names()) { _ = species.swap_remove(name) }
+  for change in changes { species.extend(change.new_names()) }
+}
+
 pub type Problem = not_listed | changed_twice | listed_twice
 
 // `at` is the position of the change that's at fault.
 pub data Flaw { at: Int, problem: Problem }
 
-// Returns the species that are listed after these changes. They all take effect at once, so their
-// order doesn't matter, and two species may swap names.
-pub fn revise(listed: Set<Text>, changes: [Change]) -> Set<Text> {
+// Fails unless these changes can be applied to the species that are listed.
+pub fn check_changes(listed: Set<Text>, changes: [Change]) {
   var replaced = Set<Text>()
   for at, change in changes {
     for name in change.old_names() {
@@ -70,14 +76,10 @@ pub fn revise(listed: Set<Text>, changes: [Change]) -> Set<Text> {
   }
 
   // Two names that differ only in case would be taken for one species.
-  var revised = listed.difference(replaced)
-  var name_keys = Set.of(revised.map(name => unicode.name_key(name)))
+  var name_keys = Set.of(listed.difference(replaced).map(name => unicode.name_key(name)))
   for at, change in changes {
     for name in change.new_names() {
       if not name_keys.add(unicode.name_key(name)) { fail Flaw { at, problem: :listed_twice } }
-      revised.add(name)
     }
   }
-
-  revised
 }

@@ -1,6 +1,9 @@
 fn revised(changes: [Str]) -> List<Text> {
-  listed = Set.of<Text>(["Crow", "Raven", "Wren"])
-  revise(listed, changes.map(change => json.decode<Change>(change))).keys().sorted()
+  var listed = Set.of<Text>(["Crow", "Raven", "Wren"])
+  decoded = changes.map(change => json.decode<Change>(change))
+  check_changes(listed, decoded)
+  apply(edit listed, decoded)
+  listed.keys().sorted()
 }
 
 const wren_split = `{"type":"split","from":"Wren","into":[{"name":"Wren"},{"name":"Pacific Wren"}]}`

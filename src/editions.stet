@@ -26,12 +26,7 @@ pub fn Edition.is_published(self) -> Bool { @published_at is not none }
 // Returns the species of the last of these editions.
 pub fn species_of(editions: [Edition]) -> Set<Text> {
   var listed = Set<Text>()
-  for edition in editions {
-    listed = checklist.revise(listed, edition.changes) catch _ {
-      panic("an edition's changes are checked before they're saved")
-    }
-  }
-
+  for edition in editions { checklist.apply(edit listed, edition.changes) }
   listed
 }
 
@@ -146,7 +141,7 @@ fn find_draft(state: State, number: Int, revision: Int) -> Edition {
 
 // Fails with 400 unless these changes can follow the last edition that was published.
 fn check_changes(state: State, changes: [Change]) {
-  _ = checklist.revise(species_of(state.published()), changes) catch flaw { fail refusal(flaw) }
+  checklist.check_changes(species_of(state.published()), changes) catch flaw { fail refusal(flaw) }
 
   for at, change in changes {
     :split(split) = change else continue

@@ -16,6 +16,7 @@ import ./regions
 import ./review
 import ./state { admin_role, database }
 import ./totals
+import ./trace
 
 fn add_routes(edit router: http.Router<Text>) {
   accounts.add_routes(edit router)
@@ -26,6 +27,7 @@ fn add_routes(edit router: http.Router<Text>) {
   regions.add_routes(edit router)
   review.add_routes(edit router)
   totals.add_routes(edit router)
+  trace.add_routes(edit router)
   router.health("/healthz", () => true)
 }
 
