@@ -62,8 +62,8 @@ pub fn add_routes(edit router: http.Router<Text>) {
   router.read("GET /editions/:number/totals", show)
 }
 
-data Line is Json { group: format.Flat<GroupView>, birds: Int, records: Int }
-data Totals is Json { edition: Int, birds: Int, ambiguous_birds: Int, lines: List<Line> }
+pub data Line is Json { group: format.Flat<GroupView>, birds: Int, records: Int }
+pub data Totals is Json { edition: Int, birds: Int, ambiguous_birds: Int, lines: List<Line> }
 
 fn show(caller: SignedIn<Text>, request: Request, number: Int, selection: Selection) -> Totals {
   database.read(request, state => {
@@ -73,7 +73,7 @@ fn show(caller: SignedIn<Text>, request: Request, number: Int, selection: Select
   })
 }
 
-fn totals(state: State, history: History, selection: Selection, edition: Int) -> Totals {
+pub fn totals(state: State, history: History, selection: Selection, edition: Int) -> Totals {
   var lines = tally_by_group(state, history, selection, edition).map((group, tally) => {
     Line { group: format.Flat(views.group_view(group)), birds: tally.birds, records: tally.records }
   })

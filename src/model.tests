@@ -1,0 +1,207 @@
+// Compares restated records and totals with a slow model, over random histories. The model is
+// written from SPEC.md and NOTES.md, and calls none of the code that it checks.
+import random
+import time
+import ./checklist { Addition, Change, Merger, Rename, Split, Successor }
+import ./editions { Edition }
+import ./history { History }
+import ./ranges { MonthDay, Range, Season }
+import ./records { Observation, Record }
+import ./rulings { Decision, Ruling }
+import ./state { State }
+import ./totals { Selection }
+
+// With so few names, they're often reused.
+const names: List<Text> = ["A", "B", "C", "D", "E", "F", "G"]
+const region_codes: List<Text> = ["east", "north", "west"]
+const days: List<(Int, Int)> = [(1, 1), (2, 29), (3, 1), (6, 15), (6, 16), (12, 31)]
+
+fn pick<T: Copy + Owned>(edit rng: random.Rng, items: [T]) -> T { items[rng.below(items.size)] }
+
+fn random_successor(edit rng: random.Rng) -> Successor {
+  var successor = Successor { name: pick(edit rng, names) }
+  for _ in 0..rng.below(3) {
+    var range = Range {}
+    for _ in 0..rng.below(3) { range.regions.push(pick(edit rng, region_codes)) }
+    if rng.below(2) == 0 {
+      (from, to) = (pick(edit rng, days), pick(edit rng, days))
+      range.season = Season {
+        from: MonthDay { month: from.0, day: from.1 },
+        to: MonthDay { month: to.0, day: to.1 },
+      }
+    }
+
+    successor.ranges.push(range)
+  }
+
+  successor
+}
+
+fn random_change(edit rng: random.Rng) -> Change {
+  (first, second, third) = (pick(edit rng, names), pick(edit rng, names), pick(edit rng, names))
+  match rng.below(8) {
+    0 => :add(Addition { species: [first] })
+    1 => :rename(Rename { from: first, to: second })
+    2 | 3 => :merge(Merger { from: [first, second], to: third })
+    else => {
+      var into = List<Successor>()
+      for _ in 0..2 + rng.below(2) { into.push(random_successor(edit rng)) }
+      :split(Split { from: first, into })
+    }
+  }
+}
+
+fn random_editions(edit rng: random.Rng) -> List<Edition> {
+  var made: List<Edition> = [
+    Edition { title: "T", changes: [:add(Addition { species: ["A", "B"] })] },
+  ]
+  for _ in 0..rng.below(7) {
+    var changes = List<Change>()
+    for _ in 0..8 {
+      more = changes + [random_change(edit rng)]
+      checklist.check_changes(editions.species_of(made), more) catch _ { continue }
+      changes = more
+    }
+
+    made.push(Edition { title: "T", changes })
+  }
+
+  made
+}
+
+fn random_record(edit rng: random.Rng, made: [Edition]) -> Record {
+  edition = 1 + rng.below(made.size)
+  (month, day) = pick(edit rng, days)
+  observation = Observation {
+    edition,
+    species: pick(edit rng, editions.species_of(made[..edition]).keys()),
+    region: pick(edit rng, region_codes),
+    date: time.Date.of(2000, month, day) else panic("2000 was a leap year"),
+    count: 1 + rng.below(1_000),
+    observer: "A",
+  }
+
+  var record = Record { observation, filed_by: "recorder", filed_at: Moment.epoch() }
+  for _ in 0..rng.below(5) {
+    number = 1 + rng.below(made.size)
+    among = model_group(made, record, number).0
+    if number <= edition or among.is_empty() { continue }
+    decision: Decision? = if rng.below(5) == 0 {
+      none
+    } else {
+      Decision { species: pick(edit rng, among), among }
+    }
+
+    record.rulings.push(Ruling {
+      edition: number,
+      decision,
+      reason: "R",
+      reviewer: "R",
+      made_at: Moment.epoch(),
+    })
+  }
+
+  record
+}
+
+// Walks the calendar from the season's first day to its last.
+fn model_in_season(season: Season, date: time.Date) -> Bool {
+  var day = time.Date.of(2000, season.from.month, season.from.day) else panic("it's a day")
+  loop {
+    if (day.month, day.day) == (date.month, date.day) { return true }
+    if (day.month, day.day) == (season.to.month, season.to.day) { return false }
+    day = day.plus_days(1) else panic("it's a day")
+    day = time.Date.of(2000, day.month, day.day) else panic("2000 has every day")
+  }
+}
+
+fn model_fits(successor: Successor, seen: Observation) -> Bool {
+  for range in successor.ranges {
+    if range.regions.size > 0 and not range.regions.has(seen.region) { continue }
+    if range.season is some(season) and not model_in_season(season, seen.date) { continue }
+    return true
+  }
+
+  successor.ranges.size == 0
+}
+
+// Returns whether a bird that was `was` before these changes may be `now` after them.
+fn model_becomes(changes: [Change], was: Text, now: Text, seen: Observation) -> Bool {
+  for change in changes {
+    match change {
+      :rename(rename) if rename.from == was => return rename.to == now
+      :merge(merger) if merger.from.has(was) => return merger.to == now
+      :split(split) if split.from == was => {
+        fits_none = not split.into.any(it => model_fits(it, seen))
+        return split.into.any(it => it.name == now and (fits_none or model_fits(it, seen)))
+      }
+      else => {}
+    }
+  }
+
+  was == now
+}
+
+// Returns whether the species `now` came from `was`, wherever it was seen.
+fn model_came_from(changes: [Change], was: Text, now: Text) -> Bool {
+  for change in changes {
+    match change {
+      :add(addition) if addition.species.has(now) => return false
+      :rename(rename) if rename.to == now => return rename.from == was
+      :merge(merger) if merger.to == now => return merger.from.has(was)
+      :split(split) if split.into.any(it => it.name == now) => return split.from == was
+      else => {}
+    }
+  }
+
+  was == now
+}
+
+// Returns the species that the record may be, and those that were added later, with their editions.
+fn model_group(made: [Edition], record: Record, edition: Int) -> (List<Text>, List<(Int, Text)>) {
+  seen = record.observation
+  if edition == seen.edition { return ([seen.species], []) }
+
+  if edition < seen.edition {
+    (later, added) = model_group(made, record, edition + 1)
+    changes = made[edition].changes
+    unlisted = later.filter(now => not names.any(was => model_came_from(changes, was, now)))
+    return (
+      names.filter(was => later.any(now => model_came_from(changes, was, now))),
+      unlisted.map(name => (edition + 1, name)) + added,
+    )
+  }
+
+  earlier = model_group(made, record, edition - 1).0
+  fitting = names.filter(
+    now => earlier.any(was => model_becomes(made[edition - 1].changes, was, now, seen))
+  )
+  ruling = record.rulings.filter(it => it.edition == edition).last() else return (fitting, [])
+  decision = ruling.decision else return (fitting, [])
+  stands = fitting.has(decision.species) and Set.of(decision.among).has_all(Set.of(fitting))
+  (if stands { [decision.species] } else { fitting }, [])
+}
+
+test "records and totals agree with the model under every edition" (seed: u64) {
+  var rng = random.new(seed), state = State {}
+  made = random_editions(edit rng)
+  for i in 0..12 { state.records.insert("{i}", random_record(edit rng, made)) }
+  (history, filed) = (History(made), state.records.all().values())
+
+  for edition in 1..=made.size {
+    listed = editions.species_of(made[..edition])
+    var expected = Map<(List<Text>, List<(Int, Text)>), Int>()
+    for record in filed {
+      group = history.restate(record, edition).group
+      modeled = model_group(made, record, edition)
+      expect (group.species, group.added_later.map(it => (it.added_in, it.name))) == modeled
+      expect group.species.all(name => listed.has(name))
+      expect group.species.size + group.added_later.size > 0
+      expected.get_or_insert(modeled, 0) += record.observation.count
+    }
+
+    counted = totals.totals(state, history, Selection {}, edition)
+    expect counted.birds == filed.sum(record => record.observation.count)
+    expect counted.lines.map(line => line.birds).sorted() == expected.values().sorted()
+  }
+}
