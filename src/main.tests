@@ -1,9 +1,12 @@
 // Tests of the whole server. The ones that use `set_up` find each route by themselves.
+import tasks
 import server/access_test { Customer }
 import server/request_search
-import server/scenarios { Reply, TestClient, day, wait }
+import server/scenarios { Reply, TestClient, anonymous, day, wait }
+import server/two_worlds
 import ./scenes {
-  add_region, appointed, filing, log_in, rule, sighting, sign_up, with_server, withdraw,
+  People, add_region, appointed, filing, log_in, rule, sighting, sign_up, with_count, with_server,
+  withdraw, wren_split,
 }
 
 with scenarios
@@ -31,16 +34,17 @@ fn set_up(name: Str) -> Customer {
   ).int_at("number")
   _ = post_as(worker, "/editions/{first}/publish", `{"revision":1}`)
 
-  id = worker.post("/records", filing(first, [sighting(name, name, "1975-12-20", 2)]))
-    .text_at("ids.0")
+  seen = sighting(name, name, "1975-12-20", 2)
+  filed = worker.post("/records", filing(first, [seen, seen]))
+  ids: List<Text> = [filed.text_at("ids.0"), filed.text_at("ids.1")]
 
   second = post_as(worker, "/editions", `{"title":"B","changes":[]}`).int_at("number")
   split = `{"type":"split","from":"NAME","into":[{"name":"NAME"},{"name":"Lesser NAME"}]}`
   _ = put_as(worker, "/editions/{second}", `{"revision":1,"title":"B","changes":[` + split + "]}")
-  _ = rule(worker, second, [id], name, among: [name, "Lesser {name}"])
-  _ = withdraw(worker, second, [id])
+  _ = rule(worker, second, ids, name, among: [name, "Lesser {name}"])
+  _ = withdraw(worker, second, ids)
   _ = post_as(worker, "/editions/{second}/publish", `{"revision":2}`)
-  _ = rule(worker, second, [id], name, among: [name, "Lesser {name}"])
+  _ = rule(worker, second, ids, name, among: [name, "Lesser {name}"])
 
   Customer {
     people: [worker, volunteer],
@@ -58,6 +62,51 @@ test "each route refuses those who may not use it" {
 
 test "no sequence of requests breaks a rule" (seed: request_search.Seed) {
   request_search.run(with_server, seed, set_up)
+}
+
+// This runs in two worlds, and only one has the draft. It fails if a volunteer or a guest is sent
+// anything different by any route.
+test "volunteers can't tell that there's a draft, or a ruling on it" {
+  two_worlds.run(with_server, worlds => {
+    people = scenes.start_count()
+    id = people.file(1, "Wren", "north", "1975-06-20", 5)
+    outsiders = [people.volunteer, people.recorder, anonymous()]
+    _ = worlds.secretly(owner: people.editor, outsiders, () => {
+      _ = people.draft(wren_split)
+      rule(people.northern, 2, [id], "Winter Wren")
+    })
+
+    worlds.also_get(["/trace?name=Wren", "/trace?name=Winter+Wren", "/editions/2/totals"])
+  })
+}
+
+fn file_pair(people: People, i: Int) -> Reply {
+  pair = [sighting("Wren", "north", "1975-06-20", 1), sighting("Crow", "east", "1975-06-20", 100)]
+  people.recorder.with_header("idempotency-key", "key-{i}").post("/records", filing(1, pair))
+}
+
+// This runs many times, with a crash, a power loss, a full disk or a failed sync at each write.
+test "whatever fails, a filing is kept whole once it's acknowledged, and a retry counts it once" {
+  with_count(people => {
+    _ = people.draft(wren_split)
+    replies = simulate(() => tasks.map_index(3, i => {
+      if i < 2 { file_pair(people, i) } else { people.publish_draft(2) }
+    }))
+
+    for reply in replies[..2] {
+      if reply.end is :status(201) {
+        expect people.volunteer.get("/records/{reply.text_at("ids.1")}").status() == 200
+      }
+    }
+
+    if replies[2].end is :status(200) { expect people.volunteer.get("/editions/2").status() == 200 }
+    expect people.volunteer.get("/editions/1/totals").int_at("birds") % 101 == 0
+
+    expect tasks.map_index(2, i => file_pair(people, i).status()) == [201, 201]
+    for number in 1..=2 {
+      expect people.editor.get("/editions/{number}/totals").int_at("birds") == 202
+    }
+  })
 }
 
 test "an old session needs the password to delete the account" {

@@ -47,23 +47,23 @@ pub data People {
 }
 
 // Starts a count that has three regions, and a first edition of Crow, Raven and Wren.
-pub fn with_count(scene: fn(People)) {
-  with_server(() => {
-    admin = log_in("root")
-    for code in ["east", "north", "west"] { add_region(admin, code) }
-    people = People {
-      admin,
-      editor: appointed(admin, "editor", `{"is_editor":true}`),
-      recorder: appointed(admin, "recorder", `{"is_recorder":true}`),
-      western: appointed(admin, "western", `{"reviews":["west"]}`),
-      northern: appointed(admin, "northern", `{"reviews":["north"]}`),
-      volunteer: sign_up("volunteer"),
-    }
+pub fn start_count() -> People {
+  admin = log_in("root")
+  for code in ["east", "north", "west"] { add_region(admin, code) }
+  people = People {
+    admin,
+    editor: appointed(admin, "editor", `{"is_editor":true}`),
+    recorder: appointed(admin, "recorder", `{"is_recorder":true}`),
+    western: appointed(admin, "western", `{"reviews":["west"]}`),
+    northern: appointed(admin, "northern", `{"reviews":["north"]}`),
+    volunteer: sign_up("volunteer"),
+  }
 
-    people.publish(`{"type":"add","species":["Wren","Crow","Raven"]}`)
-    scene(people)
-  })
+  people.publish(`{"type":"add","species":["Wren","Crow","Raven"]}`)
+  people
 }
+
+pub fn with_count(scene: fn(People)) { with_server(() => scene(start_count())) }
 
 // The Pacific Wren lives in the west, and the Winter Wren in the east. Both breed in the north, and
 // the Winter Wren visits the west in winter.
