@@ -1,0 +1,138 @@
+// Runs the built server at a national count's size: a world checklist, fifty editions and a million
+// records. It then kills the server, and checks that the totals are still right.
+import exec
+import json { Json }
+import settings
+import web
+
+const species_count = 11_000
+const edition_count = 50
+const region_count = 50
+const filing_count = 1_000
+const filing_size = 1_000  // the most that one request may have
+
+data Session is Json { id: Text, token: Text }
+data Totals is Json { birds: Int, ambiguous_birds: Int }
+data Listed is Json { id: Text }
+data RecordPage is Json { records: List<Listed> }
+
+// Starts the server, and waits until it says that it's ready.
+fn start() -> exec.Child {
+  program = settings.program("PROGRAM") else panic("PROGRAM isn't set")
+  options = exec.Start {
+    output: :pipe,
+    env: [
+      exec.Variable { name: "ADMIN_NAME", value: "root" },
+      exec.Variable { name: "ADMIN_PASSWORD", value: "a long password" },
+    ],
+    overrides: exec.any_environment(),
+  }
+
+  :started(server) = exec.start(program, options) else panic("the server didn't start")
+  if Exec.stream(server, :output)?.next() is none { panic("the server didn't start") }
+  server
+}
+
+fn send(api: web.Client, method: Str, path: Url, body: Str) {
+  _ = api.request(path, web.Request { method, body: :bytes("application/json", copy body.bytes) })
+}
+
+fn timed<E>(what: Literal, work: fn() fails E) {
+  started = Clock.monotonic()
+  work()
+  Log.line("{what}: {(Clock.monotonic() - started).ms()} ms")
+}
+
+fn quoted(names: [Text]) -> Text { json.encode(names) }
+
+fn bird(number: Int) -> Text { "Common Bird No. {number}" }
+
+// Splits ten species, which keep their names. The western successor shares region 0 with them.
+fn splits(edition: Int) -> Text {
+  List
+    .filled_by(10, i => {
+      name = bird(edition * 10 + i)
+      `{"type":"split","from":"NAME","into":[{"name":"NAME"},`.replace("NAME", name)
+        + `{"name":"Western NAME","ranges":[{"regions":["r0"]}]}]}`.replace("NAME", name)
+    })
+    .join(",")
+}
+
+fn publish(api: web.Client, edition: Int, changes: Str) {
+  send(api, "POST", "/editions", `{"title":"Checklist","changes":[` + changes + "]}")
+  send(api, "POST", "/editions/{edition}/publish", `{"revision":1}`)
+}
+
+// The records are of the first thousand species, and each is of three birds.
+fn filing(number: Int) -> Text {
+  records = List.filled_by(filing_size, i => {
+    json.object()
+      .put("species", bird(i))
+      .put("region", "r{number % region_count}")
+      .put("date", "{1970 + number % 50}-12-20")
+      .put("count", 3)
+      .put("observer", "A. Wilson")
+      .finish()
+  })
+
+  edition = 1 + number / region_count
+  "\{\"edition\":{edition},\"records\":[{records.join(",")}]}"
+}
+
+fn check_totals(api: web.Client, edition: Int) -> Totals {
+  totals = api.get_json<Totals>("/editions/{edition}/totals")
+  if totals.birds != filing_count * filing_size * 3 { panic("the total number of birds is wrong") }
+  totals
+}
+
+fn main() {
+  url = settings.url("URL") else panic("URL isn't set")
+  var api = web.Client { site: web.site(url), timeout: 60s }, server = start()
+  root = api.post_json<Session>("/login", `{"name":"root","password":"a long password"}`)
+  api.auth = web.bearer_from_secret(copy root.token, url)
+  for i in 0..region_count {
+    send(api, "POST", "/regions", json.object().put("code", "r{i}").put("name", "Region").finish())
+  }
+
+  duties = `{"is_editor":true,"is_recorder":true,"reviews":["r0"]}`
+  send(api, "PUT", "/members/{root.id}/duties", duties)
+
+  timed("publishing", () => {
+    publish(api, 1, `{"type":"add","species":` + quoted(List.filled_by(species_count, bird)) + "}")
+    for edition in 2..=edition_count { publish(api, edition, splits(edition)) }
+  })
+
+  timed("filing", () => for i in 0..filing_count { send(api, "POST", "/records", filing(i)) })
+  timed("totals under the first edition", () => _ = check_totals(api, 1))
+  timed("preview", () => _ = api.get("/editions/{edition_count}/preview"))
+  timed(
+    "a list that finds nothing",
+    () => _ = api.get("/editions/{edition_count}/records?status=ruled"),
+  )
+  timed("trace", () => _ = api.get("/trace?name={bird(500)}"))
+
+  // The last edition splits this species, which has a record in each filing from region 0.
+  last = bird(edition_count * 10)
+  before = check_totals(api, edition_count)
+  page =
+    api.get_json<RecordPage>("/editions/{edition_count}/records?status=ambiguous&filed_as={last}")
+  if page.records.size != filing_count / region_count { panic("the wrong records are ambiguous") }
+  ruling = json.object()
+    .put("records", page.records.map(it => it.id))
+    .put("species", last)
+    .put("among", [last, "Western {last}"])
+    .put("reason", "By range")
+    .finish()
+  send(api, "POST", "/editions/{edition_count}/rulings", ruling)
+
+  _ = exec.stop(server, :kill, 0s)
+  timed("restarting", () => server = start())
+  timed("totals under the last edition", () => {
+    after = check_totals(api, edition_count)
+    if after.ambiguous_birds != before.ambiguous_birds - page.records.size * 3 {
+      panic("the rulings are lost")
+    }
+  })
+
+  if exec.stop(server, :term, 30s) is not :exited(0) { panic("the server didn't stop cleanly") }
+}
