@@ -18,8 +18,14 @@ pub Change is Json { tag = :member("type") }
 
 pub data Addition { species: List<Name> } where not species.is_empty(), "needs a species to add"
 pub data Rename { from: Name, to: Name }
-pub data Merger { from: List<Name>, to: Name } where from.size >= 2, "needs two species to merge"
-pub data Split { from: Name, into: List<Successor> } where into.size >= 2, "needs two successors"
+
+// A group is built for each record that's counted, and a published edition can't be taken back, so
+// one huge merger or split would slow the totals for good.
+pub data Merger { from: List<Name>, to: Name }
+  where 2 <= from.size <= 100, "must merge 2 to 100 species"
+
+pub data Split { from: Name, into: List<Successor> }
+  where 2 <= into.size <= 100, "must have 2 to 100 successors"
 
 // A successor with no ranges may be found anywhere, all year.
 pub data Successor { name: Name, ranges: List<Range> = [] }

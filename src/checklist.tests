@@ -63,3 +63,14 @@ test "a change that makes no sense isn't read" {
   )
   expect json.try_decode<Change>(change) is none
 }
+
+test "a merger or a split has at most 100 species" {
+  size = each(100, 101)
+  from = json.encode(List.filled_by(size, i => "Wren {i}"))
+  into = json.encode(List.filled_by(size, i => Map.of_pairs([("name", "Wren {i}")])))
+  change = each(
+    `{"type":"merge","to":"Wren","from":` + from + "}",
+    `{"type":"split","from":"Wren","into":` + into + "}",
+  )
+  expect (json.try_decode<Change>(change) is none) == (size > 100)
+}

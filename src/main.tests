@@ -76,6 +76,10 @@ test "volunteers can't tell that there's a draft, or a ruling on it" {
       rule(people.northern, 2, [id], "Winter Wren")
     })
 
+    for outsider in outsiders {
+      _ = outsider.put("/editions/2", `{"revision":1,"title":"Mine","changes":[]}`)
+    }
+
     worlds.also_get(["/trace?name=Wren", "/trace?name=Winter+Wren", "/editions/2/totals"])
   })
 }

@@ -11,8 +11,10 @@ import ./totals { Selection, Tally }
 import ./views { RestatedView }
 
 pub fn add_routes(edit router: http.Router<Text>) {
-  router.read("GET /editions/:number/preview", summarize)
-  router.read("GET /editions/:number/records", list_records)
+  router.with(totals.reads_every_record, group => {
+    group.read("GET /editions/:number/preview", summarize)
+    group.read("GET /editions/:number/records", list_records)
+  })
 }
 
 // `newly_ambiguous` records are those of the `ambiguous` ones that this edition's splits made so,

@@ -11,8 +11,10 @@ import ./rulings { Decision, Ruling }
 import ./state { database, State }
 
 pub fn add_routes(edit router: http.Router<Text>) {
-  router.write("POST /editions/:number/rulings", make_rulings)
-  router.write("POST /editions/:number/withdrawals", withdraw_rulings)
+  router.with(http.Options { max_body: 256 << 10 }, group => {
+    group.write("POST /editions/:number/rulings", make_rulings)
+    group.write("POST /editions/:number/withdrawals", withdraw_rulings)
+  })
 }
 
 type RecordIds = List<Text>

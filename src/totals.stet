@@ -58,8 +58,11 @@ fn tally_by_group(
   tallies
 }
 
+// Such a read may go past the usual limit on CPU time, but gives way to other requests.
+pub const reads_every_record: http.Options = http.Options { slow: :cut }
+
 pub fn add_routes(edit router: http.Router<Text>) {
-  router.read("GET /editions/:number/totals", show)
+  router.with(reads_every_record, group => group.read("GET /editions/:number/totals", show))
 }
 
 pub data Line is Json { group: format.Flat<GroupView>, birds: Int, records: Int }
