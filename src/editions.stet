@@ -85,12 +85,12 @@ data NewDraft is Json { title: Title, changes: List<Change> }
 fn start_draft(caller: SignedIn<Text>, request: Request, new: NewDraft) -> Response {
   database.write(request, caller, (state, tx) => {
     access.check_editor(state, tx)
-    if state.editions.get(state.editions.size()) is some(last) and not last.is_published() {
+    number = state.editions.size() + 1
+    if number > 1 and not state.is_published(number - 1) {
       fail error.conflict("there's already a draft", "draft_exists")
     }
 
     check_changes(state, new.changes)
-    number = state.editions.size() + 1
     draft = Edition { title: new.title, changes: new.changes }
     state.editions.insert(number, draft)
     Created(draft.summary(number)).respond()

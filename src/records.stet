@@ -23,7 +23,7 @@ pub type Observer = Text
 pub data Observation is Json {
   edition: Int,
   species: Text,
-  region: Text,
+  region: RegionCode,
   date: time.Date,
   count: Count,
   observer: Text,
@@ -85,12 +85,11 @@ fn file(caller: SignedIn<Text>, request: Request, filing: Filing) -> Response {
 }
 
 fn published_species(state: State, edition: Int) -> Set<Text> {
-  published = state.published()
-  if not 1 <= edition <= published.size {
+  if not state.is_published(edition) {
     fail error.with_field(error.bad_request("isn't published", "not_published"), "edition")
   }
 
-  editions.species_of(published[..edition])
+  editions.species_of(state.editions.all().through(edition).values())
 }
 
 // A date is the observer's own, and no time zone is more than 14 hours ahead of UTC.

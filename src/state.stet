@@ -25,7 +25,7 @@ pub fn State.published(self) -> List<Edition> {
   @editions.all().values().filter(edition => edition.is_published())
 }
 
-fn State.is_published(self, number: Int) -> Bool {
+pub fn State.is_published(self, number: Int) -> Bool {
   @editions.read(number, edition => edition.is_published()) == true
 }
 
@@ -45,39 +45,49 @@ pub State is saved_state.Stored {
       region is not none and tx.role >= admin_role
     })
 
-    tx.guard_rule("only an admin sets up a region, and none is removed", regions_stay)
+    kept_regions_stay =
+      tx.keeps_rule("only an admin sets up a region, and none is removed", regions_stay)
+    proved require kept_regions_stay
 
     appointed_by_admin = duties.all_changes(before.duties, (member_id, _, given) => {
       tx.role >= admin_role or (member_id == tx.user_id and given is none)
     })
 
-    tx.guard_rule("only an admin gives out duties", appointed_by_admin)
+    kept_appointed_by_admin = tx.keeps_rule("only an admin gives out duties", appointed_by_admin)
+    proved require kept_appointed_by_admin
 
     edited_by_editor = editions.all_changes(before.editions, (_, _, _) => author.is_editor)
-    tx.guard_rule("only an editor changes the editions", edited_by_editor)
+    kept_edited_by_editor = tx.keeps_rule("only an editor changes the editions", edited_by_editor)
+    proved require kept_edited_by_editor
 
     only_drafts_change =
       editions.all_old_rows(before.editions, edition => not edition.is_published())
-    tx.guard_rule("a published edition never changes", only_drafts_change)
+    kept_only_drafts_change = tx.keeps_rule("a published edition never changes", only_drafts_change)
+    proved require kept_only_drafts_change
 
     in_sequence = editions.all_changes(before.editions, (number, old_edition, _) => {
       old_edition is not none or number == 1 or (number > 1 and before.is_published(number - 1))
     })
 
-    tx.guard_rule("an edition follows one that's published", in_sequence)
+    kept_in_sequence = tx.keeps_rule("an edition follows one that's published", in_sequence)
+    proved require kept_in_sequence
 
     filed_properly = records.all_changes(before.records, (_, old_record, new_record) => {
       (none, some(record)) = (old_record, new_record) else return true
       author.is_recorder and before.is_published(record.observation.edition)
     })
 
-    tx.guard_rule("only a recorder files a record, and under a published edition", filed_properly)
+    kept_filed_properly =
+      tx.keeps_rule("only a recorder files a record, and under a published edition", filed_properly)
+    proved require kept_filed_properly
 
     observations_stay = records.all_changes(before.records, (_, old_record, new_record) => {
       old_record is none or old_record?.observation == new_record?.observation
     })
 
-    tx.guard_rule("what an observer reported is never overwritten or removed", observations_stay)
+    kept_observations_stay =
+      tx.keeps_rule("what an observer reported is never overwritten or removed", observations_stay)
+    proved require kept_observations_stay
 
     ruled_by_reviewer = records.all_changes(before.records, (_, old_record, new_record) => {
       record = new_record else return true
@@ -85,13 +95,16 @@ pub State is saved_state.Stored {
         or author.reviews.has(record.observation.region)
     })
 
-    tx.guard_rule("only a reviewer for its region rules on a record", ruled_by_reviewer)
+    kept_ruled_by_reviewer =
+      tx.keeps_rule("only a reviewer for its region rules on a record", ruled_by_reviewer)
+    proved require kept_ruled_by_reviewer
 
     rulings_stay = records.all_changes(before.records, (_, old_record, new_record) => {
       (some(was), some(now)) = (old_record, new_record) else return true
       now.rulings.first_items(was.rulings.size) == was.rulings
     })
 
-    tx.guard_rule("no ruling is erased or rewritten", rulings_stay)
+    kept_rulings_stay = tx.keeps_rule("no ruling is erased or rewritten", rulings_stay)
+    proved require kept_rulings_stay
   }
 }
