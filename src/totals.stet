@@ -6,7 +6,7 @@ import server/http { Request, SignedIn }
 import server/verbs { Verbs }
 import ./access
 import ./history { Group, History }
-import ./records { Observation }
+import ./records { Observation, Record }
 import ./regions
 import ./state { database, State }
 import ./views { GroupView }
@@ -40,18 +40,55 @@ pub fn Tally.add(edit self, seen: Observation) {
   @records += 1
 }
 
+// The birds that were reported. This doesn't depend on any edition.
+spec fn birds_reported(records: SpecMap<Text, Record>, selection: Selection) -> Int {
+  records.entry_list().sum(entry => birds_selected(entry.value, selection))
+}
+
+spec fn birds_selected(record: Record, selection: Selection) -> Int {
+  if selection.includes(record.observation) { record.observation.count } else { 0 }
+}
+
+proof fn one_row_apart(
+  records: SpecMap<Text, Record>,
+  id: Text,
+  record: Record,
+  selection: Selection,
+) {
+  require identical(records.get(id), some(record))
+  claim birds_reported(records, selection)
+    == birds_reported(records.without(id), selection) + birds_selected(record, selection)
+}
+
+fn count_in_group(edit tallies: Map<Group, Tally>, group: Group, seen: Observation) {
+  claim tallies.values().sum(tally => tally.birds)
+    == (old tallies).values().sum(tally => tally.birds) + seen.count
+
+  tallies.get_or_insert(group, Tally {}).add(seen)
+}
+
 fn tally_by_group(
   state: State,
   history: History,
   selection: Selection,
   edition: Int,
 ) -> Map<Group, Tally> {
+  claim result.values().sum(tally => tally.birds)
+    == birds_reported(state.records.contents(), selection)
+
   var tallies = Map<Group, Tally>()
+  spec var left = state.records.contents()
   for row in state.records.all() {
+    invariant left == _rest.rows_left()
+    invariant tallies.values().sum(tally => tally.birds) + birds_reported(left, selection)
+      == birds_reported(state.records.contents(), selection)
+
     record = row.value()
+    proof one_row_apart(left, row.key(), record, selection)
+    spec left = left.without(row.key())
     if selection.includes(record.observation) {
       group = history.restate(record, edition).group
-      tallies.get_or_insert(group, Tally {}).add(record.observation)
+      count_in_group(edit tallies, group, record.observation)
     }
   }
 
@@ -77,6 +114,9 @@ fn show(caller: SignedIn<Text>, request: Request, number: Int, selection: Select
 }
 
 pub fn totals(state: State, history: History, selection: Selection, edition: Int) -> Totals {
+  claim result.birds == birds_reported(state.records.contents(), selection)
+  claim result.lines.sum(line => line.birds) == birds_reported(state.records.contents(), selection)
+
   var lines = tally_by_group(state, history, selection, edition).map((group, tally) => {
     Line { group: format.Flat(views.group_view(group)), birds: tally.birds, records: tally.records }
   })
