@@ -4,7 +4,7 @@ import json { Json }
 import time
 import ./checklist { Change, Successor }
 import ./editions { Edition }
-import ./records { Record }
+import ./records { Observation, Record }
 import ./rulings
 
 // A species that an older edition has no name for, as it was called by the edition that added it.
@@ -32,10 +32,31 @@ fn Step.new(changes: [Change]) -> Step {
   step
 }
 
+// Whether a bird that was of the species `was` before this step may be of `now` after it.
+spec fn Step.allows(self, was: Text, now: Text, region: Str, date: time.Date) -> Bool {
+  successors = @successors.get(was) else return now == was
+  is_candidate(successors, now, region, date)
+}
+
+spec fn is_candidate(successors: [Successor], name: Text, region: Str, date: time.Date) -> Bool {
+  fits_none = every successor in successors { not successor.fits(region, date) }
+  any successor in successors {
+    successor.name == name and (fits_none or successor.fits(region, date))
+  }
+}
+
 // Returns the species that a bird of any of `species`, seen there and then, may be after this step.
 fn Step.carry(self, species: [Text], region: Str, date: time.Date) -> List<Text> {
+  claim every now: Text {
+    result.has(now) == any was in species { @allows(was, now, region, date) }
+  }
+
   var carried = List<Text>()
-  for name in species {
+  for at, name in species {
+    invariant every now: Text {
+      carried.has(now) == any was in species[..at] { @allows(was, now, region, date) }
+    }
+
     if @successors.get(name) is some(successors) {
       carried.append(candidates(successors, region, date))
     } else {
@@ -50,6 +71,10 @@ fn Step.carry(self, species: [Text], region: Str, date: time.Date) -> List<Text>
 
 // A bird that's outside every successor's range could be any of them.
 fn candidates(successors: [Successor], region: Str, date: time.Date) -> List<Text> {
+  claim every name: Text {
+    result.has(name) == is_candidate(successors, name, region, date)
+  }
+
   fitting = successors.filter(successor => successor.fits(region, date))
   if fitting.is_empty() { successors.map(it => it.name) } else { fitting.map(it => it.name) }
 }
@@ -80,12 +105,37 @@ pub fn History.new(editions: [Edition]) -> History {
 
 pub fn History.last_edition(self) -> Int { @steps.size }
 
+// Whether the editions' changes alone, with no ruling, allow that the bird was of this species.
+spec fn History.allows(self, seen: Observation, edition: Int, name: Text) -> Bool {
+  if edition <= seen.edition or not 1 <= edition <= @steps.size { return name == seen.species }
+  any was: Text {
+    @allows(seen, edition - 1, was)
+      and @steps[edition - 1].allows(was, name, seen.region, seen.date)
+  }
+}
+
 // How a record counts under one edition. `ambiguous_since` is the edition whose split made it
 // ambiguous, if one did, and `ruled_in` is that of the last ruling that this rests on.
 pub data Restated { group: Group, ambiguous_since: Int? = none, ruled_in: Int? = none }
 
 pub fn History.restate(self, record: Record, edition: Int) -> Restated {
   require 1 <= edition <= @last_edition(), 1 <= record.observation.edition <= @last_edition()
+
+  // A record's group has every species that it fits, unless a reviewer has decided it.
+  claim if edition >= record.observation.edition and result.ruled_in is none {
+    every name: Text {
+      if @allows(record.observation, edition, name) { result.group.species.has(name) }
+    }
+  }
+
+  claim if result.ruled_in is some(number) {
+    number <= edition and rulings.has_decision(record.rulings, number)
+  }
+
+  // Not even a ruling gives it a species that it doesn't fit.
+  claim if edition >= record.observation.edition {
+    every name in result.group.species { @allows(record.observation, edition, name) }
+  }
 
   if edition >= record.observation.edition { return @carry_forward(record, edition) }
 
@@ -95,9 +145,34 @@ pub fn History.restate(self, record: Record, edition: Int) -> Restated {
 }
 
 fn History.carry_forward(self, record: Record, edition: Int) -> Restated {
+  require 1 <= record.observation.edition <= edition <= @last_edition()
+  claim if result.ruled_in is none {
+    every name: Text {
+      if @allows(record.observation, edition, name) { result.group.species.has(name) }
+    }
+  }
+
+  claim if result.ruled_in is some(number) {
+    number <= edition and rulings.has_decision(record.rulings, number)
+  }
+
+  claim every name in result.group.species { @allows(record.observation, edition, name) }
+
   seen = record.observation
   var species: List<Text> = [seen.species], ambiguous_since: Int? = none, ruled_in: Int? = none
   for at in seen.edition..edition {
+    invariant if ruled_in is none {
+      every name: Text {
+        if @allows(seen, at, name) { species.has(name) }
+      }
+    }
+
+    invariant if ruled_in is some(ruled) {
+      ruled <= at and rulings.has_decision(record.rulings, ruled)
+    }
+
+    invariant every name in species { @allows(seen, at, name) }
+
     (step, number) = (@steps[at], at + 1)
     if species.any(name => step.successors.has(name)) {
       species = step.carry(species, seen.region, seen.date)

@@ -4,7 +4,7 @@ import time
 import ./regions { RegionCode }
 
 // A day of any year, which is written as 03-31.
-pub data MonthDay { month: Int, day: Int }
+pub data MonthDay { month: time.Month, day: time.Day }
 
 pub MonthDay is Shown {
   fn text(self) -> Text { "{@month.zero_pad(2)}-{@day.zero_pad(2)}" }
@@ -26,7 +26,15 @@ fn MonthDay.is_after(self, other: MonthDay) -> Bool {
 // Both ends are included. A season that ends before it starts runs over the new year.
 pub data Season is Json { from: MonthDay, to: MonthDay }
 
+// How far this date is after the season's first day, in a calendar that goes round and round.
+// Giving every month 31 days doesn't change which day comes first.
+spec fn Season.days_until(self, month: Int, day: Int) -> Int {
+  ((month - @from.month) * 31 + day - @from.day).floor_mod(12 * 31)
+}
+
 fn Season.includes(self, date: time.Date) -> Bool {
+  claim result == (@days_until(date.month, date.day) <= @days_until(@to.month, @to.day))
+
   day = MonthDay { month: date.month, day: date.day }
   has_started = not @from.is_after(day)
   has_ended = day.is_after(@to)

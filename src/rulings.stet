@@ -19,8 +19,20 @@ pub fn latest(rulings: [Ruling], edition: Int) -> Int? {
   rulings.find_last_where(ruling => ruling.edition == edition)
 }
 
+// Whether a reviewer has made a decision under this edition that's been neither replaced nor
+// withdrawn.
+pub spec fn has_decision(rulings: [Ruling], edition: Int) -> Bool {
+  any at in 0..rulings.size {
+    rulings[at].edition == edition
+      and rulings[at].decision is not none
+      and every later in at + 1..rulings.size { rulings[later].edition != edition }
+  }
+}
+
 // Returns the species that a reviewer has chosen from this group, if their decision stands.
 pub fn chosen(rulings: [Ruling], edition: Int, group: [Text]) -> Text? {
+  claim if result is some(name) { group.has(name) and has_decision(rulings, edition) }
+
   decision = try rulings[try latest(rulings, edition)].decision
   if decision.settles(group) { decision.species } else { none }
 }
