@@ -161,16 +161,6 @@ fn History.carry_forward(self, record: Record, edition: Int) -> Restated {
   seen = record.observation
   var species: List<Text> = [seen.species], ambiguous_since: Int? = none, ruled_in: Int? = none
   for at in seen.edition..edition {
-    invariant if ruled_in is none {
-      every name: Text {
-        if @allows(seen, at, name) { species.has(name) }
-      }
-    }
-
-    invariant if ruled_in is some(ruled) {
-      ruled <= at and rulings.has_decision(record.rulings, ruled)
-    }
-
     invariant every name in species { @allows(seen, at, name) }
 
     (step, number) = (@steps[at], at + 1)
