@@ -25,3 +25,22 @@ SPEC.md leaves these open. Each has the answer that the program gives today.
 4. Only a reviewer for a record's region rules on it, and no ruling is ever erased.
 5. A published checklist never changes.
 6. Volunteers see nothing of a draft until it's published.
+
+## Other rules
+- There's one draft at a time. It can't be deleted, but all of its changes can be replaced.
+- An edition's changes take effect at once, and each species is in at most one of them. So moving part
+  of one species into another takes two editions.
+- No species is ever dropped from the checklist, except into a successor.
+- An edition can't list two names that differ only in case. A name has to be spelled exactly as its
+  edition lists it, except in a trace. Checklists and totals are sorted by their names' bytes.
+- A merger or a split has at most 100 species.
+- Publishing doesn't wait for the reviewers. What they haven't decided stays in its group.
+- A ruling applies from its edition on, and not to earlier ones. The latest under each edition counts.
+- A ruling lapses while the record's group lacks the chosen species, or has one that the reviewer
+  didn't choose among. That can follow an edit of the draft, or a changed ruling under an earlier
+  edition. The record still shows the ruling, as not in force.
+- A ruling shows its reviewer's name, and outlasts their duties and their account.
+- Regions don't overlap, and are never renamed or removed. One that's added later is in none of the
+  published ranges that list regions.
+- A record has 1 to 1,000,000,000 birds, and a full date that has begun somewhere in the world.
+- A request about several records is saved whole, or refused whole.

@@ -1,4 +1,14 @@
 // Publishes revised bird checklists, and restates past counts under each edition.
+//
+// What enforces each of the rules in NOTES.md:
+// 1. Every edition has the same total: the claims on `totals.totals`.
+// 2. A record stays in its group until it's decided: the claims on `History.restate`.
+// 3. An observation is never overwritten: `State.rules`.
+// 4. Only a region's reviewer rules, and no ruling is erased: `State.rules`.
+// 5. A published checklist never changes: `State.rules`.
+// 6. Drafts are hidden from volunteers: every read gets its editions from
+//    `access.visible_editions`.
+
 import cores
 import settings
 import system
