@@ -46,6 +46,36 @@ test "a reviewer lists the records that a draft makes ambiguous" {
   })
 }
 
+test "a record counts as ruled only under the edition of its ruling" {
+  with_second_split(people => {
+    wren = people.file(1, "Wren", "north", "1975-06-20", 32)
+    expect rule(people.northern, 2, [wren], "Winter Wren").status() == 204
+    expect listed(people, "status=ruled") == [16]
+    expect people.editor.get("/editions/3/preview").int_at("regions.0.ruled.birds") == 16
+    expect people.editor.get("/editions/2/preview").int_at("regions.0.ruled.birds") == 32
+  })
+}
+
+test "a preview and a list can be narrowed by dates and the name that was filed" {
+  with_second_split(people => {
+    _ = people.file(1, "Wren", "north", "1980-06-20", 32)
+    for (query, counts) in [
+      ("since=1975-06-21", [32]),
+      ("until=1980-06-19", [1, 4]),
+      ("filed_as=Wren", [1, 32]),
+    ] {
+      northern = "region=north&{query}"
+      expect listed(people, "status=ambiguous&{northern}") == counts
+      expect people.editor.get("/editions/3/preview?{northern}").int_at("regions.0.ambiguous.birds")
+        == counts.sum()
+    }
+
+    for page in ["preview", "records"] {
+      expect people.editor.get("/editions/3/{page}?region=wets").status() == 400
+    }
+  })
+}
+
 test "the list comes in pages" {
   with_second_split(people => {
     query = "status=ambiguous&limit=2"

@@ -91,7 +91,56 @@ test "a ruling lapses when the draft gains a successor that its reviewer didn't 
   })
 }
 
-test "a ruling that races with such an edit never settles the wider group" {
+const pacific_split =
+  `{"type":"split","from":"Pacific Wren","into":[{"name":"Coast"},{"name":"Hill"}]}`
+
+// The record was found to be a Pacific Wren under edition 2, and the draft of edition 3 splits
+// that.
+fn with_second_doubt(scene: fn(People, Text)) {
+  with_doubt((people, id) => {
+    _ = rule(people.northern, 2, [id], "Pacific Wren")
+    _ = people.publish_draft(2)
+    _ = people.draft(pacific_split)
+    scene(people, id)
+  })
+}
+
+// Returns the record's label under each edition from the second on.
+fn labels(people: People, id: Str) -> List<Text> {
+  shown = people.northern.get("/records/{id}")
+  List.filled_by(shown.int_at("restated.size") - 1, i => shown.text_at("restated.{i + 1}.label"))
+}
+
+test "a decided record whose species is split again is ruled on among that one's successors" {
+  with_second_doubt((people, id) => {
+    expect labels(people, id) == ["Pacific Wren", "Coast / Hill"]
+    expect rule(people.northern, 3, [id], "Hill", ["Coast", "Hill", "Winter Wren"]).text_at("error")
+      == "other_group"
+    expect rule(people.northern, 3, [id], "Hill", ["Coast", "Hill"]).status() == 204
+    expect labels(people, id) == ["Pacific Wren", "Hill"]
+  })
+}
+
+test "a withdrawal is saved under the edition in its path, though there's a newer one" {
+  with_second_doubt((people, id) => {
+    expect withdraw(people.northern, 3, [id]).text_at("error") == "no_ruling"
+    expect withdraw(people.northern, 2, [id]).status() == 204
+    expect people.volunteer.get("/records/{id}").int_at("rulings.1.edition") == 2
+    expect labels(people, id) == ["Pacific Wren / Winter Wren", "Coast / Hill / Winter Wren"]
+  })
+}
+
+test "a lapsed ruling isn't in force, though one under an earlier edition is" {
+  with_second_doubt((people, id) => {
+    _ = rule(people.northern, 3, [id], "Hill", ["Coast", "Hill"])
+    _ = people.redraft(3, 1, pacific_split.replace("Coast", "Island"))
+    shown = people.northern.get("/records/{id}")
+    expect [0, 1].map(i => shown.json_at("rulings.{i}.is_in_force")) == ["true", "false"]
+    expect labels(people, id) == ["Pacific Wren", "Hill / Island"]
+  })
+}
+
+test "a ruling that races with an edit of the draft never settles the wider group" {
   with_doubt((people, id) => {
     _ = simulate(only: [], () => tasks.map_index(2, i => match i {
       0 => rule(people.northern, 2, [id], "Winter Wren").status()

@@ -35,6 +35,20 @@ test "every edition has the same birds, and the uncertain ones have their own li
   })
 }
 
+test "under an older edition, a species that was merged with a later one is uncertain" {
+  with_count(people => {
+    people.publish(`{"type":"add","species":["Jay","Rook"]}`)
+    people.publish(`{"type":"merge","from":["Jay","Raven"],"to":"Raven"}`)
+    _ = people.file(3, "Raven", "east", "2020-06-01", 1)
+    _ = people.file(3, "Rook", "east", "2020-06-01", 20)
+
+    first = people.volunteer.get("/editions/1/totals")
+    expect lines(first) == ["Raven / Jay (added in edition 2): 1", "Rook (added in edition 2): 20"]
+    expect [0, 1].map(i => first.json_at("lines.{i}.is_ambiguous")) == ["true", "false"]
+    expect first.int_at("ambiguous_birds") == 1
+  })
+}
+
 test "totals can be narrowed by region, dates and the name that was filed" {
   with_count(people => {
     file_old_records(people)
