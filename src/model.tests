@@ -1,15 +1,17 @@
 // Compares restated records and totals with a slow model, over random histories. The model is
 // written from SPEC.md and NOTES.md, and calls none of the code that it checks.
+import format
 import random
 import time
 import ./checklist { Addition, Change, Merger, Rename, Split, Successor }
 import ./editions { Edition }
-import ./history { History }
+import ./history { History, LaterSpecies }
 import ./ranges { MonthDay, Range, Season }
 import ./records { Observation, Record }
 import ./rulings { Decision, Ruling }
 import ./state { State }
-import ./totals { Selection }
+import ./totals { Line, Selection, Totals }
+import ./views { GroupView, RestatedView }
 
 // With so few names, they're often reused.
 const names: List<Text> = ["A", "B", "C", "D", "E", "F", "G"]
@@ -69,14 +71,27 @@ fn random_editions(edit rng: random.Rng) -> List<Edition> {
   made
 }
 
+fn random_date(edit rng: random.Rng) -> time.Date {
+  (month, day) = pick(edit rng, days)
+  time.Date.of(2000, month, day) else panic("2000 was a leap year")
+}
+
+fn random_selection(edit rng: random.Rng) -> Selection {
+  var selection = Selection {}
+  if rng.below(3) == 0 { selection.region = pick(edit rng, region_codes) }
+  if rng.below(3) == 0 { selection.since = random_date(edit rng) }
+  if rng.below(3) == 0 { selection.until = random_date(edit rng) }
+  if rng.below(3) == 0 { selection.filed_as = pick(edit rng, names) }
+  selection
+}
+
 fn random_record(edit rng: random.Rng, made: [Edition]) -> Record {
   edition = 1 + rng.below(made.size)
-  (month, day) = pick(edit rng, days)
   observation = Observation {
     edition,
     species: pick(edit rng, editions.species_of(made[..edition]).keys()),
     region: pick(edit rng, region_codes),
-    date: time.Date.of(2000, month, day) else panic("2000 was a leap year"),
+    date: random_date(edit rng),
     count: 1 + rng.below(1_000),
     observer: "A",
   }
@@ -172,14 +187,74 @@ fn model_group(made: [Edition], record: Record, edition: Int) -> (List<Text>, Li
     )
   }
 
+  if model_decision(made, record, edition) is some(name) { return ([name], []) }
+  (model_choices(made, record, edition), [])
+}
+
+// Returns the species that the record fits under this edition, before any ruling under it.
+fn model_choices(made: [Edition], record: Record, edition: Int) -> List<Text> {
+  seen = record.observation
+  if edition <= seen.edition { return [] }
   earlier = model_group(made, record, edition - 1).0
-  fitting = names.filter(
-    now => earlier.any(was => model_becomes(made[edition - 1].changes, was, now, seen))
-  )
-  ruling = record.rulings.filter(it => it.edition == edition).last() else return (fitting, [])
-  decision = ruling.decision else return (fitting, [])
-  stands = fitting.has(decision.species) and Set.of(decision.among).has_all(Set.of(fitting))
-  (if stands { [decision.species] } else { fitting }, [])
+  names.filter(now => earlier.any(was => model_becomes(made[edition - 1].changes, was, now, seen)))
+}
+
+// Returns the species that was chosen under this edition, if that ruling is in force.
+fn model_decision(made: [Edition], record: Record, edition: Int) -> Text? {
+  decision = try record.rulings.filter(it => it.edition == edition).last()?.decision
+  fitting = model_choices(made, record, edition)
+  is_covered = Set.of(decision.among).has_all(Set.of(fitting))
+  if fitting.size > 1 and fitting.has(decision.species) and is_covered { return decision.species }
+  none
+}
+
+fn model_restated(made: [Edition], record: Record, edition: Int) -> RestatedView {
+  (species, added) = model_group(made, record, edition)
+  parts = species + added.map(((number, name)) => "{name} (added in edition {number})")
+  added_later = added.map(((added_in, name)) => LaterSpecies { name, added_in })
+  group = GroupView {
+    label: parts.join(" / "),
+    is_ambiguous: parts.size != 1,
+    species,
+    added_later: if added.is_empty() { none } else { added_later },
+  }
+
+  var ambiguous_since: Int? = none
+  for number in reverse record.observation.edition + 1..edition + 1 {
+    if model_group(made, record, number).0.size == 1 { break }
+    ambiguous_since = number
+  }
+
+  var ruled_in: Int? = none
+  for number in 1..=edition {
+    if model_decision(made, record, number) is not none { ruled_in = number }
+  }
+
+  RestatedView { edition, group: format.Flat(group), ambiguous_since, ruled_in }
+}
+
+fn model_selects(selection: Selection, seen: Observation) -> Bool {
+  (selection.region else seen.region) == seen.region
+    and (selection.filed_as else seen.species) == seen.species
+    and (selection.since else seen.date) <= seen.date <= (selection.until else seen.date)
+}
+
+fn model_totals(made: [Edition], filed: [Record], edition: Int) -> Totals {
+  var lines = List<Line>(), birds = 0, ambiguous_birds = 0
+  for record in filed {
+    (group, count) = (model_restated(made, record, edition).group, record.observation.count)
+    birds += count
+    if group.value.is_ambiguous { ambiguous_birds += count }
+    if lines.find_where(line => line.group == group) is some(at) {
+      lines[at].birds += count
+      lines[at].records += 1
+    } else {
+      lines.push(Line { group, birds: count, records: 1 })
+    }
+  }
+
+  lines.sort_by(line => line.group.value.label[..])
+  Totals { edition, birds, ambiguous_birds, lines }
 }
 
 test "records and totals agree with the model under every edition" (seed: u64) {
@@ -190,18 +265,18 @@ test "records and totals agree with the model under every edition" (seed: u64) {
 
   for edition in 1..=made.size {
     listed = editions.species_of(made[..edition])
-    var expected = Map<(List<Text>, List<(Int, Text)>), Int>()
     for record in filed {
-      group = history.restate(record, edition).group
-      modeled = model_group(made, record, edition)
-      expect (group.species, group.added_later.map(it => (it.added_in, it.name))) == modeled
-      expect group.species.all(name => listed.has(name))
-      expect group.species.size + group.added_later.size > 0
-      expected.get_or_insert(modeled, 0) += record.observation.count
+      restated = history.restate(record, edition)
+      expect views.restated_view(restated, edition) == model_restated(made, record, edition)
+      expect history.choices(record, edition) == model_choices(made, record, edition)
+      expect restated.group.species.all(name => listed.has(name))
+      expect restated.group.species.size + restated.group.added_later.size > 0
     }
 
-    counted = totals.totals(state, history, Selection {}, edition)
-    expect counted.birds == filed.sum(record => record.observation.count)
-    expect counted.lines.map(line => line.birds).sorted() == expected.values().sorted()
+    for selection in [Selection {}, random_selection(edit rng)] {
+      selected = filed.filter(record => model_selects(selection, record.observation))
+      expect totals.totals(state, history, selection, edition)
+        == model_totals(made, selected, edition)
+    }
   }
 }
