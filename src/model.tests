@@ -14,11 +14,11 @@ import ./totals { Line, Selection, Totals }
 import ./views { GroupView, RestatedView }
 
 // With so few names, they're often reused.
-const names: List<Text> = ["A", "B", "C", "D", "E", "F", "G"]
+pub const names: List<Text> = ["Crow", "Jay", "Lark", "Owl", "Raven", "Rook", "Wren"]
 const region_codes: List<Text> = ["east", "north", "west"]
 const days: List<(Int, Int)> = [(1, 1), (2, 29), (3, 1), (6, 15), (6, 16), (12, 31)]
 
-fn pick<T: Copy + Owned>(edit rng: random.Rng, items: [T]) -> T { items[rng.below(items.size)] }
+pub fn pick<T: Copy + Owned>(edit rng: random.Rng, items: [T]) -> T { items[rng.below(items.size)] }
 
 fn random_successor(edit rng: random.Rng) -> Successor {
   var successor = Successor { name: pick(edit rng, names) }
@@ -53,19 +53,24 @@ fn random_change(edit rng: random.Rng) -> Change {
   }
 }
 
+// Returns some changes that can follow these editions.
+pub fn random_changes(edit rng: random.Rng, made: [Edition]) -> List<Change> {
+  var changes = List<Change>()
+  for _ in 0..8 {
+    more = changes + [random_change(edit rng)]
+    checklist.check_changes(editions.species_of(made), more) catch _ { continue }
+    changes = more
+  }
+
+  changes
+}
+
 fn random_editions(edit rng: random.Rng) -> List<Edition> {
   var made: List<Edition> = [
-    Edition { title: "T", changes: [:add(Addition { species: ["A", "B"] })] },
+    Edition { title: "T", changes: [:add(Addition { species: ["Crow", "Jay"] })] },
   ]
   for _ in 0..rng.below(7) {
-    var changes = List<Change>()
-    for _ in 0..8 {
-      more = changes + [random_change(edit rng)]
-      checklist.check_changes(editions.species_of(made), more) catch _ { continue }
-      changes = more
-    }
-
-    made.push(Edition { title: "T", changes })
+    made.push(Edition { title: "T", changes: random_changes(edit rng, made) })
   }
 
   made
@@ -76,7 +81,7 @@ fn random_date(edit rng: random.Rng) -> time.Date {
   time.Date.of(2000, month, day) else panic("2000 was a leap year")
 }
 
-fn random_selection(edit rng: random.Rng) -> Selection {
+pub fn random_selection(edit rng: random.Rng) -> Selection {
   var selection = Selection {}
   if rng.below(3) == 0 { selection.region = pick(edit rng, region_codes) }
   if rng.below(3) == 0 { selection.since = random_date(edit rng) }
@@ -85,22 +90,25 @@ fn random_selection(edit rng: random.Rng) -> Selection {
   selection
 }
 
-fn random_record(edit rng: random.Rng, made: [Edition]) -> Record {
+pub fn random_observation(edit rng: random.Rng, made: [Edition]) -> Observation {
   edition = 1 + rng.below(made.size)
-  observation = Observation {
+  Observation {
     edition,
     species: pick(edit rng, editions.species_of(made[..edition]).keys()),
     region: pick(edit rng, region_codes),
     date: random_date(edit rng),
     count: 1 + rng.below(1_000),
-    observer: "A",
+    observer: "A. Wilson",
   }
+}
 
+fn random_record(edit rng: random.Rng, made: [Edition]) -> Record {
+  observation = random_observation(edit rng, made)
   var record = Record { observation, filed_by: "recorder", filed_at: Moment.epoch() }
   for _ in 0..rng.below(5) {
     number = 1 + rng.below(made.size)
     among = model_group(made, record, number).0
-    if number <= edition or among.is_empty() { continue }
+    if number <= observation.edition or among.is_empty() { continue }
     decision: Decision? = if rng.below(5) == 0 {
       none
     } else {
@@ -172,6 +180,28 @@ fn model_came_from(changes: [Change], was: Text, now: Text) -> Bool {
   was == now
 }
 
+// Returns what these changes make of a species, wherever it's seen.
+pub fn model_successors(changes: [Change], was: Text) -> List<Text> {
+  for change in changes {
+    match change {
+      :rename(rename) if rename.from == was => return [rename.to]
+      :merge(merger) if merger.from.has(was) => return [merger.to]
+      :split(split) if split.from == was => return split.into.map(it => it.name)
+      else => {}
+    }
+  }
+
+  [was]
+}
+
+pub fn model_checklist(made: [Edition]) -> List<Text> {
+  changes = made.last()?.changes else return []
+  kept = model_checklist(made[..made.size - 1]).flat_map(was => model_successors(changes, was))
+  names.filter(
+    name => kept.has(name) or changes.any(it => it is :add(new) and new.species.has(name))
+  )
+}
+
 // Returns the species that the record may be, and those that were added later, with their editions.
 fn model_group(made: [Edition], record: Record, edition: Int) -> (List<Text>, List<(Int, Text)>) {
   seen = record.observation
@@ -192,7 +222,7 @@ fn model_group(made: [Edition], record: Record, edition: Int) -> (List<Text>, Li
 }
 
 // Returns the species that the record fits under this edition, before any ruling under it.
-fn model_choices(made: [Edition], record: Record, edition: Int) -> List<Text> {
+pub fn model_choices(made: [Edition], record: Record, edition: Int) -> List<Text> {
   seen = record.observation
   if edition <= seen.edition { return [] }
   earlier = model_group(made, record, edition - 1).0
@@ -200,7 +230,7 @@ fn model_choices(made: [Edition], record: Record, edition: Int) -> List<Text> {
 }
 
 // Returns the species that was chosen under this edition, if that ruling is in force.
-fn model_decision(made: [Edition], record: Record, edition: Int) -> Text? {
+pub fn model_decision(made: [Edition], record: Record, edition: Int) -> Text? {
   decision = try record.rulings.filter(it => it.edition == edition).last()?.decision
   fitting = model_choices(made, record, edition)
   is_covered = Set.of(decision.among).has_all(Set.of(fitting))
@@ -208,7 +238,7 @@ fn model_decision(made: [Edition], record: Record, edition: Int) -> Text? {
   none
 }
 
-fn model_restated(made: [Edition], record: Record, edition: Int) -> RestatedView {
+pub fn model_restated(made: [Edition], record: Record, edition: Int) -> RestatedView {
   (species, added) = model_group(made, record, edition)
   parts = species + added.map(((number, name)) => "{name} (added in edition {number})")
   added_later = added.map(((added_in, name)) => LaterSpecies { name, added_in })
@@ -233,13 +263,13 @@ fn model_restated(made: [Edition], record: Record, edition: Int) -> RestatedView
   RestatedView { edition, group: format.Flat(group), ambiguous_since, ruled_in }
 }
 
-fn model_selects(selection: Selection, seen: Observation) -> Bool {
+pub fn model_selects(selection: Selection, seen: Observation) -> Bool {
   (selection.region else seen.region) == seen.region
     and (selection.filed_as else seen.species) == seen.species
     and (selection.since else seen.date) <= seen.date <= (selection.until else seen.date)
 }
 
-fn model_totals(made: [Edition], filed: [Record], edition: Int) -> Totals {
+pub fn model_totals(made: [Edition], filed: [Record], edition: Int) -> Totals {
   var lines = List<Line>(), birds = 0, ambiguous_birds = 0
   for record in filed {
     (group, count) = (model_restated(made, record, edition).group, record.observation.count)
@@ -264,7 +294,7 @@ test "records and totals agree with the model under every edition" (seed: u64) {
   (history, filed) = (History(made), state.records.all().values())
 
   for edition in 1..=made.size {
-    listed = editions.species_of(made[..edition])
+    listed = model_checklist(made[..edition])
     for record in filed {
       restated = history.restate(record, edition)
       expect views.restated_view(restated, edition) == model_restated(made, record, edition)

@@ -1,0 +1,213 @@
+// Sends random drafts, filings, rulings and withdrawals to the real server, and compares its
+// replies with the model's. This covers the handlers, which feed the proved functions and send
+// their answers.
+import json
+import random
+import server/scenarios { TestClient }
+import ./checklist { Addition }
+import ./editions { Edition }
+import ./model { pick }
+import ./records { Record }
+import ./rulings { Decision, Ruling }
+import ./scenes { People, rule, with_count, withdraw }
+import ./totals { Selection, Tally }
+
+with scenarios
+
+// What the server should hold. `ids` has the id of each record in `filed`.
+data Count { made: List<Edition>, filed: List<Record> = [], ids: List<Text> = [] }
+
+fn Count.published(self) -> List<Edition> { @made.filter(it => it.published_at is not none) }
+
+fn Count.draft(edit self, edit rng: random.Rng, people: People) {
+  changes = model.random_changes(edit rng, @published())
+  (sent, number) = (changes.map(it => json.encode(it)).join(","), @published().size + 1)
+  if @made.get(number - 1)?.revision is some(revision) {
+    expect people.redraft(number, revision, sent).status() == 200
+    @made[number - 1] = Edition { title: "Next", changes, revision: revision + 1 }
+  } else {
+    expect people.draft(sent).status() == 201
+    @made.push(Edition { title: "Next", changes })
+  }
+}
+
+fn Count.publish(edit self, people: People) {
+  number = @made.size
+  status = people.publish_draft(number, @made[number - 1].revision).status()
+  expect status == if @published().size < number { 200 } else { 409 }
+  @made[number - 1].published_at = Moment.epoch()
+}
+
+fn Count.file(edit self, edit rng: random.Rng, people: People) {
+  seen = model.random_observation(edit rng, @published())
+  @ids.push(people.file(seen.edition, seen.species, seen.region, "{seen.date}", seen.count))
+  @filed.push(Record { observation: seen, filed_by: "recorder", filed_at: Moment.epoch() })
+}
+
+// Asks for a ruling or a withdrawal, which has to be accepted just when the model allows it.
+fn Count.review(edit self, edit rng: random.Rng, people: People) {
+  (at, edition) = (rng.below(@filed.size), 1 + rng.below(@made.size))
+  region = @filed[at].observation.region
+  reviewer = if region == "west" { people.western } else { people.northern }
+  among = model.model_choices(@made, @filed[at], edition)
+  var decision: Decision? = none, is_possible = false, status = 0
+  if rng.below(4) == 0 {
+    is_possible = @filed[at].rulings.last_where(it => it.edition == edition)?.decision is not none
+    status = withdraw(reviewer, edition, [@ids[at]]).status()
+  } else {
+    species = pick(edit rng, if among.is_empty() { model.names } else { among })
+    (decision, is_possible) = (Decision { species, among }, among.size > 1)
+    status = rule(reviewer, edition, [@ids[at]], species, among.reversed()).status()
+  }
+
+  // Nobody reviews the east.
+  expect status == if region == "east" { 403 } else if is_possible { 204 } else { 409 }
+  if status != 204 { return }
+  ruling = Ruling {
+    edition,
+    decision,
+    reason: "",
+    reviewer: reviewer.name,
+    made_at: Moment.epoch(),
+  }
+
+  @filed[at].rulings.push(ruling)
+}
+
+fn check_record(reader: TestClient, made: [Edition], id: Str, record: Record) {
+  shown = reader.get("/records/{id}")
+  expect shown.json_at("observation") == json.encode(record.observation)
+  expect shown.json_at("restated")
+    == json.encode(List.filled_by(made.size, i => model.model_restated(made, record, i + 1)))
+
+  visible = record.rulings.filter(ruling => ruling.edition <= made.size)
+  expect shown.int_at("rulings.size") == visible.size
+  for i, ruling in visible {
+    is_in_force = model.model_decision(made, record, ruling.edition) is not none
+      and visible[i + 1..].all(later => later.edition != ruling.edition)
+    expect shown.int_at("rulings.{i}.edition") == ruling.edition
+    expect shown.text_at("rulings.{i}.reviewer") == ruling.reviewer
+    expect shown.json_at("rulings.{i}.is_in_force") == "{is_in_force}"
+    if ruling.decision is some(decision) {
+      expect shown.json_at("rulings.{i}.decision") == json.encode(decision)
+    }
+  }
+}
+
+fn query_for(selection: Selection) -> Text {
+  var query = "limit=1000"
+  if selection.region is some(region) { query.add("&region={region}") }
+  if selection.since is some(since) { query.add("&since={since}") }
+  if selection.until is some(until) { query.add("&until={until}") }
+  if selection.filed_as is some(name) { query.add("&filed_as={name}") }
+  query
+}
+
+fn has_status(made: [Edition], record: Record, edition: Int, status: Str) -> Bool {
+  is_ambiguous = model.model_restated(made, record, edition).group.value.is_ambiguous
+  match status {
+    "ambiguous" => is_ambiguous
+    "ruled" => model.model_decision(made, record, edition) is not none
+    else => is_ambiguous
+      and edition > record.observation.edition
+      and not model.model_restated(made, record, edition - 1).group.value.is_ambiguous
+  }
+}
+
+fn Count.check_counts(
+  self,
+  reader: TestClient,
+  made: [Edition],
+  edition: Int,
+  selection: Selection,
+) {
+  query = query_for(selection)
+  selected = @filed.filter(record => model.model_selects(selection, record.observation))
+  expect reader.get("/editions/{edition}/totals?{query}").body
+    == json.encode(model.model_totals(made, selected, edition))
+
+  preview = reader.get("/editions/{edition}/preview?{query}")
+  regions = Set.of(selected.map(record => record.observation.region)).keys().sorted()
+  expect preview.int_at("regions.size") == regions.size
+  for status in ["ambiguous", "newly_ambiguous", "ruled"] {
+    found = selected
+      .filter(record => has_status(made, record, edition, status))
+      .map(record => record.observation)
+    page = reader.get("/editions/{edition}/records?status={status}&{query}")
+    expect List.filled_by(page.int_at("records.size"), i => page.json_at("records.{i}.observation"))
+      == found.map(seen => json.encode(seen))
+
+    for i, region in regions {
+      counts = found.filter(seen => seen.region == region).map(seen => seen.count)
+      expect preview.text_at("regions.{i}.region") == region
+      expect preview.json_at("regions.{i}.{status}")
+        == json.encode(Tally { birds: counts.sum(), records: counts.size })
+    }
+  }
+}
+
+// Under each edition that lists the name, just one meaning covers it, and that ends in the species
+// that it leads to.
+fn check_trace(reader: TestClient, made: [Edition], name: Text) {
+  trace = reader.get("/trace?name={name}")
+  size = if trace.status() == 404 { 0 } else { trace.int_at("meanings.size") }
+  for edition in 1..=made.size {
+    var descendants: List<Text> = [name], latest = List<Text>()
+    for later in made[edition..] {
+      descendants = descendants.flat_map(was => model.model_successors(later.changes, was))
+      descendants = model.names.filter(it => descendants.has(it))
+    }
+
+    for i in 0..size {
+      meaning = "meanings.{i}"
+      if trace.int_at("{meaning}.first_edition")
+          <= edition
+          <= trace.int_at("{meaning}.last_edition") {
+        latest.push(trace.json_at("{meaning}.latest_species"))
+      }
+    }
+
+    if model.model_checklist(made[..edition]).has(name) {
+      expect latest == [json.encode(descendants)]
+    } else {
+      expect latest.is_empty()
+    }
+  }
+}
+
+// `made` has the editions that this reader may see.
+fn Count.check_reads(self, edit rng: random.Rng, reader: TestClient, made: [Edition]) {
+  for at, record in @filed { check_record(reader, made, @ids[at], record) }
+  for name in model.names { check_trace(reader, made, name) }
+  for edition in 1..=made.size {
+    expect reader.get("/editions/{edition}/species").json_at("species")
+      == json.encode(model.model_checklist(made[..edition]))
+    @check_counts(reader, made, edition, Selection {})
+    @check_counts(reader, made, edition, model.random_selection(edit rng))
+  }
+}
+
+test "the server agrees with the model, for an editor and for a volunteer" (seed: u64) {
+  set_time_limit(120s)
+  with_count(people => {
+    first = Edition {
+      title: "Next",
+      changes: [:add(Addition { species: ["Crow", "Raven", "Wren"] })],
+      published_at: Moment.epoch(),
+    }
+
+    var rng = random.new(seed), count = Count { made: [first] }
+    for _ in 0..4 { count.file(edit rng, people) }
+    for _ in 0..80 {
+      match rng.below(16) {
+        0 | 1 => count.draft(edit rng, people)
+        2 => count.publish(people)
+        3 => count.file(edit rng, people)
+        else => count.review(edit rng, people)
+      }
+    }
+
+    count.check_reads(edit rng, people.editor, count.made)
+    count.check_reads(edit rng, people.volunteer, count.published())
+  })
+}
