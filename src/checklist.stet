@@ -30,7 +30,13 @@ pub data Split { from: Name, into: List<Successor> }
 // A successor with no ranges may be found anywhere, all year.
 pub data Successor { name: Name, ranges: List<Range> = [] }
 
+pub spec fn Successor.is_found_at(self, region: Str, date: time.Date) -> Bool {
+  @ranges.size == 0 or any range in @ranges { range.covers(region, date) }
+}
+
 pub fn Successor.fits(self, region: Str, date: time.Date) -> Bool {
+  claim result == @is_found_at(region, date)
+
   @ranges.is_empty() or @ranges.any(range => range.includes(region, date))
 }
 

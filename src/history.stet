@@ -39,9 +39,9 @@ spec fn Step.allows(self, was: Text, now: Text, region: Str, date: time.Date) ->
 }
 
 spec fn is_candidate(successors: [Successor], name: Text, region: Str, date: time.Date) -> Bool {
-  fits_none = every successor in successors { not successor.fits(region, date) }
+  fits_none = every successor in successors { not successor.is_found_at(region, date) }
   any successor in successors {
-    successor.name == name and (fits_none or successor.fits(region, date))
+    successor.name == name and (fits_none or successor.is_found_at(region, date))
   }
 }
 

@@ -44,7 +44,15 @@ fn Season.includes(self, date: time.Date) -> Bool {
 // A range with no regions is in all of them, and one with no season lasts all year.
 pub data Range is Json { regions: List<RegionCode> = [], season: Season? = none }
 
+pub spec fn Range.covers(self, region: Str, date: time.Date) -> Bool {
+  if @regions.size > 0 and every code in @regions { code != region } { return false }
+  season = @season else return true
+  season.days_until(date.month, date.day) <= season.days_until(season.to.month, season.to.day)
+}
+
 pub fn Range.includes(self, region: Str, date: time.Date) -> Bool {
+  claim result == @covers(region, date)
+
   is_in_region = @regions.is_empty() or @regions.any(code => code == region)
   is_in_region and if @season is some(season) { season.includes(date) } else { true }
 }

@@ -20,7 +20,15 @@ pub data Selection is http.Query {
   filed_as: Text? = none,
 }
 
+spec fn Selection.asks_for(self, seen: Observation) -> Bool {
+  (@region is none or @region == seen.region)
+    and (@filed_as is none or @filed_as == seen.species)
+    and (@since else seen.date) <= seen.date <= (@until else seen.date)
+}
+
 pub fn Selection.includes(self, seen: Observation) -> Bool {
+  claim result == @asks_for(seen)
+
   if @region is some(region) and seen.region != region { return false }
   if @since is some(since) and seen.date < since { return false }
   if @until is some(until) and seen.date > until { return false }
@@ -46,7 +54,7 @@ spec fn birds_reported(records: SpecMap<Text, Record>, selection: Selection) -> 
 }
 
 spec fn birds_selected(record: Record, selection: Selection) -> Int {
-  if selection.includes(record.observation) { record.observation.count } else { 0 }
+  if selection.asks_for(record.observation) { record.observation.count } else { 0 }
 }
 
 proof fn one_row_apart(
