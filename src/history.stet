@@ -4,6 +4,7 @@ import json { Json }
 import time
 import ./checklist { Change, Successor }
 import ./editions { Edition }
+import ./lineage
 import ./records { Observation, Record }
 import ./rulings
 
@@ -18,43 +19,69 @@ pub fn Group.is_ambiguous(self) -> Bool { @species.size + @added_later.size > 1 
 
 // One edition's changes, by the names that they touch.
 type Step {
-  successors: Map<Text, List<Successor>> = Map(),  // by old name
-  predecessors: Map<Text, List<Text>> = Map(),     // by new name, and empty for an addition
+  changes: ProofOnly<List<Change>>,
+  successors: Map<Text, List<Successor>>,  // by old name
+  predecessors: Map<Text, List<Text>>,     // by new name, and empty for an addition
+}
+  claim every name: Text { has_successors(@successors, @changes, name) }
+
+spec fn has_successors(
+  successors: Map<Text, List<Successor>>,
+  changes: [Change],
+  name: Text,
+) -> Bool {
+  change = lineage.change_replacing(changes, name) else return not successors.has(name)
+  successors.get(name) is some(found) and lineage.are_successors(found, change)
 }
 
 fn Step.new(changes: [Change]) -> Step {
-  var step = Step {}
-  for change in changes {
-    for name in change.old_names() { step.successors[name] = change.successors() }
-    for name in change.new_names() { step.predecessors[name] = change.old_names() }
+  claim result.changes == changes
+
+  var successors = Map<Text, List<Successor>>(), predecessors = Map<Text, List<Text>>()
+  for at, change in changes {
+    invariant every name: Text { has_successors(successors, changes[..at], name) }
+
+    add_successors(edit successors, change)
+    for name in change.new_names() { predecessors[name] = change.old_names() }
   }
 
-  step
+  Step { changes: proof_only(changes), successors, predecessors }
 }
 
-// Whether a bird that was of the species `was` before this step may be of `now` after it.
-spec fn Step.allows(self, was: Text, now: Text, region: Str, date: time.Date) -> Bool {
-  successors = @successors.get(was) else return now == was
-  is_candidate(successors, now, region, date)
-}
+fn add_successors(edit successors: Map<Text, List<Successor>>, change: Change) {
+  claim every name: Text {
+    if lineage.replaces(change, name) {
+      successors.get(name) is some(found) and lineage.are_successors(found, change)
+    } else {
+      successors.get(name) == (old successors).get(name)
+    }
+  }
 
-spec fn is_candidate(successors: [Successor], name: Text, region: Str, date: time.Date) -> Bool {
-  fits_none = every successor in successors { not successor.is_found_at(region, date) }
-  any successor in successors {
-    successor.name == name and (fits_none or successor.is_found_at(region, date))
+  old_names = change.old_names()
+  for at, replaced in old_names {
+    invariant every name: Text {
+      if old_names[..at].has(name) {
+        successors.get(name) is some(found) and lineage.are_successors(found, change)
+      } else {
+        successors.get(name) == (old successors).get(name)
+      }
+    }
+
+    successors[replaced] = change.successors()
   }
 }
 
 // Returns the species that a bird of any of `species`, seen there and then, may be after this step.
 fn Step.carry(self, species: [Text], region: Str, date: time.Date) -> List<Text> {
   claim every now: Text {
-    result.has(now) == any was in species { @allows(was, now, region, date) }
+    result.has(now) == any was in species { lineage.becomes(@changes, was, now, region, date) }
   }
 
   var carried = List<Text>()
   for at, name in species {
     invariant every now: Text {
-      carried.has(now) == any was in species[..at] { @allows(was, now, region, date) }
+      carried.has(now)
+        == any was in species[..at] { lineage.becomes(@changes, was, now, region, date) }
     }
 
     if @successors.get(name) is some(successors) {
@@ -69,10 +96,9 @@ fn Step.carry(self, species: [Text], region: Str, date: time.Date) -> List<Text>
   carried
 }
 
-// A bird that's outside every successor's range could be any of them.
 fn candidates(successors: [Successor], region: Str, date: time.Date) -> List<Text> {
   claim every name: Text {
-    result.has(name) == is_candidate(successors, name, region, date)
+    result.has(name) == lineage.is_candidate(successors, name, region, date)
   }
 
   fitting = successors.filter(successor => successor.fits(region, date))
@@ -97,22 +123,17 @@ fn Step.undo(self, edit group: Group, number: Int) {
 }
 
 // The step at position n - 1 leads to edition n.
-pub type History { steps: List<Step> }
+pub type History { pub readonly editions: ProofOnly<List<Edition>>, steps: List<Step> }
+  claim @steps.size == @editions.size
+  claim every at, step in @steps { step.changes == @editions[at].changes }
 
 pub fn History.new(editions: [Edition]) -> History {
-  History { steps: editions.map(edition => Step(edition.changes)) }
+  claim result.editions == editions
+
+  History { editions: proof_only(editions), steps: editions.map(edition => Step(edition.changes)) }
 }
 
 pub fn History.last_edition(self) -> Int { @steps.size }
-
-// Whether the editions' changes alone, with no ruling, allow that the bird was of this species.
-spec fn History.allows(self, seen: Observation, edition: Int, name: Text) -> Bool {
-  if edition <= seen.edition or not 1 <= edition <= @steps.size { return name == seen.species }
-  any was: Text {
-    @allows(seen, edition - 1, was)
-      and @steps[edition - 1].allows(was, name, seen.region, seen.date)
-  }
-}
 
 // How a record counts under one edition. `ambiguous_since` is the edition whose split made it
 // ambiguous, if one did, and `ruled_in` is that of the last ruling that this rests on.
@@ -124,7 +145,9 @@ pub fn History.restate(self, record: Record, edition: Int) -> Restated {
   // A record's group has every species that it fits, unless a reviewer has decided it.
   claim if edition >= record.observation.edition and result.ruled_in is none {
     every name: Text {
-      if @allows(record.observation, edition, name) { result.group.species.has(name) }
+      if lineage.allows(@editions, record.observation, edition, name) {
+        result.group.species.has(name)
+      }
     }
   }
 
@@ -134,7 +157,9 @@ pub fn History.restate(self, record: Record, edition: Int) -> Restated {
 
   // Not even a ruling gives it a species that it doesn't fit.
   claim if edition >= record.observation.edition {
-    every name in result.group.species { @allows(record.observation, edition, name) }
+    every name in result.group.species {
+      lineage.allows(@editions, record.observation, edition, name)
+    }
   }
 
   if edition >= record.observation.edition { return @carry_forward(record, edition) }
@@ -148,7 +173,9 @@ fn History.carry_forward(self, record: Record, edition: Int) -> Restated {
   require 1 <= record.observation.edition <= edition <= @last_edition()
   claim if result.ruled_in is none {
     every name: Text {
-      if @allows(record.observation, edition, name) { result.group.species.has(name) }
+      if lineage.allows(@editions, record.observation, edition, name) {
+        result.group.species.has(name)
+      }
     }
   }
 
@@ -156,12 +183,14 @@ fn History.carry_forward(self, record: Record, edition: Int) -> Restated {
     number <= edition and rulings.has_decision(record.rulings, number)
   }
 
-  claim every name in result.group.species { @allows(record.observation, edition, name) }
+  claim every name in result.group.species {
+    lineage.allows(@editions, record.observation, edition, name)
+  }
 
   seen = record.observation
   var species: List<Text> = [seen.species], ambiguous_since: Int? = none, ruled_in: Int? = none
   for at in seen.edition..edition {
-    invariant every name in species { @allows(seen, at, name) }
+    invariant every name in species { lineage.allows(@editions, seen, at, name) }
 
     (step, number) = (@steps[at], at + 1)
     if species.any(name => step.successors.has(name)) {

@@ -1,0 +1,68 @@
+// Says which species a record belongs to under each edition, in terms of the changes that the
+// editors wrote. Only claims use this. It's what history.stet is proved to work out, so it calls
+// none of that code.
+import time
+import ./checklist { Change, Successor }
+import ./editions { Edition }
+import ./records { Observation }
+
+pub spec fn replaces(change: Change, name: Text) -> Bool {
+  match change {
+    :add(_) => false
+    :rename(rename) => rename.from == name
+    :merge(merger) => any merged in merger.from { merged == name }
+    :split(split) => split.from == name
+  }
+}
+
+// A bird that's outside every successor's range could be any of them.
+pub spec fn is_candidate(
+  successors: [Successor],
+  name: Text,
+  region: Str,
+  date: time.Date,
+) -> Bool {
+  fits_none = every successor in successors { not successor.is_found_at(region, date) }
+  any successor in successors {
+    successor.name == name and (fits_none or successor.is_found_at(region, date))
+  }
+}
+
+pub spec fn leads_to(change: Change, now: Text, region: Str, date: time.Date) -> Bool {
+  match change {
+    :add(_) => false
+    :rename(rename) => rename.to == now
+    :merge(merger) => merger.to == now
+    :split(split) => is_candidate(split.into, now, region, date)
+  }
+}
+
+pub spec fn are_successors(found: [Successor], change: Change) -> Bool {
+  match change {
+    :add(_) => true
+    :rename(rename) => found.size == 1 and found[0].name == rename.to
+    :merge(merger) => found.size == 1 and found[0].name == merger.to
+    :split(split) => found == split.into
+  }
+}
+
+// A valid edition has at most one such change.
+pub spec fn change_replacing(changes: [Change], name: Text) -> Change? {
+  last = try changes.last()
+  if replaces(last, name) { last } else { change_replacing(changes[..changes.size - 1], name) }
+}
+
+// Whether a bird that was of the species `was` before these changes may be of `now` after them.
+pub spec fn becomes(changes: [Change], was: Text, now: Text, region: Str, date: time.Date) -> Bool {
+  change = change_replacing(changes, was) else return now == was
+  leads_to(change, now, region, date)
+}
+
+// Whether the editions' changes alone, with no ruling, allow that the bird was of this species.
+pub spec fn allows(editions: [Edition], seen: Observation, edition: Int, name: Text) -> Bool {
+  if edition <= seen.edition or not 1 <= edition <= editions.size { return name == seen.species }
+  any was: Text {
+    allows(editions, seen, edition - 1, was)
+      and becomes(editions[edition - 1].changes, was, name, seen.region, seen.date)
+  }
+}
