@@ -77,6 +77,8 @@ fn Step.carry(self, species: [Text], region: Str, date: time.Date) -> List<Text>
     result.has(now) == any was in species { lineage.becomes(@changes, was, now, region, date) }
   }
 
+  claim lineage.is_ascending(result)
+
   var carried = List<Text>()
   for at, name in species {
     invariant every now: Text {
@@ -142,6 +144,16 @@ pub data Restated { group: Group, ambiguous_since: Int? = none, ruled_in: Int? =
 pub fn History.restate(self, record: Record, edition: Int) -> Restated {
   require 1 <= edition <= @last_edition(), 1 <= record.observation.edition <= @last_edition()
 
+  // Under its own edition or a later one, a record has the species that its reviewer chose, or else
+  // just those that it fits. That goes for a species that's split again after a ruling, too.
+  claim if edition >= record.observation.edition {
+    result.group.added_later.is_empty() and every name: Text {
+      result.group.species.has(name) == lineage.counts_as(@editions, record, edition, name)
+    }
+  }
+
+  claim (result.ruled_in == edition) == (lineage.decided(@editions, record, edition) is not none)
+
   // A record's group has every species that it fits, unless a reviewer has decided it.
   claim if edition >= record.observation.edition and result.ruled_in is none {
     every name: Text {
@@ -152,7 +164,7 @@ pub fn History.restate(self, record: Record, edition: Int) -> Restated {
   }
 
   claim if result.ruled_in is some(number) {
-    number <= edition and rulings.has_decision(record.rulings, number)
+    number <= edition and lineage.last_decision(record.rulings, number) is not none
   }
 
   // Not even a ruling gives it a species that it doesn't fit.
@@ -171,6 +183,12 @@ pub fn History.restate(self, record: Record, edition: Int) -> Restated {
 
 fn History.carry_forward(self, record: Record, edition: Int) -> Restated {
   require 1 <= record.observation.edition <= edition <= @last_edition()
+  claim result.group.added_later.is_empty() and lineage.is_ascending(result.group.species)
+  claim every name: Text {
+    result.group.species.has(name) == lineage.counts_as(@editions, record, edition, name)
+  }
+
+  claim (result.ruled_in == edition) == (lineage.decided(@editions, record, edition) is not none)
   claim if result.ruled_in is none {
     every name: Text {
       if lineage.allows(@editions, record.observation, edition, name) {
@@ -180,7 +198,7 @@ fn History.carry_forward(self, record: Record, edition: Int) -> Restated {
   }
 
   claim if result.ruled_in is some(number) {
-    number <= edition and rulings.has_decision(record.rulings, number)
+    number <= edition and lineage.last_decision(record.rulings, number) is not none
   }
 
   claim every name in result.group.species {
@@ -190,6 +208,13 @@ fn History.carry_forward(self, record: Record, edition: Int) -> Restated {
   seen = record.observation
   var species: List<Text> = [seen.species], ambiguous_since: Int? = none, ruled_in: Int? = none
   for at in seen.edition..edition {
+    invariant lineage.is_ascending(species)
+    invariant every name: Text {
+      species.has(name) == lineage.counts_as(@editions, record, at, name)
+    }
+
+    invariant if ruled_in is some(last) { last <= at }
+    invariant (ruled_in == at) == (lineage.decided(@editions, record, at) is not none)
     invariant every name in species { lineage.allows(@editions, seen, at, name) }
 
     (step, number) = (@steps[at], at + 1)
@@ -197,6 +222,7 @@ fn History.carry_forward(self, record: Record, edition: Int) -> Restated {
       species = step.carry(species, seen.region, seen.date)
     }
 
+    proof settles_as_decided(@editions, record, number, species)
     if rulings.chosen(record.rulings, number, species) is some(name) {
       species = [name]
       ruled_in = number
@@ -208,10 +234,47 @@ fn History.carry_forward(self, record: Record, edition: Int) -> Restated {
   Restated { group: Group { species }, ambiguous_since, ruled_in }
 }
 
+proof fn settles_as_decided(editions: [Edition], record: Record, edition: Int, group: List<Text>) {
+  require lineage.is_ascending(group)
+  require every name: Text {
+    group.has(name) == lineage.fits(editions, record, edition, name)
+  }
+
+  claim if lineage.last_decision(record.rulings, edition) is some(decision)
+      and decision.settles(group) {
+    lineage.decided(editions, record, edition) == decision.species
+  } else {
+    lineage.decided(editions, record, edition) is none
+  }
+
+  if lineage.last_decision(record.rulings, edition) is some(decision) {
+    prove if group.size > 1 {
+      group[0] != group[1]
+        and lineage.fits(editions, record, edition, group[0])
+        and lineage.fits(editions, record, edition, group[1])
+    }
+
+    prove if group.has(decision.species) {
+      (group.size > 1) == any other: Text {
+        other != decision.species and lineage.fits(editions, record, edition, other)
+      }
+    }
+
+    prove (every name in group { decision.among.has(name) }) == every name: Text {
+      if lineage.fits(editions, record, edition, name) { decision.among.has(name) }
+    }
+  }
+}
+
 // Returns the species that a reviewer may choose from under this edition, whether or not one has
 // already been chosen. There are none unless the record was filed under an earlier edition.
 pub fn History.choices(self, record: Record, edition: Int) -> List<Text> {
   require 1 <= edition <= @last_edition()
+  claim every name: Text {
+    result.has(name) == lineage.fits(@editions, record, edition, name)
+  }
+
+  claim lineage.is_ascending(result)
 
   seen = record.observation
   if edition <= seen.edition { return [] }

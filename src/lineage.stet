@@ -4,7 +4,8 @@
 import time
 import ./checklist { Change, Successor }
 import ./editions { Edition }
-import ./records { Observation }
+import ./records { Observation, Record }
+import ./rulings { Decision, Ruling }
 
 pub spec fn replaces(change: Change, name: Text) -> Bool {
   match change {
@@ -65,4 +66,56 @@ pub spec fn allows(editions: [Edition], seen: Observation, edition: Int, name: T
     allows(editions, seen, edition - 1, was)
       and becomes(editions[edition - 1].changes, was, name, seen.region, seen.date)
   }
+}
+
+// The decision in the last ruling under this edition. It's none if that was a withdrawal.
+pub spec fn last_decision(rulings: [Ruling], edition: Int) -> Decision? {
+  last = try rulings.last()
+  if last.edition == edition { return last.decision }
+  last_decision(rulings[..rulings.size - 1], edition)
+}
+
+// Whether the record fits this species, given the rulings under earlier editions but not this one.
+pub spec fn fits(editions: [Edition], record: Record, edition: Int, name: Text) -> Bool {
+  decreases (max(edition, 0), 0)
+
+  seen = record.observation
+  if edition <= seen.edition or not 1 <= edition <= editions.size { return false }
+  any was: Text {
+    counts_as(editions, record, edition - 1, was)
+      and becomes(editions[edition - 1].changes, was, name, seen.region, seen.date)
+  }
+}
+
+// The species that a reviewer chose under this edition. Their decision stands if the record fits
+// that species and another, and they considered each one that it fits.
+pub spec fn decided(editions: [Edition], record: Record, edition: Int) -> Text? {
+  decreases (max(edition, 0), 1)
+
+  decision = try last_decision(record.rulings, edition)
+  is_possible = fits(editions, record, edition, decision.species)
+  is_in_doubt = any other: Text {
+    other != decision.species and fits(editions, record, edition, other)
+  }
+
+  is_covered = every name: Text {
+    if fits(editions, record, edition, name) { decision.among.has(name) }
+  }
+
+  if is_possible and is_in_doubt and is_covered { decision.species } else { none }
+}
+
+// Whether this species is in the record's group, under the edition that it was filed under or a
+// later one.
+pub spec fn counts_as(editions: [Edition], record: Record, edition: Int, name: Text) -> Bool {
+  decreases (max(edition, 0), 2)
+
+  if edition <= record.observation.edition { return name == record.observation.species }
+  chosen = decided(editions, record, edition) else return fits(editions, record, edition, name)
+  name == chosen
+}
+
+// In order, with no repeats.
+pub spec fn is_ascending(names: [Text]) -> Bool {
+  every i in 1..names.size { names[i - 1] < names[i] }
 }

@@ -1,5 +1,6 @@
 // Reviewers' rulings on ambiguous records.
 import json { Json }
+import ./lineage
 
 // `among` is the group that the reviewer chose from.
 pub data Decision is Json { species: Text, among: List<Text> }
@@ -16,22 +17,19 @@ pub fn Decision.settles(self, group: [Text]) -> Bool {
 
 // Returns the position of the ruling that counts under this edition, which is the latest.
 pub fn latest(rulings: [Ruling], edition: Int) -> Int? {
-  rulings.find_last_where(ruling => ruling.edition == edition)
-}
+  claim lineage.last_decision(rulings, edition)
+    == if result is some(at) { rulings[at].decision } else { none }
 
-// Whether a reviewer has made a decision under this edition that's been neither replaced nor
-// withdrawn.
-pub spec fn has_decision(rulings: [Ruling], edition: Int) -> Bool {
-  any at in 0..rulings.size {
-    rulings[at].edition == edition
-      and rulings[at].decision is not none
-      and every later in at + 1..rulings.size { rulings[later].edition != edition }
-  }
+  rulings.find_last_where(ruling => ruling.edition == edition)
 }
 
 // Returns the species that a reviewer has chosen from this group, if their decision stands.
 pub fn chosen(rulings: [Ruling], edition: Int, group: [Text]) -> Text? {
-  claim if result is some(name) { group.has(name) and has_decision(rulings, edition) }
+  claim if lineage.last_decision(rulings, edition) is some(decision) and decision.settles(group) {
+    result == decision.species
+  } else {
+    result is none
+  }
 
   decision = try rulings[try latest(rulings, edition)].decision
   if decision.settles(group) { decision.species } else { none }
