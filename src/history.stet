@@ -24,6 +24,7 @@ type Step {
   predecessors: Map<Text, List<Text>>,     // by new name, and empty for an addition
 }
   claim every name: Text { has_successors(@successors, @changes, name) }
+  claim every name: Text { has_predecessors(@predecessors, @changes, name) }
 
 spec fn has_successors(
   successors: Map<Text, List<Successor>>,
@@ -34,15 +35,30 @@ spec fn has_successors(
   successors.get(name) is some(found) and lineage.are_successors(found, change)
 }
 
+spec fn has_predecessors(
+  predecessors: Map<Text, List<Text>>,
+  changes: [Change],
+  name: Text,
+) -> Bool {
+  change = lineage.change_introducing(changes, name) else return not predecessors.has(name)
+  predecessors.get(name) is some(found) and are_predecessors(found, change)
+}
+
+spec fn are_predecessors(found: [Text], change: Change) -> Bool {
+  found.is_empty() == (change is :add(_))
+    and every name: Text { found.has(name) == lineage.replaces(change, name) }
+}
+
 fn Step.new(changes: [Change]) -> Step {
   claim result.changes == changes
 
   var successors = Map<Text, List<Successor>>(), predecessors = Map<Text, List<Text>>()
   for at, change in changes {
     invariant every name: Text { has_successors(successors, changes[..at], name) }
+    invariant every name: Text { has_predecessors(predecessors, changes[..at], name) }
 
     add_successors(edit successors, change)
-    for name in change.new_names() { predecessors[name] = change.old_names() }
+    add_predecessors(edit predecessors, change)
   }
 
   Step { changes: proof_only(changes), successors, predecessors }
@@ -68,6 +84,28 @@ fn add_successors(edit successors: Map<Text, List<Successor>>, change: Change) {
     }
 
     successors[replaced] = change.successors()
+  }
+}
+
+fn add_predecessors(edit predecessors: Map<Text, List<Text>>, change: Change) {
+  claim every name: Text {
+    if lineage.introduces(change, name) {
+      predecessors.get(name) is some(found) and are_predecessors(found, change)
+    } else {
+      predecessors.get(name) == (old predecessors).get(name)
+    }
+  }
+
+  (old_names, new_names) = (change.old_names(), change.new_names())
+  prove are_predecessors(old_names, change)
+  prove every name: Text { new_names.has(name) == lineage.introduces(change, name) }
+  for at, introduced in new_names {
+    invariant every name: Text {
+      predecessors.get(name)
+        == if new_names[..at].has(name) { some(old_names) } else { (old predecessors).get(name) }
+    }
+
+    predecessors[introduced] = old_names
   }
 }
 
@@ -107,11 +145,38 @@ fn candidates(successors: [Successor], region: Str, date: time.Date) -> List<Tex
   if fitting.is_empty() { successors.map(it => it.name) } else { fitting.map(it => it.name) }
 }
 
+spec fn Step.adds(self, species: [Text], number: Int, later: LaterSpecies) -> Bool {
+  later.added_in == number
+    and species.has(later.name)
+    and lineage.change_introducing(@changes, later.name) is some(:add(_))
+}
+
 // Takes a group from edition `number`, which this step leads to, back to the one before.
 fn Step.undo(self, edit group: Group, number: Int) {
+  claim every was: Text {
+    group.species.has(was) == any now in old group.species { lineage.came_from(@changes, was, now) }
+  }
+
+  claim every later: LaterSpecies {
+    group.added_later.has(later)
+      == ((old group.added_later).has(later) or @adds(old group.species, number, later))
+  }
+
+  claim if lineage.is_ascending(old group.species) { lineage.is_ascending(group.species) }
+
   if not group.species.any(name => @predecessors.has(name)) { return }
 
-  for name in replace(edit group.species, []) {
+  newer = replace(edit group.species, [])
+  for at, name in newer {
+    invariant every was: Text {
+      group.species.has(was) == any now in newer[..at] { lineage.came_from(@changes, was, now) }
+    }
+
+    invariant every later: LaterSpecies {
+      group.added_later.has(later)
+        == ((old group.added_later).has(later) or @adds(newer[..at], number, later))
+    }
+
     match @predecessors.get(name) {
       none => group.species.push(name)
       some([]) => group.added_later.push(LaterSpecies { name, added_in: number })
@@ -152,6 +217,11 @@ pub fn History.restate(self, record: Record, edition: Int) -> Restated {
     }
   }
 
+  claim if edition < record.observation.edition {
+    @is_older_group(record.observation, edition, result.group)
+  }
+
+  claim lineage.is_ascending(result.group.species)
   claim (result.ruled_in == edition) == (lineage.decided(@editions, record, edition) is not none)
 
   // A record's group has every species that it fits, unless a reviewer has decided it.
@@ -176,9 +246,35 @@ pub fn History.restate(self, record: Record, edition: Int) -> Restated {
 
   if edition >= record.observation.edition { return @carry_forward(record, edition) }
 
-  var group = Group { species: [record.observation.species] }
-  for at in reverse edition..record.observation.edition { @steps[at].undo(edit group, at + 1) }
-  Restated { group }
+  Restated { group: @carry_back(record.observation, edition) }
+}
+
+fn History.carry_back(self, seen: Observation, edition: Int) -> Group {
+  require 1 <= edition <= seen.edition <= @last_edition()
+  claim @is_older_group(seen, edition, result)
+
+  var group = Group { species: [seen.species] }
+  for at in reverse edition..seen.edition {
+    invariant @is_older_group(seen, at, group)
+
+    @steps[at].undo(edit group, at + 1)
+  }
+
+  group
+}
+
+// The group has just the species that the reported one came from. Any that were added after this
+// edition are listed apart.
+spec fn History.is_older_group(self, seen: Observation, edition: Int, group: Group) -> Bool {
+  lineage.is_ascending(group.species)
+    and every name: Text {
+      group.species.has(name) == lineage.is_ancestor(@editions, seen, edition, name)
+    }
+    and every later: LaterSpecies {
+      group.added_later.has(later)
+        == (later.added_in > edition
+          and lineage.is_added_ancestor(@editions, seen, later.added_in, later.name))
+    }
 }
 
 fn History.carry_forward(self, record: Record, edition: Int) -> Restated {

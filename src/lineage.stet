@@ -115,6 +115,50 @@ pub spec fn counts_as(editions: [Edition], record: Record, edition: Int, name: T
   name == chosen
 }
 
+pub spec fn introduces(change: Change, name: Text) -> Bool {
+  match change {
+    :add(addition) => any added in addition.species { added == name }
+    :rename(rename) => rename.to == name
+    :merge(merger) => merger.to == name
+    :split(split) => any successor in split.into { successor.name == name }
+  }
+}
+
+// A valid edition has at most one such change.
+pub spec fn change_introducing(changes: [Change], name: Text) -> Change? {
+  last = try changes.last()
+  if introduces(last, name) { last } else { change_introducing(changes[..changes.size - 1], name) }
+}
+
+// Whether the species that's called `now` after these changes came from `was`.
+pub spec fn came_from(changes: [Change], was: Text, now: Text) -> Bool {
+  change = change_introducing(changes, now) else return was == now
+  replaces(change, was)
+}
+
+// Whether the reported species came from this one, which is of the same edition or an older one.
+pub spec fn is_ancestor(editions: [Edition], seen: Observation, edition: Int, name: Text) -> Bool {
+  decreases max(seen.edition - edition, 0)
+
+  if edition >= seen.edition or not 0 <= edition < editions.size { return name == seen.species }
+  any now: Text {
+    is_ancestor(editions, seen, edition + 1, now)
+      and came_from(editions[edition].changes, name, now)
+  }
+}
+
+// Whether it came from a species that this edition added.
+pub spec fn is_added_ancestor(
+  editions: [Edition],
+  seen: Observation,
+  edition: Int,
+  name: Text,
+) -> Bool {
+  1 <= edition <= min(seen.edition, editions.size)
+    and is_ancestor(editions, seen, edition, name)
+    and change_introducing(editions[edition - 1].changes, name) is some(:add(_))
+}
+
 // In order, with no repeats.
 pub spec fn is_ascending(names: [Text]) -> Bool {
   every i in 1..names.size { names[i - 1] < names[i] }
