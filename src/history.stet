@@ -15,6 +15,8 @@ pub data LaterSpecies is Json { name: Text, added_in: Int }
 // repeats, so records that fit the same species have equal groups.
 pub data Group { species: List<Text>, added_later: List<LaterSpecies> = [] }
 
+pub spec fn Group.size(self) -> Int { @species.size + @added_later.size }
+
 pub fn Group.is_ambiguous(self) -> Bool { @species.size + @added_later.size > 1 }
 
 // One edition's changes, by the names that they touch.

@@ -57,6 +57,41 @@ spec fn birds_selected(record: Record, selection: Selection) -> Int {
   if selection.asks_for(record.observation) { record.observation.count } else { 0 }
 }
 
+// Only claims call this. They can't add up calls of `restate` itself, which may not return.
+fn group_of(history: History, record: Record, edition: Int) -> Group? {
+  last = history.last_edition()
+  if not (1 <= edition <= last and 1 <= record.observation.edition <= last) { return none }
+  history.restate(record, edition).group
+}
+
+spec fn birds_in_group(
+  records: SpecMap<Text, Record>,
+  history: History,
+  selection: Selection,
+  edition: Int,
+  group: Group,
+) -> Int {
+  records.entry_list().sum(entry => if group_of(history, entry.value, edition) == group {
+    birds_selected(entry.value, selection)
+  } else {
+    0
+  })
+}
+
+spec fn birds_in_doubt(
+  records: SpecMap<Text, Record>,
+  history: History,
+  selection: Selection,
+  edition: Int,
+) -> Int {
+  records.entry_list()
+    .sum(entry => if group_of(history, entry.value, edition) is some(group) and group.size() > 1 {
+      birds_selected(entry.value, selection)
+    } else {
+      0
+    })
+}
+
 proof fn one_row_apart(
   records: SpecMap<Text, Record>,
   id: Text,
@@ -68,9 +103,52 @@ proof fn one_row_apart(
     == birds_reported(records.without(id), selection) + birds_selected(record, selection)
 }
 
+proof fn one_row_apart_by_group(
+  records: SpecMap<Text, Record>,
+  id: Text,
+  record: Record,
+  history: History,
+  selection: Selection,
+  edition: Int,
+) {
+  require identical(records.get(id), some(record))
+  claim every group: Group {
+    birds_in_group(records, history, selection, edition, group)
+      == birds_in_group(records.without(id), history, selection, edition, group)
+        + if group_of(history, record, edition) == group {
+          birds_selected(record, selection)
+        } else {
+          0
+        }
+  }
+
+  claim birds_in_doubt(records, history, selection, edition)
+    == birds_in_doubt(records.without(id), history, selection, edition)
+      + if group_of(history, record, edition) is some(group) and group.size() > 1 {
+        birds_selected(record, selection)
+      } else {
+        0
+      }
+}
+
+spec fn birds_tallied(tallies: Map<Group, Tally>, group: Group) -> Int {
+  tallies.get(group)?.birds else 0
+}
+
+spec fn doubt_tallied(tallies: Map<Group, Tally>) -> Int {
+  tallies.entry_list().sum(entry => if entry.key.size() > 1 { entry.value.birds } else { 0 })
+}
+
 fn count_in_group(edit tallies: Map<Group, Tally>, group: Group, seen: Observation) {
   claim tallies.values().sum(tally => tally.birds)
     == (old tallies).values().sum(tally => tally.birds) + seen.count
+  claim every other: Group {
+    birds_tallied(tallies, other)
+      == birds_tallied(old tallies, other) + if other == group { Int(seen.count) } else { 0 }
+  }
+
+  claim doubt_tallied(tallies)
+    == doubt_tallied(old tallies) + if group.size() > 1 { Int(seen.count) } else { 0 }
 
   tallies.get_or_insert(group, Tally {}).add(seen)
 }
@@ -81,18 +159,31 @@ fn tally_by_group(
   selection: Selection,
   edition: Int,
 ) -> Map<Group, Tally> {
-  claim result.values().sum(tally => tally.birds)
-    == birds_reported(state.records.contents(), selection)
+  spec all = state.records.contents()
+  claim result.values().sum(tally => tally.birds) == birds_reported(all, selection)
+  claim every group: Group {
+    birds_tallied(result, group) == birds_in_group(all, history, selection, edition, group)
+  }
+
+  claim doubt_tallied(result) == birds_in_doubt(all, history, selection, edition)
 
   var tallies = Map<Group, Tally>()
-  spec var left = state.records.contents()
+  spec var left = all
   for row in state.records.all() {
     invariant left == _rest.rows_left()
     invariant tallies.values().sum(tally => tally.birds) + birds_reported(left, selection)
-      == birds_reported(state.records.contents(), selection)
+      == birds_reported(all, selection)
+    invariant every group: Group {
+      birds_tallied(tallies, group) + birds_in_group(left, history, selection, edition, group)
+        == birds_in_group(all, history, selection, edition, group)
+    }
+
+    invariant doubt_tallied(tallies) + birds_in_doubt(left, history, selection, edition)
+      == birds_in_doubt(all, history, selection, edition)
 
     record = row.value()
     proof one_row_apart(left, row.key(), record, selection)
+    proof one_row_apart_by_group(left, row.key(), record, history, selection, edition)
     spec left = left.without(row.key())
     if selection.includes(record.observation) {
       group = history.restate(record, edition).group
@@ -113,6 +204,8 @@ pub fn add_routes(edit router: http.Router<Text>) {
 pub data Line is Json { group: format.Flat<GroupView>, birds: Int, records: Int }
 pub data Totals is Json { edition: Int, birds: Int, ambiguous_birds: Int, lines: List<Line> }
 
+spec fn Line.counted(self) -> Group { @group.value.group() }
+
 fn show(caller: SignedIn<Text>, request: Request, number: Int, selection: Selection) -> Totals {
   database.read(request, state => {
     history = access.history_with(state, caller.id, number)
@@ -125,15 +218,65 @@ pub fn totals(state: State, history: History, selection: Selection, edition: Int
   claim result.birds == birds_reported(state.records.contents(), selection)
   claim result.lines.sum(line => line.birds) == birds_reported(state.records.contents(), selection)
 
-  var lines = tally_by_group(state, history, selection, edition).map((group, tally) => {
-    Line { group: format.Flat(views.group_view(group)), birds: tally.birds, records: tally.records }
-  })
+  // Each line has just the birds of its own group, and no group has two lines.
+  claim every line in result.lines {
+    line.birds
+      == birds_in_group(state.records.contents(), history, selection, edition, line.counted())
+  }
 
-  lines.sort_by(line => line.group.value.label[..])
+  claim every j in 0..result.lines.size {
+    every i in 0..j { result.lines[i].counted() != result.lines[j].counted() }
+  }
+
+  // Every bird that could be of several species is shown as uncertain, and no other is.
+  claim every line in result.lines { line.group.value.is_ambiguous == (line.counted().size() > 1) }
+
+  claim result.ambiguous_birds
+    == birds_in_doubt(state.records.contents(), history, selection, edition)
+
+  lines = sorted_lines(tally_by_group(state, history, selection, edition))
   Totals {
     edition,
     birds: lines.sum(line => line.birds),
     ambiguous_birds: lines.sum(line => if line.group.value.is_ambiguous { line.birds } else { 0 }),
     lines,
   }
+}
+
+fn sorted_lines(tallies: Map<Group, Tally>) -> List<Line> {
+  claim result.sum(line => line.birds) == tallies.values().sum(tally => tally.birds)
+  claim result.sum(line => if line.group.value.is_ambiguous { line.birds } else { 0 })
+    == doubt_tallied(tallies)
+  claim every line in result {
+    line.birds == birds_tallied(tallies, line.counted())
+      and line.group.value.is_ambiguous == (line.counted().size() > 1)
+  }
+
+  claim every j in 0..result.size {
+    every i in 0..j { result[i].counted() != result[j].counted() }
+  }
+
+  var lines = tallies.map((group, tally) => {
+    Line { group: format.Flat(views.group_view(group)), birds: tally.birds, records: tally.records }
+  })
+
+  prove every at, entry in tallies.entry_list() {
+    lines[at].counted() == entry.key
+      and lines[at].birds == entry.value.birds
+      and lines[at].group.value.is_ambiguous == (entry.key.size() > 1)
+  }
+
+  prove every j in 0..lines.size {
+    every i in 0..j { lines[i].counted() != lines[j].counted() }
+  }
+
+  prove every line in lines {
+    line.birds == birds_tallied(tallies, line.counted())
+      and line.group.value.is_ambiguous == (line.counted().size() > 1)
+  }
+
+  prove lines.sum(line => if line.group.value.is_ambiguous { line.birds } else { 0 })
+    == doubt_tallied(tallies)
+  lines.sort_by(line => line.group.value.label[..])
+  lines
 }

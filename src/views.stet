@@ -11,7 +11,14 @@ pub data GroupView is Json {
   added_later: List<LaterSpecies>?,
 }
 
+pub spec fn GroupView.group(self) -> Group {
+  Group { species: @species, added_later: @added_later else [] }
+}
+
 pub fn group_view(group: Group) -> GroupView {
+  claim result.group() == group
+  claim result.is_ambiguous == (group.size() > 1)
+
   later = group.added_later.map(it => "{it.name} (added in edition {it.added_in})")
   GroupView {
     label: (group.species + later).join(" / "),
