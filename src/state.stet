@@ -5,6 +5,7 @@ import ./duties { Duties }
 import ./editions { Edition }
 import ./records { Record }
 import ./regions { Region }
+import ./rulings { Ruling }
 
 pub const admin_role = 1
 
@@ -32,6 +33,12 @@ pub fn State.is_published(self, number: Int) -> Bool {
 // The library calls this as the member who has left.
 pub fn State.remove_member(edit self, edit tx: Tx, _member_id: Str) { @duties.remove(tx.user_id) }
 
+// Returns the rulings that a change has added to a record.
+fn new_rulings(old_record: Record?, new_record: Record?) -> List<Ruling> {
+  record = new_record else return []
+  record.rulings[min(old_record?.rulings.size else 0, record.rulings.size)..]
+}
+
 pub State is saved_state.Stored {
   keeps_members = true
 
@@ -40,6 +47,7 @@ pub State is saved_state.Stored {
     // A new table won't compile until it's listed here.
     State { regions, duties, editions, records } = after
     author = before.duties_of(tx.user_id)
+    author_name = tx.members.get(tx.user_id)?.name
 
     regions_stay = regions.all_changes(before.regions, (_, _, region) => {
       region is not none and tx.role >= admin_role
@@ -81,6 +89,15 @@ pub State is saved_state.Stored {
       tx.keeps_rule("only a recorder files a record, and under a published edition", filed_properly)
     proved require kept_filed_properly
 
+    filings_signed = records.all_changes(before.records, (_, old_record, new_record) => {
+      record = new_record else return true
+      record.filed_by == (old_record?.filed_by else tx.user_id)
+        and record.filed_at == (old_record?.filed_at else tx.now)
+    })
+
+    kept_filings_signed = tx.keeps_rule("a record says who filed it and when", filings_signed)
+    proved require kept_filings_signed
+
     observations_stay = records.all_changes(before.records, (_, old_record, new_record) => {
       old_record is none or old_record?.observation == new_record?.observation
     })
@@ -98,6 +115,15 @@ pub State is saved_state.Stored {
     kept_ruled_by_reviewer =
       tx.keeps_rule("only a reviewer for its region rules on a record", ruled_by_reviewer)
     proved require kept_ruled_by_reviewer
+
+    rulings_signed = records.all_changes(before.records, (_, old_record, new_record) => {
+      new_rulings(old_record, new_record)
+        .all(it => it.reviewer == author_name and it.made_at == tx.now)
+    })
+
+    kept_rulings_signed =
+      tx.keeps_rule("a ruling bears its author's name and its time", rulings_signed)
+    proved require kept_rulings_signed
 
     rulings_stay = records.all_changes(before.records, (_, old_record, new_record) => {
       (some(was), some(now)) = (old_record, new_record) else return true

@@ -1,6 +1,7 @@
 // These tests break each rule in `State.rules` on purpose. The routes never do, so nothing else
 // would notice if a rule were weakened or removed.
 import time
+import server/members
 import ./checklist { Addition, Change }
 import ./records { Observation }
 import ./rulings { Ruling }
@@ -33,27 +34,48 @@ fn wrens(edition: Int) -> Record {
   Record { observation, filed_by: "recorder", filed_at: Moment.epoch() }
 }
 
-// Returns whether the rules let `user_id` make this edit to the sample.
-fn is_allowed(user_id: Str, make_edit: fn(edit State)) -> Bool {
-  role = if user_id == "admin" { admin_role } else { 0 }
-  before = sample()
-  var after = copy before, tx = saved_state.fake_tx(user_id, Moment.epoch(), role)
+// Returns the name of the first rule that this edit breaks, so that a test can't pass because some
+// other rule refused it.
+fn first_broken(before: State, edit tx: Tx, make_edit: fn(edit State)) -> Text? {
+  var after = copy before
   make_edit(edit after)
   saved_state.run_rules(before, after, edit tx)
-  tx.broken_rule is none
+  (tx.broken_rule?.text()).map(line => copy Str(line))
+}
+
+fn broken_by(user_id: Str, make_edit: fn(edit State)) -> Text? {
+  role = if user_id == "admin" { admin_role } else { 0 }
+  var tx = saved_state.fake_tx(user_id, Moment.epoch(), role)
+  first_broken(sample(), edit tx, make_edit)
+}
+
+// The same, for a rule that reads its author's name. She's called ann, and has another user's
+// duties.
+fn broken_by_ann(duties_of: Str, make_edit: fn(edit State)) -> Text? {
+  var before = sample(), tx = saved_state.fake_tx("", Moment.epoch())
+  id = members.add_account(edit tx, "ann", members.no_password(), database).id
+  saved_state.act_as(edit tx, id)
+  before.duties.put(id, before.duties_of(duties_of))
+  first_broken(before, edit tx, make_edit)
+}
+
+fn edit_wrens(edit state: State, change: fn(edit Record)) {
+  _ = state.records.update("wrens", change)
 }
 
 test "only an admin sets up a region, and none is removed" {
-  expect is_allowed("admin", state => state.regions.insert("east", Region { name: "East" }))
-  expect not is_allowed("editor", state => state.regions.insert("east", Region { name: "East" }))
-  expect not is_allowed("admin", state => state.regions.remove("west"))
+  rule = "only an admin sets up a region, and none is removed"
+  expect broken_by("admin", state => state.regions.insert("east", Region { name: "East" })) is none
+  expect broken_by("editor", state => state.regions.insert("east", Region { name: "East" })) == rule
+  expect broken_by("admin", state => state.regions.remove("west")) == rule
 }
 
 test "only an admin gives out duties" {
-  expect is_allowed("admin", state => state.duties.put("ann", Duties { is_editor: true }))
-  expect not is_allowed("ann", state => state.duties.put("ann", Duties { is_editor: true }))
-  expect not is_allowed("ann", state => state.duties.remove("editor"))
-  expect is_allowed("editor", state => state.duties.remove("editor"))
+  rule = "only an admin gives out duties"
+  expect broken_by("admin", state => state.duties.put("ann", Duties { is_editor: true })) is none
+  expect broken_by("ann", state => state.duties.put("ann", Duties { is_editor: true })) == rule
+  expect broken_by("ann", state => state.duties.remove("editor")) == rule
+  expect broken_by("editor", state => state.duties.remove("editor")) is none
 }
 
 test "a member who leaves loses their duties" {
@@ -64,59 +86,79 @@ test "a member who leaves loses their duties" {
 
 test "only an editor changes the editions" {
   draft = Edition { title: "Other", changes: [] }
-  expect is_allowed("editor", state => state.editions.put(2, draft))
-  expect not is_allowed(each("admin", "western"), state => state.editions.put(2, draft))
+  expect broken_by("editor", state => state.editions.put(2, draft)) is none
+  expect broken_by(each("admin", "western"), state => state.editions.put(2, draft))
+    == "only an editor changes the editions"
 }
 
 test "a published edition never changes" {
-  expect not is_allowed("editor", state => state.editions.remove(1))
-  expect not is_allowed("editor", state => _ = state.editions.update(1, it => it.changes.clear()))
-  expect not is_allowed(
-    "editor",
-    state => _ = state.editions.update(1, it => it.published_at = none),
-  )
+  rule = "a published edition never changes"
+  expect broken_by("editor", state => state.editions.remove(1)) == rule
+  expect broken_by("editor", state => _ = state.editions.update(1, it => it.changes.clear()))
+    == rule
+  expect broken_by("editor", state => _ = state.editions.update(1, it => it.published_at = none))
+    == rule
 }
 
 test "an edition follows one that's published" {
   draft = Edition { title: "Other", changes: [] }
-  expect not is_allowed("editor", state => state.editions.insert(each(0, 3, 4), draft))
+  expect broken_by("editor", state => state.editions.insert(each(0, 3, 4), draft))
+    == "an edition follows one that's published"
 }
 
 test "only a recorder files a record, and under a published edition" {
-  expect is_allowed("recorder", state => state.records.insert("new", wrens(edition: 1)))
-  expect not is_allowed("editor", state => state.records.insert("new", wrens(edition: 1)))
-  expect not is_allowed("recorder", state => state.records.insert("new", wrens(edition: 2)))
+  rule = "only a recorder files a record, and under a published edition"
+  expect broken_by("recorder", state => state.records.insert("new", wrens(edition: 1))) is none
+  expect broken_by("editor", state => state.records.insert("new", wrens(edition: 1))) == rule
+  expect broken_by("recorder", state => state.records.insert("new", wrens(edition: 2))) == rule
+}
+
+test "a record says who filed it and when" {
+  rule = "a record says who filed it and when"
+  forged = each(
+    Record { ..wrens(edition: 1), filed_by: "editor" },
+    Record { ..wrens(edition: 1), filed_at: Moment.epoch() + 1s },
+  )
+  expect broken_by("recorder", state => state.records.insert("new", forged)) == rule
+  expect broken_by("editor", state => state.records.put("wrens", forged)) == rule
 }
 
 test "what an observer reported is never overwritten or removed" {
+  rule = "what an observer reported is never overwritten or removed"
   user_id = each("admin", "recorder", "western")
-  expect not is_allowed(user_id, state => state.records.remove("wrens"))
-  expect not is_allowed(user_id, state => {
-    _ = state.records.update("wrens", record => record.observation.species = "Crow")
-  })
+  expect broken_by(user_id, state => state.records.remove("wrens")) == rule
+  expect broken_by(user_id, state => edit_wrens(edit state, it => it.observation.species = "Crow"))
+    == rule
 }
 
 fn ruling(reason: Str) -> Ruling {
-  Ruling { edition: 2, decision: none, reason, reviewer: "western", made_at: Moment.epoch() }
+  Ruling { edition: 2, decision: none, reason, reviewer: "ann", made_at: Moment.epoch() }
 }
 
 fn add_ruling(edit state: State) {
-  _ = state.records.update("wrens", record => record.rulings.push(ruling("Later")))
+  edit_wrens(edit state, it => it.rulings.push(ruling("Later")))
 }
 
 test "only a reviewer for its region rules on a record" {
-  expect is_allowed("western", add_ruling)
-  expect not is_allowed(each("eastern", "editor", "recorder", "admin"), add_ruling)
+  rule = "only a reviewer for its region rules on a record"
+  expect broken_by_ann("western", add_ruling) is none
+  expect broken_by(each("eastern", "editor", "recorder", "admin"), add_ruling) == rule
   ruled = Record { ..wrens(edition: 1), rulings: [ruling("Mine")] }
-  expect not is_allowed("recorder", state => state.records.insert("new", ruled))
+  expect broken_by("recorder", state => state.records.insert("new", ruled)) == rule
+}
+
+test "a ruling bears its author's name and its time" {
+  honest = ruling("Mine")
+  forged =
+    each(Ruling { ..honest, reviewer: "bo" }, Ruling { ..honest, made_at: Moment.epoch() + 1s })
+  added: List<Ruling> = each([forged], [forged, honest], [honest, forged])
+  expect broken_by_ann("western", state => edit_wrens(edit state, it => it.rulings.extend(added)))
+    == "a ruling bears its author's name and its time"
 }
 
 test "no ruling is erased or rewritten" {
-  expect not is_allowed(
-    "western",
-    state => _ = state.records.update("wrens", it => it.rulings.clear()),
-  )
-  expect not is_allowed("western", state => {
-    _ = state.records.update("wrens", record => record.rulings[0].reason = "Other")
-  })
+  rule = "no ruling is erased or rewritten"
+  expect broken_by("western", state => edit_wrens(edit state, it => it.rulings.clear())) == rule
+  expect broken_by("western", state => edit_wrens(edit state, it => it.rulings[0].reason = "Other"))
+    == rule
 }
