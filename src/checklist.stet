@@ -2,6 +2,7 @@
 import json { Json }
 import time
 import unicode
+import ./lineage
 import ./ranges { Range }
 
 pub type Name = Text
@@ -42,6 +43,8 @@ pub fn Successor.fits(self, region: Str, date: time.Date) -> Bool {
 
 // The species of the edition before that this change replaces.
 pub fn Change.old_names(self) -> List<Text> {
+  claim every name: Text { result.has(name) == lineage.replaces(self, name) }
+
   match self {
     :add(_) => []
     :rename(rename) => [rename.from]
@@ -52,6 +55,8 @@ pub fn Change.old_names(self) -> List<Text> {
 
 // The species that it puts in their place. One of them may keep an old name.
 pub fn Change.new_names(self) -> List<Text> {
+  claim every name: Text { result.has(name) == lineage.introduces(self, name) }
+
   match self {
     :add(addition) => addition.species
     :rename(rename) => [rename.to]
@@ -68,8 +73,29 @@ pub fn Change.successors(self) -> List<Successor> {
 // The changes all take effect at once, so their order doesn't matter, and two species may swap
 // names.
 pub fn apply(edit species: Set<Text>, changes: [Change]) {
-  for name in changes.flat_map(change => change.old_names()) { _ = species.swap_remove(name) }
-  for change in changes { species.extend(change.new_names()) }
+  claim every name: Text {
+    species.has(name) == lineage.keeps_listed(changes, (old species).has(name), name)
+  }
+
+  for at, change in changes {
+    invariant every name: Text {
+      species.has(name)
+        == ((old species).has(name)
+          and every done in changes[..at] { not lineage.replaces(done, name) })
+    }
+
+    for name in change.old_names() { _ = species.swap_remove(name) }
+  }
+
+  spec kept = species
+  for at, change in changes {
+    invariant every name: Text {
+      species.has(name)
+        == (kept.has(name) or any done in changes[..at] { lineage.introduces(done, name) })
+    }
+
+    species.extend(change.new_names())
+  }
 }
 
 pub type Problem = not_listed | changed_twice | listed_twice

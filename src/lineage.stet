@@ -159,6 +159,19 @@ pub spec fn is_added_ancestor(
     and change_introducing(editions[edition - 1].changes, name) is some(:add(_))
 }
 
+pub spec fn keeps_listed(changes: [Change], was_listed: Bool, name: Text) -> Bool {
+  (any change in changes { introduces(change, name) })
+    or (was_listed and every change in changes { not replaces(change, name) })
+}
+
+// Whether the checklist of this edition has this species. The editions are by number.
+pub spec fn is_listed(editions: SpecMap<Int, Edition>, number: Int, name: Text) -> Bool {
+  if number <= 0 { return false }
+  was_listed = is_listed(editions, number - 1, name)
+  edition = editions.get(number) else return was_listed
+  keeps_listed(edition.changes, was_listed, name)
+}
+
 // In order, with no repeats.
 pub spec fn is_ascending(names: [Text]) -> Bool {
   every i in 1..names.size { names[i - 1] < names[i] }

@@ -6,7 +6,6 @@ import server/http { Created, Request, Response, SignedIn }
 import server/verbs { Verbs }
 import ./access
 import ./checklist { Name }
-import ./editions
 import ./history { History }
 import ./regions { RegionCode }
 import ./rulings { Decision, Ruling }
@@ -89,7 +88,7 @@ fn published_species(state: State, edition: Int) -> Set<Text> {
     fail error.with_field(error.bad_request("isn't published", "not_published"), "edition")
   }
 
-  editions.species_of(state.editions.all().through(edition).values())
+  state.species_in(edition)
 }
 
 // A date is the observer's own, and no time zone is more than 14 hours ahead of UTC.

@@ -1,8 +1,10 @@
 // The stored data, and the rules that it follows.
 import server/saved_state { Tx }
 import server/store
+import ./checklist
 import ./duties { Duties }
 import ./editions { Edition }
+import ./lineage
 import ./records { Record }
 import ./regions { Region }
 import ./rulings { Ruling }
@@ -28,6 +30,24 @@ pub fn State.published(self) -> List<Edition> {
 
 pub fn State.is_published(self, number: Int) -> Bool {
   @editions.read(number, edition => edition.is_published()) == true
+}
+
+// Returns the checklist of this edition.
+pub fn State.species_in(self, number: Int) -> Set<Text> {
+  claim every name: Text {
+    result.has(name) == lineage.is_listed(@editions.contents(), number, name)
+  }
+
+  var listed = Set<Text>()
+  for done in 0..number {
+    invariant every name: Text {
+      listed.has(name) == lineage.is_listed(@editions.contents(), done, name)
+    }
+
+    if @editions.get(done + 1) is some(edition) { checklist.apply(edit listed, edition.changes) }
+  }
+
+  listed
 }
 
 // The library calls this as the member who has left.
@@ -105,6 +125,37 @@ pub State is saved_state.Stored {
     kept_observations_stay =
       tx.keeps_rule("what an observer reported is never overwritten or removed", observations_stay)
     proved require kept_observations_stay
+
+    // The guard works out each checklist once for all of its records, and the proof says the same
+    // thing plainly.
+    species_listed = records.all_new_values(
+      before.records,
+      it => it.observation.edition,
+      number => {
+        listed = before.species_in(number)
+        records.all_new_values(
+          before.records,
+          it => it.observation,
+          seen => { seen.edition != number or listed.has(seen.species) },
+        )
+      },
+    )
+
+    tx.guard_rule("a record's species is in its edition's checklist", species_listed)
+    proved require tx.skips_proof or every id: Text {
+      if records.row(id) is some(record) and before.records.row(id) is none {
+        lineage.is_listed(
+          before.editions.contents(),
+          record.observation.edition,
+          record.observation.species,
+        )
+      }
+    }
+
+    region_exists =
+      records.all_new_values(before.records, it => it.observation.region, code => regions.has(code))
+    kept_region_exists = tx.keeps_rule("a record's region exists", region_exists)
+    proved require kept_region_exists
 
     ruled_by_reviewer = records.all_changes(before.records, (_, old_record, new_record) => {
       record = new_record else return true

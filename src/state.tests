@@ -2,7 +2,7 @@
 // would notice if a rule were weakened or removed.
 import time
 import server/members
-import ./checklist { Addition, Change }
+import ./checklist { Addition, Change, Rename }
 import ./records { Observation }
 import ./rulings { Ruling }
 
@@ -111,6 +111,40 @@ test "only a recorder files a record, and under a published edition" {
   expect broken_by("recorder", state => state.records.insert("new", wrens(edition: 1))) is none
   expect broken_by("editor", state => state.records.insert("new", wrens(edition: 1))) == rule
   expect broken_by("recorder", state => state.records.insert("new", wrens(edition: 2))) == rule
+}
+
+fn with_species(edition: Int, species: Str) -> Record {
+  var record = wrens(edition)
+  record.observation.species = species
+  record
+}
+
+test "a record's species is in its edition's checklist" {
+  var before = sample(), tx = saved_state.fake_tx("recorder", Moment.epoch())
+  changes: List<Change> = [:rename(Rename { from: "Wren", to: "Winter Wren" })]
+  before.editions.put(2, Edition { title: "Second", changes, published_at: Moment.epoch() })
+  (edition, species, is_listed) = each(
+    (1, "Wren", true),
+    (2, "Winter Wren", true),
+    (1, "Winter Wren", false),
+    (2, "Wren", false),
+    (1, "wren", false),
+  )
+
+  broken = first_broken(before, edit tx, state => {
+    state.records.insert("a", with_species(1, "Wren"))
+    state.records.insert("b", with_species(edition, species))
+    state.records.insert("c", with_species(2, "Winter Wren"))
+  })
+
+  expect broken == if is_listed { none } else { "a record's species is in its edition's checklist" }
+}
+
+test "a record's region exists" {
+  var record = wrens(edition: 1)
+  record.observation.region = "south"
+  expect broken_by("recorder", state => state.records.insert("new", record))
+    == "a record's region exists"
 }
 
 test "a record says who filed it and when" {
