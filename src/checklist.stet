@@ -105,13 +105,9 @@ pub data Flaw { at: Int, problem: Problem }
 
 // Fails unless these changes can be applied to the species that are listed.
 pub fn check_changes(listed: Set<Text>, changes: [Change]) {
-  var replaced = Set<Text>()
-  for at, change in changes {
-    for name in change.old_names() {
-      if not listed.has(name) { fail Flaw { at, problem: :not_listed } }
-      if not replaced.add(name) { fail Flaw { at, problem: :changed_twice } }
-    }
-  }
+  claim if succeeds { replaces_each_once(listed, changes) }
+
+  replaced = replaced_species(listed, changes)
 
   // Two names that differ only in case would be taken for one species.
   var name_keys = Set.of(listed.difference(replaced).map(name => unicode.name_key(name)))
@@ -120,4 +116,51 @@ pub fn check_changes(listed: Set<Text>, changes: [Change]) {
       if not name_keys.add(unicode.name_key(name)) { fail Flaw { at, problem: :listed_twice } }
     }
   }
+}
+
+// Each species that's changed is listed, and is in just one change.
+spec fn replaces_each_once(listed: Set<Text>, changes: [Change]) -> Bool {
+  every at, change in changes {
+    every name: Text {
+      if lineage.replaces(change, name) {
+        listed.has(name) and every earlier in 0..at { not lineage.replaces(changes[earlier], name) }
+      }
+    }
+  }
+}
+
+fn replaced_species(listed: Set<Text>, changes: [Change]) -> Set<Text> {
+  claim if succeeds { replaces_each_once(listed, changes) }
+
+  var replaced = Set<Text>()
+  for at, change in changes {
+    invariant replaces_each_once(listed, changes[..at])
+    invariant every name: Text {
+      every earlier in 0..at {
+        if lineage.replaces(changes[earlier], name) { replaced.has(name) }
+      }
+    }
+
+    spec already = replaced
+    old_names = change.old_names()
+    for done, old_name in old_names {
+      invariant every name: Text {
+        if already.has(name) { replaced.has(name) }
+      }
+
+      invariant every name in old_names[..done] {
+        listed.has(name) and replaced.has(name) and not already.has(name)
+      }
+
+      if not listed.has(old_name) { fail Flaw { at, problem: :not_listed } }
+      if not replaced.add(old_name) { fail Flaw { at, problem: :changed_twice } }
+    }
+  }
+
+  replaced
+}
+
+pub fn can_apply(listed: Set<Text>, changes: [Change]) -> Bool {
+  check_changes(listed, changes) catch _ { return false }
+  true
 }

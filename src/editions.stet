@@ -90,7 +90,7 @@ fn start_draft(caller: SignedIn<Text>, request: Request, new: NewDraft) -> Respo
       fail error.conflict("there's already a draft", "draft_exists")
     }
 
-    check_changes(state, new.changes)
+    check_changes(state, number, new.changes)
     draft = Edition { title: new.title, changes: new.changes }
     state.editions.insert(number, draft)
     Created(draft.summary(number)).respond()
@@ -108,7 +108,7 @@ fn replace_draft(
   database.write(request, caller, (state, tx) => {
     access.check_editor(state, tx)
     revision = find_draft(state, number, edited.revision).revision + 1
-    check_changes(state, edited.changes)
+    check_changes(state, number, edited.changes)
     draft = Edition { title: edited.title, changes: edited.changes, revision }
     state.editions.put(number, draft)
     http.json_of(200, draft.summary(number))
@@ -139,9 +139,11 @@ fn find_draft(state: State, number: Int, revision: Int) -> Edition {
   edition
 }
 
-// Fails with 400 unless these changes can follow the last edition that was published.
-fn check_changes(state: State, changes: [Change]) {
-  checklist.check_changes(species_of(state.published()), changes) catch flaw { fail refusal(flaw) }
+// Fails with 400 unless these changes can follow the edition before this one.
+fn check_changes(state: State, number: Int, changes: [Change]) {
+  require number >= 1
+
+  checklist.check_changes(state.species_in(number - 1), changes) catch flaw { fail refusal(flaw) }
 
   for at, change in changes {
     :split(split) = change else continue

@@ -69,12 +69,12 @@ pub State is saved_state.Stored {
     author = before.duties_of(tx.user_id)
     author_name = tx.members.get(tx.user_id)?.name
 
-    regions_stay = regions.all_changes(before.regions, (_, _, region) => {
-      region is not none and tx.role >= admin_role
+    regions_stay = regions.all_changes(before.regions, (_, old_region, _) => {
+      old_region is none and tx.role >= admin_role
     })
 
     kept_regions_stay =
-      tx.keeps_rule("only an admin sets up a region, and none is removed", regions_stay)
+      tx.keeps_rule("only an admin sets up a region, and none is changed or removed", regions_stay)
     proved require kept_regions_stay
 
     appointed_by_admin = duties.all_changes(before.duties, (member_id, _, given) => {
@@ -99,6 +99,20 @@ pub State is saved_state.Stored {
 
     kept_in_sequence = tx.keeps_rule("an edition follows one that's published", in_sequence)
     proved require kept_in_sequence
+
+    drafts_stay = editions.all_changes(before.editions, (_, _, edition) => edition is not none)
+    kept_drafts_stay = tx.keeps_rule("a draft is never deleted", drafts_stay)
+    proved require kept_drafts_stay
+
+    changes_apply = editions.all_changes(before.editions, (number, old_edition, new_edition) => {
+      edition = new_edition else return true
+      old_edition?.changes == edition.changes
+        or (number >= 1 and checklist.can_apply(before.species_in(number - 1), edition.changes))
+    })
+
+    kept_changes_apply =
+      tx.keeps_rule("an edition's changes fit the checklist before it", changes_apply)
+    proved require kept_changes_apply
 
     filed_properly = records.all_changes(before.records, (_, old_record, new_record) => {
       (none, some(record)) = (old_record, new_record) else return true

@@ -63,11 +63,12 @@ fn edit_wrens(edit state: State, change: fn(edit Record)) {
   _ = state.records.update("wrens", change)
 }
 
-test "only an admin sets up a region, and none is removed" {
-  rule = "only an admin sets up a region, and none is removed"
+test "only an admin sets up a region, and none is changed or removed" {
+  rule = "only an admin sets up a region, and none is changed or removed"
   expect broken_by("admin", state => state.regions.insert("east", Region { name: "East" })) is none
   expect broken_by("editor", state => state.regions.insert("east", Region { name: "East" })) == rule
   expect broken_by("admin", state => state.regions.remove("west")) == rule
+  expect broken_by("admin", state => state.regions.put("west", Region { name: "East" })) == rule
 }
 
 test "only an admin gives out duties" {
@@ -104,6 +105,24 @@ test "an edition follows one that's published" {
   draft = Edition { title: "Other", changes: [] }
   expect broken_by("editor", state => state.editions.insert(each(0, 3, 4), draft))
     == "an edition follows one that's published"
+}
+
+test "a draft is never deleted" {
+  expect broken_by("editor", state => state.editions.remove(2)) == "a draft is never deleted"
+}
+
+test "an edition's changes fit the checklist before it" {
+  rename: Change = :rename(Rename { from: "Wren", to: "Winter Wren" })
+  draft = Edition { title: "Draft", changes: [rename] }
+  expect broken_by("editor", state => state.editions.put(2, draft)) is none
+
+  changes: List<Change> = each(
+    [rename, rename],
+    [:rename(Rename { from: "Crow", to: "Rook" })],
+    [:add(Addition { species: ["Wren"] })],
+  )
+  expect broken_by("editor", state => state.editions.put(2, Edition { ..draft, changes }))
+    == "an edition's changes fit the checklist before it"
 }
 
 test "only a recorder files a record, and under a published edition" {
