@@ -105,15 +105,65 @@ pub data Flaw { at: Int, problem: Problem }
 
 // Fails unless these changes can be applied to the species that are listed.
 pub fn check_changes(listed: Set<Text>, changes: [Change]) {
-  claim if succeeds { replaces_each_once(listed, changes) }
+  claim if succeeds {
+    replaces_each_once(listed, changes) and gives_each_name_once(changes)
+  }
 
-  replaced = replaced_species(listed, changes)
+  // No change gives the name of a species that's left as it was.
+  claim if succeeds {
+    every name in listed {
+      if any change in changes { lineage.introduces(change, name) } {
+        any change in changes { lineage.replaces(change, name) }
+      }
+    }
+  }
 
-  // Two names that differ only in case would be taken for one species.
-  var name_keys = Set.of(listed.difference(replaced).map(name => unicode.name_key(name)))
+  check_new_names(listed.difference(replaced_species(listed, changes)), changes)
+}
+
+spec fn gives_each_name_once(changes: [Change]) -> Bool {
+  every at, change in changes {
+    every name: Text {
+      if lineage.introduces(change, name) {
+        every earlier in 0..at { not lineage.introduces(changes[earlier], name) }
+      }
+    }
+  }
+}
+
+// Two names that differ only in case would be taken for one species.
+fn check_new_names(kept: Set<Text>, changes: [Change]) {
+  claim if succeeds { gives_each_name_once(changes) }
+  claim if succeeds {
+    every change in changes {
+      every name in kept { not lineage.introduces(change, name) }
+    }
+  }
+
+  var name_keys = Set.of(kept.map(name => unicode.name_key(name)))
   for at, change in changes {
-    for name in change.new_names() {
-      if not name_keys.add(unicode.name_key(name)) { fail Flaw { at, problem: :listed_twice } }
+    invariant gives_each_name_once(changes[..at])
+    invariant every name in kept { name_keys.has(unicode.name_key(name)) }
+    invariant every name: Text {
+      every earlier in 0..at {
+        if lineage.introduces(changes[earlier], name) {
+          name_keys.has(unicode.name_key(name)) and not kept.has(name)
+        }
+      }
+    }
+
+    spec taken = name_keys
+    new_names = change.new_names()
+    for done, new_name in new_names {
+      invariant every key: Text {
+        if taken.has(key) { name_keys.has(key) }
+      }
+
+      invariant every name in new_names[..done] {
+        name_keys.has(unicode.name_key(name)) and not taken.has(unicode.name_key(name))
+      }
+
+      if not name_keys.add(unicode.name_key(new_name)) { fail Flaw { at, problem: :listed_twice } }
     }
   }
 }
@@ -131,10 +181,19 @@ spec fn replaces_each_once(listed: Set<Text>, changes: [Change]) -> Bool {
 
 fn replaced_species(listed: Set<Text>, changes: [Change]) -> Set<Text> {
   claim if succeeds { replaces_each_once(listed, changes) }
+  claim if succeeds {
+    every name in result {
+      any change in changes { lineage.replaces(change, name) }
+    }
+  }
 
   var replaced = Set<Text>()
   for at, change in changes {
     invariant replaces_each_once(listed, changes[..at])
+    invariant every name in replaced {
+      any earlier in changes[..at] { lineage.replaces(earlier, name) }
+    }
+
     invariant every name: Text {
       every earlier in 0..at {
         if lineage.replaces(changes[earlier], name) { replaced.has(name) }
@@ -144,6 +203,7 @@ fn replaced_species(listed: Set<Text>, changes: [Change]) -> Set<Text> {
     spec already = replaced
     old_names = change.old_names()
     for done, old_name in old_names {
+      invariant every name in replaced { already.has(name) or old_names.has(name) }
       invariant every name: Text {
         if already.has(name) { replaced.has(name) }
       }
