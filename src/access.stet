@@ -27,10 +27,33 @@ fn sees_drafts(state: State, member_id: Str) -> Bool {
   duties.is_editor or not duties.reviews.is_empty()
 }
 
-// Returns the editions that this member may see, in order. Only the last edition can be a draft, so
-// edition n is at position n - 1.
+// Edition `number` as it's stored, if this member may see it.
+pub spec fn edition_shown(state: State, member_id: Str, number: Int) -> Edition? {
+  edition = try state.editions.row(number)
+  if edition.published_at is not none { return edition }
+  duties = try state.duties.row(member_id)
+  if duties.is_editor or duties.reviews.size > 0 { edition } else { none }
+}
+
+// These are the editions from the first on, for as long as this member may see them.
+pub spec fn are_visible(editions: [Edition], state: State, member_id: Str) -> Bool {
+  edition_shown(state, member_id, editions.size + 1) is none
+    and every at, edition in editions { edition_shown(state, member_id, at + 1) == edition }
+}
+
+// Returns the editions that this member may see. Edition n is at position n - 1.
 pub fn visible_editions(state: State, member_id: Str) -> List<Edition> {
-  if sees_drafts(state, member_id) { state.editions.all().values() } else { state.published() }
+  claim are_visible(result, state, member_id)
+
+  with_draft = sees_drafts(state, member_id)
+  var visible = List<Edition>()
+  loop {
+    invariant every at, edition in visible { edition_shown(state, member_id, at + 1) == edition }
+
+    next = state.editions.get(visible.size + 1) else return visible
+    if not (with_draft or next.is_published()) { return visible }
+    visible.push(next)
+  }
 }
 
 // Returns the editions up to and including `number`. A draft that this member may not see gets 404,
@@ -45,6 +68,10 @@ pub fn editions_through(state: State, member_id: Str, number: Int) -> List<Editi
 // Returns all of the history that this member may see, or fails with 404 if edition `number` isn't
 // in it. The later editions are needed for the records that were filed under them.
 pub fn history_with(state: State, member_id: Str, number: Int) -> History {
+  claim if succeeds {
+    are_visible(result.editions, state, member_id) and 1 <= number <= result.editions.size
+  }
+
   editions = visible_editions(state, member_id)
   if not 1 <= number <= editions.size { fail error.not_found() }
   History(editions)

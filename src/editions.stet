@@ -43,7 +43,7 @@ pub fn add_routes(edit router: http.Router<Text>) {
   })
 }
 
-data EditionView is Json {
+pub data EditionView is Json {
   number: Int,
   title: Text,
   revision: Int,
@@ -55,29 +55,38 @@ fn Edition.summary(self, number: Int) -> EditionView {
   EditionView { number, title: @title, revision: @revision, published_at: @published_at }
 }
 
-data EditionList is Json { editions: List<EditionView> }
+pub data EditionList is Json { editions: List<EditionView> }
 
 fn list(caller: SignedIn<Text>, request: Request) -> EditionList {
-  database.read(request, state => {
-    visible = access.visible_editions(state, caller.id)
-    EditionList { editions: List.filled_by(visible.size, i => visible[i].summary(i + 1)) }
-  })
+  database.read(request, state => list_reply(state, caller.id))
+}
+
+pub fn list_reply(state: State, member_id: Str) -> EditionList {
+  summaries(access.visible_editions(state, member_id))
+}
+
+fn summaries(visible: [Edition]) -> EditionList {
+  EditionList { editions: List.filled_by(visible.size, i => visible[i].summary(i + 1)) }
 }
 
 fn show(caller: SignedIn<Text>, request: Request, number: Int) -> EditionView {
-  database.read(request, state => {
-    edition = access.editions_through(state, caller.id, number)[number - 1]
-    EditionView { ..edition.summary(number), changes: edition.changes }
-  })
+  database.read(request, state => edition_reply(state, caller.id, number))
 }
 
-data SpeciesList is Json { species: List<Text> }
+pub fn edition_reply(state: State, member_id: Str, number: Int) -> EditionView {
+  edition = access.editions_through(state, member_id, number)[number - 1]
+  EditionView { ..edition.summary(number), changes: edition.changes }
+}
+
+pub data SpeciesList is Json { species: List<Text> }
 
 fn list_species(caller: SignedIn<Text>, request: Request, number: Int) -> SpeciesList {
-  database.read(request, state => {
-    listed = species_of(access.editions_through(state, caller.id, number))
-    SpeciesList { species: listed.keys().sorted() }
-  })
+  database.read(request, state => species_reply(state, caller.id, number))
+}
+
+pub fn species_reply(state: State, member_id: Str, number: Int) -> SpeciesList {
+  listed = species_of(access.editions_through(state, member_id, number))
+  SpeciesList { species: listed.keys().sorted() }
 }
 
 data NewDraft is Json { title: Title, changes: List<Change> }

@@ -21,6 +21,7 @@ import ./accounts
 import ./duties
 import ./editions
 import ./preview
+import ./privacy
 import ./records
 import ./regions
 import ./review

@@ -305,7 +305,7 @@ test "records and totals agree with the model under every edition" (seed: u64) {
 
     for selection in [Selection {}, random_selection(edit rng)] {
       selected = filed.filter(record => model_selects(selection, record.observation))
-      expect totals.totals(state, history, selection, edition)
+      expect totals.totals(state.records, history, selection, edition)
         == model_totals(made, selected, edition)
     }
   }

@@ -3,10 +3,10 @@ import json { Json }
 import server/http { Request, SignedIn }
 import server/verbs { Verbs }
 import ./access
-import ./history { Restated }
+import ./history { History, Restated }
 import ./paging { Paging }
-import ./records { Observation }
-import ./state { database }
+import ./records { Observation, Records }
+import ./state { database, State }
 import ./totals { Selection, Tally }
 import ./views { RestatedView }
 
@@ -19,7 +19,7 @@ pub fn add_routes(edit router: http.Router<Text>) {
 
 // `newly_ambiguous` records are those of the `ambiguous` ones that this edition's splits made so,
 // and `ruled` ones are settled by a ruling under this edition.
-type Status = ambiguous | newly_ambiguous | ruled
+pub type Status = ambiguous | newly_ambiguous | ruled
 
 fn Status.describes(self, restated: Restated, edition: Int) -> Bool {
   match self {
@@ -29,7 +29,7 @@ fn Status.describes(self, restated: Restated, edition: Int) -> Bool {
   }
 }
 
-data RegionSummary is Json {
+pub data RegionSummary is Json {
   region: Text,
   ambiguous: Tally = Tally {},
   newly_ambiguous: Tally = Tally {},
@@ -42,7 +42,7 @@ fn RegionSummary.add(edit self, seen: Observation, restated: Restated, edition: 
   if Status.ruled.describes(restated, edition) { @ruled.add(seen) }
 }
 
-data Preview is Json { edition: Int, regions: List<RegionSummary> }
+pub data Preview is Json { edition: Int, regions: List<RegionSummary> }
 
 fn summarize(
   caller: SignedIn<Text>,
@@ -50,26 +50,37 @@ fn summarize(
   number: Int,
   selection: Selection,
 ) -> Preview {
-  database.read(request, state => {
-    history = access.history_with(state, caller.id, number)
-    selection.check_region(state)
-    var summaries = Map<Text, RegionSummary>()
-    for row in state.records.all() {
-      record = row.value()
-      seen = record.observation
-      if not selection.includes(seen) { continue }
-      edit summary =
-        summaries.get_or_insert_by(seen.region, () => RegionSummary { region: seen.region })
-      summary.add(seen, history.restate(record, number), number)
-    }
-
-    Preview { edition: number, regions: summaries.values().sorted_by(it => it.region[..]) }
-  })
+  database.read(request, state => summary_reply(state, caller.id, number, selection))
 }
 
-data Filter is http.Query { status: Status? = none }
-data ListedRecord is Json { id: Text, observation: Observation, restated: RestatedView }
-data RecordPage is Json { records: List<ListedRecord>, next: Text? }
+pub fn summary_reply(state: State, member_id: Str, number: Int, selection: Selection) -> Preview {
+  history = access.history_with(state, member_id, number)
+  selection.check_region(state)
+  Preview { edition: number, regions: by_region(state.records, history, selection, number) }
+}
+
+fn by_region(
+  records: Records,
+  history: History,
+  selection: Selection,
+  edition: Int,
+) -> List<RegionSummary> {
+  var summaries = Map<Text, RegionSummary>()
+  for row in records.all() {
+    record = row.value()
+    seen = record.observation
+    if not selection.includes(seen) { continue }
+    edit summary =
+      summaries.get_or_insert_by(seen.region, () => RegionSummary { region: seen.region })
+    summary.add(seen, history.restate(record, edition), edition)
+  }
+
+  summaries.values().sorted_by(it => it.region[..])
+}
+
+pub data Filter is http.Query { status: Status? = none }
+pub data ListedRecord is Json { id: Text, observation: Observation, restated: RestatedView }
+pub data RecordPage is Json { records: List<ListedRecord>, next: Text? }
 
 fn list_records(
   caller: SignedIn<Text>,
@@ -79,20 +90,40 @@ fn list_records(
   filter: Filter,
   paging: Paging,
 ) -> RecordPage {
-  database.read(request, state => {
-    history = access.history_with(state, caller.id, number)
-    selection.check_region(state)
-    page = state.records.all().page(paging.from, paging.limit, (id, record) => {
-      if not selection.includes(record.observation) { return none }
-      restated = history.restate(record, number)
-      if filter.status is some(status) and not status.describes(restated, number) { return none }
-      ListedRecord {
-        id,
-        observation: record.observation,
-        restated: views.restated_view(restated, number),
-      }
-    })
+  database.read(request, state => list_reply(state, caller.id, number, selection, filter, paging))
+}
 
-    RecordPage { records: page.items, next: page.next }
+pub fn list_reply(
+  state: State,
+  member_id: Str,
+  number: Int,
+  selection: Selection,
+  filter: Filter,
+  paging: Paging,
+) -> RecordPage {
+  history = access.history_with(state, member_id, number)
+  selection.check_region(state)
+  record_page(state.records, history, number, selection, filter, paging)
+}
+
+fn record_page(
+  records: Records,
+  history: History,
+  edition: Int,
+  selection: Selection,
+  filter: Filter,
+  paging: Paging,
+) -> RecordPage {
+  page = records.all().page(paging.from, paging.limit, (id, record) => {
+    if not selection.includes(record.observation) { return none }
+    restated = history.restate(record, edition)
+    if filter.status is some(status) and not status.describes(restated, edition) { return none }
+    ListedRecord {
+      id,
+      observation: record.observation,
+      restated: views.restated_view(restated, edition),
+    }
   })
+
+  RecordPage { records: page.items, next: page.next }
 }

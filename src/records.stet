@@ -3,6 +3,7 @@ import error
 import json { Json }
 import time
 import server/http { Created, Request, Response, SignedIn }
+import server/store
 import server/verbs { Verbs }
 import ./access
 import ./checklist { Name }
@@ -35,6 +36,8 @@ pub data Record {
   filed_at: Moment,
   rulings: List<Ruling> = [],
 }
+
+pub type Records = store.Table<Text, Record>
 
 pub fn add_routes(edit router: http.Router<Text>) {
   router.read("GET /records/:id", show)
@@ -94,7 +97,7 @@ fn published_species(state: State, edition: Int) -> Set<Text> {
 // A date is the observer's own, and no time zone is more than 14 hours ahead of UTC.
 fn is_in_future(date: time.Date, now: Moment) -> Bool { date > time.date(now + 14h) }
 
-data RecordView is Json {
+pub data RecordView is Json {
   id: Text,
   observation: Observation,
   filed_at: Moment,
@@ -102,7 +105,7 @@ data RecordView is Json {
   rulings: List<RulingView>,
 }
 
-data RulingView is Json {
+pub data RulingView is Json {
   edition: Int,
   decision: Decision?,
   reason: Text,
@@ -112,21 +115,26 @@ data RulingView is Json {
 }
 
 fn show(caller: SignedIn<Text>, request: Request, id: Str) -> RecordView {
-  database.read(request, state => {
-    record = error.found(state.records.get(id))
-    history = History(access.visible_editions(state, caller.id))
-    restated = List.filled_by(history.last_edition(), i => {
-      views.restated_view(history.restate(record, i + 1), i + 1)
-    })
+  database.read(request, state => reply(state, caller.id, id))
+}
 
-    RecordView {
-      id,
-      observation: record.observation,
-      filed_at: record.filed_at,
-      restated,
-      rulings: ruling_views(record, history),
-    }
+pub fn reply(state: State, member_id: Str, id: Str) -> RecordView {
+  record = error.found(state.records.get(id))
+  record_view(id, record, History(access.visible_editions(state, member_id)))
+}
+
+fn record_view(id: Str, record: Record, history: History) -> RecordView {
+  restated = List.filled_by(history.last_edition(), i => {
+    views.restated_view(history.restate(record, i + 1), i + 1)
   })
+
+  RecordView {
+    id,
+    observation: record.observation,
+    filed_at: record.filed_at,
+    restated,
+    rulings: ruling_views(record, history),
+  }
 }
 
 // Leaves out the rulings under a draft, unless `history` has the draft.

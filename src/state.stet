@@ -24,10 +24,6 @@ pub const database = saved_state.Database<State>.new()
 
 pub fn State.duties_of(self, member_id: Str) -> Duties { @duties.get(member_id) else Duties {} }
 
-pub fn State.published(self) -> List<Edition> {
-  @editions.all().values().filter(edition => edition.is_published())
-}
-
 pub fn State.is_published(self, number: Int) -> Bool {
   @editions.read(number, edition => edition.is_published()) == true
 }

@@ -6,7 +6,7 @@ import server/http { Request, SignedIn }
 import server/verbs { Verbs }
 import ./access
 import ./history { Group, History }
-import ./records { Observation, Record }
+import ./records { Observation, Record, Records }
 import ./regions
 import ./state { database, State }
 import ./views { GroupView }
@@ -154,12 +154,12 @@ fn count_in_group(edit tallies: Map<Group, Tally>, group: Group, seen: Observati
 }
 
 fn tally_by_group(
-  state: State,
+  records: Records,
   history: History,
   selection: Selection,
   edition: Int,
 ) -> Map<Group, Tally> {
-  spec all = state.records.contents()
+  spec all = records.contents()
   claim result.values().sum(tally => tally.birds) == birds_reported(all, selection)
   claim every group: Group {
     birds_tallied(result, group) == birds_in_group(all, history, selection, edition, group)
@@ -169,7 +169,7 @@ fn tally_by_group(
 
   var tallies = Map<Group, Tally>()
   spec var left = all
-  for row in state.records.all() {
+  for row in records.all() {
     invariant left == _rest.rows_left()
     invariant tallies.values().sum(tally => tally.birds) + birds_reported(left, selection)
       == birds_reported(all, selection)
@@ -207,21 +207,22 @@ pub data Totals is Json { edition: Int, birds: Int, ambiguous_birds: Int, lines:
 spec fn Line.counted(self) -> Group { @group.value.group() }
 
 fn show(caller: SignedIn<Text>, request: Request, number: Int, selection: Selection) -> Totals {
-  database.read(request, state => {
-    history = access.history_with(state, caller.id, number)
-    selection.check_region(state)
-    totals(state, history, selection, number)
-  })
+  database.read(request, state => reply(state, caller.id, number, selection))
 }
 
-pub fn totals(state: State, history: History, selection: Selection, edition: Int) -> Totals {
-  claim result.birds == birds_reported(state.records.contents(), selection)
-  claim result.lines.sum(line => line.birds) == birds_reported(state.records.contents(), selection)
+pub fn reply(state: State, member_id: Str, number: Int, selection: Selection) -> Totals {
+  history = access.history_with(state, member_id, number)
+  selection.check_region(state)
+  totals(state.records, history, selection, number)
+}
+
+pub fn totals(records: Records, history: History, selection: Selection, edition: Int) -> Totals {
+  claim result.birds == birds_reported(records.contents(), selection)
+  claim result.lines.sum(line => line.birds) == birds_reported(records.contents(), selection)
 
   // Each line has just the birds of its own group, and no group has two lines.
   claim every line in result.lines {
-    line.birds
-      == birds_in_group(state.records.contents(), history, selection, edition, line.counted())
+    line.birds == birds_in_group(records.contents(), history, selection, edition, line.counted())
   }
 
   claim every j in 0..result.lines.size {
@@ -231,10 +232,9 @@ pub fn totals(state: State, history: History, selection: Selection, edition: Int
   // Every bird that could be of several species is shown as uncertain, and no other is.
   claim every line in result.lines { line.group.value.is_ambiguous == (line.counted().size() > 1) }
 
-  claim result.ambiguous_birds
-    == birds_in_doubt(state.records.contents(), history, selection, edition)
+  claim result.ambiguous_birds == birds_in_doubt(records.contents(), history, selection, edition)
 
-  lines = sorted_lines(tally_by_group(state, history, selection, edition))
+  lines = sorted_lines(tally_by_group(records, history, selection, edition))
   Totals {
     edition,
     birds: lines.sum(line => line.birds),

@@ -7,12 +7,12 @@ import server/verbs { Verbs }
 import ./access
 import ./checklist { Addition, Change }
 import ./editions { Edition }
-import ./state { database }
+import ./state { database, State }
 
 pub fn add_routes(edit router: http.Router<Text>) { router.read("GET /trace", show) }
 
 // One species that the name has stood for. A split or a merger that keeps the name starts another.
-data Meaning is Json {
+pub data Meaning is Json {
   name: Text,
   first_edition: Int,
   last_edition: Int,
@@ -22,17 +22,19 @@ data Meaning is Json {
 }
 
 // What one edition did to a species or its descendants, and the `species` that this left.
-data Treatment is Json { edition: Int, changes: List<Change>, species: List<Text> }
+pub data Treatment is Json { edition: Int, changes: List<Change>, species: List<Text> }
 
 data Wanted is http.Query { name: Text }
-data Trace is Json { meanings: List<Meaning> }
+pub data Trace is Json { meanings: List<Meaning> }
 
 fn show(caller: SignedIn<Text>, request: Request, wanted: Wanted) -> Trace {
-  database.read(request, state => {
-    found = meanings(access.visible_editions(state, caller.id), wanted.name)
-    if found.is_empty() { fail error.not_found("no edition lists that name") }
-    Trace { meanings: found }
-  })
+  database.read(request, state => reply(state, caller.id, wanted.name))
+}
+
+pub fn reply(state: State, member_id: Str, name: Str) -> Trace {
+  found = meanings(access.visible_editions(state, member_id), name)
+  if found.is_empty() { fail error.not_found("no edition lists that name") }
+  Trace { meanings: found }
 }
 
 // The name may be typed in any case.

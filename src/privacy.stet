@@ -1,0 +1,86 @@
+// Proves that what a volunteer reads doesn't depend on a draft. Nothing calls this code. Each GET
+// handler only passes its inputs to the function that's called here, so put any new logic there.
+import error
+import json
+import ./access
+import ./editions { Edition }
+import ./paging { Paging }
+import ./preview { Filter }
+import ./records
+import ./state { State }
+import ./totals { Selection }
+import ./trace
+
+// Every GET route that reads the editions or the records. Add a case for each new one.
+pub type Get =
+  | edition_list
+  | edition(Int)
+  | species(Int)
+  | totals(Int, Selection)
+  | preview(Int, Selection)
+  | record_list(Int, Selection, Filter, Paging)
+  | record(Text)
+  | trace(Text)
+
+type Outcome = replied(Text) | refused(error.Error)
+
+fn reply_to(state: State, member_id: Str, get: Get) -> Text {
+  match get {
+    :edition_list => json.encode(editions.list_reply(state, member_id))
+    :edition(number) => json.encode(editions.edition_reply(state, member_id, number))
+    :species(number) => json.encode(editions.species_reply(state, member_id, number))
+    :totals(number, selection) => json.encode(totals.reply(state, member_id, number, selection))
+    :preview(number, selection) =>
+      json.encode(preview.summary_reply(state, member_id, number, selection))
+    :record_list(number, selection, filter, paging) =>
+      json.encode(preview.list_reply(state, member_id, number, selection, filter, paging))
+    :record(id) => json.encode(records.reply(state, member_id, id))
+    :trace(name) => json.encode(trace.reply(state, member_id, name))
+  }
+}
+
+fn outcome_of(state: State, member_id: Str, get: Get) -> Outcome {
+  :replied(reply_to(state, member_id, get) catch refusal { return :refused(refusal) })
+}
+
+// Starting or editing a draft changes no reply or refusal, except for an editor or a reviewer.
+pub fn draft_changes_no_reply(
+  edit state: State,
+  member_id: Str,
+  get: Get,
+  number: Int,
+  draft: Edition,
+) -> ProofOnly<Bool> fails nothing {
+  claim result
+
+  // This doesn't call access.stet, or a mistake there would change the rule along with the code.
+  if state.duties.get(member_id) is some(duties) and (duties.is_editor or duties.reviews.size > 0) {
+    return proof_only(true)
+  }
+
+  if draft.published_at is not none or state.editions.get(number)?.published_at is not none {
+    return proof_only(true)
+  }
+
+  spec earlier = state
+  before = outcome_of(state, member_id, get)
+  seen_before = access.visible_editions(state, member_id)
+  state.editions.put(number, draft)
+  seen_after = access.visible_editions(state, member_id)
+  prove every n: Int {
+    access.edition_shown(earlier, member_id, n) == access.edition_shown(state, member_id, n)
+  }
+
+  prove if seen_before.size < seen_after.size {
+    access.edition_shown(state, member_id, seen_before.size + 1) == seen_after[seen_before.size]
+  }
+
+  prove if seen_before.size > seen_after.size {
+    access.edition_shown(earlier, member_id, seen_after.size + 1) == seen_before[seen_after.size]
+  }
+
+  prove seen_before.size == seen_after.size
+  prove identical(seen_before, seen_after)
+  after = outcome_of(state, member_id, get)
+  proof_only(identical(before, after))
+}
