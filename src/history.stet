@@ -224,7 +224,8 @@ pub fn History.restate(self, record: Record, edition: Int) -> Restated {
   }
 
   claim lineage.is_ascending(result.group.species)
-  claim (result.ruled_in == edition) == (lineage.decided(@editions, record, edition) is not none)
+  claim result.ruled_in == lineage.ruled_in(@editions, record, edition)
+  claim result.ambiguous_since == lineage.ambiguous_since(@editions, record, edition)
 
   // A record's group has every species that it fits, unless a reviewer has decided it.
   claim if edition >= record.observation.edition and result.ruled_in is none {
@@ -286,7 +287,8 @@ fn History.carry_forward(self, record: Record, edition: Int) -> Restated {
     result.group.species.has(name) == lineage.counts_as(@editions, record, edition, name)
   }
 
-  claim (result.ruled_in == edition) == (lineage.decided(@editions, record, edition) is not none)
+  claim result.ruled_in == lineage.ruled_in(@editions, record, edition)
+  claim result.ambiguous_since == lineage.ambiguous_since(@editions, record, edition)
   claim if result.ruled_in is none {
     every name: Text {
       if lineage.allows(@editions, record.observation, edition, name) {
@@ -312,7 +314,8 @@ fn History.carry_forward(self, record: Record, edition: Int) -> Restated {
     }
 
     invariant if ruled_in is some(last) { last <= at }
-    invariant (ruled_in == at) == (lineage.decided(@editions, record, at) is not none)
+    invariant ruled_in == lineage.ruled_in(@editions, record, at)
+    invariant ambiguous_since == lineage.ambiguous_since(@editions, record, at)
     invariant every name in species { lineage.allows(@editions, seen, at, name) }
 
     (step, number) = (@steps[at], at + 1)
@@ -326,10 +329,30 @@ fn History.carry_forward(self, record: Record, edition: Int) -> Restated {
       ruled_in = number
     }
 
+    prove every name: Text {
+      species.has(name) == lineage.counts_as(@editions, record, number, name)
+    }
+
+    proof several_by_size(@editions, record, number, species)
     ambiguous_since = if species.size > 1 { ambiguous_since else number } else { none }
   }
 
   Restated { group: Group { species }, ambiguous_since, ruled_in }
+}
+
+proof fn several_by_size(editions: [Edition], record: Record, edition: Int, group: List<Text>) {
+  require lineage.is_ascending(group)
+  require every name: Text {
+    group.has(name) == lineage.counts_as(editions, record, edition, name)
+  }
+
+  claim lineage.has_several(editions, record, edition) == (group.size > 1)
+
+  prove if group.size > 1 {
+    group[0] != group[1]
+      and lineage.counts_as(editions, record, edition, group[0])
+      and lineage.counts_as(editions, record, edition, group[1])
+  }
 }
 
 proof fn settles_as_decided(editions: [Edition], record: Record, edition: Int, group: List<Text>) {

@@ -115,6 +115,31 @@ pub spec fn counts_as(editions: [Edition], record: Record, edition: Int, name: T
   name == chosen
 }
 
+// The last edition up to this one under which a ruling stands.
+pub spec fn ruled_in(editions: [Edition], record: Record, edition: Int) -> Int? {
+  if edition <= record.observation.edition or edition <= 0 { return none }
+  if decided(editions, record, edition) is not none { return edition }
+  ruled_in(editions, record, edition - 1)
+}
+
+pub spec fn has_several(editions: [Edition], record: Record, edition: Int) -> Bool {
+  any one: Text {
+    counts_as(editions, record, edition, one)
+      and any other: Text { other != one and counts_as(editions, record, edition, other) }
+  }
+}
+
+// The edition since which the record's group has had several species, without a break.
+pub spec fn ambiguous_since(editions: [Edition], record: Record, edition: Int) -> Int? {
+  if edition <= record.observation.edition
+      or edition <= 0
+      or not has_several(editions, record, edition) {
+    return none
+  }
+
+  ambiguous_since(editions, record, edition - 1) else edition
+}
+
 pub spec fn introduces(change: Change, name: Text) -> Bool {
   match change {
     :add(addition) => any added in addition.species { added == name }

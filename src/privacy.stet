@@ -4,9 +4,12 @@ import error
 import json
 import ./access
 import ./editions { Edition }
+import ./history { History }
+import ./lineage
 import ./paging { Paging }
 import ./preview { Filter }
-import ./records
+import ./records { Record }
+import ./rulings { Ruling }
 import ./state { State }
 import ./totals { Selection }
 import ./trace
@@ -83,4 +86,62 @@ pub fn draft_changes_no_reply(
   prove identical(seen_before, seen_after)
   after = outcome_of(state, member_id, get)
   proof_only(identical(before, after))
+}
+
+// A ruling makes no difference to how any earlier edition counts its record. So one under a draft
+// doesn't show in the published totals.
+pub proof fn ruling_changes_no_earlier_edition(
+  history: History,
+  record: Record,
+  ruled: Record,
+  ruling: Ruling,
+  edition: Int,
+) {
+  require 1 <= edition <= history.last_edition(),
+    1 <= record.observation.edition <= history.last_edition()
+  require ruled.observation == record.observation, ruled.rulings == record.rulings + [ruling]
+  require edition < ruling.edition
+  claim history.restate(ruled, edition) == history.restate(record, edition)
+
+  same_lineage(history.editions, record, ruled, ruling, edition)
+  same_members_sorted(
+    history.restate(ruled, edition).group.species,
+    history.restate(record, edition).group.species,
+    (a, b) => a < b,
+  )
+}
+
+proof fn same_lineage(
+  editions: [Edition],
+  record: Record,
+  ruled: Record,
+  ruling: Ruling,
+  edition: Int,
+) {
+  require ruled.observation == record.observation, ruled.rulings == record.rulings + [ruling]
+  require edition < ruling.edition
+  claim every name: Text {
+    lineage.counts_as(editions, ruled, edition, name)
+      == lineage.counts_as(editions, record, edition, name)
+  }
+
+  claim lineage.ruled_in(editions, ruled, edition) == lineage.ruled_in(editions, record, edition)
+  claim lineage.ambiguous_since(editions, ruled, edition)
+    == lineage.ambiguous_since(editions, record, edition)
+
+  if edition > 0 { same_lineage(editions, record, ruled, ruling, edition - 1) }
+  prove lineage.last_decision(ruled.rulings, edition)
+    == lineage.last_decision(record.rulings, edition)
+  prove every name: Text {
+    lineage.fits(editions, ruled, edition, name) == lineage.fits(editions, record, edition, name)
+  }
+
+  prove lineage.decided(editions, ruled, edition) == lineage.decided(editions, record, edition)
+  prove every name: Text {
+    lineage.counts_as(editions, ruled, edition, name)
+      == lineage.counts_as(editions, record, edition, name)
+  }
+
+  prove lineage.has_several(editions, ruled, edition)
+    == lineage.has_several(editions, record, edition)
 }
