@@ -1,5 +1,5 @@
 import server/scenarios
-import ./scenes { add_region, log_in, member_id, sign_up, with_server }
+import ./scenes { add_region, log_in, member_id, sign_up, with_count, with_server }
 
 with scenarios
 
@@ -17,6 +17,17 @@ test "only an admin appoints a member, and only to regions that exist" {
 
     expect admin.put(path, `{"is_editor":true,"reviews":["west"]}`).status() == 200
     expect ann.get("/me/duties").body == `{"is_editor":true,"is_recorder":false,"reviews":["west"]}`
+  })
+}
+
+test "an editor who has lost the duty can't see a draft by repeating a request" {
+  with_count(people => {
+    repeating = people.editor.with_header("idempotency-key", "draft")
+    body = `{"title":"Embargoed","changes":[]}`
+    expect repeating.post("/editions", body).contains("Embargoed")
+    _ = people.admin.put("/members/{member_id(people.admin, "editor")}/duties", `{}`)
+    expect not repeating.post("/editions", body).contains("Embargoed")
+    expect people.editor.get("/editions/2").status() == 404
   })
 }
 

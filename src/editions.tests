@@ -48,12 +48,32 @@ test "there's one draft at a time, and it's fixed once it's published" {
   })
 }
 
+test "of two edits of one revision, one is saved whole and the other is refused" {
+  with_count(people => {
+    _ = people.draft("")
+    birds = ["Jay", "Owl"]
+    statuses = simulate(only: [], () => tasks.map_index(2, i => {
+      body = `{"revision":1,"title":"Jay","changes":[` + add_jay + "]}"
+      people.editor.put("/editions/2", body.replace("Jay", birds[i])).status()
+    }))
+
+    expect statuses.sorted() == [200, 409]
+    (saved, bird) =
+      (people.editor.get("/editions/2"), birds[if statuses[0] == 200 { 0 } else { 1 }])
+    expect (saved.int_at("revision"), saved.text_at("title")) == (2, bird)
+    expect saved.text_at("changes.0.species.0") == bird
+  })
+}
+
 test "a bad change is refused, and the reply says which" {
   with_count(people => {
     twice = people.draft("{add_jay},{wren_split},{wren_split}")
     expect (twice.status(), twice.text_at("field")) == (400, "changes[2]")
     expect twice.text_at("error") == "changed_twice"
-    expect people.draft(wren_split.replace("north", "south")).text_at("error") == "unknown_region"
+    for region in ["north", "east", `["west"]`] {
+      misspelled = wren_split.replace(region, region.replace("t", "tt"))
+      expect people.draft(misspelled).text_at("error") == "unknown_region"
+    }
 
     expect people.draft("").status() == 201
     expect people.redraft(2, 1, add_jay.replace("Jay", "crow")).text_at("error") == "listed_twice"

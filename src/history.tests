@@ -85,6 +85,17 @@ test "under an older edition, an added species isn't taken for one that had its 
     == ["Raven / Crow (added in edition 2)", "Crow / Raven", "Raven"]
 }
 
+test "species that were added later are listed by their editions, and then by name" {
+  history = history_of([
+    `{"type":"add","species":["Rook","Owl"]}`,
+    `{"type":"add","species":["Jay"]}`,
+    `{"type":"merge","from":["Jay","Rook","Owl"],"to":"Jay"}`,
+  ])
+
+  expect history.labels(record(4, "Jay", "east"))[0]
+    == "Owl (added in edition 2) / Rook (added in edition 2) / Jay (added in edition 3)"
+}
+
 fn Record.rule(edit self, edition: Int, take decision: Decision?) {
   @rulings.push(Ruling { edition, decision, reason: "R", reviewer: "R", made_at: Moment.epoch() })
 }

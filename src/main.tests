@@ -84,6 +84,27 @@ test "volunteers can't tell that there's a draft, or a ruling on it" {
   })
 }
 
+test "nor can they tell from what's ruled or filed after it" {
+  two_worlds.run(with_server, worlds => {
+    people = scenes.start_count()
+    id = people.file(1, "Wren", "north", "1975-06-20", 5)
+    people.publish(wren_split)
+    outsiders = [people.volunteer, people.recorder]
+    _ = worlds.secretly(owner: people.editor, outsiders, () => {
+      _ = people.draft("")
+      rule(people.northern, 3, [id], "Winter Wren")
+    })
+
+    expect rule(people.northern, 2, [id], "Pacific Wren").status() == 204
+    _ = people.file(2, "Winter Wren", "north", "2020-06-20", 7)
+    for outsider in outsiders {
+      _ = outsider.put("/editions/3", `{"revision":1,"title":"Mine","changes":[]}`)
+    }
+
+    worlds.also_get(["/editions/2/records?limit=1", "/editions/2/preview", "/editions/3/totals"])
+  })
+}
+
 fn file_pair(people: People, i: Int) -> Reply {
   pair = [sighting("Wren", "north", "1975-06-20", 1), sighting("Crow", "east", "1975-06-20", 100)]
   people.recorder.with_header("idempotency-key", "key-{i}").post("/records", filing(1, pair))

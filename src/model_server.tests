@@ -130,15 +130,17 @@ fn Count.check_counts(
   regions = Set.of(selected.map(record => record.observation.region)).keys().sorted()
   expect preview.int_at("regions.size") == regions.size
   for status in ["ambiguous", "newly_ambiguous", "ruled"] {
-    found = selected
-      .filter(record => has_status(made, record, edition, status))
-      .map(record => record.observation)
+    found = selected.filter(record => has_status(made, record, edition, status))
     page = reader.get("/editions/{edition}/records?status={status}&{query}")
-    expect List.filled_by(page.int_at("records.size"), i => page.json_at("records.{i}.observation"))
-      == found.map(seen => json.encode(seen))
+    expect page.int_at("records.size") == found.size
+    for i, record in found {
+      expect page.json_at("records.{i}.observation") == json.encode(record.observation)
+      expect page.json_at("records.{i}.restated")
+        == json.encode(model.model_restated(made, record, edition))
+    }
 
     for i, region in regions {
-      counts = found.filter(seen => seen.region == region).map(seen => seen.count)
+      counts = found.map(it => it.observation).filter(it => it.region == region).map(it => it.count)
       expect preview.text_at("regions.{i}.region") == region
       expect preview.json_at("regions.{i}.{status}")
         == json.encode(Tally { birds: counts.sum(), records: counts.size })

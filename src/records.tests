@@ -14,6 +14,27 @@ test "a record keeps what its observer reported, after its species is split" {
   })
 }
 
+test "a filing's ids are in the order of its records" {
+  with_count(people => {
+    sightings = [1, 2, 3].map(count => sighting("Wren", "east", "1975-12-20", count))
+    filed = people.recorder.post("/records", filing(1, sightings))
+    for i in 0..3 {
+      shown = people.volunteer.get("/records/{filed.text_at("ids.{i}")}")
+      expect shown.int_at("observation.count") == i + 1
+    }
+  })
+}
+
+// A scene starts on 2027-03-01, just after 09:00 UTC.
+test "today's record is filed, and tomorrow's isn't" {
+  with_count(people => {
+    for (date, status) in [("2027-03-01", 201), ("2027-03-02", 400)] {
+      body = filing(1, [sighting("Wren", "east", date, 7)])
+      expect people.recorder.post("/records", body).status() == status
+    }
+  })
+}
+
 test "only a recorder files records" {
   with_count(people => {
     body = filing(1, [sighting("Wren", "east", "1975-12-20", 7)])

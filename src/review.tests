@@ -1,5 +1,5 @@
 import tasks
-import server/scenarios
+import server/scenarios { day, wait }
 import ./scenes { People, lines, member_id, rule, with_count, withdraw, wren_split }
 
 with scenarios
@@ -49,6 +49,31 @@ test "a ruling can be replaced or withdrawn after publication, and each is kept"
     expect withdraw(people.northern, 2, [id]).text_at("error") == "no_ruling"
     expect totals(people) == undecided
     expect people.volunteer.get("/records/{id}").int_at("rulings.size") == 3
+  })
+}
+
+test "a withdrawal from several records is saved whole, or refused whole" {
+  with_doubt((people, id) => {
+    other = people.file(1, "Wren", "north", "1975-06-21", 2)
+    _ = rule(people.northern, 2, [id], "Winter Wren")
+    expect withdraw(people.northern, 2, [id, other]).text_at("field") == "records[1]"
+    expect totals(people) == ["Pacific Wren / Winter Wren: 2", "Winter Wren: 5"]
+
+    _ = rule(people.northern, 2, [other], "Winter Wren")
+    expect withdraw(people.northern, 2, [id, other]).status() == 204
+    expect totals(people) == ["Pacific Wren / Winter Wren: 7"]
+    expect people.northern.get("/records/{other}").text_at("rulings.1.reason")
+      == "The tape was mislabeled"
+  })
+}
+
+test "a ruling outlasts its reviewer's account" {
+  with_doubt((people, id) => {
+    _ = rule(people.northern, 2, [id], "Winter Wren")
+    expect people.northern.delete("/me").status() == 204
+    wait(day)
+    expect totals(people) == ["Winter Wren: 5"]
+    expect people.editor.get("/records/{id}").text_at("rulings.0.reviewer") == "northern"
   })
 }
 

@@ -41,6 +41,19 @@ test "a name that has stood for several species has a meaning for each" {
   })
 }
 
+test "a trace shows the change that made a species, and each one that touched its descendants" {
+  with_count(people => {
+    merger = `{"type":"merge","from":["Crow","Raven"],"to":"Corvid"}`
+    renames = `{"type":"rename","from":"Pacific Wren","to":"Western Wren"},`
+      + `{"type":"rename","from":"Winter Wren","to":"Eastern Wren"}`
+    people.publish("{wren_split},{merger}")
+    people.publish(renames)
+    expect people.volunteer.get("/trace?name=Corvid").json_at("meanings.0.origin") == merger
+    expect people.volunteer.get("/trace?name=Wren").json_at("meanings.0.treatments.1.changes")
+      == "[{renames}]"
+  })
+}
+
 test "a volunteer's trace leaves out the draft" {
   with_count(people => {
     _ = people.draft(wren_split)
