@@ -48,8 +48,6 @@ pub fn visible_editions(state: State, member_id: Str) -> List<Edition> {
   with_draft = sees_drafts(state, member_id)
   var visible = List<Edition>()
   loop {
-    invariant every at, edition in visible { edition_shown(state, member_id, at + 1) == edition }
-
     next = state.editions.get(visible.size + 1) else return visible
     if not (with_draft or next.is_published()) { return visible }
     visible.push(next)

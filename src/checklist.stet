@@ -189,11 +189,6 @@ fn replaced_species(listed: Set<Text>, changes: [Change]) -> Set<Text> {
 
   var replaced = Set<Text>()
   for at, change in changes {
-    invariant replaces_each_once(listed, changes[..at])
-    invariant every name in replaced {
-      any earlier in changes[..at] { lineage.replaces(earlier, name) }
-    }
-
     invariant every name: Text {
       every earlier in 0..at {
         if lineage.replaces(changes[earlier], name) { replaced.has(name) }

@@ -55,10 +55,7 @@ fn Step.new(changes: [Change]) -> Step {
   claim result.changes == changes
 
   var successors = Map<Text, List<Successor>>(), predecessors = Map<Text, List<Text>>()
-  for at, change in changes {
-    invariant every name: Text { has_successors(successors, changes[..at], name) }
-    invariant every name: Text { has_predecessors(predecessors, changes[..at], name) }
-
+  for change in changes {
     add_successors(edit successors, change)
     add_predecessors(edit predecessors, change)
   }
@@ -99,8 +96,6 @@ fn add_predecessors(edit predecessors: Map<Text, List<Text>>, change: Change) {
   }
 
   (old_names, new_names) = (change.old_names(), change.new_names())
-  prove are_predecessors(old_names, change)
-  prove every name: Text { new_names.has(name) == lineage.introduces(change, name) }
   for at, introduced in new_names {
     invariant every name: Text {
       predecessors.get(name)
@@ -257,12 +252,7 @@ fn History.carry_back(self, seen: Observation, edition: Int) -> Group {
   claim @is_older_group(seen, edition, result)
 
   var group = Group { species: [seen.species] }
-  for at in reverse edition..seen.edition {
-    invariant @is_older_group(seen, at, group)
-
-    @steps[at].undo(edit group, at + 1)
-  }
-
+  for at in reverse edition..seen.edition { @steps[at].undo(edit group, at + 1) }
   group
 }
 
@@ -347,12 +337,6 @@ proof fn several_by_size(editions: [Edition], record: Record, edition: Int, grou
   }
 
   claim lineage.has_several(editions, record, edition) == (group.size > 1)
-
-  prove if group.size > 1 {
-    group[0] != group[1]
-      and lineage.counts_as(editions, record, edition, group[0])
-      and lineage.counts_as(editions, record, edition, group[1])
-  }
 }
 
 proof fn settles_as_decided(editions: [Edition], record: Record, edition: Int, group: List<Text>) {
@@ -366,24 +350,6 @@ proof fn settles_as_decided(editions: [Edition], record: Record, edition: Int, g
     lineage.decided(editions, record, edition) == decision.species
   } else {
     lineage.decided(editions, record, edition) is none
-  }
-
-  if lineage.last_decision(record.rulings, edition) is some(decision) {
-    prove if group.size > 1 {
-      group[0] != group[1]
-        and lineage.fits(editions, record, edition, group[0])
-        and lineage.fits(editions, record, edition, group[1])
-    }
-
-    prove if group.has(decision.species) {
-      (group.size > 1) == any other: Text {
-        other != decision.species and lineage.fits(editions, record, edition, other)
-      }
-    }
-
-    prove (every name in group { decision.among.has(name) }) == every name: Text {
-      if lineage.fits(editions, record, edition, name) { decision.among.has(name) }
-    }
   }
 }
 

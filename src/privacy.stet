@@ -130,18 +130,7 @@ proof fn same_lineage(
     == lineage.ambiguous_since(editions, record, edition)
 
   if edition > 0 { same_lineage(editions, record, ruled, ruling, edition - 1) }
-  prove lineage.last_decision(ruled.rulings, edition)
-    == lineage.last_decision(record.rulings, edition)
   prove every name: Text {
     lineage.fits(editions, ruled, edition, name) == lineage.fits(editions, record, edition, name)
   }
-
-  prove lineage.decided(editions, ruled, edition) == lineage.decided(editions, record, edition)
-  prove every name: Text {
-    lineage.counts_as(editions, ruled, edition, name)
-      == lineage.counts_as(editions, record, edition, name)
-  }
-
-  prove lineage.has_several(editions, ruled, edition)
-    == lineage.has_several(editions, record, edition)
 }

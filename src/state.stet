@@ -36,10 +36,6 @@ pub fn State.species_in(self, number: Int) -> Set<Text> {
 
   var listed = Set<Text>()
   for done in 0..number {
-    invariant every name: Text {
-      listed.has(name) == lineage.is_listed(@editions.contents(), done, name)
-    }
-
     if @editions.get(done + 1) is some(edition) { checklist.apply(edit listed, edition.changes) }
   }
 

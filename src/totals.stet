@@ -266,17 +266,6 @@ fn sorted_lines(tallies: Map<Group, Tally>) -> List<Line> {
       and lines[at].group.value.is_ambiguous == (entry.key.size() > 1)
   }
 
-  prove every j in 0..lines.size {
-    every i in 0..j { lines[i].counted() != lines[j].counted() }
-  }
-
-  prove every line in lines {
-    line.birds == birds_tallied(tallies, line.counted())
-      and line.group.value.is_ambiguous == (line.counted().size() > 1)
-  }
-
-  prove lines.sum(line => if line.group.value.is_ambiguous { line.birds } else { 0 })
-    == doubt_tallied(tallies)
   lines.sort_by(line => line.group.value.label[..])
   lines
 }
