@@ -88,49 +88,62 @@ pub fn draft_changes_no_reply(
   proof_only(identical(before, after))
 }
 
-// A ruling makes no difference to how any earlier edition counts its record. So one under a draft
-// doesn't show in the published totals.
-pub proof fn ruling_changes_no_earlier_edition(
+// An edition counts a record as if the rulings under later editions had never been made. So the
+// rulings under a draft don't move a bird in any published edition.
+pub proof fn later_rulings_are_ignored(
   history: History,
   record: Record,
-  ruled: Record,
-  ruling: Ruling,
+  without_later: Record,
   edition: Int,
 ) {
   require 1 <= edition <= history.last_edition(),
     1 <= record.observation.edition <= history.last_edition()
-  require ruled.observation == record.observation, ruled.rulings == record.rulings + [ruling]
-  require edition < ruling.edition
-  claim history.restate(ruled, edition) == history.restate(record, edition)
+  require without_later.observation == record.observation
+  require without_later.rulings == record.rulings.filter(ruling => ruling.edition <= edition)
+  claim history.restate(without_later, edition) == history.restate(record, edition)
 
-  same_lineage(history.editions, record, ruled, ruling, edition)
+  prove every number: Int {
+    if number <= edition {
+      lineage.last_decision(without_later.rulings, number)
+        == lineage.last_decision(record.rulings, number)
+    }
+  } by {
+    same_last_decision(record.rulings, edition, number)
+  }
+
+  same_lineage(history.editions, record, without_later, edition)
   same_members_sorted(
-    history.restate(ruled, edition).group.species,
+    history.restate(without_later, edition).group.species,
     history.restate(record, edition).group.species,
     (a, b) => a < b,
   )
 }
 
-proof fn same_lineage(
-  editions: [Edition],
-  record: Record,
-  ruled: Record,
-  ruling: Ruling,
-  edition: Int,
-) {
-  require ruled.observation == record.observation, ruled.rulings == record.rulings + [ruling]
-  require edition < ruling.edition
-  claim every name: Text {
-    lineage.counts_as(editions, ruled, edition, name)
-      == lineage.counts_as(editions, record, edition, name)
+proof fn same_last_decision(rulings: [Ruling], last: Int, edition: Int) {
+  require edition <= last
+  claim lineage.last_decision(rulings.filter(ruling => ruling.edition <= last), edition)
+    == lineage.last_decision(rulings, edition)
+}
+
+proof fn same_lineage(editions: [Edition], one: Record, other: Record, edition: Int) {
+  require one.observation == other.observation
+  require every number: Int {
+    if number <= edition {
+      lineage.last_decision(one.rulings, number) == lineage.last_decision(other.rulings, number)
+    }
   }
 
-  claim lineage.ruled_in(editions, ruled, edition) == lineage.ruled_in(editions, record, edition)
-  claim lineage.ambiguous_since(editions, ruled, edition)
-    == lineage.ambiguous_since(editions, record, edition)
+  claim every name: Text {
+    lineage.counts_as(editions, one, edition, name)
+      == lineage.counts_as(editions, other, edition, name)
+  }
 
-  if edition > 0 { same_lineage(editions, record, ruled, ruling, edition - 1) }
+  claim lineage.ruled_in(editions, one, edition) == lineage.ruled_in(editions, other, edition)
+  claim lineage.ambiguous_since(editions, one, edition)
+    == lineage.ambiguous_since(editions, other, edition)
+
+  if edition > 0 { same_lineage(editions, one, other, edition - 1) }
   prove every name: Text {
-    lineage.fits(editions, ruled, edition, name) == lineage.fits(editions, record, edition, name)
+    lineage.fits(editions, one, edition, name) == lineage.fits(editions, other, edition, name)
   }
 }
