@@ -1,5 +1,7 @@
 // Carries a record from the edition that it was filed under to any other. Nothing that's worked out
 // here is stored, so it can't go stale when a draft is edited or an old record is filed late.
+part step, proofs/history
+
 import json { Json }
 import time
 import ./checklist { Change, Successor }
@@ -18,173 +20,6 @@ pub data Group { species: List<Text>, added_later: List<LaterSpecies> = [] }
 pub spec fn Group.size(self) -> Int { @species.size + @added_later.size }
 
 pub fn Group.is_ambiguous(self) -> Bool { @species.size + @added_later.size > 1 }
-
-// One edition's changes, by the names that they touch.
-type Step {
-  changes: ProofOnly<List<Change>>,
-  successors: Map<Text, List<Successor>>,  // by old name
-  predecessors: Map<Text, List<Text>>,     // by new name, and empty for an addition
-}
-  claim every name: Text { has_successors(@successors, @changes, name) }
-  claim every name: Text { has_predecessors(@predecessors, @changes, name) }
-
-spec fn has_successors(
-  successors: Map<Text, List<Successor>>,
-  changes: [Change],
-  name: Text,
-) -> Bool {
-  change = lineage.change_replacing(changes, name) else return not successors.has(name)
-  successors.get(name) is some(found) and lineage.are_successors(found, change)
-}
-
-spec fn has_predecessors(
-  predecessors: Map<Text, List<Text>>,
-  changes: [Change],
-  name: Text,
-) -> Bool {
-  change = lineage.change_introducing(changes, name) else return not predecessors.has(name)
-  predecessors.get(name) is some(found) and are_predecessors(found, change)
-}
-
-spec fn are_predecessors(found: [Text], change: Change) -> Bool {
-  found.is_empty() == (change is :add(_))
-    and every name: Text { found.has(name) == lineage.replaces(change, name) }
-}
-
-fn Step.new(changes: [Change]) -> Step {
-  claim result.changes == changes
-
-  var successors = Map<Text, List<Successor>>(), predecessors = Map<Text, List<Text>>()
-  for change in changes {
-    add_successors(edit successors, change)
-    add_predecessors(edit predecessors, change)
-  }
-
-  Step { changes: proof_only(changes), successors, predecessors }
-}
-
-fn add_successors(edit successors: Map<Text, List<Successor>>, change: Change) {
-  claim every name: Text {
-    if lineage.replaces(change, name) {
-      successors.get(name) is some(found) and lineage.are_successors(found, change)
-    } else {
-      successors.get(name) == (old successors).get(name)
-    }
-  }
-
-  old_names = change.old_names()
-  for at, replaced in old_names {
-    invariant every name: Text {
-      if old_names[..at].has(name) {
-        successors.get(name) is some(found) and lineage.are_successors(found, change)
-      } else {
-        successors.get(name) == (old successors).get(name)
-      }
-    }
-
-    successors[replaced] = change.successors()
-  }
-}
-
-fn add_predecessors(edit predecessors: Map<Text, List<Text>>, change: Change) {
-  claim every name: Text {
-    if lineage.introduces(change, name) {
-      predecessors.get(name) is some(found) and are_predecessors(found, change)
-    } else {
-      predecessors.get(name) == (old predecessors).get(name)
-    }
-  }
-
-  (old_names, new_names) = (change.old_names(), change.new_names())
-  for at, introduced in new_names {
-    invariant every name: Text {
-      predecessors.get(name)
-        == if new_names[..at].has(name) { some(old_names) } else { (old predecessors).get(name) }
-    }
-
-    predecessors[introduced] = old_names
-  }
-}
-
-// Returns the species that a bird of any of `species`, seen there and then, may be after this step.
-fn Step.carry(self, species: [Text], region: Str, date: time.Date) -> List<Text> {
-  claim every now: Text {
-    result.has(now) == any was in species { lineage.becomes(@changes, was, now, region, date) }
-  }
-
-  claim lineage.is_ascending(result)
-
-  var carried = List<Text>()
-  for at, name in species {
-    invariant every now: Text {
-      carried.has(now)
-        == any was in species[..at] { lineage.becomes(@changes, was, now, region, date) }
-    }
-
-    if @successors.get(name) is some(successors) {
-      carried.append(candidates(successors, region, date))
-    } else {
-      carried.push(name)
-    }
-  }
-
-  carried.sort()
-  carried.dedup()
-  carried
-}
-
-fn candidates(successors: [Successor], region: Str, date: time.Date) -> List<Text> {
-  claim every name: Text {
-    result.has(name) == lineage.is_candidate(successors, name, region, date)
-  }
-
-  fitting = successors.filter(successor => successor.fits(region, date))
-  if fitting.is_empty() { successors.map(it => it.name) } else { fitting.map(it => it.name) }
-}
-
-spec fn Step.adds(self, species: [Text], number: Int, later: LaterSpecies) -> Bool {
-  later.added_in == number
-    and species.has(later.name)
-    and lineage.change_introducing(@changes, later.name) is some(:add(_))
-}
-
-// Takes a group from edition `number`, which this step leads to, back to the one before.
-fn Step.undo(self, edit group: Group, number: Int) {
-  claim every was: Text {
-    group.species.has(was) == any now in old group.species { lineage.came_from(@changes, was, now) }
-  }
-
-  claim every later: LaterSpecies {
-    group.added_later.has(later)
-      == ((old group.added_later).has(later) or @adds(old group.species, number, later))
-  }
-
-  claim if lineage.is_ascending(old group.species) { lineage.is_ascending(group.species) }
-
-  if not group.species.any(name => @predecessors.has(name)) { return }
-
-  newer = replace(edit group.species, [])
-  for at, name in newer {
-    invariant every was: Text {
-      group.species.has(was) == any now in newer[..at] { lineage.came_from(@changes, was, now) }
-    }
-
-    invariant every later: LaterSpecies {
-      group.added_later.has(later)
-        == ((old group.added_later).has(later) or @adds(newer[..at], number, later))
-    }
-
-    match @predecessors.get(name) {
-      none => group.species.push(name)
-      some([]) => group.added_later.push(LaterSpecies { name, added_in: number })
-      some(predecessors) => group.species.extend(predecessors)
-    }
-  }
-
-  group.species.sort()
-  group.species.dedup()
-  group.added_later.sort_by(later => (later.added_in, later.name[..]))
-}
 
 // The step at position n - 1 leads to edition n.
 pub type History { pub readonly editions: ProofOnly<List<Edition>>, steps: List<Step> }
@@ -328,29 +163,6 @@ fn History.carry_forward(self, record: Record, edition: Int) -> Restated {
   }
 
   Restated { group: Group { species }, ambiguous_since, ruled_in }
-}
-
-proof fn several_by_size(editions: [Edition], record: Record, edition: Int, group: List<Text>) {
-  require lineage.is_ascending(group)
-  require every name: Text {
-    group.has(name) == lineage.counts_as(editions, record, edition, name)
-  }
-
-  claim lineage.has_several(editions, record, edition) == (group.size > 1)
-}
-
-proof fn settles_as_decided(editions: [Edition], record: Record, edition: Int, group: List<Text>) {
-  require lineage.is_ascending(group)
-  require every name: Text {
-    group.has(name) == lineage.fits(editions, record, edition, name)
-  }
-
-  claim if lineage.last_decision(record.rulings, edition) is some(decision)
-      and decision.settles(group) {
-    lineage.decided(editions, record, edition) == decision.species
-  } else {
-    lineage.decided(editions, record, edition) is none
-  }
 }
 
 // Returns the species that a reviewer may choose from under this edition, whether or not one has

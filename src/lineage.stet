@@ -38,15 +38,6 @@ pub spec fn leads_to(change: Change, now: Text, region: Str, date: time.Date) ->
   }
 }
 
-pub spec fn are_successors(found: [Successor], change: Change) -> Bool {
-  match change {
-    :add(_) => true
-    :rename(rename) => found.size == 1 and found[0].name == rename.to
-    :merge(merger) => found.size == 1 and found[0].name == merger.to
-    :split(split) => found == split.into
-  }
-}
-
 // A valid edition has at most one such change.
 pub spec fn change_replacing(changes: [Change], name: Text) -> Change? {
   last = try changes.last()

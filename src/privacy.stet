@@ -1,5 +1,7 @@
 // Proves that what a volunteer reads doesn't depend on a draft. Nothing calls this code. Each GET
 // handler only passes its inputs to the function that's called here, so put any new logic there.
+part proofs/privacy
+
 import error
 import json
 import ./access
@@ -65,6 +67,7 @@ pub fn draft_changes_no_reply(
     return proof_only(true)
   }
 
+  // The member sees the same editions either way, and the replies read nothing else that changed.
   spec earlier = state
   before = outcome_of(state, member_id, get)
   seen_before = access.visible_editions(state, member_id)
@@ -117,33 +120,4 @@ pub proof fn later_rulings_are_ignored(
     history.restate(record, edition).group.species,
     (a, b) => a < b,
   )
-}
-
-proof fn same_last_decision(rulings: [Ruling], last: Int, edition: Int) {
-  require edition <= last
-  claim lineage.last_decision(rulings.filter(ruling => ruling.edition <= last), edition)
-    == lineage.last_decision(rulings, edition)
-}
-
-proof fn same_lineage(editions: [Edition], one: Record, other: Record, edition: Int) {
-  require one.observation == other.observation
-  require every number: Int {
-    if number <= edition {
-      lineage.last_decision(one.rulings, number) == lineage.last_decision(other.rulings, number)
-    }
-  }
-
-  claim every name: Text {
-    lineage.counts_as(editions, one, edition, name)
-      == lineage.counts_as(editions, other, edition, name)
-  }
-
-  claim lineage.ruled_in(editions, one, edition) == lineage.ruled_in(editions, other, edition)
-  claim lineage.ambiguous_since(editions, one, edition)
-    == lineage.ambiguous_since(editions, other, edition)
-
-  if edition > 0 { same_lineage(editions, one, other, edition - 1) }
-  prove every name: Text {
-    lineage.fits(editions, one, edition, name) == lineage.fits(editions, other, edition, name)
-  }
 }

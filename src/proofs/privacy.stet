@@ -1,0 +1,31 @@
+// The two inductions behind `later_rulings_are_ignored`.
+part of privacy
+
+proof fn same_last_decision(rulings: [Ruling], last: Int, edition: Int) {
+  require edition <= last
+  claim lineage.last_decision(rulings.filter(ruling => ruling.edition <= last), edition)
+    == lineage.last_decision(rulings, edition)
+}
+
+proof fn same_lineage(editions: [Edition], one: Record, other: Record, edition: Int) {
+  require one.observation == other.observation
+  require every number: Int {
+    if number <= edition {
+      lineage.last_decision(one.rulings, number) == lineage.last_decision(other.rulings, number)
+    }
+  }
+
+  claim every name: Text {
+    lineage.counts_as(editions, one, edition, name)
+      == lineage.counts_as(editions, other, edition, name)
+  }
+
+  claim lineage.ruled_in(editions, one, edition) == lineage.ruled_in(editions, other, edition)
+  claim lineage.ambiguous_since(editions, one, edition)
+    == lineage.ambiguous_since(editions, other, edition)
+
+  if edition > 0 { same_lineage(editions, one, other, edition - 1) }
+  prove every name: Text {
+    lineage.fits(editions, one, edition, name) == lineage.fits(editions, other, edition, name)
+  }
+}
