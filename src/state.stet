@@ -36,7 +36,7 @@ pub fn State.species_in(self, number: Int) -> Set<Text> {
 
   var listed = Set<Text>()
   for done in 0..number {
-    if @editions.get(done + 1) is some(edition) { checklist.apply(edit listed, edition.changes) }
+    _ = @editions.read(done + 1, edition => checklist.apply(edit listed, edition.changes))
   }
 
   listed
@@ -139,11 +139,10 @@ pub State is saved_state.Stored {
       it => it.observation.edition,
       number => {
         listed = before.species_in(number)
-        records.all_new_values(
-          before.records,
-          it => it.observation,
-          seen => { seen.edition != number or listed.has(seen.species) },
-        )
+        records.all_changes(before.records, (_, old_record, new_record) => {
+          (none, some(record)) = (old_record, new_record) else return true
+          record.observation.edition != number or listed.has(record.observation.species)
+        })
       },
     )
 
