@@ -25,6 +25,9 @@ SPEC.md leaves these open. Each has the answer that the program gives today.
 4. Only a reviewer for a record's region rules on it, and no ruling is ever erased.
 5. A published checklist never changes.
 6. Volunteers see nothing of a draft until it's published.
+7. A record names a species of its edition's checklist, and a region that exists.
+8. A ruling bears its author's name, and a record says who filed it.
+9. An edition changes only species of the one before, and never gives two species the same name.
 
 ## Other rules
 - There's one draft at a time. It can't be deleted, but all of its changes can be replaced.

@@ -82,21 +82,48 @@ logging in returns. Only editors and reviewers see a draft, in any of them.
 - Send an `idempotency-key` header with a filing, so that a retry doesn't count its birds twice.
 
 ## What's proved and what's tested
-**Proved:**
+**Proved about the counts.** src/lineage.stet defines the terms, from the changes as editors wrote them.
 - Under every edition, the lines of the totals add up to the birds reported in the selected records.
+  Each line has just the birds of its own group. A line is marked ambiguous just when its group has
+  several entries, and `ambiguous_birds` is the birds of those groups.
 - Carried to a later edition, a record's group has exactly the species that it fits by the splits'
-  ranges, unless a reviewer has a decision on it that they haven't withdrawn. A ruling never gives it
-  a species outside that group. Finding each name's change, and matching regions, are only tested.
+  regions and seasons. Where a ruling stands, it has just the species that the reviewer chose, and a
+  later split of that one keeps each successor that it fits. `ruled_in` and `ambiguous_since` name the
+  right editions, and the choices that are worked out for a reviewer are just the species that it fits.
+- A ruling never gives a record a species that it doesn't fit, or changes an earlier edition's count.
+- Under an older edition, a record's group has exactly the species that its own came from, and lists
+  apart those that were added later.
 - A season includes just the days from its first to its last, over the new year too.
-- No route overwrites or removes an observation, a ruling or a published edition.
-- Only an editor changes the editions, only a recorder files, only a reviewer for a record's region
-  rules on it, and only an admin gives out duties. These and the line above are also checked on every
-  write.
 
-**Only tested:** that birds land on the right line of the totals, restating under older editions, and
-what becomes of a record after a ruling, all against a slow model on random histories. So are the
-filters, previews and traces, the checks on a draft's changes, that drafts are hidden from volunteers,
-and that filings survive crashes and retries.
+These stop at the functions that work out the answers. That each handler passes them the request's
+edition and selection is only tested. So are the text of a label, a line's count of `records`, the
+order of the lines, and that `added_later` is in order and has no repeats.
+
+**Proved of every route, and also checked on every write:**
+- No observation, ruling, region or published edition is overwritten or removed, and no draft is
+  deleted.
+- Only an editor changes the editions, only a recorder files, only a reviewer for a record's region
+  rules on it, and only an admin gives out duties or adds a region.
+- A new record's edition is published and lists its species, and its region exists.
+- A record keeps who filed it and when, and a ruling bears its author's name and its time.
+- An edition changes only species of the one before, each at most once, and never gives two species
+  the same name.
+
+These don't say that a valid request is accepted, or that what's saved is what was sent. Both are
+tested. So is refusing names that differ only in case, a range with an unknown region, a future date,
+a stale revision, and a ruling on some other group.
+
+**Proved about drafts:** starting or editing one makes no difference to the reply or the refusal of
+any GET of editions, records or traces, except for an editor or a reviewer. That covers the routes
+that src/privacy.stet lists. It trusts each handler to pass the real caller, and says nothing of
+timing. That writes don't give a draft away is only tested. So is hiding the rulings under it, beyond
+the proof above that they change no earlier count.
+
+**Only tested:** previews and their statuses, lists of records, traces, an edition's list of species
+and `is_in_force`, all by sending random drafts, filings and rulings to the server and comparing it
+with a slow model. So are paging, signing in, races between editors and reviewers, and that filings
+survive crashes and retries. The proofs assume that Stet's store works as it says, and cover the
+requests that don't panic.
 
 The records are held in memory, and totals read them all. With a million records and fifty editions,
-that took about 300 MB, and half a second for each request. test/national_count.stet runs that size.
+that took about 300 MB, and half a second to a second for each request. test/national_count.stet runs that size.

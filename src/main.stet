@@ -7,7 +7,11 @@
 // 4. Only a region's reviewer rules, and no ruling is erased: `State.rules`.
 // 5. A published checklist never changes: `State.rules`.
 // 6. Drafts are hidden from volunteers: every read gets its editions from
-//    `access.visible_editions`.
+//    `access.visible_editions`, and privacy.stet proves that none depends on a draft.
+// 7. A record's species is listed, and its region exists: `State.rules`.
+// 8. Rulings and records bear their authors: `State.rules`.
+// 9. An edition's changes fit the one before: `State.rules`, and the claims on
+//    `checklist.check_changes`.
 
 import cores
 import settings
