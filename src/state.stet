@@ -22,9 +22,19 @@ pub State is store.Tables
 
 pub const database = saved_state.Database<State>.new()
 
-pub fn State.duties_of(self, member_id: Str) -> Duties { @duties.get(member_id) else Duties {} }
+pub fn State.duties_of(self, member_id: Str) -> Duties {
+  claim if @duties.row(member_id) is some(given) {
+    result == given
+  } else {
+    not result.is_editor and not result.is_recorder and result.reviews.is_empty()
+  }
+
+  @duties.get(member_id) else Duties {}
+}
 
 pub fn State.is_published(self, number: Int) -> Bool {
+  claim result == (@editions.row(number)?.published_at is not none)
+
   @editions.read(number, edition => edition.is_published()) == true
 }
 
