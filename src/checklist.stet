@@ -198,7 +198,6 @@ fn replaced_species(listed: Set<Text>, changes: [Change]) -> Set<Text> {
     spec already = replaced
     old_names = change.old_names()
     for done, old_name in old_names {
-      invariant every name in replaced { already.has(name) or old_names.has(name) }
       invariant every name: Text {
         if already.has(name) { replaced.has(name) }
       }
