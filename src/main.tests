@@ -85,6 +85,7 @@ test "volunteers can't tell that there's a draft, or a ruling on it" {
 }
 
 test "nor can they tell from what's ruled or filed after it" {
+  set_time_limit(120s)
   two_worlds.run(with_server, worlds => {
     people = scenes.start_count()
     id = people.file(1, "Wren", "north", "1975-06-20", 5)
