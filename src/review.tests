@@ -116,6 +116,21 @@ test "a ruling lapses when the draft gains a successor that its reviewer didn't 
   })
 }
 
+test "a ruling lapses when the draft moves part of the chosen species into another" {
+  with_doubt((people, id) => {
+    _ = people.redraft(2, 1, wren_split.replace(`"into":[`, third_wren))
+    _ = people.publish_draft(2, revision: 2)
+    merger = `{"type":"merge","from":["Arctic Wren","NAME"],"to":"NAME"}`
+    _ = people.draft(merger.replace("NAME", "Winter Wren"))
+    expect rule(people.northern, 3, [id], "Winter Wren").status() == 204
+
+    // The reviewer never said that it wasn't an Arctic Wren.
+    _ = people.redraft(3, 1, merger.replace("NAME", "Pacific Wren"))
+    expect lines(people.editor.get("/editions/3/totals")) == undecided
+    expect people.northern.get("/records/{id}").json_at("rulings.0.is_in_force") == "false"
+  })
+}
+
 const pacific_split =
   `{"type":"split","from":"Pacific Wren","into":[{"name":"Coast"},{"name":"Hill"}]}`
 
