@@ -1,0 +1,77 @@
+// Rules on a record under a random draft, and then replaces the draft with another that uses the
+// same few names. A reviewer speaks of birds, so their ruling mustn't follow a name to other ones.
+import json
+import random
+import server/scenarios
+import ./checklist { Change, Merger, Name, Rename, Split, Successor }
+import ./model { pick }
+import ./scenes { rule, with_count }
+
+with scenarios
+
+// The record is one of the wrens. The crow may be merged with them, though the record isn't one.
+const wrens: List<Text> = ["Arctic Wren", "Pacific Wren", "Winter Wren"]
+const names: List<Text> = wrens + ["Crow"]
+
+// A draft, as the old species that each of its own comes from.
+data Plan { sources: Map<Text, List<Text>> }
+
+fn random_plan(edit rng: random.Rng) -> Plan {
+  var sources = Map<Text, List<Text>>()
+  for was in names { sources.get_or_insert(pick(edit rng, names), []).push(was) }
+
+  // A spare name may go to a split of a species that isn't being merged.
+  (spare, split) = (pick(edit rng, names), pick(edit rng, sources.values()))
+  if not sources.has(spare) and split.size == 1 { sources[spare] = split }
+  Plan { sources }
+}
+
+fn Plan.changes(self) -> Text {
+  var changes = List<Change>()
+  for to, from in @sources {
+    into = @sources.keys().filter(name => @sources.get(name) == from)
+    if into.size > 1 {
+      successors = into.map(name => Successor { name })
+      changes.push_unique(:split(Split { from: from[0], into: successors }))
+    } else if from.size > 1 {
+      changes.push(:merge(Merger { from: from.map(name => Name(name)), to }))
+    } else if from[0] != to {
+      changes.push(:rename(Rename { from: from[0], to }))
+    }
+  }
+
+  changes.map(change => json.encode(change)).join(",")
+}
+
+fn Plan.wrens_in(self, name: Str) -> List<Text> {
+  wrens.filter(wren => @sources.get(name) is some(from) and from.has(wren))
+}
+
+fn Plan.group(self) -> List<Text> {
+  names.filter(name => not @wrens_in(name).is_empty()).sorted()
+}
+
+test "after an edit of the draft, a ruling stands just if it still places the bird" (seed: u64) {
+  set_time_limit(120s)
+  with_count(people => {
+    into = wrens.map(name => Successor { name })
+    people.publish(json.encode(Change.split(Split { from: "Wren", into })))
+    id = people.file(1, "Wren", "north", "1975-06-20", 5)
+
+    var rng = random.new(seed), revision = people.draft("").int_at("revision")
+    for _ in 0..20 {
+      seen = random_plan(edit rng)
+      if seen.group().size == 1 { continue }
+      revision = people.redraft(3, revision, seen.changes()).int_at("revision")
+      chosen = pick(edit rng, seen.group())
+      expect rule(people.northern, 3, [id], chosen, among: seen.group()).status() == 204
+
+      edited = random_plan(edit rng)
+      revision = people.redraft(3, revision, edited.changes()).int_at("revision")
+      stands = seen.wrens_in(chosen).all(wren => edited.wrens_in(chosen).has(wren))
+        and edited.group().all(name => seen.group().has(name))
+      expect people.northern.get("/records/{id}").json_at("restated.2.species")
+        == json.encode(if stands { [chosen] } else { edited.group() })
+    }
+  })
+}
