@@ -42,6 +42,9 @@ SPEC.md leaves these open. Each has the answer that the program gives today.
 - A ruling lapses while the record's group lacks the chosen species, or has one that the reviewer
   didn't choose among. That can follow an edit of the draft, or a changed ruling under an earlier
   edition. The record still shows the ruling, as not in force.
+- It also lapses while the draft gives its name to other birds. A ruling lists as `formerly` the
+  species of the edition before that its choice left possible, and each has to lead to that choice.
+  An old ruling that lists none goes by its names alone.
 - A ruling shows its reviewer's name, and outlasts their duties and their account.
 - Regions don't overlap, and are never renamed or removed. One that's added later is in none of the
   published ranges that list regions.

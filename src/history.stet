@@ -8,7 +8,7 @@ import ./checklist { Change, Successor }
 import ./editions { Edition }
 import ./lineage
 import ./records { Observation, Record }
-import ./rulings
+import ./rulings { Decision }
 
 // A species that an older edition has no name for, as it was called by the edition that added it.
 pub data LaterSpecies is Json { name: Text, added_in: Int }
@@ -149,8 +149,9 @@ fn History.carry_forward(self, record: Record, edition: Int) -> Restated {
     }
 
     proof settles_as_decided(@editions, record, number, species)
-    if rulings.chosen(record.rulings, number, species) is some(name) {
-      species = [name]
+    if rulings.settling(record.rulings, number, species) is some(decision)
+        and step.keeps_meaning(decision, seen) {
+      species = [decision.species]
       ruled_in = number
     }
 
@@ -179,4 +180,19 @@ pub fn History.choices(self, record: Record, edition: Int) -> List<Text> {
   if edition <= seen.edition { return [] }
   earlier = @restate(record, edition - 1).group
   @steps[edition - 1].carry(earlier.species, seen.region, seen.date)
+}
+
+// Returns what choosing this species would say about the record, as species of the edition before.
+pub fn History.formerly(self, record: Record, edition: Int, chosen: Text) -> List<Text> {
+  require 1 <= record.observation.edition < edition <= @last_edition()
+
+  spec seen = record.observation
+  claim every was: Text {
+    result.has(was)
+      == (lineage.counts_as(@editions, record, edition - 1, was)
+        and lineage.becomes(@editions[edition - 1].changes, was, chosen, seen.region, seen.date))
+  }
+
+  earlier = @restate(record, edition - 1).group
+  earlier.species.filter(was => @steps[edition - 1].leads(was, chosen, record.observation))
 }

@@ -78,8 +78,15 @@ pub spec fn fits(editions: [Edition], record: Record, edition: Int, name: Text) 
   }
 }
 
+// Whether each older species that the reviewer's choice allowed for still leads to that choice.
+pub spec fn keeps_meaning(changes: [Change], decision: Decision, seen: Observation) -> Bool {
+  every was in decision.formerly {
+    becomes(changes, was, decision.species, seen.region, seen.date)
+  }
+}
+
 // The species that a reviewer chose under this edition. Their decision stands if the record fits
-// that species and another, and they considered each one that it fits.
+// that species and another, they considered each one that it fits, and the name means what it did.
 pub spec fn decided(editions: [Edition], record: Record, edition: Int) -> Text? {
   decreases (max(edition, 0), 1)
 
@@ -93,7 +100,9 @@ pub spec fn decided(editions: [Edition], record: Record, edition: Int) -> Text? 
     if fits(editions, record, edition, name) { decision.among.has(name) }
   }
 
-  if is_possible and is_in_doubt and is_covered { decision.species } else { none }
+  is_as_meant = 1 <= edition <= editions.size
+    and keeps_meaning(editions[edition - 1].changes, decision, record.observation)
+  if is_possible and is_in_doubt and is_covered and is_as_meant { decision.species } else { none }
 }
 
 // Whether this species is in the record's group, under the edition that it was filed under or a

@@ -112,7 +112,10 @@ fn random_record(edit rng: random.Rng, made: [Edition]) -> Record {
     decision: Decision? = if rng.below(5) == 0 {
       none
     } else {
-      Decision { species: pick(edit rng, among), among }
+      // Some rulings were made under another draft, where the name meant something else.
+      species = pick(edit rng, among)
+      meant = if rng.below(4) == 0 { pick(edit rng, among) } else { species }
+      Decision { species, among, formerly: model_formerly(made, record, number, meant) }
     }
 
     record.rulings.push(Ruling {
@@ -234,8 +237,21 @@ pub fn model_decision(made: [Edition], record: Record, edition: Int) -> Text? {
   decision = try record.rulings.filter(it => it.edition == edition).last()?.decision
   fitting = model_choices(made, record, edition)
   is_covered = Set.of(decision.among).has_all(Set.of(fitting))
-  if fitting.size > 1 and fitting.has(decision.species) and is_covered { return decision.species }
-  none
+  if not (fitting.size > 1 and fitting.has(decision.species) and is_covered) { return none }
+  for was in decision.formerly {
+    if not model_becomes(made[edition - 1].changes, was, decision.species, record.observation) {
+      return none
+    }
+  }
+
+  decision.species
+}
+
+// Returns the species of the edition before that the record could be, if it's `chosen` now.
+pub fn model_formerly(made: [Edition], record: Record, edition: Int, chosen: Text) -> List<Text> {
+  if edition <= record.observation.edition { return [] }
+  model_group(made, record, edition - 1).0
+    .filter(was => model_becomes(made[edition - 1].changes, was, chosen, record.observation))
 }
 
 pub fn model_restated(made: [Edition], record: Record, edition: Int) -> RestatedView {

@@ -56,7 +56,8 @@ fn Count.review(edit self, edit rng: random.Rng, people: People) {
     status = withdraw(reviewer, edition, [@ids[at]]).status()
   } else {
     species = pick(edit rng, if among.is_empty() { model.names } else { among })
-    (decision, is_possible) = (Decision { species, among }, among.size > 1)
+    formerly = model.model_formerly(@made, @filed[at], edition, species)
+    (decision, is_possible) = (Decision { species, among, formerly }, among.size > 1)
     status = rule(reviewer, edition, [@ids[at]], species, among.reversed()).status()
   }
 

@@ -30,22 +30,25 @@ data NewRuling is Json { records: RecordIds, species: Name, among: List<Name>, r
 fn make_rulings(caller: SignedIn<Text>, request: Request, number: Int, new: NewRuling) -> Response {
   database.write(request, caller, (state, tx) => {
     history = access.history_with(state, tx.user_id, number)
-    decision = Decision { species: new.species, among: new.among.sorted() }
-    ruling = signed_ruling(tx, number, decision, new.reason)
+    among: List<Text> = new.among.sorted()
     for at, id in new.records {
-      choices = history.choices(record_to_review(state, tx, id, at), number)
+      reviewed = record_to_review(state, tx, id, at)
+      choices = history.choices(reviewed, number)
       if choices.size < 2 {
         fail about_record(at, error.conflict("has no successors to choose from", "not_ambiguous"))
       }
 
-      if choices != decision.among {
+      if choices != among {
         fail about_record(at, error.conflict("is in another group than that", "other_group"))
       }
 
-      if not choices.has(decision.species) {
+      if not choices.has(new.species) {
         fail error.with_field(error.bad_request("isn't in the group", "not_in_group"), "species")
       }
 
+      formerly = history.formerly(reviewed, number, new.species)
+      decision = Decision { species: new.species, among, formerly }
+      ruling = signed_ruling(tx, number, decision, new.reason)
       _ = state.records.update(id, record => record.rulings.push(ruling))
     }
 

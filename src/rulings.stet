@@ -2,8 +2,10 @@
 import json { Json }
 import ./lineage
 
-// `among` is the group that the reviewer chose from.
-pub data Decision is Json { species: Text, among: List<Text> }
+// `among` is the group that the reviewer chose from. An edit of a draft can give a name to other
+// birds, so `formerly` says what the choice meant: the species of the edition before that the
+// record could still be. It's empty in rulings that were saved before it was kept.
+pub data Decision is Json { species: Text, among: List<Text>, formerly: List<Text> = [] }
 
 // A ruling with no decision withdraws the one before it, under the same edition.
 pub data Ruling { edition: Int, decision: Decision?, reason: Text, reviewer: Text, made_at: Moment }
@@ -23,14 +25,14 @@ pub fn latest(rulings: [Ruling], edition: Int) -> Int? {
   rulings.find_last_where(ruling => ruling.edition == edition)
 }
 
-// Returns the species that a reviewer has chosen from this group, if their decision stands.
-pub fn chosen(rulings: [Ruling], edition: Int, group: [Text]) -> Text? {
+// Returns the decision under this edition, if it settles this group.
+pub fn settling(rulings: [Ruling], edition: Int, group: [Text]) -> Decision? {
   claim if lineage.last_decision(rulings, edition) is some(decision) and decision.settles(group) {
-    result == decision.species
+    result == decision
   } else {
     result is none
   }
 
   decision = try rulings[try latest(rulings, edition)].decision
-  if decision.settles(group) { decision.species } else { none }
+  if decision.settles(group) { decision } else { none }
 }

@@ -125,6 +125,20 @@ fn Step.carry(self, species: [Text], region: Str, date: time.Date) -> List<Text>
   carried
 }
 
+// Whether a bird of the species `was` may be of `now` after this step.
+fn Step.leads(self, was: Text, now: Text, seen: Observation) -> Bool {
+  claim result == lineage.becomes(@changes, was, now, seen.region, seen.date)
+
+  @carry([was], seen.region, seen.date).has(now)
+}
+
+// Whether the chosen species still has all of the birds that the reviewer meant by it.
+fn Step.keeps_meaning(self, decision: Decision, seen: Observation) -> Bool {
+  claim result == lineage.keeps_meaning(@changes, decision, seen)
+
+  decision.formerly.all(was => @leads(was, decision.species, seen))
+}
+
 fn candidates(successors: [Successor], region: Str, date: time.Date) -> List<Text> {
   claim every name: Text {
     result.has(name) == lineage.is_candidate(successors, name, region, date)

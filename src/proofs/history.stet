@@ -12,13 +12,14 @@ proof fn several_by_size(editions: [Edition], record: Record, edition: Int, grou
 }
 
 proof fn settles_as_decided(editions: [Edition], record: Record, edition: Int, group: List<Text>) {
-  require lineage.is_ascending(group)
+  require 1 <= edition <= editions.size, lineage.is_ascending(group)
   require every name: Text {
     group.has(name) == lineage.fits(editions, record, edition, name)
   }
 
   claim if lineage.last_decision(record.rulings, edition) is some(decision)
-      and decision.settles(group) {
+      and decision.settles(group)
+      and lineage.keeps_meaning(editions[edition - 1].changes, decision, record.observation) {
     lineage.decided(editions, record, edition) == decision.species
   } else {
     lineage.decided(editions, record, edition) is none
