@@ -1,4 +1,4 @@
-import server/scenarios
+import server/scenarios { day, wait }
 import ./scenes { filing, sighting, with_count, wren_split }
 
 with scenarios
@@ -32,6 +32,18 @@ test "today's record is filed, and tomorrow's isn't" {
       body = filing(1, [sighting("Wren", "east", date, 7)])
       expect people.recorder.post("/records", body).status() == status
     }
+  })
+}
+
+test "a filing that's retried after a weekend is counted once" {
+  with_count(people => {
+    importer = people.recorder.with_header("idempotency-key", "batch-1")
+    body = filing(1, [sighting("Wren", "east", "1975-12-20", 7)])
+    expect importer.post("/records", body).status() == 201
+    wait(day * 3)
+    retry = importer.post("/records", body)
+    expect people.volunteer.get("/editions/1/totals").int_at("birds") == 7
+    expect (retry.status(), retry.text_at("error")) == (409, "already_done")
   })
 }
 
