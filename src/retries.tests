@@ -1,0 +1,68 @@
+// Sends the same few filings again and again, with random delays and mishaps between them.
+import server/scenarios { day, hour, kill, start, wait }
+import ./scenes { appointed, filing, log_in, member_id, sighting, with_count }
+
+with scenarios
+
+type Choice = Int where 0 <= it <= 1
+type Delay = an_hour | two_days | ten_years
+
+type Event =
+  | send(recorder: Choice, key: Choice, contents: Choice)
+  | delay(Delay)
+  | crash
+  | reappoint
+
+type Events = List<Event> where it.size <= 12
+
+const recorders: List<Text> = ["recorder", "second"]
+
+fn birds_in(contents: Int) -> Int { 7 + 100 * contents }
+
+// Sends a filing. `first` has what each recorder first sent under each key.
+fn send(edit first: Map<(Int, Int), Int>, recorder: Int, key: Int, contents: Int) {
+  body = filing(1, [sighting("Wren", "east", "1975-12-20", birds_in(contents))])
+  reply =
+    log_in(recorders[recorder]).with_header("idempotency-key", "key-{key}").post("/records", body)
+  earlier = first.get((recorder, key)) else {
+    first[(recorder, key)] = contents
+    expect reply.status() == 201
+    return
+  }
+
+  if earlier != contents {
+    expect reply.text_at("error") == "key_reused"
+  } else if reply.status() != 201 {
+    expect reply.text_at("error") == "already_done"
+  }
+}
+
+test "each recorder's key files its birds just once, whenever it's sent" (events: Events) {
+  set_time_limit(120s)
+  with_count(people => {
+    _ = appointed(people.admin, "second", `{"is_recorder":true}`)
+    var first = Map<(Int, Int), Int>()
+    send(edit first, 0, 0, 0)
+    for event in events {
+      match event {
+        :send(recorder, key, contents) => send(edit first, recorder, key, contents)
+        :delay(:an_hour) => wait(hour)
+        :delay(:two_days) => wait(day * 2)
+        :delay(:ten_years) => wait(day * 3_653)
+        :crash => {
+          kill()
+          start([])
+        }
+        :reappoint => {
+          admin = log_in("root")
+          path = "/members/{member_id(admin, "recorder")}/duties"
+          expect admin.put(path, `{"is_recorder":true}`).status() == 200
+        }
+      }
+    }
+
+    send(edit first, 0, 0, 0)
+    expect log_in("volunteer").get("/editions/1/totals").int_at("birds")
+      == first.values().sum(contents => birds_in(contents))
+  })
+}
