@@ -28,6 +28,7 @@ SPEC.md leaves these open. Each has the answer that the program gives today.
 7. A record names a species of its edition's checklist, and a region that exists.
 8. A ruling bears its author's name, and a record says who filed it.
 9. An edition changes only species of the one before, and never gives two species the same name.
+10. A recorder's `idempotency-key` files its records just once, however late it's sent again.
 
 ## Other rules
 - There's one draft at a time. It can't be deleted, but all of its changes can be replaced.

@@ -79,7 +79,9 @@ logging in returns. Only editors and reviewers see a draft, in any of them.
 - Totals, previews and lists of records can be narrowed by `region`, by the dates `since` and `until`,
   which are both included, and by `filed_as`, the name that the observer used.
 - Members and records come in pages. Pass `limit`, and the last page's `next` as `from`.
-- Send an `idempotency-key` header with a filing, so that a retry doesn't count its birds twice.
+- Send an `idempotency-key` header with a filing, so that a retry doesn't count its birds twice. A
+  repeat gets the first reply, or 409 `already_done` after a day or a change of duties. Each recorder's
+  keys are kept for good, so other records under a used key get 409 `key_reused`.
 
 ## What's proved and what's tested
 **Proved about the counts.** src/lineage.stet defines the terms, from the changes as editors wrote them.

@@ -12,6 +12,7 @@
 // 8. Rulings and records bear their authors: `State.rules`.
 // 9. An edition's changes fit the one before: `State.rules`, and the claims on
 //    `checklist.check_changes`.
+// 10. A key files its records once: `receipts.use_key`, whose receipts `State.rules` keeps.
 
 import cores
 import settings

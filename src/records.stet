@@ -8,6 +8,7 @@ import server/verbs { Verbs }
 import ./access
 import ./checklist { Name }
 import ./history { History }
+import ./receipts
 import ./regions { RegionCode }
 import ./rulings { Decision, Ruling }
 import ./state { database, State }
@@ -58,8 +59,10 @@ data Filed is Json { ids: List<Text> }
 
 // Files all of the records, or none.
 fn file(caller: SignedIn<Text>, request: Request, filing: Filing) -> Response {
+  sent_key = request.header_bytes("idempotency-key")
   database.write(request, caller, (state, tx) => {
     access.check_recorder(state, tx)
+    if sent_key is some(key) { receipts.use_key(edit state, tx, key, json.encode(filing)) }
     listed = published_species(state, filing.edition)
     var ids = List<Text>()
     for at, new in filing.records {

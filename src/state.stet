@@ -5,6 +5,7 @@ import ./checklist
 import ./duties { Duties }
 import ./editions { Edition }
 import ./lineage
+import ./receipts { Receipts }
 import ./records { Record }
 import ./regions { Region }
 import ./rulings { Ruling }
@@ -16,6 +17,7 @@ pub type State {
   pub duties: store.Table<Text, Duties> = store.Table(),    // by member's id
   pub editions: store.Table<Int, Edition> = store.Table(),  // by number
   pub records: store.Table<Text, Record> = store.Table(),   // by id
+  pub receipts: Receipts = store.Table(),
 }
 
 pub State is store.Tables
@@ -67,7 +69,7 @@ pub State is saved_state.Stored {
   // This runs after every change, whichever route made it. If a rule is broken, nothing is saved.
   fn rules(before: State, after: State, edit tx: Tx) {
     // A new table won't compile until it's listed here.
-    State { regions, duties, editions, records } = after
+    State { regions, duties, editions, records, receipts } = after
     author = before.duties_of(tx.user_id)
     author_name = tx.members.get(tx.user_id)?.name
 
@@ -171,6 +173,11 @@ pub State is saved_state.Stored {
       records.all_new_values(before.records, it => it.observation.region, code => regions.has(code))
     kept_region_exists = tx.keeps_rule("a record's region exists", region_exists)
     proved require kept_region_exists
+
+    receipts_stay =
+      receipts.all_changes(before.receipts, (_, old_receipt, _) => old_receipt is none)
+    kept_receipts_stay = tx.keeps_rule("a filing's key is never forgotten", receipts_stay)
+    proved require kept_receipts_stay
 
     ruled_by_reviewer = records.all_changes(before.records, (_, old_record, new_record) => {
       record = new_record else return true

@@ -184,6 +184,14 @@ test "what an observer reported is never overwritten or removed" {
     == rule
 }
 
+test "a filing's key is never forgotten" {
+  var before = sample(), tx = saved_state.fake_tx("recorder", Moment.epoch())
+  receipts.use_key(edit before, tx, "first", "wrens")
+  id = before.receipts.all().keys()[0]
+  expect first_broken(before, edit tx, state => state.receipts.remove(id))
+    == "a filing's key is never forgotten"
+}
+
 fn ruling(reason: Str) -> Ruling {
   Ruling { edition: 2, decision: none, reason, reviewer: "ann", made_at: Moment.epoch() }
 }
