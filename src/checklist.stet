@@ -44,6 +44,7 @@ pub fn Successor.fits(self, region: Str, date: time.Date) -> Bool {
 // The species of the edition before that this change replaces.
 pub fn Change.old_names(self) -> List<Text> {
   claim every name: Text { result.has(name) == lineage.replaces(self, name) }
+  claim if are_different(result) { repeats_no_old_name(self) }
 
   match self {
     :add(_) => []
@@ -56,6 +57,7 @@ pub fn Change.old_names(self) -> List<Text> {
 // The species that it puts in their place. One of them may keep an old name.
 pub fn Change.new_names(self) -> List<Text> {
   claim every name: Text { result.has(name) == lineage.introduces(self, name) }
+  claim if are_different(result) { repeats_no_new_name(self) }
 
   match self {
     :add(addition) => addition.species
@@ -105,20 +107,43 @@ pub data Flaw { at: Int, problem: Problem }
 
 // Fails unless these changes can be applied to the species that are listed.
 pub fn check_changes(listed: Set<Text>, changes: [Change]) {
-  claim if succeeds {
-    replaces_each_once(listed, changes) and gives_each_name_once(changes)
-  }
-
-  // No change gives the name of a species that's left as it was.
-  claim if succeeds {
-    every name in listed {
-      if any change in changes { lineage.introduces(change, name) } {
-        any change in changes { lineage.replaces(change, name) }
-      }
-    }
-  }
+  claim if succeeds { are_valid(listed, changes) }
 
   check_new_names(listed.difference(replaced_species(listed, changes)), changes)
+}
+
+spec fn are_valid(listed: Set<Text>, changes: [Change]) -> Bool {
+  replaces_each_once(listed, changes)
+    and gives_each_name_once(changes)
+    and spares_unchanged_names(listed, changes)
+    and every change in changes { repeats_no_old_name(change) and repeats_no_new_name(change) }
+}
+
+// No change gives the name of a species that's left as it was.
+spec fn spares_unchanged_names(listed: Set<Text>, changes: [Change]) -> Bool {
+  every name in listed {
+    if any change in changes { lineage.introduces(change, name) } {
+      any change in changes { lineage.replaces(change, name) }
+    }
+  }
+}
+
+spec fn are_different(names: [Text]) -> Bool {
+  every j in 0..names.size {
+    every i in 0..j { names[i] != names[j] }
+  }
+}
+
+spec fn repeats_no_old_name(change: Change) -> Bool {
+  if change is :merge(merger) { are_different(merger.from) } else { true }
+}
+
+spec fn repeats_no_new_name(change: Change) -> Bool {
+  match change {
+    :add(addition) => are_different(addition.species)
+    :rename(_) | :merge(_) => true
+    :split(split) => are_different(split.into.map(successor => successor.name))
+  }
 }
 
 spec fn gives_each_name_once(changes: [Change]) -> Bool {
@@ -134,6 +159,10 @@ spec fn gives_each_name_once(changes: [Change]) -> Bool {
 // Two names that differ only in case would be taken for one species.
 fn check_new_names(kept: Set<Text>, changes: [Change]) {
   claim if succeeds { gives_each_name_once(changes) }
+  claim if succeeds {
+    every change in changes { repeats_no_new_name(change) }
+  }
+
   claim if succeeds {
     every change in changes {
       every name in kept { not lineage.introduces(change, name) }
@@ -155,6 +184,7 @@ fn check_new_names(kept: Set<Text>, changes: [Change]) {
     spec taken = name_keys
     new_names = change.new_names()
     for done, new_name in new_names {
+      invariant are_different(new_names[..done])
       invariant every key: Text {
         if taken.has(key) { name_keys.has(key) }
       }
@@ -182,6 +212,10 @@ spec fn replaces_each_once(listed: Set<Text>, changes: [Change]) -> Bool {
 fn replaced_species(listed: Set<Text>, changes: [Change]) -> Set<Text> {
   claim if succeeds { replaces_each_once(listed, changes) }
   claim if succeeds {
+    every change in changes { repeats_no_old_name(change) }
+  }
+
+  claim if succeeds {
     every name in result {
       any change in changes { lineage.replaces(change, name) }
     }
@@ -198,6 +232,7 @@ fn replaced_species(listed: Set<Text>, changes: [Change]) -> Set<Text> {
     spec already = replaced
     old_names = change.old_names()
     for done, old_name in old_names {
+      invariant are_different(old_names[..done])
       invariant every name: Text {
         if already.has(name) { replaced.has(name) }
       }
@@ -215,6 +250,8 @@ fn replaced_species(listed: Set<Text>, changes: [Change]) -> Set<Text> {
 }
 
 pub fn can_apply(listed: Set<Text>, changes: [Change]) -> Bool {
+  claim if result { are_valid(listed, changes) }
+
   check_changes(listed, changes) catch _ { return false }
   true
 }

@@ -1,4 +1,4 @@
-import server/scenarios
+import server/scenarios { day, stored_rows, wait }
 import ./scenes { add_region, log_in, member_id, sign_up, with_count, with_server }
 
 with scenarios
@@ -28,6 +28,17 @@ test "an editor who has lost the duty can't see a draft by repeating a request" 
     _ = people.admin.put("/members/{member_id(people.admin, "editor")}/duties", `{}`)
     expect not repeating.post("/editions", body).contains("Embargoed")
     expect people.editor.get("/editions/2").status() == 404
+  })
+}
+
+test "a member's duties are deleted with their account" {
+  with_count(people => {
+    id = member_id(people.admin, "editor")
+    expect stored_rows("duties").count(row => row.key.contains(id)) == 1
+    expect people.editor.delete("/me").status() == 204
+    wait(day)
+    expect stored_rows("duties").count(row => row.key.contains(id)) == 0
+    expect stored_rows("duties").size == 3
   })
 }
 
