@@ -171,7 +171,6 @@ fn check_new_names(kept: Set<Text>, changes: [Change]) {
 
   var name_keys = Set.of(kept.map(name => unicode.name_key(name)))
   for at, change in changes {
-    invariant gives_each_name_once(changes[..at])
     invariant every name in kept { name_keys.has(unicode.name_key(name)) }
     invariant every name: Text {
       every earlier in 0..at {
