@@ -61,7 +61,12 @@ test "each recorder's key files its birds just once, whenever it's sent" (events
       }
     }
 
-    send(edit first, 0, 0, 0)
+    for recorder in 0..2 {
+      for key in 0..2 {
+        for contents in 0..2 { send(edit first, recorder, key, contents) }
+      }
+    }
+
     expect log_in("volunteer").get("/editions/1/totals").int_at("birds")
       == first.values().sum(contents => birds_in(contents))
   })
