@@ -13,9 +13,31 @@ SPEC.md leaves these open. Each has the answer that the program gives today.
 - **May a reviewer overrule a range, as for a vagrant with a photograph?** No. They rule only on an
   ambiguous record, and choose one species of its group for all of its birds.
 - **Can a record that was filed by mistake be corrected or removed?** No. For that reason only
-  appointed recorders may file.
+  appointed recorders may file. But a year typed as 0198, or a filing that's sent twice without a key,
+  stays in the totals for good.
 - **What if species are merged, and later split again?** Their old records go through both changes,
   so they may become ambiguous. The new species needn't have the old limits, even with the old names.
+  So an eastern Crow counts as a certain Raven, if the new split gives the east to the Raven alone.
+- **Should a ruling on a draft name the draft's revision?** It doesn't. If the draft is edited between
+  a reviewer's reading and their ruling, and the group keeps its names, the ruling takes their new
+  meaning. Asking for the revision would stop that, but would refuse rulings after any other edit too.
+- **How does an editor say that a successor is found nowhere?** They can't. An empty list of `ranges`
+  or `regions` means everywhere, so such a successor can get birds for certain.
+- **Should a split's ranges decide records from a region that's added later?** They do. The region is in
+  none of the ranges that list regions, so its birds go to the successors that list none, if any do.
+  They could stay in the group instead.
+- **Should a mistyped filter be refused?** Only a region or a date is. `filed_as=wren` finds no birds
+  where the checklist has "Wren", and `regoin=west` is ignored, which gives the national totals.
+- **Should names that look alike be refused?** Only those that differ in case are. "Owl" may be listed
+  beside "Owl" with an invisible character, and a species may be called "A / B", like a group.
+- **Should publishing show the rulings on proposals that were dropped from the draft?** It does, as not
+  in force. Volunteers can then read their reasons, and names that were never published.
+- **Who may read observers' names?** Anyone who joins, and joining is open to all.
+- **Who is accountable once they've left?** A departed member's name is free for anyone to take, and a
+  ruling keeps only that name. A record keeps only its recorder's id, which no route shows.
+- **Should accounts be easier to recover?** No route changes a password or removes another member, so a
+  stolen admin's password can't be revoked, except by deleting that account as its owner. The last
+  admin may do that too.
 
 ## Rules that must always hold
 1. The total number of birds is the same under every edition.
@@ -26,7 +48,7 @@ SPEC.md leaves these open. Each has the answer that the program gives today.
 5. A published checklist never changes.
 6. Volunteers see nothing of a draft until it's published.
 7. A record names a species of its edition's checklist, and a region that exists.
-8. A ruling bears its author's name, and a record says who filed it.
+8. A ruling bears its author's name, and a record keeps the id of whoever filed it.
 9. An edition changes only species of the one before, and never gives two species the same name.
 10. A recorder's `idempotency-key` files its records just once, however late it's sent again.
 
@@ -47,7 +69,8 @@ SPEC.md leaves these open. Each has the answer that the program gives today.
   species of the edition before that its choice left possible, and each has to lead to that choice.
   An old ruling that lists none goes by its names alone.
 - A ruling shows its reviewer's name, and outlasts their duties and their account.
-- Regions don't overlap, and are never renamed or removed. One that's added later is in none of the
-  published ranges that list regions.
+- To replace a ruling, `among` has to be the group as it would be without it. If that has shrunk since,
+  no route shows it until the ruling is withdrawn.
+- Regions don't overlap, and are never renamed or removed.
 - A record has 1 to 1,000,000,000 birds, and a full date that has begun somewhere in the world.
 - A request about several records is saved whole, or refused whole.

@@ -9,7 +9,8 @@ is counted in a combined group, such as "Pacific Wren / Winter Wren".
     ADMIN_NAME=root ADMIN_PASSWORD='a long password' tmp/main
 
 It listens on 127.0.0.1:8080 and saves its data in data/. The settings HOST, PORT and DATA change
-those, and HOSTS lists the host names that it answers to.
+those, and HOSTS lists the host names that it answers to. The admin is added only once, so changing
+ADMIN_PASSWORD later has no effect. If the admin's account is lost, start with a new ADMIN_NAME.
 
 This takes one record through a split. The admin gives themselves every duty, to keep it short.
 
@@ -75,7 +76,8 @@ logging in returns. Only editors and reviewers see a draft, in any of them.
 - Besides `add` and `split`, a change can be `{"type": "rename", "from": "A", "to": "B"}` or
   `{"type": "merge", "from": ["A", "B"], "to": "C"}`.
 - A record fits a successor if it's in any of its `ranges`. Leaving out `ranges`, `regions` or
-  `season` means no restriction. A season includes both of its ends, and may run over the new year.
+  `season` means no restriction, and so does an empty list. A season includes both of its ends, and
+  may run over the new year.
 - Totals, previews and lists of records can be narrowed by `region`, by the dates `since` and `until`,
   which are both included, and by `filed_as`, the name that the observer used.
 - Members and records come in pages. Pass `limit`, and the last page's `next` as `from`.
@@ -93,17 +95,19 @@ logging in returns. Only editors and reviewers see a draft, in any of them.
   later split of that one keeps each successor that it fits. `ruled_in` and `ambiguous_since` name the
   right editions, and the choices that are worked out for a reviewer are just the species that it fits.
 - A ruling never gives a record a species that it doesn't fit, or changes an earlier edition's count.
+  It stands only while its choice includes each species that it lists as `formerly`.
 - Under an older edition, a record's group has exactly the species that its own came from, and lists
   apart those that were added later.
 - A season includes just the days from its first to its last, over the new year too.
 
 These stop at the functions that work out the answers. That each handler passes them the request's
 edition and selection is only tested. So are the text of a label, a line's count of `records`, the
-order of the lines, and that `added_later` is in order and has no repeats.
+order of the lines, that `added_later` is in order and has no repeats, and that a ruling is saved with
+the right `formerly`.
 
 **Proved of every route, and also checked on every write:**
-- No observation, ruling, region or published edition is overwritten or removed, and no draft is
-  deleted.
+- No observation, ruling, region or published edition is overwritten or removed, and no draft or
+  filing's key is deleted.
 - Only an editor changes the editions, only a recorder files, only a reviewer for a record's region
   rules on it, and only an admin gives out duties or adds a region.
 - A new record's edition is published and lists its species, and its region exists.
@@ -124,8 +128,8 @@ the proof above that they change no earlier count.
 **Only tested:** previews and their statuses, lists of records, traces, an edition's list of species
 and `is_in_force`, all by sending random drafts, filings and rulings to the server and comparing it
 with a slow model. So are paging, signing in, races between editors and reviewers, and that filings
-survive crashes and retries. The proofs assume that Stet's store works as it says, and cover the
-requests that don't panic.
+survive crashes and are counted once, however late they're retried. The proofs assume that Stet's
+store works as it says, and cover the requests that don't panic.
 
 The records are held in memory, and totals read them all. With a million records and fifty editions,
 that took about 300 MB, and half a second to a second for each request. test/national_count.stet runs that size.
