@@ -46,8 +46,8 @@ pub data People {
   volunteer: TestClient,
 }
 
-// Starts a count that has three regions, and a first edition of Crow, Raven and Wren.
-pub fn start_count() -> People {
+// Starts a count that has three regions, and a first edition of these species.
+pub fn start_count(species: List<Text> = ["Wren", "Crow", "Raven"]) -> People {
   admin = log_in("root")
   for code in ["east", "north", "west"] { add_region(admin, code) }
   people = People {
@@ -59,11 +59,20 @@ pub fn start_count() -> People {
     volunteer: sign_up("volunteer"),
   }
 
-  people.publish(`{"type":"add","species":["Wren","Crow","Raven"]}`)
+  people.publish(json.object().put("type", "add").put("species", species).finish())
   people
 }
 
 pub fn with_count(scene: fn(People)) { with_server(() => scene(start_count())) }
+
+// The same with other species, and with the plains as one more region.
+pub fn with_plains(species: List<Text>, scene: fn(People)) {
+  with_server(() => {
+    people = start_count(species)
+    add_region(people.admin, "plains")
+    scene(people)
+  })
+}
 
 // The Pacific Wren lives in the west, and the Winter Wren in the east. Both breed in the north, and
 // the Winter Wren visits the west in winter.

@@ -1,0 +1,84 @@
+// Species that are merged, and later split again.
+import server/scenarios
+import ./scenes { People, appointed, lines, rule, with_plains }
+
+with scenarios
+
+const orioles: List<Text> = ["Baltimore Oriole", "Bullock's Oriole"]
+
+// Gives the scene the record of one Bullock's Oriole in the east, which edition 3 gives to the
+// Baltimore Oriole alone.
+pub fn with_orioles(scene: fn(People, Text)) {
+  with_plains(orioles, people => {
+    stray = people.file(1, "Bullock's Oriole", "east", "1970-06-20", 1)
+    _ = people.file(1, "Baltimore Oriole", "east", "1970-06-20", 20)
+    _ = people.file(1, "Bullock's Oriole", "plains", "1970-06-20", 30)
+    people.publish(
+      `{"type":"merge","from":["Baltimore Oriole","Bullock's Oriole"],"to":"Northern Oriole"}`
+    )
+    _ = people.file(2, "Northern Oriole", "east", "1985-06-20", 100)
+    people.publish(
+      `{"type":"split","from":"Northern Oriole","into":[`
+        + `{"name":"Baltimore Oriole","ranges":[{"regions":["east","plains"]}]},`
+        + `{"name":"Bullock's Oriole","ranges":[{"regions":["west","plains"]}]}]}`
+    )
+    scene(people, stray)
+  })
+}
+
+fn totals(people: People, edition: Int) -> List<Text> {
+  lines(people.volunteer.get("/editions/{edition}/totals"))
+}
+
+test "a bird stays in doubt when a merger is split again, and the ranges leave out its name" {
+  with_orioles((people, stray) => {
+    expect totals(people, 3) == ["Baltimore Oriole: 120", "Baltimore Oriole / Bullock's Oriole: 31"]
+    expect totals(people, 2) == ["Northern Oriole: 151"]
+
+    preview = people.volunteer.get("/editions/3/preview")
+    expect preview.text_at("regions.0.region") == "east"
+    expect preview.int_at("regions.0.newly_ambiguous.birds") == 1
+
+    query = "status=ambiguous&region=east&filed_as=Bullock's+Oriole"
+    listed = people.volunteer.get("/editions/3/records?{query}")
+    expect listed.int_at("records.size") == 1 and listed.text_at("records.0.id") == stray
+  })
+}
+
+test "a reviewer may give such a bird its old name back" {
+  with_orioles((people, stray) => {
+    eastern = appointed(people.admin, "eastern", `{"reviews":["east"]}`)
+    expect rule(eastern, 3, [stray], "Bullock's Oriole", among: orioles).status() == 204
+    expect totals(people, 3)
+      == ["Baltimore Oriole: 120", "Baltimore Oriole / Bullock's Oriole: 30", "Bullock's Oriole: 1"]
+    expect people.volunteer.get("/records/{stray}").json_at("rulings.0.decision.formerly")
+      == `["Northern Oriole"]`
+  })
+}
+
+test "a merger that keeps the name counts, but only for the records from before it" {
+  (region, in_doubt) =
+    each(("west", "Mallard / Mexican Duck: 4"), ("plains", "Mallard / Mottled Duck: 4"))
+  with_plains(["Mallard", "Mexican Duck"], people => {
+    _ = people.file(1, "Mallard", region, "1970-06-20", 4)
+    people.publish(`{"type":"merge","from":["Mallard","Mexican Duck"],"to":"Mallard"}`)
+    _ = people.file(2, "Mallard", "west", "1985-06-20", 6)
+    people.publish(
+      `{"type":"split","from":"Mallard","into":[{"name":"Mallard","ranges":[{"regions":["east"]}]},`
+        + `{"name":"Mexican Duck","ranges":[{"regions":["west"]}]},`
+        + `{"name":"Mottled Duck","ranges":[{"regions":["plains"]}]}]}`
+    )
+    expect totals(people, 3) == [in_doubt, "Mexican Duck: 6"]
+  })
+}
+
+test "with no merger, the ranges may rule out the name that was filed" {
+  with_plains(["Wren"], people => {
+    _ = people.file(1, "Wren", "west", "1970-06-20", 2)
+    people.publish(
+      `{"type":"split","from":"Wren","into":[{"name":"Wren","ranges":[{"regions":["east"]}]},`
+        + `{"name":"Pacific Wren","ranges":[{"regions":["west"]}]}]}`
+    )
+    expect totals(people, 2) == ["Pacific Wren: 2"]
+  })
+}
