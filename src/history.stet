@@ -70,6 +70,13 @@ pub fn History.restate(self, record: Record, edition: Int) -> Restated {
     number <= edition and lineage.last_decision(record.rulings, number) is not none
   }
 
+  // Once a record has been through a merger, only a reviewer can rule out a split's successor that
+  // has the name that it was filed under.
+  claim if lineage.has_merged(@editions, record, edition - 1)
+      and lineage.splits_off_filed_name(@editions, record, edition) {
+    result.group.species.has(record.observation.species) or result.ruled_in == edition
+  }
+
   // Not even a ruling gives it a species that it doesn't fit.
   claim if edition >= record.observation.edition {
     every name in result.group.species {

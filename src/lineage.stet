@@ -115,6 +115,30 @@ pub spec fn counts_as(editions: [Edition], record: Record, edition: Int, name: T
   name == chosen
 }
 
+pub spec fn merges(changes: [Change], name: Text) -> Bool {
+  any change in changes { change is :merge(_) and replaces(change, name) }
+}
+
+// Whether an edition after the record's own, up to this one, has merged a species of its group.
+pub spec fn has_merged(editions: [Edition], record: Record, edition: Int) -> Bool {
+  if edition <= record.observation.edition or not 1 <= edition <= editions.size { return false }
+  has_merged(editions, record, edition - 1)
+    or any was: Text {
+      counts_as(editions, record, edition - 1, was) and merges(editions[edition - 1].changes, was)
+    }
+}
+
+// Whether this edition splits a species of the record's group, and has a successor to it with the
+// name that the record was filed under.
+pub spec fn splits_off_filed_name(editions: [Edition], record: Record, edition: Int) -> Bool {
+  1 <= edition <= editions.size
+    and any was: Text {
+      counts_as(editions, record, edition - 1, was)
+        and change_replacing(editions[edition - 1].changes, was) is some(:split(split))
+        and any successor in split.into { successor.name == record.observation.species }
+    }
+}
+
 // The last edition up to this one under which a ruling stands.
 pub spec fn ruled_in(editions: [Edition], record: Record, edition: Int) -> Int? {
   if edition <= record.observation.edition or edition <= 0 { return none }

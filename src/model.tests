@@ -151,13 +151,28 @@ fn model_fits(successor: Successor, seen: Observation) -> Bool {
   successor.ranges.size == 0
 }
 
-// Returns whether a bird that was `was` before these changes may be `now` after them.
-fn model_becomes(changes: [Change], was: Text, now: Text, seen: Observation) -> Bool {
-  for change in changes {
+// Returns whether a species of the record's group was merged between its own edition and this one.
+fn model_merged_before(made: [Edition], record: Record, edition: Int) -> Bool {
+  for number in record.observation.edition + 1..edition {
+    for change in made[number - 1].changes {
+      :merge(merger) = change else continue
+      if model_group(made, record, number - 1).0.any(name => merger.from.has(name)) { return true }
+    }
+  }
+
+  false
+}
+
+// Returns whether a bird that was `was` before this edition may be `now` under it.
+fn model_becomes(made: [Edition], record: Record, edition: Int, was: Text, now: Text) -> Bool {
+  seen = record.observation
+  for change in made[edition - 1].changes {
     match change {
       :rename(rename) if rename.from == was => return rename.to == now
       :merge(merger) if merger.from.has(was) => return merger.to == now
       :split(split) if split.from == was => {
+        is_filed_name = now == seen.species and split.into.any(it => it.name == now)
+        if is_filed_name and model_merged_before(made, record, edition) { return true }
         fits_none = not split.into.any(it => model_fits(it, seen))
         return split.into.any(it => it.name == now and (fits_none or model_fits(it, seen)))
       }
@@ -226,10 +241,9 @@ fn model_group(made: [Edition], record: Record, edition: Int) -> (List<Text>, Li
 
 // Returns the species that the record fits under this edition, before any ruling under it.
 pub fn model_choices(made: [Edition], record: Record, edition: Int) -> List<Text> {
-  seen = record.observation
-  if edition <= seen.edition { return [] }
+  if edition <= record.observation.edition { return [] }
   earlier = model_group(made, record, edition - 1).0
-  names.filter(now => earlier.any(was => model_becomes(made[edition - 1].changes, was, now, seen)))
+  names.filter(now => earlier.any(was => model_becomes(made, record, edition, was, now)))
 }
 
 // Returns the species that was chosen under this edition, if that ruling is in force.
@@ -239,9 +253,7 @@ pub fn model_decision(made: [Edition], record: Record, edition: Int) -> Text? {
   is_covered = Set.of(decision.among).has_all(Set.of(fitting))
   if not (fitting.size > 1 and fitting.has(decision.species) and is_covered) { return none }
   for was in decision.formerly {
-    if not model_becomes(made[edition - 1].changes, was, decision.species, record.observation) {
-      return none
-    }
+    if not model_becomes(made, record, edition, was, decision.species) { return none }
   }
 
   decision.species
@@ -251,7 +263,7 @@ pub fn model_decision(made: [Edition], record: Record, edition: Int) -> Text? {
 pub fn model_formerly(made: [Edition], record: Record, edition: Int, chosen: Text) -> List<Text> {
   if edition <= record.observation.edition { return [] }
   model_group(made, record, edition - 1).0
-    .filter(was => model_becomes(made[edition - 1].changes, was, chosen, record.observation))
+    .filter(was => model_becomes(made, record, edition, was, chosen))
 }
 
 pub fn model_restated(made: [Edition], record: Record, edition: Int) -> RestatedView {
