@@ -15,9 +15,6 @@ SPEC.md leaves these open. Each has the answer that the program gives today.
 - **Can a record that was filed by mistake be corrected or removed?** No. For that reason only
   appointed recorders may file. But a year typed as 0198, or a filing that's sent twice without a key,
   stays in the totals for good.
-- **What if species are merged, and later split again?** Their old records go through both changes,
-  so they may become ambiguous. The new species needn't have the old limits, even with the old names.
-  So an eastern Crow counts as a certain Raven, if the new split gives the east to the Raven alone.
 - **Should a ruling on a draft name the draft's revision?** It doesn't. If the draft is edited between
   a reviewer's reading and their ruling, and the group keeps its names, the ruling takes their new
   meaning. Asking for the revision would stop that, but would refuse rulings after any other edit too.
@@ -51,6 +48,8 @@ SPEC.md leaves these open. Each has the answer that the program gives today.
 8. A ruling bears its author's name, and a record keeps the id of whoever filed it.
 9. An edition changes only species of the one before, and never gives two species the same name.
 10. A recorder's `idempotency-key` files its records just once, however late it's sent again.
+11. Once a record has been through a merger, a split of its species never rules out, by ranges alone, a
+    successor with the name that it was filed under.
 
 ## Other rules
 - There's one draft at a time. It can't be deleted, but all of its changes can be replaced.
@@ -60,6 +59,8 @@ SPEC.md leaves these open. Each has the answer that the program gives today.
 - An edition can't list two names that differ only in case. A name has to be spelled exactly as its
   edition lists it, except in a trace. Checklists and totals are sorted by their names' bytes.
 - A merger or a split has at most 100 species.
+- A merger counts for rule 11 if it takes in a species of the record's group, as the rulings under
+  earlier editions leave that. It counts from the next edition on, and no later ruling ends that.
 - Publishing doesn't wait for the reviewers. What they haven't decided stays in its group.
 - A ruling applies from its edition on, and not to earlier ones. The latest under each edition counts.
 - A ruling lapses while the record's group lacks the chosen species, or has one that the reviewer

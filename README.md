@@ -78,6 +78,11 @@ logging in returns. Only editors and reviewers see a draft, in any of them.
 - A record fits a successor if it's in any of its `ranges`. Leaving out `ranges`, `regions` or
   `season` means no restriction, and so does an empty list. A season includes both of its ends, and
   may run over the new year.
+- Once a species of a record's group has been merged, in an edition after the record's own, each later
+  split adds to what its ranges give any successor with exactly the name that the record was filed
+  under. An old name needn't have its old limits, so the name isn't restored by itself: a Bullock's
+  Oriole from where only the Baltimore is now found counts as "Baltimore Oriole / Bullock's Oriole".
+  Reviewers can find such records by `filed_as`, with `status=ambiguous`.
 - Totals, previews and lists of records can be narrowed by `region`, by the dates `since` and `until`,
   which are both included, and by `filed_as`, the name that the observer used.
 - Members and records come in pages. Pass `limit`, and the last page's `next` as `from`.
@@ -91,9 +96,12 @@ logging in returns. Only editors and reviewers see a draft, in any of them.
   Each line has just the birds of its own group. A line is marked ambiguous just when its group has
   several entries, and `ambiguous_birds` is the birds of those groups.
 - Carried to a later edition, a record's group has exactly the species that it fits by the splits'
-  regions and seasons. Where a ruling stands, it has just the species that the reviewer chose, and a
-  later split of that one keeps each successor that it fits. `ruled_in` and `ambiguous_since` name the
-  right editions, and the choices that are worked out for a reviewer are just the species that it fits.
+  regions and seasons, or after a merger by the name that it was filed under. Where a ruling stands, it
+  has just the species that the reviewer chose, and a later split of that one keeps each successor that
+  it fits. `ruled_in` and `ambiguous_since` name the right editions, and the choices that are worked out
+  for a reviewer are just the species that it fits.
+- Once a record has been through a merger, only a ruling can rule out a split's successor that has the
+  name that it was filed under.
 - A ruling never gives a record a species that it doesn't fit, or changes an earlier edition's count.
   It stands only while its choice includes each species that it lists as `formerly`.
 - Under an older edition, a record's group has exactly the species that its own came from, and lists

@@ -3,7 +3,6 @@
 part step, proofs/history
 
 import json { Json }
-import time
 import ./checklist { Change, Successor }
 import ./editions { Edition }
 import ./lineage
@@ -35,8 +34,14 @@ pub fn History.new(editions: [Edition]) -> History {
 pub fn History.last_edition(self) -> Int { @steps.size }
 
 // How a record counts under one edition. `ambiguous_since` is the edition whose split made it
-// ambiguous, if one did, and `ruled_in` is that of the last ruling that this rests on.
-pub data Restated { group: Group, ambiguous_since: Int? = none, ruled_in: Int? = none }
+// ambiguous, if one did, and `ruled_in` is that of the last ruling that this rests on. `is_merged`
+// says whether it has been through a merger since it was filed, which matters to later splits.
+pub data Restated {
+  group: Group,
+  ambiguous_since: Int? = none,
+  ruled_in: Int? = none,
+  is_merged: Bool = false,
+}
 
 pub fn History.restate(self, record: Record, edition: Int) -> Restated {
   require 1 <= edition <= @last_edition(), 1 <= record.observation.edition <= @last_edition()
@@ -56,6 +61,7 @@ pub fn History.restate(self, record: Record, edition: Int) -> Restated {
   claim lineage.is_ascending(result.group.species)
   claim result.ruled_in == lineage.ruled_in(@editions, record, edition)
   claim result.ambiguous_since == lineage.ambiguous_since(@editions, record, edition)
+  claim result.is_merged == lineage.has_merged(@editions, record, edition)
 
   // A record's group has every species that it fits, unless a reviewer has decided it.
   claim if edition >= record.observation.edition and result.ruled_in is none {
@@ -121,6 +127,7 @@ fn History.carry_forward(self, record: Record, edition: Int) -> Restated {
 
   claim result.ruled_in == lineage.ruled_in(@editions, record, edition)
   claim result.ambiguous_since == lineage.ambiguous_since(@editions, record, edition)
+  claim result.is_merged == lineage.has_merged(@editions, record, edition)
   claim if result.ruled_in is none {
     every name: Text {
       if lineage.allows(@editions, record.observation, edition, name) {
@@ -139,6 +146,7 @@ fn History.carry_forward(self, record: Record, edition: Int) -> Restated {
 
   seen = record.observation
   var species: List<Text> = [seen.species], ambiguous_since: Int? = none, ruled_in: Int? = none
+  var is_merged = false
   for at in seen.edition..edition {
     invariant lineage.is_ascending(species)
     invariant every name: Text {
@@ -148,16 +156,21 @@ fn History.carry_forward(self, record: Record, edition: Int) -> Restated {
     invariant if ruled_in is some(last) { last <= at }
     invariant ruled_in == lineage.ruled_in(@editions, record, at)
     invariant ambiguous_since == lineage.ambiguous_since(@editions, record, at)
+    invariant is_merged == lineage.has_merged(@editions, record, at)
     invariant every name in species { lineage.allows(@editions, seen, at, name) }
+    invariant if is_merged { lineage.allows_merger(@editions, seen, at) }
+    invariant if ruled_in is none { is_merged == lineage.allows_merger(@editions, seen, at) }
 
     (step, number) = (@steps[at], at + 1)
+    was_merged = is_merged  // A merger doesn't count for a split in the same edition.
     if species.any(name => step.successors.has(name)) {
-      species = step.carry(species, seen.region, seen.date)
+      is_merged = was_merged or species.any(name => step.merged.has(name))
+      species = step.carry(species, seen, was_merged)
     }
 
     proof settles_as_decided(@editions, record, number, species)
     if rulings.settling(record.rulings, number, species) is some(decision)
-        and step.keeps_meaning(decision, seen) {
+        and step.keeps_meaning(decision, seen, was_merged) {
       species = [decision.species]
       ruled_in = number
     }
@@ -170,7 +183,7 @@ fn History.carry_forward(self, record: Record, edition: Int) -> Restated {
     ambiguous_since = if species.size > 1 { ambiguous_since else number } else { none }
   }
 
-  Restated { group: Group { species }, ambiguous_since, ruled_in }
+  Restated { group: Group { species }, ambiguous_since, ruled_in, is_merged }
 }
 
 // Returns the species that a reviewer may choose from under this edition, whether or not one has
@@ -185,8 +198,8 @@ pub fn History.choices(self, record: Record, edition: Int) -> List<Text> {
 
   seen = record.observation
   if edition <= seen.edition { return [] }
-  earlier = @restate(record, edition - 1).group
-  @steps[edition - 1].carry(earlier.species, seen.region, seen.date)
+  earlier = @restate(record, edition - 1)
+  @steps[edition - 1].carry(earlier.group.species, seen, earlier.is_merged)
 }
 
 // Returns what choosing this species would say about the record, as species of the edition before.
@@ -194,12 +207,15 @@ pub fn History.formerly(self, record: Record, edition: Int, chosen: Text) -> Lis
   require 1 <= record.observation.edition < edition <= @last_edition()
 
   spec seen = record.observation
+  spec is_merged = lineage.has_merged(@editions, record, edition - 1)
   claim every was: Text {
     result.has(was)
       == (lineage.counts_as(@editions, record, edition - 1, was)
-        and lineage.becomes(@editions[edition - 1].changes, was, chosen, seen.region, seen.date))
+        and lineage.becomes(@editions[edition - 1].changes, was, chosen, seen, is_merged))
   }
 
-  earlier = @restate(record, edition - 1).group
-  earlier.species.filter(was => @steps[edition - 1].leads(was, chosen, record.observation))
+  (earlier, step) = (@restate(record, edition - 1), @steps[edition - 1])
+  earlier.group.species.filter(
+    was => step.leads(was, chosen, record.observation, earlier.is_merged)
+  )
 }

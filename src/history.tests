@@ -1,3 +1,4 @@
+import time
 import ./records { Observation }
 import ./rulings { Decision, Ruling }
 import ./scenes { wren_split }
@@ -144,4 +145,50 @@ test "a ruling that rested on an earlier one lapses with it" {
   expect history.labels(northern) == ["Wren", "Pacific Wren", "Hill"]
   northern.rule(2, none)
   expect history.labels(northern) == ["Wren", either_wren, "Coast / Hill / Winter Wren"]
+}
+
+// One successor is found anywhere, and the one that's called Wren only in the west.
+fn coast_split(from: Str) -> Text {
+  `{"type":"split","from":"FROM","into":[{"name":"Coast"},`.replace("FROM", from)
+    + `{"name":"Wren","ranges":[{"regions":["west"]}]}]}`
+}
+
+const merge_winter = `{"type":"merge","from":["Winter Wren","Crow"],"to":"Crow"}`
+
+test "a merger of any species of the group keeps the filed name, from the next edition on" {
+  (northern, split) = (record(1, "Wren", "north"), coast_split("Pacific Wren"))
+  expect history_of([wren_split, merge_winter, "", split]).labels(northern)[4]
+    == "Coast / Crow / Wren"
+  expect history_of([wren_split, "{merge_winter},{split}"]).labels(northern)[2] == "Coast / Crow"
+}
+
+test "a merger of a species that a reviewer had ruled out doesn't count" {
+  history = history_of([wren_split, merge_winter, coast_split("Pacific Wren")])
+  var northern = record(1, "Wren", "north")
+  northern.rule(2, Decision { species: "Pacific Wren", among: wrens })
+  expect history.labels(northern) == ["Wren", "Pacific Wren", "Pacific Wren", "Coast"]
+}
+
+test "the filed name is kept at each later split, even after a ruling" {
+  history = history_of([
+    `{"type":"merge","from":["Wren","Crow"],"to":"Crow"}`,
+    coast_split("Crow"),
+    `{"type":"rename","from":"Wren","to":"Hill"}`,
+    coast_split("Coast"),
+  ])
+
+  var eastern = record(1, "Wren", "east")
+  eastern.rule(3, Decision { species: "Coast", among: ["Coast", "Wren"], formerly: ["Crow"] })
+  expect history.labels(eastern) == ["Wren", "Crow", "Coast", "Coast", "Coast / Wren"]
+}
+
+test "a ruling lapses if its reviewer wasn't offered the filed name" {
+  history = history_of([
+    `{"type":"merge","from":["Wren","Crow"],"to":"Crow"}`,
+    coast_split("Crow").replace(`"into":[`, `"into":[{"name":"Hill"},`),
+  ])
+
+  var eastern = record(1, "Wren", "east")
+  eastern.rule(3, Decision { species: "Hill", among: ["Coast", "Hill"], formerly: ["Crow"] })
+  expect history.labels(eastern) == ["Wren", "Crow", "Coast / Hill / Wren"]
 }

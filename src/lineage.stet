@@ -1,7 +1,6 @@
 // Says which species a record belongs to under each edition, in terms of the changes that the
 // editors wrote. Only claims use this. It's what history.stet is proved to work out, so it calls
 // none of that code.
-import time
 import ./checklist { Change, Successor }
 import ./editions { Edition }
 import ./records { Observation, Record }
@@ -16,25 +15,28 @@ pub spec fn replaces(change: Change, name: Text) -> Bool {
   }
 }
 
-// A bird that's outside every successor's range could be any of them.
+// A bird that's outside every successor's range could be any of them. If its species has been
+// merged since it was filed, it could also be the one with the name that its observer used.
 pub spec fn is_candidate(
   successors: [Successor],
   name: Text,
-  region: Str,
-  date: time.Date,
+  seen: Observation,
+  is_merged: Bool,
 ) -> Bool {
-  fits_none = every successor in successors { not successor.is_found_at(region, date) }
+  fits_none = every successor in successors { not successor.is_found_at(seen.region, seen.date) }
+  is_kept = is_merged and name == seen.species
   any successor in successors {
-    successor.name == name and (fits_none or successor.is_found_at(region, date))
+    successor.name == name
+      and (fits_none or is_kept or successor.is_found_at(seen.region, seen.date))
   }
 }
 
-pub spec fn leads_to(change: Change, now: Text, region: Str, date: time.Date) -> Bool {
+pub spec fn leads_to(change: Change, now: Text, seen: Observation, is_merged: Bool) -> Bool {
   match change {
     :add(_) => false
     :rename(rename) => rename.to == now
     :merge(merger) => merger.to == now
-    :split(split) => is_candidate(split.into, now, region, date)
+    :split(split) => is_candidate(split.into, now, seen, is_merged)
   }
 }
 
@@ -45,17 +47,36 @@ pub spec fn change_replacing(changes: [Change], name: Text) -> Change? {
 }
 
 // Whether a bird that was of the species `was` before these changes may be of `now` after them.
-pub spec fn becomes(changes: [Change], was: Text, now: Text, region: Str, date: time.Date) -> Bool {
+pub spec fn becomes(
+  changes: [Change],
+  was: Text,
+  now: Text,
+  seen: Observation,
+  is_merged: Bool,
+) -> Bool {
   change = change_replacing(changes, was) else return now == was
-  leads_to(change, now, region, date)
+  leads_to(change, now, seen, is_merged)
+}
+
+pub spec fn merges(changes: [Change], name: Text) -> Bool {
+  any change in changes { change is :merge(_) and replaces(change, name) }
 }
 
 // Whether the editions' changes alone, with no ruling, allow that the bird was of this species.
 pub spec fn allows(editions: [Edition], seen: Observation, edition: Int, name: Text) -> Bool {
   if edition <= seen.edition or not 1 <= edition <= editions.size { return name == seen.species }
+  is_merged = allows_merger(editions, seen, edition - 1)
   any was: Text {
     allows(editions, seen, edition - 1, was)
-      and becomes(editions[edition - 1].changes, was, name, seen.region, seen.date)
+      and becomes(editions[edition - 1].changes, was, name, seen, is_merged)
+  }
+}
+
+// Whether an edition after the record's own, up to this one, has merged a species that was allowed.
+pub spec fn allows_merger(editions: [Edition], seen: Observation, edition: Int) -> Bool {
+  if edition <= seen.edition or not 1 <= edition <= editions.size { return false }
+  allows_merger(editions, seen, edition - 1) or any was: Text {
+    allows(editions, seen, edition - 1, was) and merges(editions[edition - 1].changes, was)
   }
 }
 
@@ -72,17 +93,21 @@ pub spec fn fits(editions: [Edition], record: Record, edition: Int, name: Text) 
 
   seen = record.observation
   if edition <= seen.edition or not 1 <= edition <= editions.size { return false }
+  is_merged = has_merged(editions, record, edition - 1)
   any was: Text {
     counts_as(editions, record, edition - 1, was)
-      and becomes(editions[edition - 1].changes, was, name, seen.region, seen.date)
+      and becomes(editions[edition - 1].changes, was, name, seen, is_merged)
   }
 }
 
 // Whether each older species that the reviewer's choice allowed for still leads to that choice.
-pub spec fn keeps_meaning(changes: [Change], decision: Decision, seen: Observation) -> Bool {
-  every was in decision.formerly {
-    becomes(changes, was, decision.species, seen.region, seen.date)
-  }
+pub spec fn keeps_meaning(
+  changes: [Change],
+  decision: Decision,
+  seen: Observation,
+  is_merged: Bool,
+) -> Bool {
+  every was in decision.formerly { becomes(changes, was, decision.species, seen, is_merged) }
 }
 
 // The species that a reviewer chose under this edition. Their decision stands if the record fits
@@ -100,8 +125,9 @@ pub spec fn decided(editions: [Edition], record: Record, edition: Int) -> Text? 
     if fits(editions, record, edition, name) { decision.among.has(name) }
   }
 
+  is_merged = has_merged(editions, record, edition - 1)
   is_as_meant = 1 <= edition <= editions.size
-    and keeps_meaning(editions[edition - 1].changes, decision, record.observation)
+    and keeps_meaning(editions[edition - 1].changes, decision, record.observation, is_merged)
   if is_possible and is_in_doubt and is_covered and is_as_meant { decision.species } else { none }
 }
 
@@ -115,28 +141,24 @@ pub spec fn counts_as(editions: [Edition], record: Record, edition: Int, name: T
   name == chosen
 }
 
-pub spec fn merges(changes: [Change], name: Text) -> Bool {
-  any change in changes { change is :merge(_) and replaces(change, name) }
-}
-
 // Whether an edition after the record's own, up to this one, has merged a species of its group.
 pub spec fn has_merged(editions: [Edition], record: Record, edition: Int) -> Bool {
+  decreases (max(edition, 0), 0)
+
   if edition <= record.observation.edition or not 1 <= edition <= editions.size { return false }
-  has_merged(editions, record, edition - 1)
-    or any was: Text {
-      counts_as(editions, record, edition - 1, was) and merges(editions[edition - 1].changes, was)
-    }
+  has_merged(editions, record, edition - 1) or any was: Text {
+    counts_as(editions, record, edition - 1, was) and merges(editions[edition - 1].changes, was)
+  }
 }
 
 // Whether this edition splits a species of the record's group, and has a successor to it with the
 // name that the record was filed under.
 pub spec fn splits_off_filed_name(editions: [Edition], record: Record, edition: Int) -> Bool {
-  1 <= edition <= editions.size
-    and any was: Text {
-      counts_as(editions, record, edition - 1, was)
-        and change_replacing(editions[edition - 1].changes, was) is some(:split(split))
-        and any successor in split.into { successor.name == record.observation.species }
-    }
+  1 <= edition <= editions.size and any was: Text {
+    counts_as(editions, record, edition - 1, was)
+      and change_replacing(editions[edition - 1].changes, was) is some(:split(split))
+      and any successor in split.into { successor.name == record.observation.species }
+  }
 }
 
 // The last edition up to this one under which a ruling stands.

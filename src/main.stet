@@ -13,6 +13,7 @@
 // 9. An edition's changes fit the one before: `State.rules`, and the claims on
 //    `checklist.check_changes`.
 // 10. A key files its records once: `receipts.use_key`, whose receipts `State.rules` keeps.
+// 11. After a merger, ranges don't rule out the filed name: the claims on `History.restate`.
 
 import cores
 import settings

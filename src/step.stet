@@ -6,9 +6,12 @@ type Step {
   changes: ProofOnly<List<Change>>,
   successors: Map<Text, List<Successor>>,  // by old name
   predecessors: Map<Text, List<Text>>,     // by new name, and empty for an addition
+  merged: Set<Text>,                       // the old names that go into mergers
 }
   claim every name: Text { has_successors(@successors, @changes, name) }
   claim every name: Text { has_predecessors(@predecessors, @changes, name) }
+  claim every name: Text { @merged.has(name) == lineage.merges(@changes, name) }
+  claim every name in @merged { @successors.has(name) }
 
 // These say that the two maps hold just what the changes do.
 spec fn has_successors(
@@ -47,12 +50,14 @@ fn Step.new(changes: [Change]) -> Step {
   claim result.changes == changes
 
   var successors = Map<Text, List<Successor>>(), predecessors = Map<Text, List<Text>>()
+  var merged = Set<Text>()
   for change in changes {
     add_successors(edit successors, change)
     add_predecessors(edit predecessors, change)
+    if change is :merge(_) { merged.extend(change.old_names()) }
   }
 
-  Step { changes: proof_only(changes), successors, predecessors }
+  Step { changes: proof_only(changes), successors, predecessors, merged }
 }
 
 fn add_successors(edit successors: Map<Text, List<Successor>>, change: Change) {
@@ -99,9 +104,10 @@ fn add_predecessors(edit predecessors: Map<Text, List<Text>>, change: Change) {
 }
 
 // Returns the species that a bird of any of `species`, seen there and then, may be after this step.
-fn Step.carry(self, species: [Text], region: Str, date: time.Date) -> List<Text> {
+// `is_merged` says whether an earlier step has taken its record through a merger.
+fn Step.carry(self, species: [Text], seen: Observation, is_merged: Bool) -> List<Text> {
   claim every now: Text {
-    result.has(now) == any was in species { lineage.becomes(@changes, was, now, region, date) }
+    result.has(now) == any was in species { lineage.becomes(@changes, was, now, seen, is_merged) }
   }
 
   claim lineage.is_ascending(result)
@@ -110,11 +116,11 @@ fn Step.carry(self, species: [Text], region: Str, date: time.Date) -> List<Text>
   for at, name in species {
     invariant every now: Text {
       carried.has(now)
-        == any was in species[..at] { lineage.becomes(@changes, was, now, region, date) }
+        == any was in species[..at] { lineage.becomes(@changes, was, now, seen, is_merged) }
     }
 
     if @successors.get(name) is some(successors) {
-      carried.append(candidates(successors, region, date))
+      carried.append(candidates(successors, seen, is_merged))
     } else {
       carried.push(name)
     }
@@ -126,26 +132,31 @@ fn Step.carry(self, species: [Text], region: Str, date: time.Date) -> List<Text>
 }
 
 // Whether a bird of the species `was` may be of `now` after this step.
-fn Step.leads(self, was: Text, now: Text, seen: Observation) -> Bool {
-  claim result == lineage.becomes(@changes, was, now, seen.region, seen.date)
+fn Step.leads(self, was: Text, now: Text, seen: Observation, is_merged: Bool) -> Bool {
+  claim result == lineage.becomes(@changes, was, now, seen, is_merged)
 
-  @carry([was], seen.region, seen.date).has(now)
+  @carry([was], seen, is_merged).has(now)
 }
 
 // Whether the chosen species still has all of the birds that the reviewer meant by it.
-fn Step.keeps_meaning(self, decision: Decision, seen: Observation) -> Bool {
-  claim result == lineage.keeps_meaning(@changes, decision, seen)
+fn Step.keeps_meaning(self, decision: Decision, seen: Observation, is_merged: Bool) -> Bool {
+  claim result == lineage.keeps_meaning(@changes, decision, seen, is_merged)
 
-  decision.formerly.all(was => @leads(was, decision.species, seen))
+  decision.formerly.all(was => @leads(was, decision.species, seen, is_merged))
 }
 
-fn candidates(successors: [Successor], region: Str, date: time.Date) -> List<Text> {
+fn candidates(successors: [Successor], seen: Observation, is_merged: Bool) -> List<Text> {
   claim every name: Text {
-    result.has(name) == lineage.is_candidate(successors, name, region, date)
+    result.has(name) == lineage.is_candidate(successors, name, seen, is_merged)
   }
 
-  fitting = successors.filter(successor => successor.fits(region, date))
-  if fitting.is_empty() { successors.map(it => it.name) } else { fitting.map(it => it.name) }
+  fitting = successors.filter(successor => successor.fits(seen.region, seen.date))
+  if fitting.is_empty() { return successors.map(it => it.name) }
+
+  // The observer told this species apart before it was merged, so ranges alone can't rule it out.
+  var names: List<Text> = fitting.map(it => it.name)
+  if is_merged and successors.any(it => it.name == seen.species) { names.push(seen.species) }
+  names
 }
 
 spec fn Step.adds(self, species: [Text], number: Int, later: LaterSpecies) -> Bool {

@@ -17,9 +17,15 @@ proof fn settles_as_decided(editions: [Edition], record: Record, edition: Int, g
     group.has(name) == lineage.fits(editions, record, edition, name)
   }
 
+  spec is_merged = lineage.has_merged(editions, record, edition - 1)
   claim if lineage.last_decision(record.rulings, edition) is some(decision)
       and decision.settles(group)
-      and lineage.keeps_meaning(editions[edition - 1].changes, decision, record.observation) {
+      and lineage.keeps_meaning(
+        editions[edition - 1].changes,
+        decision,
+        record.observation,
+        is_merged,
+      ) {
     lineage.decided(editions, record, edition) == decision.species
   } else {
     lineage.decided(editions, record, edition) is none
