@@ -1,6 +1,8 @@
 import tasks
 import server/scenarios { day, wait }
-import ./scenes { People, lines, member_id, rule, with_count, withdraw, wren_split }
+import ./scenes {
+  People, appointed, lines, member_id, rule, with_count, with_plains, withdraw, wren_split,
+}
 
 with scenarios
 
@@ -128,6 +130,35 @@ test "a ruling lapses when the draft moves part of the chosen species into anoth
     _ = people.redraft(3, 1, merger.replace("NAME", "Pacific Wren"))
     expect lines(people.editor.get("/editions/3/totals")) == undecided
     expect people.northern.get("/records/{id}").json_at("rulings.0.is_in_force") == "false"
+  })
+}
+
+// The same split, with the names of its successors exchanged.
+fn swapped(split: Str) -> Text {
+  split.replace("Pacific", "Other").replace("Winter", "Pacific").replace("Other", "Winter")
+}
+
+test "a ruling is refused if the draft has been edited since its reviewer read it" {
+  with_plains(["Wren"], people => {
+    id = people.file(1, "Wren", "plains", "1975-06-20", 5)
+    reviewer = appointed(people.admin, "plainsman", `{"reviews":["plains"]}`)
+    split = `{"type":"split","from":"Wren","into":[`
+      + `{"name":"Winter Wren","ranges":[{"regions":["east","plains"]}]},`
+      + `{"name":"Pacific Wren","ranges":[{"regions":["west","plains"]}]}]}`
+    _ = people.draft(split)
+    expect people.redraft(2, 1, swapped(split)).int_at("revision") == 2
+
+    unnamed = rule(reviewer, 2, [id], "Winter Wren")
+    expect totals(people) == undecided
+    expect (unnamed.status(), unnamed.text_at("field")) == (400, "revision")
+    stale = rule(reviewer, 2, [id], "Winter Wren", revision: 1)
+    expect (stale.status(), stale.text_at("error")) == (409, "stale_revision")
+    expect reviewer.get("/records/{id}").int_at("rulings.size") == 0
+
+    _ = people.publish_draft(2, revision: 2)
+    expect rule(reviewer, 2, [id], "Winter Wren", revision: 1).status() == 409
+    expect rule(reviewer, 2, [id], "Winter Wren", revision: 2).status() == 204
+    expect totals(people) == ["Winter Wren: 5"]
   })
 }
 

@@ -133,8 +133,10 @@ pub fn rule(
   ids: List<Text>,
   species: Str,
   among: List<Text> = wrens,
+  revision: Int? = none,
 ) -> Reply {
-  body = json.object().put("records", ids).put("species", species).put("among", among)
+  var body = json.object().put("records", ids).put("species", species).put("among", among)
+  if revision is some(number) { body = body.put("revision", number) }
   reviewer.post("/editions/{edition}/rulings", body.put("reason", "By its song").finish())
 }
 
