@@ -44,6 +44,20 @@ fn Count.file(edit self, edit rng: random.Rng, people: People) {
   @filed.push(Record { observation: seen, filed_by: "recorder", filed_at: Moment.epoch() })
 }
 
+// Returns a revision that a ruling under this edition may be sent with.
+fn Count.right_revision(self, edit rng: random.Rng, edition: Int) -> Int? {
+  may_leave_out = edition <= @published().size
+  if may_leave_out and rng.below(2) == 0 { none } else { @made[edition - 1].revision }
+}
+
+// Returns one that it may not. It may be another edition's.
+fn Count.wrong_revision(self, edit rng: random.Rng, edition: Int) -> Int? {
+  right = @made[edition - 1].revision
+  wrong = (@made.map(it => it.revision) + [right - 1, right + 1]).filter(it => it != right)
+  is_draft = edition > @published().size
+  if is_draft and rng.below(2) == 0 { none } else { pick(edit rng, wrong) }
+}
+
 // Asks for a ruling or a withdrawal, which has to be accepted just when the model allows it.
 fn Count.review(edit self, edit rng: random.Rng, people: People) {
   (at, edition) = (rng.below(@filed.size), 1 + rng.below(@made.size))
@@ -58,7 +72,8 @@ fn Count.review(edit self, edit rng: random.Rng, people: People) {
     species = pick(edit rng, if among.is_empty() { model.names } else { among })
     formerly = model.model_formerly(@made, @filed[at], edition, species)
     (decision, is_possible) = (Decision { species, among, formerly }, among.size > 1)
-    status = rule(reviewer, edition, [@ids[at]], species, among.reversed()).status()
+    revision = @right_revision(edit rng, edition)
+    status = rule(reviewer, edition, [@ids[at]], species, among.reversed(), revision).status()
   }
 
   // Nobody reviews the east.
@@ -73,6 +88,21 @@ fn Count.review(edit self, edit rng: random.Rng, people: People) {
   }
 
   @filed[at].rulings.push(ruling)
+}
+
+// Sends a ruling with the wrong revision. It's refused, and `check_record` sees that it isn't
+// saved.
+fn Count.rule_unseen(self, edit rng: random.Rng, people: People) {
+  (at, edition) = (rng.below(@filed.size), 1 + rng.below(@made.size))
+  reviewer = if @filed[at].observation.region == "west" { people.western } else { people.northern }
+  among = model.model_choices(@made, @filed[at], edition)
+  revision = @wrong_revision(edit rng, edition)
+  reply = rule(reviewer, edition, [@ids[at]], among.first() else "Wren", among, revision)
+  if revision is none {
+    expect (reply.status(), reply.text_at("field")) == (400, "revision")
+  } else {
+    expect (reply.status(), reply.text_at("error")) == (409, "stale_revision")
+  }
 }
 
 fn check_record(reader: TestClient, made: [Edition], id: Str, record: Record) {
@@ -208,6 +238,8 @@ test "the server agrees with the model, for an editor and for a volunteer" (seed
         3 => count.file(edit rng, people)
         else => count.review(edit rng, people)
       }
+
+      if rng.below(4) == 0 { count.rule_unseen(edit rng, people) }
     }
 
     count.check_reads(edit rng, people.editor, count.made)

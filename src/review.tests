@@ -92,6 +92,17 @@ test "only a current reviewer for the record's region rules on it" {
   })
 }
 
+test "whatever revision they send, those who can't see a draft get what they would without one" {
+  with_count(people => {
+    id = people.file(1, "Wren", "north", "1975-06-20", 5)
+    (outsider, revision) = (each(people.volunteer, people.recorder), each(none, some(1), some(2)))
+    before = rule(outsider, 2, [id], "Winter Wren", revision: revision)
+    _ = people.draft(wren_split)
+    after = rule(outsider, 2, [id], "Winter Wren", revision: revision)
+    expect (before.status(), after.status()) == (404, 404) and after.body == before.body
+  })
+}
+
 test "a reviewer chooses from the group of an ambiguous record" {
   with_doubt((people, id) => {
     crow = people.file(1, "Crow", "north", "1975-06-20", 1)
@@ -118,16 +129,26 @@ test "a ruling lapses when the draft gains a successor that its reviewer didn't 
   })
 }
 
-test "a ruling lapses when the draft moves part of the chosen species into another" {
+fn arctic_merger(into: Str) -> Text {
+  `{"type":"merge","from":["Arctic Wren","NAME"],"to":"NAME"}`.replace("NAME", into)
+}
+
+// The record is one of three wrens, and the draft of edition 3 merges the Arctic into the Winter.
+fn with_merger(scene: fn(People, Text)) {
   with_doubt((people, id) => {
     _ = people.redraft(2, 1, wren_split.replace(`"into":[`, third_wren))
     _ = people.publish_draft(2, revision: 2)
-    merger = `{"type":"merge","from":["Arctic Wren","NAME"],"to":"NAME"}`
-    _ = people.draft(merger.replace("NAME", "Winter Wren"))
+    _ = people.draft(arctic_merger(into: "Winter Wren"))
+    scene(people, id)
+  })
+}
+
+test "a ruling lapses when the draft moves part of the chosen species into another" {
+  with_merger((people, id) => {
     expect rule(people.northern, 3, [id], "Winter Wren").status() == 204
 
     // The reviewer never said that it wasn't an Arctic Wren.
-    _ = people.redraft(3, 1, merger.replace("NAME", "Pacific Wren"))
+    _ = people.redraft(3, 1, arctic_merger(into: "Pacific Wren"))
     expect lines(people.editor.get("/editions/3/totals")) == undecided
     expect people.northern.get("/records/{id}").json_at("rulings.0.is_in_force") == "false"
   })
@@ -219,6 +240,20 @@ test "a ruling that races with an edit of the draft never settles the wider grou
     }))
 
     expect totals(people) == ["Arctic Wren / Pacific Wren / Winter Wren: 5"]
+  })
+}
+
+test "a ruling that races with an edit of the draft is saved before it, or refused" {
+  with_merger((people, id) => {
+    statuses = simulate(only: [], () => tasks.map_index(2, i => match i {
+      0 => rule(people.northern, 3, [id], "Winter Wren", revision: 1).status()
+      else => people.redraft(3, 1, arctic_merger(into: "Pacific Wren")).status()
+    }))
+
+    // One that was saved after the edit would stand, though its reviewer meant two species by it.
+    expect lines(people.editor.get("/editions/3/totals")) == undecided
+    is_saved = people.northern.get("/records/{id}").int_at("rulings.size") == 1
+    expect statuses == [if is_saved { 204 } else { 409 }, 200]
   })
 }
 
