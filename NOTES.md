@@ -15,9 +15,6 @@ SPEC.md leaves these open. Each has the answer that the program gives today.
 - **Can a record that was filed by mistake be corrected or removed?** No. For that reason only
   appointed recorders may file. But a year typed as 0198, or a filing that's sent twice without a key,
   stays in the totals for good.
-- **Should a ruling on a draft name the draft's revision?** It doesn't. If the draft is edited between
-  a reviewer's reading and their ruling, and the group keeps its names, the ruling takes their new
-  meaning. Asking for the revision would stop that, but would refuse rulings after any other edit too.
 - **How does an editor say that a successor is found nowhere?** They can't. An empty list of `ranges`
   or `regions` means everywhere, so such a successor can get birds for certain.
 - **Should a split's ranges decide records from a region that's added later?** They do. The region is in
@@ -50,6 +47,7 @@ SPEC.md leaves these open. Each has the answer that the program gives today.
 10. A recorder's `idempotency-key` files its records just once, however late it's sent again.
 11. Once a record has been through a merger, a split of its species never rules out, by ranges alone, a
     successor with the name that it was filed under.
+12. A ruling under a draft is saved only against the revision that its reviewer named.
 
 ## Other rules
 - There's one draft at a time. It can't be deleted, but all of its changes can be replaced.
@@ -62,6 +60,8 @@ SPEC.md leaves these open. Each has the answer that the program gives today.
 - A merger counts for rule 11 if it takes in a species of the record's group, as the rulings under
   earlier editions leave that. It counts from the next edition on, and no later ruling ends that.
 - Publishing doesn't wait for the reviewers. What they haven't decided stays in its group.
+- A ruling's `revision` is checked once the caller is known to see the edition, and before its records
+  and their regions are.
 - A ruling applies from its edition on, and not to earlier ones. The latest under each edition counts.
 - A ruling lapses while the record's group lacks the chosen species, or has one that the reviewer
   didn't choose among. That can follow an edit of the draft, or a changed ruling under an earlier

@@ -40,7 +40,7 @@ api /editions --json '{"title": "2010", "changes": [{"type": "split", "from": "W
 api '/editions/2/records?status=newly_ambiguous'  # the northern record
 api /editions/2/totals                            # Pacific Wren 2, Pacific Wren / Winter Wren 5
 api /editions/2/rulings --json '{"records": ["'$record'"], "species": "Winter Wren",
-  "among": ["Pacific Wren", "Winter Wren"], "reason": "By its song"}'
+  "among": ["Pacific Wren", "Winter Wren"], "reason": "By its song", "revision": 1}'
 api /editions/2/publish --json '{"revision": 1}'
 
 api /editions/2/totals                            # Pacific Wren 2, Winter Wren 5
@@ -83,6 +83,9 @@ logging in returns. Only editors and reviewers see a draft, in any of them.
   under. An old name needn't have its old limits, so the name isn't restored by itself: a Bullock's
   Oriole from where only the Baltimore is now found counts as "Baltimore Oriole / Bullock's Oriole".
   Reviewers can find such records by `filed_as`, with `status=ambiguous`.
+- Send a ruling with the edition's `revision`, as the reviewer read it. Under a draft, one without it
+  gets 400, and under a published edition it may be left out. Any other revision gets 409
+  `stale_revision`, and nothing is saved. Read the revision before the records that you rule on.
 - Totals, previews and lists of records can be narrowed by `region`, by the dates `since` and `until`,
   which are both included, and by `filed_as`, the name that the observer used.
 - Members and records come in pages. Pass `limit`, and the last page's `next` as `from`.
@@ -125,7 +128,10 @@ the right `formerly`.
 
 These don't say that a valid request is accepted, or that what's saved is what was sent. Both are
 tested. So is refusing names that differ only in case, a range with an unknown region, a future date,
-a stale revision, and a ruling on some other group.
+an editor's stale revision, and a ruling on some other group.
+
+**Proved of the route for rulings:** it saves only if it's sent the revision that the edition has at
+that moment, or none under a published edition. Which refusal the others get is only tested.
 
 **Proved about drafts:** starting or editing one makes no difference to the reply or the refusal of
 any GET of editions, records or traces, except for an editor or a reviewer. That covers the routes

@@ -14,6 +14,7 @@
 //    `checklist.check_changes`.
 // 10. A key files its records once: `receipts.use_key`, whose receipts `State.rules` keeps.
 // 11. After a merger, ranges don't rule out the filed name: the claims on `History.restate`.
+// 12. A ruling under a draft names its revision: the claim in `review.make_rulings`.
 
 import cores
 import settings

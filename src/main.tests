@@ -41,10 +41,10 @@ fn set_up(name: Str) -> Customer {
   second = post_as(worker, "/editions", `{"title":"B","changes":[]}`).int_at("number")
   split = `{"type":"split","from":"NAME","into":[{"name":"NAME"},{"name":"Lesser NAME"}]}`
   _ = put_as(worker, "/editions/{second}", `{"revision":1,"title":"B","changes":[` + split + "]}")
-  _ = rule(worker, second, ids, name, among: [name, "Lesser {name}"])
+  _ = rule(worker, second, ids, name, among: [name, "Lesser {name}"], revision: 2)
   _ = withdraw(worker, second, ids)
   _ = post_as(worker, "/editions/{second}/publish", `{"revision":2}`)
-  _ = rule(worker, second, ids, name, among: [name, "Lesser {name}"])
+  _ = rule(worker, second, ids, name, among: [name, "Lesser {name}"], revision: none)
 
   Customer {
     people: [worker, volunteer],

@@ -48,7 +48,8 @@ test "a bird stays in doubt when a merger is split again, and the ranges leave o
 test "a reviewer may give such a bird its old name back" {
   with_orioles((people, stray) => {
     eastern = appointed(people.admin, "eastern", `{"reviews":["east"]}`)
-    expect rule(eastern, 3, [stray], "Bullock's Oriole", among: orioles).status() == 204
+    expect rule(eastern, 3, [stray], "Bullock's Oriole", among: orioles, revision: none).status()
+      == 204
     expect totals(people, 3)
       == ["Baltimore Oriole: 120", "Baltimore Oriole / Bullock's Oriole: 30", "Bullock's Oriole: 1"]
     expect people.volunteer.get("/records/{stray}").json_at("rulings.0.decision.formerly")

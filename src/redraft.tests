@@ -64,7 +64,7 @@ test "after an edit of the draft, a ruling stands just if it still places the bi
       if seen.group().size == 1 { continue }
       revision = people.redraft(3, revision, seen.changes()).int_at("revision")
       chosen = pick(edit rng, seen.group())
-      expect rule(people.northern, 3, [id], chosen, among: seen.group()).status() == 204
+      expect rule(people.northern, 3, [id], chosen, seen.group(), revision).status() == 204
 
       edited = random_plan(edit rng)
       revision = people.redraft(3, revision, edited.changes()).int_at("revision")

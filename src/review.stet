@@ -6,6 +6,7 @@ import server/saved_state { Tx }
 import server/verbs { Verbs }
 import ./access
 import ./checklist { Name }
+import ./editions { Edition }
 import ./records { Record }
 import ./rulings { Decision, Ruling }
 import ./state { database, State }
@@ -23,13 +24,30 @@ type RecordIds = List<Text>
 type Reason = Text
   where not it.is_blank() and it.char_count() <= 1_000, "must have 1 to 1,000 characters"
 
-// `among` is the group as the reviewer saw it, in any order.
-data NewRuling is Json { records: RecordIds, species: Name, among: List<Name>, reason: Reason }
+// `among` is the group as the reviewer saw it, in any order, and `revision` is the edition's as
+// they read it.
+data NewRuling is Json {
+  records: RecordIds,
+  species: Name,
+  among: List<Name>,
+  reason: Reason,
+  revision: Int? = none,
+}
 
 // Rules on all of the records, or on none.
 fn make_rulings(caller: SignedIn<Text>, request: Request, number: Int, new: NewRuling) -> Response {
   database.write(request, caller, (state, tx) => {
+    // Only a published edition can be ruled under without naming its revision, and no edition by
+    // naming another.
+    claim if succeeds {
+      (old state).editions.row(number) is some(edition)
+        and (new.revision == edition.revision
+          or (new.revision is none and edition.published_at is not none))
+    }
+
+    // This comes first, so that the refusals below can't give away a draft.
     history = access.history_with(state, tx.user_id, number)
+    check_revision(error.found(state.editions.get(number)), new.revision)
     among: List<Text> = new.among.sorted()
     for at, id in new.records {
       reviewed = record_to_review(state, tx, id, at)
@@ -54,6 +72,18 @@ fn make_rulings(caller: SignedIn<Text>, request: Request, number: Int, new: NewR
 
     http.empty(204)
   })
+}
+
+// An edit of the draft can give the same names to other birds.
+fn check_revision(edition: Edition, sent: Int?) {
+  if sent is none and not edition.is_published() {
+    refusal = error.bad_request("is needed for a ruling under a draft", "revision_needed")
+    fail error.with_field(refusal, "revision")
+  }
+
+  if sent is some(revision) and revision != edition.revision {
+    fail error.conflict("that edition is at revision {edition.revision}", "stale_revision")
+  }
 }
 
 data Withdrawal is Json { records: RecordIds, reason: Reason }

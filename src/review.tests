@@ -169,7 +169,7 @@ test "a ruling is refused if the draft has been edited since its reviewer read i
     _ = people.draft(split)
     expect people.redraft(2, 1, swapped(split)).int_at("revision") == 2
 
-    unnamed = rule(reviewer, 2, [id], "Winter Wren")
+    unnamed = rule(reviewer, 2, [id], "Winter Wren", revision: none)
     expect totals(people) == undecided
     expect (unnamed.status(), unnamed.text_at("field")) == (400, "revision")
     stale = rule(reviewer, 2, [id], "Winter Wren", revision: 1)

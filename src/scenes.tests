@@ -133,7 +133,7 @@ pub fn rule(
   ids: List<Text>,
   species: Str,
   among: List<Text> = wrens,
-  revision: Int? = none,
+  revision: Int? = 1,
 ) -> Reply {
   var body = json.object().put("records", ids).put("species", species).put("among", among)
   if revision is some(number) { body = body.put("revision", number) }
