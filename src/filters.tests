@@ -1,6 +1,8 @@
 // A filter that's mistyped is refused, since what it finds would look like a real count.
+import random
 import server/scenarios { Reply }
 import ./mergers { with_orioles }
+import ./model { pick }
 
 with scenarios
 
@@ -37,5 +39,57 @@ test "`filed_as` has to be a name that's been published, though any edition's wi
 
     _ = people.publish_draft(4)
     expect people.volunteer.get("/editions/3/{orchard}").int_at("birds") == 0
+  })
+}
+
+const selecting: List<(Text, Text)> = [
+  ("region", "east"),
+  ("since", "1970-01-01"),
+  ("until", "1999-12-31"),
+  ("filed_as", "Northern Oriole"),
+]
+
+const listing: List<(Text, Text)> = [("status", "ambiguous"), ("from", "0"), ("limit", "5")]
+
+// Returns the text with one slip of the fingers in it.
+fn mistyped(edit rng: random.Rng, text: Str) -> Text {
+  at = rng.below(text.size)
+  match rng.below(4) {
+    0 => "{text[..at]}{text[at + 1..]}"
+    1 => "{text[..at + 1]}{text[at..]}"
+    2 => text.upper_ascii()
+    else => "{text}{pick(edit rng, [" ", "[]", ".x", ";", "?", "é", "\n"])}"
+  }
+}
+
+fn query_of(pairs: [(Text, Text)]) -> Text {
+  pairs.map(((name, value)) => "{name.percent_encode()}={value.percent_encode()}").join("&")
+}
+
+test "any of a route's own filters are accepted, and one slip among them is refused" (seed: u64) {
+  set_time_limit(120s)
+  with_orioles((people, _) => {
+    var rng = random.new(seed)
+    for _ in 0..30 {
+      page = pick(edit rng, ["totals", "preview", "records"])
+      path = "/editions/{1 + rng.below(3)}/{page}"
+      var pairs = if page == "records" { selecting + listing } else { selecting }
+      rng.shuffle(edit pairs)
+      pairs.truncate(1 + rng.below(pairs.size))
+      expect people.volunteer.get("{path}?{query_of(pairs)}").status() == 200
+
+      edit slip = pairs[rng.below(pairs.size)]
+      var expected = "filed_as: not_listed"
+      if slip.0 == "filed_as" and rng.below(2) == 0 {
+        slip.1 = mistyped(edit rng, slip.1)
+      } else {
+        is_foreign = page != "records" and rng.below(3) == 0
+        slip.0 = if is_foreign { pick(edit rng, listing).0 } else { mistyped(edit rng, slip.0) }
+        if rng.below(4) == 0 { slip.1 = "" }
+        expected = "{slip.0}: unknown_name"
+      }
+
+      expect refusal(people.volunteer.get("{path}?{query_of(pairs)}")) == expected
+    }
   })
 }

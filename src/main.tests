@@ -81,6 +81,7 @@ test "volunteers can't tell that there's a draft, or a ruling on it" {
     }
 
     worlds.also_get(["/trace?name=Wren", "/trace?name=Winter+Wren", "/editions/2/totals"])
+    worlds.also_get(["/editions/1/totals?filed_as=Winter+Wren", "/editions/2/totals?regoin=west"])
   })
 }
 

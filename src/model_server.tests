@@ -19,6 +19,14 @@ data Count { made: List<Edition>, filed: List<Record> = [], ids: List<Text> = []
 
 fn Count.published(self) -> List<Edition> { @made.filter(it => it.published_at is not none) }
 
+fn Count.has_published(self, name: Text) -> Bool {
+  for number in 1..=@published().size {
+    if model.model_checklist(@made[..number]).has(name) { return true }
+  }
+
+  false
+}
+
 fn Count.draft(edit self, edit rng: random.Rng, people: People) {
   changes = model.random_changes(edit rng, @published())
   (sent, number) = (changes.map(it => json.encode(it)).join(","), @published().size + 1)
@@ -126,7 +134,7 @@ fn check_record(reader: TestClient, made: [Edition], id: Str, record: Record) {
 }
 
 fn query_for(selection: Selection) -> Text {
-  var query = "limit=1000"
+  var query = ""
   if selection.region is some(region) { query.add("&region={region}") }
   if selection.since is some(since) { query.add("&since={since}") }
   if selection.until is some(until) { query.add("&until={until}") }
@@ -153,6 +161,15 @@ fn Count.check_counts(
   selection: Selection,
 ) {
   query = query_for(selection)
+  if selection.filed_as is some(name) and not @has_published(name) {
+    for page in ["totals", "preview", "records"] {
+      reply = reader.get("/editions/{edition}/{page}?{query}")
+      expect (reply.status(), reply.text_at("error")) == (400, "not_listed")
+    }
+
+    return
+  }
+
   selected = @filed.filter(record => model.model_selects(selection, record.observation))
   expect reader.get("/editions/{edition}/totals?{query}").body
     == json.encode(model.model_totals(made, selected, edition))
@@ -162,7 +179,7 @@ fn Count.check_counts(
   expect preview.int_at("regions.size") == regions.size
   for status in ["ambiguous", "newly_ambiguous", "ruled"] {
     found = selected.filter(record => has_status(made, record, edition, status))
-    page = reader.get("/editions/{edition}/records?status={status}&{query}")
+    page = reader.get("/editions/{edition}/records?status={status}&limit=1000{query}")
     expect page.int_at("records.size") == found.size
     for i, record in found {
       expect page.json_at("records.{i}.observation") == json.encode(record.observation)
