@@ -20,8 +20,6 @@ SPEC.md leaves these open. Each has the answer that the program gives today.
 - **Should a split's ranges decide records from a region that's added later?** They do. The region is in
   none of the ranges that list regions, so its birds go to the successors that list none, if any do.
   They could stay in the group instead.
-- **Should a mistyped filter be refused?** Only a region or a date is. `filed_as=wren` finds no birds
-  where the checklist has "Wren", and `regoin=west` is ignored, which gives the national totals.
 - **Should names that look alike be refused?** Only those that differ in case are. "Owl" may be listed
   beside "Owl" with an invisible character, and a species may be called "A / B", like a group.
 - **Should publishing show the rulings on proposals that were dropped from the draft?** It does, as not
@@ -72,6 +70,8 @@ SPEC.md leaves these open. Each has the answer that the program gives today.
 - A ruling shows its reviewer's name, and outlasts their duties and their account.
 - To replace a ruling, `among` has to be the group as it would be without it. If that has shrunk since,
   no route shows it until the ruling is withdrawn.
+- A filter with an empty value, as in `filed_as=`, is taken as left out. An unknown name is refused even
+  with an empty value, and the reply names the first.
 - Regions don't overlap, and are never renamed or removed.
 - A record has 1 to 1,000,000,000 birds, and a full date that has begun somewhere in the world.
 - A request about several records is saved whole, or refused whole.

@@ -87,7 +87,10 @@ logging in returns. Only editors and reviewers see a draft, in any of them.
   gets 400, and under a published edition it may be left out. Any other revision gets 409
   `stale_revision`, and nothing is saved. Read the revision before the records that you rule on.
 - Totals, previews and lists of records can be narrowed by `region`, by the dates `since` and `until`,
-  which are both included, and by `filed_as`, the name that the observer used.
+  which are both included, and by `filed_as`, the name that the observer used. A query name that the
+  route doesn't use gets 400 `unknown_name`, with that name as its `field`. A `filed_as` gets 400
+  `not_listed` unless some published edition lists it, spelled exactly so, and any such name will do
+  under every edition.
 - Members and records come in pages. Pass `limit`, and the last page's `next` as `from`.
 - Send an `idempotency-key` header with a filing, so that a retry doesn't count its birds twice. A
   repeat gets the first reply, or 409 `already_done` after a day or a change of duties. Each recorder's
@@ -141,7 +144,7 @@ the proof above that they change no earlier count.
 
 **Only tested:** previews and their statuses, lists of records, traces, an edition's list of species
 and `is_in_force`, all by sending random drafts, filings and rulings to the server and comparing it
-with a slow model. So are paging, signing in, races between editors and reviewers, and that filings
+with a slow model. So are refusing mistyped filters, paging, signing in, races between editors and reviewers, and that filings
 survive crashes and are counted once, however late they're retried. The proofs assume that Stet's
 store works as it says, and cover the requests that don't panic.
 

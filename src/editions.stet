@@ -30,6 +30,12 @@ pub fn species_of(editions: [Edition]) -> Set<Text> {
   listed
 }
 
+// Whether any of these editions that's published lists this name. The first to list it is the one
+// that introduced it.
+pub fn have_published(editions: [Edition], name: Text) -> Bool {
+  editions.any(it => it.is_published() and it.changes.any(change => change.new_names().has(name)))
+}
+
 pub fn add_routes(edit router: http.Router<Text>) {
   router.read("GET /editions", list)
   router.read("GET /editions/:number", show)

@@ -50,12 +50,13 @@ fn summarize(
   number: Int,
   selection: Selection,
 ) -> Preview {
+  totals.check_query_names(request, totals.selection_names)
   database.read(request, state => summary_reply(state, caller.id, number, selection))
 }
 
 pub fn summary_reply(state: State, member_id: Str, number: Int, selection: Selection) -> Preview {
   history = access.history_with(state, member_id, number)
-  selection.check_region(state)
+  selection.check_spelling(state, member_id)
   Preview { edition: number, regions: by_region(state.records, history, selection, number) }
 }
 
@@ -90,6 +91,7 @@ fn list_records(
   filter: Filter,
   paging: Paging,
 ) -> RecordPage {
+  totals.check_query_names(request, totals.selection_names + ["status", "from", "limit"])
   database.read(request, state => list_reply(state, caller.id, number, selection, filter, paging))
 }
 
@@ -102,7 +104,7 @@ pub fn list_reply(
   paging: Paging,
 ) -> RecordPage {
   history = access.history_with(state, member_id, number)
-  selection.check_region(state)
+  selection.check_spelling(state, member_id)
   record_page(state.records, history, number, selection, filter, paging)
 }
 

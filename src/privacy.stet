@@ -1,5 +1,6 @@
 // Proves that what a volunteer reads doesn't depend on a draft. Nothing calls this code. Each GET
-// handler only passes its inputs to the function that's called here, so put any new logic there.
+// handler only passes its inputs to the function that's called here, so put any new logic there,
+// unless it reads nothing but the request.
 part proofs/privacy
 
 import error

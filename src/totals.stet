@@ -1,12 +1,15 @@
 // Adds up the records under one edition.
 part proofs/totals
 
+import error
 import format
 import json { Json }
 import time
+import url
 import server/http { Request, SignedIn }
 import server/verbs { Verbs }
 import ./access
+import ./editions
 import ./history { Group, History }
 import ./records { Observation, Record, Records }
 import ./regions
@@ -20,6 +23,15 @@ pub data Selection is http.Query {
   since: time.Date? = none,
   until: time.Date? = none,
   filed_as: Text? = none,
+}
+
+pub const selection_names: List<Text> = ["region", "since", "until", "filed_as"]
+
+// The library skips a query name that no input has, so a mistyped filter would select every record.
+pub fn check_query_names(request: Request, known: [Text]) {
+  query = request.target().cut('?').1 else return
+  unknown = url.parse_query(query).first_where(it => not known.has(it.name))?.name else return
+  fail error.with_field(error.bad_request("isn't used by this route", "unknown_name"), unknown)
 }
 
 spec fn Selection.asks_for(self, seen: Observation) -> Bool {
@@ -38,9 +50,14 @@ pub fn Selection.includes(self, seen: Observation) -> Bool {
   true
 }
 
-// A misspelled region would otherwise look like one with no birds.
-pub fn Selection.check_region(self, state: State) {
+// A misspelled region or species would otherwise look like one with no birds.
+pub fn Selection.check_spelling(self, state: State, member_id: Str) {
   if @region is some(region) { regions.check_exists(state, region, field: "region") }
+  if @filed_as is some(name)
+      and not editions.have_published(access.visible_editions(state, member_id), name) {
+    refusal = error.bad_request("isn't a species of any published edition", "not_listed")
+    fail error.with_field(refusal, "filed_as")
+  }
 }
 
 pub data Tally is Json { birds: Int = 0, records: Int = 0 }
@@ -170,12 +187,13 @@ pub data Totals is Json { edition: Int, birds: Int, ambiguous_birds: Int, lines:
 spec fn Line.counted(self) -> Group { @group.value.group() }
 
 fn show(caller: SignedIn<Text>, request: Request, number: Int, selection: Selection) -> Totals {
+  check_query_names(request, selection_names)
   database.read(request, state => reply(state, caller.id, number, selection))
 }
 
 pub fn reply(state: State, member_id: Str, number: Int, selection: Selection) -> Totals {
   history = access.history_with(state, member_id, number)
-  selection.check_region(state)
+  selection.check_spelling(state, member_id)
   totals(state.records, history, selection, number)
 }
 
