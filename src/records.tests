@@ -35,6 +35,23 @@ test "today's record is filed, and tomorrow's isn't" {
   })
 }
 
+test "a date before 1800 is refused, with the rest of its filing" {
+  with_count(people => {
+    good = sighting("Wren", "east", "1985-06-20", 7)
+    for date in ["0198-06-20", "1799-12-31"] {
+      reply =
+        people.recorder.post("/records", filing(1, [good, sighting("Wren", "east", date, 20)]))
+      expect people.volunteer.get("/editions/1/totals").int_at("birds") == 0
+      expect (reply.status(), reply.text_at("field")) == (400, "records[1].date")
+    }
+
+    earliest = sighting("Wren", "east", "1800-01-01", 20)
+    expect people.recorder.post("/records", filing(1, [good, earliest])).status() == 201
+    expect people.volunteer.get("/editions/1/totals?since=0001-01-01").int_at("birds") == 27
+    expect people.volunteer.get("/editions/1/totals?until=0198-06-20").int_at("birds") == 0
+  })
+}
+
 test "a filing that's retried after a weekend is counted once" {
   with_count(people => {
     importer = people.recorder.with_header("idempotency-key", "batch-1")
