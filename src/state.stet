@@ -174,6 +174,15 @@ pub State is saved_state.Stored {
     kept_region_exists = tx.keeps_rule("a record's region exists", region_exists)
     proved require kept_region_exists
 
+    // This isn't in the date's type, since records with earlier dates may already be saved.
+    dated_from_1800 = records.all_changes(before.records, (_, old_record, new_record) => {
+      (none, some(record)) = (old_record, new_record) else return true
+      record.observation.date.year >= 1800
+    })
+
+    kept_dated_from_1800 = tx.keeps_rule("no new record is dated before 1800", dated_from_1800)
+    proved require kept_dated_from_1800
+
     receipts_stay =
       receipts.all_changes(before.receipts, (_, old_receipt, _) => old_receipt is none)
     kept_receipts_stay = tx.keeps_rule("a filing's key is never forgotten", receipts_stay)

@@ -5,6 +5,7 @@ import server/members
 import ./checklist { Addition, Change, Rename }
 import ./records { Observation }
 import ./rulings { Ruling }
+import ./totals
 
 fn sample() -> State {
   var state = State {}
@@ -164,6 +165,29 @@ test "a record's region exists" {
   record.observation.region = "south"
   expect broken_by("recorder", state => state.records.insert("new", record))
     == "a record's region exists"
+}
+
+fn dated(date: Str) -> Record {
+  var record = wrens(edition: 1)
+  record.observation.date = time.Date.parse(date) else panic("that's no date")
+  record
+}
+
+test "no new record is dated before 1800" {
+  expect broken_by("recorder", state => state.records.insert("new", dated("1800-01-01"))) is none
+  expect broken_by("recorder", state => state.records.insert("new", dated("1799-12-31")))
+    == "no new record is dated before 1800"
+}
+
+test "an earlier record that's already saved still counts, and can be ruled on" {
+  var before = sample(), tx = saved_state.fake_tx("", Moment.epoch())
+  before.records.put("wrens", dated("0198-06-20"))
+  expect totals.reply(before, "volunteer", 1, totals.Selection {}).birds == 3
+
+  id = members.add_account(edit tx, "ann", members.no_password(), database).id
+  saved_state.act_as(edit tx, id)
+  before.duties.put(id, before.duties_of("western"))
+  expect first_broken(before, edit tx, add_ruling) is none
 }
 
 test "a record says who filed it and when" {
