@@ -13,7 +13,7 @@ SPEC.md leaves these open. Each has the answer that the program gives today.
 - **May a reviewer overrule a range, as for a vagrant with a photograph?** No. They rule only on an
   ambiguous record, and choose one species of its group for all of its birds.
 - **Can a record that was filed by mistake be corrected or removed?** No. For that reason only
-  appointed recorders may file. But a year typed as 0198, or a filing that's sent twice without a key,
+  appointed recorders may file. But a year typed as 1895 for 1985, or a filing that's sent twice without a key,
   stays in the totals for good.
 - **How does an editor say that a successor is found nowhere?** They can't. An empty list of `ranges`
   or `regions` means everywhere, so such a successor can get birds for certain.
@@ -46,6 +46,7 @@ SPEC.md leaves these open. Each has the answer that the program gives today.
 11. Once a record has been through a merger, a split of its species never rules out, by ranges alone, a
     successor with the name that it was filed under.
 12. A ruling under a draft is saved only against the revision that its reviewer named.
+13. No new record is dated before 1800-01-01.
 
 ## Other rules
 - There's one draft at a time. It can't be deleted, but all of its changes can be replaced.

@@ -91,6 +91,8 @@ logging in returns. Only editors and reviewers see a draft, in any of them.
   route doesn't use gets 400 `unknown_name`, with that name as its `field`. A `filed_as` gets 400
   `not_listed` unless some published edition lists it, spelled exactly so, and any such name will do
   under every edition.
+- A record's date can't be in the future, or before 1800-01-01. Earlier ones that are already saved
+  still count, and `since` and `until` take any date.
 - Members and records come in pages. Pass `limit`, and the last page's `next` as `from`.
 - Send an `idempotency-key` header with a filing, so that a retry doesn't count its birds twice. A
   repeat gets the first reply, or 409 `already_done` after a day or a change of duties. Each recorder's
@@ -124,7 +126,8 @@ the right `formerly`.
   filing's key is deleted.
 - Only an editor changes the editions, only a recorder files, only a reviewer for a record's region
   rules on it, and only an admin gives out duties or adds a region.
-- A new record's edition is published and lists its species, and its region exists.
+- A new record's edition is published and lists its species, its region exists, and its date isn't
+  before 1800.
 - A record keeps who filed it and when, and a ruling bears its author's name and its time.
 - An edition changes only species of the one before, each at most once, and never gives two species
   the same name.

@@ -15,6 +15,7 @@
 // 10. A key files its records once: `receipts.use_key`, whose receipts `State.rules` keeps.
 // 11. After a merger, ranges don't rule out the filed name: the claims on `History.restate`.
 // 12. A ruling under a draft names its revision: the claim in `review.make_rulings`.
+// 13. No new record is dated before 1800: `State.rules`.
 
 import cores
 import settings

@@ -76,6 +76,11 @@ fn file(caller: SignedIn<Text>, request: Request, filing: Filing) -> Response {
         fail error.with_field(refusal, "records[{at}].date")
       }
 
+      if new.date.year < 1800 {
+        refusal = error.bad_request("is before 1800", "early_date")
+        fail error.with_field(refusal, "records[{at}].date")
+      }
+
       regions.check_exists(state, new.region, field: "records[{at}].region")
 
       NewRecord { species, region, date, count, observer } = new
