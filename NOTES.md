@@ -1,35 +1,10 @@
 # Notes
 
 ## Open questions
-SPEC.md leaves these open. Each has the answer that the program gives today.
-
-- **What if a record fits none of a split's successors?** It stays in the group of all of them, and
-  goes to the reviewers. A bird outside every known range isn't evidence for any one species.
-- **How does a newer record count under an older edition?** The changes are undone. A merged species
-  becomes the group of those that it was merged from, and a species that was added later gets a line
-  of its own that says so. Reviewers can't rule on these groups.
-- **May a reviewer rule after publication?** Yes, since old records may be filed at any time. So a
-  published checklist is fixed, but its totals can still move from a group to one of its species.
-- **May a reviewer overrule a range, as for a vagrant with a photograph?** No. They rule only on an
-  ambiguous record, and choose one species of its group for all of its birds.
-- **Can a record that was filed by mistake be corrected or removed?** No. For that reason only
-  appointed recorders may file. But a year typed as 1895 for 1985, or a filing that's sent twice without a key,
-  stays in the totals for good.
-- **How does an editor say that a successor is found nowhere?** They can't. An empty list of `ranges`
-  or `regions` means everywhere, so such a successor can get birds for certain.
-- **Should a split's ranges decide records from a region that's added later?** They do. The region is in
-  none of the ranges that list regions, so its birds go to the successors that list none, if any do.
-  They could stay in the group instead.
-- **Should names that look alike be refused?** Only those that differ in case are. "Owl" may be listed
-  beside "Owl" with an invisible character, and a species may be called "A / B", like a group.
-- **Should publishing show the rulings on proposals that were dropped from the draft?** It does, as not
-  in force. Volunteers can then read their reasons, and names that were never published.
-- **Who may read observers' names?** Anyone who joins, and joining is open to all.
-- **Who is accountable once they've left?** A departed member's name is free for anyone to take, and a
-  ruling keeps only that name. A record keeps only its recorder's id, which no route shows.
-- **Should accounts be easier to recover?** No route changes a password or removes another member, so a
-  stolen admin's password can't be revoked, except by deleting that account as its owner. The last
-  admin may do that too.
+- **Should a saved ruling lapse if the draft then swaps the names of a split's successors?** It doesn't,
+  while the record still fits both. `revision` guards only the time until a ruling is saved, and
+  `formerly` is the same for both successors. So "Winter Wren", ruled of the eastern bird, then counts as
+  the western one. To lapse, a ruling would have to keep its successor's ranges, or its revision.
 
 ## Rules that must always hold
 1. The total number of birds is the same under every edition.
@@ -56,17 +31,23 @@ SPEC.md leaves these open. Each has the answer that the program gives today.
 - An edition can't list two names that differ only in case. A name has to be spelled exactly as its
   edition lists it, except in a trace. Checklists and totals are sorted by their names' bytes.
 - A merger or a split has at most 100 species.
+- A record that fits none of a split's successors stays in the group of all of them.
+- Under an edition older than a record's, the changes are undone. A merged species becomes the group of
+  those that it was merged from, and a species that was added later gets a line of its own that says
+  so. Reviewers can't rule on these groups.
 - A merger counts for rule 11 if it takes in a species of the record's group, as the rulings under
   earlier editions leave that. It counts from the next edition on, and no later ruling ends that.
 - Publishing doesn't wait for the reviewers. What they haven't decided stays in its group.
+- A reviewer rules only on an ambiguous record, and chooses one species of its group for all of its
+  birds. So they can't overrule a range, even for a vagrant with a photograph.
 - A ruling's `revision` is checked once the caller is known to see the edition, and before its records
   and their regions are.
 - A ruling applies from its edition on, and not to earlier ones. The latest under each edition counts.
 - A ruling lapses while the record's group lacks the chosen species, or has one that the reviewer
   didn't choose among. That can follow an edit of the draft, or a changed ruling under an earlier
   edition. The record still shows the ruling, as not in force.
-- It also lapses while the draft gives its name to other birds. A ruling lists as `formerly` the
-  species of the edition before that its choice left possible, and each has to lead to that choice.
+- It also lapses while the draft gives its name to birds of other species. A ruling lists as `formerly`
+  the species of the edition before that its choice left possible, and each has to lead to that choice.
   An old ruling that lists none goes by its names alone.
 - A ruling shows its reviewer's name, and outlasts their duties and their account.
 - To replace a ruling, `among` has to be the group as it would be without it. If that has shrunk since,

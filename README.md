@@ -79,8 +79,8 @@ logging in returns. Only editors and reviewers see a draft, in any of them.
   `season` means no restriction, and so does an empty list. A season includes both of its ends, and
   may run over the new year.
 - Once a species of a record's group has been merged, in an edition after the record's own, each later
-  split adds to what its ranges give any successor with exactly the name that the record was filed
-  under. An old name needn't have its old limits, so the name isn't restored by itself: a Bullock's
+  split keeps a successor with exactly the name that the record was filed under, beside those that the
+  ranges give. An old name needn't have its old limits, so the name isn't restored by itself: a Bullock's
   Oriole from where only the Baltimore is now found counts as "Baltimore Oriole / Bullock's Oriole".
   Reviewers can find such records by `filed_as`, with `status=ambiguous`.
 - Send a ruling with the edition's `revision`, as the reviewer read it. Under a draft, one without it
@@ -97,6 +97,27 @@ logging in returns. Only editors and reviewers see a draft, in any of them.
 - Send an `idempotency-key` header with a filing, so that a retry doesn't count its birds twice. A
   repeat gets the first reply, or 409 `already_done` after a day or a change of duties. Each recorder's
   keys are kept for good, so other records under a used key get 409 `key_reused`.
+
+## Limits
+- A record can't be corrected or removed, which is why only appointed recorders may file. A year typed as
+  1895 for 1985, or a filing that's sent twice without a key, stays in the totals for good.
+- Reviewers may rule after publication, since old records may be filed at any time. So a published
+  checklist is fixed, but its totals can still move from a group to one of its species.
+- A saved ruling keeps the name that was chosen, and not its ranges. If you swap the names of a split's
+  successors in a draft, have the reviewers look again at the records with `status=ruled`.
+- An editor can't say that a successor is found nowhere. An empty list of `ranges` or `regions` means
+  everywhere, so such a successor can get birds for certain.
+- A region that's added after a split is in none of the ranges that list regions. Its birds go to the
+  successors that list none, if any do.
+- Names that look alike are refused only if they differ in case. "Owl" may be listed beside "Owl" with an
+  invisible character, and a species may be called "A / B", like a group.
+- Publishing shows the rulings on proposals that were dropped from the draft, as not in force. Volunteers
+  can then read their reasons, and names that were never published.
+- Anyone may join, and read observers' names.
+- A departed member's name is free for anyone to take, and a ruling keeps only that name. A record keeps
+  only its recorder's id, which no route shows.
+- No route changes a password or removes another member. So a stolen admin's password can't be revoked,
+  except by deleting that account as its owner. The last admin may do that too.
 
 ## What's proved and what's tested
 **Proved about the counts.** src/lineage.stet defines the terms, from the changes as editors wrote them.
@@ -147,9 +168,9 @@ the proof above that they change no earlier count.
 
 **Only tested:** previews and their statuses, lists of records, traces, an edition's list of species
 and `is_in_force`, all by sending random drafts, filings and rulings to the server and comparing it
-with a slow model. So are refusing mistyped filters, paging, signing in, races between editors and reviewers, and that filings
-survive crashes and are counted once, however late they're retried. The proofs assume that Stet's
-store works as it says, and cover the requests that don't panic.
+with a slow model. So are refusing mistyped filters, paging, signing in, races between editors and
+reviewers, and that filings survive crashes and are counted once, however late they're retried. The
+proofs assume that Stet's store works as it says, and cover the requests that don't panic.
 
 The records are held in memory, and totals read them all. With a million records and fifty editions,
 that took about 300 MB, and half a second to a second for each request. test/national_count.stet runs that size.
