@@ -1,27 +1,28 @@
 # Notes
 
 ## Open questions
-- **Should a saved ruling lapse if the draft then swaps the names of a split's successors?** It doesn't,
-  while the record still fits both. `revision` guards only the time until a ruling is saved, and
-  `formerly` is the same for both successors. So "Winter Wren", ruled of the eastern bird, then counts as
-  the western one. To lapse, a ruling would have to keep its successor's ranges, or its revision.
+None.
 
 ## Rules that must always hold
-1. The total number of birds is the same under every edition.
+1. Every edition has the same total: the current counts of the records that aren't struck.
 2. A record that fits several successor species stays in a combined group, unless a reviewer decides
    it.
-3. What an observer reported is never overwritten or lost.
-4. Only a reviewer for a record's region rules on it, and no ruling is ever erased.
+3. What an observer reported is never overwritten or lost, even by a correction.
+4. Only a reviewer for a record's current region rules on it, and no ruling is ever erased.
 5. A published checklist never changes.
 6. Volunteers see nothing of a draft until it's published.
-7. A record names a species of its edition's checklist, and a region that exists.
+7. A record names a species of its edition's checklist, and a region that exists, at every version.
 8. A ruling bears its author's name, and a record keeps the id of whoever filed it.
 9. An edition changes only species of the one before, and never gives two species the same name.
 10. A recorder's `idempotency-key` files its records just once, however late it's sent again.
 11. Once a record has been through a merger, a split of its species never rules out, by ranges alone, a
     successor with the name that it was filed under.
 12. A ruling under a draft is saved only against the revision that its reviewer named.
-13. No new record is dated before 1800-01-01.
+13. No new record is dated before 1800-01-01, and no correction moves a date there.
+14. Only a recorder corrects a record. A correction bears their name and its time, and is never changed
+    or erased.
+15. A ruling never decides more birds, or another date or region, than its reviewer saw.
+16. No ruling or withdrawal is saved on a struck record.
 
 ## Other rules
 - There's one draft at a time. It can't be deleted, but all of its changes can be replaced.
@@ -49,7 +50,11 @@
 - It also lapses while the draft gives its name to birds of other species. A ruling lists as `formerly`
   the species of the edition before that its choice left possible, and each has to lead to that choice.
   An old ruling that lists none goes by its names alone.
-- A ruling shows its reviewer's name, and outlasts their duties and their account.
+- A saved ruling keeps its name when a draft swaps a split's successors.
+- A ruling that was saved before there were corrections was made at version 1.
+- Each record of a ruling is checked for 404, then 403, `struck` and `stale_version`, and then its group.
+- A ruling that a correction has lapsed can still be withdrawn, by a reviewer for the current region.
+- A ruling or a correction shows its author's name, and outlasts their duties and their account.
 - To replace a ruling, `among` has to be the group as it would be without it. If that has shrunk since,
   no route shows it until the ruling is withdrawn.
 - A filter with an empty value, as in `filed_as=`, is taken as left out. An unknown name is refused even
@@ -57,3 +62,7 @@
 - Regions don't overlap, and are never renamed or removed.
 - A record has 1 to 1,000,000,000 birds, and a full date that has begun somewhere in the world.
 - A request about several records is saved whole, or refused whole.
+- In a correction, an id that's sent twice gets 400 `repeated_id`, naming the later entry. Then each
+  entry is checked for 404, `stale_version`, its date and region, and `no_change`. A null gets 400.
+- A record that's already dated before 1800 can be corrected or struck, if that date isn't sent. Once the
+  date is corrected, it can't be put back.
