@@ -8,7 +8,7 @@ import ./paging { Paging }
 import ./records { Observation, Records }
 import ./state { database, State }
 import ./totals { Selection, Tally }
-import ./views { RestatedView }
+import ./views { RestatedView, VersionView }
 
 pub fn add_routes(edit router: http.Router<Text>) {
   router.with(totals.reads_every_record, group => {
@@ -80,7 +80,14 @@ fn by_region(
 }
 
 pub data Filter is http.Query { status: Status? = none }
-pub data ListedRecord is Json { id: Text, observation: Observation, restated: RestatedView }
+
+pub data ListedRecord is Json {
+  id: Text,
+  observation: Observation,
+  current: VersionView,
+  restated: RestatedView,
+}
+
 pub data RecordPage is Json { records: List<ListedRecord>, next: Text? }
 
 fn list_records(
@@ -123,6 +130,7 @@ fn record_page(
     ListedRecord {
       id,
       observation: record.observation,
+      current: views.version_view(record.current()),
       restated: views.restated_view(restated, edition),
     }
   })

@@ -1,5 +1,6 @@
 // Filing the count's records, and reading one back.
 import error
+import format
 import json { Json }
 import time
 import server/http { Created, Request, Response, SignedIn }
@@ -12,7 +13,7 @@ import ./receipts
 import ./regions { RegionCode }
 import ./rulings { Decision, Ruling }
 import ./state { database, State }
-import ./views { RestatedView }
+import ./views { RestatedView, VersionView }
 
 pub type Count = Int where 1 <= it <= 1_000_000_000
 
@@ -30,12 +31,52 @@ pub data Observation is Json {
   observer: Text,
 }
 
-// `rulings` has every ruling that was ever made on it, oldest first.
+// A correction has all of the values that it left, whether or not it changed them.
+pub data Correction {
+  count: Count,
+  date: time.Date,
+  region: RegionCode,
+  is_struck: Bool,
+  reason: Text,
+  recorder: Text,
+  made_at: Moment,
+}
+
+// It has every ruling and correction that was ever made on it, oldest first.
 pub data Record {
   observation: Observation,
   filed_by: Text,
   filed_at: Moment,
   rulings: List<Ruling> = [],
+  corrections: List<Correction> = [],
+}
+
+// What a record says at one version. It borrows its texts, since totals make one for every record.
+pub data Sighting {
+  version: Int,
+  edition: Int,
+  species: Str,
+  region: Str,
+  date: time.Date,
+  count: Count,
+  is_struck: Bool,
+}
+
+pub fn Record.version(self) -> Int { @corrections.size + 1 }
+
+pub fn Record.current(self) -> Sighting { @as_of(@version()) }
+
+pub fn Record.as_of(self, version: Int) -> Sighting {
+  require 1 <= version <= @version()
+
+  Observation { edition, species, .. } = @observation
+  if version == 1 {
+    Observation { region, date, count, .. } = @observation
+    return Sighting { version, edition, species, region, date, count, is_struck: false }
+  }
+
+  Correction { region, date, count, is_struck, .. } = @corrections[version - 2]
+  Sighting { version, edition, species, region, date, count, is_struck }
 }
 
 pub type Records = store.Table<Text, Record>
@@ -108,9 +149,18 @@ fn is_in_future(date: time.Date, now: Moment) -> Bool { date > time.date(now + 1
 pub data RecordView is Json {
   id: Text,
   observation: Observation,
+  current: VersionView,
   filed_at: Moment,
   restated: List<RestatedView>,
   rulings: List<RulingView>,
+  corrections: List<CorrectionView>,
+}
+
+pub data CorrectionView is Json {
+  values: format.Flat<VersionView>,
+  reason: Text,
+  recorder: Text,
+  made_at: Moment,
 }
 
 pub data RulingView is Json {
@@ -139,10 +189,20 @@ fn record_view(id: Str, record: Record, history: History) -> RecordView {
   RecordView {
     id,
     observation: record.observation,
+    current: views.version_view(record.current()),
     filed_at: record.filed_at,
     restated,
     rulings: ruling_views(record, history),
+    corrections: correction_views(record),
   }
+}
+
+fn correction_views(record: Record) -> List<CorrectionView> {
+  List.filled_by(record.corrections.size, at => {
+    Correction { reason, recorder, made_at, .. } = record.corrections[at]
+    values = format.Flat(views.version_view(record.as_of(at + 2)))
+    CorrectionView { values, reason, recorder, made_at }
+  })
 }
 
 // Leaves out the rulings under a draft, unless `history` has the draft.

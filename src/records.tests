@@ -121,3 +121,12 @@ test "a record is shown under each edition that the caller may see" {
         + `"species":["Pacific Wren","Winter Wren"],"ambiguous_since":2}`
   })
 }
+
+test "a record is filed at version 1, with no corrections" {
+  with_count(people => {
+    shown = people.volunteer.get("/records/{people.file(1, "Wren", "east", "1975-12-20", 7)}")
+    current = `{"version":1,"count":7,"date":"1975-12-20","region":"east","is_struck":false}`
+    expect shown.json_at("current") == current and shown.json_at("corrections") == "[]"
+    expect people.volunteer.get("/editions/1/records").json_at("records.0.current") == current
+  })
+}

@@ -6,7 +6,7 @@ import ./duties { Duties }
 import ./editions { Edition }
 import ./lineage
 import ./receipts { Receipts }
-import ./records { Record }
+import ./records { Correction, Record }
 import ./regions { Region }
 import ./rulings { Ruling }
 
@@ -61,6 +61,12 @@ pub fn State.remove_member(edit self, edit tx: Tx, _member_id: Str) { @duties.re
 fn new_rulings(old_record: Record?, new_record: Record?) -> List<Ruling> {
   record = new_record else return []
   record.rulings[min(old_record?.rulings.size else 0, record.rulings.size)..]
+}
+
+// Returns the corrections that a change has added to a record.
+fn new_corrections(old_record: Record?, new_record: Record?) -> List<Correction> {
+  record = new_record else return []
+  record.corrections[min(old_record?.corrections.size else 0, record.corrections.size)..]
 }
 
 pub State is saved_state.Stored {
@@ -214,5 +220,51 @@ pub State is saved_state.Stored {
 
     kept_rulings_stay = tx.keeps_rule("no ruling is erased or rewritten", rulings_stay)
     proved require kept_rulings_stay
+
+    corrected_by_recorder = records.all_changes(before.records, (_, old_record, new_record) => {
+      author.is_recorder or new_corrections(old_record, new_record).is_empty()
+    })
+
+    kept_corrected_by_recorder =
+      tx.keeps_rule("only a recorder corrects a record", corrected_by_recorder)
+    proved require kept_corrected_by_recorder
+
+    corrections_signed = records.all_changes(before.records, (_, old_record, new_record) => {
+      new_corrections(old_record, new_record)
+        .all(it => it.recorder == author_name and it.made_at == tx.now)
+    })
+
+    kept_corrections_signed =
+      tx.keeps_rule("a correction bears its author's name and its time", corrections_signed)
+    proved require kept_corrections_signed
+
+    corrections_stay = records.all_changes(before.records, (_, old_record, new_record) => {
+      (some(was), some(now)) = (old_record, new_record) else return true
+      now.corrections.first_items(was.corrections.size) == was.corrections
+    })
+
+    kept_corrections_stay = tx.keeps_rule("no correction is erased or rewritten", corrections_stay)
+    proved require kept_corrections_stay
+
+    corrected_region_exists = records.all_changes(before.records, (_, old_record, new_record) => {
+      new_corrections(old_record, new_record).all(
+        it => regions.has(it.region)
+          or (old_record is some(was) and it.region == was.current().region)
+      )
+    })
+
+    kept_corrected_region_exists =
+      tx.keeps_rule("no correction moves a record to an unknown region", corrected_region_exists)
+    proved require kept_corrected_region_exists
+
+    corrected_from_1800 = records.all_changes(before.records, (_, old_record, new_record) => {
+      new_corrections(old_record, new_record).all(
+        it => it.date.year >= 1800 or (old_record is some(was) and it.date == was.current().date)
+      )
+    })
+
+    kept_corrected_from_1800 =
+      tx.keeps_rule("no correction moves a date to before 1800", corrected_from_1800)
+    proved require kept_corrected_from_1800
   }
 }

@@ -52,8 +52,8 @@ fn broken_by(user_id: Str, make_edit: fn(edit State)) -> Text? {
 
 // The same, for a rule that reads its author's name. She's called ann, and has another user's
 // duties.
-fn broken_by_ann(duties_of: Str, make_edit: fn(edit State)) -> Text? {
-  var before = sample(), tx = saved_state.fake_tx("", Moment.epoch())
+fn broken_by_ann(duties_of: Str, take start: State? = none, make_edit: fn(edit State)) -> Text? {
+  var before = start else sample(), tx = saved_state.fake_tx("", Moment.epoch())
   id = members.add_account(edit tx, "ann", members.no_password(), database).id
   saved_state.act_as(edit tx, id)
   before.duties.put(id, before.duties_of(duties_of))
@@ -246,4 +246,69 @@ test "no ruling is erased or rewritten" {
   expect broken_by("western", state => edit_wrens(edit state, it => it.rulings.clear())) == rule
   expect broken_by("western", state => edit_wrens(edit state, it => it.rulings[0].reason = "Other"))
     == rule
+}
+
+fn correction() -> Correction {
+  Correction {
+    count: 2,
+    date: time.date(Moment.epoch()),
+    region: "west",
+    is_struck: false,
+    reason: "Typing slip",
+    recorder: "ann",
+    made_at: Moment.epoch(),
+  }
+}
+
+fn add_corrections(edit state: State, added: [Correction]) {
+  edit_wrens(edit state, it => it.corrections.extend(added))
+}
+
+// The sample, after a correction of its record.
+fn corrected(made: Correction) -> State {
+  var state = sample()
+  add_corrections(edit state, [made])
+  state
+}
+
+test "only a recorder corrects a record" {
+  expect broken_by_ann("recorder", state => add_corrections(edit state, [correction()])) is none
+  expect broken_by(each("western", "editor", "admin"), state => add_corrections(edit state, [
+    correction(),
+  ])) == "only a recorder corrects a record"
+}
+
+test "a correction bears its author's name and its time" {
+  honest = correction()
+  forged = each(
+    Correction { ..honest, recorder: "bo" },
+    Correction { ..honest, made_at: Moment.epoch() + 1s },
+  )
+  added: List<Correction> = each([forged], [forged, honest], [honest, forged])
+  expect broken_by_ann("recorder", state => add_corrections(edit state, added))
+    == "a correction bears its author's name and its time"
+}
+
+test "no correction is erased or rewritten" {
+  left: List<Correction> = each([], [Correction { ..correction(), count: 1 }, correction()])
+  expect broken_by_ann("recorder", start: corrected(correction()), state => {
+    edit_wrens(edit state, it => it.corrections = left)
+  }) == "no correction is erased or rewritten"
+}
+
+test "no correction moves a record to an unknown region" {
+  moved = Correction { ..correction(), region: "south" }
+  expect broken_by_ann("recorder", state => add_corrections(edit state, [moved]))
+    == "no correction moves a record to an unknown region"
+}
+
+test "no correction moves a date to before 1800, though it may leave one there" {
+  early = dated("1799-12-31")
+  made = Correction { ..correction(), date: early.observation.date }
+  expect broken_by_ann("recorder", state => add_corrections(edit state, [made]))
+    == "no correction moves a date to before 1800"
+
+  var start = sample()
+  start.records.put("wrens", early)
+  expect broken_by_ann("recorder", start, state => add_corrections(edit state, [made])) is none
 }

@@ -1,7 +1,9 @@
 // The parts that several replies share.
 import format
 import json { Json }
+import time
 import ./history { Group, LaterSpecies, Restated }
+import ./records { Sighting }
 
 // `label` names every species of the group, so a client that shows only that still shows the doubt.
 pub data GroupView is Json {
@@ -42,4 +44,17 @@ pub fn restated_view(restated: Restated, edition: Int) -> RestatedView {
     ambiguous_since: restated.ambiguous_since,
     ruled_in: restated.ruled_in,
   }
+}
+
+pub data VersionView is Json {
+  version: Int,
+  count: Int,
+  date: time.Date,
+  region: Text,
+  is_struck: Bool,
+}
+
+pub fn version_view(seen: Sighting) -> VersionView {
+  Sighting { version, count, date, region, is_struck, .. } = seen
+  VersionView { version, count, date, region, is_struck }
 }
