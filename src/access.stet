@@ -19,7 +19,7 @@ pub fn check_recorder(state: State, tx: Tx) {
 }
 
 pub fn may_rule_on(state: State, tx: Tx, record: Record) -> Bool {
-  state.duties_of(tx.user_id).reviews.has(record.observation.region)
+  state.duties_of(tx.user_id).reviews.any(code => code == record.current().region)
 }
 
 fn sees_drafts(state: State, member_id: Str) -> Bool {

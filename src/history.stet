@@ -6,7 +6,7 @@ import json { Json }
 import ./checklist { Change, Successor }
 import ./editions { Edition }
 import ./lineage
-import ./records { Observation, Record }
+import ./records { Observation, Record, Sighting }
 import ./rulings { Decision }
 
 // A species that an older edition has no name for, as it was called by the edition that added it.
@@ -66,7 +66,7 @@ pub fn History.restate(self, record: Record, edition: Int) -> Restated {
   // A record's group has every species that it fits, unless a reviewer has decided it.
   claim if edition >= record.observation.edition and result.ruled_in is none {
     every name: Text {
-      if lineage.allows(@editions, record.observation, edition, name) {
+      if lineage.allows(@editions, lineage.current(record), edition, name) {
         result.group.species.has(name)
       }
     }
@@ -86,7 +86,7 @@ pub fn History.restate(self, record: Record, edition: Int) -> Restated {
   // Not even a ruling gives it a species that it doesn't fit.
   claim if edition >= record.observation.edition {
     every name in result.group.species {
-      lineage.allows(@editions, record.observation, edition, name)
+      lineage.allows(@editions, lineage.current(record), edition, name)
     }
   }
 
@@ -130,7 +130,7 @@ fn History.carry_forward(self, record: Record, edition: Int) -> Restated {
   claim result.is_merged == lineage.has_merged(@editions, record, edition)
   claim if result.ruled_in is none {
     every name: Text {
-      if lineage.allows(@editions, record.observation, edition, name) {
+      if lineage.allows(@editions, lineage.current(record), edition, name) {
         result.group.species.has(name)
       }
     }
@@ -141,10 +141,10 @@ fn History.carry_forward(self, record: Record, edition: Int) -> Restated {
   }
 
   claim every name in result.group.species {
-    lineage.allows(@editions, record.observation, edition, name)
+    lineage.allows(@editions, lineage.current(record), edition, name)
   }
 
-  seen = record.observation
+  seen = record.current()
   var species: List<Text> = [seen.species], ambiguous_since: Int? = none, ruled_in: Int? = none
   var is_merged = false
   for at in seen.edition..edition {
@@ -196,7 +196,7 @@ pub fn History.choices(self, record: Record, edition: Int) -> List<Text> {
 
   claim lineage.is_ascending(result)
 
-  seen = record.observation
+  seen = record.current()
   if edition <= seen.edition { return [] }
   earlier = @restate(record, edition - 1)
   @steps[edition - 1].carry(earlier.group.species, seen, earlier.is_merged)
@@ -206,7 +206,7 @@ pub fn History.choices(self, record: Record, edition: Int) -> List<Text> {
 pub fn History.formerly(self, record: Record, edition: Int, chosen: Text) -> List<Text> {
   require 1 <= record.observation.edition < edition <= @last_edition()
 
-  spec seen = record.observation
+  spec seen = lineage.current(record)
   spec is_merged = lineage.has_merged(@editions, record, edition - 1)
   claim every was: Text {
     result.has(was)
@@ -215,7 +215,5 @@ pub fn History.formerly(self, record: Record, edition: Int, chosen: Text) -> Lis
   }
 
   (earlier, step) = (@restate(record, edition - 1), @steps[edition - 1])
-  earlier.group.species.filter(
-    was => step.leads(was, chosen, record.observation, earlier.is_merged)
-  )
+  earlier.group.species.filter(was => step.leads(was, chosen, record.current(), earlier.is_merged))
 }

@@ -3,8 +3,24 @@
 // none of that code.
 import ./checklist { Change, Successor }
 import ./editions { Edition }
-import ./records { Observation, Record }
+import ./records { Observation, Record, Sighting }
 import ./rulings { Decision, Ruling }
+
+// A record is filed at version 1, and its first correction makes version 2.
+pub spec fn as_of(record: Record, version: Int) -> Sighting {
+  Observation { edition, species, region, date, count, .. } = record.observation
+  filed = Sighting { version, edition, species, region, date, count, is_struck: false }
+  made = record.corrections.get(version - 2) else return filed
+  Sighting {
+    ..filed,
+    region: made.region,
+    date: made.date,
+    count: made.count,
+    is_struck: made.is_struck,
+  }
+}
+
+pub spec fn current(record: Record) -> Sighting { as_of(record, 1 + record.corrections.size) }
 
 pub spec fn replaces(change: Change, name: Text) -> Bool {
   match change {
@@ -20,7 +36,7 @@ pub spec fn replaces(change: Change, name: Text) -> Bool {
 pub spec fn is_candidate(
   successors: [Successor],
   name: Text,
-  seen: Observation,
+  seen: Sighting,
   is_merged: Bool,
 ) -> Bool {
   fits_none = every successor in successors { not successor.is_found_at(seen.region, seen.date) }
@@ -31,7 +47,7 @@ pub spec fn is_candidate(
   }
 }
 
-pub spec fn leads_to(change: Change, now: Text, seen: Observation, is_merged: Bool) -> Bool {
+pub spec fn leads_to(change: Change, now: Text, seen: Sighting, is_merged: Bool) -> Bool {
   match change {
     :add(_) => false
     :rename(rename) => rename.to == now
@@ -51,7 +67,7 @@ pub spec fn becomes(
   changes: [Change],
   was: Text,
   now: Text,
-  seen: Observation,
+  seen: Sighting,
   is_merged: Bool,
 ) -> Bool {
   change = change_replacing(changes, was) else return now == was
@@ -63,7 +79,7 @@ pub spec fn merges(changes: [Change], name: Text) -> Bool {
 }
 
 // Whether the editions' changes alone, with no ruling, allow that the bird was of this species.
-pub spec fn allows(editions: [Edition], seen: Observation, edition: Int, name: Text) -> Bool {
+pub spec fn allows(editions: [Edition], seen: Sighting, edition: Int, name: Text) -> Bool {
   if edition <= seen.edition or not 1 <= edition <= editions.size { return name == seen.species }
   is_merged = allows_merger(editions, seen, edition - 1)
   any was: Text {
@@ -73,7 +89,7 @@ pub spec fn allows(editions: [Edition], seen: Observation, edition: Int, name: T
 }
 
 // Whether an edition after the record's own, up to this one, has merged a species that was allowed.
-pub spec fn allows_merger(editions: [Edition], seen: Observation, edition: Int) -> Bool {
+pub spec fn allows_merger(editions: [Edition], seen: Sighting, edition: Int) -> Bool {
   if edition <= seen.edition or not 1 <= edition <= editions.size { return false }
   allows_merger(editions, seen, edition - 1) or any was: Text {
     allows(editions, seen, edition - 1, was) and merges(editions[edition - 1].changes, was)
@@ -91,7 +107,7 @@ pub spec fn last_decision(rulings: [Ruling], edition: Int) -> Decision? {
 pub spec fn fits(editions: [Edition], record: Record, edition: Int, name: Text) -> Bool {
   decreases (max(edition, 0), 0)
 
-  seen = record.observation
+  seen = current(record)
   if edition <= seen.edition or not 1 <= edition <= editions.size { return false }
   is_merged = has_merged(editions, record, edition - 1)
   any was: Text {
@@ -104,7 +120,7 @@ pub spec fn fits(editions: [Edition], record: Record, edition: Int, name: Text) 
 pub spec fn keeps_meaning(
   changes: [Change],
   decision: Decision,
-  seen: Observation,
+  seen: Sighting,
   is_merged: Bool,
 ) -> Bool {
   every was in decision.formerly { becomes(changes, was, decision.species, seen, is_merged) }
@@ -127,7 +143,7 @@ pub spec fn decided(editions: [Edition], record: Record, edition: Int) -> Text? 
 
   is_merged = has_merged(editions, record, edition - 1)
   is_as_meant = 1 <= edition <= editions.size
-    and keeps_meaning(editions[edition - 1].changes, decision, record.observation, is_merged)
+    and keeps_meaning(editions[edition - 1].changes, decision, current(record), is_merged)
   if is_possible and is_in_doubt and is_covered and is_as_meant { decision.species } else { none }
 }
 

@@ -7,7 +7,7 @@ import ./checklist { Addition, Change, Merger, Rename, Split, Successor }
 import ./editions { Edition }
 import ./history { History, LaterSpecies }
 import ./ranges { MonthDay, Range, Season }
-import ./records { Observation, Record }
+import ./records { Correction, Observation, Record }
 import ./rulings { Decision, Ruling }
 import ./state { State }
 import ./totals { Line, Selection, Totals }
@@ -102,10 +102,38 @@ pub fn random_observation(edit rng: random.Rng, made: [Edition]) -> Observation 
   }
 }
 
+// Each value is kept, drawn afresh, or put back as it was filed. A count often moves by just one.
+pub fn random_correction(edit rng: random.Rng, record: Record) -> Correction {
+  (filed, now) = (record.observation, model_corrected(record))
+  counts: List<Int> = [
+    now.count,
+    filed.count,
+    now.count + 1,
+    max(now.count - 1, 1),
+    1 + rng.below(1_000),
+  ]
+  dates = [now.date, now.date, filed.date, random_date(edit rng)]
+  regions: List<Text> = [now.region, now.region, filed.region, pick(edit rng, region_codes)]
+  Correction {
+    count: pick(edit rng, counts),
+    date: pick(edit rng, dates),
+    region: pick(edit rng, regions),
+    is_struck: false,
+    reason: "Typing slip",
+    recorder: "recorder",
+    made_at: Moment.epoch(),
+  }
+}
+
 fn random_record(edit rng: random.Rng, made: [Edition]) -> Record {
   observation = random_observation(edit rng, made)
   var record = Record { observation, filed_by: "recorder", filed_at: Moment.epoch() }
-  for _ in 0..rng.below(5) {
+  for _ in 0..rng.below(8) {
+    if rng.below(3) == 0 {
+      record.corrections.push(random_correction(edit rng, record))
+      continue
+    }
+
     number = 1 + rng.below(made.size)
     among = model_group(made, record, number).0
     if number <= observation.edition or among.is_empty() { continue }
@@ -128,6 +156,16 @@ fn random_record(edit rng: random.Rng, made: [Edition]) -> Record {
   }
 
   record
+}
+
+// Returns the observation as it would be if each correction had overwritten it.
+pub fn model_corrected(record: Record) -> Observation {
+  var seen = record.observation
+  for made in record.corrections {
+    seen = Observation { ..seen, count: made.count, date: made.date, region: made.region }
+  }
+
+  seen
 }
 
 // Walks the calendar from the season's first day to its last.
@@ -165,7 +203,7 @@ fn model_merged_before(made: [Edition], record: Record, edition: Int) -> Bool {
 
 // Returns whether a bird that was `was` before this edition may be `now` under it.
 fn model_becomes(made: [Edition], record: Record, edition: Int, was: Text, now: Text) -> Bool {
-  seen = record.observation
+  seen = model_corrected(record)
   for change in made[edition - 1].changes {
     match change {
       :rename(rename) if rename.from == was => return rename.to == now
@@ -300,7 +338,7 @@ pub fn model_selects(selection: Selection, seen: Observation) -> Bool {
 pub fn model_totals(made: [Edition], filed: [Record], edition: Int) -> Totals {
   var lines = List<Line>(), birds = 0, ambiguous_birds = 0
   for record in filed {
-    (group, count) = (model_restated(made, record, edition).group, record.observation.count)
+    (group, count) = (model_restated(made, record, edition).group, model_corrected(record).count)
     birds += count
     if group.value.is_ambiguous { ambiguous_birds += count }
     if lines.find_where(line => line.group == group) is some(at) {
@@ -332,7 +370,7 @@ test "records and totals agree with the model under every edition" (seed: u64) {
     }
 
     for selection in [Selection {}, random_selection(edit rng)] {
-      selected = filed.filter(record => model_selects(selection, record.observation))
+      selected = filed.filter(record => model_selects(selection, model_corrected(record)))
       expect totals.totals(state.records, history, selection, edition)
         == model_totals(made, selected, edition)
     }

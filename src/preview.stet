@@ -5,7 +5,7 @@ import server/verbs { Verbs }
 import ./access
 import ./history { History, Restated }
 import ./paging { Paging }
-import ./records { Observation, Records }
+import ./records { Observation, Records, Sighting }
 import ./state { database, State }
 import ./totals { Selection, Tally }
 import ./views { RestatedView, VersionView }
@@ -36,7 +36,7 @@ pub data RegionSummary is Json {
   ruled: Tally = Tally {},
 }
 
-fn RegionSummary.add(edit self, seen: Observation, restated: Restated, edition: Int) {
+fn RegionSummary.add(edit self, seen: Sighting, restated: Restated, edition: Int) {
   if Status.ambiguous.describes(restated, edition) { @ambiguous.add(seen) }
   if Status.newly_ambiguous.describes(restated, edition) { @newly_ambiguous.add(seen) }
   if Status.ruled.describes(restated, edition) { @ruled.add(seen) }
@@ -69,7 +69,7 @@ fn by_region(
   var summaries = Map<Text, RegionSummary>()
   for row in records.all() {
     record = row.value()
-    seen = record.observation
+    seen = record.current()
     if not selection.includes(seen) { continue }
     edit summary =
       summaries.get_or_insert_by(seen.region, () => RegionSummary { region: seen.region })
@@ -124,13 +124,14 @@ fn record_page(
   paging: Paging,
 ) -> RecordPage {
   page = records.all().page(paging.from, paging.limit, (id, record) => {
-    if not selection.includes(record.observation) { return none }
+    seen = record.current()
+    if not selection.includes(seen) { return none }
     restated = history.restate(record, edition)
     if filter.status is some(status) and not status.describes(restated, edition) { return none }
     ListedRecord {
       id,
       observation: record.observation,
-      current: views.version_view(record.current()),
+      current: views.version_view(seen),
       restated: views.restated_view(restated, edition),
     }
   })

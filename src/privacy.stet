@@ -103,6 +103,7 @@ pub proof fn later_rulings_are_ignored(
   require 1 <= edition <= history.last_edition(),
     1 <= record.observation.edition <= history.last_edition()
   require without_later.observation == record.observation
+  require without_later.corrections == record.corrections
   require without_later.rulings == record.rulings.filter(ruling => ruling.edition <= edition)
   claim history.restate(without_later, edition) == history.restate(record, edition)
 

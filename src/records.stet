@@ -9,6 +9,7 @@ import server/verbs { Verbs }
 import ./access
 import ./checklist { Name }
 import ./history { History }
+import ./lineage
 import ./receipts
 import ./regions { RegionCode }
 import ./rulings { Decision, Ruling }
@@ -64,10 +65,15 @@ pub data Sighting {
 
 pub fn Record.version(self) -> Int { @corrections.size + 1 }
 
-pub fn Record.current(self) -> Sighting { @as_of(@version()) }
+pub fn Record.current(self) -> Sighting {
+  claim result == lineage.current(self)
+
+  @as_of(@version())
+}
 
 pub fn Record.as_of(self, version: Int) -> Sighting {
   require 1 <= version <= @version()
+  claim result == lineage.as_of(self, version)
 
   Observation { edition, species, .. } = @observation
   if version == 1 {

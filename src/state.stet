@@ -197,7 +197,7 @@ pub State is saved_state.Stored {
     ruled_by_reviewer = records.all_changes(before.records, (_, old_record, new_record) => {
       record = new_record else return true
       record.rulings.size == (old_record?.rulings.size else 0)
-        or author.reviews.has(record.observation.region)
+        or author.reviews.any(code => code == record.current().region)
     })
 
     kept_ruled_by_reviewer =

@@ -312,3 +312,10 @@ test "no correction moves a date to before 1800, though it may leave one there" 
   start.records.put("wrens", early)
   expect broken_by_ann("recorder", start, state => add_corrections(edit state, [made])) is none
 }
+
+test "a corrected record is ruled on in its current region" {
+  moved = corrected(Correction { ..correction(), region: "east" })
+  expect broken_by_ann("eastern", copy moved, add_ruling) is none
+  expect broken_by_ann("western", moved, add_ruling)
+    == "only a reviewer for its region rules on a record"
+}

@@ -105,7 +105,7 @@ fn add_predecessors(edit predecessors: Map<Text, List<Text>>, change: Change) {
 
 // Returns the species that a bird of any of `species`, seen there and then, may be after this step.
 // `is_merged` says whether an earlier step has taken its record through a merger.
-fn Step.carry(self, species: [Text], seen: Observation, is_merged: Bool) -> List<Text> {
+fn Step.carry(self, species: [Text], seen: Sighting, is_merged: Bool) -> List<Text> {
   claim every now: Text {
     result.has(now) == any was in species { lineage.becomes(@changes, was, now, seen, is_merged) }
   }
@@ -132,20 +132,20 @@ fn Step.carry(self, species: [Text], seen: Observation, is_merged: Bool) -> List
 }
 
 // Whether a bird of the species `was` may be of `now` after this step.
-fn Step.leads(self, was: Text, now: Text, seen: Observation, is_merged: Bool) -> Bool {
+fn Step.leads(self, was: Text, now: Text, seen: Sighting, is_merged: Bool) -> Bool {
   claim result == lineage.becomes(@changes, was, now, seen, is_merged)
 
   @carry([was], seen, is_merged).has(now)
 }
 
 // Whether the chosen species still has all of the birds that the reviewer meant by it.
-fn Step.keeps_meaning(self, decision: Decision, seen: Observation, is_merged: Bool) -> Bool {
+fn Step.keeps_meaning(self, decision: Decision, seen: Sighting, is_merged: Bool) -> Bool {
   claim result == lineage.keeps_meaning(@changes, decision, seen, is_merged)
 
   decision.formerly.all(was => @leads(was, decision.species, seen, is_merged))
 }
 
-fn candidates(successors: [Successor], seen: Observation, is_merged: Bool) -> List<Text> {
+fn candidates(successors: [Successor], seen: Sighting, is_merged: Bool) -> List<Text> {
   claim every name: Text {
     result.has(name) == lineage.is_candidate(successors, name, seen, is_merged)
   }

@@ -11,13 +11,14 @@ import server/verbs { Verbs }
 import ./access
 import ./editions
 import ./history { Group, History }
-import ./records { Observation, Record, Records }
+import ./lineage
+import ./records { Record, Records, Sighting }
 import ./regions
 import ./state { database, State }
 import ./views { GroupView }
 
-// Which records to count. It goes only by what was reported, so it selects the same records under
-// every edition. Both dates are included.
+// Which records to count. It goes only by their current values, so it selects the same records
+// under every edition. Both dates are included.
 pub data Selection is http.Query {
   region: Text? = none,
   since: time.Date? = none,
@@ -34,13 +35,13 @@ pub fn check_query_names(request: Request, known: [Text]) {
   fail error.with_field(error.bad_request("isn't used by this route", "unknown_name"), unknown)
 }
 
-spec fn Selection.asks_for(self, seen: Observation) -> Bool {
+spec fn Selection.asks_for(self, seen: Sighting) -> Bool {
   (@region is none or @region == seen.region)
     and (@filed_as is none or @filed_as == seen.species)
     and (@since else seen.date) <= seen.date <= (@until else seen.date)
 }
 
-pub fn Selection.includes(self, seen: Observation) -> Bool {
+pub fn Selection.includes(self, seen: Sighting) -> Bool {
   claim result == @asks_for(seen)
 
   if @region is some(region) and seen.region != region { return false }
@@ -62,18 +63,19 @@ pub fn Selection.check_spelling(self, state: State, member_id: Str) {
 
 pub data Tally is Json { birds: Int = 0, records: Int = 0 }
 
-pub fn Tally.add(edit self, seen: Observation) {
+pub fn Tally.add(edit self, seen: Sighting) {
   @birds += seen.count
   @records += 1
 }
 
-// The birds that were reported. This doesn't depend on any edition.
+// The birds that were reported, as corrected. This doesn't depend on any edition.
 spec fn birds_reported(records: SpecMap<Text, Record>, selection: Selection) -> Int {
   records.entry_list().sum(entry => birds_selected(entry.value, selection))
 }
 
 spec fn birds_selected(record: Record, selection: Selection) -> Int {
-  if selection.asks_for(record.observation) { record.observation.count } else { 0 }
+  seen = lineage.current(record)
+  if selection.asks_for(seen) { seen.count } else { 0 }
 }
 
 // Only claims call this. They can't add up calls of `restate` itself, which may not return.
@@ -119,7 +121,7 @@ spec fn doubt_tallied(tallies: Map<Group, Tally>) -> Int {
   tallies.entry_list().sum(entry => if entry.key.size() > 1 { entry.value.birds } else { 0 })
 }
 
-fn count_in_group(edit tallies: Map<Group, Tally>, group: Group, seen: Observation) {
+fn count_in_group(edit tallies: Map<Group, Tally>, group: Group, seen: Sighting) {
   claim tallies.values().sum(tally => tally.birds)
     == (old tallies).values().sum(tally => tally.birds) + seen.count
   claim every other: Group {
@@ -165,9 +167,10 @@ fn tally_by_group(
     proof one_row_apart(left, row.key(), record, selection)
     proof one_row_apart_by_group(left, row.key(), record, history, selection, edition)
     spec left = left.without(row.key())
-    if selection.includes(record.observation) {
+    seen = record.current()
+    if selection.includes(seen) {
       group = history.restate(record, edition).group
-      count_in_group(edit tallies, group, record.observation)
+      count_in_group(edit tallies, group, seen)
     }
   }
 

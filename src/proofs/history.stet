@@ -23,7 +23,7 @@ proof fn settles_as_decided(editions: [Edition], record: Record, edition: Int, g
       and lineage.keeps_meaning(
         editions[edition - 1].changes,
         decision,
-        record.observation,
+        lineage.current(record),
         is_merged,
       ) {
     lineage.decided(editions, record, edition) == decision.species

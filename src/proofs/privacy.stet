@@ -8,7 +8,7 @@ proof fn same_last_decision(rulings: [Ruling], last: Int, edition: Int) {
 }
 
 proof fn same_lineage(editions: [Edition], one: Record, other: Record, edition: Int) {
-  require one.observation == other.observation
+  require one.observation == other.observation, one.corrections == other.corrections
   require every number: Int {
     if number <= edition {
       lineage.last_decision(one.rulings, number) == lineage.last_decision(other.rulings, number)
