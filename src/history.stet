@@ -73,7 +73,17 @@ pub fn History.restate(self, record: Record, edition: Int) -> Restated {
   }
 
   claim if result.ruled_in is some(number) {
-    number <= edition and lineage.last_decision(record.rulings, number) is not none
+    number <= edition and lineage.last_decision(record, number) is not none
+  }
+
+  // No ruling decides more birds, or another date or region, than its reviewer saw.
+  claim if result.ruled_in is some(number) {
+    any ruling in record.rulings {
+      ruling.edition == number
+        and lineage.current(record).count <= lineage.as_of(record, ruling.version).count
+        and lineage.current(record).date == lineage.as_of(record, ruling.version).date
+        and lineage.current(record).region == lineage.as_of(record, ruling.version).region
+    }
   }
 
   // Once a record has been through a merger, only a reviewer can rule out a split's successor that
@@ -137,7 +147,7 @@ fn History.carry_forward(self, record: Record, edition: Int) -> Restated {
   }
 
   claim if result.ruled_in is some(number) {
-    number <= edition and lineage.last_decision(record.rulings, number) is not none
+    number <= edition and lineage.last_decision(record, number) is not none
   }
 
   claim every name in result.group.species {
@@ -169,7 +179,7 @@ fn History.carry_forward(self, record: Record, edition: Int) -> Restated {
     }
 
     proof settles_as_decided(@editions, record, number, species)
-    if rulings.settling(record.rulings, number, species) is some(decision)
+    if rulings.settling(record, number, species) is some(decision)
         and step.keeps_meaning(decision, seen, was_merged) {
       species = [decision.species]
       ruled_in = number

@@ -96,11 +96,24 @@ pub spec fn allows_merger(editions: [Edition], seen: Sighting, edition: Int) -> 
   }
 }
 
-// The decision in the last ruling under this edition. It's none if that was a withdrawal.
-pub spec fn last_decision(rulings: [Ruling], edition: Int) -> Decision? {
+pub spec fn last_ruling(rulings: [Ruling], edition: Int) -> Ruling? {
   last = try rulings.last()
-  if last.edition == edition { return last.decision }
-  last_decision(rulings[..rulings.size - 1], edition)
+  if last.edition == edition { return last }
+  last_ruling(rulings[..rulings.size - 1], edition)
+}
+
+// Whether the record has the date and the region that it had when this ruling was made, and no more
+// birds.
+pub spec fn reviewer_saw(record: Record, ruling: Ruling) -> Bool {
+  (then, now) = (as_of(record, ruling.version), current(record))
+  not (now.date != then.date or now.region != then.region or now.count > then.count)
+}
+
+// The decision in the last ruling under this edition. It's none if that was a withdrawal, or a
+// correction has lapsed it.
+pub spec fn last_decision(record: Record, edition: Int) -> Decision? {
+  ruling = try last_ruling(record.rulings, edition)
+  if reviewer_saw(record, ruling) { ruling.decision } else { none }
 }
 
 // Whether the record fits this species, given the rulings under earlier editions but not this one.
@@ -131,7 +144,7 @@ pub spec fn keeps_meaning(
 pub spec fn decided(editions: [Edition], record: Record, edition: Int) -> Text? {
   decreases (max(edition, 0), 1)
 
-  decision = try last_decision(record.rulings, edition)
+  decision = try last_decision(record, edition)
   is_possible = fits(editions, record, edition, decision.species)
   is_in_doubt = any other: Text {
     other != decision.species and fits(editions, record, edition, other)

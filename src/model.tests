@@ -152,6 +152,7 @@ fn random_record(edit rng: random.Rng, made: [Edition]) -> Record {
       reason: "R",
       reviewer: "R",
       made_at: Moment.epoch(),
+      version: 1 + record.corrections.size,
     })
   }
 
@@ -286,7 +287,12 @@ pub fn model_choices(made: [Edition], record: Record, edition: Int) -> List<Text
 
 // Returns the species that was chosen under this edition, if that ruling is in force.
 pub fn model_decision(made: [Edition], record: Record, edition: Int) -> Text? {
-  decision = try record.rulings.filter(it => it.edition == edition).last()?.decision
+  ruling = try record.rulings.last_where(it => it.edition == edition)
+  decision = try ruling.decision
+  then = model_corrected(Record { ..record, corrections: record.corrections[..ruling.version - 1] })
+  now = model_corrected(record)
+  if now.count > then.count or now != Observation { ..then, count: now.count } { return none }
+
   fitting = model_choices(made, record, edition)
   is_covered = Set.of(decision.among).has_all(Set.of(fitting))
   if not (fitting.size > 1 and fitting.has(decision.species) and is_covered) { return none }

@@ -109,11 +109,11 @@ pub proof fn later_rulings_are_ignored(
 
   prove every number: Int {
     if number <= edition {
-      lineage.last_decision(without_later.rulings, number)
-        == lineage.last_decision(record.rulings, number)
+      lineage.last_ruling(without_later.rulings, number)
+        == lineage.last_ruling(record.rulings, number)
     }
   } by {
-    same_last_decision(record.rulings, edition, number)
+    same_last_ruling(record.rulings, edition, number)
   }
 
   same_lineage(history.editions, record, without_later, edition)

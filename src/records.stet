@@ -152,6 +152,17 @@ fn published_species(state: State, edition: Int) -> Set<Text> {
 // A date is the observer's own, and no time zone is more than 14 hours ahead of UTC.
 fn is_in_future(date: time.Date, now: Moment) -> Bool { date > time.date(now + 14h) }
 
+// Fails with 409 if the request's record at this position has been corrected since it was read.
+pub fn check_version(record: Record, sent: Int, at: Int) {
+  if sent != record.version() {
+    fail about_record(at, error.conflict("is at version {record.version()}", "stale_version"))
+  }
+}
+
+pub fn about_record(at: Int, take refusal: error.Error) -> error.Error {
+  error.with_field(refusal, "records[{at}]")
+}
+
 pub data RecordView is Json {
   id: Text,
   observation: Observation,
@@ -215,7 +226,7 @@ fn correction_views(record: Record) -> List<CorrectionView> {
 fn ruling_views(record: Record, history: History) -> List<RulingView> {
   var shown = List<RulingView>()
   for at, ruling in record.rulings {
-    Ruling { edition, decision, reason, reviewer, made_at } = ruling
+    Ruling { edition, decision, reason, reviewer, made_at, version: _ } = ruling
     if edition > history.last_edition() { continue }
     is_in_force = rulings.latest(record.rulings, edition) == at
       and history.restate(record, edition).ruled_in == edition

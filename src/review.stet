@@ -7,7 +7,8 @@ import server/verbs { Verbs }
 import ./access
 import ./checklist { Name }
 import ./editions { Edition }
-import ./records { Record }
+import ./lineage
+import ./records { Record, about_record }
 import ./rulings { Decision, Ruling }
 import ./state { database, State }
 
@@ -25,13 +26,14 @@ type Reason = Text
   where not it.is_blank() and it.char_count() <= 1_000, "must have 1 to 1,000 characters"
 
 // `among` is the group as the reviewer saw it, in any order, and `revision` is the edition's as
-// they read it.
+// they read it. So is each of `versions`, of the record at the same position.
 data NewRuling is Json {
   records: RecordIds,
   species: Name,
   among: List<Name>,
   reason: Reason,
   revision: Int? = none,
+  versions: List<Int>? = none,
 }
 
 // Rules on all of the records, or on none.
@@ -45,12 +47,30 @@ fn make_rulings(caller: SignedIn<Text>, request: Request, number: Int, new: NewR
           or (new.revision is none and edition.published_at is not none))
     }
 
+    // Nor can a record be ruled on at any version but the one that its reviewer named.
+    claim if succeeds {
+      every at, id in new.records {
+        (old state).records.row(id) is some(record)
+          and if new.versions is some(sent) {
+            sent.get(at) == lineage.current(record).version
+          } else {
+            record.corrections.is_empty()
+          }
+      }
+    }
+
     // This comes first, so that the refusals below can't give away a draft.
     history = access.history_with(state, tx.user_id, number)
     check_revision(error.found(state.editions.get(number)), new.revision)
     among: List<Text> = new.among.sorted()
+    versions = new.versions else List.filled(new.records.size, 1)
+    if versions.size != new.records.size {
+      fail error.with_field(error.bad_request("must have one for each record"), "versions")
+    }
+
     for at, id in new.records {
       reviewed = record_to_review(state, tx, id, at)
+      records.check_version(reviewed, versions[at], at)
       choices = history.choices(reviewed, number)
       if choices.size < 2 {
         fail about_record(at, error.conflict("has no successors to choose from", "not_ambiguous"))
@@ -66,7 +86,7 @@ fn make_rulings(caller: SignedIn<Text>, request: Request, number: Int, new: NewR
 
       formerly = history.formerly(reviewed, number, new.species)
       decision = Decision { species: new.species, among, formerly }
-      ruling = signed_ruling(tx, number, decision, new.reason)
+      ruling = signed_ruling(tx, number, versions[at], decision, new.reason)
       _ = state.records.update(id, record => record.rulings.push(ruling))
     }
 
@@ -96,14 +116,15 @@ fn withdraw_rulings(
 ) -> Response {
   database.write(request, caller, (state, tx) => {
     _ = access.editions_through(state, tx.user_id, number)
-    ruling = signed_ruling(tx, number, none, new.reason)
     for at, id in new.records {
-      earlier = record_to_review(state, tx, id, at).rulings
+      reviewed = record_to_review(state, tx, id, at)
+      earlier = reviewed.rulings
       if not (rulings.latest(earlier, number) is some(last)
           and earlier[last].decision is not none) {
         fail about_record(at, error.conflict("has no ruling under that edition", "no_ruling"))
       }
 
+      ruling = signed_ruling(tx, number, reviewed.version(), none, new.reason)
       _ = state.records.update(id, record => record.rulings.push(ruling))
     }
 
@@ -111,9 +132,15 @@ fn withdraw_rulings(
   })
 }
 
-fn signed_ruling(tx: Tx, edition: Int, take decision: Decision?, reason: Str) -> Ruling {
+fn signed_ruling(
+  tx: Tx,
+  edition: Int,
+  version: Int,
+  take decision: Decision?,
+  reason: Str,
+) -> Ruling {
   reviewer = tx.members.get(tx.user_id) else panic("a change's author is a member")
-  Ruling { edition, decision, reason, reviewer: reviewer.name, made_at: tx.now }
+  Ruling { edition, decision, reason, reviewer: reviewer.name, made_at: tx.now, version }
 }
 
 fn record_to_review(state: State, tx: Tx, id: Str, at: Int) -> Record {
@@ -123,8 +150,4 @@ fn record_to_review(state: State, tx: Tx, id: Str, at: Int) -> Record {
   }
 
   record
-}
-
-fn about_record(at: Int, take refusal: error.Error) -> error.Error {
-  error.with_field(refusal, "records[{at}]")
 }

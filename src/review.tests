@@ -268,3 +268,19 @@ test "two rulings at once are both kept, and the later one counts" {
     expect totals(people) == ["{shown.text_at("rulings.1.decision.species")}: 5"]
   })
 }
+
+test "a ruling names the current version of each of its records, or saves nothing" {
+  with_doubt((people, id) => {
+    ids: List<Text> = [id, people.file(1, "Wren", "north", "1975-06-21", 2)]
+    for size in [0, 1, 3] {
+      reply = rule(people.northern, 2, ids, "Winter Wren", versions: List.filled(size, 1))
+      expect (reply.status(), reply.text_at("field")) == (400, "versions")
+    }
+
+    stale = rule(people.northern, 2, ids, "Winter Wren", versions: [1, 2])
+    expect (stale.status(), stale.text_at("error"), stale.text_at("field"))
+      == (409, "stale_version", "records[1]")
+    expect totals(people) == ["Pacific Wren / Winter Wren: 7"]
+    expect rule(people.northern, 2, ids, "Winter Wren", versions: [1, 1]).status() == 204
+  })
+}

@@ -1,14 +1,32 @@
 // Reviewers' rulings on ambiguous records.
 import json { Json }
 import ./lineage
+import ./records { Record }
 
 // `among` is the group that the reviewer chose from. An edit of a draft can give a name to other
 // birds, so `formerly` says what the choice meant: the species of the edition before that the
 // record could still be. It's empty in rulings that were saved before it was kept.
 pub data Decision is Json { species: Text, among: List<Text>, formerly: List<Text> = [] }
 
-// A ruling with no decision withdraws the one before it, under the same edition.
-pub data Ruling { edition: Int, decision: Decision?, reason: Text, reviewer: Text, made_at: Moment }
+// A ruling with no decision withdraws the one before it, under the same edition. `version` is the
+// record's when the ruling was made. No record had been corrected before that was kept.
+pub data Ruling {
+  edition: Int,
+  decision: Decision?,
+  reason: Text,
+  reviewer: Text,
+  made_at: Moment,
+  version: Int = 1,
+}
+
+// A reviewer who accepted some birds hasn't accepted more, or the same ones at another place or
+// time.
+fn Ruling.covers(self, record: Record) -> Bool {
+  claim result == lineage.reviewer_saw(record, self)
+
+  (then, now) = (record.as_of(@version), record.current())
+  now.count <= then.count and now.date == then.date and now.region == then.region
+}
 
 // A record's group can change after a ruling, if a draft is edited or a ruling under an earlier
 // edition changes. The decision then lapses, unless it's still possible and the reviewer considered
@@ -19,20 +37,21 @@ pub fn Decision.settles(self, group: [Text]) -> Bool {
 
 // Returns the position of the ruling that counts under this edition, which is the latest.
 pub fn latest(rulings: [Ruling], edition: Int) -> Int? {
-  claim lineage.last_decision(rulings, edition)
-    == if result is some(at) { rulings[at].decision } else { none }
+  claim lineage.last_ruling(rulings, edition)
+    == if result is some(at) { some(rulings[at]) } else { none }
 
   rulings.find_last_where(ruling => ruling.edition == edition)
 }
 
-// Returns the decision under this edition, if it settles this group.
-pub fn settling(rulings: [Ruling], edition: Int, group: [Text]) -> Decision? {
-  claim if lineage.last_decision(rulings, edition) is some(decision) and decision.settles(group) {
+// Returns the decision under this edition, if it still covers the record and settles this group.
+pub fn settling(record: Record, edition: Int, group: [Text]) -> Decision? {
+  claim if lineage.last_decision(record, edition) is some(decision) and decision.settles(group) {
     result == decision
   } else {
     result is none
   }
 
-  decision = try rulings[try latest(rulings, edition)].decision
-  if decision.settles(group) { decision } else { none }
+  ruling = record.rulings[try latest(record.rulings, edition)]
+  decision = try ruling.decision
+  if ruling.covers(record) and decision.settles(group) { decision } else { none }
 }

@@ -134,9 +134,11 @@ pub fn rule(
   species: Str,
   among: List<Text> = wrens,
   revision: Int? = 1,
+  versions: List<Int>? = none,
 ) -> Reply {
   var body = json.object().put("records", ids).put("species", species).put("among", among)
   if revision is some(number) { body = body.put("revision", number) }
+  if versions is some(numbers) { body = body.put("versions", numbers) }
   reviewer.post("/editions/{edition}/rulings", body.put("reason", "By its song").finish())
 }
 

@@ -213,6 +213,15 @@ pub State is saved_state.Stored {
       tx.keeps_rule("a ruling bears its author's name and its time", rulings_signed)
     proved require kept_rulings_signed
 
+    ruled_on_current = records.all_changes(before.records, (_, old_record, new_record) => {
+      record = new_record else return true
+      new_rulings(old_record, new_record).all(it => it.version == record.version())
+    })
+
+    kept_ruled_on_current =
+      tx.keeps_rule("a ruling is made on its record's current version", ruled_on_current)
+    proved require kept_ruled_on_current
+
     rulings_stay = records.all_changes(before.records, (_, old_record, new_record) => {
       (some(was), some(now)) = (old_record, new_record) else return true
       now.rulings.first_items(was.rulings.size) == was.rulings

@@ -221,7 +221,7 @@ fn ruling(reason: Str) -> Ruling {
 }
 
 fn add_ruling(edit state: State) {
-  edit_wrens(edit state, it => it.rulings.push(ruling("Later")))
+  edit_wrens(edit state, it => it.rulings.push(Ruling { ..ruling("Later"), version: it.version() }))
 }
 
 test "only a reviewer for its region rules on a record" {
@@ -318,4 +318,11 @@ test "a corrected record is ruled on in its current region" {
   expect broken_by_ann("eastern", copy moved, add_ruling) is none
   expect broken_by_ann("western", moved, add_ruling)
     == "only a reviewer for its region rules on a record"
+}
+
+test "a ruling is made on its record's current version" {
+  other = Ruling { ..ruling("Later"), version: each(1, 3) }
+  expect broken_by_ann("western", corrected(correction()), state => {
+    edit_wrens(edit state, it => it.rulings.push(other))
+  }) == "a ruling is made on its record's current version"
 }

@@ -18,7 +18,7 @@ proof fn settles_as_decided(editions: [Edition], record: Record, edition: Int, g
   }
 
   spec is_merged = lineage.has_merged(editions, record, edition - 1)
-  claim if lineage.last_decision(record.rulings, edition) is some(decision)
+  claim if lineage.last_decision(record, edition) is some(decision)
       and decision.settles(group)
       and lineage.keeps_meaning(
         editions[edition - 1].changes,

@@ -1,17 +1,17 @@
 // The two inductions behind `later_rulings_are_ignored`.
 part of privacy
 
-proof fn same_last_decision(rulings: [Ruling], last: Int, edition: Int) {
+proof fn same_last_ruling(rulings: [Ruling], last: Int, edition: Int) {
   require edition <= last
-  claim lineage.last_decision(rulings.filter(ruling => ruling.edition <= last), edition)
-    == lineage.last_decision(rulings, edition)
+  claim lineage.last_ruling(rulings.filter(ruling => ruling.edition <= last), edition)
+    == lineage.last_ruling(rulings, edition)
 }
 
 proof fn same_lineage(editions: [Edition], one: Record, other: Record, edition: Int) {
   require one.observation == other.observation, one.corrections == other.corrections
   require every number: Int {
     if number <= edition {
-      lineage.last_decision(one.rulings, number) == lineage.last_decision(other.rulings, number)
+      lineage.last_ruling(one.rulings, number) == lineage.last_ruling(other.rulings, number)
     }
   }
 
