@@ -10,7 +10,7 @@ import ./state { database }
 
 pub data Duties is Json {
   is_editor: Bool = false,         // drafts and publishes editions
-  is_recorder: Bool = false,       // files records
+  is_recorder: Bool = false,       // files and corrects records
   reviews: List<RegionCode> = [],  // rules on the ambiguous records of these regions
 }
 

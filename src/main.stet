@@ -26,6 +26,7 @@ import server/http
 import server/members
 import server/saved_state
 import ./accounts
+import ./corrections
 import ./duties
 import ./editions
 import ./preview
@@ -39,6 +40,7 @@ import ./trace
 
 fn add_routes(edit router: http.Router<Text>) {
   accounts.add_routes(edit router)
+  corrections.add_routes(edit router)
   duties.add_routes(edit router)
   editions.add_routes(edit router)
   preview.add_routes(edit router)

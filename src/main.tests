@@ -5,8 +5,8 @@ import server/request_search
 import server/scenarios { Reply, TestClient, anonymous, day, wait }
 import server/two_worlds
 import ./scenes {
-  People, add_region, appointed, filing, log_in, rule, sighting, sign_up, with_count, with_server,
-  withdraw, wren_split,
+  People, add_region, appointed, correct, filing, log_in, rule, sighting, sign_up, with_count,
+  with_server, withdraw, wren_split,
 }
 
 with scenarios
@@ -45,12 +45,22 @@ fn set_up(name: Str) -> Customer {
   _ = withdraw(worker, second, ids)
   _ = post_as(worker, "/editions/{second}/publish", `{"revision":2}`)
   _ = rule(worker, second, ids, name, among: [name, "Lesser {name}"], revision: none)
+  _ = correct(
+    worker,
+    ids[0],
+    1,
+    `"count":3,"date":"1975-12-21","region":"NAME"`.replace("NAME", name),
+  )
 
   Customer {
     people: [worker, volunteer],
     staff: [admin],
     staff_only: ["POST /regions", "/members/*"],
-    refused: [(volunteer, "POST PUT /editions/*"), (volunteer, "POST /records")],
+    refused: [
+      (volunteer, "POST PUT /editions/*"),
+      (volunteer, "POST /records"),
+      (volunteer, "POST /corrections"),
+    ],
   }
 }
 

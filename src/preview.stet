@@ -19,13 +19,14 @@ pub fn add_routes(edit router: http.Router<Text>) {
 
 // `newly_ambiguous` records are those of the `ambiguous` ones that this edition's splits made so,
 // and `ruled` ones are settled by a ruling under this edition.
-pub type Status = ambiguous | newly_ambiguous | ruled
+pub type Status = ambiguous | newly_ambiguous | ruled | corrected
 
-fn Status.describes(self, restated: Restated, edition: Int) -> Bool {
+fn Status.describes(self, seen: Sighting, restated: Restated, edition: Int) -> Bool {
   match self {
     :ambiguous => restated.group.is_ambiguous()
     :newly_ambiguous => restated.ambiguous_since == edition
     :ruled => restated.ruled_in == edition
+    :corrected => seen.version > 1
   }
 }
 
@@ -37,9 +38,9 @@ pub data RegionSummary is Json {
 }
 
 fn RegionSummary.add(edit self, seen: Sighting, restated: Restated, edition: Int) {
-  if Status.ambiguous.describes(restated, edition) { @ambiguous.add(seen) }
-  if Status.newly_ambiguous.describes(restated, edition) { @newly_ambiguous.add(seen) }
-  if Status.ruled.describes(restated, edition) { @ruled.add(seen) }
+  if Status.ambiguous.describes(seen, restated, edition) { @ambiguous.add(seen) }
+  if Status.newly_ambiguous.describes(seen, restated, edition) { @newly_ambiguous.add(seen) }
+  if Status.ruled.describes(seen, restated, edition) { @ruled.add(seen) }
 }
 
 pub data Preview is Json { edition: Int, regions: List<RegionSummary> }
@@ -127,7 +128,10 @@ fn record_page(
     seen = record.current()
     if not selection.includes(seen) { return none }
     restated = history.restate(record, edition)
-    if filter.status is some(status) and not status.describes(restated, edition) { return none }
+    if filter.status is some(status) and not status.describes(seen, restated, edition) {
+      return none
+    }
+
     ListedRecord {
       id,
       observation: record.observation,

@@ -118,16 +118,7 @@ fn file(caller: SignedIn<Text>, request: Request, filing: Filing) -> Response {
         fail error.with_field(refusal, "records[{at}].species")
       }
 
-      if is_in_future(new.date, tx.now) {
-        refusal = error.bad_request("is in the future", "future_date")
-        fail error.with_field(refusal, "records[{at}].date")
-      }
-
-      if new.date.year < 1800 {
-        refusal = error.bad_request("is before 1800", "early_date")
-        fail error.with_field(refusal, "records[{at}].date")
-      }
-
+      check_date(new.date, tx.now, at)
       regions.check_exists(state, new.region, field: "records[{at}].region")
 
       NewRecord { species, region, date, count, observer } = new
@@ -147,6 +138,19 @@ fn published_species(state: State, edition: Int) -> Set<Text> {
   }
 
   state.species_in(edition)
+}
+
+// Fails with 400 unless the request's record at this position may be given this date.
+pub fn check_date(date: time.Date, now: Moment, at: Int) {
+  if is_in_future(date, now) {
+    refusal = error.bad_request("is in the future", "future_date")
+    fail error.with_field(refusal, "records[{at}].date")
+  }
+
+  if date.year < 1800 {
+    refusal = error.bad_request("is before 1800", "early_date")
+    fail error.with_field(refusal, "records[{at}].date")
+  }
 }
 
 // A date is the observer's own, and no time zone is more than 14 hours ahead of UTC.

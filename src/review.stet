@@ -22,7 +22,7 @@ pub fn add_routes(edit router: http.Router<Text>) {
 type RecordIds = List<Text>
   where 1 <= it.size <= 1_000 and Set.of(it).size == it.size, "must have 1 to 1,000 different ids"
 
-type Reason = Text
+pub type Reason = Text
   where not it.is_blank() and it.char_count() <= 1_000, "must have 1 to 1,000 characters"
 
 // `among` is the group as the reviewer saw it, in any order, and `revision` is the edition's as

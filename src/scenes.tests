@@ -146,3 +146,16 @@ pub fn withdraw(reviewer: TestClient, edition: Int, ids: List<Text>) -> Reply {
   body = json.object().put("records", ids).put("reason", "The tape was mislabeled").finish()
   reviewer.post("/editions/{edition}/withdrawals", body)
 }
+
+// `values` has the other members of the entry, as in `"count":50`.
+pub fn entry(id: Str, version: Int, values: Str) -> Text {
+  "\{\"id\":\"{id}\",\"version\":{version},{values}}"
+}
+
+pub fn correct_all(recorder: TestClient, entries: [Text]) -> Reply {
+  recorder.post("/corrections", `{"reason":"Typing slip","records":[` + entries.join(",") + "]}")
+}
+
+pub fn correct(recorder: TestClient, id: Str, version: Int, values: Str) -> Reply {
+  correct_all(recorder, [entry(id, version, values)])
+}

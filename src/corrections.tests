@@ -1,0 +1,221 @@
+import tasks
+import server/scenarios { Reply, TestClient, day, kill, start, wait }
+import ./scenes {
+  People, appointed, correct, correct_all, entry, lines, rule, with_plains, withdraw, wren_split,
+}
+
+with scenarios
+
+const group = "Pacific Wren / Winter Wren"
+
+// Edition 2 is published, and both of its wrens are found on the plains. The scene is given the
+// reviewer for those.
+fn with_wrens(scene: fn(People, TestClient)) {
+  with_plains(["Wren"], people => {
+    people.publish(wren_split.replace("north", "plains"))
+    scene(people, appointed(people.admin, "plainsman", `{"reviews":["plains"]}`))
+  })
+}
+
+fn file_wrens(people: People, region: Str, count: Int) -> Text {
+  people.file(1, "Wren", region, "1985-06-20", count)
+}
+
+fn totals(people: People) -> List<Text> { lines(people.volunteer.get("/editions/2/totals")) }
+
+// Makes a correction, and returns the totals that it leaves.
+fn totals_after(people: People, id: Str, version: Int, values: Str) -> List<Text> {
+  expect correct(people.recorder, id, version, values).status() == 204
+  totals(people)
+}
+
+fn listed(people: People, query: Str) -> List<Text> {
+  page = people.volunteer.get("/editions/2/records?{query}")
+  List.filled_by(page.int_at("records.size"), i => page.text_at("records.{i}.id"))
+}
+
+fn in_force(people: People, id: Str) -> List<Bool> {
+  shown = people.volunteer.get("/records/{id}")
+  List.filled_by(
+    shown.int_at("rulings.size"),
+    i => shown.json_at("rulings.{i}.is_in_force") == "true",
+  )
+}
+
+fn refusal(reply: Reply) -> Text {
+  "{reply.status()} {reply.text_at("error")} {reply.text_at("field")}"
+}
+
+test "any recorder corrects a count, under every edition and in the open" {
+  with_wrens((people, _) => {
+    id = file_wrens(people, "east", 5000)
+    _ = file_wrens(people, "east", 7)
+    second = appointed(people.admin, "second", `{"is_recorder":true}`)
+    expect correct(second, id, 1, `"count":50`).status() == 204
+    expect totals(people) == ["Winter Wren: 57"]
+    expect lines(people.volunteer.get("/editions/1/totals")) == ["Wren: 57"]
+
+    shown = people.volunteer.get("/records/{id}")
+    values = `{"version":2,"count":50,"date":"1985-06-20","region":"east","is_struck":false`
+    expect shown.int_at("observation.count") == 5000
+    expect shown.json_at("current") == values + "}"
+    expect shown.is_time_near("corrections.0.made_at", 0s)
+    expect shown.json_at("corrections")
+      == "[{values}"
+        + `,"reason":"Typing slip","recorder":"second","made_at":`
+        + shown.json_at("corrections.0.made_at")
+        + "}]"
+    expect listed(people, "status=corrected") == [id]
+
+    expect refusal(correct(second, id, 1, `"count":50`)) == "409 stale_version records[0]"
+    expect refusal(correct(second, id, 2, `"count":50`)) == "400 no_change records[0]"
+  })
+}
+
+test "ranges, filters and previews go by the corrected date and region" {
+  with_wrens((people, _) => {
+    (id, reader) = (file_wrens(people, "west", 2), people.volunteer)
+    expect totals(people) == ["Pacific Wren: 2"]
+    expect totals_after(people, id, 1, `"date":"1985-12-20"`) == ["{group}: 2"]
+    for edition in 1..=2 {
+      expect reader.get("/editions/{edition}/totals?until=1985-06-30").int_at("birds") == 0
+    }
+
+    expect totals_after(people, id, 2, `"region":"east"`) == ["Winter Wren: 2"]
+    expect reader.get("/editions/2/totals?region=west").int_at("birds") == 0
+    preview = reader.get("/editions/2/preview")
+    expect (preview.int_at("regions.size"), preview.text_at("regions.0.region")) == (1, "east")
+
+    shown = reader.get("/records/{id}")
+    expect (shown.text_at("current.region"), shown.text_at("current.date"))
+      == ("east", "1985-12-20")
+    expect (shown.text_at("observation.region"), shown.text_at("observation.date"))
+      == ("west", "1985-06-20")
+  })
+}
+
+test "a ruling lapses while its record has more birds, or another date" {
+  with_wrens((people, plainsman) => {
+    id = file_wrens(people, "plains", 5)
+    expect rule(plainsman, 2, [id], "Winter Wren").status() == 204
+    expect totals_after(people, id, 1, `"count":3`) == ["Winter Wren: 3"]
+    expect totals_after(people, id, 2, `"count":6`) == ["{group}: 6"]
+    expect listed(people, "status=newly_ambiguous") == [id] and in_force(people, id) == [false]
+    expect totals_after(people, id, 3, `"count":5`) == ["Winter Wren: 5"]
+    expect totals_after(people, id, 4, `"date":"1985-06-21"`) == ["{group}: 5"]
+    expect withdraw(plainsman, 2, [id]).status() == 204
+  })
+}
+
+test "a record that's moved is for its new region to rule on, and only the latest ruling counts" {
+  with_wrens((people, plainsman) => {
+    id = people.file(1, "Wren", "plains", "1985-12-20", 5)
+    expect rule(plainsman, 2, [id], "Pacific Wren").status() == 204
+    expect totals_after(people, id, 1, `"region":"west"`) == ["{group}: 5"]
+
+    expect rule(plainsman, 2, [id], "Pacific Wren", versions: [2]).status() == 403
+    expect withdraw(plainsman, 2, [id]).status() == 403
+    expect refusal(rule(people.western, 2, [id], "Winter Wren")) == "409 stale_version records[0]"
+    expect rule(people.western, 2, [id], "Winter Wren", versions: [2, 2]).status() == 400
+    expect rule(people.western, 2, [id], "Winter Wren", versions: [2]).status() == 204
+    expect totals(people) == ["Winter Wren: 5"]
+
+    expect totals_after(people, id, 2, `"region":"plains"`) == ["{group}: 5"]
+    expect in_force(people, id) == [false, false]
+  })
+}
+
+test "a correction is saved whole, or refused whole with the entry at fault" {
+  with_wrens((people, plainsman) => {
+    (first, second) = (file_wrens(people, "east", 10), file_wrens(people, "east", 20))
+    good = entry(first, 1, `"count":11`)
+    for (bad, expected) in [
+      (entry(second, 1, `"date":"1799-12-31"`), "400 early_date records[1].date"),
+      (entry(second, 1, `"date":"2099-01-01"`), "400 future_date records[1].date"),
+      (entry(second, 1, `"region":"south"`), "400 unknown_region records[1].region"),
+      (entry(second, 1, `"count":20,"region":"east"`), "400 no_change records[1]"),
+      (json.object().put("id", second).put("version", 1).finish(), "400 no_change records[1]"),
+      (entry(first, 1, `"count":12`), "400 repeated_id records[1]"),
+      (entry(first, 2, `"count":12`), "400 repeated_id records[1]"),
+      (entry("nothing", 1, `"count":21`), "404 not_found records[1]"),
+      (entry(second, 2, `"count":21`), "409 stale_version records[1]"),
+    ] {
+      expect refusal(correct_all(people.recorder, [good, bad])) == expected
+    }
+
+    for (name, value) in [
+      ("count", "0"),
+      ("count", "null"),
+      ("species", `"Wren"`),
+      ("edition", "2"),
+      ("observer", `"B"`),
+    ] {
+      bad = entry(second, 1, `"region":"west",` + "\"{name}\":{value}")
+      reply = correct_all(people.recorder, [good, bad])
+      expect (reply.status(), reply.text_at("field")) == (400, "records[1].{name}")
+    }
+
+    for other in [people.volunteer, plainsman, people.editor, people.admin] {
+      expect correct_all(other, [good]).status() == 403
+    }
+
+    expect totals(people) == ["Winter Wren: 30"]
+    for id in [first, second] {
+      expect people.volunteer.get("/records/{id}").int_at("current.version") == 1
+    }
+
+    expect correct_all(people.recorder, [good, entry(second, 1, `"count":22`)]).status() == 204
+    expect totals(people) == ["Winter Wren: 33"]
+  })
+}
+
+test "a correction has a reason, and 1 to 1,000 entries" {
+  with_wrens((people, _) => {
+    for size in [0, 1_001] {
+      reply = correct_all(people.recorder, List.filled_by(size, i => entry("{i}", 1, `"count":1`)))
+      expect (reply.status(), reply.text_at("field")) == (400, "records")
+    }
+
+    good = entry(file_wrens(people, "east", 10), 1, `"count":11`)
+    for reason in [" ", "x".repeat(1_001)] {
+      reply =
+        people.recorder.post("/corrections", "\{\"reason\":\"{reason}\",\"records\":[{good}]}")
+      expect (reply.status(), reply.text_at("field")) == (400, "reason")
+    }
+  })
+}
+
+test "of two corrections at once, one is saved, and it outlasts its recorder's account" {
+  with_wrens((people, _) => {
+    id = file_wrens(people, "east", 10)
+    recorders = [people.recorder, appointed(people.admin, "second", `{"is_recorder":true}`)]
+    replies = simulate(
+      only: [],
+      () => tasks.map_index(2, i => correct(recorders[i], id, 1, "\"count\":{11 + i}")),
+    )
+    winner = replies.find_where(it => it.status() == 204) else panic("neither was saved")
+    expect refusal(replies[1 - winner]) == "409 stale_version records[0]"
+
+    expect recorders[winner].delete("/me").status() == 204
+    wait(day)
+    kill()
+    start([])
+    shown = people.volunteer.get("/records/{id}")
+    expect shown.int_at("corrections.size") == 1
+    expect shown.text_at("corrections.0.recorder") == recorders[winner].name
+    expect totals(people) == ["Winter Wren: {11 + winner}"]
+  })
+}
+
+test "a ruling that races with a correction never decides the larger count" {
+  with_wrens((people, plainsman) => {
+    id = file_wrens(people, "plains", 5)
+    statuses = simulate(only: [], () => tasks.map_index(2, i => match i {
+      0 => rule(plainsman, 2, [id], "Winter Wren", versions: [1]).status()
+      else => correct(people.recorder, id, 1, `"count":500`).status()
+    }))
+
+    expect totals(people) == ["{group}: 500"]
+    expect statuses == [if in_force(people, id).is_empty() { 409 } else { 204 }, 204]
+  })
+}
