@@ -1,4 +1,4 @@
-// The route by which recorders correct records.
+// The route by which recorders correct, strike and restore records.
 import error
 import json { Json }
 import time
@@ -25,6 +25,7 @@ data Entry {
   count: Count? = none,
   date: time.Date? = none,
   region: RegionCode? = none,
+  is_struck: Bool? = none,
 }
 
 Entry is Json { null_is_none = false }  // A null is refused, as in a filing.
@@ -70,18 +71,14 @@ fn checked_correction(state: State, tx: Tx, entry: Entry, at: Int, reason: Str) 
   count = entry.count else was.count
   date = entry.date else was.date
   region: RegionCode = entry.region else was.region
-  if count == was.count and date == was.date and region == was.region {
+  is_struck = entry.is_struck else was.is_struck
+  if count == was.count
+      and date == was.date
+      and region == was.region
+      and is_struck == was.is_struck {
     fail about_record(at, error.bad_request("changes nothing", "no_change"))
   }
 
   author = tx.members.get(tx.user_id) else panic("a change's author is a member")
-  Correction {
-    count,
-    date,
-    region,
-    is_struck: false,
-    reason,
-    recorder: author.name,
-    made_at: tx.now,
-  }
+  Correction { count, date, region, is_struck, reason, recorder: author.name, made_at: tx.now }
 }

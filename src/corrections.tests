@@ -1,7 +1,8 @@
 import tasks
 import server/scenarios { Reply, TestClient, day, kill, start, wait }
 import ./scenes {
-  People, appointed, correct, correct_all, entry, lines, rule, with_plains, withdraw, wren_split,
+  People, appointed, correct, correct_all, entry, filing, lines, rule, sighting, with_plains,
+  withdraw, wren_split,
 }
 
 with scenarios
@@ -102,7 +103,14 @@ test "a ruling lapses while its record has more birds, or another date" {
     expect totals_after(people, id, 2, `"count":6`) == ["{group}: 6"]
     expect listed(people, "status=newly_ambiguous") == [id] and in_force(people, id) == [false]
     expect totals_after(people, id, 3, `"count":5`) == ["Winter Wren: 5"]
-    expect totals_after(people, id, 4, `"date":"1985-06-21"`) == ["{group}: 5"]
+
+    expect totals_after(people, id, 4, `"is_struck":true`).is_empty()
+    expect people.volunteer.get("/records/{id}").text_at("restated.1.label") == "Winter Wren"
+    expect in_force(people, id) == [true]
+    expect refusal(withdraw(plainsman, 2, [id])) == "409 struck records[0]"
+    expect totals_after(people, id, 5, `"is_struck":false`) == ["Winter Wren: 5"]
+
+    expect totals_after(people, id, 6, `"date":"1985-06-21"`) == ["{group}: 5"]
     expect withdraw(plainsman, 2, [id]).status() == 204
   })
 }
@@ -217,5 +225,40 @@ test "a ruling that races with a correction never decides the larger count" {
 
     expect totals(people) == ["{group}: 500"]
     expect statuses == [if in_force(people, id).is_empty() { 409 } else { 204 }, 204]
+  })
+}
+
+test "a struck record counts nowhere until it's restored" {
+  with_wrens((people, plainsman) => {
+    (first, reader) = (file_wrens(people, "plains", 12), people.volunteer)
+    importer = people.recorder.with_header("idempotency-key", "sheet-1")
+    sheet = filing(1, [sighting("Wren", "plains", "1985-06-20", 12)])
+    second = importer.post("/records", sheet).text_at("ids.0")
+
+    expect totals_after(people, second, 1, `"is_struck":true`) == ["{group}: 12"]
+    expect reader.get("/editions/2/totals").int_at("lines.0.records") == 1
+    expect reader.get("/editions/2/preview").int_at("regions.0.ambiguous.birds") == 12
+    expect listed(people, "") == [first] and listed(people, "status=struck") == [second]
+    expect listed(people, "status=corrected").is_empty()
+    expect refusal(rule(plainsman, 2, [second], "Winter Wren", versions: [2]))
+      == "409 struck records[0]"
+    expect importer.post("/records", sheet).status() == 201
+    expect totals(people) == ["{group}: 12"]
+
+    expect totals_after(people, second, 2, `"is_struck":false`) == ["{group}: 24"]
+    shown = reader.get("/records/{second}")
+    expect (shown.int_at("current.version"), shown.int_at("corrections.size")) == (3, 2)
+    expect listed(people, "status=corrected") == [second]
+  })
+}
+
+test "a struck record can be corrected, and stays struck" {
+  with_wrens((people, _) => {
+    id = file_wrens(people, "east", 5000)
+    expect refusal(correct(people.recorder, id, 1, `"is_struck":false`))
+      == "400 no_change records[0]"
+    expect totals_after(people, id, 1, `"is_struck":true`).is_empty()
+    expect totals_after(people, id, 2, `"count":50`).is_empty()
+    expect totals_after(people, id, 3, `"is_struck":false`) == ["Winter Wren: 50"]
   })
 }

@@ -35,7 +35,7 @@ fn set_up(name: Str) -> Customer {
   _ = post_as(worker, "/editions/{first}/publish", `{"revision":1}`)
 
   seen = sighting(name, name, "1975-12-20", 2)
-  filed = worker.post("/records", filing(first, [seen, seen]))
+  filed = worker.post("/records", filing(first, [seen, seen, seen]))
   ids: List<Text> = [filed.text_at("ids.0"), filed.text_at("ids.1")]
 
   second = post_as(worker, "/editions", `{"title":"B","changes":[]}`).int_at("number")
@@ -45,12 +45,12 @@ fn set_up(name: Str) -> Customer {
   _ = withdraw(worker, second, ids)
   _ = post_as(worker, "/editions/{second}/publish", `{"revision":2}`)
   _ = rule(worker, second, ids, name, among: [name, "Lesser {name}"], revision: none)
-  _ = correct(
-    worker,
-    ids[0],
-    1,
-    `"count":3,"date":"1975-12-21","region":"NAME"`.replace("NAME", name),
-  )
+
+  // This is another record, so that the search can send the rulings above again.
+  mistyped = filed.text_at("ids.2")
+  values = `"count":3,"date":"1975-12-21","region":"NAME","is_struck":true`.replace("NAME", name)
+  _ = correct(worker, mistyped, 1, values)
+  _ = correct(worker, mistyped, 2, `"is_struck":false`)
 
   Customer {
     people: [worker, volunteer],

@@ -19,7 +19,7 @@ pub fn add_routes(edit router: http.Router<Text>) {
 
 // `newly_ambiguous` records are those of the `ambiguous` ones that this edition's splits made so,
 // and `ruled` ones are settled by a ruling under this edition.
-pub type Status = ambiguous | newly_ambiguous | ruled | corrected
+pub type Status = ambiguous | newly_ambiguous | ruled | corrected | struck
 
 fn Status.describes(self, seen: Sighting, restated: Restated, edition: Int) -> Bool {
   match self {
@@ -27,6 +27,7 @@ fn Status.describes(self, seen: Sighting, restated: Restated, edition: Int) -> B
     :newly_ambiguous => restated.ambiguous_since == edition
     :ruled => restated.ruled_in == edition
     :corrected => seen.version > 1
+    :struck => seen.is_struck
   }
 }
 
@@ -71,7 +72,7 @@ fn by_region(
   for row in records.all() {
     record = row.value()
     seen = record.current()
-    if not selection.includes(seen) { continue }
+    if seen.is_struck or not selection.includes(seen) { continue }
     edit summary =
       summaries.get_or_insert_by(seen.region, () => RegionSummary { region: seen.region })
     summary.add(seen, history.restate(record, edition), edition)
@@ -126,6 +127,7 @@ fn record_page(
 ) -> RecordPage {
   page = records.all().page(paging.from, paging.limit, (id, record) => {
     seen = record.current()
+    if seen.is_struck and filter.status is not some(:struck) { return none }
     if not selection.includes(seen) { return none }
     restated = history.restate(record, edition)
     if filter.status is some(status) and not status.describes(seen, restated, edition) {

@@ -1,5 +1,5 @@
-// Remembers each filing's idempotency key for good, since birds that are filed twice can never be
-// taken out again. The library answers a repeat with the first reply, but only for a day.
+// Remembers each filing's idempotency key for good, since birds that are filed twice count twice
+// until someone notices. The library answers a repeat with the first reply, but only for a day.
 import error
 import sha256
 import server/saved_state { Tx }

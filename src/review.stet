@@ -149,5 +149,6 @@ fn record_to_review(state: State, tx: Tx, id: Str, at: Int) -> Record {
     fail about_record(at, error.forbidden("isn't in a region that you review", "not_allowed"))
   }
 
+  if record.current().is_struck { fail about_record(at, error.conflict("is struck", "struck")) }
   record
 }

@@ -222,6 +222,14 @@ pub State is saved_state.Stored {
       tx.keeps_rule("a ruling is made on its record's current version", ruled_on_current)
     proved require kept_ruled_on_current
 
+    struck_not_ruled = records.all_changes(before.records, (_, old_record, new_record) => {
+      record = new_record else return true
+      new_rulings(old_record, new_record).is_empty() or not record.current().is_struck
+    })
+
+    kept_struck_not_ruled = tx.keeps_rule("a struck record isn't ruled on", struck_not_ruled)
+    proved require kept_struck_not_ruled
+
     rulings_stay = records.all_changes(before.records, (_, old_record, new_record) => {
       (some(was), some(now)) = (old_record, new_record) else return true
       now.rulings.first_items(was.rulings.size) == was.rulings

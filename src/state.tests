@@ -326,3 +326,8 @@ test "a ruling is made on its record's current version" {
     edit_wrens(edit state, it => it.rulings.push(other))
   }) == "a ruling is made on its record's current version"
 }
+
+test "a struck record isn't ruled on" {
+  struck = corrected(Correction { ..correction(), is_struck: true })
+  expect broken_by_ann("western", struck, add_ruling) == "a struck record isn't ruled on"
+}

@@ -68,14 +68,14 @@ pub fn Tally.add(edit self, seen: Sighting) {
   @records += 1
 }
 
-// The birds that were reported, as corrected. This doesn't depend on any edition.
+// The current counts of the records that aren't struck. This doesn't depend on any edition.
 spec fn birds_reported(records: SpecMap<Text, Record>, selection: Selection) -> Int {
   records.entry_list().sum(entry => birds_selected(entry.value, selection))
 }
 
 spec fn birds_selected(record: Record, selection: Selection) -> Int {
   seen = lineage.current(record)
-  if selection.asks_for(seen) { seen.count } else { 0 }
+  if not seen.is_struck and selection.asks_for(seen) { seen.count } else { 0 }
 }
 
 // Only claims call this. They can't add up calls of `restate` itself, which may not return.
@@ -168,7 +168,7 @@ fn tally_by_group(
     proof one_row_apart_by_group(left, row.key(), record, history, selection, edition)
     spec left = left.without(row.key())
     seen = record.current()
-    if selection.includes(seen) {
+    if not seen.is_struck and selection.includes(seen) {
       group = history.restate(record, edition).group
       count_in_group(edit tallies, group, seen)
     }
