@@ -142,7 +142,7 @@ test "a correction is saved whole, or refused whole with the entry at fault" {
       (entry(second, 1, `"date":"2099-01-01"`), "400 future_date records[1].date"),
       (entry(second, 1, `"region":"south"`), "400 unknown_region records[1].region"),
       (entry(second, 1, `"count":20,"region":"east"`), "400 no_change records[1]"),
-      (json.object().put("id", second).put("version", 1).finish(), "400 no_change records[1]"),
+      (entry(second, 1, ""), "400 no_change records[1]"),
       (entry(first, 1, `"count":12`), "400 repeated_id records[1]"),
       (entry(first, 2, `"count":12`), "400 repeated_id records[1]"),
       (entry("nothing", 1, `"count":21`), "404 not_found records[1]"),

@@ -118,7 +118,7 @@ pub fn random_correction(edit rng: random.Rng, record: Record) -> Correction {
     count: pick(edit rng, counts),
     date: pick(edit rng, dates),
     region: pick(edit rng, regions),
-    is_struck: false,
+    is_struck: rng.below(4) == 0,
     reason: "Typing slip",
     recorder: "recorder",
     made_at: Moment.epoch(),
@@ -335,7 +335,10 @@ pub fn model_restated(made: [Edition], record: Record, edition: Int) -> Restated
   RestatedView { edition, group: format.Flat(group), ambiguous_since, ruled_in }
 }
 
-pub fn model_selects(selection: Selection, seen: Observation) -> Bool {
+pub fn model_is_struck(record: Record) -> Bool { record.corrections.last()?.is_struck == true }
+
+pub fn model_selects(selection: Selection, record: Record) -> Bool {
+  seen = model_corrected(record)
   (selection.region else seen.region) == seen.region
     and (selection.filed_as else seen.species) == seen.species
     and (selection.since else seen.date) <= seen.date <= (selection.until else seen.date)
@@ -344,6 +347,7 @@ pub fn model_selects(selection: Selection, seen: Observation) -> Bool {
 pub fn model_totals(made: [Edition], filed: [Record], edition: Int) -> Totals {
   var lines = List<Line>(), birds = 0, ambiguous_birds = 0
   for record in filed {
+    if model_is_struck(record) { continue }
     (group, count) = (model_restated(made, record, edition).group, model_corrected(record).count)
     birds += count
     if group.value.is_ambiguous { ambiguous_birds += count }
@@ -376,7 +380,7 @@ test "records and totals agree with the model under every edition" (seed: u64) {
     }
 
     for selection in [Selection {}, random_selection(edit rng)] {
-      selected = filed.filter(record => model_selects(selection, model_corrected(record)))
+      selected = filed.filter(record => model_selects(selection, record))
       expect totals.totals(state.records, history, selection, edition)
         == model_totals(made, selected, edition)
     }

@@ -1,6 +1,6 @@
-// Sends random drafts, filings, rulings and withdrawals to the real server, and compares its
-// replies with the model's. This covers the handlers, which feed the proved functions and send
-// their answers.
+// Sends random drafts, filings, corrections, rulings and withdrawals to the real server, and
+// compares its replies with the model's. This covers the handlers, which feed the proved functions
+// and send their answers.
 import json
 import random
 import server/scenarios { TestClient }
@@ -9,8 +9,9 @@ import ./editions { Edition }
 import ./model { pick }
 import ./records { Record }
 import ./rulings { Decision, Ruling }
-import ./scenes { People, rule, with_count, withdraw }
+import ./scenes { People, correct, rule, with_count, withdraw }
 import ./totals { Selection, Tally }
+import ./views { VersionView }
 
 with scenarios
 
@@ -52,6 +53,44 @@ fn Count.file(edit self, edit rng: random.Rng, people: People) {
   @filed.push(Record { observation: seen, filed_by: "recorder", filed_at: Moment.epoch() })
 }
 
+fn current(record: Record) -> VersionView {
+  seen = model.model_corrected(record)
+  VersionView {
+    version: 1 + record.corrections.size,
+    count: seen.count,
+    date: seen.date,
+    region: seen.region,
+    is_struck: model.model_is_struck(record),
+  }
+}
+
+// Returns the record's version, or now and then the one before or after.
+fn version_to_send(edit rng: random.Rng, record: Record) -> Int {
+  current(record).version + if rng.below(10) == 0 { pick(edit rng, [-1, 1]) } else { 0 }
+}
+
+// Sends the values that a random correction changes, and some that it doesn't.
+fn Count.correct(edit self, edit rng: random.Rng, people: People) {
+  at = rng.below(@filed.size)
+  (was, made) = (current(@filed[at]), model.random_correction(edit rng, @filed[at]))
+  var values = List<Text>(), is_change = false
+  for (name, value, differs) in [
+    ("count", json.encode(made.count), made.count != was.count),
+    ("date", json.encode(made.date), made.date != was.date),
+    ("region", json.encode(made.region), made.region != was.region),
+    ("is_struck", json.encode(made.is_struck), made.is_struck != was.is_struck),
+  ] {
+    if differs or rng.below(3) == 0 { values.push("\"{name}\":{value}") }
+    is_change = is_change or differs
+  }
+
+  version = version_to_send(edit rng, @filed[at])
+  status = correct(people.recorder, @ids[at], version, values.join(",")).status()
+  expect status == if version != was.version { 409 } else if is_change { 204 } else { 400 }
+  if status == 204 { @filed[at].corrections.push(made) }
+  check_record(people.editor, @made, @ids[at], @filed[at])
+}
+
 // Returns a revision that a ruling under this edition may be sent with.
 fn Count.right_revision(self, edit rng: random.Rng, edition: Int) -> Int? {
   may_leave_out = edition <= @published().size
@@ -69,7 +108,7 @@ fn Count.wrong_revision(self, edit rng: random.Rng, edition: Int) -> Int? {
 // Asks for a ruling or a withdrawal, which has to be accepted just when the model allows it.
 fn Count.review(edit self, edit rng: random.Rng, people: People) {
   (at, edition) = (rng.below(@filed.size), 1 + rng.below(@made.size))
-  region = @filed[at].observation.region
+  VersionView { version, region, is_struck, .. } = current(@filed[at])
   reviewer = if region == "west" { people.western } else { people.northern }
   among = model.model_choices(@made, @filed[at], edition)
   var decision: Decision? = none, is_possible = false, status = 0
@@ -79,13 +118,18 @@ fn Count.review(edit self, edit rng: random.Rng, people: People) {
   } else {
     species = pick(edit rng, if among.is_empty() { model.names } else { among })
     formerly = model.model_formerly(@made, @filed[at], edition, species)
-    (decision, is_possible) = (Decision { species, among, formerly }, among.size > 1)
+    sent = version_to_send(edit rng, @filed[at])
+    versions: List<Int>? = if sent == 1 and rng.below(2) == 0 { none } else { [sent] }
+    decision = Decision { species, among, formerly }
+    is_possible = among.size > 1 and sent == version
     revision = @right_revision(edit rng, edition)
-    status = rule(reviewer, edition, [@ids[at]], species, among.reversed(), revision).status()
+    status =
+      rule(reviewer, edition, [@ids[at]], species, among.reversed(), revision, versions).status()
   }
 
   // Nobody reviews the east.
-  expect status == if region == "east" { 403 } else if is_possible { 204 } else { 409 }
+  expect status
+    == if region == "east" { 403 } else if is_possible and not is_struck { 204 } else { 409 }
   if status != 204 { return }
   ruling = Ruling {
     edition,
@@ -93,6 +137,7 @@ fn Count.review(edit self, edit rng: random.Rng, people: People) {
     reason: "",
     reviewer: reviewer.name,
     made_at: Moment.epoch(),
+    version,
   }
 
   @filed[at].rulings.push(ruling)
@@ -102,7 +147,7 @@ fn Count.review(edit self, edit rng: random.Rng, people: People) {
 // saved.
 fn Count.rule_unseen(self, edit rng: random.Rng, people: People) {
   (at, edition) = (rng.below(@filed.size), 1 + rng.below(@made.size))
-  reviewer = if @filed[at].observation.region == "west" { people.western } else { people.northern }
+  reviewer = if current(@filed[at]).region == "west" { people.western } else { people.northern }
   among = model.model_choices(@made, @filed[at], edition)
   revision = @wrong_revision(edit rng, edition)
   reply = rule(reviewer, edition, [@ids[at]], among.first() else "Wren", among, revision)
@@ -118,6 +163,13 @@ fn check_record(reader: TestClient, made: [Edition], id: Str, record: Record) {
   expect shown.json_at("observation") == json.encode(record.observation)
   expect shown.json_at("restated")
     == json.encode(List.filled_by(made.size, i => model.model_restated(made, record, i + 1)))
+
+  expect shown.json_at("current") == json.encode(current(record))
+  expect shown.int_at("corrections.size") == record.corrections.size
+  for i in 0..record.corrections.size {
+    expect json.decode<VersionView>(shown.json_at("corrections.{i}"))
+      == current(Record { ..record, corrections: record.corrections[..i + 1] })
+  }
 
   visible = record.rulings.filter(ruling => ruling.edition <= made.size)
   expect shown.int_at("rulings.size") == visible.size
@@ -143,8 +195,12 @@ fn query_for(selection: Selection) -> Text {
 }
 
 fn has_status(made: [Edition], record: Record, edition: Int, status: Str) -> Bool {
+  if model.model_is_struck(record) { return status == "struck" }
   is_ambiguous = model.model_restated(made, record, edition).group.value.is_ambiguous
   match status {
+    "" => true
+    "struck" => false
+    "corrected" => not record.corrections.is_empty()
     "ambiguous" => is_ambiguous
     "ruled" => model.model_decision(made, record, edition) is not none
     else => is_ambiguous
@@ -170,25 +226,29 @@ fn Count.check_counts(
     return
   }
 
-  selected = @filed.filter(record => model.model_selects(selection, record.observation))
+  selected = @filed.filter(record => model.model_selects(selection, record))
   expect reader.get("/editions/{edition}/totals?{query}").body
     == json.encode(model.model_totals(made, selected, edition))
 
   preview = reader.get("/editions/{edition}/preview?{query}")
-  regions = Set.of(selected.map(record => record.observation.region)).keys().sorted()
+  counted = selected.map(current).filter(it => not it.is_struck)
+  regions = Set.of(counted.map(it => it.region)).keys().sorted()
   expect preview.int_at("regions.size") == regions.size
-  for status in ["ambiguous", "newly_ambiguous", "ruled"] {
+  previewed: List<Text> = ["ambiguous", "newly_ambiguous", "ruled"]
+  for status in previewed + ["", "corrected", "struck"] {
     found = selected.filter(record => has_status(made, record, edition, status))
     page = reader.get("/editions/{edition}/records?status={status}&limit=1000{query}")
     expect page.int_at("records.size") == found.size
     for i, record in found {
       expect page.json_at("records.{i}.observation") == json.encode(record.observation)
+      expect page.json_at("records.{i}.current") == json.encode(current(record))
       expect page.json_at("records.{i}.restated")
         == json.encode(model.model_restated(made, record, edition))
     }
 
+    if not previewed.has(status) { continue }
     for i, region in regions {
-      counts = found.map(it => it.observation).filter(it => it.region == region).map(it => it.count)
+      counts = found.map(current).filter(it => it.region == region).map(it => it.count)
       expect preview.text_at("regions.{i}.region") == region
       expect preview.json_at("regions.{i}.{status}")
         == json.encode(Tally { birds: counts.sum(), records: counts.size })
@@ -257,6 +317,7 @@ test "the server agrees with the model, for an editor and for a volunteer" (seed
       }
 
       if rng.below(4) == 0 { count.rule_unseen(edit rng, people) }
+      if rng.below(5) == 0 { count.correct(edit rng, people) }
     }
 
     count.check_reads(edit rng, people.editor, count.made)

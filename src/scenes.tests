@@ -147,9 +147,10 @@ pub fn withdraw(reviewer: TestClient, edition: Int, ids: List<Text>) -> Reply {
   reviewer.post("/editions/{edition}/withdrawals", body)
 }
 
-// `values` has the other members of the entry, as in `"count":50`.
+// `values` has the other members of the entry, as in `"count":50`, if there are any.
 pub fn entry(id: Str, version: Int, values: Str) -> Text {
-  "\{\"id\":\"{id}\",\"version\":{version},{values}}"
+  comma = if values.is_empty() { "" } else { "," }
+  "\{\"id\":\"{id}\",\"version\":{version}{comma}{values}}"
 }
 
 pub fn correct_all(recorder: TestClient, entries: [Text]) -> Reply {
