@@ -1,8 +1,9 @@
 import tasks
 import server/scenarios { Reply, TestClient, day, kill, start, wait }
+import ./main
 import ./scenes {
-  People, appointed, correct, correct_all, entry, filing, lines, rule, sighting, with_plains,
-  withdraw, wren_split,
+  People, appointed, correct, correct_all, entry, filing, lines, log_in, rule, sighting,
+  with_plains, withdraw, wren_split,
 }
 
 with scenarios
@@ -260,5 +261,28 @@ test "a struck record can be corrected, and stays struck" {
     expect totals_after(people, id, 1, `"is_struck":true`).is_empty()
     expect totals_after(people, id, 2, `"count":50`).is_empty()
     expect totals_after(people, id, 3, `"is_struck":false`) == ["Winter Wren: 50"]
+  })
+}
+
+// The last build without corrections saved this. It has the editions of `with_wrens`, and five
+// birds on the plains that were ruled Winter Wren.
+const old_data: [(Str, [u8])] = embed "old_data/"
+
+test "a record and a ruling from before there were corrections are at version 1" {
+  // A scene can't check a password that a real server has hashed, so this adds another admin.
+  settings: [Str] = ["DATA=.", "ADMIN_NAME=ann", "ADMIN_PASSWORD=ann password"]
+  scenarios.run(main.main, settings: settings, files: old_data, () => {
+    ann = log_in("ann")
+    _ = ann.put("/members/{scenes.member_id(ann, "ann")}/duties", `{"is_recorder":true}`)
+
+    id = ann.get("/editions/2/records").text_at("records.0.id")
+    shown = ann.get("/records/{id}")
+    expect (shown.int_at("current.version"), shown.int_at("corrections.size")) == (1, 0)
+    expect lines(ann.get("/editions/2/totals")) == ["Winter Wren: 5"]
+
+    expect correct(ann, id, 1, `"count":4`).status() == 204
+    expect lines(ann.get("/editions/2/totals")) == ["Winter Wren: 4"]
+    expect correct(ann, id, 2, `"count":50`).status() == 204
+    expect lines(ann.get("/editions/2/totals")) == ["{group}: 50"]
   })
 }
