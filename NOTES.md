@@ -62,7 +62,7 @@ None.
 - Regions don't overlap, and are never renamed or removed.
 - A record has 1 to 1,000,000,000 birds, and a full date that has begun somewhere in the world.
 - A request about several records is saved whole, or refused whole.
-- In a correction, an id that's sent twice gets 400 `repeated_id`, naming the later entry. Then each
-  entry is checked for 404, `stale_version`, its date and region, and `no_change`. A null gets 400.
+- Each entry of a correction is checked for an earlier entry's id (400 `repeated_id`), then for 404,
+  `stale_version`, its date and region, and `no_change`. A value that's null gets 400.
 - A record that's already dated before 1800 can be corrected or struck, if that date isn't sent. Once the
   date is corrected, it can't be put back.

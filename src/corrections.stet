@@ -37,26 +37,24 @@ data NewCorrection is Json { reason: Reason, records: Entries }
 fn make_corrections(caller: SignedIn<Text>, request: Request, new: NewCorrection) -> Response {
   database.write(request, caller, (state, tx) => {
     access.check_recorder(state, tx)
-    check_different(new.records)
+    spec before = state
+    var done = Set<Text>()
     for at, entry in new.records {
+      invariant every id: Text {
+        done.has(id) or identical(state.records.row(id), before.records.row(id))
+      }
+
+      if done.has(entry.id) {
+        fail about_record(at, error.bad_request("has the id of an earlier entry", "repeated_id"))
+      }
+
+      done.add(entry.id)
       correction = checked_correction(state, tx, entry, at, new.reason)
       _ = state.records.update(entry.id, record => record.corrections.push(correction))
     }
 
     http.empty(204)
   })
-}
-
-// This isn't in the type of the entries, since the refusal has to name one.
-fn check_different(entries: [Entry]) {
-  var ids = Set<Text>()
-  for at, entry in entries {
-    if ids.has(entry.id) {
-      fail about_record(at, error.bad_request("has the id of an earlier entry", "repeated_id"))
-    }
-
-    ids.add(entry.id)
-  }
 }
 
 fn checked_correction(state: State, tx: Tx, entry: Entry, at: Int, reason: Str) -> Correction {

@@ -7,6 +7,7 @@ import server/verbs { Verbs }
 import ./access
 import ./checklist { Name }
 import ./editions { Edition }
+import ./history { History }
 import ./lineage
 import ./records { Record, about_record }
 import ./rulings { Decision, Ruling }
@@ -36,6 +37,13 @@ data NewRuling is Json {
   versions: List<Int>? = none,
 }
 
+// Whether `versions` names this record's current version at this position.
+spec fn names_version(state: State, id: Text, versions: List<Int>?, at: Int) -> Bool {
+  record = state.records.row(id) else return false
+  sent = versions else return record.corrections.is_empty()
+  sent.get(at) == lineage.current(record).version
+}
+
 // Rules on all of the records, or on none.
 fn make_rulings(caller: SignedIn<Text>, request: Request, number: Int, new: NewRuling) -> Response {
   database.write(request, caller, (state, tx) => {
@@ -47,51 +55,53 @@ fn make_rulings(caller: SignedIn<Text>, request: Request, number: Int, new: NewR
           or (new.revision is none and edition.published_at is not none))
     }
 
-    // Nor can a record be ruled on at any version but the one that its reviewer named.
-    claim if succeeds {
-      every at, id in new.records {
-        (old state).records.row(id) is some(record)
-          and if new.versions is some(sent) {
-            sent.get(at) == lineage.current(record).version
-          } else {
-            record.corrections.is_empty()
-          }
-      }
-    }
-
     // This comes first, so that the refusals below can't give away a draft.
     history = access.history_with(state, tx.user_id, number)
     check_revision(error.found(state.editions.get(number)), new.revision)
-    among: List<Text> = new.among.sorted()
-    versions = new.versions else List.filled(new.records.size, 1)
-    if versions.size != new.records.size {
-      fail error.with_field(error.bad_request("must have one for each record"), "versions")
-    }
-
-    for at, id in new.records {
-      reviewed = record_to_review(state, tx, id, at)
-      records.check_version(reviewed, versions[at], at)
-      choices = history.choices(reviewed, number)
-      if choices.size < 2 {
-        fail about_record(at, error.conflict("has no successors to choose from", "not_ambiguous"))
-      }
-
-      if choices != among {
-        fail about_record(at, error.conflict("is in another group than that", "other_group"))
-      }
-
-      if not choices.has(new.species) {
-        fail error.with_field(error.bad_request("isn't in the group", "not_in_group"), "species")
-      }
-
-      formerly = history.formerly(reviewed, number, new.species)
-      decision = Decision { species: new.species, among, formerly }
-      ruling = signed_ruling(tx, number, versions[at], decision, new.reason)
-      _ = state.records.update(id, record => record.rulings.push(ruling))
-    }
-
+    rule_on_each(edit state, tx, history, number, new)
     http.empty(204)
   })
+}
+
+fn rule_on_each(edit state: State, tx: Tx, history: History, number: Int, new: NewRuling) {
+  // A record is only ruled on at the version that its reviewer named.
+  claim if succeeds {
+    every i, id in new.records { names_version(old state, id, new.versions, i) }
+  }
+
+  among: List<Text> = new.among.sorted()
+  versions = new.versions else List.filled(new.records.size, 1)
+  if versions.size != new.records.size {
+    fail error.with_field(error.bad_request("must have one for each record"), "versions")
+  }
+
+  for at, id in new.records {
+    invariant every other: Text {
+      state.records.row(other)?.corrections.size == (old state).records.row(other)?.corrections.size
+    }
+
+    invariant every i in 0..at { names_version(old state, new.records[i], new.versions, i) }
+
+    reviewed = record_to_review(state, tx, id, at)
+    records.check_version(reviewed, versions[at], at)
+    choices = history.choices(reviewed, number)
+    if choices.size < 2 {
+      fail about_record(at, error.conflict("has no successors to choose from", "not_ambiguous"))
+    }
+
+    if choices != among {
+      fail about_record(at, error.conflict("is in another group than that", "other_group"))
+    }
+
+    if not choices.has(new.species) {
+      fail error.with_field(error.bad_request("isn't in the group", "not_in_group"), "species")
+    }
+
+    formerly = history.formerly(reviewed, number, new.species)
+    decision = Decision { species: new.species, among, formerly }
+    ruling = signed_ruling(tx, number, versions[at], decision, new.reason)
+    _ = state.records.update(id, record => record.rulings.push(ruling))
+  }
 }
 
 // An edit of the draft can give the same names to other birds.
