@@ -109,6 +109,7 @@ test "nor can they tell from what's ruled or filed after it" {
 
     expect rule(people.northern, 2, [id], "Pacific Wren").status() == 204
     _ = people.file(2, "Winter Wren", "north", "2020-06-20", 7)
+    expect correct(people.recorder, id, 1, `"count":4`).status() == 204
     for outsider in outsiders {
       _ = outsider.put("/editions/3", `{"revision":1,"title":"Mine","changes":[]}`)
     }

@@ -1,5 +1,6 @@
 // Runs the built server at a national count's size: a world checklist, fifty editions and a million
-// records. It then kills the server, and checks that the totals are still right.
+// records. It then kills the server, and checks that the totals are still right. Last, it
+// sends the largest correction.
 import exec
 import json { Json }
 import settings
@@ -85,6 +86,24 @@ fn check_totals(api: web.Client, edition: Int) -> Totals {
   totals
 }
 
+// Gives 1,000 records ten birds each, and strikes half of them, for the longest reason.
+fn correct_most(api: web.Client) {
+  listed = api.get_json<RecordPage>("/editions/1/records?limit=1000").records
+  entries = List.filled_by(1_000, i => {
+    json.object()
+      .put("id", listed[i].id)
+      .put("version", 1)
+      .put("count", 10)
+      .put("date", "1969-12-20")
+      .put("region", "r1")
+      .put("is_struck", i % 2 == 0)
+      .finish()
+  })
+
+  reason = "🐦".repeat(1_000)
+  send(api, "POST", "/corrections", "\{\"reason\":\"{reason}\",\"records\":[{entries.join(",")}]}")
+}
+
 fn main() {
   url = settings.url("URL") else panic("URL isn't set")
   var api = web.Client { site: web.site(url), timeout: 60s }, server = start()
@@ -133,6 +152,14 @@ fn main() {
       panic("the rulings are lost")
     }
   })
+
+  timed("correcting", () => correct_most(api))
+  for edition in [1, edition_count] {
+    birds = api.get_json<Totals>("/editions/{edition}/totals").birds
+    if birds != (filing_count * filing_size - 1_000) * 3 + 500 * 10 {
+      panic("the corrected total is wrong")
+    }
+  }
 
   if exec.stop(server, :term, 30s) is not :exited(0) { panic("the server didn't stop cleanly") }
 }
