@@ -2,7 +2,8 @@
 An HTTP service that publishes revised bird checklists, and restates past counts when species are
 split or combined. Editors draft the changes, regional reviewers rule on the records that become
 ambiguous, and volunteers read the totals under any edition. A record that could be several species
-is counted in a combined group, such as "Pacific Wren / Winter Wren".
+is counted in a combined group, such as "Pacific Wren / Winter Wren". Recorders can correct or strike
+a record, and everyone sees both the correction and what was filed.
 
 ## Running it
     stet build
@@ -49,6 +50,16 @@ api '/trace?name=Wren'
 api /records/$record
 ```
 
+A recorder can then put a slip right. **A correction moves the totals of every edition, published ones too.**
+
+```sh
+api /corrections --json '{"reason": "Typing slip",
+  "records": [{"id": "'$record'", "version": 1, "count": 50}]}'
+api /editions/1/totals                            # Wren 52
+api /editions/2/totals                            # Pacific Wren 2, Pacific Wren / Winter Wren 50
+api /records/$record                              # The ruling on 5 birds isn't in force for 50.
+```
+
 ## Routes
 Anyone can `POST /join` with a `name` and a `password`, and is then a volunteer. There are also
 `POST /login`, `POST /logout` and `DELETE /me`. The other routes need the token that joining or
@@ -63,14 +74,15 @@ logging in returns. Only editors and reviewers see a draft, in any of them.
 | `PUT /editions/:n` | editor | Replaces the draft's `title` and `changes`, given its current `revision` |
 | `POST /editions/:n/publish` | editor | Publishes the draft, given its current `revision` |
 | `POST /records` | recorder | Files up to 1,000 records, under the names of a published edition |
+| `POST /corrections` | recorder | Corrects, strikes or restores up to 1,000 `records`, with a `reason` |
 | `POST /editions/:n/rulings` | reviewer | Chooses a `species` for up to 1,000 `records`, whose group is `among` |
 | `POST /editions/:n/withdrawals` | reviewer | Withdraws the rulings on some `records`, with a `reason` |
 | `GET /regions`, `/me/duties` | all | Shows the regions, or the caller's duties |
 | `GET /editions`, `/editions/:n`, `/editions/:n/species` | all | Shows the editions, one's changes, or its checklist |
 | `GET /editions/:n/totals` | all | Counts the birds of each species and combined group |
 | `GET /editions/:n/preview` | all | Counts each region's `ambiguous`, `newly_ambiguous` and `ruled` records |
-| `GET /editions/:n/records` | all | Lists the restated records. `status` keeps one of those three kinds |
-| `GET /records/:id` | all | Shows what was reported, its rulings, and how each edition counts it |
+| `GET /editions/:n/records` | all | Lists the restated records. `status` keeps one of those three kinds, or the `corrected` or `struck` ones |
+| `GET /records/:id` | all | Shows what was reported, its corrections and rulings, and how each edition counts it |
 | `GET /trace?name=` | all | Follows each species that a name has stood for through the editions |
 
 - Besides `add` and `split`, a change can be `{"type": "rename", "from": "A", "to": "B"}` or
@@ -86,6 +98,16 @@ logging in returns. Only editors and reviewers see a draft, in any of them.
 - Send a ruling with the edition's `revision`, as the reviewer read it. Under a draft, one without it
   gets 400, and under a published edition it may be left out. Any other revision gets 409
   `stale_revision`, and nothing is saved. Read the revision before the records that you rule on.
+- Each entry of a correction has a record's `id` and current `version`, and sets any of `count`, `date`,
+  `region` and `is_struck`. A record is filed at version 1, and each correction adds 1. Another version
+  gets 409 `stale_version`, and an entry that changes nothing gets 400 `no_change`. Nothing is then saved.
+- A record's `observation` stays as it was filed. It's counted, filtered and reviewed by the values in
+  `current`. Reading one record also gives its `corrections`, oldest first.
+- A struck record is in no total, preview or list, except with `status=struck`. Rulings and withdrawals on
+  it get 409 `struck`. Read by its id, it shows how it would count, and `"is_struck": false` restores it.
+- Send a ruling with `versions`, one for each of its `records`, as the reviewer read them. Left out, it
+  means 1 for each. One that isn't current gets 409 `stale_version`. A ruling lapses while its record has
+  another date or region than it had then, or more birds, and stands again if they're put back.
 - Totals, previews and lists of records can be narrowed by `region`, by the dates `since` and `until`,
   which are both included, and by `filed_as`, the name that the observer used. A query name that the
   route doesn't use gets 400 `unknown_name`, with that name as its `field`. A `filed_as` gets 400
@@ -99,8 +121,10 @@ logging in returns. Only editors and reviewers see a draft, in any of them.
   keys are kept for good, so other records under a used key get 409 `key_reused`.
 
 ## Limits
-- A record can't be corrected or removed, which is why only appointed recorders may file. A year typed as
-  1895 for 1985, or a filing that's sent twice without a key, stays in the totals for good.
+- A record's species, edition and observer can't be corrected: strike it, and file another. Nothing is
+  ever removed, so a struck record and every correction's reason stay readable.
+- Each change saves its records with their whole histories, and the store takes 64 MiB at once. So after
+  16 corrections with reasons of 4,000 bytes, a request about 1,000 such records gets 413. Send fewer.
 - Reviewers may rule after publication, since old records may be filed at any time. So a published
   checklist is fixed, but its totals can still move from a group to one of its species.
 - A saved ruling keeps the name that was chosen, and not its ranges. If you swap the names of a split's
@@ -114,16 +138,17 @@ logging in returns. Only editors and reviewers see a draft, in any of them.
 - Publishing shows the rulings on proposals that were dropped from the draft, as not in force. Volunteers
   can then read their reasons, and names that were never published.
 - Anyone may join, and read observers' names.
-- A departed member's name is free for anyone to take, and a ruling keeps only that name. A record keeps
-  only its recorder's id, which no route shows.
+- A departed member's name is free for anyone to take, and a ruling or a correction keeps only that
+  name. A record keeps only its recorder's id, which no route shows.
 - No route changes a password or removes another member. So a stolen admin's password can't be revoked,
   except by deleting that account as its owner. The last admin may do that too.
 
 ## What's proved and what's tested
 **Proved about the counts.** src/lineage.stet defines the terms, from the changes as editors wrote them.
-- Under every edition, the lines of the totals add up to the birds reported in the selected records.
-  Each line has just the birds of its own group. A line is marked ambiguous just when its group has
-  several entries, and `ambiguous_birds` is the birds of those groups.
+- Under every edition, the lines of the totals add up to the current counts of the selected records
+  that aren't struck. Each line has just the birds of its own group. A line is marked ambiguous just
+  when its group has several entries, and `ambiguous_birds` is the birds of those groups.
+- A record is selected and fitted to ranges by the date and region of its last correction, if it has one.
 - Carried to a later edition, a record's group has exactly the species that it fits by the splits'
   regions and seasons, or after a merger by the name that it was filed under. Where a ruling stands, it
   has just the species that the reviewer chose, and a later split of that one keeps each successor that
@@ -133,6 +158,8 @@ logging in returns. Only editors and reviewers see a draft, in any of them.
   name that it was filed under.
 - A ruling never gives a record a species that it doesn't fit, or changes an earlier edition's count.
   It stands only while its choice includes each species that it lists as `formerly`.
+- A ruling never decides more birds, or another date or region, than its record had at the version that
+  it was made on.
 - Under an older edition, a record's group has exactly the species that its own came from, and lists
   apart those that were added later.
 - A season includes just the days from its first to its last, over the new year too.
@@ -143,22 +170,26 @@ order of the lines, that `added_later` is in order and has no repeats, and that 
 the right `formerly`.
 
 **Proved of every route, and also checked on every write:**
-- No observation, ruling, region or published edition is overwritten or removed, and no draft or
-  filing's key is deleted.
-- Only an editor changes the editions, only a recorder files, only a reviewer for a record's region
-  rules on it, and only an admin gives out duties or adds a region.
+- No observation, correction, ruling, region or published edition is overwritten or removed, and no
+  draft or filing's key is deleted.
+- Only an editor changes the editions, only a recorder files or corrects, only a reviewer for a
+  record's current region rules on it, and only an admin gives out duties or adds a region.
 - A new record's edition is published and lists its species, its region exists, and its date isn't
-  before 1800.
-- A record keeps who filed it and when, and a ruling bears its author's name and its time.
+  before 1800. No correction moves a record to an unknown region, or to a date before 1800.
+- A record keeps who filed it and when, and a ruling or a correction bears its author's name and its time.
+- A ruling or a withdrawal is saved with its record's current version, and never on a struck record.
 - An edition changes only species of the one before, each at most once, and never gives two species
   the same name.
 
 These don't say that a valid request is accepted, or that what's saved is what was sent. Both are
 tested. So is refusing names that differ only in case, a range with an unknown region, a future date,
-an editor's stale revision, and a ruling on some other group.
+an editor's stale revision, a ruling on some other group, and a correction that's stale or changes
+nothing.
 
 **Proved of the route for rulings:** it saves only if it's sent the revision that the edition has at
-that moment, or none under a published edition. Which refusal the others get is only tested.
+that moment, or none under a published edition. The function that it saves by succeeds only if it's
+given each record's current version, or none for records that were never corrected. Which refusal the
+others get is only tested.
 
 **Proved about drafts:** starting or editing one makes no difference to the reply or the refusal of
 any GET of editions, records or traces, except for an editor or a reviewer. That covers the routes
@@ -166,10 +197,11 @@ that src/privacy.stet lists. It trusts each handler to pass the real caller, and
 timing. That writes don't give a draft away is only tested. So is hiding the rulings under it, beyond
 the proof above that they change no earlier count.
 
-**Only tested:** previews and their statuses, lists of records, traces, an edition's list of species
-and `is_in_force`, all by sending random drafts, filings and rulings to the server and comparing it
-with a slow model. So are refusing mistyped filters, paging, signing in, races between editors and
-reviewers, and that filings survive crashes and are counted once, however late they're retried. The
+**Only tested:** previews and their statuses, lists of records, traces, an edition's list of species,
+`is_in_force` and how corrections are shown, all by sending random drafts, filings, corrections and
+rulings to the server and comparing it with a slow model. So are refusing mistyped filters, paging,
+signing in, races among editors, reviewers and recorders, opening data from before there were
+corrections, and that filings survive crashes and are counted once, however late they're retried. The
 proofs assume that Stet's store works as it says, and cover the requests that don't panic.
 
 The records are held in memory, and totals read them all. With a million records and fifty editions,

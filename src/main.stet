@@ -15,7 +15,11 @@
 // 10. A key files its records once: `receipts.use_key`, whose receipts `State.rules` keeps.
 // 11. After a merger, ranges don't rule out the filed name: the claims on `History.restate`.
 // 12. A ruling under a draft names its revision: the claim in `review.make_rulings`.
-// 13. No new record is dated before 1800: `State.rules`.
+// 13. No filing or correction gives a date before 1800: `State.rules`.
+// 14. Corrections are recorders', signed and never erased: `State.rules`.
+// 15. A ruling decides only what its reviewer saw: the claims on `History.restate` and
+//     `review.rule_on_each`, and `State.rules`, which ties a ruling to its record's version.
+// 16. A struck record isn't ruled on: `State.rules`.
 
 import cores
 import settings
