@@ -1,7 +1,10 @@
 # Notes
 
 ## Open questions
-None.
+- Should publishing a draft count as a change to the records that were ruled on under it? Rule 6 hides
+  those rulings from a volunteer's `changed_at` until then. They then count at their `made_at`, since a
+  new edition isn't a change. So `changed_since` can miss them, and README.md says to fetch everything
+  after each new edition.
 
 ## Rules that must always hold
 1. Every edition has the same total: the current counts of the records that aren't struck.
@@ -23,6 +26,8 @@ None.
     or erased.
 15. A ruling never decides more birds, or another date or region, than its reviewer saw.
 16. No ruling or withdrawal is saved on a struck record.
+17. A list with `changed_since` has just those records of the same list without it whose `changed_at` is
+    that time or later.
 
 ## Other rules
 - There's one draft at a time. It can't be deleted, but all of its changes can be replaced.
@@ -66,3 +71,6 @@ None.
   `stale_version`, its date and region, and `no_change`. A value that's null gets 400.
 - A record that's already dated before 1800 can be corrected or struck, if that date isn't sent. Once the
   date is corrected, it can't be put back.
+- `changed_at` is the latest time in the record's history that the caller may see, so it doesn't go back
+  if the server's clock does.
+- `changed_since` takes any RFC 3339 time, even with an offset or in the future, to the microsecond.
