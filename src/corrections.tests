@@ -12,7 +12,7 @@ const group = "Pacific Wren / Winter Wren"
 
 // Edition 2 is published, and both of its wrens are found on the plains. The scene is given the
 // reviewer for those.
-fn with_wrens(scene: fn(People, TestClient)) {
+pub fn with_wrens(scene: fn(People, TestClient)) {
   with_plains(["Wren"], people => {
     people.publish(wren_split.replace("north", "plains"))
     scene(people, appointed(people.admin, "plainsman", `{"reviews":["plains"]}`))
@@ -268,11 +268,14 @@ test "a struck record can be corrected, and stays struck" {
 // birds on the plains that were ruled Winter Wren.
 const old_data: [(Str, [u8])] = embed "old_data/"
 
-test "a record and a ruling from before there were corrections are at version 1" {
+pub fn with_old_data(scene: fn(TestClient)) {
   // A scene can't check a password that a real server has hashed, so this adds another admin.
   settings: [Str] = ["DATA=.", "ADMIN_NAME=ann", "ADMIN_PASSWORD=ann password"]
-  scenarios.run(main.main, settings: settings, files: old_data, () => {
-    ann = log_in("ann")
+  scenarios.run(main.main, settings: settings, files: old_data, () => scene(log_in("ann")))
+}
+
+test "a record and a ruling from before there were corrections are at version 1" {
+  with_old_data(ann => {
     _ = ann.put("/members/{scenes.member_id(ann, "ann")}/duties", `{"is_recorder":true}`)
 
     id = ann.get("/editions/2/records").text_at("records.0.id")

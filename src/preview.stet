@@ -87,6 +87,7 @@ pub data ListedRecord is Json {
   id: Text,
   observation: Observation,
   current: VersionView,
+  changed_at: Moment,
   restated: RestatedView,
 }
 
@@ -138,6 +139,7 @@ fn record_page(
       id,
       observation: record.observation,
       current: views.version_view(seen),
+      changed_at: record.changed_at(history.last_edition()),
       restated: views.restated_view(restated, edition),
     }
   })

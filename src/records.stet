@@ -85,6 +85,19 @@ pub fn Record.as_of(self, version: Int) -> Sighting {
   Sighting { version, edition, species, region, date, count, is_struck }
 }
 
+// Returns when the record last changed, for a member who sees the editions up to `last_edition`. A
+// ruling under a later one doesn't count, since its time would give the draft away.
+pub fn Record.changed_at(self, last_edition: Int) -> Moment {
+  // The clock can be set back, so the last of a list needn't be the latest.
+  var latest = @filed_at
+  for correction in @corrections { latest = max(latest, correction.made_at) }
+  for ruling in @rulings {
+    if ruling.edition <= last_edition { latest = max(latest, ruling.made_at) }
+  }
+
+  latest
+}
+
 pub type Records = store.Table<Text, Record>
 
 pub fn add_routes(edit router: http.Router<Text>) {
@@ -172,6 +185,7 @@ pub data RecordView is Json {
   observation: Observation,
   current: VersionView,
   filed_at: Moment,
+  changed_at: Moment,
   restated: List<RestatedView>,
   rulings: List<RulingView>,
   corrections: List<CorrectionView>,
@@ -212,6 +226,7 @@ fn record_view(id: Str, record: Record, history: History) -> RecordView {
     observation: record.observation,
     current: views.version_view(record.current()),
     filed_at: record.filed_at,
+    changed_at: record.changed_at(history.last_edition()),
     restated,
     rulings: ruling_views(record, history),
     corrections: correction_views(record),

@@ -1,0 +1,119 @@
+// When each record last changed.
+import server/scenarios { Reply, TestClient, kill, move_clock, start, wait }
+import ./corrections { with_old_data, with_wrens }
+import ./scenes { People, correct, correct_all, entry, filing, rule, sighting, withdraw }
+
+with scenarios
+
+// Files a record, and lets a second pass.
+fn file_wrens(people: People, region: Str, count: Int = 5) -> Text {
+  id = people.file(1, "Wren", region, "1985-06-20", count)
+  wait(1s)
+  id
+}
+
+// Checks that the record's `changed_at` is the time at this path in it, by its id and in every
+// edition's list, and returns that time.
+fn check_changed_at(reader: TestClient, id: Str, path: Str) -> Text {
+  shown = reader.get("/records/{id}")
+  expected = shown.text_at(path)
+  expect shown.text_at("changed_at") == expected
+
+  status = if shown.json_at("current.is_struck") == "true" { "struck" } else { "" }
+  for edition in 1..=shown.int_at("restated.size") {
+    page = reader.get("/editions/{edition}/records?status={status}")
+    at = ids_in(page).find(id) else panic("the record isn't listed")
+    expect page.text_at("records.{at}.changed_at") == expected
+  }
+
+  expected
+}
+
+fn ids_in(page: Reply) -> List<Text> {
+  List.filled_by(page.int_at("records.size"), i => page.text_at("records.{i}.id"))
+}
+
+test "a ruling and its withdrawal each change a record, in every edition's list" {
+  with_wrens((people, plainsman) => {
+    id = file_wrens(people, "plains")
+    expect rule(plainsman, 2, [id], "Winter Wren").status() == 204
+    ruled_at = check_changed_at(people.volunteer, id, "rulings.0.made_at")
+
+    wait(1s)
+    expect withdraw(plainsman, 2, [id]).status() == 204
+    expect check_changed_at(people.volunteer, id, "rulings.1.made_at") > ruled_at
+  })
+}
+
+test "a new edition isn't a change to a record, even if it renames its species" {
+  with_wrens((people, _) => {
+    id = file_wrens(people, "east")
+    people.publish(`{"type":"rename","from":"Winter Wren","to":"Eastern Wren"}`)
+    expect people.volunteer.get("/editions/3/records").text_at("records.0.restated.label")
+      == "Eastern Wren"
+    _ = check_changed_at(people.volunteer, id, "filed_at")
+  })
+}
+
+test "a repeated filing or a refused request isn't a change to a record" {
+  with_wrens((people, plainsman) => {
+    importer = people.recorder.with_header("idempotency-key", "sheet-1")
+    sheet = filing(1, [sighting("Wren", "plains", "1985-06-20", 5)])
+    id = importer.post("/records", sheet).text_at("ids.0")
+
+    wait(1s)
+    expect importer.post("/records", sheet).text_at("ids.0") == id
+    entries = [entry(id, 1, `"count":4`), entry("nothing", 1, `"count":4`)]
+    expect correct_all(people.recorder, entries).status() == 404
+    expect rule(plainsman, 2, [id, "nothing"], "Winter Wren").status() == 404
+    expect withdraw(plainsman, 2, [id]).status() == 409
+    _ = check_changed_at(people.volunteer, id, "filed_at")
+  })
+}
+
+test "a ruling under a draft is a change only for those who see the draft, until it's published" {
+  with_wrens((people, plainsman) => {
+    id = file_wrens(people, "plains")
+    _ = people.draft("")
+    expect rule(plainsman, 3, [id], "Winter Wren").status() == 204
+    wait(1s)
+    expect withdraw(plainsman, 3, [id]).status() == 204
+
+    for insider in [people.editor, plainsman, people.western] {
+      _ = check_changed_at(insider, id, "rulings.1.made_at")
+    }
+
+    for outsider in [people.volunteer, people.recorder, people.admin] {
+      _ = check_changed_at(outsider, id, "filed_at")
+    }
+
+    wait(1s)
+    expect people.publish_draft(3).status() == 200
+    _ = check_changed_at(people.volunteer, id, "rulings.1.made_at")
+  })
+}
+
+test "`changed_at` doesn't go back with the clock" {
+  with_wrens((people, _) => {
+    id = file_wrens(people, "east")
+    wait(1h)
+    expect correct(people.recorder, id, 1, `"count":4`).status() == 204
+    move_clock(-30m)
+    expect correct(people.recorder, id, 2, `"count":3`).status() == 204
+    expect check_changed_at(people.volunteer, id, "corrections.0.made_at")
+      > people.volunteer.get("/records/{id}").text_at("corrections.1.made_at")
+  })
+}
+
+test "a record that an older build saved has its true `changed_at`, also after a restart" {
+  with_old_data(ann => {
+    id = ann.get("/editions/2/records").text_at("records.0.id")
+    ruled_at = check_changed_at(ann, id, "rulings.0.made_at")
+    expect ruled_at > ann.get("/records/{id}").text_at("filed_at")
+
+    wait(1s)
+    kill()
+    start([])
+    expect check_changed_at(ann, id, "rulings.0.made_at") == ruled_at
+  })
+}
