@@ -44,7 +44,7 @@ fn in_force(people: People, id: Str) -> List<Bool> {
   )
 }
 
-fn refusal(reply: Reply) -> Text {
+pub fn refusal(reply: Reply) -> Text {
   "{reply.status()} {reply.text_at("error")} {reply.text_at("field")}"
 }
 

@@ -49,7 +49,12 @@ const selecting: List<(Text, Text)> = [
   ("filed_as", "Northern Oriole"),
 ]
 
-const listing: List<(Text, Text)> = [("status", "ambiguous"), ("from", "0"), ("limit", "5")]
+const listing: List<(Text, Text)> = [
+  ("status", "ambiguous"),
+  ("changed_since", "2027-01-07T09:30:00Z"),
+  ("from", "0"),
+  ("limit", "5"),
+]
 
 // Returns the text with one slip of the fingers in it.
 fn mistyped(edit rng: random.Rng, text: Str) -> Text {

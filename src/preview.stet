@@ -5,7 +5,7 @@ import server/verbs { Verbs }
 import ./access
 import ./history { History, Restated }
 import ./paging { Paging }
-import ./records { Observation, Records, Sighting }
+import ./records { Observation, Record, Records, Sighting }
 import ./state { database, State }
 import ./totals { Selection, Tally }
 import ./views { RestatedView, VersionView }
@@ -81,7 +81,7 @@ fn by_region(
   summaries.values().sorted_by(it => it.region[..])
 }
 
-pub data Filter is http.Query { status: Status? = none }
+pub data Filter is http.Query { status: Status? = none, changed_since: Moment? = none }
 
 pub data ListedRecord is Json {
   id: Text,
@@ -101,7 +101,8 @@ fn list_records(
   filter: Filter,
   paging: Paging,
 ) -> RecordPage {
-  totals.check_query_names(request, totals.selection_names + ["status", "from", "limit"])
+  known = totals.selection_names + ["status", "changed_since", "from", "limit"]
+  totals.check_query_names(request, known)
   database.read(request, state => list_reply(state, caller.id, number, selection, filter, paging))
 }
 
@@ -127,22 +128,34 @@ fn record_page(
   paging: Paging,
 ) -> RecordPage {
   page = records.all().page(paging.from, paging.limit, (id, record) => {
-    seen = record.current()
-    if seen.is_struck and filter.status is not some(:struck) { return none }
-    if not selection.includes(seen) { return none }
-    restated = history.restate(record, edition)
-    if filter.status is some(status) and not status.describes(seen, restated, edition) {
-      return none
-    }
-
-    ListedRecord {
-      id,
-      observation: record.observation,
-      current: views.version_view(seen),
-      changed_at: record.changed_at(history.last_edition()),
-      restated: views.restated_view(restated, edition),
-    }
+    listed_record(id, record, history, edition, selection, filter)
   })
 
   RecordPage { records: page.items, next: page.next }
+}
+
+// Returns the record as a list shows it, or none if the list leaves it out.
+fn listed_record(
+  id: Str,
+  record: Record,
+  history: History,
+  edition: Int,
+  selection: Selection,
+  filter: Filter,
+) -> ListedRecord? {
+  seen = record.current()
+  if seen.is_struck and filter.status is not some(:struck) { return none }
+  if not selection.includes(seen) { return none }
+  changed_at = record.changed_at(history.last_edition())
+  if filter.changed_since is some(since) and changed_at < since { return none }
+  restated = history.restate(record, edition)
+  if filter.status is some(status) and not status.describes(seen, restated, edition) { return none }
+
+  ListedRecord {
+    id,
+    observation: record.observation,
+    current: views.version_view(seen),
+    changed_at,
+    restated: views.restated_view(restated, edition),
+  }
 }
