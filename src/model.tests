@@ -337,6 +337,13 @@ pub fn model_restated(made: [Edition], record: Record, edition: Int) -> Restated
 
 pub fn model_is_struck(record: Record) -> Bool { record.corrections.last()?.is_struck == true }
 
+// `made` has the editions that the reader may see.
+pub fn model_changed_at(made: [Edition], record: Record) -> Moment {
+  ruled = record.rulings.filter(it => it.edition <= made.size).map(it => it.made_at)
+  times = ruled + record.corrections.map(it => it.made_at) + [record.filed_at]
+  times.sorted()[times.size - 1]
+}
+
 pub fn model_selects(selection: Selection, record: Record) -> Bool {
   seen = model_corrected(record)
   (selection.region else seen.region) == seen.region

@@ -3,11 +3,12 @@
 // and send their answers.
 import json
 import random
-import server/scenarios { TestClient }
+import time
+import server/scenarios { TestClient, wait }
 import ./checklist { Addition }
 import ./editions { Edition }
 import ./model { pick }
-import ./records { Record }
+import ./records { Correction, Record }
 import ./rulings { Decision, Ruling }
 import ./scenes { People, correct, rule, with_count, withdraw }
 import ./totals { Selection, Tally }
@@ -47,10 +48,18 @@ fn Count.publish(edit self, people: People) {
   @made[number - 1].published_at = Moment.epoch()
 }
 
+// Returns the time that the server gave to a filing, a correction or a ruling, at this path in its
+// record.
+fn saved_time(people: People, id: Str, path: Str) -> Moment {
+  time.parse(people.editor.get("/records/{id}").text_at(path)) else panic("it's a time")
+}
+
 fn Count.file(edit self, edit rng: random.Rng, people: People) {
   seen = model.random_observation(edit rng, @published())
-  @ids.push(people.file(seen.edition, seen.species, seen.region, "{seen.date}", seen.count))
-  @filed.push(Record { observation: seen, filed_by: "recorder", filed_at: Moment.epoch() })
+  id = people.file(seen.edition, seen.species, seen.region, "{seen.date}", seen.count)
+  filed_at = saved_time(people, id, "filed_at")
+  @ids.push(id)
+  @filed.push(Record { observation: seen, filed_by: "recorder", filed_at })
 }
 
 fn current(record: Record) -> VersionView {
@@ -87,7 +96,11 @@ fn Count.correct(edit self, edit rng: random.Rng, people: People) {
   version = version_to_send(edit rng, @filed[at])
   status = correct(people.recorder, @ids[at], version, values.join(",")).status()
   expect status == if version != was.version { 409 } else if is_change { 204 } else { 400 }
-  if status == 204 { @filed[at].corrections.push(made) }
+  if status == 204 {
+    made_at = saved_time(people, @ids[at], "corrections.{was.version - 1}.made_at")
+    @filed[at].corrections.push(Correction { ..made, made_at })
+  }
+
   check_record(people.editor, @made, @ids[at], @filed[at])
 }
 
@@ -136,7 +149,7 @@ fn Count.review(edit self, edit rng: random.Rng, people: People) {
     decision,
     reason: "",
     reviewer: reviewer.name,
-    made_at: Moment.epoch(),
+    made_at: saved_time(people, @ids[at], "rulings.{@filed[at].rulings.size}.made_at"),
     version,
   }
 
@@ -165,6 +178,7 @@ fn check_record(reader: TestClient, made: [Edition], id: Str, record: Record) {
     == json.encode(List.filled_by(made.size, i => model.model_restated(made, record, i + 1)))
 
   expect shown.json_at("current") == json.encode(current(record))
+  expect shown.json_at("changed_at") == json.encode(model.model_changed_at(made, record))
   expect shown.int_at("corrections.size") == record.corrections.size
   for i in 0..record.corrections.size {
     expect json.decode<VersionView>(shown.json_at("corrections.{i}"))
@@ -209,12 +223,23 @@ fn has_status(made: [Edition], record: Record, edition: Int, status: Str) -> Boo
   }
 }
 
+// Reads a list two records at a time, and returns each one's JSON.
+fn in_pages(reader: TestClient, path: Str) -> List<Text> {
+  var listed = List<Text>(), from = ""
+  loop {
+    page = reader.get("{path}&limit=2&from={from}")
+    for i in 0..page.int_at("records.size") { listed.push(page.json_at("records.{i}")) }
+    from = json.parse(page.body).at("next").opt_text() else return listed
+  }
+}
+
 fn Count.check_counts(
   self,
   reader: TestClient,
   made: [Edition],
   edition: Int,
   selection: Selection,
+  changed_since: Moment,
 ) {
   query = query_for(selection)
   if selection.filed_as is some(name) and not @has_published(name) {
@@ -237,14 +262,22 @@ fn Count.check_counts(
   previewed: List<Text> = ["ambiguous", "newly_ambiguous", "ruled"]
   for status in previewed + ["", "corrected", "struck"] {
     found = selected.filter(record => has_status(made, record, edition, status))
-    page = reader.get("/editions/{edition}/records?status={status}&limit=1000{query}")
+    path = "/editions/{edition}/records?status={status}{query}"
+    page = reader.get("{path}&limit=1000")
     expect page.int_at("records.size") == found.size
+    var changed = List<Text>()
     for i, record in found {
       expect page.json_at("records.{i}.observation") == json.encode(record.observation)
       expect page.json_at("records.{i}.current") == json.encode(current(record))
       expect page.json_at("records.{i}.restated")
         == json.encode(model.model_restated(made, record, edition))
+
+      changed_at = model.model_changed_at(made, record)
+      expect page.json_at("records.{i}.changed_at") == json.encode(changed_at)
+      if changed_at >= changed_since { changed.push(page.json_at("records.{i}")) }
     }
+
+    expect in_pages(reader, "{path}&changed_since={changed_since}") == changed
 
     if not previewed.has(status) { continue }
     for i, region in regions {
@@ -292,8 +325,11 @@ fn Count.check_reads(self, edit rng: random.Rng, reader: TestClient, made: [Edit
   for edition in 1..=made.size {
     expect reader.get("/editions/{edition}/species").json_at("species")
       == json.encode(model.model_checklist(made[..edition]))
-    @check_counts(reader, made, edition, Selection {})
-    @check_counts(reader, made, edition, model.random_selection(edit rng))
+    for selection in [Selection {}, model.random_selection(edit rng)] {
+      // This may be the time of a ruling that the reader doesn't see.
+      since = model.model_changed_at(@made, pick(edit rng, @filed)) + 1ms * rng.below(2)
+      @check_counts(reader, made, edition, selection, since)
+    }
   }
 }
 
@@ -309,6 +345,7 @@ test "the server agrees with the model, for an editor and for a volunteer" (seed
     var rng = random.new(seed), count = Count { made: [first] }
     for _ in 0..4 { count.file(edit rng, people) }
     for _ in 0..80 {
+      wait(1ms * rng.below(3))  // Some changes share a millisecond.
       match rng.below(16) {
         0 | 1 => count.draft(edit rng, people)
         2 => count.publish(people)
