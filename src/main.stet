@@ -8,6 +8,7 @@
 // 5. A published checklist never changes: `State.rules`.
 // 6. Drafts are hidden from volunteers: every read gets its editions from
 //    `access.visible_editions`, and privacy.stet proves that none depends on a draft.
+//    `Record.changed_at` leaves out the rulings under one.
 // 7. A record's species is listed, and its region exists: `State.rules`.
 // 8. Rulings and records bear their authors: `State.rules`.
 // 9. An edition's changes fit the one before: `State.rules`, and the claims on
@@ -20,6 +21,8 @@
 // 15. A ruling decides only what its reviewer saw: the claims on `History.restate` and
 //     `review.rule_on_each`, and `State.rules`, which ties a ruling to its record's version.
 // 16. A struck record isn't ruled on: `State.rules`.
+// 17. `changed_since` keeps just the records that have changed since then:
+//     `preview.changed_since_only_narrows`.
 
 import cores
 import settings

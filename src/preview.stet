@@ -143,6 +143,11 @@ fn listed_record(
   selection: Selection,
   filter: Filter,
 ) -> ListedRecord? {
+  // The time is the same in every edition's list.
+  claim if result is some(listed) {
+    listed.changed_at == record.changed_at(history.last_edition())
+  }
+
   seen = record.current()
   if seen.is_struck and filter.status is not some(:struck) { return none }
   if not selection.includes(seen) { return none }
@@ -158,4 +163,23 @@ fn listed_record(
     changed_at,
     restated: views.restated_view(restated, edition),
   }
+}
+
+// A list with `changed_since` has just those records of the same list without it whose `changed_at`
+// is that time or later, and shows them in the same way.
+pub proof fn changed_since_only_narrows(
+  id: Str,
+  record: Record,
+  history: History,
+  edition: Int,
+  selection: Selection,
+  status: Status?,
+  changed_since: Moment,
+) {
+  require 1 <= edition <= history.last_edition(),
+    1 <= record.observation.edition <= history.last_edition()
+
+  spec plain = listed_record(id, record, history, edition, selection, Filter { status })
+  claim listed_record(id, record, history, edition, selection, Filter { status, changed_since })
+    == if plain is some(listed) and listed.changed_at >= changed_since { plain } else { none }
 }

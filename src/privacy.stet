@@ -125,3 +125,11 @@ pub proof fn later_rulings_are_ignored(
     (a, b) => a < b,
   )
 }
+
+// Nor do the rulings under a draft move `changed_at`, for a member who doesn't see that edition.
+pub proof fn later_rulings_change_no_time(record: Record, without_later: Record, edition: Int) {
+  require without_later.filed_at == record.filed_at
+  require without_later.corrections == record.corrections
+  require without_later.rulings == record.rulings.filter(ruling => ruling.edition <= edition)
+  claim record.changed_at(edition) == without_later.changed_at(edition)
+}

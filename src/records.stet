@@ -88,6 +88,15 @@ pub fn Record.as_of(self, version: Int) -> Sighting {
 // Returns when the record last changed, for a member who sees the editions up to `last_edition`. A
 // ruling under a later one doesn't count, since its time would give the draft away.
 pub fn Record.changed_at(self, last_edition: Int) -> Moment {
+  claim result == @filed_at
+    or @corrections.any(it => it.made_at == result)
+    or @rulings.any(it => it.edition <= last_edition and it.made_at == result)
+
+  // No change that the member can see is later, so asking for what's new can't miss one.
+  claim @filed_at <= result
+  claim every correction in @corrections { correction.made_at <= result }
+  claim every ruling in @rulings { ruling.edition > last_edition or ruling.made_at <= result }
+
   // The clock can be set back, so the last of a list needn't be the latest.
   var latest = @filed_at
   for correction in @corrections { latest = max(latest, correction.made_at) }
