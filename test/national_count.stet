@@ -1,6 +1,6 @@
 // Runs the built server at a national count's size: a world checklist, fifty editions and a million
 // records. It then kills the server, and checks that the totals are still right. Last, it
-// sends the largest correction.
+// sends the largest correction, and fetches what that changed.
 import exec
 import json { Json }
 import settings
@@ -14,7 +14,7 @@ const filing_size = 1_000  // the most that one request may have
 
 data Session is Json { id: Text, token: Text }
 data Totals is Json { birds: Int, ambiguous_birds: Int }
-data Listed is Json { id: Text }
+data Listed is Json { id: Text, changed_at: Moment }
 data RecordPage is Json { records: List<Listed> }
 
 // Starts the server, and waits until it says that it's ready.
@@ -104,6 +104,17 @@ fn correct_most(api: web.Client) {
   send(api, "POST", "/corrections", "\{\"reason\":\"{reason}\",\"records\":[{entries.join(",")}]}")
 }
 
+// Neither list fills its page, so each goes through every record.
+fn check_changes(api: web.Client) {
+  since = api.get_json<RecordPage>("/editions/1/records?limit=1").records[0].changed_at
+  for status in ["", "struck"] {
+    page = api.get_json<RecordPage>(
+      "/editions/{edition_count}/records?changed_since={since}&status={status}&limit=1000"
+    )
+    if page.records.size != 500 { panic("the wrong records have changed") }
+  }
+}
+
 fn main() {
   url = settings.url("URL") else panic("URL isn't set")
   var api = web.Client { site: web.site(url), timeout: 60s }, server = start()
@@ -160,6 +171,8 @@ fn main() {
       panic("the corrected total is wrong")
     }
   }
+
+  timed("two lists of what has changed", () => check_changes(api))
 
   if exec.stop(server, :term, 30s) is not :exited(0) { panic("the server didn't stop cleanly") }
 }
