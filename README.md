@@ -60,6 +60,23 @@ api /editions/2/totals                            # Pacific Wren 2, Pacific Wren
 api /records/$record                              # The ruling on 5 birds isn't in force for 50.
 ```
 
+### Fetching what has changed
+Each record has a `changed_at`, and a list's `changed_since` keeps those that changed at that time or
+later. To bring a copy up to date, read every page of two lists:
+
+```sh
+since=2027-01-07T09:30:00Z
+api "/editions/2/records?changed_since=$since"                # Add or replace these, by id.
+api "/editions/2/records?changed_since=$since&status=struck"  # Remove these.
+```
+
+- Use a time a few minutes before your last fetch began. The latest `changed_at` that you saw isn't
+  safe, since a record can change after its page has been read.
+- For a copy of one region, leave out `region`, and go by each record's `current.region`. A list of that
+  region wouldn't show a record that a correction has moved out of it. The same goes for dates.
+- Fetch everything again when an edition is published. It can restate a record without changing it, and
+  it shows volunteers the rulings under its draft, with the earlier times at which those were made.
+
 ## Routes
 Anyone can `POST /join` with a `name` and a `password`, and is then a volunteer. There are also
 `POST /login`, `POST /logout` and `DELETE /me`. The other routes need the token that joining or
@@ -113,6 +130,11 @@ logging in returns. Only editors and reviewers see a draft, in any of them.
   route doesn't use gets 400 `unknown_name`, with that name as its `field`. A `filed_as` gets 400
   `not_listed` unless some published edition lists it, spelled exactly so, and any such name will do
   under every edition.
+- `changed_at` is when a record was last filed, corrected, struck, restored or ruled on, or had a ruling
+  withdrawn. It's the same by id and in every edition's list. A ruling counts even if it's no longer in
+  force, but one under a draft counts only for editors and reviewers until that's published.
+- Only lists of records take `changed_since`. Its milliseconds are optional, and a value that isn't a
+  time, such as a bare date, gets 400.
 - A record's date can't be in the future, or before 1800-01-01. Earlier ones that are already saved
   still count, and `since` and `until` take any date.
 - Members and records come in pages. Pass `limit`, and the last page's `next` as `from`.
@@ -191,18 +213,24 @@ that moment, or none under a published edition. The function that it saves by su
 given each record's current version, or none for records that were never corrected. Which refusal the
 others get is only tested.
 
+**Proved about what has changed:** `changed_at` is the latest time of a record's filing, its corrections,
+and its rulings and withdrawals under the editions that the caller sees. It's the same in every edition's
+list. A record passes a list's filters with `changed_since` just when it passes them without it and its
+`changed_at` is that time or later. Reading the query, passing on the caller's editions and gathering the
+records into pages are only tested.
+
 **Proved about drafts:** starting or editing one makes no difference to the reply or the refusal of
 any GET of editions, records or traces, except for an editor or a reviewer. That covers the routes
 that src/privacy.stet lists. It trusts each handler to pass the real caller, and says nothing of
 timing. That writes don't give a draft away is only tested. So is hiding the rulings under it, beyond
-the proof above that they change no earlier count.
+the proofs above about earlier counts and `changed_at`.
 
-**Only tested:** previews and their statuses, lists of records, traces, an edition's list of species,
-`is_in_force` and how corrections are shown, all by sending random drafts, filings, corrections and
-rulings to the server and comparing it with a slow model. So are refusing mistyped filters, paging,
-signing in, races among editors, reviewers and recorders, opening data from before there were
-corrections, and that filings survive crashes and are counted once, however late they're retried. The
-proofs assume that Stet's store works as it says, and cover the requests that don't panic.
+**Only tested:** previews and their statuses, the rest of a list of records, traces, an edition's list
+of species, `is_in_force` and how corrections are shown, all by sending random drafts, filings,
+corrections and rulings to the server and comparing it with a slow model. So are refusing mistyped
+filters, paging, signing in, races among editors, reviewers and recorders, opening data from before
+there were corrections, and that filings survive crashes and are counted once, however late they're
+retried. The proofs assume that Stet's store works as it says, and cover the requests that don't panic.
 
 The records are held in memory, and totals read them all. With a million records and fifty editions,
 that took about 300 MB, and half a second to a second for each request. test/national_count.stet runs that size.
