@@ -171,25 +171,29 @@ logging in returns. Only editors and reviewers see a draft, in any of them.
   that aren't struck. Each line has just the birds of its own group. A line is marked ambiguous just
   when its group has several entries, and `ambiguous_birds` is the birds of those groups.
 - A record is selected and fitted to ranges by the date and region of its last correction, if it has one.
-- Carried to a later edition, a record's group has exactly the species that it fits by the splits'
-  regions and seasons, or after a merger by the name that it was filed under. Where a ruling stands, it
-  has just the species that the reviewer chose, and a later split of that one keeps each successor that
-  it fits. `ruled_in` and `ambiguous_since` name the right editions, and the choices that are worked out
-  for a reviewer are just the species that it fits.
-- Once a record has been through a merger, only a ruling can rule out a split's successor that has the
-  name that it was filed under.
-- A ruling never gives a record a species that it doesn't fit, or changes an earlier edition's count.
-  It stands only while its choice includes each species that it lists as `formerly`.
+- Under a later edition, a record's group has exactly the successors whose regions and seasons it fits,
+  or all of a split's successors if it fits none.
+- Once a record has been through a merger, a split also keeps a successor with exactly the name that it
+  was filed under, and only a ruling can rule that out. This doesn't protect a name that the record got
+  later, from a rename or a ruling.
+- Where a ruling stands, the group has just the species that the reviewer chose. Later editions carry
+  that on like any other species, so a merger and a new split can turn it into another.
+- A reviewer's choices are just the species of the group that the record would otherwise have. A ruling
+  never gives it any other species, or changes an earlier edition's count.
+- A ruling lists as `formerly` the species of the edition before that its choice came from. It stands only
+  while each of those still leads to that choice.
+- `ruled_in` is the latest edition so far under which a ruling stands, and `ambiguous_since` is the one
+  since which the record has been ambiguous without a break.
 - A ruling never decides more birds, or another date or region, than its record had at the version that
   it was made on.
 - Under an older edition, a record's group has exactly the species that its own came from, and lists
   apart those that were added later.
 - A season includes just the days from its first to its last, over the new year too.
 
-These stop at the functions that work out the answers. That each handler passes them the request's
-edition and selection is only tested. So are the text of a label, a line's count of `records`, the
-order of the lines, that `added_later` is in order and has no repeats, and that a ruling is saved with
-the right `formerly`.
+These proofs stop at the functions that work out the answers. Passing them the request's edition and
+filters, and copying a record's group into a reply, are only tested. So are the text of a label, a line's
+count of `records`, the order of the lines, that `added_later` is in order and has no repeats, and that a
+ruling is saved with the right `formerly`.
 
 **Proved of every route, and also checked on every write:**
 - No observation, correction, ruling, region or published edition is overwritten or removed, and no
@@ -208,22 +212,21 @@ tested. So is refusing names that differ only in case, a range with an unknown r
 an editor's stale revision, a ruling on some other group, and a correction that's stale or changes
 nothing.
 
-**Proved of the route for rulings:** it saves only if it's sent the revision that the edition has at
-that moment, or none under a published edition. The function that it saves by succeeds only if it's
-given each record's current version, or none for records that were never corrected. Which refusal the
-others get is only tested.
+**Proved about saving a ruling:** it's saved only if it names the edition's current revision, which may be
+left out under a published edition. The function that saves it also needs each record's current version,
+which may be left out if none of them was ever corrected. Which error a refused ruling gets is only tested.
 
 **Proved about what has changed:** `changed_at` is the latest time of a record's filing, its corrections,
 and its rulings and withdrawals under the editions that the caller sees. It's the same in every edition's
-list. A record passes a list's filters with `changed_since` just when it passes them without it and its
-`changed_at` is that time or later. Reading the query, passing on the caller's editions and gathering the
-records into pages are only tested.
+list. `changed_since` drops just the records whose `changed_at` is earlier, and changes nothing about the
+rest. Reading the query, passing on the caller's editions, gathering the records into pages, and showing
+the same time when a record is read by its id are only tested.
 
-**Proved about drafts:** starting or editing one makes no difference to the reply or the refusal of
-any GET of editions, records or traces, except for an editor or a reviewer. That covers the routes
-that src/privacy.stet lists. It trusts each handler to pass the real caller, and says nothing of
-timing. That writes don't give a draft away is only tested. So is hiding the rulings under it, beyond
-the proofs above about earlier counts and `changed_at`.
+**Proved about drafts:** unless you're an editor or a reviewer, starting or editing a draft makes no
+difference to what you get from any GET of editions, records or traces, even to an error. That covers the
+routes that src/privacy.stet lists. It trusts each handler to pass the real caller, and says nothing of
+timing. A ruling under a draft changes no published edition's counts, and no `changed_at` that a volunteer
+sees. Hiding the ruling itself is only tested, and so is that writes don't give a draft away.
 
 **Only tested:** previews and their statuses, the rest of a list of records, traces, an edition's list
 of species, `is_in_force` and how corrections are shown, all by sending random drafts, filings,
