@@ -49,3 +49,51 @@ I saw each of these. None breaks today's rules, but each could hurt a user. The 
 - Anyone can take a departed reviewer's name, which is all that their rulings bear.
 - Publishing shows volunteers the rulings, reasons and names of a proposal that was dropped.
 - The 17th correction of 1,000 records, each time with the longest reason, gets 413.
+
+## 2027-01-08, at 503ece3
+**One bug found, which only a large count would meet.** I found no wrong count and no lost data. I read the
+code, and tried on the built server what the review above didn't:
+- Data saved by three earlier builds, upgraded at once and in turn, with rulings, keys and dates before 1800.
+  Only rule 11's records moved, and each `changed_at` was right. Going back past corrections was refused.
+- Corrections racing with rulings and reads, and kills during requests about 1,000 records.
+- A data file that couldn't grow, and full memory, each followed by a restart.
+- Odd idempotency keys and cursors, repeated JSON fields, null ranges, and broken numbers and text.
+- Drafts edited after a ruling, rulings under two editions, and a split that's merged and made again.
+- Up to ten million records, in 60 regions and in 3,000.
+
+### Bug: with thousands of regions, totals and previews time out
+**Input.** Add 3,000 regions, r0000 to r2999, as a count by county would have. Publish edition 1 with Wren, and
+file 1,000 records of 1 Wren in each region. Publish edition 2, which splits it into Pacific Wren (one range
+that lists r0000 to r1999) and Winter Wren (r1000 to r2999). Then `GET /editions/2/totals`.
+
+**Right answer.** A million birds for each successor and a million for their group, within a few seconds.
+SPEC.md lets volunteers view a national count's totals under any edition, and nothing limits the regions.
+
+**What happened.** 504 `unavailable` after 30 s, on an idle server. Edition 1's totals took 0.4 s. With half
+of the records, edition 2's were right, but took 26 s.
+
+It also happens with 1,000 equally common species, of which 20 editions split ten each. As above, each
+successor lists two thirds of the regions. These are the totals of the last edition:
+
+| Records | 60 regions | 3,000 regions |
+|-|-|-|
+| 1 million | 0.4 s | 5.7 s |
+| 5 million | 1.9 s | 25 s |
+| 5 million, with 16 readers at once | All answered in 12 s | All got 504 |
+| 10 million | 4.1 s | 504, as did the preview and `status=ruled` |
+
+A restart doesn't help, and a published split can't be taken back. Asking for a decade at a time still works.
+
+### For the owner to decide
+I saw each of these too. None breaks today's rules.
+1. **A ruling can settle a split that its reviewer never saw.** A record is Pacific / Winter. A draft splits
+   Winter into Winter and Aleutian, and the reviewer rules Pacific. The editor then splits Pacific into Pacific
+   and Aleutian instead. The ruling stands, though nobody has chosen between those two halves. Should it lapse?
+2. **A ruling can lapse in favor of a species that its reviewer rejected, and no preview shows it.** A record
+   is ruled Kite under a draft, whose ranges are then edited so that only Black Kite fits. It's a certain Black
+   Kite, and is neither `ambiguous` nor `ruled`. A new ruling under an earlier edition can do the same, even
+   after publication. Should there be a list of lapsed rulings?
+3. **A bad `from` gets the first page, with 200.** That goes for a cursor that's cut short, and for a record's
+   id. A client that adds up pages would count those records twice. Should it get 400?
+4. **A recorder gets 100,000 idempotency keys a day.** An import that files one record under each key then gets
+   429, and is told to wait for up to a day. README.md recommends keys, and doesn't give this limit.
