@@ -1,10 +1,7 @@
 # Notes
 
 ## Open questions
-- Should publishing a draft count as a change to the records that were ruled on under it? Rule 6 hides
-  those rulings from a volunteer's `changed_at` until then. They then count at their `made_at`, since a
-  new edition isn't a change. So `changed_since` can miss them, and README.md says to fetch everything
-  after each new edition.
+None.
 
 ## Rules that must always hold
 1. Every edition has the same total: the current counts of the records that aren't struck.
@@ -74,3 +71,5 @@
 - `changed_at` is the latest time in the record's history that the caller may see, so it doesn't go back
   if the server's clock does.
 - `changed_since` takes any RFC 3339 time, even with an offset or in the future, to the microsecond.
+- Publishing a draft isn't a change to the records that were ruled on under it. Their rulings count at
+  their `made_at`.
