@@ -86,11 +86,14 @@ pub fn History.restate(self, record: Record, edition: Int) -> Restated {
     }
   }
 
-  // Once a record has been through a merger, only a reviewer can rule out a split's successor that
-  // has the name that it was filed under.
-  claim if lineage.has_merged(@editions, record, edition - 1)
-      and lineage.splits_off_filed_name(@editions, record, edition) {
-    result.group.species.has(record.observation.species) or result.ruled_in == edition
+  // Only a reviewer can rule out a split's successor with a name that the record's observer or a
+  // standing ruling gave it before a merger.
+  claim every given_in: Int {
+    if lineage.given_name(@editions, record, given_in) is some(name)
+        and lineage.has_merged_since(@editions, record, given_in, edition - 1)
+        and lineage.splits_off(@editions, record, edition, name) {
+      result.group.species.has(name) or result.ruled_in == edition
+    }
   }
 
   // Not even a ruling gives it a species that it doesn't fit.

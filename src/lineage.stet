@@ -170,6 +170,20 @@ pub spec fn counts_as(editions: [Edition], record: Record, edition: Int, name: T
   name == chosen
 }
 
+// The name that the record was given under this edition, by its observer or a standing ruling.
+pub spec fn given_name(editions: [Edition], record: Record, edition: Int) -> Text? {
+  if edition == record.observation.edition { return record.observation.species }
+  decided(editions, record, edition)
+}
+
+// Whether an edition after `since`, up to this one, has merged a species of the record's group.
+pub spec fn has_merged_since(editions: [Edition], record: Record, since: Int, edition: Int) -> Bool {
+  if edition <= since or not 1 <= edition <= editions.size { return false }
+  has_merged_since(editions, record, since, edition - 1) or any was: Text {
+    counts_as(editions, record, edition - 1, was) and merges(editions[edition - 1].changes, was)
+  }
+}
+
 // Whether an edition after the record's own, up to this one, has merged a species of its group.
 pub spec fn has_merged(editions: [Edition], record: Record, edition: Int) -> Bool {
   decreases (max(edition, 0), 0)
@@ -180,13 +194,13 @@ pub spec fn has_merged(editions: [Edition], record: Record, edition: Int) -> Boo
   }
 }
 
-// Whether this edition splits a species of the record's group, and has a successor to it with the
-// name that the record was filed under.
-pub spec fn splits_off_filed_name(editions: [Edition], record: Record, edition: Int) -> Bool {
+// Whether this edition splits a species of the record's group, and has a successor to it with this
+// name.
+pub spec fn splits_off(editions: [Edition], record: Record, edition: Int, name: Text) -> Bool {
   1 <= edition <= editions.size and any was: Text {
     counts_as(editions, record, edition - 1, was)
       and change_replacing(editions[edition - 1].changes, was) is some(:split(split))
-      and any successor in split.into { successor.name == record.observation.species }
+      and any successor in split.into { successor.name == name }
   }
 }
 

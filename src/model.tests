@@ -190,13 +190,28 @@ fn model_fits(successor: Successor, seen: Observation) -> Bool {
   successor.ranges.size == 0
 }
 
-// Returns whether a species of the record's group was merged between its own edition and this one.
-fn model_merged_before(made: [Edition], record: Record, edition: Int) -> Bool {
-  for number in record.observation.edition + 1..edition {
+// Returns whether a species of the record's group was merged after one edition and before another.
+fn model_merged_between(made: [Edition], record: Record, after: Int, before: Int) -> Bool {
+  for number in after + 1..before {
     for change in made[number - 1].changes {
       :merge(merger) = change else continue
       if model_group(made, record, number - 1).0.any(name => merger.from.has(name)) { return true }
     }
+  }
+
+  false
+}
+
+// Returns whether a split in this edition has to keep a successor with this name.
+fn model_protects(made: [Edition], record: Record, edition: Int, name: Text) -> Bool {
+  for number in record.observation.edition..edition {
+    given = if number == record.observation.edition {
+      record.observation.species
+    } else {
+      model_decision(made, record, number) else continue
+    }
+
+    if given == name and model_merged_between(made, record, number, edition) { return true }
   }
 
   false
@@ -210,10 +225,10 @@ fn model_becomes(made: [Edition], record: Record, edition: Int, was: Text, now: 
       :rename(rename) if rename.from == was => return rename.to == now
       :merge(merger) if merger.from.has(was) => return merger.to == now
       :split(split) if split.from == was => {
-        is_filed_name = now == seen.species and split.into.any(it => it.name == now)
-        if is_filed_name and model_merged_before(made, record, edition) { return true }
-        fits_none = not split.into.any(it => model_fits(it, seen))
-        return split.into.any(it => it.name == now and (fits_none or model_fits(it, seen)))
+        successor = split.into.first_where(it => it.name == now) else return false
+        return model_fits(successor, seen)
+          or not split.into.any(it => model_fits(it, seen))
+          or model_protects(made, record, edition, now)
       }
       else => {}
     }
@@ -390,6 +405,43 @@ test "records and totals agree with the model under every edition" (seed: u64) {
       selected = filed.filter(record => model_selects(selection, record))
       expect totals.totals(state.records, history, selection, edition)
         == model_totals(made, selected, edition)
+    }
+  }
+}
+
+// No edition lists more than four species, so the same ones are changed again and again.
+fn random_upheavals(edit rng: random.Rng) -> List<Edition> {
+  var made: List<Edition> = [
+    Edition { title: "T", changes: [:add(Addition { species: ["Crow", "Jay"] })] },
+  ]
+  while made.size < 7 {
+    changes = random_changes(edit rng, made)
+    next = made + [Edition { title: "T", changes }]
+    if not changes.is_empty() and editions.species_of(next).size <= 4 { made = next }
+  }
+
+  made
+}
+
+// The test above seldom draws a ruling that's followed by a merger and then a split.
+test "records agree with the model through many mergers, splits and rulings" (seed: u64) {
+  var rng = random.new(seed)
+  made = random_upheavals(edit rng)
+  history = History(made)
+  for _ in 0..20 {
+    observation = random_observation(edit rng, made[..2])
+    var record = Record { observation, filed_by: "recorder", filed_at: Moment.epoch() }
+    for edition in observation.edition + 1..=made.size {
+      among = model_choices(made, record, edition)
+      expect history.choices(record, edition) == among
+      if among.size < 2 or rng.below(3) == 0 { continue }
+
+      species = pick(edit rng, among)
+      formerly = model_formerly(made, record, edition, species)
+      expect history.formerly(record, edition, species) == formerly
+      decision = Decision { species, among, formerly }
+      made_at = Moment.epoch()
+      record.rulings.push(Ruling { edition, decision, reason: "R", reviewer: "R", made_at })
     }
   }
 }
