@@ -15,8 +15,8 @@ None.
 8. A ruling bears its author's name, and a record keeps the id of whoever filed it.
 9. An edition changes only species of the one before, and never gives two species the same name.
 10. A recorder's `idempotency-key` files its records just once, however late it's sent again.
-11. Once a record has been through a merger, a split of its species never rules out, by ranges alone, a
-    successor with the name that it was filed under.
+11. Ranges alone never rule out a name that an observer or a standing ruling gave a record before a
+    merger.
 12. A ruling under a draft is saved only against the revision that its reviewer named.
 13. No new record is dated before 1800-01-01, and no correction moves a date there.
 14. Only a recorder corrects a record. A correction bears their name and its time, and is never changed
@@ -39,7 +39,8 @@ None.
   those that it was merged from, and a species that was added later gets a line of its own that says
   so. Reviewers can't rule on these groups.
 - A merger counts for rule 11 if it takes in a species of the record's group, as the rulings under
-  earlier editions leave that. It counts from the next edition on, and no later ruling ends that.
+  earlier editions leave that. It counts from the next edition on, and no later ruling ends that. It
+  doesn't protect the name of a ruling under its own edition.
 - Publishing doesn't wait for the reviewers. What they haven't decided stays in its group.
 - A reviewer rules only on an ambiguous record, and chooses one species of its group for all of its
   birds. So they can't overrule a range, even for a vagrant with a photograph.

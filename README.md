@@ -112,6 +112,8 @@ logging in returns. Only editors and reviewers see a draft, in any of them.
   ranges give. An old name needn't have its old limits, so the name isn't restored by itself: a Bullock's
   Oriole from where only the Baltimore is now found counts as "Baltimore Oriole / Bullock's Oriole".
   Reviewers can find such records by `filed_as`, with `status=ambiguous`.
+- While a ruling stands, its chosen name is protected in the same way, by a merger in an edition after
+  the ruling's. A name that came from ranges alone isn't.
 - Send a ruling with the edition's `revision`, as the reviewer read it. Under a draft, one without it
   gets 400, and under a published edition it may be left out. Any other revision gets 409
   `stale_revision`, and nothing is saved. Read the revision before the records that you rule on.

@@ -34,14 +34,15 @@ pub fn History.new(editions: [Edition]) -> History {
 pub fn History.last_edition(self) -> Int { @steps.size }
 
 // How a record counts under one edition. `ambiguous_since` is the edition whose split made it
-// ambiguous, if one did, and `ruled_in` is that of the last ruling that this rests on. `is_merged`
-// says whether it has been through a merger since it was filed, which matters to later splits.
-pub data Restated {
-  group: Group,
-  ambiguous_since: Int? = none,
-  ruled_in: Int? = none,
-  is_merged: Bool = false,
-}
+// ambiguous, if one did, and `ruled_in` is that of the last ruling that this rests on.
+pub data Restated { group: Group, ambiguous_since: Int? = none, ruled_in: Int? = none }
+
+// The names that a record's observer and its standing rulings have given it so far. Those that it
+// had before a merger are `protected`, so a later split keeps any successor that has one.
+data Names { given: List<Text>, protected: List<Text> = [] }
+
+// A record under one edition, with the names that the next edition has to keep.
+data Carried { restated: Restated, protected: List<Text> }
 
 pub fn History.restate(self, record: Record, edition: Int) -> Restated {
   require 1 <= edition <= @last_edition(), 1 <= record.observation.edition <= @last_edition()
@@ -61,7 +62,6 @@ pub fn History.restate(self, record: Record, edition: Int) -> Restated {
   claim lineage.is_ascending(result.group.species)
   claim result.ruled_in == lineage.ruled_in(@editions, record, edition)
   claim result.ambiguous_since == lineage.ambiguous_since(@editions, record, edition)
-  claim result.is_merged == lineage.has_merged(@editions, record, edition)
 
   // A record's group has every species that it fits, unless a reviewer has decided it.
   claim if edition >= record.observation.edition and result.ruled_in is none {
@@ -96,14 +96,19 @@ pub fn History.restate(self, record: Record, edition: Int) -> Restated {
     }
   }
 
-  // Not even a ruling gives it a species that it doesn't fit.
-  claim if edition >= record.observation.edition {
+  // Not even a ruling gives it a species that it doesn't fit, unless that has a protected name.
+  claim if edition > record.observation.edition {
+    every name in result.group.species { lineage.fits(@editions, record, edition, name) }
+  }
+
+  claim if edition >= record.observation.edition
+      and lineage.protects_only_filed_name(@editions, record, edition - 1) {
     every name in result.group.species {
       lineage.allows(@editions, lineage.current(record), edition, name)
     }
   }
 
-  if edition >= record.observation.edition { return @carry_forward(record, edition) }
+  if edition >= record.observation.edition { return @carry_forward(record, edition).restated }
 
   Restated { group: @carry_back(record.observation, edition) }
 }
@@ -131,35 +136,41 @@ spec fn History.is_older_group(self, seen: Observation, edition: Int, group: Gro
     }
 }
 
-fn History.carry_forward(self, record: Record, edition: Int) -> Restated {
+fn History.carry_forward(self, record: Record, edition: Int) -> Carried {
   require 1 <= record.observation.edition <= edition <= @last_edition()
-  claim result.group.added_later.is_empty() and lineage.is_ascending(result.group.species)
+  claim result.restated.group.added_later.is_empty()
+  claim lineage.is_ascending(result.restated.group.species)
   claim every name: Text {
-    result.group.species.has(name) == lineage.counts_as(@editions, record, edition, name)
+    result.restated.group.species.has(name) == lineage.counts_as(@editions, record, edition, name)
   }
 
-  claim result.ruled_in == lineage.ruled_in(@editions, record, edition)
-  claim result.ambiguous_since == lineage.ambiguous_since(@editions, record, edition)
-  claim result.is_merged == lineage.has_merged(@editions, record, edition)
-  claim if result.ruled_in is none {
+  claim result.restated.ruled_in == lineage.ruled_in(@editions, record, edition)
+  claim result.restated.ambiguous_since == lineage.ambiguous_since(@editions, record, edition)
+  claim every name: Text {
+    result.protected.has(name) == lineage.protects(@editions, record, edition, name)
+  }
+
+  claim if result.restated.ruled_in is none {
     every name: Text {
       if lineage.allows(@editions, lineage.current(record), edition, name) {
-        result.group.species.has(name)
+        result.restated.group.species.has(name)
       }
     }
   }
 
-  claim if result.ruled_in is some(number) {
+  claim if result.restated.ruled_in is some(number) {
     number <= edition and lineage.last_decision(record, number) is not none
   }
 
-  claim every name in result.group.species {
-    lineage.allows(@editions, lineage.current(record), edition, name)
+  claim if lineage.protects_only_filed_name(@editions, record, edition - 1) {
+    every name in result.restated.group.species {
+      lineage.allows(@editions, lineage.current(record), edition, name)
+    }
   }
 
   seen = record.current()
   var species: List<Text> = [seen.species], ambiguous_since: Int? = none, ruled_in: Int? = none
-  var is_merged = false
+  var names = Names { given: [seen.species] }
   for at in seen.edition..edition {
     invariant lineage.is_ascending(species)
     invariant every name: Text {
@@ -169,23 +180,25 @@ fn History.carry_forward(self, record: Record, edition: Int) -> Restated {
     invariant if ruled_in is some(last) { last <= at }
     invariant ruled_in == lineage.ruled_in(@editions, record, at)
     invariant ambiguous_since == lineage.ambiguous_since(@editions, record, at)
-    invariant is_merged == lineage.has_merged(@editions, record, at)
-    invariant every name in species { lineage.allows(@editions, seen, at, name) }
-    invariant if is_merged { lineage.allows_merger(@editions, seen, at) }
-    invariant if ruled_in is none { is_merged == lineage.allows_merger(@editions, seen, at) }
+    invariant every name: Text {
+      names.protected.has(name) == lineage.protects(@editions, record, at, name)
+    }
 
+    // A merger only protects names from the next edition on, so they're carried last.
     (step, number) = (@steps[at], at + 1)
-    was_merged = is_merged  // A merger doesn't count for a split in the same edition.
+    ruled = rulings.covering(record, number)
+    is_as_meant = ruled is some(made) and step.keeps_meaning(made, seen, names.protected)
     if species.any(name => step.successors.has(name)) {
-      is_merged = was_merged or species.any(name => step.merged.has(name))
-      species = step.carry(species, seen, was_merged)
+      carried = step.carry(species, seen, names.protected)
+      step.carry_names(species, edit names)
+      species = carried
     }
 
     proof settles_as_decided(@editions, record, number, species)
-    if rulings.settling(record, number, species) is some(decision)
-        and step.keeps_meaning(decision, seen, was_merged) {
+    if ruled is some(decision) and is_as_meant and decision.settles(species) {
       species = [decision.species]
       ruled_in = number
+      names.given.push_unique(decision.species)
     }
 
     prove every name: Text {
@@ -196,7 +209,8 @@ fn History.carry_forward(self, record: Record, edition: Int) -> Restated {
     ambiguous_since = if species.size > 1 { ambiguous_since else number } else { none }
   }
 
-  Restated { group: Group { species }, ambiguous_since, ruled_in, is_merged }
+  restated = Restated { group: Group { species }, ambiguous_since, ruled_in }
+  Carried { restated, protected: names.protected }
 }
 
 // Returns the species that a reviewer may choose from under this edition, whether or not one has
@@ -211,22 +225,21 @@ pub fn History.choices(self, record: Record, edition: Int) -> List<Text> {
 
   seen = record.current()
   if edition <= seen.edition { return [] }
-  earlier = @restate(record, edition - 1)
-  @steps[edition - 1].carry(earlier.group.species, seen, earlier.is_merged)
+  earlier = @carry_forward(record, edition - 1)
+  @steps[edition - 1].carry(earlier.restated.group.species, seen, earlier.protected)
 }
 
 // Returns what choosing this species would say about the record, as species of the edition before.
 pub fn History.formerly(self, record: Record, edition: Int, chosen: Text) -> List<Text> {
   require 1 <= record.observation.edition < edition <= @last_edition()
-
-  spec seen = lineage.current(record)
-  spec is_merged = lineage.has_merged(@editions, record, edition - 1)
   claim every was: Text {
     result.has(was)
       == (lineage.counts_as(@editions, record, edition - 1, was)
-        and lineage.becomes(@editions[edition - 1].changes, was, chosen, seen, is_merged))
+        and lineage.leads(@editions, record, edition, was, chosen))
   }
 
-  (earlier, step) = (@restate(record, edition - 1), @steps[edition - 1])
-  earlier.group.species.filter(was => step.leads(was, chosen, record.current(), earlier.is_merged))
+  (earlier, step) = (@carry_forward(record, edition - 1), @steps[edition - 1])
+  earlier.restated.group.species.filter(
+    was => step.leads(was, chosen, record.current(), earlier.protected)
+  )
 }

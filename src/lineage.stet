@@ -31,28 +31,27 @@ pub spec fn replaces(change: Change, name: Text) -> Bool {
   }
 }
 
-// A bird that's outside every successor's range could be any of them. If its species has been
-// merged since it was filed, it could also be the one with the name that its observer used.
+// A bird that's outside every successor's range could be any of them. Ranges don't rule out a name
+// that's protected.
 pub spec fn is_candidate(
   successors: [Successor],
   name: Text,
   seen: Sighting,
-  is_merged: Bool,
+  is_protected: Bool,
 ) -> Bool {
   fits_none = every successor in successors { not successor.is_found_at(seen.region, seen.date) }
-  is_kept = is_merged and name == seen.species
   any successor in successors {
     successor.name == name
-      and (fits_none or is_kept or successor.is_found_at(seen.region, seen.date))
+      and (fits_none or is_protected or successor.is_found_at(seen.region, seen.date))
   }
 }
 
-pub spec fn leads_to(change: Change, now: Text, seen: Sighting, is_merged: Bool) -> Bool {
+pub spec fn leads_to(change: Change, now: Text, seen: Sighting, is_protected: Bool) -> Bool {
   match change {
     :add(_) => false
     :rename(rename) => rename.to == now
     :merge(merger) => merger.to == now
-    :split(split) => is_candidate(split.into, now, seen, is_merged)
+    :split(split) => is_candidate(split.into, now, seen, is_protected)
   }
 }
 
@@ -63,28 +62,30 @@ pub spec fn change_replacing(changes: [Change], name: Text) -> Change? {
 }
 
 // Whether a bird that was of the species `was` before these changes may be of `now` after them.
+// `is_protected` says whether the name `now` is.
 pub spec fn becomes(
   changes: [Change],
   was: Text,
   now: Text,
   seen: Sighting,
-  is_merged: Bool,
+  is_protected: Bool,
 ) -> Bool {
   change = change_replacing(changes, was) else return now == was
-  leads_to(change, now, seen, is_merged)
+  leads_to(change, now, seen, is_protected)
 }
 
 pub spec fn merges(changes: [Change], name: Text) -> Bool {
   any change in changes { change is :merge(_) and replaces(change, name) }
 }
 
-// Whether the editions' changes alone, with no ruling, allow that the bird was of this species.
+// Whether the editions' changes allow that the bird was of this species, if there's no ruling and
+// only its filed name is ever protected.
 pub spec fn allows(editions: [Edition], seen: Sighting, edition: Int, name: Text) -> Bool {
   if edition <= seen.edition or not 1 <= edition <= editions.size { return name == seen.species }
-  is_merged = allows_merger(editions, seen, edition - 1)
+  is_protected = name == seen.species and allows_merger(editions, seen, edition - 1)
   any was: Text {
     allows(editions, seen, edition - 1, was)
-      and becomes(editions[edition - 1].changes, was, name, seen, is_merged)
+      and becomes(editions[edition - 1].changes, was, name, seen, is_protected)
   }
 }
 
@@ -116,33 +117,42 @@ pub spec fn last_decision(record: Record, edition: Int) -> Decision? {
   if reviewer_saw(record, ruling) { ruling.decision } else { none }
 }
 
-// Whether the record fits this species, given the rulings under earlier editions but not this one.
-pub spec fn fits(editions: [Edition], record: Record, edition: Int, name: Text) -> Bool {
+// Whether the record would be of `now` under this edition, or might be, if it was of `was` under
+// the one before.
+pub spec fn leads(editions: [Edition], record: Record, edition: Int, was: Text, now: Text) -> Bool {
   decreases (max(edition, 0), 0)
 
-  seen = current(record)
-  if edition <= seen.edition or not 1 <= edition <= editions.size { return false }
-  is_merged = has_merged(editions, record, edition - 1)
+  if not 1 <= edition <= editions.size { return false }
+  is_protected = protects(editions, record, edition - 1, now)
+  becomes(editions[edition - 1].changes, was, now, current(record), is_protected)
+}
+
+// Whether the record fits this species, given the rulings under earlier editions but not this one.
+pub spec fn fits(editions: [Edition], record: Record, edition: Int, name: Text) -> Bool {
+  decreases (max(edition, 0), 1)
+
+  if edition <= record.observation.edition or not 1 <= edition <= editions.size { return false }
   any was: Text {
-    counts_as(editions, record, edition - 1, was)
-      and becomes(editions[edition - 1].changes, was, name, seen, is_merged)
+    counts_as(editions, record, edition - 1, was) and leads(editions, record, edition, was, name)
   }
 }
 
 // Whether each older species that the reviewer's choice allowed for still leads to that choice.
 pub spec fn keeps_meaning(
-  changes: [Change],
+  editions: [Edition],
+  record: Record,
+  edition: Int,
   decision: Decision,
-  seen: Sighting,
-  is_merged: Bool,
 ) -> Bool {
-  every was in decision.formerly { becomes(changes, was, decision.species, seen, is_merged) }
+  decreases (max(edition, 0), 1)
+
+  every was in decision.formerly { leads(editions, record, edition, was, decision.species) }
 }
 
 // The species that a reviewer chose under this edition. Their decision stands if the record fits
 // that species and another, they considered each one that it fits, and the name means what it did.
 pub spec fn decided(editions: [Edition], record: Record, edition: Int) -> Text? {
-  decreases (max(edition, 0), 1)
+  decreases (max(edition, 0), 2)
 
   decision = try last_decision(record, edition)
   is_possible = fits(editions, record, edition, decision.species)
@@ -154,16 +164,14 @@ pub spec fn decided(editions: [Edition], record: Record, edition: Int) -> Text? 
     if fits(editions, record, edition, name) { decision.among.has(name) }
   }
 
-  is_merged = has_merged(editions, record, edition - 1)
-  is_as_meant = 1 <= edition <= editions.size
-    and keeps_meaning(editions[edition - 1].changes, decision, current(record), is_merged)
+  is_as_meant = keeps_meaning(editions, record, edition, decision)
   if is_possible and is_in_doubt and is_covered and is_as_meant { decision.species } else { none }
 }
 
 // Whether this species is in the record's group, under the edition that it was filed under or a
 // later one.
 pub spec fn counts_as(editions: [Edition], record: Record, edition: Int, name: Text) -> Bool {
-  decreases (max(edition, 0), 2)
+  decreases (max(edition, 0), 3)
 
   if edition <= record.observation.edition { return name == record.observation.species }
   chosen = decided(editions, record, edition) else return fits(editions, record, edition, name)
@@ -172,25 +180,41 @@ pub spec fn counts_as(editions: [Edition], record: Record, edition: Int, name: T
 
 // The name that the record was given under this edition, by its observer or a standing ruling.
 pub spec fn given_name(editions: [Edition], record: Record, edition: Int) -> Text? {
+  decreases (max(edition, 0), 3)
+
   if edition == record.observation.edition { return record.observation.species }
   decided(editions, record, edition)
 }
 
 // Whether an edition after `since`, up to this one, has merged a species of the record's group.
-pub spec fn has_merged_since(editions: [Edition], record: Record, since: Int, edition: Int) -> Bool {
+pub spec fn has_merged_since(
+  editions: [Edition],
+  record: Record,
+  since: Int,
+  edition: Int,
+) -> Bool {
+  decreases (max(edition, 0), 0)
+
   if edition <= since or not 1 <= edition <= editions.size { return false }
   has_merged_since(editions, record, since, edition - 1) or any was: Text {
     counts_as(editions, record, edition - 1, was) and merges(editions[edition - 1].changes, was)
   }
 }
 
-// Whether an edition after the record's own, up to this one, has merged a species of its group.
-pub spec fn has_merged(editions: [Edition], record: Record, edition: Int) -> Bool {
-  decreases (max(edition, 0), 0)
+// Whether the splits after this edition have to keep a successor with this name, because the record
+// was given it before a merger.
+pub spec fn protects(editions: [Edition], record: Record, edition: Int, name: Text) -> Bool {
+  decreases (max(edition, 0), 4)
 
-  if edition <= record.observation.edition or not 1 <= edition <= editions.size { return false }
-  has_merged(editions, record, edition - 1) or any was: Text {
-    counts_as(editions, record, edition - 1, was) and merges(editions[edition - 1].changes, was)
+  any given_in in 1..edition {
+    given_name(editions, record, given_in) == name
+      and has_merged_since(editions, record, given_in, edition)
+  }
+}
+
+pub spec fn protects_only_filed_name(editions: [Edition], record: Record, edition: Int) -> Bool {
+  every name: Text {
+    if protects(editions, record, edition, name) { name == record.observation.species }
   }
 }
 

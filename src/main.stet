@@ -14,7 +14,7 @@
 // 9. An edition's changes fit the one before: `State.rules`, and the claims on
 //    `checklist.check_changes`.
 // 10. A key files its records once: `receipts.use_key`, whose receipts `State.rules` keeps.
-// 11. After a merger, ranges don't rule out the filed name: the claims on `History.restate`.
+// 11. After a merger, ranges don't rule out a given name: the claims on `History.restate`.
 // 12. A ruling under a draft names its revision: the claim in `review.make_rulings`.
 // 13. No filing or correction gives a date before 1800: `State.rules`.
 // 14. Corrections are recorders', signed and never erased: `State.rules`.

@@ -43,15 +43,10 @@ pub fn latest(rulings: [Ruling], edition: Int) -> Int? {
   rulings.find_last_where(ruling => ruling.edition == edition)
 }
 
-// Returns the decision under this edition, if it still covers the record and settles this group.
-pub fn settling(record: Record, edition: Int, group: [Text]) -> Decision? {
-  claim if lineage.last_decision(record, edition) is some(decision) and decision.settles(group) {
-    result == decision
-  } else {
-    result is none
-  }
+// Returns the decision under this edition, if it still covers the record.
+pub fn covering(record: Record, edition: Int) -> Decision? {
+  claim result == lineage.last_decision(record, edition)
 
   ruling = record.rulings[try latest(record.rulings, edition)]
-  decision = try ruling.decision
-  if ruling.covers(record) and decision.settles(group) { decision } else { none }
+  if ruling.covers(record) { ruling.decision } else { none }
 }

@@ -104,10 +104,12 @@ fn add_predecessors(edit predecessors: Map<Text, List<Text>>, change: Change) {
 }
 
 // Returns the species that a bird of any of `species`, seen there and then, may be after this step.
-// `is_merged` says whether an earlier step has taken its record through a merger.
-fn Step.carry(self, species: [Text], seen: Sighting, is_merged: Bool) -> List<Text> {
+// `protected` has the names that earlier steps have protected for its record.
+fn Step.carry(self, species: [Text], seen: Sighting, protected: [Text]) -> List<Text> {
   claim every now: Text {
-    result.has(now) == any was in species { lineage.becomes(@changes, was, now, seen, is_merged) }
+    result.has(now) == any was in species {
+      lineage.becomes(@changes, was, now, seen, protected.has(now))
+    }
   }
 
   claim lineage.is_ascending(result)
@@ -115,12 +117,13 @@ fn Step.carry(self, species: [Text], seen: Sighting, is_merged: Bool) -> List<Te
   var carried = List<Text>()
   for at, name in species {
     invariant every now: Text {
-      carried.has(now)
-        == any was in species[..at] { lineage.becomes(@changes, was, now, seen, is_merged) }
+      carried.has(now) == any was in species[..at] {
+        lineage.becomes(@changes, was, now, seen, protected.has(now))
+      }
     }
 
     if @successors.get(name) is some(successors) {
-      carried.append(candidates(successors, seen, is_merged))
+      carried.append(candidates(successors, seen, protected))
     } else {
       carried.push(name)
     }
@@ -131,31 +134,41 @@ fn Step.carry(self, species: [Text], seen: Sighting, is_merged: Bool) -> List<Te
   carried
 }
 
-// Whether a bird of the species `was` may be of `now` after this step.
-fn Step.leads(self, was: Text, now: Text, seen: Sighting, is_merged: Bool) -> Bool {
-  claim result == lineage.becomes(@changes, was, now, seen, is_merged)
+// Takes a record's names through this step. `species` is its group before the step.
+fn Step.carry_names(self, species: [Text], edit names: Names) {
+  if species.any(name => @merged.has(name)) { names.protected = names.given }
+}
 
-  @carry([was], seen, is_merged).has(now)
+// Whether a bird of the species `was` may be of `now` after this step.
+fn Step.leads(self, was: Text, now: Text, seen: Sighting, protected: [Text]) -> Bool {
+  claim result == lineage.becomes(@changes, was, now, seen, protected.has(now))
+
+  @carry([was], seen, protected).has(now)
 }
 
 // Whether the chosen species still has all of the birds that the reviewer meant by it.
-fn Step.keeps_meaning(self, decision: Decision, seen: Sighting, is_merged: Bool) -> Bool {
-  claim result == lineage.keeps_meaning(@changes, decision, seen, is_merged)
+fn Step.keeps_meaning(self, decision: Decision, seen: Sighting, protected: [Text]) -> Bool {
+  claim result == every was in decision.formerly {
+    lineage.becomes(@changes, was, decision.species, seen, protected.has(decision.species))
+  }
 
-  decision.formerly.all(was => @leads(was, decision.species, seen, is_merged))
+  decision.formerly.all(was => @leads(was, decision.species, seen, protected))
 }
 
-fn candidates(successors: [Successor], seen: Sighting, is_merged: Bool) -> List<Text> {
+fn candidates(successors: [Successor], seen: Sighting, protected: [Text]) -> List<Text> {
   claim every name: Text {
-    result.has(name) == lineage.is_candidate(successors, name, seen, is_merged)
+    result.has(name) == lineage.is_candidate(successors, name, seen, protected.has(name))
   }
 
   fitting = successors.filter(successor => successor.fits(seen.region, seen.date))
   if fitting.is_empty() { return successors.map(it => it.name) }
 
-  // The observer told this species apart before it was merged, so ranges alone can't rule it out.
+  // Someone told these species apart before they were merged, so ranges alone can't rule them out.
   var names: List<Text> = fitting.map(it => it.name)
-  if is_merged and successors.any(it => it.name == seen.species) { names.push(seen.species) }
+  for successor in successors {
+    if protected.has(successor.name) { names.push(successor.name) }
+  }
+
   names
 }
 

@@ -17,15 +17,9 @@ proof fn settles_as_decided(editions: [Edition], record: Record, edition: Int, g
     group.has(name) == lineage.fits(editions, record, edition, name)
   }
 
-  spec is_merged = lineage.has_merged(editions, record, edition - 1)
   claim if lineage.last_decision(record, edition) is some(decision)
       and decision.settles(group)
-      and lineage.keeps_meaning(
-        editions[edition - 1].changes,
-        decision,
-        lineage.current(record),
-        is_merged,
-      ) {
+      and lineage.keeps_meaning(editions, record, edition, decision) {
     lineage.decided(editions, record, edition) == decision.species
   } else {
     lineage.decided(editions, record, edition) is none

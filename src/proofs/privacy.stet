@@ -20,7 +20,11 @@ proof fn same_lineage(editions: [Edition], one: Record, other: Record, edition: 
       == lineage.counts_as(editions, other, edition, name)
   }
 
-  claim lineage.has_merged(editions, one, edition) == lineage.has_merged(editions, other, edition)
+  claim every name: Text {
+    lineage.protects(editions, one, edition, name)
+      == lineage.protects(editions, other, edition, name)
+  }
+
   claim lineage.ruled_in(editions, one, edition) == lineage.ruled_in(editions, other, edition)
   claim lineage.ambiguous_since(editions, one, edition)
     == lineage.ambiguous_since(editions, other, edition)
