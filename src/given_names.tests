@@ -2,7 +2,8 @@
 // merger.
 import json
 import server/scenarios { TestClient }
-import ./scenes { People, appointed, lines, rule, with_plains, withdraw }
+import ./main
+import ./scenes { People, appointed, lines, log_in, rule, with_plains, withdraw }
 
 with scenarios
 
@@ -85,5 +86,74 @@ test "a name that came from ranges alone isn't protected" {
     people.publish(merger)
     people.publish(second_split())
     expect [2, 4].map(edition => label(people.volunteer, id, edition)) == ["Bullock's", "Baltimore"]
+  })
+}
+
+const respelling = `{"type":"rename","from":"Bullocks","to":"Bullock's"}`
+
+// Returns the label under edition 4 of each record from the east, in the order that they were
+// filed.
+fn eastern_labels(reader: TestClient) -> List<Text> {
+  page = reader.get("/editions/4/records?region=east")
+  List.filled_by(page.int_at("records.size"), i => page.text_at("records.{i}.restated.label"))
+}
+
+test "a rename before a merger protects both spellings of the filed name" {
+  (spelling, expected) = each(
+    ("Bullock's", "Baltimore / Bullock's, Baltimore / Bullock's, Baltimore"),
+    ("Bullocks", "Baltimore / Bullocks, Baltimore, Baltimore"),
+  )
+  with_plains(["Baltimore", "Bullocks"], people => {
+    people.publish(respelling)
+    people.publish(merger)
+    people.publish(second_split().replace("Bullock's", spelling))
+    for at, name in ["Bullocks", "Bullock's", "Northern"] { _ = file(people, at + 1, name, "east") }
+    expect eastern_labels(people.volunteer).join(", ") == expected
+  })
+}
+
+test "a rename before a merger protects the new spelling of a ruled name" {
+  with_plains(["Northern"], people => {
+    reviewer = appointed(people.admin, "plainsman", `{"reviews":["plains"]}`)
+    (ruled, unruled) =
+      (file(people, 1, "Northern", "plains"), file(people, 1, "Northern", "plains"))
+    people.publish(first_split().replace("Bullock's", "Bullocks"))
+    expect rule(reviewer, 2, [ruled], "Bullocks", ["Baltimore", "Bullocks"]).status() == 204
+    people.publish(respelling)
+    people.publish(merger)
+    people.publish(second_split())
+    expect (label(reviewer, ruled, 5), label(reviewer, unruled, 5)) == (either, "Baltimore")
+  })
+}
+
+// The last build that protected only the filed name saved this.
+// - Editions 1 to 4 rename, merge and split the Bullocks as above. A Bullocks, a Bullock's and a
+//   Northern were filed in the east.
+// - Edition 2 also splits Wren into Pacific and Winter, and a Wren was filed on the plains.
+// - Draft 5 splits Baltimore into Baltimore and Orchard, and Winter into Winter and Aleutian. Under
+//   it, the Bullocks was ruled a Baltimore, and the Wren a Pacific.
+const old_names: [(Str, [u8])] = embed "old_names/"
+
+pub fn with_old_names(scene: fn(TestClient)) {
+  settings: [Str] = ["DATA=.", "ADMIN_NAME=ann", "ADMIN_PASSWORD=ann password"]
+  scenarios.run(main.main, settings: settings, files: old_names, () => {
+    ann = log_in("ann")
+    path = "/members/{scenes.member_id(ann, "ann")}/duties"
+    expect ann.put(path, `{"is_editor":true}`).status() == 200
+    scene(ann)
+  })
+}
+
+test "the names of saved records are protected too, which doesn't count as a change to them" {
+  with_old_names(ann => {
+    expect eastern_labels(ann) == [either, either, "Baltimore"]
+
+    id = ann.get("/editions/4/records").text_at("records.0.id")
+    published = scenes.sign_up("volunteer").get("/records/{id}")
+    expect published.text_at("changed_at") == published.text_at("filed_at")
+
+    // Its reviewer wasn't offered the Bullock's.
+    expect label(ann, id, 5) == "Baltimore / Bullock's / Orchard"
+    expect ann.get("/records/{id}").json_at("rulings.0.is_in_force") == "false"
   })
 }
