@@ -87,12 +87,14 @@ pub fn History.restate(self, record: Record, edition: Int) -> Restated {
   }
 
   // Only a reviewer can rule out a split's successor with a name that the record's observer or a
-  // standing ruling gave it before a merger.
+  // standing ruling gave it before a merger, even if that's been renamed.
   claim every given_in: Int {
-    if lineage.given_name(@editions, record, given_in) is some(name)
-        and lineage.has_merged_since(@editions, record, given_in, edition - 1)
-        and lineage.splits_off(@editions, record, edition, name) {
-      result.group.species.has(name) or result.ruled_in == edition
+    every name: Text {
+      if lineage.bears(@editions, record, given_in, edition - 1, name)
+          and lineage.has_merged_since(@editions, record, given_in, edition - 1)
+          and lineage.splits_off(@editions, record, edition, name) {
+        result.group.species.has(name) or result.ruled_in == edition
+      }
     }
   }
 

@@ -78,6 +78,10 @@ pub spec fn merges(changes: [Change], name: Text) -> Bool {
   any change in changes { change is :merge(_) and replaces(change, name) }
 }
 
+pub spec fn renames(changes: [Change], was: Text, now: Text) -> Bool {
+  any change in changes { change is :rename(rename) and rename.from == was and rename.to == now }
+}
+
 // Whether the editions' changes allow that the bird was of this species, if there's no ruling and
 // only its filed name is ever protected.
 pub spec fn allows(editions: [Edition], seen: Sighting, edition: Int, name: Text) -> Bool {
@@ -184,6 +188,20 @@ pub spec fn given_name(editions: [Edition], record: Record, edition: Int) -> Tex
 
   if edition == record.observation.edition { return record.observation.species }
   decided(editions, record, edition)
+}
+
+// Whether this is the name that the record was given under edition `given_in`, or one that the
+// editions since, up to this one, have renamed that to in the record's group.
+pub spec fn bears(editions: [Edition], record: Record, given_in: Int, edition: Int, name: Text) -> Bool {
+  decreases (max(edition, 0), 4)
+
+  if edition < given_in or not 1 <= edition <= editions.size { return false }
+  if edition == given_in { return given_name(editions, record, edition) == name }
+  bears(editions, record, given_in, edition - 1, name) or any was: Text {
+    bears(editions, record, given_in, edition - 1, was)
+      and counts_as(editions, record, edition - 1, was)
+      and renames(editions[edition - 1].changes, was, name)
+  }
 }
 
 // Whether an edition after `since`, up to this one, has merged a species of the record's group.

@@ -202,6 +202,28 @@ fn model_merged_between(made: [Edition], record: Record, after: Int, before: Int
   false
 }
 
+// Returns a name, and those that it was renamed to in the record's group, after one edition and
+// before another.
+fn model_spellings(
+  made: [Edition],
+  record: Record,
+  name: Text,
+  after: Int,
+  before: Int,
+) -> List<Text> {
+  var spellings: List<Text> = [name]
+  for number in after + 1..before {
+    spellings += made[number - 1].changes.filter_map(change => {
+      :rename(rename) = change else return none
+      is_ours =
+        spellings.has(rename.from) and model_group(made, record, number - 1).0.has(rename.from)
+      if is_ours { Text(rename.to) } else { none }
+    })
+  }
+
+  spellings
+}
+
 // Returns whether a split in this edition has to keep a successor with this name.
 fn model_protects(made: [Edition], record: Record, edition: Int, name: Text) -> Bool {
   for number in record.observation.edition..edition {
@@ -211,7 +233,10 @@ fn model_protects(made: [Edition], record: Record, edition: Int, name: Text) -> 
       model_decision(made, record, number) else continue
     }
 
-    if given == name and model_merged_between(made, record, number, edition) { return true }
+    if model_spellings(made, record, given, number, edition).has(name)
+        and model_merged_between(made, record, number, edition) {
+      return true
+    }
   }
 
   false
@@ -409,22 +434,42 @@ test "records and totals agree with the model under every edition" (seed: u64) {
   }
 }
 
-// No edition lists more than four species, so the same ones are changed again and again.
+// Renames, merges or splits some of the listed species, and gives them one of just four names.
+fn random_upheaval(edit rng: random.Rng, listed: [Text]) -> Change {
+  (first, second, to) = (pick(edit rng, listed), pick(edit rng, listed), pick(edit rng, names[..4]))
+  match rng.below(3) {
+    0 => :rename(Rename { from: first, to })
+    1 => :merge(Merger { from: [first, second], to })
+    else => {
+      other = Successor { ..random_successor(edit rng), name: pick(edit rng, names[..4]) }
+      :split(Split {
+        from: first,
+        into: [Successor { ..random_successor(edit rng), name: to }, other],
+      })
+    }
+  }
+}
+
 fn random_upheavals(edit rng: random.Rng) -> List<Edition> {
   var made: List<Edition> = [
     Edition { title: "T", changes: [:add(Addition { species: ["Crow", "Jay"] })] },
   ]
-  while made.size < 7 {
-    changes = random_changes(edit rng, made)
-    next = made + [Edition { title: "T", changes }]
-    if not changes.is_empty() and editions.species_of(next).size <= 4 { made = next }
+  while made.size < 8 {
+    var changes = List<Change>()
+    listed = editions.species_of(made)
+    for _ in 0..4 {
+      more = changes + [random_upheaval(edit rng, listed.keys())]
+      if checklist.can_apply(listed, more) { changes = more }
+    }
+
+    if not changes.is_empty() { made.push(Edition { title: "T", changes }) }
   }
 
   made
 }
 
-// The test above seldom draws a ruling that's followed by a merger and then a split.
-test "records agree with the model through many mergers, splits and rulings" (seed: u64) {
+// The test above seldom draws a ruling or a rename that's followed by a merger and then a split.
+test "records agree with the model through many renames, mergers, splits and rulings" (seed: u64) {
   var rng = random.new(seed)
   made = random_upheavals(edit rng)
   history = History(made)
