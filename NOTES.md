@@ -16,7 +16,7 @@ None.
 9. An edition changes only species of the one before, and never gives two species the same name.
 10. A recorder's `idempotency-key` files its records just once, however late it's sent again.
 11. Ranges alone never rule out a name that an observer or a standing ruling gave a record before a
-    merger.
+    merger, even if it's been renamed.
 12. A ruling under a draft is saved only against the revision that its reviewer named.
 13. No new record is dated before 1800-01-01, and no correction moves a date there.
 14. Only a recorder corrects a record. A correction bears their name and its time, and is never changed

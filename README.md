@@ -114,6 +114,8 @@ logging in returns. Only editors and reviewers see a draft, in any of them.
   Reviewers can find such records by `filed_as`, with `status=ambiguous`.
 - While a ruling stands, its chosen name is protected in the same way, by a merger in an edition after
   the ruling's. A name that came from ranges alone isn't.
+- When an edition renames a species of a record's group that bears its filed or ruled name, the new name
+  is from then on protected whenever the old one is, through further renames too. The old one stays so.
 - Send a ruling with the edition's `revision`, as the reviewer read it. Under a draft, one without it
   gets 400, and under a published edition it may be left out. Any other revision gets 409
   `stale_revision`, and nothing is saved. Read the revision before the records that you rule on.

@@ -37,8 +37,9 @@ pub fn History.last_edition(self) -> Int { @steps.size }
 // ambiguous, if one did, and `ruled_in` is that of the last ruling that this rests on.
 pub data Restated { group: Group, ambiguous_since: Int? = none, ruled_in: Int? = none }
 
-// The names that a record's observer and its standing rulings have given it so far. Those that it
-// had before a merger are `protected`, so a later split keeps any successor that has one.
+// The names that a record's observer and its standing rulings have given it so far, in each of
+// their spellings. Those that it had before a merger are `protected`, so a later split keeps any
+// successor that has one.
 data Names { given: List<Text>, protected: List<Text> = [] }
 
 // A record under one edition, with the names that the next edition has to keep.

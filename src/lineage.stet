@@ -78,8 +78,11 @@ pub spec fn merges(changes: [Change], name: Text) -> Bool {
   any change in changes { change is :merge(_) and replaces(change, name) }
 }
 
-pub spec fn renames(changes: [Change], was: Text, now: Text) -> Bool {
-  any change in changes { change is :rename(rename) and rename.from == was and rename.to == now }
+// A valid edition renames a species at most once.
+pub spec fn renamed_to(changes: [Change], name: Text) -> Text? {
+  last = try changes.last()
+  if last is :rename(rename) and rename.from == name { return rename.to }
+  renamed_to(changes[..changes.size - 1], name)
 }
 
 // Whether the editions' changes allow that the bird was of this species, if there's no ruling and
@@ -192,7 +195,13 @@ pub spec fn given_name(editions: [Edition], record: Record, edition: Int) -> Tex
 
 // Whether this is the name that the record was given under edition `given_in`, or one that the
 // editions since, up to this one, have renamed that to in the record's group.
-pub spec fn bears(editions: [Edition], record: Record, given_in: Int, edition: Int, name: Text) -> Bool {
+pub spec fn bears(
+  editions: [Edition],
+  record: Record,
+  given_in: Int,
+  edition: Int,
+  name: Text,
+) -> Bool {
   decreases (max(edition, 0), 4)
 
   if edition < given_in or not 1 <= edition <= editions.size { return false }
@@ -200,7 +209,7 @@ pub spec fn bears(editions: [Edition], record: Record, given_in: Int, edition: I
   bears(editions, record, given_in, edition - 1, name) or any was: Text {
     bears(editions, record, given_in, edition - 1, was)
       and counts_as(editions, record, edition - 1, was)
-      and renames(editions[edition - 1].changes, was, name)
+      and renamed_to(editions[edition - 1].changes, was) == name
   }
 }
 
@@ -220,12 +229,12 @@ pub spec fn has_merged_since(
 }
 
 // Whether the splits after this edition have to keep a successor with this name, because the record
-// was given it before a merger.
+// was given it before a merger, in this spelling or an earlier one.
 pub spec fn protects(editions: [Edition], record: Record, edition: Int, name: Text) -> Bool {
-  decreases (max(edition, 0), 4)
+  decreases (max(edition, 0), 5)
 
   any given_in in 1..edition {
-    given_name(editions, record, given_in) == name
+    bears(editions, record, given_in, edition, name)
       and has_merged_since(editions, record, given_in, edition)
   }
 }

@@ -7,11 +7,14 @@ type Step {
   successors: Map<Text, List<Successor>>,  // by old name
   predecessors: Map<Text, List<Text>>,     // by new name, and empty for an addition
   merged: Set<Text>,                       // the old names that go into mergers
+  renamed: Map<Text, Text>,                // each rename's new name, by its old one
 }
   claim every name: Text { has_successors(@successors, @changes, name) }
   claim every name: Text { has_predecessors(@predecessors, @changes, name) }
   claim every name: Text { @merged.has(name) == lineage.merges(@changes, name) }
   claim every name in @merged { @successors.has(name) }
+  claim every name: Text { @renamed.get(name) == lineage.renamed_to(@changes, name) }
+  claim every name, _ in @renamed { @successors.has(name) }
 
 // These say that the two maps hold just what the changes do.
 spec fn has_successors(
@@ -50,14 +53,15 @@ fn Step.new(changes: [Change]) -> Step {
   claim result.changes == changes
 
   var successors = Map<Text, List<Successor>>(), predecessors = Map<Text, List<Text>>()
-  var merged = Set<Text>()
+  var merged = Set<Text>(), renamed = Map<Text, Text>()
   for change in changes {
     add_successors(edit successors, change)
     add_predecessors(edit predecessors, change)
     if change is :merge(_) { merged.extend(change.old_names()) }
+    if change is :rename(rename) { renamed[rename.from] = rename.to }
   }
 
-  Step { changes: proof_only(changes), successors, predecessors, merged }
+  Step { changes: proof_only(changes), successors, predecessors, merged, renamed }
 }
 
 fn add_successors(edit successors: Map<Text, List<Successor>>, change: Change) {
@@ -136,7 +140,23 @@ fn Step.carry(self, species: [Text], seen: Sighting, protected: [Text]) -> List<
 
 // Takes a record's names through this step. `species` is its group before the step.
 fn Step.carry_names(self, species: [Text], edit names: Names) {
-  if species.any(name => @merged.has(name)) { names.protected = names.given }
+  @add_new_spellings(species, edit names.given)
+  if species.any(name => @merged.has(name)) {
+    names.protected = names.given
+  } else {
+    @add_new_spellings(species, edit names.protected)
+  }
+}
+
+// Adds the new name of each of these species that has one of `names` and is renamed.
+fn Step.add_new_spellings(self, species: [Text], edit names: List<Text>) {
+  // An edition's changes take effect at once, so a name that's added here isn't renamed again.
+  var spellings = List<Text>()
+  for was in species {
+    if @renamed.get(was) is some(now) and names.has(was) { spellings.push(now) }
+  }
+
+  names.append(spellings)
 }
 
 // Whether a bird of the species `was` may be of `now` after this step.
