@@ -3,8 +3,8 @@
 // sends the largest correction, and fetches what that changed.
 import exec
 import json { Json }
-import settings
 import web
+import ./built { publish, send, start, timed }
 
 const species_count = 11_000
 const edition_count = 50
@@ -12,37 +12,9 @@ const region_count = 50
 const filing_count = 1_000
 const filing_size = 1_000  // the most that one request may have
 
-data Session is Json { id: Text, token: Text }
 data Totals is Json { birds: Int, ambiguous_birds: Int }
 data Listed is Json { id: Text, changed_at: Moment }
 data RecordPage is Json { records: List<Listed> }
-
-// Starts the server, and waits until it says that it's ready.
-fn start() -> exec.Child {
-  program = settings.program("PROGRAM") else panic("PROGRAM isn't set")
-  options = exec.Start {
-    output: :pipe,
-    env: [
-      exec.Variable { name: "ADMIN_NAME", value: "root" },
-      exec.Variable { name: "ADMIN_PASSWORD", value: "a long password" },
-    ],
-    overrides: exec.any_environment(),
-  }
-
-  :started(server) = exec.start(program, options) else panic("the server didn't start")
-  if Exec.stream(server, :output)?.next() is none { panic("the server didn't start") }
-  server
-}
-
-fn send(api: web.Client, method: Str, path: Url, body: Str) {
-  _ = api.request(path, web.Request { method, body: :bytes("application/json", copy body.bytes) })
-}
-
-fn timed<E>(what: Literal, work: fn() fails E) {
-  started = Clock.monotonic()
-  work()
-  Log.line("{what}: {(Clock.monotonic() - started).ms()} ms")
-}
 
 fn quoted(names: [Text]) -> Text { json.encode(names) }
 
@@ -57,11 +29,6 @@ fn splits(edition: Int) -> Text {
         + `{"name":"Western NAME","ranges":[{"regions":["r0"]}]}]}`.replace("NAME", name)
     })
     .join(",")
-}
-
-fn publish(api: web.Client, edition: Int, changes: Str) {
-  send(api, "POST", "/editions", `{"title":"Checklist","changes":[` + changes + "]}")
-  send(api, "POST", "/editions/{edition}/publish", `{"revision":1}`)
 }
 
 // The records are of the first thousand species, and each is of three birds.
@@ -116,16 +83,8 @@ fn check_changes(api: web.Client) {
 }
 
 fn main() {
-  url = settings.url("URL") else panic("URL isn't set")
-  var api = web.Client { site: web.site(url), timeout: 60s }, server = start()
-  root = api.post_json<Session>("/login", `{"name":"root","password":"a long password"}`)
-  api.auth = web.bearer_from_secret(copy root.token, url)
-  for i in 0..region_count {
-    send(api, "POST", "/regions", json.object().put("code", "r{i}").put("name", "Region").finish())
-  }
-
-  duties = `{"is_editor":true,"is_recorder":true,"reviews":["r0"]}`
-  send(api, "PUT", "/members/{root.id}/duties", duties)
+  var server = start()
+  api = built.set_up(List.filled_by(region_count, i => "r{i}"))
 
   timed("publishing", () => {
     publish(api, 1, `{"type":"add","species":` + quoted(List.filled_by(species_count, bird)) + "}")
