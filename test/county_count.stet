@@ -1,0 +1,89 @@
+// Runs the built server for a count by county: 3,000 regions, three million Wrens, and a split
+// whose two successors list 2,000 regions each.
+import exec
+import json { Json }
+import web
+import ./built { publish, send, start, timed }
+
+const region_count = 3_000
+const filing_size = 1_000
+
+data Line is Json { label: Text, birds: Int }
+data Totals is Json { lines: List<Line> }
+data Tally is Json { birds: Int }
+data RegionSummary is Json { region: Text, ambiguous: Tally }
+data Preview is Json { regions: List<RegionSummary> }
+data Listed is Json { id: Text }
+data RecordPage is Json { records: List<Listed> }
+
+fn code(number: Int) -> Text { "r{number.zero_pad(4)}" }
+
+fn codes(first: Int, size: Int) -> List<Text> { List.filled_by(size, i => code(first + i)) }
+
+fn filing(region: Str) -> Text {
+  record = json.object()
+    .put("species", "Wren")
+    .put("region", region)
+    .put("date", "1985-06-20")
+    .put("count", 1)
+    .put("observer", "A. Wilson")
+    .finish()
+  "\{\"edition\":1,\"records\":[{List.filled(filing_size, record).join(",")}]}"
+}
+
+fn one_range(regions: [Text]) -> Text { "\{\"regions\":{json.encode(regions)}}" }
+
+// `ranges` writes the ranges of a successor that's found in these regions.
+fn split(ranges: fn([Text]) -> Text) -> Text {
+  `{"type":"split","from":"Wren","into":[`
+    + `{"name":"Pacific Wren","ranges":[`
+    + ranges(codes(0, 2_000))
+    + "]},"
+    + `{"name":"Winter Wren","ranges":[`
+    + ranges(codes(1_000, 2_000))
+    + "]}]}"
+}
+
+// Each answer takes about a second. The limit leaves room for a slow machine.
+fn promptly<E>(what: Literal, work: fn() fails E) {
+  started = Clock.monotonic()
+  timed(what, work)
+  if Clock.monotonic() - started > 10s { panic("an answer took too long") }
+}
+
+fn check_totals(api: web.Client) {
+  labels = ["Pacific Wren", "Pacific Wren / Winter Wren", "Winter Wren"]
+  expected = labels.map(label => Line { label, birds: 1_000_000 })
+  if api.get_json<Totals>("/editions/2/totals").lines != expected { panic("the totals are wrong") }
+}
+
+fn check_preview(api: web.Client) {
+  expected = List.filled_by(region_count, i => {
+    birds = if 1_000 <= i < 2_000 { filing_size } else { 0 }
+    RegionSummary { region: code(i), ambiguous: Tally { birds } }
+  })
+
+  if api.get_json<Preview>("/editions/2/preview").regions != expected {
+    panic("the preview is wrong")
+  }
+}
+
+fn check_none_ruled(api: web.Client) {
+  if not api.get_json<RecordPage>("/editions/2/records?status=ruled").records.is_empty() {
+    panic("a record is listed as ruled")
+  }
+}
+
+fn main() {
+  var server = start()
+  api = built.set_up(codes(0, region_count))
+  publish(api, 1, `{"type":"add","species":["Wren"]}`)
+  timed("filing", () => for i in 0..region_count { send(api, "POST", "/records", filing(code(i))) })
+
+  publish(api, 2, split(one_range))
+  promptly("totals", () => check_totals(api))
+  promptly("preview", () => check_preview(api))
+  promptly("a list that finds nothing", () => check_none_ruled(api))
+
+  if exec.stop(server, :term, 30s) is not :exited(0) { panic("the server didn't stop cleanly") }
+}
