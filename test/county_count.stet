@@ -33,6 +33,27 @@ fn filing(region: Str) -> Text {
 
 fn one_range(regions: [Text]) -> Text { "\{\"regions\":{json.encode(regions)}}" }
 
+fn backwards(regions: [Text]) -> Text { one_range(regions.reversed()) }
+
+fn range_for_each(regions: [Text]) -> Text { regions.map(it => one_range([it])).join(",") }
+
+fn in_season(regions: [Text], from: Str, to: Str) -> Text {
+  season = json.object().put("from", from).put("to", to)
+  json.object().put("regions", regions).object("season", season).finish()
+}
+
+fn seasons_for_each(regions: [Text]) -> Text {
+  regions
+    .map(it => "{in_season([it], "11-01", "03-31")},{in_season([it], "06-01", "06-30")}")
+    .join(",")
+}
+
+// A draft with two of these is about as large as one may be.
+fn with_repeats(regions: [Text]) -> Text {
+  repeated = List.filled(30, codes(0, 2_000)).flat_map(it => it)
+  "{in_season(repeated, "11-01", "03-31")},{one_range(regions)}"
+}
+
 // `ranges` writes the ranges of a successor that's found in these regions.
 fn split(ranges: fn([Text]) -> Text) -> Text {
   `{"type":"split","from":"Wren","into":[`
@@ -46,9 +67,7 @@ fn split(ranges: fn([Text]) -> Text) -> Text {
 
 // Each answer takes about a second. The limit leaves room for a slow machine.
 fn promptly<E>(what: Literal, work: fn() fails E) {
-  started = Clock.monotonic()
-  timed(what, work)
-  if Clock.monotonic() - started > 10s { panic("an answer took too long") }
+  if time_taken(() => timed(what, work)) > 10s { panic("an answer took too long") }
 }
 
 fn check_totals(api: web.Client) {
@@ -74,13 +93,46 @@ fn check_none_ruled(api: web.Client) {
   }
 }
 
+fn time_taken<E>(work: fn() fails E) -> Duration {
+  started = Clock.monotonic()
+  work()
+  Clock.monotonic() - started
+}
+
+fn redraft(api: web.Client, revision: Int, change: Str) {
+  send(
+    api,
+    "PUT",
+    "/editions/2",
+    "\{\"revision\":{revision},\"title\":\"T\",\"changes\":[{change}]}",
+  )
+}
+
+// However an editor writes the ranges, the totals take about as long as if there were none. Returns
+// the revision that this leaves the draft at.
+fn check_ways_to_write(api: web.Client) -> Int {
+  send(api, "POST", "/editions", `{"title":"T","changes":[` + split(_ => "") + "]}")
+  unranged = time_taken(() => _ = api.get("/editions/2/totals"))
+  ways = [split(backwards), split(range_for_each), split(seasons_for_each), split(with_repeats)]
+  for at, change in ways {
+    redraft(api, at + 1, change)
+    taken = time_taken(() => check_totals(api))
+    Log.line("way {at + 1}: {taken.ms()} ms, and {unranged.ms()} ms with no ranges")
+    if taken > unranged * 5 + 2s { panic("the ranges slow the totals down") }
+  }
+
+  ways.size + 1
+}
+
 fn main() {
   var server = start()
   api = built.set_up(codes(0, region_count))
   publish(api, 1, `{"type":"add","species":["Wren"]}`)
   timed("filing", () => for i in 0..region_count { send(api, "POST", "/records", filing(code(i))) })
 
-  publish(api, 2, split(one_range))
+  revision = check_ways_to_write(api)
+  redraft(api, revision, split(one_range))
+  send(api, "POST", "/editions/2/publish", "\{\"revision\":{revision + 1}}")
   promptly("totals", () => check_totals(api))
   promptly("preview", () => check_preview(api))
   promptly("a list that finds nothing", () => check_none_ruled(api))
