@@ -241,3 +241,5 @@ retried. The proofs assume that Stet's store works as it says, and cover the req
 
 The records are held in memory, and totals read them all. With a million records and fifty editions,
 that took about 300 MB, and half a second to a second for each request. test/national_count.stet runs that size.
+It makes little difference how many regions a range lists. test/county_count.stet runs three million records
+in 3,000 regions, where totals take about a second.

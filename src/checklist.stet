@@ -3,7 +3,7 @@ import json { Json }
 import time
 import unicode
 import ./lineage
-import ./ranges { Range }
+import ./ranges { Ranges }
 
 pub type Name = Text
   where is_name(it), "must have 1 to 200 printable characters, with no space at either end"
@@ -29,16 +29,16 @@ pub data Split { from: Name, into: List<Successor> }
   where 2 <= into.size <= 100, "must have 2 to 100 successors"
 
 // A successor with no ranges may be found anywhere, all year.
-pub data Successor { name: Name, ranges: List<Range> = [] }
+pub data Successor { name: Name, ranges: Ranges = Ranges([]) }
 
 pub spec fn Successor.is_found_at(self, region: Str, date: time.Date) -> Bool {
-  @ranges.size == 0 or any range in @ranges { range.covers(region, date) }
+  @ranges.written.size == 0 or any range in @ranges.written.value { range.covers(region, date) }
 }
 
 pub fn Successor.fits(self, region: Str, date: time.Date) -> Bool {
   claim result == @is_found_at(region, date)
 
-  @ranges.is_empty() or @ranges.any(range => range.includes(region, date))
+  @ranges.written.is_empty() or @ranges.include(region, date)
 }
 
 // The species of the edition before that this change replaces.

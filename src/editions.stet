@@ -162,7 +162,7 @@ fn check_changes(state: State, number: Int, changes: [Change]) {
 
   for at, change in changes {
     :split(split) = change else continue
-    for range in split.into.flat_map(successor => successor.ranges) {
+    for range in split.into.flat_map(successor => successor.ranges.written.value) {
       for code in range.regions { regions.check_exists(state, code, field: "changes[{at}]") }
     }
   }

@@ -6,7 +6,7 @@ import time
 import ./checklist { Addition, Change, Merger, Rename, Split, Successor }
 import ./editions { Edition }
 import ./history { History, LaterSpecies }
-import ./ranges { MonthDay, Range, Season }
+import ./ranges { MonthDay, Range, Ranges, Season }
 import ./records { Correction, Observation, Record }
 import ./rulings { Decision, Ruling }
 import ./state { State }
@@ -21,7 +21,8 @@ const days: List<(Int, Int)> = [(1, 1), (2, 29), (3, 1), (6, 15), (6, 16), (12, 
 pub fn pick<T: Copy + Owned>(edit rng: random.Rng, items: [T]) -> T { items[rng.below(items.size)] }
 
 fn random_successor(edit rng: random.Rng) -> Successor {
-  var successor = Successor { name: pick(edit rng, names) }
+  name = pick(edit rng, names)
+  var written = List<Range>()
   for _ in 0..rng.below(3) {
     var range = Range {}
     for _ in 0..rng.below(3) { range.regions.push(pick(edit rng, region_codes)) }
@@ -33,10 +34,10 @@ fn random_successor(edit rng: random.Rng) -> Successor {
       }
     }
 
-    successor.ranges.push(range)
+    written.push(range)
   }
 
-  successor
+  Successor { name, ranges: Ranges(written) }
 }
 
 fn random_change(edit rng: random.Rng) -> Change {
@@ -181,13 +182,13 @@ fn model_in_season(season: Season, date: time.Date) -> Bool {
 }
 
 fn model_fits(successor: Successor, seen: Observation) -> Bool {
-  for range in successor.ranges {
+  for range in successor.ranges.written.value {
     if range.regions.size > 0 and not range.regions.has(seen.region) { continue }
     if range.season is some(season) and not model_in_season(season, seen.date) { continue }
     return true
   }
 
-  successor.ranges.size == 0
+  successor.ranges.written.size == 0
 }
 
 // Returns whether a species of the record's group was merged after one edition and before another.

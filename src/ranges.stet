@@ -46,13 +46,88 @@ pub data Range is Json { regions: List<RegionCode> = [], season: Season? = none 
 
 pub spec fn Range.covers(self, region: Str, date: time.Date) -> Bool {
   if @regions.size > 0 and every code in @regions { code != region } { return false }
-  season = @season else return true
+  is_in_season(@season, date)
+}
+
+spec fn is_in_season(given: Season?, date: time.Date) -> Bool {
+  season = given else return true
   season.days_until(date.month, date.day) <= season.days_until(season.to.month, season.to.day)
 }
 
-pub fn Range.includes(self, region: Str, date: time.Date) -> Bool {
-  claim result == @covers(region, date)
+// One region that a range lists, with that range's season. It's "" if the range lists none.
+data Place { region: Text, season: Season? }
 
-  is_in_region = @regions.is_empty() or @regions.any(code => code == region)
-  is_in_region and if @season is some(season) { season.includes(date) } else { true }
+spec fn Range.lists(self, place: Place) -> Bool {
+  place.season == @season
+    and if @regions.size == 0 {
+      place.region == ""
+    } else {
+      any code in @regions { code == place.region }
+    }
+}
+
+fn Range.places(self) -> List<Place> {
+  claim every place: Place { result.has(place) == @lists(place) }
+
+  if @regions.is_empty() { return [Place { region: "", season: @season }] }
+  @regions.map(region => Place { region, season: @season })
+}
+
+// A successor's ranges. They may list thousands of regions, and totals ask about them for every
+// record, so `places` has them in order. That's worked out once, as they're read from a request or
+// the disk, and copies share it.
+pub type Ranges { pub readonly written: Frozen<List<Range>>, places: Frozen<List<Place>> }
+  claim is_by_region(@places.value)
+  claim every place: Place {
+    @places.has(place) == any range in @written.value { range.lists(place) }
+  }
+
+spec fn is_by_region(places: [Place]) -> Bool {
+  every j in 0..places.size {
+    every i in 0..j { places[i].region <= places[j].region }
+  }
+}
+
+pub fn Ranges.new(take written: List<Range>) -> Ranges {
+  claim result.written.value == written
+
+  var places = written.flat_map(range => range.places())
+  places.sort_by(place => place.region[..])
+  places.dedup()
+  Ranges { written: Frozen.of(written), places: Frozen.of(places) }
+}
+
+pub Ranges is Equal
+
+pub Ranges is StandIn {
+  fn stand_in(self) -> List<Range> { @written.value }
+  fn from_stand_in(take written: List<Range>) -> Ranges? { Ranges(written) }
+}
+
+// Whether any of the ranges has this region on this date.
+pub fn Ranges.include(self, region: Str, date: time.Date) -> Bool {
+  claim result == any range in @written.value { range.covers(region, date) }
+
+  prove every range in @written.value {
+    if range.covers(region, date) {
+      @places.has(Place { region: "", season: range.season })
+        or @places.has(Place { region, season: range.season })
+    }
+  }
+
+  has_place(@places.value, "", date) or has_place(@places.value, region, date)
+}
+
+fn has_place(places: [Place], region: Str, date: time.Date) -> Bool {
+  proved require is_by_region(places)
+  claim result
+    == any place in places { place.region == region and is_in_season(place.season, date) }
+
+  for place in places[places.partition_point(it => it.region < region)..] {
+    if place.region != region { break }
+    season = place.season else return true
+    if season.includes(date) { return true }
+  }
+
+  false
 }

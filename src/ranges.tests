@@ -1,5 +1,6 @@
 fn includes(range: Str, region: Str, date: Str) -> Bool {
-  json.decode<Range>(range).includes(region, time.Date.parse(date) else panic("that's no date"))
+  json.decode<Ranges>("[{range}]")
+    .include(region, time.Date.parse(date) else panic("that's no date"))
 }
 
 test "a season includes both of its ends" {
@@ -31,4 +32,23 @@ test "a range needs both its region and its season" {
 test "only a real day is read" {
   expect MonthDay.read(each("02-30", "13-01", "00-10", "3-1", "", "03-01x")) is none
   expect json.encode(MonthDay { month: 2, day: 9 }) == `"02-09"`
+}
+
+test "ranges are found in any order, and are shown as they were written" {
+  written = `[{"regions":["west","east","west"],"season":{"from":"05-01","to":"05-31"}},`
+    + `{"regions":[],"season":{"from":"12-25","to":"12-25"}},{"regions":["north"]},`
+    + `{"regions":["east"],"season":{"from":"07-01","to":"07-31"}}]`
+  ranges = json.decode<Ranges>(written)
+  expect json.encode(ranges) == written
+
+  regions: List<Text> = ["a", "east", "north", "south", "west", "western"]
+  for (day, found) in [
+    ("05-10", "east north west"),
+    ("06-10", "north"),
+    ("07-10", "east north"),
+    ("12-25", "a east north south west western"),
+  ] {
+    date = time.Date.parse("1990-{day}") else panic("that's no date")
+    expect regions.filter(region => ranges.include(region, date)).join(" ") == found
+  }
 }

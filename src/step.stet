@@ -180,16 +180,22 @@ fn candidates(successors: [Successor], seen: Sighting, protected: [Text]) -> Lis
     result.has(name) == lineage.is_candidate(successors, name, seen, protected.has(name))
   }
 
-  fitting = successors.filter(successor => successor.fits(seen.region, seen.date))
-  if fitting.is_empty() { return successors.map(it => it.name) }
+  // Someone told a protected name apart before a merger, so ranges alone can't rule it out.
+  var names = List<Text>(), fits_any = false
+  for at, successor in successors {
+    invariant fits_any == any done in successors[..at] { done.is_found_at(seen.region, seen.date) }
+    invariant every name: Text {
+      names.has(name) == any done in successors[..at] {
+        done.name == name and (protected.has(name) or done.is_found_at(seen.region, seen.date))
+      }
+    }
 
-  // Someone told these species apart before they were merged, so ranges alone can't rule them out.
-  var names: List<Text> = fitting.map(it => it.name)
-  for successor in successors {
-    if protected.has(successor.name) { names.push(successor.name) }
+    fits = successor.fits(seen.region, seen.date)
+    if fits or protected.has(successor.name) { names.push(successor.name) }
+    fits_any = fits_any or fits
   }
 
-  names
+  if fits_any { names } else { successors.map(it => it.name) }
 }
 
 spec fn Step.adds(self, species: [Text], number: Int, later: LaterSpecies) -> Bool {
