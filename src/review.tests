@@ -1,5 +1,6 @@
 import tasks
-import server/scenarios { day, wait }
+import server/scenarios { TestClient, day, kill, start, wait }
+import ./given_names { with_old_names }
 import ./scenes {
   People, appointed, lines, member_id, rule, with_count, with_plains, withdraw, wren_split,
 }
@@ -151,6 +152,52 @@ test "a ruling lapses when the draft moves part of the chosen species into anoth
     _ = people.redraft(3, 1, arctic_merger(into: "Pacific Wren"))
     expect lines(people.editor.get("/editions/3/totals")) == undecided
     expect people.northern.get("/records/{id}").json_at("rulings.0.is_in_force") == "false"
+  })
+}
+
+fn aleutian_split(from: Str) -> Text {
+  `{"type":"split","from":"NAME","into":[{"name":"NAME"},{"name":"Aleutian"}]}`.replace(
+    "NAME",
+    from,
+  )
+}
+
+// Returns the record's label under this edition, and whether its last ruling is in force.
+fn standing(reader: TestClient, id: Str, edition: Int) -> (Text, Bool) {
+  shown = reader.get("/records/{id}")
+  is_in_force = shown.json_at("rulings.{shown.int_at("rulings.size") - 1}.is_in_force") == "true"
+  (shown.text_at("restated.{edition - 1}.label"), is_in_force)
+}
+
+test "a ruling lapses while the draft splits the chosen species in a way that its reviewer never saw" {
+  with_count(people => {
+    (id, reviewer) = (people.file(1, "Wren", "north", "1985-06-20", 5), people.northern)
+    among: List<Text> = ["Aleutian", "Pacific", "Winter"]
+    people.publish(`{"type":"split","from":"Wren","into":[{"name":"Pacific"},{"name":"Winter"}]}`)
+    _ = people.draft(aleutian_split("Winter"))
+    expect rule(reviewer, 3, [id], "Pacific", among).status() == 204
+
+    _ = people.redraft(3, 1, aleutian_split("Pacific"))
+    expect standing(reviewer, id, 3) == ("Aleutian / Pacific / Winter", false)
+    kill()
+    start([])
+    expect standing(reviewer, id, 3) == ("Aleutian / Pacific / Winter", false)
+
+    _ = people.redraft(3, 2, aleutian_split("Winter"))
+    expect standing(reviewer, id, 3) == ("Pacific", true)
+
+    _ = people.redraft(3, 3, aleutian_split("Pacific"))
+    expect rule(reviewer, 3, [id], "Pacific", among, revision: 4).status() == 204
+    expect standing(reviewer, id, 3) == ("Pacific", true)
+  })
+}
+
+test "a ruling that an older build saved stands after such an edit" {
+  with_old_names(ann => {
+    id = ann.get("/editions/5/records?filed_as=Wren").text_at("records.0.id")
+    body = `{"revision":1,"title":"Next","changes":[` + aleutian_split("Pacific") + "]}"
+    expect ann.put("/editions/5", body).status() == 200
+    expect standing(ann, id, 5) == ("Pacific", true)
   })
 }
 
