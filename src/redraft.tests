@@ -16,13 +16,23 @@ const names: List<Text> = wrens + ["Crow"]
 // A draft, as the old species that each of its own comes from.
 data Plan { sources: Map<Text, List<Text>> }
 
+// Returns a plan with no split.
 fn random_plan(edit rng: random.Rng) -> Plan {
   var sources = Map<Text, List<Text>>()
   for was in names { sources.get_or_insert(pick(edit rng, names), []).push(was) }
+  Plan { sources }
+}
 
-  // A spare name may go to a split of a species that isn't being merged.
-  (spare, split) = (pick(edit rng, names), pick(edit rng, sources.values()))
-  if not sources.has(spare) and split.size == 1 { sources[spare] = split }
+// A spare name may go to a split of a species that isn't being merged.
+fn Plan.with_split(self, edit rng: random.Rng) -> Plan {
+  var sources = @sources
+  (spares, unmerged) =
+    (names.filter(it => not @sources.has(it)), @sources.values().filter(it => it.size == 1))
+  if spares.size > 0 and unmerged.size > 0 and rng.below(4) > 0 {
+    spare = pick(edit rng, spares)
+    sources[spare] = pick(edit rng, unmerged)
+  }
+
   Plan { sources }
 }
 
@@ -47,6 +57,11 @@ fn Plan.wrens_in(self, name: Str) -> List<Text> {
   wrens.filter(wren => @sources.get(name) is some(from) and from.has(wren))
 }
 
+// The species that this old one is shared among.
+fn Plan.parts_of(self, was: Text) -> Set<Text> {
+  Set.of(names.filter(name => @wrens_in(name).has(was)))
+}
+
 fn Plan.group(self) -> List<Text> {
   names.filter(name => not @wrens_in(name).is_empty()).sorted()
 }
@@ -59,17 +74,21 @@ test "after an edit of the draft, a ruling stands just if it still places the bi
     id = people.file(1, "Wren", "north", "1975-06-20", 5)
 
     var rng = random.new(seed), revision = people.draft("").int_at("revision")
-    for _ in 0..20 {
-      seen = random_plan(edit rng)
+    for _ in 0..40 {
+      unsplit = random_plan(edit rng)
+      seen = unsplit.with_split(edit rng)
       if seen.group().size == 1 { continue }
       revision = people.redraft(3, revision, seen.changes()).int_at("revision")
       chosen = pick(edit rng, seen.group())
       expect rule(people.northern, 3, [id], chosen, seen.group(), revision).status() == 204
 
-      edited = random_plan(edit rng)
+      // Half of the edits only change the split.
+      other = if rng.below(2) == 0 { unsplit } else { random_plan(edit rng) }
+      edited = other.with_split(edit rng)
       revision = people.redraft(3, revision, edited.changes()).int_at("revision")
       stands = seen.wrens_in(chosen).all(wren => edited.wrens_in(chosen).has(wren))
         and edited.group().all(name => seen.group().has(name))
+        and seen.wrens_in(chosen).all(wren => seen.parts_of(wren).has_all(edited.parts_of(wren)))
       expect people.northern.get("/records/{id}").json_at("restated.2.species")
         == json.encode(if stands { [chosen] } else { edited.group() })
     }
