@@ -5,8 +5,8 @@ None.
 
 ## Rules that must always hold
 1. Every edition has the same total: the current counts of the records that aren't struck.
-2. A record that fits several successor species stays in a combined group, unless a reviewer decides
-   it.
+2. A record that fits several successor species stays in a combined group, unless a reviewer chose
+   between those successors. Rulings from before that was checked are exempt, as README.md says.
 3. What an observer reported is never overwritten or lost, even by a correction.
 4. Only a reviewer for a record's current region rules on it, and no ruling is ever erased.
 5. A published checklist never changes.

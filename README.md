@@ -119,6 +119,10 @@ logging in returns. Only editors and reviewers see a draft, in any of them.
 - Send a ruling with the edition's `revision`, as the reviewer read it. Under a draft, one without it
   gets 400, and under a published edition it may be left out. Any other revision gets 409
   `stale_revision`, and nothing is saved. Read the revision before the records that you rule on.
+- A ruling lists as `formerly` the species of the edition before that its choice came from. It lapses while
+  one of those leads, for that record, to a species that it didn't lead to when the ruling was made, as when
+  a draft moves a split to the chosen species. It stands again if that's put back. **Rulings that were saved
+  before this rule was added, in January 2027, are exempt from it.** To bring one under it, rule again.
 - Each entry of a correction has a record's `id` and current `version`, and sets any of `count`, `date`,
   `region` and `is_struck`. A record is filed at version 1, and each correction adds 1. Another version
   gets 409 `stale_version`, and an entry that changes nothing gets 400 `no_change`. Nothing is then saved.

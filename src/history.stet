@@ -232,17 +232,32 @@ pub fn History.choices(self, record: Record, edition: Int) -> List<Text> {
   @steps[edition - 1].carry(earlier.restated.group.species, seen, earlier.protected)
 }
 
-// Returns what choosing this species would say about the record, as species of the edition before.
-pub fn History.formerly(self, record: Record, edition: Int, chosen: Text) -> List<Text> {
+// Returns the decision to save for a choice of this species, which says what that choice means.
+pub fn History.decide(
+  self,
+  record: Record,
+  edition: Int,
+  chosen: Text,
+  among: List<Text>,
+) -> Decision {
   require 1 <= record.observation.edition < edition <= @last_edition()
+  claim result.species == chosen and result.among == among
   claim every was: Text {
-    result.has(was)
+    result.formerly.has(was)
       == (lineage.counts_as(@editions, record, edition - 1, was)
         and lineage.leads(@editions, record, edition, was, chosen))
   }
 
-  (earlier, step) = (@carry_forward(record, edition - 1), @steps[edition - 1])
-  earlier.restated.group.species.filter(
-    was => step.leads(was, chosen, record.current(), earlier.protected)
-  )
+  claim every now: Text {
+    result.led_to.has(now)
+      == any was in result.formerly { lineage.leads(@editions, record, edition, was, now) }
+  }
+
+  (step, seen) = (@steps[edition - 1], record.current())
+  Carried { restated, protected } = @carry_forward(record, edition - 1)
+  formerly = restated.group.species.filter(was => step.leads(was, chosen, seen, protected))
+
+  // Several species only lead to the same one by a merger, so one list does for all of them.
+  led_to = step.carry(formerly, seen, protected)
+  Decision { species: chosen, among, formerly, led_to }
 }

@@ -144,7 +144,8 @@ pub spec fn fits(editions: [Edition], record: Record, edition: Int, name: Text) 
   }
 }
 
-// Whether each older species that the reviewer's choice allowed for still leads to that choice.
+// Whether each older species that the reviewer's choice allowed for still leads to that choice, and
+// to no species that it didn't lead to then, if the ruling says which those were.
 pub spec fn keeps_meaning(
   editions: [Edition],
   record: Record,
@@ -153,7 +154,13 @@ pub spec fn keeps_meaning(
 ) -> Bool {
   decreases (max(edition, 0), 1)
 
-  every was in decision.formerly { leads(editions, record, edition, was, decision.species) }
+  every was in decision.formerly {
+    leads(editions, record, edition, was, decision.species) and every now: Text {
+      if leads(editions, record, edition, was, now) {
+        decision.led_to.size == 0 or decision.led_to.has(now)
+      }
+    }
+  }
 }
 
 // The species that a reviewer chose under this edition. Their decision stands if the record fits

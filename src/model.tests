@@ -144,7 +144,11 @@ fn random_record(edit rng: random.Rng, made: [Edition]) -> Record {
       // Some rulings were made under another draft, where the name meant something else.
       species = pick(edit rng, among)
       meant = if rng.below(4) == 0 { pick(edit rng, among) } else { species }
-      Decision { species, among, formerly: model_formerly(made, record, number, meant) }
+      var decided = Decision { ..model_decide(made, record, number, meant, among), species }
+
+      // In some it shared its birds with other species, and an old ruling doesn't say.
+      if rng.below(4) == 0 { decided.led_to = among.filter(_ => rng.below(2) == 0) }
+      decided
     }
 
     record.rulings.push(Ruling {
@@ -339,16 +343,30 @@ pub fn model_decision(made: [Edition], record: Record, edition: Int) -> Text? {
   if not (fitting.size > 1 and fitting.has(decision.species) and is_covered) { return none }
   for was in decision.formerly {
     if not model_becomes(made, record, edition, was, decision.species) { return none }
+    if decision.led_to.is_empty() { continue }
+    for other in names {
+      if not decision.led_to.has(other) and model_becomes(made, record, edition, was, other) {
+        return none
+      }
+    }
   }
 
   decision.species
 }
 
-// Returns the species of the edition before that the record could be, if it's `chosen` now.
-pub fn model_formerly(made: [Edition], record: Record, edition: Int, chosen: Text) -> List<Text> {
-  if edition <= record.observation.edition { return [] }
-  model_group(made, record, edition - 1).0
-    .filter(was => model_becomes(made, record, edition, was, chosen))
+// Returns what's saved for a choice of this species.
+pub fn model_decide(
+  made: [Edition],
+  record: Record,
+  edition: Int,
+  species: Text,
+  among: List<Text>,
+) -> Decision {
+  if edition <= record.observation.edition { return Decision { species, among } }
+  formerly = model_group(made, record, edition - 1).0
+    .filter(was => model_becomes(made, record, edition, was, species))
+  led_to = names.filter(now => formerly.any(was => model_becomes(made, record, edition, was, now)))
+  Decision { species, among, formerly, led_to }
 }
 
 pub fn model_restated(made: [Edition], record: Record, edition: Int) -> RestatedView {
@@ -483,9 +501,8 @@ test "records agree with the model through many renames, mergers, splits and rul
       if among.size < 2 or rng.below(3) == 0 { continue }
 
       species = pick(edit rng, among)
-      formerly = model_formerly(made, record, edition, species)
-      expect history.formerly(record, edition, species) == formerly
-      decision = Decision { species, among, formerly }
+      decision = model_decide(made, record, edition, species, among)
+      expect history.decide(record, edition, species, among) == decision
       made_at = Moment.epoch()
       record.rulings.push(Ruling { edition, decision, reason: "R", reviewer: "R", made_at })
     }

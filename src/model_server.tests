@@ -130,10 +130,9 @@ fn Count.review(edit self, edit rng: random.Rng, people: People) {
     status = withdraw(reviewer, edition, [@ids[at]]).status()
   } else {
     species = pick(edit rng, if among.is_empty() { model.names } else { among })
-    formerly = model.model_formerly(@made, @filed[at], edition, species)
     sent = version_to_send(edit rng, @filed[at])
     versions: List<Int>? = if sent == 1 and rng.below(2) == 0 { none } else { [sent] }
-    decision = Decision { species, among, formerly }
+    decision = model.model_decide(@made, @filed[at], edition, species, among)
     is_possible = among.size > 1 and sent == version
     revision = @right_revision(edit rng, edition)
     status =

@@ -97,8 +97,7 @@ fn rule_on_each(edit state: State, tx: Tx, history: History, number: Int, new: N
       fail error.with_field(error.bad_request("isn't in the group", "not_in_group"), "species")
     }
 
-    formerly = history.formerly(reviewed, number, new.species)
-    decision = Decision { species: new.species, among, formerly }
+    decision = history.decide(reviewed, number, new.species, among)
     ruling = signed_ruling(tx, number, versions[at], decision, new.reason)
     _ = state.records.update(id, record => record.rulings.push(ruling))
   }

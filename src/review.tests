@@ -176,6 +176,8 @@ test "a ruling lapses while the draft splits the chosen species in a way that it
     people.publish(`{"type":"split","from":"Wren","into":[{"name":"Pacific"},{"name":"Winter"}]}`)
     _ = people.draft(aleutian_split("Winter"))
     expect rule(reviewer, 3, [id], "Pacific", among).status() == 204
+    expect reviewer.get("/records/{id}").json_at("rulings.0.decision")
+      == `{"species":"Pacific","among":["Aleutian","Pacific","Winter"],"formerly":["Pacific"]}`
 
     _ = people.redraft(3, 1, aleutian_split("Pacific"))
     expect standing(reviewer, id, 3) == ("Aleutian / Pacific / Winter", false)

@@ -1,12 +1,22 @@
 // Reviewers' rulings on ambiguous records.
 import json { Json }
+import server/store
 import ./lineage
 import ./records { Record }
 
 // `among` is the group that the reviewer chose from. An edit of a draft can give a name to other
 // birds, so `formerly` says what the choice meant: the species of the edition before that the
-// record could still be. It's empty in rulings that were saved before it was kept.
-pub data Decision is Json { species: Text, among: List<Text>, formerly: List<Text> = [] }
+// record could still be. `led_to` has the species that those led to, so it says which split, if
+// any, the reviewer decided. Each is empty in rulings that were saved before it was kept.
+pub data Decision {
+  species: Text,
+  among: List<Text>,
+  formerly: List<Text> = [],
+  led_to: List<Text> = [],
+}
+
+pub Decision is store.Row
+pub Decision is Json { skip led_to }
 
 // A ruling with no decision withdraws the one before it, under the same edition. `version` is the
 // record's when the ruling was made. No record had been corrected before that was kept.

@@ -166,13 +166,23 @@ fn Step.leads(self, was: Text, now: Text, seen: Sighting, protected: [Text]) -> 
   @carry([was], seen, protected).has(now)
 }
 
-// Whether the chosen species still has all of the birds that the reviewer meant by it.
+// Whether the chosen species still has all of the birds that the reviewer meant by it, and shares
+// them with no species that it didn't then.
 fn Step.keeps_meaning(self, decision: Decision, seen: Sighting, protected: [Text]) -> Bool {
   claim result == every was in decision.formerly {
     lineage.becomes(@changes, was, decision.species, seen, protected.has(decision.species))
+      and every now: Text {
+        if lineage.becomes(@changes, was, now, seen, protected.has(now)) {
+          decision.led_to.size == 0 or decision.led_to.has(now)
+        }
+      }
   }
 
-  decision.formerly.all(was => @leads(was, decision.species, seen, protected))
+  decision.formerly.all(was => {
+    leads_to = @carry([was], seen, protected)
+    leads_to.has(decision.species)
+      and (decision.led_to.is_empty() or leads_to.all(now => decision.led_to.has(now)))
+  })
 }
 
 fn candidates(successors: [Successor], seen: Sighting, protected: [Text]) -> List<Text> {
