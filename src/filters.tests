@@ -3,6 +3,7 @@ import random
 import server/scenarios { Reply }
 import ./mergers { with_orioles }
 import ./model { pick }
+import ./scenes { with_count }
 
 with scenarios
 
@@ -39,6 +40,19 @@ test "`filed_as` has to be a name that's been published, though any edition's wi
 
     _ = people.publish_draft(4)
     expect people.volunteer.get("/editions/3/{orchard}").int_at("birds") == 0
+  })
+}
+
+test "a `since` that's later than `until` is refused, and equal dates are one day" {
+  with_count(people => {
+    _ = people.file(1, "Wren", "east", "1985-06-20", 5)
+    for page in ["totals", "preview", "records"] {
+      reply = people.volunteer.get("/editions/1/{page}?since=1990-01-01&until=1980-01-01")
+      expect refusal(reply) == "since: after_until"
+    }
+
+    one_day = people.volunteer.get("/editions/1/totals?since=1985-06-20&until=1985-06-20")
+    expect one_day.int_at("birds") == 5
   })
 }
 
