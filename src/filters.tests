@@ -66,12 +66,12 @@ const selecting: List<(Text, Text)> = [
 const listing: List<(Text, Text)> = [
   ("status", "ambiguous"),
   ("changed_since", "2027-01-07T09:30:00Z"),
-  ("from", "0"),
+  ("from", ""),
   ("limit", "5"),
 ]
 
 // Returns the text with one slip of the fingers in it.
-fn mistyped(edit rng: random.Rng, text: Str) -> Text {
+pub fn mistyped(edit rng: random.Rng, text: Str) -> Text {
   at = rng.below(text.size)
   match rng.below(4) {
     0 => "{text[..at]}{text[at + 1..]}"

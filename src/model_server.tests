@@ -250,6 +250,15 @@ fn Count.check_counts(
     return
   }
 
+  if selection.since is some(since) and selection.until is some(until) and until < since {
+    for page in ["totals", "preview", "records"] {
+      reply = reader.get("/editions/{edition}/{page}?{query}")
+      expect (reply.status(), reply.text_at("field")) == (400, "since")
+    }
+
+    return
+  }
+
   selected = @filed.filter(record => model.model_selects(selection, record))
   expect reader.get("/editions/{edition}/totals?{query}").body
     == json.encode(model.model_totals(made, selected, edition))

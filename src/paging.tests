@@ -1,6 +1,10 @@
 // A `from` that isn't a real `next` is refused, or a client that adds up pages would count twice.
+import json
+import random
 import server/scenarios { Reply, TestClient, day, kill, start, wait }
+import ./filters { mistyped }
 import ./given_names { with_old_names }
+import ./model { pick }
 import ./scenes { People, log_in, sign_up, with_count, with_server }
 
 with scenarios
@@ -70,5 +74,38 @@ test "a `next` that an older build gave still works" {
     expect ids(ann.get("{record_list}?from={after_first}")) == ids(ann.get(record_list))[1..]
     after_root = "9H7Rlm0wNjY0ODUyNzZjM2RhOGJkZjNiMDcyN2Q5NmMyNThhYg"
     expect names(ann.get("/members?from={after_root}")) == ["ann"]
+  })
+}
+
+// Returns the `next` of each page but the last, reading one item at a time.
+fn cursors(reader: TestClient, list: Str) -> List<Text> {
+  var found = List<Text>()
+  loop {
+    page = reader.get("{list}?limit=1&from={found.last() else ""}")
+    expect page.status() == 200
+    found.push(json.parse(page.body).at("next").opt_text() else return found)
+  }
+}
+
+test "each list refuses any `next` that's damaged, or is another list's" (seed: u64) {
+  set_time_limit(120s)
+  with_count(people => {
+    _ = file_three(people)
+    var rng = random.new(seed)
+    lists = [record_list, "/members"]
+    given = lists.map(list => cursors(people.admin, list))
+    for _ in 0..40 {
+      own = rng.below(2)
+      next = pick(edit rng, given[own])
+      at = 1 + rng.below(next.size - 1)
+      from: Text = match rng.below(4) {
+        0 => next[..at]
+        1 => "{next[..at]}{pick(edit rng, ["A", "z", "0", "-", "."])}{next[at + 1..]}"
+        2 => mistyped(edit rng, next)
+        else => pick(edit rng, given[1 - own])
+      }
+
+      expect is_refused(people.admin, lists[own], from) == (from != next)
+    }
   })
 }
