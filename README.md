@@ -145,7 +145,10 @@ logging in returns. Only editors and reviewers see a draft, in any of them.
   time, such as a bare date, gets 400.
 - A record's date can't be in the future, or before 1800-01-01. Earlier ones that are already saved
   still count, and `since` and `until` take any date.
-- Members and records come in pages. Pass `limit`, and the last page's `next` as `from`.
+- A `since` that's later than `until` gets 400 `after_until`, with `since` as its `field`.
+- Members and records come in pages. Pass `limit`, and the last page's `next` as `from`. That works after a
+  restart, or after members have left. An empty `from` is taken as left out, and one that isn't a `next` of
+  that list gets 400 `bad_cursor`, with `from` as its `field`.
 - Send an `idempotency-key` header with a filing, so that a retry doesn't count its birds twice. A
   repeat gets the first reply, or 409 `already_done` after a day or a change of duties. Each recorder's
   keys are kept for good, so other records under a used key get 409 `key_reused`.

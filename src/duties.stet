@@ -4,7 +4,7 @@ import error
 import json { Json }
 import server/http { Request, Response, SignedIn, Staff }
 import server/verbs { Verbs }
-import ./paging { Paging }
+import ./paging { Paging, check_cursor, with_checksum, without_checksum }
 import ./regions { RegionCode }
 import ./state { database }
 
@@ -28,13 +28,20 @@ data MemberView is Json { id: Text, name: Text, duties: Duties }
 data MemberPage is Json { members: List<MemberView>, next: Text? }
 
 fn list_members(_: Staff<Text>, paging: Paging) -> MemberPage {
-  state = database.state()
-  page = database.members().list(paging.from, paging.limit)
+  (state, everyone) = (database.state(), database.members())
+
+  // A `next` from an older build has no checksum.
+  checked = without_checksum(paging.from)
+  if checked is none {
+    check_cursor(paging.from, from => everyone.list(from, 1).items.first()?.id)
+  }
+
+  page = everyone.list(checked else paging.from, paging.limit)
   members = page.items.map(member => {
     MemberView { id: member.id, name: member.name, duties: state.duties_of(member.id) }
   })
 
-  MemberPage { members, next: page.next }
+  MemberPage { members, next: page.next.map(cursor => with_checksum(cursor)) }
 }
 
 fn appoint(admin: Staff<Text>, request: Request, id: Str, duties: Duties) -> Response {

@@ -40,7 +40,7 @@ test "a list of records takes a real `next`, also after a restart, and nothing e
     start([])
     expect ids(reader.get("{record_list}?from={next}")) == filed[1..]
 
-    for from in [next[..next.size - 1], next[..next.size - 4], "zzz", filed[0]] {
+    for from in [next[..next.size - 1], next[..next.size - 4], "zzz", filed[0], "{next}\n"] {
       expect is_refused(reader, record_list, from)
     }
 

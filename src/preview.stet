@@ -4,7 +4,7 @@ import server/http { Request, SignedIn }
 import server/verbs { Verbs }
 import ./access
 import ./history { History, Restated }
-import ./paging { Paging }
+import ./paging { Paging, check_cursor }
 import ./records { Observation, Record, Records, Sighting }
 import ./state { database, State }
 import ./totals { Selection, Tally }
@@ -58,7 +58,7 @@ fn summarize(
 
 pub fn summary_reply(state: State, member_id: Str, number: Int, selection: Selection) -> Preview {
   history = access.history_with(state, member_id, number)
-  selection.check_spelling(state, member_id)
+  selection.check_sense(state, member_id)
   Preview { edition: number, regions: by_region(state.records, history, selection, number) }
 }
 
@@ -115,7 +115,7 @@ pub fn list_reply(
   paging: Paging,
 ) -> RecordPage {
   history = access.history_with(state, member_id, number)
-  selection.check_spelling(state, member_id)
+  selection.check_sense(state, member_id)
   record_page(state.records, history, number, selection, filter, paging)
 }
 
@@ -127,6 +127,8 @@ fn record_page(
   filter: Filter,
   paging: Paging,
 ) -> RecordPage {
+  // No record is ever removed, so every real cursor goes past the first.
+  check_cursor(paging.from, from => records.all().page<Text>(from, 1, (id, _) => id).items.first())
   page = records.all().page(paging.from, paging.limit, (id, record) => {
     listed_record(id, record, history, edition, selection, filter)
   })

@@ -51,13 +51,17 @@ pub fn Selection.includes(self, seen: Sighting) -> Bool {
   true
 }
 
-// A misspelled region or species would otherwise look like one with no birds.
-pub fn Selection.check_spelling(self, state: State, member_id: Str) {
+// A misspelled region or species, or swapped dates, would otherwise look like a count of no birds.
+pub fn Selection.check_sense(self, state: State, member_id: Str) {
   if @region is some(region) { regions.check_exists(state, region, field: "region") }
   if @filed_as is some(name)
       and not editions.have_published(access.visible_editions(state, member_id), name) {
     refusal = error.bad_request("isn't a species of any published edition", "not_listed")
     fail error.with_field(refusal, "filed_as")
+  }
+
+  if @since is some(since) and @until is some(until) and since > until {
+    fail error.with_field(error.bad_request("is later than `until`", "after_until"), "since")
   }
 }
 
@@ -196,7 +200,7 @@ fn show(caller: SignedIn<Text>, request: Request, number: Int, selection: Select
 
 pub fn reply(state: State, member_id: Str, number: Int, selection: Selection) -> Totals {
   history = access.history_with(state, member_id, number)
-  selection.check_spelling(state, member_id)
+  selection.check_sense(state, member_id)
   totals(state.records, history, selection, number)
 }
 

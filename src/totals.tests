@@ -58,7 +58,7 @@ test "totals can be narrowed by region, dates and the name that was filed" {
       ("until=1980-12-31", 321),
       ("filed_as=Wren", 4_321),
       ("region=west&since=1980-07-01&until=1989-12-31", 300),
-      ("since=1990-01-01&until=1980-01-01", 0),
+      ("since=1900-01-01&until=1910-01-01", 0),
     ] {
       expect people.volunteer.get("/editions/1/totals?{query}").int_at("birds") == birds
     }
