@@ -40,7 +40,7 @@ pub data Restated { group: Group, ambiguous_since: Int? = none, ruled_in: Int? =
 // The names that a record's observer and its standing rulings have given it so far, in each of
 // their spellings. Those that it had before a merger are `protected`, so a later split keeps any
 // successor that has one.
-data Names { given: List<Text>, protected: List<Text> = [] }
+data Names { given: List<Text> = [], protected: List<Text> = [] }
 
 // A record under one edition, with the names that the next edition has to keep.
 data Carried { restated: Restated, protected: List<Text> }
@@ -173,7 +173,7 @@ fn History.carry_forward(self, record: Record, edition: Int) -> Carried {
 
   seen = record.current()
   var species: List<Text> = [seen.species], ambiguous_since: Int? = none, ruled_in: Int? = none
-  var names = Names { given: [seen.species] }
+  var names = Names {}
   for at in seen.edition..edition {
     invariant lineage.is_ascending(species)
     invariant every name: Text {
@@ -193,6 +193,9 @@ fn History.carry_forward(self, record: Record, edition: Int) -> Carried {
     is_as_meant = ruled is some(made) and step.keeps_meaning(made, seen, names.protected)
     if species.any(name => step.successors.has(name)) {
       carried = step.carry(species, seen, names.protected)
+
+      // Most records never get here, and are spared the list.
+      names.given.push_unique(seen.species)
       step.carry_names(species, edit names)
       species = carried
     }
