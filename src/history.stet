@@ -39,7 +39,8 @@ pub data Restated { group: Group, ambiguous_since: Int? = none, ruled_in: Int? =
 
 // The names that a record's observer and its standing rulings have given it so far, in each of
 // their spellings. Those that it had before a merger are `protected`, so a later split keeps any
-// successor that has one.
+// successor that has one. Most records' species never change, so `given` only gets the filed name
+// once one does.
 data Names { given: List<Text> = [], protected: List<Text> = [] }
 
 // A record under one edition, with the names that the next edition has to keep.
@@ -89,7 +90,7 @@ pub fn History.restate(self, record: Record, edition: Int) -> Restated {
 
   // Only a reviewer can rule out a split's successor with a name that the record's observer or a
   // standing ruling gave it before a merger, even if that's been renamed.
-  claim every given_in: Int {
+  claim every given_in in record.observation.edition..edition {
     every name: Text {
       if lineage.bears(@editions, record, given_in, edition - 1, name)
           and lineage.has_merged_since(@editions, record, given_in, edition - 1)
@@ -111,7 +112,12 @@ pub fn History.restate(self, record: Record, edition: Int) -> Restated {
     }
   }
 
-  if edition >= record.observation.edition { return @carry_forward(record, edition).restated }
+  if edition >= record.observation.edition {
+    proof unruled_keeps_allowed(@editions, record, edition)
+    proof stays_within_allowed(@editions, record, edition)
+    proof split_keeps_protected(@editions, record, edition)
+    return @carry_forward(record, edition).restated
+  }
 
   Restated { group: @carry_back(record.observation, edition) }
 }
@@ -153,22 +159,8 @@ fn History.carry_forward(self, record: Record, edition: Int) -> Carried {
     result.protected.has(name) == lineage.protects(@editions, record, edition, name)
   }
 
-  claim if result.restated.ruled_in is none {
-    every name: Text {
-      if lineage.allows(@editions, lineage.current(record), edition, name) {
-        result.restated.group.species.has(name)
-      }
-    }
-  }
-
   claim if result.restated.ruled_in is some(number) {
     number <= edition and lineage.last_decision(record, number) is not none
-  }
-
-  claim if lineage.protects_only_filed_name(@editions, record, edition - 1) {
-    every name in result.restated.group.species {
-      lineage.allows(@editions, lineage.current(record), edition, name)
-    }
   }
 
   seen = record.current()
@@ -183,23 +175,17 @@ fn History.carry_forward(self, record: Record, edition: Int) -> Carried {
     invariant if ruled_in is some(last) { last <= at }
     invariant ruled_in == lineage.ruled_in(@editions, record, at)
     invariant ambiguous_since == lineage.ambiguous_since(@editions, record, at)
-    invariant every name: Text {
-      names.protected.has(name) == lineage.protects(@editions, record, at, name)
-    }
+    invariant @are_names(record, at, names)
 
-    // A merger only protects names from the next edition on, so they're carried last.
+    // The ruling's meaning goes by the names that were protected before this edition.
     (step, number) = (@steps[at], at + 1)
     ruled = rulings.covering(record, number)
     is_as_meant = ruled is some(made) and step.keeps_meaning(made, seen, names.protected)
-    if species.any(name => step.successors.has(name)) {
-      carried = step.carry(species, seen, names.protected)
+    prove is_as_meant
+      == (ruled is some(made) and lineage.keeps_meaning(@editions, record, number, made))
+    @apply_changes(record, seen, number, edit species, edit names)
 
-      // Most records never get here, and are spared the list.
-      names.given.push_unique(seen.species)
-      step.carry_names(species, edit names)
-      species = carried
-    }
-
+    proof given_by_step(@editions, record, number)
     proof settles_as_decided(@editions, record, number, species)
     if ruled is some(decision) and is_as_meant and decision.settles(species) {
       species = [decision.species]
@@ -217,6 +203,56 @@ fn History.carry_forward(self, record: Record, edition: Int) -> Carried {
 
   restated = Restated { group: Group { species }, ambiguous_since, ruled_in }
   Carried { restated, protected: names.protected }
+}
+
+spec fn History.are_names(self, record: Record, edition: Int, names: Names) -> Bool {
+  every name: Text {
+    names.protected.has(name) == lineage.protects(@editions, record, edition, name)
+      and (names.given.has(name) or name == record.observation.species)
+        == lineage.is_given(@editions, record, edition, name)
+  }
+}
+
+// Takes a record's group and names through this edition's changes, but not its ruling.
+fn History.apply_changes(
+  self,
+  record: Record,
+  seen: Sighting,
+  edition: Int,
+  edit species: List<Text>,
+  edit names: Names,
+) {
+  proved require 1 <= record.observation.edition < edition <= @last_edition()
+  proved require seen == lineage.current(record) and @are_names(record, edition - 1, names)
+  proved require lineage.is_ascending(species) and every name: Text {
+    species.has(name) == lineage.counts_as(@editions, record, edition - 1, name)
+  }
+
+  claim lineage.is_ascending(species)
+  claim every name: Text {
+    species.has(name) == lineage.fits(@editions, record, edition, name)
+  }
+
+  claim every name: Text {
+    names.protected.has(name) == lineage.protects(@editions, record, edition, name)
+  }
+
+  claim every name: Text {
+    (names.given.has(name) or name == seen.species)
+      == is_inherited(@editions, record, edition, name)
+  }
+
+  step = @steps[edition - 1]
+  proof step_is_lineage(step, @editions, record, edition, species, names.protected)
+  proof protected_by_step(@editions, record, edition)
+  if not species.any(name => step.successors.has(name)) { return }
+
+  // A merger only protects names from the next edition on, so they're carried last.
+  carried = step.carry(species, seen, names.protected)
+  names.given.push_unique(seen.species)
+  proof spelled_is_inherited(step, @editions, record, edition, species, names.given)
+  step.carry_names(species, edit names)
+  species = carried
 }
 
 // Returns the species that a reviewer may choose from under this edition, whether or not one has

@@ -200,6 +200,21 @@ pub spec fn given_name(editions: [Edition], record: Record, edition: Int) -> Tex
   decided(editions, record, edition)
 }
 
+// Whether this edition renames a species of the record's group in this way.
+pub spec fn respells(
+  editions: [Edition],
+  record: Record,
+  edition: Int,
+  was: Text,
+  now: Text,
+) -> Bool {
+  decreases (max(edition, 0), 0)
+
+  1 <= edition <= editions.size
+    and counts_as(editions, record, edition - 1, was)
+    and renamed_to(editions[edition - 1].changes, was) == now
+}
+
 // Whether this is the name that the record was given under edition `given_in`, or one that the
 // editions since, up to this one, have renamed that to in the record's group.
 pub spec fn bears(
@@ -215,24 +230,30 @@ pub spec fn bears(
   if edition == given_in { return given_name(editions, record, edition) == name }
   bears(editions, record, given_in, edition - 1, name) or any was: Text {
     bears(editions, record, given_in, edition - 1, was)
-      and counts_as(editions, record, edition - 1, was)
-      and renamed_to(editions[edition - 1].changes, was) == name
+      and respells(editions, record, edition, was, name)
   }
 }
 
-// Whether an edition after `since`, up to this one, has merged a species of the record's group.
+// Whether this edition merges a species of the record's group.
+pub spec fn merges_group(editions: [Edition], record: Record, edition: Int) -> Bool {
+  decreases (max(edition, 0), 0)
+
+  1 <= edition <= editions.size and any was: Text {
+    counts_as(editions, record, edition - 1, was) and merges(editions[edition - 1].changes, was)
+  }
+}
+
+// Whether an edition after `since`, up to this one, has.
 pub spec fn has_merged_since(
   editions: [Edition],
   record: Record,
   since: Int,
   edition: Int,
 ) -> Bool {
-  decreases (max(edition, 0), 0)
+  decreases (max(edition, 0), 1)
 
   if edition <= since or not 1 <= edition <= editions.size { return false }
-  has_merged_since(editions, record, since, edition - 1) or any was: Text {
-    counts_as(editions, record, edition - 1, was) and merges(editions[edition - 1].changes, was)
-  }
+  has_merged_since(editions, record, since, edition - 1) or merges_group(editions, record, edition)
 }
 
 // Whether the splits after this edition have to keep a successor with this name, because the record
@@ -240,9 +261,16 @@ pub spec fn has_merged_since(
 pub spec fn protects(editions: [Edition], record: Record, edition: Int, name: Text) -> Bool {
   decreases (max(edition, 0), 5)
 
-  any given_in in 1..edition {
+  any given_in in record.observation.edition..edition {
     bears(editions, record, given_in, edition, name)
       and has_merged_since(editions, record, given_in, edition)
+  }
+}
+
+// Whether the record has been given this name by this edition, merger or no merger.
+pub spec fn is_given(editions: [Edition], record: Record, edition: Int, name: Text) -> Bool {
+  any given_in in record.observation.edition..edition + 1 {
+    bears(editions, record, given_in, edition, name)
   }
 }
 

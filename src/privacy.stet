@@ -118,7 +118,10 @@ pub proof fn later_rulings_are_ignored(
     same_last_ruling(record.rulings, edition, number)
   }
 
-  same_lineage(history.editions, record, without_later, edition)
+  if edition >= record.observation.edition {
+    same_lineage(history.editions, record, without_later, edition)
+  }
+
   same_members_sorted(
     history.restate(without_later, edition).group.species,
     history.restate(record, edition).group.species,

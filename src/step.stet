@@ -140,6 +140,19 @@ fn Step.carry(self, species: [Text], seen: Sighting, protected: [Text]) -> List<
 
 // Takes a record's names through this step. `species` is its group before the step.
 fn Step.carry_names(self, species: [Text], edit names: Names) {
+  claim every now: Text {
+    names.given.has(now) == @spells(species, old names.given, now)
+  }
+
+  claim every now: Text {
+    names.protected.has(now)
+      == if any was in species { lineage.merges(@changes, was) } {
+        @spells(species, old names.given, now)
+      } else {
+        @spells(species, old names.protected, now)
+      }
+  }
+
   @add_new_spellings(species, edit names.given)
   if species.any(name => @merged.has(name)) {
     names.protected = names.given
@@ -148,8 +161,16 @@ fn Step.carry_names(self, species: [Text], edit names: Names) {
   }
 }
 
+// Whether this is one of `names`, or the new name of one that's among these species.
+spec fn Step.spells(self, species: [Text], names: [Text], now: Text) -> Bool {
+  names.has(now)
+    or any was in species { names.has(was) and lineage.renamed_to(@changes, was) == now }
+}
+
 // Adds the new name of each of these species that has one of `names` and is renamed.
 fn Step.add_new_spellings(self, species: [Text], edit names: List<Text>) {
+  claim every now: Text { names.has(now) == @spells(species, old names, now) }
+
   // An edition's changes take effect at once, so a name that's added here isn't renamed again.
   var spellings = List<Text>()
   for was in species {

@@ -25,3 +25,162 @@ proof fn settles_as_decided(editions: [Edition], record: Record, edition: Int, g
     lineage.decided(editions, record, edition) is none
   }
 }
+
+// lineage.stet follows each given name by itself, where the code keeps two lists. These say how
+// each list follows from those of the edition before.
+pub proof fn given_by_step(editions: [Edition], record: Record, edition: Int) {
+  require 1 <= record.observation.edition < edition <= editions.size
+  claim every now: Text {
+    lineage.is_given(editions, record, edition, now)
+      == (is_inherited(editions, record, edition, now)
+        or lineage.decided(editions, record, edition) == now)
+  }
+}
+
+pub spec fn is_inherited(editions: [Edition], record: Record, edition: Int, now: Text) -> Bool {
+  lineage.is_given(editions, record, edition - 1, now) or any was: Text {
+    lineage.is_given(editions, record, edition - 1, was)
+      and lineage.respells(editions, record, edition, was, now)
+  }
+}
+
+pub proof fn protected_by_step(editions: [Edition], record: Record, edition: Int) {
+  require 1 <= record.observation.edition < edition <= editions.size
+  claim every now: Text {
+    lineage.protects(editions, record, edition, now)
+      == if lineage.merges_group(editions, record, edition) {
+        is_inherited(editions, record, edition, now)
+      } else {
+        lineage.protects(editions, record, edition - 1, now) or any was: Text {
+          lineage.protects(editions, record, edition - 1, was)
+            and lineage.respells(editions, record, edition, was, now)
+        }
+      }
+  }
+
+  claim every name: Text {
+    if lineage.protects(editions, record, edition - 1, name) {
+      lineage.protects(editions, record, edition, name)
+    }
+  }
+}
+
+// These two say what a step makes of the code's lists, in lineage.stet's terms.
+proof fn step_is_lineage(
+  step: Step,
+  editions: [Edition],
+  record: Record,
+  edition: Int,
+  group: [Text],
+  protected: [Text],
+) {
+  require 1 <= record.observation.edition < edition <= editions.size,
+    step.changes == editions[edition - 1].changes
+  require every name: Text {
+    group.has(name) == lineage.counts_as(editions, record, edition - 1, name)
+  }
+
+  require every name: Text {
+    protected.has(name) == lineage.protects(editions, record, edition - 1, name)
+  }
+
+  spec seen = lineage.current(record)
+  claim every now: Text {
+    lineage.fits(editions, record, edition, now) == any was in group {
+      lineage.becomes(step.changes, was, now, seen, protected.has(now))
+    }
+  }
+
+  claim lineage.merges_group(editions, record, edition)
+    == any was in group { lineage.merges(step.changes, was) }
+  claim if not lineage.merges_group(editions, record, edition) {
+    every now: Text {
+      step.spells(group, protected, now) == lineage.protects(editions, record, edition, now)
+    }
+  }
+
+  protected_by_step(editions, record, edition)
+}
+
+proof fn spelled_is_inherited(
+  step: Step,
+  editions: [Edition],
+  record: Record,
+  edition: Int,
+  group: [Text],
+  given: [Text],
+) {
+  require 1 <= record.observation.edition < edition <= editions.size,
+    step.changes == editions[edition - 1].changes
+  require every name: Text {
+    group.has(name) == lineage.counts_as(editions, record, edition - 1, name)
+  }
+
+  require every name: Text {
+    given.has(name) == lineage.is_given(editions, record, edition - 1, name)
+  }
+
+  claim every now: Text {
+    step.spells(group, given, now) == is_inherited(editions, record, edition, now)
+  }
+}
+
+proof fn split_keeps_protected(editions: [Edition], record: Record, edition: Int) {
+  require 1 <= record.observation.edition <= edition <= editions.size
+  claim every name: Text {
+    if lineage.protects(editions, record, edition - 1, name)
+        and lineage.splits_off(editions, record, edition, name) {
+      lineage.fits(editions, record, edition, name)
+    }
+  }
+}
+
+// These two compare a record's group with what the editions allow.
+proof fn unruled_keeps_allowed(editions: [Edition], record: Record, edition: Int) {
+  require 1 <= record.observation.edition <= edition <= editions.size
+
+  spec seen = lineage.current(record)
+  claim lineage.is_given(editions, record, edition, seen.species)
+  claim if lineage.ruled_in(editions, record, edition) is none {
+    every name: Text {
+      if lineage.allows(editions, seen, edition, name) {
+        lineage.counts_as(editions, record, edition, name)
+      }
+    }
+  }
+
+  claim if lineage.ruled_in(editions, record, edition) is none
+      and lineage.allows_merger(editions, seen, edition) {
+    lineage.protects(editions, record, edition, seen.species)
+  }
+
+  if edition > record.observation.edition {
+    unruled_keeps_allowed(editions, record, edition - 1)
+    given_by_step(editions, record, edition)
+    protected_by_step(editions, record, edition)
+  }
+}
+
+proof fn stays_within_allowed(editions: [Edition], record: Record, edition: Int) {
+  require 1 <= record.observation.edition <= edition <= editions.size
+
+  spec seen = lineage.current(record)
+  spec is_plain = lineage.protects_only_filed_name(editions, record, edition - 1)
+  claim if is_plain {
+    every name: Text {
+      if lineage.counts_as(editions, record, edition, name) {
+        lineage.allows(editions, seen, edition, name)
+      }
+    }
+  }
+
+  claim if is_plain and lineage.protects(editions, record, edition, seen.species) {
+    lineage.allows_merger(editions, seen, edition)
+  }
+
+  if edition > record.observation.edition {
+    stays_within_allowed(editions, record, edition - 1)
+    protected_by_step(editions, record, edition)
+    if edition - 1 > record.observation.edition { protected_by_step(editions, record, edition - 1) }
+  }
+}
