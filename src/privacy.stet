@@ -78,15 +78,6 @@ pub fn draft_changes_no_reply(
     access.edition_shown(earlier, member_id, n) == access.edition_shown(state, member_id, n)
   }
 
-  prove if seen_before.size < seen_after.size {
-    access.edition_shown(state, member_id, seen_before.size + 1) == seen_after[seen_before.size]
-  }
-
-  prove if seen_before.size > seen_after.size {
-    access.edition_shown(earlier, member_id, seen_after.size + 1) == seen_before[seen_after.size]
-  }
-
-  prove seen_before.size == seen_after.size
   prove identical(seen_before, seen_after)
   after = outcome_of(state, member_id, get)
   proof_only(identical(before, after))

@@ -154,11 +154,7 @@ proof fn unruled_keeps_allowed(editions: [Edition], record: Record, edition: Int
     lineage.protects(editions, record, edition, seen.species)
   }
 
-  if edition > record.observation.edition {
-    unruled_keeps_allowed(editions, record, edition - 1)
-    given_by_step(editions, record, edition)
-    protected_by_step(editions, record, edition)
-  }
+  if edition > record.observation.edition { unruled_keeps_allowed(editions, record, edition - 1) }
 }
 
 proof fn stays_within_allowed(editions: [Edition], record: Record, edition: Int) {
@@ -180,7 +176,6 @@ proof fn stays_within_allowed(editions: [Edition], record: Record, edition: Int)
 
   if edition > record.observation.edition {
     stays_within_allowed(editions, record, edition - 1)
-    protected_by_step(editions, record, edition)
     if edition - 1 > record.observation.edition { protected_by_step(editions, record, edition - 1) }
   }
 }
