@@ -487,12 +487,11 @@ fn random_upheavals(edit rng: random.Rng) -> List<Edition> {
   made
 }
 
-// The test above seldom draws a ruling or a rename that's followed by a merger and then a split.
-test "records agree with the model through many renames, mergers, splits and rulings" (seed: u64) {
-  var rng = random.new(seed)
+// Rules on some records at most of a history's splits, and checks their choices at each edition.
+fn check_upheavals(edit rng: random.Rng) {
   made = random_upheavals(edit rng)
   history = History(made)
-  for _ in 0..20 {
+  for _ in 0..5 {
     observation = random_observation(edit rng, made[..2])
     var record = Record { observation, filed_by: "recorder", filed_at: Moment.epoch() }
     for edition in observation.edition + 1..=made.size {
@@ -507,4 +506,10 @@ test "records agree with the model through many renames, mergers, splits and rul
       record.rulings.push(Ruling { edition, decision, reason: "R", reviewer: "R", made_at })
     }
   }
+}
+
+// The test above seldom draws a ruling or a rename that's followed by a merger and then a split.
+test "records agree with the model through many renames, mergers, splits and rulings" (seed: u64) {
+  var rng = random.new(seed)
+  for _ in 0..20 { check_upheavals(edit rng) }
 }
