@@ -6,7 +6,8 @@ None.
 ## Rules that must always hold
 1. Every edition has the same total: the current counts of the records that aren't struck.
 2. A record that fits several successor species stays in a combined group, unless a reviewer chose
-   between those successors. Rulings from before that was checked are exempt, as README.md says.
+   between those successors. An older ruling can still settle a split that a draft has moved, as
+   README.md says.
 3. What an observer reported is never overwritten or lost, even by a correction.
 4. Only a reviewer for a record's current region rules on it, and no ruling is ever erased.
 5. A published checklist never changes.
@@ -60,6 +61,8 @@ None.
 - A ruling or a correction shows its author's name, and outlasts their duties and their account.
 - To replace a ruling, `among` has to be the group as it would be without it. If that has shrunk since,
   no route shows it until the ruling is withdrawn.
+- The filters' names are checked first, then the edition, `region`, `filed_as`, swapped dates and `from`.
+- A members' `next` from before `from` was checked gets 400 once everyone up to it has left.
 - A filter with an empty value, as in `filed_as=`, is taken as left out. An unknown name is refused even
   with an empty value, and the reply names the first.
 - Regions don't overlap, and are never renamed or removed.

@@ -12,6 +12,7 @@ a record, and everyone sees both the correction and what was filed.
 It listens on 127.0.0.1:8080 and saves its data in data/. The settings HOST, PORT and DATA change
 those, and HOSTS lists the host names that it answers to. The admin is added only once, so changing
 ADMIN_PASSWORD later has no effect. If the admin's account is lost, start with a new ADMIN_NAME.
+Copy data/ before an upgrade, since an older build may not start on what a newer one has saved.
 
 This takes one record through a split. The admin gives themselves every duty, to keep it short.
 
@@ -147,8 +148,8 @@ logging in returns. Only editors and reviewers see a draft, in any of them.
   still count, and `since` and `until` take any date.
 - A `since` that's later than `until` gets 400 `after_until`, with `since` as its `field`.
 - Members and records come in pages. Pass `limit`, and the last page's `next` as `from`. That works after a
-  restart, or after members have left. An empty `from` is taken as left out, and one that isn't a `next` of
-  that list gets 400 `bad_cursor`, with `from` as its `field`.
+  restart, or after members have left. An empty `from` is taken as left out, and one that isn't a real
+  `next` gets 400 `bad_cursor`, with `from` as its `field`.
 - Send an `idempotency-key` header with a filing, so that a retry doesn't count its birds twice. A
   repeat gets the first reply, or 409 `already_done` after a day or a change of duties. Each recorder's
   keys are kept for good, so other records under a used key get 409 `key_reused`.
@@ -184,15 +185,16 @@ logging in returns. Only editors and reviewers see a draft, in any of them.
 - A record is selected and fitted to ranges by the date and region of its last correction, if it has one.
 - Under a later edition, a record's group has exactly the successors whose regions and seasons it fits,
   or all of a split's successors if it fits none.
-- Once a record has been through a merger, a split also keeps a successor with exactly the name that it
-  was filed under, and only a ruling can rule that out. This doesn't protect a name that the record got
-  later, from a rename or a ruling.
+- A split also keeps each successor with a name that the record's observer or a standing ruling gave it
+  before a merger, or with a name that this has been renamed to in the record's group. Only a ruling can
+  rule such a successor out, and no other name is protected.
 - Where a ruling stands, the group has just the species that the reviewer chose. Later editions carry
-  that on like any other species, so a merger and a new split can turn it into another.
+  that on like any other species, so a split with no merger before it can still go by its ranges alone.
 - A reviewer's choices are just the species of the group that the record would otherwise have. A ruling
   never gives it any other species, or changes an earlier edition's count.
-- A ruling lists as `formerly` the species of the edition before that its choice came from. It stands only
-  while each of those still leads to that choice.
+- A ruling's `formerly` species are just those that its choice came from, and it notes just the species that
+  they led to. It stands only while each still leads to that choice, and to no species that isn't noted,
+  unless it's an old ruling that notes none.
 - `ruled_in` is the latest edition so far under which a ruling stands, and `ambiguous_since` is the one
   since which the record has been ambiguous without a break.
 - A ruling never decides more birds, or another date or region, than its record had at the version that
@@ -202,9 +204,9 @@ logging in returns. Only editors and reviewers see a draft, in any of them.
 - A season includes just the days from its first to its last, over the new year too.
 
 These proofs stop at the functions that work out the answers. Passing them the request's edition and
-filters, and copying a record's group into a reply, are only tested. So are the text of a label, a line's
-count of `records`, the order of the lines, that `added_later` is in order and has no repeats, and that a
-ruling is saved with the right `formerly`.
+filters, and copying a record's group into a reply, are only tested. So are the text of a label, a
+line's count of `records`, the order of the lines, that `added_later` is in order and has no repeats,
+and that a ruling is saved with the `formerly` and the note that were worked out for it.
 
 **Proved of every route, and also checked on every write:**
 - No observation, correction, ruling, region or published edition is overwritten or removed, and no
@@ -242,9 +244,10 @@ sees. Hiding the ruling itself is only tested, and so is that writes don't give 
 **Only tested:** previews and their statuses, the rest of a list of records, traces, an edition's list
 of species, `is_in_force` and how corrections are shown, all by sending random drafts, filings,
 corrections and rulings to the server and comparing it with a slow model. So are refusing mistyped
-filters, paging, signing in, races among editors, reviewers and recorders, opening data from before
-there were corrections, and that filings survive crashes and are counted once, however late they're
-retried. The proofs assume that Stet's store works as it says, and cover the requests that don't panic.
+filters, swapped dates and bad cursors, paging, signing in, races among editors, reviewers and
+recorders, opening data that older builds saved, that ranges are read and shown as they were written,
+and that filings survive crashes and are counted once, however late they're retried. The proofs assume
+that Stet's store works as it says, and cover the requests that don't panic.
 
 The records are held in memory, and totals read them all. With a million records and fifty editions,
 that took about 300 MB, and half a second to a second for each request. test/national_count.stet runs that size.

@@ -100,11 +100,12 @@ pub fn History.restate(self, record: Record, edition: Int) -> Restated {
     }
   }
 
-  // Not even a ruling gives it a species that it doesn't fit, unless that has a protected name.
+  // Not even a ruling gives it a species that it doesn't fit.
   claim if edition > record.observation.edition {
     every name in result.group.species { lineage.fits(@editions, record, edition, name) }
   }
 
+  // Only by protecting a name can an earlier ruling or a rename add to what the editions allow.
   claim if edition >= record.observation.edition
       and lineage.protects_only_filed_name(@editions, record, edition - 1) {
     every name in result.group.species {

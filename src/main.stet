@@ -2,7 +2,8 @@
 //
 // What enforces each of the rules in NOTES.md:
 // 1. Every edition has the same total: the claims on `totals.totals`.
-// 2. A record stays in its group until it's decided: the claims on `History.restate`.
+// 2. A record stays in its group until a reviewer chooses from it: the claims on `History.restate`
+//    and `History.decide`.
 // 3. An observation is never overwritten: `State.rules`.
 // 4. Only a region's reviewer rules, and no ruling is erased: `State.rules`.
 // 5. A published checklist never changes: `State.rules`.
