@@ -2,27 +2,25 @@
 //
 // What enforces each of the rules in NOTES.md:
 // 1. Every edition has the same total: the claims on `totals.totals`.
-// 2. A record stays in its group until a reviewer chooses from it: the claims on `History.restate`
-//    and `History.decide`.
-// 3. An observation is never overwritten: `State.rules`.
-// 4. Only a region's reviewer rules, and no ruling is erased: `State.rules`.
+// 2. A record stays in its group unless a ruling stands: the claims on `History.restate`.
+// 3. A ruling decides only what its reviewer saw: the claims on `History.restate`, `History.decide`
+//    and `review.rule_on_each`, and `State.rules`, which ties a ruling to its record's version.
+// 4. After a merger, ranges don't rule out a given name: the claims on `History.restate`.
 // 5. A published checklist never changes: `State.rules`.
-// 6. Drafts are hidden from volunteers: every read gets its editions from
+// 6. An edition's changes fit the one before: `State.rules`, and the claims on
+//    `checklist.check_changes`.
+// 7. Drafts are hidden from volunteers: every read gets its editions from
 //    `access.visible_editions`, and privacy.stet proves that none depends on a draft.
 //    `Record.changed_at` leaves out the rulings under one.
-// 7. A record's species is listed, and its region exists: `State.rules`.
-// 8. Rulings and records bear their authors: `State.rules`.
-// 9. An edition's changes fit the one before: `State.rules`, and the claims on
-//    `checklist.check_changes`.
-// 10. A key files its records once: `receipts.use_key`, whose receipts `State.rules` keeps.
-// 11. After a merger, ranges don't rule out a given name: the claims on `History.restate`.
-// 12. A ruling under a draft names its revision: the claim in `review.make_rulings`.
-// 13. No filing or correction gives a date before 1800: `State.rules`.
-// 14. Corrections are recorders', signed and never erased: `State.rules`.
-// 15. A ruling decides only what its reviewer saw: the claims on `History.restate` and
-//     `review.rule_on_each`, and `State.rules`, which ties a ruling to its record's version.
-// 16. A struck record isn't ruled on: `State.rules`.
-// 17. `changed_since` keeps just the records that have changed since then:
+// 8. A record keeps its observation, and who filed it: `State.rules`.
+// 9. A record's species is listed, and its region exists: `State.rules`.
+// 10. No filing or correction gives a date before 1800: `State.rules`.
+// 11. A key files its records once: `receipts.use_key`, whose receipts `State.rules` keeps.
+// 12. Only a recorder corrects, and only a region's reviewer rules: `State.rules`.
+// 13. Rulings and corrections are signed, and never erased: `State.rules`.
+// 14. A ruling under a draft names its revision: the claim in `review.make_rulings`.
+// 15. A struck record isn't ruled on: `State.rules`.
+// 16. `changed_since` keeps just the records that have changed since then:
 //     `preview.changed_since_only_narrows`.
 
 import cores
