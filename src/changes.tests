@@ -1,8 +1,10 @@
 // When each record last changed, and the lists of those that have changed since some time.
 import time
 import server/scenarios { Reply, TestClient, kill, move_clock, start, wait }
-import ./corrections { refusal, with_old_data, with_wrens }
-import ./scenes { People, correct, correct_all, entry, filing, rule, sighting, withdraw }
+import ./corrections { with_old_data, with_wrens }
+import ./scenes {
+  People, correct, correct_all, entry, filing, ids_in, listed, refusal, rule, sighting, withdraw,
+}
 
 with scenarios
 
@@ -30,22 +32,14 @@ fn check_changed_at(reader: TestClient, id: Str, path: Str) -> Text {
   expected
 }
 
-fn ids_in(page: Reply) -> List<Text> {
-  List.filled_by(page.int_at("records.size"), i => page.text_at("records.{i}.id"))
-}
-
-fn listed(reader: TestClient, query: Str) -> List<Text> {
-  ids_in(reader.get("/editions/2/records?{query}"))
-}
-
 test "a record changes when it's filed, and `changed_since` includes that very millisecond" {
   with_wrens((people, _) => {
     reader = people.volunteer
     (first, second) = (file_wrens(people, "east"), file_wrens(people, "east"))
     _ = check_changed_at(reader, first, "filed_at")
     filed_at = time.parse(check_changed_at(reader, second, "filed_at")) else panic("it's a time")
-    expect listed(reader, "changed_since={filed_at}") == [second]
-    expect listed(reader, "changed_since={filed_at + 1ms}").is_empty()
+    expect listed(reader, 2, "changed_since={filed_at}") == [second]
+    expect listed(reader, 2, "changed_since={filed_at + 1ms}").is_empty()
   })
 }
 
@@ -57,10 +51,10 @@ test "a corrected record keeps its place in the list, and in its pages" {
     corrected_at = check_changed_at(reader, first, "corrections.0.made_at")
 
     query = "changed_since={check_changed_at(reader, second, "filed_at")}"
-    expect listed(reader, query) == [first, second]
+    expect listed(reader, 2, query) == [first, second]
     page = reader.get("/editions/2/records?{query}&limit=1")
     expect ids_in(page) == [first]
-    expect listed(reader, "{query}&limit=1&from={page.text_at("next")}") == [second]
+    expect listed(reader, 2, "{query}&limit=1&from={page.text_at("next")}") == [second]
 
     wait(1s)
     expect correct(people.recorder, first, 1, `"count":60`).status() == 409
@@ -74,14 +68,14 @@ test "striking and restoring are changes, but a struck record is only listed as 
     (id, _) = (file_wrens(people, "east"), file_wrens(people, "east"))
     expect correct(people.recorder, id, 1, `"is_struck":true`).status() == 204
     query = "changed_since={check_changed_at(reader, id, "corrections.0.made_at")}"
-    expect listed(reader, query).is_empty()
-    expect listed(reader, "{query}&status=struck") == [id]
-    expect listed(reader, "{query}&status=struck&region=plains").is_empty()
+    expect listed(reader, 2, query).is_empty()
+    expect listed(reader, 2, "{query}&status=struck") == [id]
+    expect listed(reader, 2, "{query}&status=struck&region=plains").is_empty()
 
     wait(1s)
     expect correct(people.recorder, id, 2, `"is_struck":false`).status() == 204
     _ = check_changed_at(reader, id, "corrections.1.made_at")
-    expect listed(reader, query) == [id]
+    expect listed(reader, 2, query) == [id]
   })
 }
 
@@ -101,11 +95,11 @@ test "`changed_since` has to be a time, and only lists take it" {
       "2027-03-01T10:00:00%2B02:00",
       "0001-01-01T00:00:00Z",
     ] {
-      expect listed(reader, "changed_since={earlier}") == [id]
+      expect listed(reader, 2, "changed_since={earlier}") == [id]
     }
 
     for later in ["2027-03-01T10:00:00Z", "9999-12-31T23:59:59.999Z"] {
-      expect listed(reader, "changed_since={later}").is_empty()
+      expect listed(reader, 2, "changed_since={later}").is_empty()
     }
 
     for page in ["totals", "preview"] {
@@ -164,18 +158,18 @@ test "a ruling under a draft is a change only for those who see the draft, until
     query = "changed_since={plainsman.get("/records/{id}").text_at("rulings.0.made_at")}"
     for insider in [people.editor, plainsman, people.western] {
       _ = check_changed_at(insider, id, "rulings.1.made_at")
-      expect listed(insider, query) == [id]
+      expect listed(insider, 2, query) == [id]
     }
 
     for outsider in [people.volunteer, people.recorder, people.admin] {
       _ = check_changed_at(outsider, id, "filed_at")
-      expect listed(outsider, query).is_empty()
+      expect listed(outsider, 2, query).is_empty()
     }
 
     wait(1s)
     expect people.publish_draft(3).status() == 200
     _ = check_changed_at(people.volunteer, id, "rulings.1.made_at")
-    expect listed(people.volunteer, query) == [id]
+    expect listed(people.volunteer, 2, query) == [id]
   })
 }
 
@@ -193,7 +187,7 @@ test "`changed_at` doesn't go back with the clock" {
 
 test "a record that an older build saved has its true `changed_at`, also after a restart" {
   with_old_data(ann => {
-    id = ann.get("/editions/2/records").text_at("records.0.id")
+    id = listed(ann, 2)[0]
     ruled_at = check_changed_at(ann, id, "rulings.0.made_at")
     expect ruled_at > ann.get("/records/{id}").text_at("filed_at")
 

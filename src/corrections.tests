@@ -2,8 +2,8 @@ import tasks
 import server/scenarios { Reply, TestClient, day, kill, start, wait }
 import ./main
 import ./scenes {
-  People, appointed, correct, correct_all, entry, filing, lines, log_in, rule, sighting,
-  with_plains, withdraw, wren_split,
+  People, appointed, correct, correct_all, entry, filing, listed, log_in, refusal, rule, sighting,
+  standing, total_lines, with_plains, withdraw, wren_split,
 }
 
 with scenarios
@@ -23,29 +23,10 @@ fn file_wrens(people: People, region: Str, count: Int) -> Text {
   people.file(1, "Wren", region, "1985-06-20", count)
 }
 
-fn totals(people: People) -> List<Text> { lines(people.volunteer.get("/editions/2/totals")) }
-
 // Makes a correction, and returns the totals that it leaves.
 fn totals_after(people: People, id: Str, version: Int, values: Str) -> List<Text> {
   expect correct(people.recorder, id, version, values).status() == 204
-  totals(people)
-}
-
-fn listed(people: People, query: Str) -> List<Text> {
-  page = people.volunteer.get("/editions/2/records?{query}")
-  List.filled_by(page.int_at("records.size"), i => page.text_at("records.{i}.id"))
-}
-
-fn in_force(people: People, id: Str) -> List<Bool> {
-  shown = people.volunteer.get("/records/{id}")
-  List.filled_by(
-    shown.int_at("rulings.size"),
-    i => shown.json_at("rulings.{i}.is_in_force") == "true",
-  )
-}
-
-pub fn refusal(reply: Reply) -> Text {
-  "{reply.status()} {reply.text_at("error")} {reply.text_at("field")}"
+  total_lines(people.volunteer, 2)
 }
 
 test "any recorder corrects a count, under every edition and in the open" {
@@ -54,8 +35,8 @@ test "any recorder corrects a count, under every edition and in the open" {
     _ = file_wrens(people, "east", 7)
     second = appointed(people.admin, "second", `{"is_recorder":true}`)
     expect correct(second, id, 1, `"count":50`).status() == 204
-    expect totals(people) == ["Winter Wren: 57"]
-    expect lines(people.volunteer.get("/editions/1/totals")) == ["Wren: 57"]
+    expect total_lines(people.volunteer, 2) == ["Winter Wren: 57"]
+    expect total_lines(people.volunteer, 1) == ["Wren: 57"]
 
     shown = people.volunteer.get("/records/{id}")
     values = `{"version":2,"count":50,"date":"1985-06-20","region":"east","is_struck":false`
@@ -67,7 +48,7 @@ test "any recorder corrects a count, under every edition and in the open" {
         + `,"reason":"Typing slip","recorder":"second","made_at":`
         + shown.json_at("corrections.0.made_at")
         + "}]"
-    expect listed(people, "status=corrected") == [id]
+    expect listed(people.volunteer, 2, "status=corrected") == [id]
 
     expect refusal(correct(second, id, 1, `"count":50`)) == "409 stale_version records[0]"
     expect refusal(correct(second, id, 2, `"count":50`)) == "400 no_change records[0]"
@@ -77,7 +58,7 @@ test "any recorder corrects a count, under every edition and in the open" {
 test "ranges, filters and previews go by the corrected date and region" {
   with_wrens((people, _) => {
     (id, reader) = (file_wrens(people, "west", 2), people.volunteer)
-    expect totals(people) == ["Pacific Wren: 2"]
+    expect total_lines(people.volunteer, 2) == ["Pacific Wren: 2"]
     expect totals_after(people, id, 1, `"date":"1985-12-20"`) == ["{group}: 2"]
     for edition in 1..=2 {
       expect reader.get("/editions/{edition}/totals?until=1985-06-30").int_at("birds") == 0
@@ -102,12 +83,13 @@ test "a ruling lapses while its record has more birds, or another date" {
     expect rule(plainsman, 2, [id], "Winter Wren").status() == 204
     expect totals_after(people, id, 1, `"count":3`) == ["Winter Wren: 3"]
     expect totals_after(people, id, 2, `"count":6`) == ["{group}: 6"]
-    expect listed(people, "status=newly_ambiguous") == [id] and in_force(people, id) == [false]
+    expect listed(people.volunteer, 2, "status=newly_ambiguous") == [id]
+    expect standing(people.volunteer, id).in_force == [false]
     expect totals_after(people, id, 3, `"count":5`) == ["Winter Wren: 5"]
 
     expect totals_after(people, id, 4, `"is_struck":true`).is_empty()
-    expect people.volunteer.get("/records/{id}").text_at("restated.1.label") == "Winter Wren"
-    expect in_force(people, id) == [true]
+    expect standing(people.volunteer, id).label(2) == "Winter Wren"
+    expect standing(people.volunteer, id).in_force == [true]
     expect refusal(withdraw(plainsman, 2, [id])) == "409 struck records[0]"
     expect totals_after(people, id, 5, `"is_struck":false`) == ["Winter Wren: 5"]
 
@@ -127,10 +109,10 @@ test "a record that's moved is for its new region to rule on, and only the lates
     expect refusal(rule(people.western, 2, [id], "Winter Wren")) == "409 stale_version records[0]"
     expect rule(people.western, 2, [id], "Winter Wren", versions: [2, 2]).status() == 400
     expect rule(people.western, 2, [id], "Winter Wren", versions: [2]).status() == 204
-    expect totals(people) == ["Winter Wren: 5"]
+    expect total_lines(people.volunteer, 2) == ["Winter Wren: 5"]
 
     expect totals_after(people, id, 2, `"region":"plains"`) == ["{group}: 5"]
-    expect in_force(people, id) == [false, false]
+    expect standing(people.volunteer, id).in_force == [false, false]
   })
 }
 
@@ -168,13 +150,13 @@ test "a correction is saved whole, or refused whole with the entry at fault" {
       expect correct_all(other, [good]).status() == 403
     }
 
-    expect totals(people) == ["Winter Wren: 30"]
+    expect total_lines(people.volunteer, 2) == ["Winter Wren: 30"]
     for id in [first, second] {
       expect people.volunteer.get("/records/{id}").int_at("current.version") == 1
     }
 
     expect correct_all(people.recorder, [good, entry(second, 1, `"count":22`)]).status() == 204
-    expect totals(people) == ["Winter Wren: 33"]
+    expect total_lines(people.volunteer, 2) == ["Winter Wren: 33"]
   })
 }
 
@@ -212,7 +194,7 @@ test "of two corrections at once, one is saved, and it outlasts its recorder's a
     shown = people.volunteer.get("/records/{id}")
     expect shown.int_at("corrections.size") == 1
     expect shown.text_at("corrections.0.recorder") == recorders[winner].name
-    expect totals(people) == ["Winter Wren: {11 + winner}"]
+    expect total_lines(people.volunteer, 2) == ["Winter Wren: {11 + winner}"]
   })
 }
 
@@ -224,8 +206,9 @@ test "a ruling that races with a correction never decides the larger count" {
       else => correct(people.recorder, id, 1, `"count":500`).status()
     }))
 
-    expect totals(people) == ["{group}: 500"]
-    expect statuses == [if in_force(people, id).is_empty() { 409 } else { 204 }, 204]
+    expect total_lines(people.volunteer, 2) == ["{group}: 500"]
+    expect statuses
+      == [if standing(people.volunteer, id).in_force.is_empty() { 409 } else { 204 }, 204]
   })
 }
 
@@ -239,17 +222,17 @@ test "a struck record counts nowhere until it's restored" {
     expect totals_after(people, second, 1, `"is_struck":true`) == ["{group}: 12"]
     expect reader.get("/editions/2/totals").int_at("lines.0.records") == 1
     expect reader.get("/editions/2/preview").int_at("regions.0.ambiguous.birds") == 12
-    expect listed(people, "") == [first] and listed(people, "status=struck") == [second]
-    expect listed(people, "status=corrected").is_empty()
+    expect listed(reader, 2) == [first] and listed(reader, 2, "status=struck") == [second]
+    expect listed(people.volunteer, 2, "status=corrected").is_empty()
     expect refusal(rule(plainsman, 2, [second], "Winter Wren", versions: [2]))
       == "409 struck records[0]"
     expect importer.post("/records", sheet).status() == 201
-    expect totals(people) == ["{group}: 12"]
+    expect total_lines(people.volunteer, 2) == ["{group}: 12"]
 
     expect totals_after(people, second, 2, `"is_struck":false`) == ["{group}: 24"]
     shown = reader.get("/records/{second}")
     expect (shown.int_at("current.version"), shown.int_at("corrections.size")) == (3, 2)
-    expect listed(people, "status=corrected") == [second]
+    expect listed(people.volunteer, 2, "status=corrected") == [second]
   })
 }
 
@@ -278,14 +261,14 @@ test "a record and a ruling from before there were corrections are at version 1"
   with_old_data(ann => {
     _ = ann.put("/members/{scenes.member_id(ann, "ann")}/duties", `{"is_recorder":true}`)
 
-    id = ann.get("/editions/2/records").text_at("records.0.id")
+    id = listed(ann, 2)[0]
     shown = ann.get("/records/{id}")
     expect (shown.int_at("current.version"), shown.int_at("corrections.size")) == (1, 0)
-    expect lines(ann.get("/editions/2/totals")) == ["Winter Wren: 5"]
+    expect total_lines(ann, 2) == ["Winter Wren: 5"]
 
     expect correct(ann, id, 1, `"count":4`).status() == 204
-    expect lines(ann.get("/editions/2/totals")) == ["Winter Wren: 4"]
+    expect total_lines(ann, 2) == ["Winter Wren: 4"]
     expect correct(ann, id, 2, `"count":50`).status() == 204
-    expect lines(ann.get("/editions/2/totals")) == ["{group}: 50"]
+    expect total_lines(ann, 2) == ["{group}: 50"]
   })
 }

@@ -1,33 +1,28 @@
 // A filter that's mistyped is refused, since what it finds would look like a real count.
 import random
-import server/scenarios { Reply }
+import server/scenarios
 import ./mergers { with_orioles }
 import ./model { pick }
-import ./scenes { with_count }
+import ./scenes { refusal, with_count }
 
 with scenarios
-
-fn refusal(reply: Reply) -> Text {
-  expect reply.status() == 400
-  "{reply.text_at("field")}: {reply.text_at("error")}"
-}
 
 test "a query name that the route doesn't use is refused, and the reply says which" {
   with_orioles((people, _) => {
     for page in ["totals", "preview", "records"] {
       expect refusal(people.volunteer.get("/editions/3/{page}?regoin=west"))
-        == "regoin: unknown_name"
+        == "400 unknown_name regoin"
     }
 
     expect refusal(people.volunteer.get("/editions/3/totals?status=ruled"))
-      == "status: unknown_name"
+      == "400 unknown_name status"
   })
 }
 
 test "`filed_as` has to be a name that's been published, though any edition's will do" {
   with_orioles((people, _) => {
     expect refusal(people.volunteer.get("/editions/3/totals?filed_as=northern+oriole"))
-      == "filed_as: not_listed"
+      == "400 not_listed filed_as"
     for edition in [3, 1] {
       totals = people.volunteer.get("/editions/{edition}/totals?filed_as=Northern+Oriole")
       expect totals.int_at("birds") == 100
@@ -35,8 +30,8 @@ test "`filed_as` has to be a name that's been published, though any edition's wi
 
     orchard = "totals?filed_as=Orchard+Oriole"
     _ = people.draft(`{"type":"add","species":["Orchard Oriole"]}`)
-    expect refusal(people.volunteer.get("/editions/3/{orchard}")) == "filed_as: not_listed"
-    expect refusal(people.editor.get("/editions/4/{orchard}")) == "filed_as: not_listed"
+    expect refusal(people.volunteer.get("/editions/3/{orchard}")) == "400 not_listed filed_as"
+    expect refusal(people.editor.get("/editions/4/{orchard}")) == "400 not_listed filed_as"
 
     _ = people.publish_draft(4)
     expect people.volunteer.get("/editions/3/{orchard}").int_at("birds") == 0
@@ -48,7 +43,7 @@ test "a `since` that's later than `until` is refused, and equal dates are one da
     _ = people.file(1, "Wren", "east", "1985-06-20", 5)
     for page in ["totals", "preview", "records"] {
       reply = people.volunteer.get("/editions/1/{page}?since=1990-01-01&until=1980-01-01")
-      expect refusal(reply) == "since: after_until"
+      expect refusal(reply) == "400 after_until since"
     }
 
     one_day = people.volunteer.get("/editions/1/totals?since=1985-06-20&until=1985-06-20")
@@ -98,14 +93,14 @@ test "any of a route's own filters are accepted, and one slip among them is refu
       expect people.volunteer.get("{path}?{query_of(pairs)}").status() == 200
 
       edit slip = pairs[rng.below(pairs.size)]
-      var expected = "filed_as: not_listed"
+      var expected = "400 not_listed filed_as"
       if slip.0 == "filed_as" and rng.below(2) == 0 {
         slip.1 = mistyped(edit rng, slip.1)
       } else {
         is_foreign = page != "records" and rng.below(3) == 0
         slip.0 = if is_foreign { pick(edit rng, listing).0 } else { mistyped(edit rng, slip.0) }
         if rng.below(4) == 0 { slip.1 = "" }
-        expected = "{slip.0}: unknown_name"
+        expected = "400 unknown_name {slip.0}"
       }
 
       expect refusal(people.volunteer.get("{path}?{query_of(pairs)}")) == expected

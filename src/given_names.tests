@@ -3,7 +3,9 @@
 import json
 import server/scenarios { TestClient }
 import ./main
-import ./scenes { People, appointed, lines, log_in, rule, with_plains, withdraw }
+import ./scenes {
+  People, appointed, column, listed, log_in, rule, standing, total_lines, with_plains, withdraw,
+}
 
 with scenarios
 
@@ -35,10 +37,6 @@ fn file(people: People, edition: Int, species: Str, region: Str) -> Text {
   people.file(edition, species, region, "1985-06-20", 5)
 }
 
-fn label(reader: TestClient, id: Str, edition: Int) -> Text {
-  reader.get("/records/{id}").text_at("restated.{edition - 1}.label")
-}
-
 // Gives the scene the reviewer for the plains, and a Northern from there that they ruled a
 // Bullock's under edition 2.
 fn with_ruling(scene: fn(People, TestClient, Text)) {
@@ -56,26 +54,26 @@ test "a merger and a new split don't overturn a ruling" {
     unruled = file(people, 1, "Northern", "plains")
     people.publish(merger)
     people.publish(second_split())
-    expect (label(reviewer, ruled, 4), label(reviewer, unruled, 4)) == (either, "Baltimore")
+    expect standing(reviewer, ruled).label(4) == either
+    expect standing(reviewer, unruled).label(4) == "Baltimore"
 
-    listed = reviewer.get("/editions/4/records?status=newly_ambiguous")
-    expect listed.int_at("records.size") == 1 and listed.text_at("records.0.id") == ruled
+    expect listed(reviewer, 4, "status=newly_ambiguous") == [ruled]
     totals = reviewer.get("/editions/4/totals")
     expect (totals.int_at("birds"), totals.int_at("ambiguous_birds")) == (10, 5)
 
     expect rule(reviewer, 4, [ruled], "Bullock's", orioles).status() == 204
-    expect lines(reviewer.get("/editions/4/totals")) == ["Baltimore: 5", "Bullock's: 5"]
+    expect total_lines(reviewer, 4) == ["Baltimore: 5", "Bullock's: 5"]
 
     expect withdraw(reviewer, 2, [ruled]).status() == 204
-    expect label(reviewer, ruled, 4) == "Baltimore"
-    expect reviewer.get("/records/{ruled}").json_at("rulings.1.is_in_force") == "false"
+    expect standing(reviewer, ruled).label(4) == "Baltimore"
+    expect not standing(reviewer, ruled).in_force[1]
   })
 }
 
 test "with no merger, the ranges may rule out the name that was ruled" {
   with_ruling((people, reviewer, id) => {
     people.publish(split("Bullock's", [("Bullock's", "west"), ("Plains Oriole", "plains")]))
-    expect label(reviewer, id, 3) == "Plains Oriole"
+    expect standing(reviewer, id).label(3) == "Plains Oriole"
   })
 }
 
@@ -85,7 +83,8 @@ test "a name that came from ranges alone isn't protected" {
     people.publish(split("Northern", [("Baltimore", "east"), ("Bullock's", "plains west")]))
     people.publish(merger)
     people.publish(second_split())
-    expect [2, 4].map(edition => label(people.volunteer, id, edition)) == ["Bullock's", "Baltimore"]
+    shown = standing(people.volunteer, id)
+    expect (shown.label(2), shown.label(4)) == ("Bullock's", "Baltimore")
   })
 }
 
@@ -94,8 +93,7 @@ const respelling = `{"type":"rename","from":"Bullocks","to":"Bullock's"}`
 // Returns the label under edition 4 of each record from the east, in the order that they were
 // filed.
 fn eastern_labels(reader: TestClient) -> List<Text> {
-  page = reader.get("/editions/4/records?region=east")
-  List.filled_by(page.int_at("records.size"), i => page.text_at("records.{i}.restated.label"))
+  column<Text>(reader.get("/editions/4/records?region=east"), "records", "restated.label")
 }
 
 test "a rename before a merger protects both spellings of the filed name" {
@@ -122,7 +120,8 @@ test "a rename before a merger protects the new spelling of a ruled name" {
     people.publish(respelling)
     people.publish(merger)
     people.publish(second_split())
-    expect (label(reviewer, ruled, 5), label(reviewer, unruled, 5)) == (either, "Baltimore")
+    expect standing(reviewer, ruled).label(5) == either
+    expect standing(reviewer, unruled).label(5) == "Baltimore"
   })
 }
 
@@ -148,12 +147,12 @@ test "the names of saved records are protected too, which doesn't count as a cha
   with_old_names(ann => {
     expect eastern_labels(ann) == [either, either, "Baltimore"]
 
-    id = ann.get("/editions/4/records").text_at("records.0.id")
+    id = listed(ann, 4)[0]
     published = scenes.sign_up("volunteer").get("/records/{id}")
     expect published.text_at("changed_at") == published.text_at("filed_at")
 
     // Its reviewer wasn't offered the Bullock's.
-    expect label(ann, id, 5) == "Baltimore / Bullock's / Orchard"
-    expect ann.get("/records/{id}").json_at("rulings.0.is_in_force") == "false"
+    expect standing(ann, id).label(5) == "Baltimore / Bullock's / Orchard"
+    expect not standing(ann, id).in_force[0]
   })
 }

@@ -1,6 +1,6 @@
 // Species that are merged, and later split again.
 import server/scenarios
-import ./scenes { People, appointed, lines, rule, with_plains }
+import ./scenes { People, appointed, listed, rule, total_lines, with_plains }
 
 with scenarios
 
@@ -26,22 +26,18 @@ pub fn with_orioles(scene: fn(People, Text)) {
   })
 }
 
-fn totals(people: People, edition: Int) -> List<Text> {
-  lines(people.volunteer.get("/editions/{edition}/totals"))
-}
-
 test "a bird stays in doubt when a merger is split again, and the ranges leave out its name" {
   with_orioles((people, stray) => {
-    expect totals(people, 3) == ["Baltimore Oriole: 120", "Baltimore Oriole / Bullock's Oriole: 31"]
-    expect totals(people, 2) == ["Northern Oriole: 151"]
+    expect total_lines(people.volunteer, 3)
+      == ["Baltimore Oriole: 120", "Baltimore Oriole / Bullock's Oriole: 31"]
+    expect total_lines(people.volunteer, 2) == ["Northern Oriole: 151"]
 
     preview = people.volunteer.get("/editions/3/preview")
     expect preview.text_at("regions.0.region") == "east"
     expect preview.int_at("regions.0.newly_ambiguous.birds") == 1
 
     query = "status=ambiguous&region=east&filed_as=Bullock's+Oriole"
-    listed = people.volunteer.get("/editions/3/records?{query}")
-    expect listed.int_at("records.size") == 1 and listed.text_at("records.0.id") == stray
+    expect listed(people.volunteer, 3, query) == [stray]
   })
 }
 
@@ -50,7 +46,7 @@ test "a reviewer may give such a bird its old name back" {
     eastern = appointed(people.admin, "eastern", `{"reviews":["east"]}`)
     expect rule(eastern, 3, [stray], "Bullock's Oriole", among: orioles, revision: none).status()
       == 204
-    expect totals(people, 3)
+    expect total_lines(people.volunteer, 3)
       == ["Baltimore Oriole: 120", "Baltimore Oriole / Bullock's Oriole: 30", "Bullock's Oriole: 1"]
     expect people.volunteer.get("/records/{stray}").json_at("rulings.0.decision.formerly")
       == `["Northern Oriole"]`
@@ -69,7 +65,7 @@ test "a merger that keeps the name counts, but only for the records from before 
         + `{"name":"Mexican Duck","ranges":[{"regions":["west"]}]},`
         + `{"name":"Mottled Duck","ranges":[{"regions":["plains"]}]}]}`
     )
-    expect totals(people, 3) == [in_doubt, "Mexican Duck: 6"]
+    expect total_lines(people.volunteer, 3) == [in_doubt, "Mexican Duck: 6"]
   })
 }
 
@@ -80,6 +76,6 @@ test "with no merger, the ranges may rule out the name that was filed" {
       `{"type":"split","from":"Wren","into":[{"name":"Wren","ranges":[{"regions":["east"]}]},`
         + `{"name":"Pacific Wren","ranges":[{"regions":["west"]}]}]}`
     )
-    expect totals(people, 2) == ["Pacific Wren: 2"]
+    expect total_lines(people.volunteer, 2) == ["Pacific Wren: 2"]
   })
 }

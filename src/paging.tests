@@ -5,7 +5,7 @@ import server/scenarios { Reply, TestClient, day, kill, start, wait }
 import ./filters { mistyped }
 import ./given_names { with_old_names }
 import ./model { pick }
-import ./scenes { People, log_in, sign_up, with_count, with_server }
+import ./scenes { People, column, ids_in, log_in, sign_up, with_count, with_server }
 
 with scenarios
 
@@ -20,13 +20,7 @@ fn file_three(people: People) -> List<Text> {
   List.filled_by(3, _ => people.file(1, "Wren", "east", "1985-06-20", 5))
 }
 
-fn ids(page: Reply) -> List<Text> {
-  List.filled_by(page.int_at("records.size"), i => page.text_at("records.{i}.id"))
-}
-
-fn names(page: Reply) -> List<Text> {
-  List.filled_by(page.int_at("members.size"), i => page.text_at("members.{i}.name"))
-}
+fn names_in(page: Reply) -> List<Text> { column<Text>(page, "members", "name") }
 
 test "a list of records takes a real `next`, also after a restart, and nothing else" {
   with_count(people => {
@@ -35,16 +29,16 @@ test "a list of records takes a real `next`, also after a restart, and nothing e
 
     filed = file_three(people)
     next = reader.get("{record_list}?limit=1").text_at("next")
-    expect ids(reader.get("{record_list}?from={next}")) == filed[1..]
+    expect ids_in(reader.get("{record_list}?from={next}")) == filed[1..]
     kill()
     start([])
-    expect ids(reader.get("{record_list}?from={next}")) == filed[1..]
+    expect ids_in(reader.get("{record_list}?from={next}")) == filed[1..]
 
     for from in [next[..next.size - 1], next[..next.size - 4], "zzz", filed[0], "{next}\n"] {
       expect is_refused(reader, record_list, from)
     }
 
-    expect ids(reader.get("{record_list}?from=")) == filed
+    expect ids_in(reader.get("{record_list}?from=")) == filed
   })
 }
 
@@ -53,17 +47,17 @@ test "so does the list of members, even once everyone on the earlier pages has l
     (root, ann, _) = (log_in("root"), sign_up("ann"), sign_up("bob"))
     next = root.get("/members?limit=2").text_at("next")
     expect is_refused(root, "/members", "zzz")
-    expect names(root.get("/members?from=")) == ["root", "ann", "bob"]
+    expect names_in(root.get("/members?from=")) == ["root", "ann", "bob"]
 
     expect ann.delete("/me").status() == 204
-    expect names(root.get("/members?from={next}")) == ["bob"]
+    expect names_in(root.get("/members?from={next}")) == ["bob"]
 
     expect root.delete("/me").status() == 204
     wait(day)
     kill()
     start(["ADMIN_NAME=cy", "ADMIN_PASSWORD=cy password"])
     admin = log_in("cy")
-    expect names(admin.get("/members?from={next}")) == ["bob", "cy"]
+    expect names_in(admin.get("/members?from={next}")) == ["bob", "cy"]
     expect is_refused(admin, "/members", next[..next.size - 1])
   })
 }
@@ -71,9 +65,9 @@ test "so does the list of members, even once everyone on the earlier pages has l
 test "a `next` that an older build gave still works" {
   with_old_names(ann => {
     after_first = "o9SSYTA2NjQ4NTI3NmM3YzI4MmVhY2E2MThhODhkM2ZkMjc2"
-    expect ids(ann.get("{record_list}?from={after_first}")) == ids(ann.get(record_list))[1..]
+    expect ids_in(ann.get("{record_list}?from={after_first}")) == ids_in(ann.get(record_list))[1..]
     after_root = "9H7Rlm0wNjY0ODUyNzZjM2RhOGJkZjNiMDcyN2Q5NmMyNThhYg"
-    expect names(ann.get("/members?from={after_root}")) == ["ann"]
+    expect names_in(ann.get("/members?from={after_root}")) == ["ann"]
   })
 }
 

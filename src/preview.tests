@@ -1,12 +1,11 @@
 import server/scenarios
-import ./scenes { People, rule, with_count, wren_split }
+import ./scenes { People, column, rule, with_count, wren_split }
 
 with scenarios
 
 // Returns the count of each record that's listed, which tells these tests' records apart.
-fn listed(people: People, query: Str) -> List<Int> {
-  page = people.northern.get("/editions/3/records?{query}")
-  List.filled_by(page.int_at("records.size"), i => page.int_at("records.{i}.observation.count"))
+fn counts_listed(people: People, query: Str) -> List<Int> {
+  column<Int>(people.northern.get("/editions/3/records?{query}"), "records", "observation.count")
 }
 
 // The wrens were split in edition 2, and the draft of edition 3 splits the crows.
@@ -37,11 +36,11 @@ test "a preview says how much each region has to review" {
 
 test "a reviewer lists the records that a draft makes ambiguous" {
   with_second_split(people => {
-    expect listed(people, "") == [1, 2, 4, 8, 16]
-    expect listed(people, "status=ambiguous") == [1, 4, 8]
-    expect listed(people, "status=newly_ambiguous") == [4, 8]
-    expect listed(people, "status=newly_ambiguous&region=north") == [4]
-    expect listed(people, "status=ruled") == [16]
+    expect counts_listed(people, "") == [1, 2, 4, 8, 16]
+    expect counts_listed(people, "status=ambiguous") == [1, 4, 8]
+    expect counts_listed(people, "status=newly_ambiguous") == [4, 8]
+    expect counts_listed(people, "status=newly_ambiguous&region=north") == [4]
+    expect counts_listed(people, "status=ruled") == [16]
     expect people.northern.get("/editions/3/records?status=odd").status() == 400
   })
 }
@@ -50,7 +49,7 @@ test "a record counts as ruled only under the edition of its ruling" {
   with_second_split(people => {
     wren = people.file(1, "Wren", "north", "1975-06-20", 32)
     expect rule(people.northern, 2, [wren], "Winter Wren").status() == 204
-    expect listed(people, "status=ruled") == [16]
+    expect counts_listed(people, "status=ruled") == [16]
     expect people.editor.get("/editions/3/preview").int_at("regions.0.ruled.birds") == 16
     expect people.editor.get("/editions/2/preview").int_at("regions.0.ruled.birds") == 32
   })
@@ -65,7 +64,7 @@ test "a preview and a list can be narrowed by dates and the name that was filed"
       ("filed_as=Wren", [1, 32]),
     ] {
       northern = "region=north&{query}"
-      expect listed(people, "status=ambiguous&{northern}") == counts
+      expect counts_listed(people, "status=ambiguous&{northern}") == counts
       expect people.editor.get("/editions/3/preview?{northern}").int_at("regions.0.ambiguous.birds")
         == counts.sum()
     }
@@ -80,8 +79,8 @@ test "the list comes in pages" {
   with_second_split(people => {
     query = "status=ambiguous&limit=2"
     next = people.northern.get("/editions/3/records?{query}").text_at("next")
-    expect listed(people, query) == [1, 4]
-    expect listed(people, "{query}&from={next}") == [8]
+    expect counts_listed(people, query) == [1, 4]
+    expect counts_listed(people, "{query}&from={next}") == [8]
   })
 }
 

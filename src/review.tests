@@ -2,7 +2,8 @@ import tasks
 import server/scenarios { TestClient, day, kill, start, wait }
 import ./given_names { with_old_names }
 import ./scenes {
-  People, appointed, lines, member_id, rule, with_count, with_plains, withdraw, wren_split,
+  People, Standing, appointed, listed, member_id, refusal, rule, standing, total_lines, with_count,
+  with_plains, withdraw, wren_split,
 }
 
 with scenarios
@@ -16,8 +17,6 @@ fn with_doubt(scene: fn(People, Text)) {
   })
 }
 
-fn totals(people: People) -> List<Text> { lines(people.editor.get("/editions/2/totals")) }
-
 const undecided: List<Text> = ["Pacific Wren / Winter Wren: 5"]
 const third_wren = `"into":[{"name":"Arctic Wren"},`
 
@@ -29,7 +28,7 @@ test "a ruling on a draft is published with it, and leaves the observation alone
 
     _ = people.publish_draft(2)
     after = people.volunteer.get("/records/{id}")
-    expect totals(people) == ["Winter Wren: 5"]
+    expect total_lines(people.editor, 2) == ["Winter Wren: 5"]
     expect after.json_at("observation") == before.json_at("observation")
     expect after.int_at("restated.1.ruled_in") == 2
     expect after.text_at("rulings.0.reviewer") == "northern"
@@ -43,14 +42,13 @@ test "a ruling can be replaced or withdrawn after publication, and each is kept"
     expect withdraw(people.northern, 2, [id]).text_at("error") == "no_ruling"
     _ = rule(people.northern, 2, [id], "Winter Wren")
     _ = rule(people.northern, 2, [id], "Pacific Wren")
-    expect totals(people) == ["Pacific Wren: 5"]
-    shown = people.volunteer.get("/records/{id}")
-    expect [0, 1].map(i => shown.json_at("rulings.{i}.is_in_force")) == ["false", "true"]
+    expect total_lines(people.editor, 2) == ["Pacific Wren: 5"]
+    expect standing(people.volunteer, id).in_force == [false, true]
 
     expect withdraw(people.western, 2, [id]).status() == 403
     expect withdraw(people.northern, 2, [id]).status() == 204
     expect withdraw(people.northern, 2, [id]).text_at("error") == "no_ruling"
-    expect totals(people) == undecided
+    expect total_lines(people.editor, 2) == undecided
     expect people.volunteer.get("/records/{id}").int_at("rulings.size") == 3
   })
 }
@@ -60,11 +58,11 @@ test "a withdrawal from several records is saved whole, or refused whole" {
     other = people.file(1, "Wren", "north", "1975-06-21", 2)
     _ = rule(people.northern, 2, [id], "Winter Wren")
     expect withdraw(people.northern, 2, [id, other]).text_at("field") == "records[1]"
-    expect totals(people) == ["Pacific Wren / Winter Wren: 2", "Winter Wren: 5"]
+    expect total_lines(people.editor, 2) == ["Pacific Wren / Winter Wren: 2", "Winter Wren: 5"]
 
     _ = rule(people.northern, 2, [other], "Winter Wren")
     expect withdraw(people.northern, 2, [id, other]).status() == 204
-    expect totals(people) == ["Pacific Wren / Winter Wren: 7"]
+    expect total_lines(people.editor, 2) == ["Pacific Wren / Winter Wren: 7"]
     expect people.northern.get("/records/{other}").text_at("rulings.1.reason")
       == "The tape was mislabeled"
   })
@@ -75,7 +73,7 @@ test "a ruling outlasts its reviewer's account" {
     _ = rule(people.northern, 2, [id], "Winter Wren")
     expect people.northern.delete("/me").status() == 204
     wait(day)
-    expect totals(people) == ["Winter Wren: 5"]
+    expect total_lines(people.editor, 2) == ["Winter Wren: 5"]
     expect people.editor.get("/records/{id}").text_at("rulings.0.reviewer") == "northern"
   })
 }
@@ -89,7 +87,7 @@ test "only a current reviewer for the record's region rules on it" {
       expect rule(other, 2, [id], "Winter Wren").status() == 403
     }
 
-    expect totals(people) == undecided
+    expect total_lines(people.editor, 2) == undecided
   })
 }
 
@@ -114,7 +112,7 @@ test "a reviewer chooses from the group of an ambiguous record" {
     expect rule(people.northern, 2, [id, id], "Winter Wren").status() == 400
     expect rule(people.northern, 2, [id, "nothing"], "Winter Wren").status() == 404
     expect rule(people.northern, 2, [id, crow], "Winter Wren").text_at("field") == "records[1]"
-    expect totals(people) == ["Crow: 1"] + undecided
+    expect total_lines(people.editor, 2) == ["Crow: 1"] + undecided
   })
 }
 
@@ -122,11 +120,11 @@ test "a ruling lapses when the draft gains a successor that its reviewer didn't 
   with_doubt((people, id) => {
     _ = rule(people.northern, 2, [id], "Winter Wren")
     _ = people.redraft(2, 1, `{"type":"rename","from":"Crow","to":"Rook"},` + wren_split)
-    expect totals(people) == ["Winter Wren: 5"]
+    expect total_lines(people.editor, 2) == ["Winter Wren: 5"]
 
     _ = people.redraft(2, 2, wren_split.replace(`"into":[`, third_wren))
-    expect totals(people) == ["Arctic Wren / Pacific Wren / Winter Wren: 5"]
-    expect people.northern.get("/records/{id}").json_at("rulings.0.is_in_force") == "false"
+    expect total_lines(people.editor, 2) == ["Arctic Wren / Pacific Wren / Winter Wren: 5"]
+    expect standing(people.northern, id).in_force == [false]
   })
 }
 
@@ -150,8 +148,8 @@ test "a ruling lapses when the draft moves part of the chosen species into anoth
 
     // The reviewer never said that it wasn't an Arctic Wren.
     _ = people.redraft(3, 1, arctic_merger(into: "Pacific Wren"))
-    expect lines(people.editor.get("/editions/3/totals")) == undecided
-    expect people.northern.get("/records/{id}").json_at("rulings.0.is_in_force") == "false"
+    expect total_lines(people.editor, 3) == undecided
+    expect standing(people.northern, id).in_force == [false]
   })
 }
 
@@ -160,13 +158,6 @@ fn aleutian_split(from: Str) -> Text {
     "NAME",
     from,
   )
-}
-
-// Returns the record's label under this edition, and whether its last ruling is in force.
-fn standing(reader: TestClient, id: Str, edition: Int) -> (Text, Bool) {
-  shown = reader.get("/records/{id}")
-  is_in_force = shown.json_at("rulings.{shown.int_at("rulings.size") - 1}.is_in_force") == "true"
-  (shown.text_at("restated.{edition - 1}.label"), is_in_force)
 }
 
 test "a ruling lapses while the draft splits the chosen species in a way that its reviewer never saw" {
@@ -179,27 +170,30 @@ test "a ruling lapses while the draft splits the chosen species in a way that it
     expect reviewer.get("/records/{id}").json_at("rulings.0.decision")
       == `{"species":"Pacific","among":["Aleutian","Pacific","Winter"],"formerly":["Pacific"]}`
 
+    decided: List<Text> = ["Wren", "Pacific / Winter", "Pacific"]
+    lapsed: List<Text> = ["Wren", "Pacific / Winter", "Aleutian / Pacific / Winter"]
     _ = people.redraft(3, 1, aleutian_split("Pacific"))
-    expect standing(reviewer, id, 3) == ("Aleutian / Pacific / Winter", false)
+    expect standing(reviewer, id) == Standing { labels: lapsed, in_force: [false] }
     kill()
     start([])
-    expect standing(reviewer, id, 3) == ("Aleutian / Pacific / Winter", false)
+    expect standing(reviewer, id) == Standing { labels: lapsed, in_force: [false] }
 
     _ = people.redraft(3, 2, aleutian_split("Winter"))
-    expect standing(reviewer, id, 3) == ("Pacific", true)
+    expect standing(reviewer, id) == Standing { labels: decided, in_force: [true] }
 
     _ = people.redraft(3, 3, aleutian_split("Pacific"))
     expect rule(reviewer, 3, [id], "Pacific", among, revision: 4).status() == 204
-    expect standing(reviewer, id, 3) == ("Pacific", true)
+    expect standing(reviewer, id) == Standing { labels: decided, in_force: [false, true] }
   })
 }
 
 test "a ruling that an older build saved stands after such an edit" {
   with_old_names(ann => {
-    id = ann.get("/editions/5/records?filed_as=Wren").text_at("records.0.id")
+    id = listed(ann, 5, "filed_as=Wren")[0]
     body = `{"revision":1,"title":"Next","changes":[` + aleutian_split("Pacific") + "]}"
     expect ann.put("/editions/5", body).status() == 200
-    expect standing(ann, id, 5) == ("Pacific", true)
+    shown = standing(ann, id)
+    expect shown.label(5) == "Pacific" and shown.in_force == [true]
   })
 }
 
@@ -219,16 +213,16 @@ test "a ruling is refused if the draft has been edited since its reviewer read i
     expect people.redraft(2, 1, swapped(split)).int_at("revision") == 2
 
     unnamed = rule(reviewer, 2, [id], "Winter Wren", revision: none)
-    expect totals(people) == undecided
-    expect (unnamed.status(), unnamed.text_at("field")) == (400, "revision")
+    expect total_lines(people.editor, 2) == undecided
+    expect refusal(unnamed) == "400 revision_needed revision"
     stale = rule(reviewer, 2, [id], "Winter Wren", revision: 1)
-    expect (stale.status(), stale.text_at("error")) == (409, "stale_revision")
+    expect refusal(stale) == "409 stale_revision"
     expect reviewer.get("/records/{id}").int_at("rulings.size") == 0
 
     _ = people.publish_draft(2, revision: 2)
     expect rule(reviewer, 2, [id], "Winter Wren", revision: 1).status() == 409
     expect rule(reviewer, 2, [id], "Winter Wren", revision: 2).status() == 204
-    expect totals(people) == ["Winter Wren: 5"]
+    expect total_lines(people.editor, 2) == ["Winter Wren: 5"]
   })
 }
 
@@ -246,19 +240,13 @@ fn with_second_doubt(scene: fn(People, Text)) {
   })
 }
 
-// Returns the record's label under each edition from the second on.
-fn labels(people: People, id: Str) -> List<Text> {
-  shown = people.northern.get("/records/{id}")
-  List.filled_by(shown.int_at("restated.size") - 1, i => shown.text_at("restated.{i + 1}.label"))
-}
-
 test "a decided record whose species is split again is ruled on among that one's successors" {
   with_second_doubt((people, id) => {
-    expect labels(people, id) == ["Pacific Wren", "Coast / Hill"]
+    expect standing(people.northern, id).labels == ["Wren", "Pacific Wren", "Coast / Hill"]
     expect rule(people.northern, 3, [id], "Hill", ["Coast", "Hill", "Winter Wren"]).text_at("error")
       == "other_group"
     expect rule(people.northern, 3, [id], "Hill", ["Coast", "Hill"]).status() == 204
-    expect labels(people, id) == ["Pacific Wren", "Hill"]
+    expect standing(people.northern, id).labels == ["Wren", "Pacific Wren", "Hill"]
   })
 }
 
@@ -267,7 +255,8 @@ test "a withdrawal is saved under the edition in its path, though there's a newe
     expect withdraw(people.northern, 3, [id]).text_at("error") == "no_ruling"
     expect withdraw(people.northern, 2, [id]).status() == 204
     expect people.volunteer.get("/records/{id}").int_at("rulings.1.edition") == 2
-    expect labels(people, id) == ["Pacific Wren / Winter Wren", "Coast / Hill / Winter Wren"]
+    expect standing(people.northern, id).labels
+      == ["Wren", "Pacific Wren / Winter Wren", "Coast / Hill / Winter Wren"]
   })
 }
 
@@ -275,9 +264,8 @@ test "a lapsed ruling isn't in force, though one under an earlier edition is" {
   with_second_doubt((people, id) => {
     _ = rule(people.northern, 3, [id], "Hill", ["Coast", "Hill"])
     _ = people.redraft(3, 1, pacific_split.replace("Coast", "Island"))
-    shown = people.northern.get("/records/{id}")
-    expect [0, 1].map(i => shown.json_at("rulings.{i}.is_in_force")) == ["true", "false"]
-    expect labels(people, id) == ["Pacific Wren", "Hill / Island"]
+    expect standing(people.northern, id).in_force == [true, false]
+    expect standing(people.northern, id).labels == ["Wren", "Pacific Wren", "Hill / Island"]
   })
 }
 
@@ -288,7 +276,7 @@ test "a ruling that races with an edit of the draft never settles the wider grou
       else => people.redraft(2, 1, wren_split.replace(`"into":[`, third_wren)).status()
     }))
 
-    expect totals(people) == ["Arctic Wren / Pacific Wren / Winter Wren: 5"]
+    expect total_lines(people.editor, 2) == ["Arctic Wren / Pacific Wren / Winter Wren: 5"]
   })
 }
 
@@ -300,7 +288,7 @@ test "a ruling that races with an edit of the draft is saved before it, or refus
     }))
 
     // One that was saved after the edit would stand, though its reviewer meant two species by it.
-    expect lines(people.editor.get("/editions/3/totals")) == undecided
+    expect total_lines(people.editor, 3) == undecided
     is_saved = people.northern.get("/records/{id}").int_at("rulings.size") == 1
     expect statuses == [if is_saved { 204 } else { 409 }, 200]
   })
@@ -314,7 +302,7 @@ test "two rulings at once are both kept, and the later one counts" {
 
     shown = people.northern.get("/records/{id}")
     expect shown.int_at("rulings.size") == 2
-    expect totals(people) == ["{shown.text_at("rulings.1.decision.species")}: 5"]
+    expect total_lines(people.editor, 2) == ["{shown.text_at("rulings.1.decision.species")}: 5"]
   })
 }
 
@@ -327,9 +315,8 @@ test "a ruling names the current version of each of its records, or saves nothin
     }
 
     stale = rule(people.northern, 2, ids, "Winter Wren", versions: [1, 2])
-    expect (stale.status(), stale.text_at("error"), stale.text_at("field"))
-      == (409, "stale_version", "records[1]")
-    expect totals(people) == ["Pacific Wren / Winter Wren: 7"]
+    expect refusal(stale) == "409 stale_version records[1]"
+    expect total_lines(people.editor, 2) == ["Pacific Wren / Winter Wren: 7"]
     expect rule(people.northern, 2, ids, "Winter Wren", versions: [1, 1]).status() == 204
   })
 }

@@ -1,6 +1,6 @@
 // Steps that the tests of the routes share. They run the real server on a simulated network, disk
 // and clock.
-import json
+import json { Json }
 import server/scenarios { Reply, TestClient, anonymous, as_user }
 import ./main
 
@@ -118,13 +118,6 @@ pub fn People.file(self, edition: Int, species: Str, region: Str, date: Str, cou
     .text_at("ids.0")
 }
 
-// Returns each line of some totals as "label: birds".
-pub fn lines(totals: Reply) -> List<Text> {
-  List.filled_by(totals.int_at("lines.size"), i => {
-    "{totals.text_at("lines.{i}.label")}: {totals.int_at("lines.{i}.birds")}"
-  })
-}
-
 pub const wrens: List<Text> = ["Winter Wren", "Pacific Wren"]
 
 pub fn rule(
@@ -159,4 +152,46 @@ pub fn correct_all(recorder: TestClient, entries: [Text]) -> Reply {
 
 pub fn correct(recorder: TestClient, id: Str, version: Int, values: Str) -> Reply {
   correct_all(recorder, [entry(id, version, values)])
+}
+
+// Reading replies
+
+// Returns a refusal's status and code, and the field that it names, if any.
+pub fn refusal(reply: Reply) -> Text {
+  field = json.parse(reply.body).at("field").opt_text().map(name => " {name}") else ""
+  "{reply.status()} {reply.text_at("error")}{field}"
+}
+
+// Returns this field of each item of a list in the reply.
+pub fn column<T: Json + Owned>(reply: Reply, list: Str, field: Str) -> List<T> {
+  size = reply.int_at("{list}.size")
+  List.filled_by(size, i => json.decode<T>(reply.json_at("{list}.{i}.{field}")))
+}
+
+pub fn ids_in(page: Reply) -> List<Text> { column<Text>(page, "records", "id") }
+
+// Returns the ids on the first page of an edition's list of records.
+pub fn listed(reader: TestClient, edition: Int, query: Str = "") -> List<Text> {
+  ids_in(reader.get("/editions/{edition}/records?{query}"))
+}
+
+// Returns each line of an edition's totals as "label: birds".
+pub fn total_lines(reader: TestClient, edition: Int) -> List<Text> {
+  totals = reader.get("/editions/{edition}/totals")
+  List.filled_by(totals.int_at("lines.size"), i => {
+    "{totals.text_at("lines.{i}.label")}: {totals.int_at("lines.{i}.birds")}"
+  })
+}
+
+// A record's label under each edition, and whether each of its rulings is in force.
+pub data Standing { labels: List<Text>, in_force: List<Bool> }
+
+pub fn Standing.label(self, edition: Int) -> Text { @labels[edition - 1] }
+
+pub fn standing(reader: TestClient, id: Str) -> Standing {
+  shown = reader.get("/records/{id}")
+  Standing {
+    labels: column<Text>(shown, "restated", "label"),
+    in_force: column<Bool>(shown, "rulings", "is_in_force"),
+  }
 }

@@ -1,5 +1,5 @@
 import server/scenarios
-import ./scenes { People, filing, lines, sighting, with_count, wren_split }
+import ./scenes { People, filing, sighting, total_lines, with_count, wren_split }
 
 with scenarios
 
@@ -19,11 +19,12 @@ test "every edition has the same birds, and the uncertain ones have their own li
     _ = people.file(2, "Jay", "north", "2020-06-01", 7_000_000)
 
     first = people.volunteer.get("/editions/1/totals")
-    expect lines(first) == ["Crow: 50000", "Jay (added in edition 2): 7000000", "Wren: 604321"]
+    expect total_lines(people.volunteer, 1)
+      == ["Crow: 50000", "Jay (added in edition 2): 7000000", "Wren: 604321"]
     expect (first.int_at("birds"), first.int_at("ambiguous_birds")) == (7_654_321, 0)
 
     second = people.volunteer.get("/editions/2/totals")
-    expect lines(second) == [
+    expect total_lines(people.volunteer, 2) == [
       "Crow: 50000",
       "Jay: 7000000",
       "Pacific Wren: 20",
@@ -43,7 +44,8 @@ test "under an older edition, a species that was merged with a later one is unce
     _ = people.file(3, "Rook", "east", "2020-06-01", 20)
 
     first = people.volunteer.get("/editions/1/totals")
-    expect lines(first) == ["Raven / Jay (added in edition 2): 1", "Rook (added in edition 2): 20"]
+    expect total_lines(people.volunteer, 1)
+      == ["Raven / Jay (added in edition 2): 1", "Rook (added in edition 2): 20"]
     expect [0, 1].map(i => first.json_at("lines.{i}.is_ambiguous")) == ["true", "false"]
     expect first.int_at("ambiguous_birds") == 1
   })
