@@ -3,7 +3,8 @@ import time
 import server/scenarios { Reply, TestClient, kill, move_clock, start, wait }
 import ./corrections { with_old_data, with_wrens }
 import ./scenes {
-  People, correct, correct_all, entry, filing, ids_in, listed, refusal, rule, sighting, withdraw,
+  People, correct, correct_all, entry, filing, ids_in, listed, refusal, rename, rule, sighting,
+  withdraw,
 }
 
 with scenarios
@@ -124,7 +125,7 @@ test "a ruling and its withdrawal each change a record, in every edition's list"
 test "a new edition isn't a change to a record, even if it renames its species" {
   with_wrens((people, _) => {
     id = file_wrens(people, "east")
-    people.publish(`{"type":"rename","from":"Winter Wren","to":"Eastern Wren"}`)
+    people.publish([rename("Winter Wren", "Eastern Wren")])
     expect people.volunteer.get("/editions/3/records").text_at("records.0.restated.label")
       == "Eastern Wren"
     _ = check_changed_at(people.volunteer, id, "filed_at")
@@ -150,7 +151,7 @@ test "a repeated filing or a refused request isn't a change to a record" {
 test "a ruling under a draft is a change only for those who see the draft, until it's published" {
   with_wrens((people, plainsman) => {
     id = file_wrens(people, "plains")
-    _ = people.draft("")
+    _ = people.draft([])
     expect rule(plainsman, 3, [id], "Winter Wren").status() == 204
     wait(1s)
     expect withdraw(plainsman, 3, [id]).status() == 204

@@ -3,7 +3,7 @@ import server/scenarios { Reply, TestClient, day, kill, start, wait }
 import ./main
 import ./scenes {
   People, appointed, correct, correct_all, entry, filing, listed, log_in, refusal, rule, sighting,
-  standing, total_lines, with_plains, withdraw, wren_split,
+  split, standing, total_lines, two_wrens, with_plains, withdraw,
 }
 
 with scenarios
@@ -14,7 +14,7 @@ const group = "Pacific Wren / Winter Wren"
 // reviewer for those.
 pub fn with_wrens(scene: fn(People, TestClient)) {
   with_plains(["Wren"], people => {
-    people.publish(wren_split.replace("north", "plains"))
+    people.publish([split("Wren", two_wrens(shared: "plains"))])
     scene(people, appointed(people.admin, "plainsman", `{"reviews":["plains"]}`))
   })
 }

@@ -3,7 +3,7 @@ import random
 import server/scenarios
 import ./mergers { with_orioles }
 import ./model { pick }
-import ./scenes { refusal, with_count }
+import ./scenes { addition, refusal, with_count }
 
 with scenarios
 
@@ -29,7 +29,7 @@ test "`filed_as` has to be a name that's been published, though any edition's wi
     }
 
     orchard = "totals?filed_as=Orchard+Oriole"
-    _ = people.draft(`{"type":"add","species":["Orchard Oriole"]}`)
+    _ = people.draft([addition(["Orchard Oriole"])])
     expect refusal(people.volunteer.get("/editions/3/{orchard}")) == "400 not_listed filed_as"
     expect refusal(people.editor.get("/editions/4/{orchard}")) == "400 not_listed filed_as"
 

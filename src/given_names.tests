@@ -1,36 +1,29 @@
 // The names that an observer or a reviewer gave a record, which ranges can't rule out after a
 // merger.
-import json
 import server/scenarios { TestClient }
 import ./main
 import ./scenes {
-  People, appointed, column, listed, log_in, rule, standing, total_lines, with_plains, withdraw,
+  People, appointed, column, found_in, listed, log_in, merger, rename, rule, split, standing,
+  total_lines, with_plains, withdraw,
 }
 
 with scenarios
 
 const either = "Baltimore / Bullock's"
 const orioles: List<Text> = ["Baltimore", "Bullock's"]
-const merger = `{"type":"merge","from":["Baltimore","Bullock's"],"to":"Northern"}`
-
-// Each successor is a name and its regions.
-fn split(from: Str, into: [(Str, Str)]) -> Text {
-  successors = into.map(((name, regions)) => {
-    codes = json.encode(regions.words().list())
-    "\{\"name\":\"{name}\",\"ranges\":[\{\"regions\":{codes}}]}"
-  })
-
-  "\{\"type\":\"split\",\"from\":\"{from}\",\"into\":[{successors.join(",")}]}"
-}
+const oriole_merger = merger(["Baltimore", "Bullock's"], "Northern")
 
 // Both orioles are found on the plains.
-fn first_split() -> Text {
-  split("Northern", [("Baltimore", "east plains"), ("Bullock's", "plains west")])
+fn first_split(bullocks: Str = "Bullock's") -> Text {
+  split("Northern", [
+    found_in("Baltimore", ["east", "plains"]),
+    found_in(bullocks, ["plains", "west"]),
+  ])
 }
 
 // Only the Baltimore is.
-fn second_split() -> Text {
-  split("Northern", [("Baltimore", "east plains"), ("Bullock's", "west")])
+fn second_split(bullocks: Str = "Bullock's") -> Text {
+  split("Northern", [found_in("Baltimore", ["east", "plains"]), found_in(bullocks, ["west"])])
 }
 
 fn file(people: People, edition: Int, species: Str, region: Str) -> Text {
@@ -43,7 +36,7 @@ fn with_ruling(scene: fn(People, TestClient, Text)) {
   with_plains(["Northern"], people => {
     reviewer = appointed(people.admin, "plainsman", `{"reviews":["plains"]}`)
     id = file(people, 1, "Northern", "plains")
-    people.publish(first_split())
+    people.publish([first_split()])
     expect rule(reviewer, 2, [id], "Bullock's", orioles).status() == 204
     scene(people, reviewer, id)
   })
@@ -52,8 +45,8 @@ fn with_ruling(scene: fn(People, TestClient, Text)) {
 test "a merger and a new split don't overturn a ruling" {
   with_ruling((people, reviewer, ruled) => {
     unruled = file(people, 1, "Northern", "plains")
-    people.publish(merger)
-    people.publish(second_split())
+    people.publish([oriole_merger])
+    people.publish([second_split()])
     expect standing(reviewer, ruled).label(4) == either
     expect standing(reviewer, unruled).label(4) == "Baltimore"
 
@@ -72,7 +65,9 @@ test "a merger and a new split don't overturn a ruling" {
 
 test "with no merger, the ranges may rule out the name that was ruled" {
   with_ruling((people, reviewer, id) => {
-    people.publish(split("Bullock's", [("Bullock's", "west"), ("Plains Oriole", "plains")]))
+    people.publish([
+      split("Bullock's", [found_in("Bullock's", ["west"]), found_in("Plains Oriole", ["plains"])]),
+    ])
     expect standing(reviewer, id).label(3) == "Plains Oriole"
   })
 }
@@ -80,15 +75,20 @@ test "with no merger, the ranges may rule out the name that was ruled" {
 test "a name that came from ranges alone isn't protected" {
   with_plains(["Northern"], people => {
     id = file(people, 1, "Northern", "plains")
-    people.publish(split("Northern", [("Baltimore", "east"), ("Bullock's", "plains west")]))
-    people.publish(merger)
-    people.publish(second_split())
+    people.publish([
+      split("Northern", [
+        found_in("Baltimore", ["east"]),
+        found_in("Bullock's", ["plains", "west"]),
+      ]),
+    ])
+    people.publish([oriole_merger])
+    people.publish([second_split()])
     shown = standing(people.volunteer, id)
     expect (shown.label(2), shown.label(4)) == ("Bullock's", "Baltimore")
   })
 }
 
-const respelling = `{"type":"rename","from":"Bullocks","to":"Bullock's"}`
+const respelling = rename("Bullocks", "Bullock's")
 
 // Returns the label under edition 4 of each record from the east, in the order that they were
 // filed.
@@ -102,9 +102,9 @@ test "a rename before a merger protects both spellings of the filed name" {
     ("Bullocks", "Baltimore / Bullocks, Baltimore, Baltimore"),
   )
   with_plains(["Baltimore", "Bullocks"], people => {
-    people.publish(respelling)
-    people.publish(merger)
-    people.publish(second_split().replace("Bullock's", spelling))
+    people.publish([respelling])
+    people.publish([oriole_merger])
+    people.publish([second_split(spelling)])
     for at, name in ["Bullocks", "Bullock's", "Northern"] { _ = file(people, at + 1, name, "east") }
     expect eastern_labels(people.volunteer).join(", ") == expected
   })
@@ -115,11 +115,11 @@ test "a rename before a merger protects the new spelling of a ruled name" {
     reviewer = appointed(people.admin, "plainsman", `{"reviews":["plains"]}`)
     (ruled, unruled) =
       (file(people, 1, "Northern", "plains"), file(people, 1, "Northern", "plains"))
-    people.publish(first_split().replace("Bullock's", "Bullocks"))
+    people.publish([first_split("Bullocks")])
     expect rule(reviewer, 2, [ruled], "Bullocks", ["Baltimore", "Bullocks"]).status() == 204
-    people.publish(respelling)
-    people.publish(merger)
-    people.publish(second_split())
+    people.publish([respelling])
+    people.publish([oriole_merger])
+    people.publish([second_split()])
     expect standing(reviewer, ruled).label(5) == either
     expect standing(reviewer, unruled).label(5) == "Baltimore"
   })

@@ -1,14 +1,15 @@
 import time
 import ./records { Observation }
 import ./rulings { Decision, Ruling }
-import ./scenes { wren_split }
+import ./scenes { addition, anywhere, found_in, merger, rename, split, wren_split }
 import ./views
 
-// Each text is the changes of one edition, from the second on.
-fn history_of(later: [Str]) -> History {
-  var texts: List<Text> = [`{"type":"add","species":["Crow","Raven","Wren"]}`]
-  for text in later { texts.push(text) }
-  History(texts.map(text => Edition { title: "T", changes: json.decode<List<Change>>("[{text}]") }))
+// `later` has the changes of each edition, from the second on.
+fn history_of(later: List<List<Text>>) -> History {
+  first: List<List<Text>> = [[addition(["Crow", "Raven", "Wren"])]]
+  History((first + later).map(changes => {
+    Edition { title: "T", changes: changes.map(change => json.decode<Change>(change)) }
+  }))
 }
 
 fn record(edition: Int, species: Str, region: Str, date: Str = "1980-06-15") -> Record {
@@ -22,10 +23,10 @@ fn History.labels(self, filed: Record) -> List<Text> {
 }
 
 const either_wren = "Pacific Wren / Winter Wren"
-const merge_wrens = `{"type":"merge","from":["Pacific Wren","Winter Wren"],"to":"Wren"}`
+const merge_wrens = merger(["Pacific Wren", "Winter Wren"], "Wren")
 
 test "regions and seasons tell the successors of a split apart" {
-  history = history_of([wren_split])
+  history = history_of([[wren_split]])
   expect history.labels(record(1, "Wren", "east")) == ["Wren", "Winter Wren"]
   expect history.labels(record(1, "Wren", "west", "1980-10-31")) == ["Wren", "Pacific Wren"]
   expect history.labels(record(1, "Wren", "west", "1980-11-01")) == ["Wren", either_wren]
@@ -34,15 +35,15 @@ test "regions and seasons tell the successors of a split apart" {
 }
 
 test "a record that fits no successor stays in the group of them all" {
-  expect history_of([wren_split]).labels(record(1, "Wren", "south")) == ["Wren", either_wren]
+  expect history_of([[wren_split]]).labels(record(1, "Wren", "south")) == ["Wren", either_wren]
 }
 
 test "a group goes through later changes, and a merger can settle it" {
   history = history_of([
-    wren_split,
-    `{"type":"rename","from":"Winter Wren","to":"Eastern Wren"}`,
-    `{"type":"split","from":"Pacific Wren","into":[{"name":"Coast Wren"},{"name":"Hill Wren"}]}`,
-    `{"type":"merge","from":["Coast Wren","Hill Wren","Eastern Wren"],"to":"Wren"}`,
+    [wren_split],
+    [rename("Winter Wren", "Eastern Wren")],
+    [split("Pacific Wren", [anywhere("Coast Wren"), anywhere("Hill Wren")])],
+    [merger(["Coast Wren", "Hill Wren", "Eastern Wren"], "Wren")],
   ])
 
   northern = record(1, "Wren", "north")
@@ -58,28 +59,25 @@ test "a group goes through later changes, and a merger can settle it" {
 }
 
 test "a name means what it meant in the observer's edition" {
-  history =
-    history_of([`{"type":"split","from":"Crow","into":[{"name":"Crow"},{"name":"Fish Crow"}]}`])
+  history = history_of([[split("Crow", [anywhere("Crow"), anywhere("Fish Crow")])]])
   expect history.labels(record(1, "Crow", "east")) == ["Crow", "Crow / Fish Crow"]
   expect history.labels(record(2, "Crow", "east")) == ["Crow", "Crow"]
 }
 
 test "names that are swapped move once" {
-  swap = `{"type":"rename","from":"Crow","to":"Raven"},{"type":"rename","from":"Raven","to":"Crow"}`
-  expect history_of([swap]).labels(record(1, "Crow", "east")) == ["Crow", "Raven"]
-  expect history_of([swap]).labels(record(2, "Crow", "east")) == ["Raven", "Crow"]
+  history = history_of([[rename("Crow", "Raven"), rename("Raven", "Crow")]])
+  expect history.labels(record(1, "Crow", "east")) == ["Crow", "Raven"]
+  expect history.labels(record(2, "Crow", "east")) == ["Raven", "Crow"]
 }
 
 test "under an older edition, a merged species is a group" {
-  history = history_of([wren_split, merge_wrens])
+  history = history_of([[wren_split], [merge_wrens]])
   expect history.labels(record(3, "Wren", "east")) == ["Wren", either_wren, "Wren"]
 }
 
 test "under an older edition, an added species isn't taken for one that had its name" {
-  history = history_of([
-    `{"type":"rename","from":"Crow","to":"Rook"},{"type":"add","species":["Crow"]}`,
-    `{"type":"merge","from":["Crow","Raven"],"to":"Raven"}`,
-  ])
+  history =
+    history_of([[rename("Crow", "Rook"), addition(["Crow"])], [merger(["Crow", "Raven"], "Raven")]])
 
   expect history.labels(record(2, "Crow", "east")) == ["Crow (added in edition 2)", "Crow", "Raven"]
   expect history.labels(record(3, "Raven", "east"))
@@ -88,9 +86,9 @@ test "under an older edition, an added species isn't taken for one that had its 
 
 test "species that were added later are listed by their editions, and then by name" {
   history = history_of([
-    `{"type":"add","species":["Rook","Owl"]}`,
-    `{"type":"add","species":["Jay"]}`,
-    `{"type":"merge","from":["Jay","Rook","Owl"],"to":"Jay"}`,
+    [addition(["Rook", "Owl"])],
+    [addition(["Jay"])],
+    [merger(["Jay", "Rook", "Owl"], "Jay")],
   ])
 
   expect history.labels(record(4, "Jay", "east"))[0]
@@ -103,11 +101,10 @@ fn Record.rule(edit self, edition: Int, take decision: Decision?) {
 
 const wrens: List<Text> = ["Pacific Wren", "Winter Wren"]
 
-const split_pacific =
-  `{"type":"split","from":"Pacific Wren","into":[{"name":"Coast"},{"name":"Hill"}]}`
+const split_pacific = split("Pacific Wren", [anywhere("Coast"), anywhere("Hill")])
 
 test "a ruling holds from its edition on, until the species is split again" {
-  history = history_of([wren_split, "", "", split_pacific])
+  history = history_of([[wren_split], [], [], [split_pacific]])
   var northern = record(1, "Wren", "north")
   northern.rule(3, Decision { species: "Pacific Wren", among: wrens })
   expect history.labels(northern)
@@ -118,7 +115,7 @@ test "a ruling holds from its edition on, until the species is split again" {
 }
 
 test "the latest ruling under an edition counts" {
-  history = history_of([wren_split])
+  history = history_of([[wren_split]])
   var northern = record(1, "Wren", "north")
   northern.rule(2, Decision { species: "Pacific Wren", among: wrens })
   northern.rule(2, Decision { species: "Winter Wren", among: wrens })
@@ -131,14 +128,13 @@ test "a ruling lapses if its species is ruled out, or another becomes possible" 
   var northern = record(1, "Wren", "north")
   northern.rule(2, Decision { species: "A", among: ["A", "B", "C"] })
   for (successors, label) in [("A B", "A"), ("B C", "B / C"), ("A B C D", "A / B / C / D")] {
-    into = successors.words().map(name => json.object().put("name", name).finish()).join(",")
-    history = history_of([`{"type":"split","from":"Wren","into":[` + into + "]}"])
+    history = history_of([[split("Wren", successors.words().map(anywhere))]])
     expect history.labels(northern) == ["Wren", label]
   }
 }
 
 test "a ruling that rested on an earlier one lapses with it" {
-  history = history_of([wren_split, split_pacific])
+  history = history_of([[wren_split], [split_pacific]])
   var northern = record(1, "Wren", "north")
   northern.rule(2, Decision { species: "Pacific Wren", among: wrens })
   northern.rule(3, Decision { species: "Hill", among: ["Coast", "Hill"] })
@@ -148,22 +144,19 @@ test "a ruling that rested on an earlier one lapses with it" {
 }
 
 // One successor is found anywhere, and the one that's called Wren only in the west.
-fn coast_split(from: Str) -> Text {
-  `{"type":"split","from":"FROM","into":[{"name":"Coast"},`.replace("FROM", from)
-    + `{"name":"Wren","ranges":[{"regions":["west"]}]}]}`
-}
+fn coast_split(from: Str) -> Text { split(from, [anywhere("Coast"), found_in("Wren", ["west"])]) }
 
-const merge_winter = `{"type":"merge","from":["Winter Wren","Crow"],"to":"Crow"}`
+const merge_winter = merger(["Winter Wren", "Crow"], "Crow")
 
 test "a merger of any species of the group keeps the filed name, from the next edition on" {
-  (northern, split) = (record(1, "Wren", "north"), coast_split("Pacific Wren"))
-  expect history_of([wren_split, merge_winter, "", split]).labels(northern)[4]
+  (northern, resplit) = (record(1, "Wren", "north"), coast_split("Pacific Wren"))
+  expect history_of([[wren_split], [merge_winter], [], [resplit]]).labels(northern)[4]
     == "Coast / Crow / Wren"
-  expect history_of([wren_split, "{merge_winter},{split}"]).labels(northern)[2] == "Coast / Crow"
+  expect history_of([[wren_split], [merge_winter, resplit]]).labels(northern)[2] == "Coast / Crow"
 }
 
 test "a merger of a species that a reviewer had ruled out doesn't count" {
-  history = history_of([wren_split, merge_winter, coast_split("Pacific Wren")])
+  history = history_of([[wren_split], [merge_winter], [coast_split("Pacific Wren")]])
   var northern = record(1, "Wren", "north")
   northern.rule(2, Decision { species: "Pacific Wren", among: wrens })
   expect history.labels(northern) == ["Wren", "Pacific Wren", "Pacific Wren", "Coast"]
@@ -171,10 +164,10 @@ test "a merger of a species that a reviewer had ruled out doesn't count" {
 
 test "the filed name is kept at each later split, even after a ruling" {
   history = history_of([
-    `{"type":"merge","from":["Wren","Crow"],"to":"Crow"}`,
-    coast_split("Crow"),
-    `{"type":"rename","from":"Wren","to":"Hill"}`,
-    coast_split("Coast"),
+    [merger(["Wren", "Crow"], "Crow")],
+    [coast_split("Crow")],
+    [rename("Wren", "Hill")],
+    [coast_split("Coast")],
   ])
 
   var eastern = record(1, "Wren", "east")
@@ -184,8 +177,8 @@ test "the filed name is kept at each later split, even after a ruling" {
 
 test "a ruling lapses if its reviewer wasn't offered the filed name" {
   history = history_of([
-    `{"type":"merge","from":["Wren","Crow"],"to":"Crow"}`,
-    coast_split("Crow").replace(`"into":[`, `"into":[{"name":"Hill"},`),
+    [merger(["Wren", "Crow"], "Crow")],
+    [split("Crow", [anywhere("Hill"), anywhere("Coast"), found_in("Wren", ["west"])])],
   ])
 
   var eastern = record(1, "Wren", "east")

@@ -5,20 +5,11 @@ import server/request_search
 import server/scenarios { Reply, TestClient, anonymous, day, wait }
 import server/two_worlds
 import ./scenes {
-  People, add_region, appointed, correct, filing, log_in, rule, sighting, sign_up, with_count,
-  with_server, withdraw, wren_split,
+  People, add_region, addition, anywhere, appointed, correct, draft_body, filing, log_in, rule,
+  sighting, sign_up, split, with_count, with_server, withdraw, wren_split,
 }
 
 with scenarios
-
-// These put the client's name in place of NAME.
-fn post_as(client: TestClient, path: Str, body: Str) -> Reply {
-  client.post(path, body.replace("NAME", client.name))
-}
-
-fn put_as(client: TestClient, path: Str, body: Str) -> Reply {
-  client.put(path, body.replace("NAME", client.name))
-}
 
 // Each of the two names gets its own region and species, and takes them through a split.
 fn set_up(name: Str) -> Customer {
@@ -27,23 +18,19 @@ fn set_up(name: Str) -> Customer {
   duties = `{"is_editor":true,"is_recorder":true,"reviews":["NAME"]}`
   (worker, volunteer) = (appointed(admin, name, duties.replace("NAME", name)), sign_up("{name}2"))
 
-  first = post_as(
-    worker,
-    "/editions",
-    `{"title":"A","changes":[{"type":"add","species":["NAME"]}]}`,
-  ).int_at("number")
-  _ = post_as(worker, "/editions/{first}/publish", `{"revision":1}`)
+  first = worker.post("/editions", draft_body([addition([name])])).int_at("number")
+  _ = worker.post("/editions/{first}/publish", `{"revision":1}`)
 
   seen = sighting(name, name, "1975-12-20", 2)
   filed = worker.post("/records", filing(first, [seen, seen, seen]))
   ids: List<Text> = [filed.text_at("ids.0"), filed.text_at("ids.1")]
 
-  second = post_as(worker, "/editions", `{"title":"B","changes":[]}`).int_at("number")
-  split = `{"type":"split","from":"NAME","into":[{"name":"NAME"},{"name":"Lesser NAME"}]}`
-  _ = put_as(worker, "/editions/{second}", `{"revision":1,"title":"B","changes":[` + split + "]}")
+  second = worker.post("/editions", draft_body([])).int_at("number")
+  change = split(name, [anywhere(name), anywhere("Lesser {name}")])
+  _ = worker.put("/editions/{second}", draft_body([change], revision: 1))
   _ = rule(worker, second, ids, name, among: [name, "Lesser {name}"], revision: 2)
   _ = withdraw(worker, second, ids)
-  _ = post_as(worker, "/editions/{second}/publish", `{"revision":2}`)
+  _ = worker.post("/editions/{second}/publish", `{"revision":2}`)
   _ = rule(worker, second, ids, name, among: [name, "Lesser {name}"], revision: none)
 
   // This is another record, so that the search can send the rulings above again.
@@ -82,7 +69,7 @@ test "volunteers can't tell that there's a draft, or a ruling on it" {
     id = people.file(1, "Wren", "north", "1975-06-20", 5)
     outsiders = [people.volunteer, people.recorder, anonymous()]
     _ = worlds.secretly(owner: people.editor, outsiders, () => {
-      _ = people.draft(wren_split)
+      _ = people.draft([wren_split])
       rule(people.northern, 2, [id], "Winter Wren")
     })
 
@@ -100,10 +87,10 @@ test "nor can they tell from what's ruled or filed after it" {
   two_worlds.run(with_server, worlds => {
     people = scenes.start_count()
     id = people.file(1, "Wren", "north", "1975-06-20", 5)
-    people.publish(wren_split)
+    people.publish([wren_split])
     outsiders = [people.volunteer, people.recorder]
     _ = worlds.secretly(owner: people.editor, outsiders, () => {
-      _ = people.draft("")
+      _ = people.draft([])
       rule(people.northern, 3, [id], "Winter Wren")
     })
 
@@ -126,7 +113,7 @@ fn file_pair(people: People, i: Int) -> Reply {
 // This runs many times, with a crash, a power loss, a full disk or a failed sync at each write.
 test "whatever fails, a filing is kept whole once it's acknowledged, and a retry counts it once" {
   with_count(people => {
-    _ = people.draft(wren_split)
+    _ = people.draft([wren_split])
     replies = simulate(() => tasks.map_index(3, i => {
       if i < 2 { file_pair(people, i) } else { people.publish_draft(2) }
     }))

@@ -1,6 +1,8 @@
 // Species that are merged, and later split again.
 import server/scenarios
-import ./scenes { People, appointed, listed, rule, total_lines, with_plains }
+import ./scenes {
+  People, appointed, found_in, listed, merger, rule, split, total_lines, with_plains,
+}
 
 with scenarios
 
@@ -13,15 +15,14 @@ pub fn with_orioles(scene: fn(People, Text)) {
     stray = people.file(1, "Bullock's Oriole", "east", "1970-06-20", 1)
     _ = people.file(1, "Baltimore Oriole", "east", "1970-06-20", 20)
     _ = people.file(1, "Bullock's Oriole", "plains", "1970-06-20", 30)
-    people.publish(
-      `{"type":"merge","from":["Baltimore Oriole","Bullock's Oriole"],"to":"Northern Oriole"}`
-    )
+    people.publish([merger(["Baltimore Oriole", "Bullock's Oriole"], "Northern Oriole")])
     _ = people.file(2, "Northern Oriole", "east", "1985-06-20", 100)
-    people.publish(
-      `{"type":"split","from":"Northern Oriole","into":[`
-        + `{"name":"Baltimore Oriole","ranges":[{"regions":["east","plains"]}]},`
-        + `{"name":"Bullock's Oriole","ranges":[{"regions":["west","plains"]}]}]}`
-    )
+    people.publish([
+      split("Northern Oriole", [
+        found_in("Baltimore Oriole", ["east", "plains"]),
+        found_in("Bullock's Oriole", ["west", "plains"]),
+      ]),
+    ])
     scene(people, stray)
   })
 }
@@ -58,13 +59,15 @@ test "a merger that keeps the name counts, but only for the records from before 
     each(("west", "Mallard / Mexican Duck: 4"), ("plains", "Mallard / Mottled Duck: 4"))
   with_plains(["Mallard", "Mexican Duck"], people => {
     _ = people.file(1, "Mallard", region, "1970-06-20", 4)
-    people.publish(`{"type":"merge","from":["Mallard","Mexican Duck"],"to":"Mallard"}`)
+    people.publish([merger(["Mallard", "Mexican Duck"], "Mallard")])
     _ = people.file(2, "Mallard", "west", "1985-06-20", 6)
-    people.publish(
-      `{"type":"split","from":"Mallard","into":[{"name":"Mallard","ranges":[{"regions":["east"]}]},`
-        + `{"name":"Mexican Duck","ranges":[{"regions":["west"]}]},`
-        + `{"name":"Mottled Duck","ranges":[{"regions":["plains"]}]}]}`
-    )
+    people.publish([
+      split("Mallard", [
+        found_in("Mallard", ["east"]),
+        found_in("Mexican Duck", ["west"]),
+        found_in("Mottled Duck", ["plains"]),
+      ]),
+    ])
     expect total_lines(people.volunteer, 3) == [in_doubt, "Mexican Duck: 6"]
   })
 }
@@ -72,10 +75,9 @@ test "a merger that keeps the name counts, but only for the records from before 
 test "with no merger, the ranges may rule out the name that was filed" {
   with_plains(["Wren"], people => {
     _ = people.file(1, "Wren", "west", "1970-06-20", 2)
-    people.publish(
-      `{"type":"split","from":"Wren","into":[{"name":"Wren","ranges":[{"regions":["east"]}]},`
-        + `{"name":"Pacific Wren","ranges":[{"regions":["west"]}]}]}`
-    )
+    people.publish([
+      split("Wren", [found_in("Wren", ["east"]), found_in("Pacific Wren", ["west"])]),
+    ])
     expect total_lines(people.volunteer, 2) == ["Pacific Wren: 2"]
   })
 }

@@ -31,7 +31,7 @@ fn Count.has_published(self, name: Text) -> Bool {
 
 fn Count.draft(edit self, edit rng: random.Rng, people: People) {
   changes = model.random_changes(edit rng, @published())
-  (sent, number) = (changes.map(it => json.encode(it)).join(","), @published().size + 1)
+  (sent, number) = (changes.map(it => json.encode(it)), @published().size + 1)
   if @made.get(number - 1)?.revision is some(revision) {
     expect people.redraft(number, revision, sent).status() == 200
     @made[number - 1] = Edition { title: "Next", changes, revision: revision + 1 }

@@ -1,5 +1,5 @@
 import server/scenarios
-import ./scenes { People, column, rule, with_count, wren_split }
+import ./scenes { People, anywhere, column, rule, split, with_count, wren_split }
 
 with scenarios
 
@@ -16,8 +16,8 @@ fn with_second_split(scene: fn(People)) {
     _ = people.file(1, "Crow", "north", "1975-06-20", 4)
     _ = people.file(1, "Crow", "west", "1975-06-20", 8)
     decided = people.file(1, "Crow", "north", "1976-06-20", 16)
-    people.publish(wren_split)
-    _ = people.draft(`{"type":"split","from":"Crow","into":[{"name":"Crow"},{"name":"Fish Crow"}]}`)
+    people.publish([wren_split])
+    _ = people.draft([split("Crow", [anywhere("Crow"), anywhere("Fish Crow")])])
     _ = rule(people.northern, 3, [decided], "Crow", among: ["Crow", "Fish Crow"])
     scene(people)
   })

@@ -6,7 +6,7 @@ with scenarios
 test "a record keeps what its observer reported, after its species is split" {
   with_count(people => {
     id = people.file(1, "Wren", "east", "1975-12-20", 7)
-    people.publish(wren_split)
+    people.publish([wren_split])
     expect people.volunteer.get("/records/{id}").json_at("observation")
       == `{"edition":1,"species":"Wren","region":"east","date":"1975-12-20","count":7,`
         + `"observer":"A. Wilson"}`
@@ -93,7 +93,7 @@ test "a record uses the names of a published edition" {
   with_count(people => {
     old_name = sighting("Wren", "east", "1975-12-20", 7)
     new_name = sighting("Winter Wren", "east", "1975-12-20", 7)
-    _ = people.draft(wren_split)
+    _ = people.draft([wren_split])
     expect people.recorder.post("/records", filing(2, [new_name])).text_at("error")
       == "not_published"
 
@@ -113,7 +113,7 @@ test "a date may be tomorrow's only once that has begun somewhere" {
 test "a record is shown under each edition that the caller may see" {
   with_count(people => {
     path = "/records/{people.file(1, "Wren", "north", "1975-12-20", 7)}"
-    _ = people.draft(wren_split)
+    _ = people.draft([wren_split])
     expect people.volunteer.get(path).json_at("restated")
       == `[{"edition":1,"label":"Wren","is_ambiguous":false,"species":["Wren"]}]`
     expect people.northern.get(path).json_at("restated.1")

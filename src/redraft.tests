@@ -3,9 +3,8 @@
 import json
 import random
 import server/scenarios
-import ./checklist { Change, Merger, Name, Rename, Split, Successor }
 import ./model { pick }
-import ./scenes { rule, with_count }
+import ./scenes { anywhere, merger, rename, rule, split, with_count }
 
 with scenarios
 
@@ -36,21 +35,20 @@ fn Plan.with_split(self, edit rng: random.Rng) -> Plan {
   Plan { sources }
 }
 
-fn Plan.changes(self) -> Text {
-  var changes = List<Change>()
+fn Plan.changes(self) -> List<Text> {
+  var changes = List<Text>()
   for to, from in @sources {
     into = @sources.keys().filter(name => @sources.get(name) == from)
     if into.size > 1 {
-      successors = into.map(name => Successor { name })
-      changes.push_unique(:split(Split { from: from[0], into: successors }))
+      changes.push_unique(split(from[0], into.map(name => anywhere(name))))
     } else if from.size > 1 {
-      changes.push(:merge(Merger { from: from.map(name => Name(name)), to }))
+      changes.push(merger(from, to))
     } else if from[0] != to {
-      changes.push(:rename(Rename { from: from[0], to }))
+      changes.push(rename(from[0], to))
     }
   }
 
-  changes.map(change => json.encode(change)).join(",")
+  changes
 }
 
 fn Plan.wrens_in(self, name: Str) -> List<Text> {
@@ -69,11 +67,10 @@ fn Plan.group(self) -> List<Text> {
 test "after an edit of the draft, a ruling stands just if it still places the bird" (seed: u64) {
   set_time_limit(120s)
   with_count(people => {
-    into = wrens.map(name => Successor { name })
-    people.publish(json.encode(Change.split(Split { from: "Wren", into })))
+    people.publish([split("Wren", wrens.map(name => anywhere(name)))])
     id = people.file(1, "Wren", "north", "1975-06-20", 5)
 
-    var rng = random.new(seed), revision = people.draft("").int_at("revision")
+    var rng = random.new(seed), revision = people.draft([]).int_at("revision")
     for _ in 0..40 {
       unsplit = random_plan(edit rng)
       seen = unsplit.with_split(edit rng)

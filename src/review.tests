@@ -2,8 +2,9 @@ import tasks
 import server/scenarios { TestClient, day, kill, start, wait }
 import ./given_names { with_old_names }
 import ./scenes {
-  People, Standing, appointed, listed, member_id, refusal, rule, standing, total_lines, with_count,
-  with_plains, withdraw, wren_split,
+  People, Standing, anywhere, appointed, draft_body, found_in, listed, member_id, merger, refusal,
+  rename, rule, split, standing, total_lines, two_wrens, with_count, with_plains, withdraw,
+  wren_split,
 }
 
 with scenarios
@@ -12,13 +13,13 @@ with scenarios
 fn with_doubt(scene: fn(People, Text)) {
   with_count(people => {
     id = people.file(1, "Wren", "north", "1975-06-20", 5)
-    _ = people.draft(wren_split)
+    _ = people.draft([wren_split])
     scene(people, id)
   })
 }
 
 const undecided: List<Text> = ["Pacific Wren / Winter Wren: 5"]
-const third_wren = `"into":[{"name":"Arctic Wren"},`
+const three_way_split = split("Wren", [anywhere("Arctic Wren")] + two_wrens(shared: "north"))
 
 test "a ruling on a draft is published with it, and leaves the observation alone" {
   with_doubt((people, id) => {
@@ -96,7 +97,7 @@ test "whatever revision they send, those who can't see a draft get what they wou
     id = people.file(1, "Wren", "north", "1975-06-20", 5)
     (outsider, revision) = (each(people.volunteer, people.recorder), each(none, some(1), some(2)))
     before = rule(outsider, 2, [id], "Winter Wren", revision: revision)
-    _ = people.draft(wren_split)
+    _ = people.draft([wren_split])
     after = rule(outsider, 2, [id], "Winter Wren", revision: revision)
     expect (before.status(), after.status()) == (404, 404) and after.body == before.body
   })
@@ -119,25 +120,23 @@ test "a reviewer chooses from the group of an ambiguous record" {
 test "a ruling lapses when the draft gains a successor that its reviewer didn't consider" {
   with_doubt((people, id) => {
     _ = rule(people.northern, 2, [id], "Winter Wren")
-    _ = people.redraft(2, 1, `{"type":"rename","from":"Crow","to":"Rook"},` + wren_split)
+    _ = people.redraft(2, 1, [rename("Crow", "Rook"), wren_split])
     expect total_lines(people.editor, 2) == ["Winter Wren: 5"]
 
-    _ = people.redraft(2, 2, wren_split.replace(`"into":[`, third_wren))
+    _ = people.redraft(2, 2, [three_way_split])
     expect total_lines(people.editor, 2) == ["Arctic Wren / Pacific Wren / Winter Wren: 5"]
     expect standing(people.northern, id).in_force == [false]
   })
 }
 
-fn arctic_merger(into: Str) -> Text {
-  `{"type":"merge","from":["Arctic Wren","NAME"],"to":"NAME"}`.replace("NAME", into)
-}
+fn arctic_merger(into: Text) -> Text { merger(["Arctic Wren", into], into) }
 
 // The record is one of three wrens, and the draft of edition 3 merges the Arctic into the Winter.
 fn with_merger(scene: fn(People, Text)) {
   with_doubt((people, id) => {
-    _ = people.redraft(2, 1, wren_split.replace(`"into":[`, third_wren))
+    _ = people.redraft(2, 1, [three_way_split])
     _ = people.publish_draft(2, revision: 2)
-    _ = people.draft(arctic_merger(into: "Winter Wren"))
+    _ = people.draft([arctic_merger(into: "Winter Wren")])
     scene(people, id)
   })
 }
@@ -147,41 +146,36 @@ test "a ruling lapses when the draft moves part of the chosen species into anoth
     expect rule(people.northern, 3, [id], "Winter Wren").status() == 204
 
     // The reviewer never said that it wasn't an Arctic Wren.
-    _ = people.redraft(3, 1, arctic_merger(into: "Pacific Wren"))
+    _ = people.redraft(3, 1, [arctic_merger(into: "Pacific Wren")])
     expect total_lines(people.editor, 3) == undecided
     expect standing(people.northern, id).in_force == [false]
   })
 }
 
-fn aleutian_split(from: Str) -> Text {
-  `{"type":"split","from":"NAME","into":[{"name":"NAME"},{"name":"Aleutian"}]}`.replace(
-    "NAME",
-    from,
-  )
-}
+fn aleutian_split(from: Str) -> Text { split(from, [anywhere(from), anywhere("Aleutian")]) }
 
 test "a ruling lapses while the draft splits the chosen species in a way that its reviewer never saw" {
   with_count(people => {
     (id, reviewer) = (people.file(1, "Wren", "north", "1985-06-20", 5), people.northern)
     among: List<Text> = ["Aleutian", "Pacific", "Winter"]
-    people.publish(`{"type":"split","from":"Wren","into":[{"name":"Pacific"},{"name":"Winter"}]}`)
-    _ = people.draft(aleutian_split("Winter"))
+    people.publish([split("Wren", [anywhere("Pacific"), anywhere("Winter")])])
+    _ = people.draft([aleutian_split("Winter")])
     expect rule(reviewer, 3, [id], "Pacific", among).status() == 204
     expect reviewer.get("/records/{id}").json_at("rulings.0.decision")
       == `{"species":"Pacific","among":["Aleutian","Pacific","Winter"],"formerly":["Pacific"]}`
 
     decided: List<Text> = ["Wren", "Pacific / Winter", "Pacific"]
     lapsed: List<Text> = ["Wren", "Pacific / Winter", "Aleutian / Pacific / Winter"]
-    _ = people.redraft(3, 1, aleutian_split("Pacific"))
+    _ = people.redraft(3, 1, [aleutian_split("Pacific")])
     expect standing(reviewer, id) == Standing { labels: lapsed, in_force: [false] }
     kill()
     start([])
     expect standing(reviewer, id) == Standing { labels: lapsed, in_force: [false] }
 
-    _ = people.redraft(3, 2, aleutian_split("Winter"))
+    _ = people.redraft(3, 2, [aleutian_split("Winter")])
     expect standing(reviewer, id) == Standing { labels: decided, in_force: [true] }
 
-    _ = people.redraft(3, 3, aleutian_split("Pacific"))
+    _ = people.redraft(3, 3, [aleutian_split("Pacific")])
     expect rule(reviewer, 3, [id], "Pacific", among, revision: 4).status() == 204
     expect standing(reviewer, id) == Standing { labels: decided, in_force: [false, true] }
   })
@@ -190,27 +184,24 @@ test "a ruling lapses while the draft splits the chosen species in a way that it
 test "a ruling that an older build saved stands after such an edit" {
   with_old_names(ann => {
     id = listed(ann, 5, "filed_as=Wren")[0]
-    body = `{"revision":1,"title":"Next","changes":[` + aleutian_split("Pacific") + "]}"
+    body = draft_body([aleutian_split("Pacific")], revision: 1)
     expect ann.put("/editions/5", body).status() == 200
     shown = standing(ann, id)
     expect shown.label(5) == "Pacific" and shown.in_force == [true]
   })
 }
 
-// The same split, with the names of its successors exchanged.
-fn swapped(split: Str) -> Text {
-  split.replace("Pacific", "Other").replace("Winter", "Pacific").replace("Other", "Winter")
+fn plains_split(eastern: Str, western: Str) -> Text {
+  split("Wren", [found_in(eastern, ["east", "plains"]), found_in(western, ["west", "plains"])])
 }
 
 test "a ruling is refused if the draft has been edited since its reviewer read it" {
   with_plains(["Wren"], people => {
     id = people.file(1, "Wren", "plains", "1975-06-20", 5)
     reviewer = appointed(people.admin, "plainsman", `{"reviews":["plains"]}`)
-    split = `{"type":"split","from":"Wren","into":[`
-      + `{"name":"Winter Wren","ranges":[{"regions":["east","plains"]}]},`
-      + `{"name":"Pacific Wren","ranges":[{"regions":["west","plains"]}]}]}`
-    _ = people.draft(split)
-    expect people.redraft(2, 1, swapped(split)).int_at("revision") == 2
+    _ = people.draft([plains_split(eastern: "Winter Wren", western: "Pacific Wren")])
+    swapped = plains_split(eastern: "Pacific Wren", western: "Winter Wren")
+    expect people.redraft(2, 1, [swapped]).int_at("revision") == 2
 
     unnamed = rule(reviewer, 2, [id], "Winter Wren", revision: none)
     expect total_lines(people.editor, 2) == undecided
@@ -226,8 +217,7 @@ test "a ruling is refused if the draft has been edited since its reviewer read i
   })
 }
 
-const pacific_split =
-  `{"type":"split","from":"Pacific Wren","into":[{"name":"Coast"},{"name":"Hill"}]}`
+const pacific_split = split("Pacific Wren", [anywhere("Coast"), anywhere("Hill")])
 
 // The record was found to be a Pacific Wren under edition 2, and the draft of edition 3 splits
 // that.
@@ -235,7 +225,7 @@ fn with_second_doubt(scene: fn(People, Text)) {
   with_doubt((people, id) => {
     _ = rule(people.northern, 2, [id], "Pacific Wren")
     _ = people.publish_draft(2)
-    _ = people.draft(pacific_split)
+    _ = people.draft([pacific_split])
     scene(people, id)
   })
 }
@@ -263,7 +253,7 @@ test "a withdrawal is saved under the edition in its path, though there's a newe
 test "a lapsed ruling isn't in force, though one under an earlier edition is" {
   with_second_doubt((people, id) => {
     _ = rule(people.northern, 3, [id], "Hill", ["Coast", "Hill"])
-    _ = people.redraft(3, 1, pacific_split.replace("Coast", "Island"))
+    _ = people.redraft(3, 1, [split("Pacific Wren", [anywhere("Island"), anywhere("Hill")])])
     expect standing(people.northern, id).in_force == [true, false]
     expect standing(people.northern, id).labels == ["Wren", "Pacific Wren", "Hill / Island"]
   })
@@ -273,7 +263,7 @@ test "a ruling that races with an edit of the draft never settles the wider grou
   with_doubt((people, id) => {
     _ = simulate(only: [], () => tasks.map_index(2, i => match i {
       0 => rule(people.northern, 2, [id], "Winter Wren").status()
-      else => people.redraft(2, 1, wren_split.replace(`"into":[`, third_wren)).status()
+      else => people.redraft(2, 1, [three_way_split]).status()
     }))
 
     expect total_lines(people.editor, 2) == ["Arctic Wren / Pacific Wren / Winter Wren: 5"]
@@ -284,7 +274,7 @@ test "a ruling that races with an edit of the draft is saved before it, or refus
   with_merger((people, id) => {
     statuses = simulate(only: [], () => tasks.map_index(2, i => match i {
       0 => rule(people.northern, 3, [id], "Winter Wren", revision: 1).status()
-      else => people.redraft(3, 1, arctic_merger(into: "Pacific Wren")).status()
+      else => people.redraft(3, 1, [arctic_merger(into: "Pacific Wren")]).status()
     }))
 
     // One that was saved after the edit would stand, though its reviewer meant two species by it.

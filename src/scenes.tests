@@ -4,6 +4,8 @@ import json { Json }
 import server/scenarios { Reply, TestClient, anonymous, as_user }
 import ./main
 
+// Starting a count
+
 pub fn with_server(scene: fn()) {
   scenarios.run(main.main, settings: ["ADMIN_NAME=root", "ADMIN_PASSWORD=root password"], scene)
 }
@@ -59,7 +61,7 @@ pub fn start_count(species: List<Text> = ["Wren", "Crow", "Raven"]) -> People {
     volunteer: sign_up("volunteer"),
   }
 
-  people.publish(json.object().put("type", "add").put("species", species).finish())
+  people.publish([addition(species)])
   people
 }
 
@@ -74,27 +76,72 @@ pub fn with_plains(species: List<Text>, scene: fn(People)) {
   })
 }
 
-// The Pacific Wren lives in the west, and the Winter Wren in the east. Both breed in the north, and
-// the Winter Wren visits the west in winter.
-pub const wren_split: Str = `{"type":"split","from":"Wren","into":[`
-  + `{"name":"Pacific Wren","ranges":[{"regions":["west","north"]}]},`
-  + `{"name":"Winter Wren","ranges":[{"regions":["east","north"]},`
-  + `{"regions":["west"],"season":{"from":"11-01","to":"03-31"}}]}]}`
+// Writing an edition's changes, in the JSON that an editor sends
 
-pub fn People.draft(self, changes: Str) -> Reply {
-  @editor.post("/editions", `{"title":"Next","changes":[` + changes + "]}")
+pub fn addition(species: [Text]) -> Text {
+  json.object().put("type", "add").texts("species", species).finish()
 }
 
-pub fn People.redraft(self, number: Int, revision: Int, changes: Str) -> Reply {
-  body = "\{\"revision\":{revision},\"title\":\"Next\",\"changes\":[{changes}]}"
-  @editor.put("/editions/{number}", body)
+pub fn rename(from: Str, to: Str) -> Text {
+  json.object().put("type", "rename").put("from", from).put("to", to).finish()
+}
+
+pub fn merger(from: [Text], to: Str) -> Text {
+  json.object().put("type", "merge").texts("from", from).put("to", to).finish()
+}
+
+// `into` has its successors, as the functions below write them.
+pub fn split(from: Str, into: [Text]) -> Text {
+  json.object().put("type", "split").put("from", from).raw_list("into", into).finish()
+}
+
+pub fn anywhere(name: Str) -> Text { json.object().put("name", name).finish() }
+
+pub fn found_in(name: Str, regions: [Text]) -> Text { with_ranges(name, [all_year(regions)]) }
+
+pub fn with_ranges(name: Str, ranges: [Text]) -> Text {
+  json.object().put("name", name).raw_list("ranges", ranges).finish()
+}
+
+fn all_year(regions: [Text]) -> Text { json.object().texts("regions", regions).finish() }
+
+pub fn in_season(regions: [Text], from: Str, to: Str) -> Text {
+  season = json.object().put("from", from).put("to", to)
+  json.object().texts("regions", regions).object("season", season).finish()
+}
+
+// The Pacific Wren lives in the west, and the Winter Wren in the east. Both breed in the region
+// `shared`, and the Winter Wren visits the west in winter.
+pub fn two_wrens(shared: Text) -> List<Text> {
+  [
+    found_in("Pacific Wren", ["west", shared]),
+    with_ranges("Winter Wren", [all_year(["east", shared]), in_season(["west"], "11-01", "03-31")]),
+  ]
+}
+
+pub const wren_split: Text = split("Wren", two_wrens(shared: "north"))
+
+// Sending requests
+
+pub fn draft_body(changes: [Text], revision: Int? = none) -> Text {
+  var body = json.object().put("title", "Next").raw_list("changes", changes)
+  if revision is some(number) { body = body.put("revision", number) }
+  body.finish()
+}
+
+pub fn People.draft(self, changes: [Text]) -> Reply {
+  @editor.post("/editions", draft_body(changes))
+}
+
+pub fn People.redraft(self, number: Int, revision: Int, changes: [Text]) -> Reply {
+  @editor.put("/editions/{number}", draft_body(changes, revision))
 }
 
 pub fn People.publish_draft(self, number: Int, revision: Int = 1) -> Reply {
   @editor.post("/editions/{number}/publish", json.object().put("revision", revision).finish())
 }
 
-pub fn People.publish(self, changes: Str) {
+pub fn People.publish(self, changes: [Text]) {
   expect @publish_draft(@draft(changes).int_at("number")).status() == 200
 }
 

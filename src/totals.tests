@@ -1,5 +1,5 @@
 import server/scenarios
-import ./scenes { People, filing, sighting, total_lines, with_count, wren_split }
+import ./scenes { People, addition, filing, merger, sighting, total_lines, with_count, wren_split }
 
 with scenarios
 
@@ -14,7 +14,7 @@ fn file_old_records(people: People) {
 test "every edition has the same birds, and the uncertain ones have their own line" {
   with_count(people => {
     file_old_records(people)
-    people.publish(`{"type":"add","species":["Jay"]},` + wren_split)
+    people.publish([addition(["Jay"]), wren_split])
     _ = people.file(2, "Winter Wren", "north", "2020-06-01", 600_000)
     _ = people.file(2, "Jay", "north", "2020-06-01", 7_000_000)
 
@@ -38,8 +38,8 @@ test "every edition has the same birds, and the uncertain ones have their own li
 
 test "under an older edition, a species that was merged with a later one is uncertain" {
   with_count(people => {
-    people.publish(`{"type":"add","species":["Jay","Rook"]}`)
-    people.publish(`{"type":"merge","from":["Jay","Raven"],"to":"Raven"}`)
+    people.publish([addition(["Jay", "Rook"])])
+    people.publish([merger(["Jay", "Raven"], "Raven")])
     _ = people.file(3, "Raven", "east", "2020-06-01", 1)
     _ = people.file(3, "Rook", "east", "2020-06-01", 20)
 
@@ -72,7 +72,7 @@ test "totals can be narrowed by region, dates and the name that was filed" {
 test "a draft's totals are for editors and reviewers" {
   with_count(people => {
     file_old_records(people)
-    _ = people.draft(wren_split)
+    _ = people.draft([wren_split])
     expect people.western.get("/editions/2/totals").int_at("ambiguous_birds") == 4_300
     expect people.volunteer.get("/editions/2/totals").status() == 404
   })

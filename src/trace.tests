@@ -1,14 +1,14 @@
 import server/scenarios
-import ./scenes { with_count, wren_split }
+import ./scenes { addition, merger, rename, with_count, wren_split }
 
 with scenarios
 
 test "an old name is traced through each edition that touched it" {
   with_count(people => {
-    rename = `{"type":"rename","from":"Winter Wren","to":"Eastern Wren"}`
-    people.publish(wren_split)
-    people.publish("")
-    people.publish(`{"type":"rename","from":"Crow","to":"Rook"},` + rename)
+    respelling = rename("Winter Wren", "Eastern Wren")
+    people.publish([wren_split])
+    people.publish([])
+    people.publish([rename("Crow", "Rook"), respelling])
 
     trace = people.volunteer.get("/trace?name=wren")
     expect trace.int_at("meanings.size") == 1 and trace.text_at("meanings.0.name") == "Wren"
@@ -18,7 +18,7 @@ test "an old name is traced through each edition that touched it" {
     expect trace.json_at("meanings.0.treatments.0.species") == `["Pacific Wren","Winter Wren"]`
     expect trace.text_at("meanings.0.treatments.0.changes.0.into.1.ranges.1.season.to") == "03-31"
     expect trace.int_at("meanings.0.treatments.1.edition") == 4
-    expect trace.json_at("meanings.0.treatments.1.changes") == "[{rename}]"
+    expect trace.json_at("meanings.0.treatments.1.changes") == "[{respelling}]"
     expect trace.json_at("meanings.0.latest_species") == `["Eastern Wren","Pacific Wren"]`
 
     untouched = people.volunteer.get("/trace?name=Raven")
@@ -29,8 +29,8 @@ test "an old name is traced through each edition that touched it" {
 
 test "a name that has stood for several species has a meaning for each" {
   with_count(people => {
-    people.publish(`{"type":"merge","from":["Crow","Raven"],"to":"Crow"}`)
-    people.publish(`{"type":"rename","from":"Crow","to":"Rook"},{"type":"add","species":["Crow"]}`)
+    people.publish([merger(["Crow", "Raven"], "Crow")])
+    people.publish([rename("Crow", "Rook"), addition(["Crow"])])
     trace = people.volunteer.get("/trace?name=Crow")
     expect trace.int_at("meanings.size") == 3
     for i, latest in [`["Rook"]`, `["Rook"]`, `["Crow"]`] {
@@ -43,20 +43,19 @@ test "a name that has stood for several species has a meaning for each" {
 
 test "a trace shows the change that made a species, and each one that touched its descendants" {
   with_count(people => {
-    merger = `{"type":"merge","from":["Crow","Raven"],"to":"Corvid"}`
-    renames = `{"type":"rename","from":"Pacific Wren","to":"Western Wren"},`
-      + `{"type":"rename","from":"Winter Wren","to":"Eastern Wren"}`
-    people.publish("{wren_split},{merger}")
+    corvids = merger(["Crow", "Raven"], "Corvid")
+    renames = [rename("Pacific Wren", "Western Wren"), rename("Winter Wren", "Eastern Wren")]
+    people.publish([wren_split, corvids])
     people.publish(renames)
-    expect people.volunteer.get("/trace?name=Corvid").json_at("meanings.0.origin") == merger
+    expect people.volunteer.get("/trace?name=Corvid").json_at("meanings.0.origin") == corvids
     expect people.volunteer.get("/trace?name=Wren").json_at("meanings.0.treatments.1.changes")
-      == "[{renames}]"
+      == "[{renames.join(",")}]"
   })
 }
 
 test "a volunteer's trace leaves out the draft" {
   with_count(people => {
-    _ = people.draft(wren_split)
+    _ = people.draft([wren_split])
     expect people.volunteer.get("/trace?name=Pacific+Wren").status() == 404
     expect people.volunteer.get("/trace?name=Wren").int_at("meanings.0.treatments.size") == 0
     expect people.editor.get("/trace?name=Wren").int_at("meanings.0.treatments.size") == 1
