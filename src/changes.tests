@@ -1,20 +1,12 @@
 // When each record last changed, and the lists of those that have changed since some time.
 import time
-import server/scenarios { Reply, TestClient, kill, move_clock, start, wait }
-import ./corrections { with_old_data, with_wrens }
+import server/scenarios { TestClient, kill, move_clock, start, wait }
 import ./scenes {
-  People, correct, correct_all, entry, filing, ids_in, listed, refusal, rename, rule, sighting,
-  withdraw,
+  correct, correct_all, entry, filing, ids_in, listed, refusal, rename, rule,
+  saved_before_corrections, sighting, with_saved_data, with_wrens, withdraw,
 }
 
 with scenarios
-
-// Files a record, and lets a second pass.
-fn file_wrens(people: People, region: Str, count: Int = 5) -> Text {
-  id = people.file(1, "Wren", region, "1985-06-20", count)
-  wait(1s)
-  id
-}
 
 // Checks that the record's `changed_at` is the time at this path in it, by its id and in every
 // edition's list, and returns that time.
@@ -36,7 +28,7 @@ fn check_changed_at(reader: TestClient, id: Str, path: Str) -> Text {
 test "a record changes when it's filed, and `changed_since` includes that very millisecond" {
   with_wrens((people, _) => {
     reader = people.volunteer
-    (first, second) = (file_wrens(people, "east"), file_wrens(people, "east"))
+    (first, second) = (people.file_wrens("east"), people.file_wrens("east"))
     _ = check_changed_at(reader, first, "filed_at")
     filed_at = time.parse(check_changed_at(reader, second, "filed_at")) else panic("it's a time")
     expect listed(reader, 2, "changed_since={filed_at}") == [second]
@@ -47,7 +39,7 @@ test "a record changes when it's filed, and `changed_since` includes that very m
 test "a corrected record keeps its place in the list, and in its pages" {
   with_wrens((people, _) => {
     reader = people.volunteer
-    (first, second) = (file_wrens(people, "east", 5000), file_wrens(people, "east"))
+    (first, second) = (people.file_wrens("east", 5000), people.file_wrens("east"))
     expect correct(people.recorder, first, 1, `"count":50`).status() == 204
     corrected_at = check_changed_at(reader, first, "corrections.0.made_at")
 
@@ -66,7 +58,7 @@ test "a corrected record keeps its place in the list, and in its pages" {
 test "striking and restoring are changes, but a struck record is only listed as struck" {
   with_wrens((people, _) => {
     reader = people.volunteer
-    (id, _) = (file_wrens(people, "east"), file_wrens(people, "east"))
+    (id, _) = (people.file_wrens("east"), people.file_wrens("east"))
     expect correct(people.recorder, id, 1, `"is_struck":true`).status() == 204
     query = "changed_since={check_changed_at(reader, id, "corrections.0.made_at")}"
     expect listed(reader, 2, query).is_empty()
@@ -83,7 +75,7 @@ test "striking and restoring are changes, but a struck record is only listed as 
 // A scene starts on 2027-03-01, just after 09:00 UTC.
 test "`changed_since` has to be a time, and only lists take it" {
   with_wrens((people, _) => {
-    (id, reader) = (file_wrens(people, "east"), people.volunteer)
+    (id, reader) = (people.file_wrens("east"), people.volunteer)
     for bad in ["yesterday", "2027-01-07", "2027-01-07T09:30:00", "2027-02-30T09:30:00Z", "0"] {
       reply = reader.get("/editions/2/records?changed_since={bad}")
       expect (reply.status(), reply.text_at("field")) == (400, "changed_since")
@@ -112,7 +104,7 @@ test "`changed_since` has to be a time, and only lists take it" {
 
 test "a ruling and its withdrawal each change a record, in every edition's list" {
   with_wrens((people, plainsman) => {
-    id = file_wrens(people, "plains")
+    id = people.file_wrens("plains")
     expect rule(plainsman, 2, [id], "Winter Wren").status() == 204
     ruled_at = check_changed_at(people.volunteer, id, "rulings.0.made_at")
 
@@ -124,7 +116,7 @@ test "a ruling and its withdrawal each change a record, in every edition's list"
 
 test "a new edition isn't a change to a record, even if it renames its species" {
   with_wrens((people, _) => {
-    id = file_wrens(people, "east")
+    id = people.file_wrens("east")
     people.publish([rename("Winter Wren", "Eastern Wren")])
     expect people.volunteer.get("/editions/3/records").text_at("records.0.restated.label")
       == "Eastern Wren"
@@ -150,7 +142,7 @@ test "a repeated filing or a refused request isn't a change to a record" {
 
 test "a ruling under a draft is a change only for those who see the draft, until it's published" {
   with_wrens((people, plainsman) => {
-    id = file_wrens(people, "plains")
+    id = people.file_wrens("plains")
     _ = people.draft([])
     expect rule(plainsman, 3, [id], "Winter Wren").status() == 204
     wait(1s)
@@ -176,7 +168,7 @@ test "a ruling under a draft is a change only for those who see the draft, until
 
 test "`changed_at` doesn't go back with the clock" {
   with_wrens((people, _) => {
-    id = file_wrens(people, "east")
+    id = people.file_wrens("east")
     wait(1h)
     expect correct(people.recorder, id, 1, `"count":4`).status() == 204
     move_clock(-30m)
@@ -187,7 +179,7 @@ test "`changed_at` doesn't go back with the clock" {
 }
 
 test "a record that an older build saved has its true `changed_at`, also after a restart" {
-  with_old_data(ann => {
+  with_saved_data(saved_before_corrections, duties: `{}`, ann => {
     id = listed(ann, 2)[0]
     ruled_at = check_changed_at(ann, id, "rulings.0.made_at")
     expect ruled_at > ann.get("/records/{id}").text_at("filed_at")

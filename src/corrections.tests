@@ -1,27 +1,13 @@
 import tasks
-import server/scenarios { Reply, TestClient, day, kill, start, wait }
-import ./main
+import server/scenarios { day, kill, start, wait }
 import ./scenes {
-  People, appointed, correct, correct_all, entry, filing, listed, log_in, refusal, rule, sighting,
-  split, standing, total_lines, two_wrens, with_plains, withdraw,
+  People, appointed, correct, correct_all, entry, filing, listed, refusal, rule,
+  saved_before_corrections, sighting, standing, total_lines, with_saved_data, with_wrens, withdraw,
 }
 
 with scenarios
 
 const group = "Pacific Wren / Winter Wren"
-
-// Edition 2 is published, and both of its wrens are found on the plains. The scene is given the
-// reviewer for those.
-pub fn with_wrens(scene: fn(People, TestClient)) {
-  with_plains(["Wren"], people => {
-    people.publish([split("Wren", two_wrens(shared: "plains"))])
-    scene(people, appointed(people.admin, "plainsman", `{"reviews":["plains"]}`))
-  })
-}
-
-fn file_wrens(people: People, region: Str, count: Int) -> Text {
-  people.file(1, "Wren", region, "1985-06-20", count)
-}
 
 // Makes a correction, and returns the totals that it leaves.
 fn totals_after(people: People, id: Str, version: Int, values: Str) -> List<Text> {
@@ -31,8 +17,8 @@ fn totals_after(people: People, id: Str, version: Int, values: Str) -> List<Text
 
 test "any recorder corrects a count, under every edition and in the open" {
   with_wrens((people, _) => {
-    id = file_wrens(people, "east", 5000)
-    _ = file_wrens(people, "east", 7)
+    id = people.file_wrens("east", 5000)
+    _ = people.file_wrens("east", 7)
     second = appointed(people.admin, "second", `{"is_recorder":true}`)
     expect correct(second, id, 1, `"count":50`).status() == 204
     expect total_lines(people.volunteer, 2) == ["Winter Wren: 57"]
@@ -57,7 +43,7 @@ test "any recorder corrects a count, under every edition and in the open" {
 
 test "ranges, filters and previews go by the corrected date and region" {
   with_wrens((people, _) => {
-    (id, reader) = (file_wrens(people, "west", 2), people.volunteer)
+    (id, reader) = (people.file_wrens("west", 2), people.volunteer)
     expect total_lines(people.volunteer, 2) == ["Pacific Wren: 2"]
     expect totals_after(people, id, 1, `"date":"1985-12-20"`) == ["{group}: 2"]
     for edition in 1..=2 {
@@ -79,7 +65,7 @@ test "ranges, filters and previews go by the corrected date and region" {
 
 test "a ruling lapses while its record has more birds, or another date" {
   with_wrens((people, plainsman) => {
-    id = file_wrens(people, "plains", 5)
+    id = people.file_wrens("plains", 5)
     expect rule(plainsman, 2, [id], "Winter Wren").status() == 204
     expect totals_after(people, id, 1, `"count":3`) == ["Winter Wren: 3"]
     expect totals_after(people, id, 2, `"count":6`) == ["{group}: 6"]
@@ -118,7 +104,7 @@ test "a record that's moved is for its new region to rule on, and only the lates
 
 test "a correction is saved whole, or refused whole with the entry at fault" {
   with_wrens((people, plainsman) => {
-    (first, second) = (file_wrens(people, "east", 10), file_wrens(people, "east", 20))
+    (first, second) = (people.file_wrens("east", 10), people.file_wrens("east", 20))
     good = entry(first, 1, `"count":11`)
     for (bad, expected) in [
       (entry(second, 1, `"date":"1799-12-31"`), "400 early_date records[1].date"),
@@ -167,7 +153,7 @@ test "a correction has a reason, and 1 to 1,000 entries" {
       expect (reply.status(), reply.text_at("field")) == (400, "records")
     }
 
-    good = entry(file_wrens(people, "east", 10), 1, `"count":11`)
+    good = entry(people.file_wrens("east", 10), 1, `"count":11`)
     for reason in [" ", "x".repeat(1_001)] {
       reply =
         people.recorder.post("/corrections", "\{\"reason\":\"{reason}\",\"records\":[{good}]}")
@@ -178,7 +164,7 @@ test "a correction has a reason, and 1 to 1,000 entries" {
 
 test "of two corrections at once, one is saved, and it outlasts its recorder's account" {
   with_wrens((people, _) => {
-    id = file_wrens(people, "east", 10)
+    id = people.file_wrens("east", 10)
     recorders = [people.recorder, appointed(people.admin, "second", `{"is_recorder":true}`)]
     replies = simulate(
       only: [],
@@ -200,7 +186,7 @@ test "of two corrections at once, one is saved, and it outlasts its recorder's a
 
 test "a ruling that races with a correction never decides the larger count" {
   with_wrens((people, plainsman) => {
-    id = file_wrens(people, "plains", 5)
+    id = people.file_wrens("plains", 5)
     statuses = simulate(only: [], () => tasks.map_index(2, i => match i {
       0 => rule(plainsman, 2, [id], "Winter Wren", versions: [1]).status()
       else => correct(people.recorder, id, 1, `"count":500`).status()
@@ -214,7 +200,7 @@ test "a ruling that races with a correction never decides the larger count" {
 
 test "a struck record counts nowhere until it's restored" {
   with_wrens((people, plainsman) => {
-    (first, reader) = (file_wrens(people, "plains", 12), people.volunteer)
+    (first, reader) = (people.file_wrens("plains", 12), people.volunteer)
     importer = people.recorder.with_header("idempotency-key", "sheet-1")
     sheet = filing(1, [sighting("Wren", "plains", "1985-06-20", 12)])
     second = importer.post("/records", sheet).text_at("ids.0")
@@ -238,7 +224,7 @@ test "a struck record counts nowhere until it's restored" {
 
 test "a struck record can be corrected, and stays struck" {
   with_wrens((people, _) => {
-    id = file_wrens(people, "east", 5000)
+    id = people.file_wrens("east", 5000)
     expect refusal(correct(people.recorder, id, 1, `"is_struck":false`))
       == "400 no_change records[0]"
     expect totals_after(people, id, 1, `"is_struck":true`).is_empty()
@@ -247,20 +233,8 @@ test "a struck record can be corrected, and stays struck" {
   })
 }
 
-// The last build without corrections saved this. It has the editions of `with_wrens`, and five
-// birds on the plains that were ruled Winter Wren.
-const old_data: [(Str, [u8])] = embed "old_data/"
-
-pub fn with_old_data(scene: fn(TestClient)) {
-  // A scene can't check a password that a real server has hashed, so this adds another admin.
-  settings: [Str] = ["DATA=.", "ADMIN_NAME=ann", "ADMIN_PASSWORD=ann password"]
-  scenarios.run(main.main, settings: settings, files: old_data, () => scene(log_in("ann")))
-}
-
 test "a record and a ruling from before there were corrections are at version 1" {
-  with_old_data(ann => {
-    _ = ann.put("/members/{scenes.member_id(ann, "ann")}/duties", `{"is_recorder":true}`)
-
+  with_saved_data(saved_before_corrections, duties: `{"is_recorder":true}`, ann => {
     id = listed(ann, 2)[0]
     shown = ann.get("/records/{id}")
     expect (shown.int_at("current.version"), shown.int_at("corrections.size")) == (1, 0)

@@ -1,5 +1,5 @@
 import server/scenarios { day, stored_rows, wait }
-import ./scenes { add_region, log_in, member_id, sign_up, with_count, with_server }
+import ./scenes { add_region, log_in, member_id, set_duties, sign_up, with_count, with_server }
 
 with scenarios
 
@@ -25,7 +25,7 @@ test "an editor who has lost the duty can't see a draft by repeating a request" 
     repeating = people.editor.with_header("idempotency-key", "draft")
     body = `{"title":"Embargoed","changes":[]}`
     expect repeating.post("/editions", body).contains("Embargoed")
-    _ = people.admin.put("/members/{member_id(people.admin, "editor")}/duties", `{}`)
+    set_duties(people.admin, "editor", `{}`)
     expect not repeating.post("/editions", body).contains("Embargoed")
     expect people.editor.get("/editions/2").status() == 404
   })

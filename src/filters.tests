@@ -1,9 +1,8 @@
 // A filter that's mistyped is refused, since what it finds would look like a real count.
 import random
 import server/scenarios
-import ./mergers { with_orioles }
 import ./model { pick }
-import ./scenes { addition, refusal, with_count }
+import ./scenes { addition, refusal, with_count, with_orioles }
 
 with scenarios
 

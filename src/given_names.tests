@@ -1,10 +1,9 @@
 // The names that an observer or a reviewer gave a record, which ranges can't rule out after a
 // merger.
 import server/scenarios { TestClient }
-import ./main
 import ./scenes {
-  People, appointed, column, found_in, listed, log_in, merger, rename, rule, split, standing,
-  total_lines, with_plains, withdraw,
+  People, appointed, column, found_in, listed, merger, rename, rule, saved_before_protected_rulings,
+  sign_up, split, standing, total_lines, with_plains, with_saved_data, withdraw,
 }
 
 with scenarios
@@ -26,16 +25,12 @@ fn second_split(bullocks: Str = "Bullock's") -> Text {
   split("Northern", [found_in("Baltimore", ["east", "plains"]), found_in(bullocks, ["west"])])
 }
 
-fn file(people: People, edition: Int, species: Str, region: Str) -> Text {
-  people.file(edition, species, region, "1985-06-20", 5)
-}
-
 // Gives the scene the reviewer for the plains, and a Northern from there that they ruled a
 // Bullock's under edition 2.
 fn with_ruling(scene: fn(People, TestClient, Text)) {
   with_plains(["Northern"], people => {
     reviewer = appointed(people.admin, "plainsman", `{"reviews":["plains"]}`)
-    id = file(people, 1, "Northern", "plains")
+    id = people.file(1, "Northern", "plains")
     people.publish([first_split()])
     expect rule(reviewer, 2, [id], "Bullock's", orioles).status() == 204
     scene(people, reviewer, id)
@@ -44,7 +39,7 @@ fn with_ruling(scene: fn(People, TestClient, Text)) {
 
 test "a merger and a new split don't overturn a ruling" {
   with_ruling((people, reviewer, ruled) => {
-    unruled = file(people, 1, "Northern", "plains")
+    unruled = people.file(1, "Northern", "plains")
     people.publish([oriole_merger])
     people.publish([second_split()])
     expect standing(reviewer, ruled).label(4) == either
@@ -74,7 +69,7 @@ test "with no merger, the ranges may rule out the name that was ruled" {
 
 test "a name that came from ranges alone isn't protected" {
   with_plains(["Northern"], people => {
-    id = file(people, 1, "Northern", "plains")
+    id = people.file(1, "Northern", "plains")
     people.publish([
       split("Northern", [
         found_in("Baltimore", ["east"]),
@@ -105,7 +100,7 @@ test "a rename before a merger protects both spellings of the filed name" {
     people.publish([respelling])
     people.publish([oriole_merger])
     people.publish([second_split(spelling)])
-    for at, name in ["Bullocks", "Bullock's", "Northern"] { _ = file(people, at + 1, name, "east") }
+    for at, name in ["Bullocks", "Bullock's", "Northern"] { _ = people.file(at + 1, name, "east") }
     expect eastern_labels(people.volunteer).join(", ") == expected
   })
 }
@@ -113,8 +108,7 @@ test "a rename before a merger protects both spellings of the filed name" {
 test "a rename before a merger protects the new spelling of a ruled name" {
   with_plains(["Northern"], people => {
     reviewer = appointed(people.admin, "plainsman", `{"reviews":["plains"]}`)
-    (ruled, unruled) =
-      (file(people, 1, "Northern", "plains"), file(people, 1, "Northern", "plains"))
+    (ruled, unruled) = (people.file(1, "Northern", "plains"), people.file(1, "Northern", "plains"))
     people.publish([first_split("Bullocks")])
     expect rule(reviewer, 2, [ruled], "Bullocks", ["Baltimore", "Bullocks"]).status() == 204
     people.publish([respelling])
@@ -125,30 +119,12 @@ test "a rename before a merger protects the new spelling of a ruled name" {
   })
 }
 
-// The last build that protected only the filed name saved this.
-// - Editions 1 to 4 rename, merge and split the Bullocks as above. A Bullocks, a Bullock's and a
-//   Northern were filed in the east.
-// - Edition 2 also splits Wren into Pacific and Winter, and a Wren was filed on the plains.
-// - Draft 5 splits Baltimore into Baltimore and Orchard, and Winter into Winter and Aleutian. Under
-//   it, the Bullocks was ruled a Baltimore, and the Wren a Pacific.
-const old_names: [(Str, [u8])] = embed "old_names/"
-
-pub fn with_old_names(scene: fn(TestClient)) {
-  settings: [Str] = ["DATA=.", "ADMIN_NAME=ann", "ADMIN_PASSWORD=ann password"]
-  scenarios.run(main.main, settings: settings, files: old_names, () => {
-    ann = log_in("ann")
-    path = "/members/{scenes.member_id(ann, "ann")}/duties"
-    expect ann.put(path, `{"is_editor":true}`).status() == 200
-    scene(ann)
-  })
-}
-
 test "the names of saved records are protected too, which doesn't count as a change to them" {
-  with_old_names(ann => {
+  with_saved_data(saved_before_protected_rulings, duties: `{"is_editor":true}`, ann => {
     expect eastern_labels(ann) == [either, either, "Baltimore"]
 
     id = listed(ann, 4)[0]
-    published = scenes.sign_up("volunteer").get("/records/{id}")
+    published = sign_up("volunteer").get("/records/{id}")
     expect published.text_at("changed_at") == published.text_at("filed_at")
 
     // Its reviewer wasn't offered the Bullock's.

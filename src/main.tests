@@ -2,7 +2,7 @@
 import tasks
 import server/access_test { Customer }
 import server/request_search
-import server/scenarios { Reply, TestClient, anonymous, day, wait }
+import server/scenarios { Reply, anonymous, day, wait }
 import server/two_worlds
 import ./scenes {
   People, add_region, addition, anywhere, appointed, correct, draft_body, filing, log_in, rule,

@@ -1,31 +1,12 @@
 // Species that are merged, and later split again.
 import server/scenarios
 import ./scenes {
-  People, appointed, found_in, listed, merger, rule, split, total_lines, with_plains,
+  appointed, found_in, listed, merger, rule, split, total_lines, with_orioles, with_plains,
 }
 
 with scenarios
 
 const orioles: List<Text> = ["Baltimore Oriole", "Bullock's Oriole"]
-
-// Gives the scene the record of one Bullock's Oriole in the east, which edition 3 gives to the
-// Baltimore Oriole alone.
-pub fn with_orioles(scene: fn(People, Text)) {
-  with_plains(orioles, people => {
-    stray = people.file(1, "Bullock's Oriole", "east", "1970-06-20", 1)
-    _ = people.file(1, "Baltimore Oriole", "east", "1970-06-20", 20)
-    _ = people.file(1, "Bullock's Oriole", "plains", "1970-06-20", 30)
-    people.publish([merger(["Baltimore Oriole", "Bullock's Oriole"], "Northern Oriole")])
-    _ = people.file(2, "Northern Oriole", "east", "1985-06-20", 100)
-    people.publish([
-      split("Northern Oriole", [
-        found_in("Baltimore Oriole", ["east", "plains"]),
-        found_in("Bullock's Oriole", ["west", "plains"]),
-      ]),
-    ])
-    scene(people, stray)
-  })
-}
 
 test "a bird stays in doubt when a merger is split again, and the ranges leave out its name" {
   with_orioles((people, stray) => {

@@ -3,9 +3,11 @@ import json
 import random
 import server/scenarios { Reply, TestClient, day, kill, start, wait }
 import ./filters { mistyped }
-import ./given_names { with_old_names }
 import ./model { pick }
-import ./scenes { People, column, ids_in, log_in, sign_up, with_count, with_server }
+import ./scenes {
+  People, column, ids_in, log_in, saved_before_protected_rulings, sign_up, with_count,
+  with_saved_data, with_server,
+}
 
 with scenarios
 
@@ -63,7 +65,7 @@ test "so does the list of members, even once everyone on the earlier pages has l
 }
 
 test "a `next` that an older build gave still works" {
-  with_old_names(ann => {
+  with_saved_data(saved_before_protected_rulings, duties: `{"is_editor":true}`, ann => {
     after_first = "o9SSYTA2NjQ4NTI3NmM3YzI4MmVhY2E2MThhODhkM2ZkMjc2"
     expect ids_in(ann.get("{record_list}?from={after_first}")) == ids_in(ann.get(record_list))[1..]
     after_root = "9H7Rlm0wNjY0ODUyNzZjM2RhOGJkZjNiMDcyN2Q5NmMyNThhYg"

@@ -1,26 +1,11 @@
 import server/scenarios
-import ./scenes { People, anywhere, column, rule, split, with_count, wren_split }
+import ./scenes { People, column, rule, with_second_split }
 
 with scenarios
 
 // Returns the count of each record that's listed, which tells these tests' records apart.
 fn counts_listed(people: People, query: Str) -> List<Int> {
   column<Int>(people.northern.get("/editions/3/records?{query}"), "records", "observation.count")
-}
-
-// The wrens were split in edition 2, and the draft of edition 3 splits the crows.
-fn with_second_split(scene: fn(People)) {
-  with_count(people => {
-    _ = people.file(1, "Wren", "north", "1975-06-20", 1)
-    _ = people.file(1, "Wren", "west", "1975-06-20", 2)
-    _ = people.file(1, "Crow", "north", "1975-06-20", 4)
-    _ = people.file(1, "Crow", "west", "1975-06-20", 8)
-    decided = people.file(1, "Crow", "north", "1976-06-20", 16)
-    people.publish([wren_split])
-    _ = people.draft([split("Crow", [anywhere("Crow"), anywhere("Fish Crow")])])
-    _ = rule(people.northern, 3, [decided], "Crow", among: ["Crow", "Fish Crow"])
-    scene(people)
-  })
 }
 
 test "a preview says how much each region has to review" {

@@ -1,6 +1,6 @@
 // Sends the same few filings again and again, with random delays and mishaps between them.
 import server/scenarios { day, hour, kill, start, wait }
-import ./scenes { appointed, filing, log_in, member_id, sighting, with_count }
+import ./scenes { appointed, filing, log_in, set_duties, sighting, with_count }
 
 with scenarios
 
@@ -53,11 +53,7 @@ test "each recorder's key files its birds just once, whenever it's sent" (events
           kill()
           start([])
         }
-        :reappoint => {
-          admin = log_in("root")
-          path = "/members/{member_id(admin, "recorder")}/duties"
-          expect admin.put(path, `{"is_recorder":true}`).status() == 200
-        }
+        :reappoint => set_duties(log_in("root"), "recorder", `{"is_recorder":true}`)
       }
     }
 

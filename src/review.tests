@@ -1,10 +1,9 @@
 import tasks
-import server/scenarios { TestClient, day, kill, start, wait }
-import ./given_names { with_old_names }
+import server/scenarios { day, kill, start, wait }
 import ./scenes {
-  People, Standing, anywhere, appointed, draft_body, found_in, listed, member_id, merger, refusal,
-  rename, rule, split, standing, total_lines, two_wrens, with_count, with_plains, withdraw,
-  wren_split,
+  People, Standing, anywhere, appointed, draft_body, found_in, listed, merger, refusal, rename,
+  rule, saved_before_protected_rulings, set_duties, split, standing, total_lines, two_wrens,
+  with_count, with_plains, with_saved_data, withdraw, wren_split,
 }
 
 with scenarios
@@ -83,7 +82,7 @@ test "only a current reviewer for the record's region rules on it" {
   with_doubt((people, id) => {
     expect rule(people.volunteer, 2, [id], "Winter Wren").status() == 404  // It's a draft.
     _ = people.publish_draft(2)
-    _ = people.admin.put("/members/{member_id(people.admin, "northern")}/duties", `{}`)
+    set_duties(people.admin, "northern", `{}`)
     for other in [people.western, people.editor, people.admin, people.volunteer, people.northern] {
       expect rule(other, 2, [id], "Winter Wren").status() == 403
     }
@@ -182,7 +181,7 @@ test "a ruling lapses while the draft splits the chosen species in a way that it
 }
 
 test "a ruling that an older build saved stands after such an edit" {
-  with_old_names(ann => {
+  with_saved_data(saved_before_protected_rulings, duties: `{"is_editor":true}`, ann => {
     id = listed(ann, 5, "filed_as=Wren")[0]
     body = draft_body([aleutian_split("Pacific")], revision: 1)
     expect ann.put("/editions/5", body).status() == 200

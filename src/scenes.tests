@@ -1,7 +1,7 @@
-// Steps that the tests of the routes share. They run the real server on a simulated network, disk
-// and clock.
+// The helpers that test files share. A scene runs the real server on a simulated network, disk and
+// clock. It starts on 2027-03-01, just after 09:00 UTC.
 import json { Json }
-import server/scenarios { Reply, TestClient, anonymous, as_user }
+import server/scenarios { Reply, TestClient, anonymous, as_user, wait }
 import ./main
 
 // Starting a count
@@ -33,9 +33,13 @@ pub fn member_id(admin: TestClient, name: Str) -> Text {
   panic("there's no such member")
 }
 
+pub fn set_duties(admin: TestClient, name: Str, duties: Str) {
+  expect admin.put("/members/{member_id(admin, name)}/duties", duties).status() == 200
+}
+
 pub fn appointed(admin: TestClient, name: Str, duties: Str) -> TestClient {
   member = sign_up(name)
-  expect admin.put("/members/{member_id(admin, name)}/duties", duties).status() == 200
+  set_duties(admin, name, duties)
   member
 }
 
@@ -73,6 +77,77 @@ pub fn with_plains(species: List<Text>, scene: fn(People)) {
     people = start_count(species)
     add_region(people.admin, "plains")
     scene(people)
+  })
+}
+
+// Edition 2 is published, and both of its wrens are found on the plains. The scene is given the
+// reviewer for those.
+pub fn with_wrens(scene: fn(People, TestClient)) {
+  with_plains(["Wren"], people => {
+    people.publish([split("Wren", two_wrens(shared: "plains"))])
+    scene(people, appointed(people.admin, "plainsman", `{"reviews":["plains"]}`))
+  })
+}
+
+// Gives the scene the record of one Bullock's Oriole in the east, which edition 3 gives to the
+// Baltimore Oriole alone.
+pub fn with_orioles(scene: fn(People, Text)) {
+  with_plains(["Baltimore Oriole", "Bullock's Oriole"], people => {
+    stray = people.file(1, "Bullock's Oriole", "east", "1970-06-20", 1)
+    _ = people.file(1, "Baltimore Oriole", "east", "1970-06-20", 20)
+    _ = people.file(1, "Bullock's Oriole", "plains", "1970-06-20", 30)
+    people.publish([merger(["Baltimore Oriole", "Bullock's Oriole"], "Northern Oriole")])
+    _ = people.file(2, "Northern Oriole", "east", "1985-06-20", 100)
+    people.publish([
+      split("Northern Oriole", [
+        found_in("Baltimore Oriole", ["east", "plains"]),
+        found_in("Bullock's Oriole", ["west", "plains"]),
+      ]),
+    ])
+    scene(people, stray)
+  })
+}
+
+// The wrens were split in edition 2, and the draft of edition 3 splits the crows. Each record has
+// a count of its own.
+pub fn with_second_split(scene: fn(People)) {
+  with_count(people => {
+    _ = people.file(1, "Wren", "north", "1975-06-20", 1)
+    _ = people.file(1, "Wren", "west", "1975-06-20", 2)
+    _ = people.file(1, "Crow", "north", "1975-06-20", 4)
+    _ = people.file(1, "Crow", "west", "1975-06-20", 8)
+    decided = people.file(1, "Crow", "north", "1976-06-20", 16)
+    people.publish([wren_split])
+    _ = people.draft([split("Crow", [anywhere("Crow"), anywhere("Fish Crow")])])
+    _ = rule(people.northern, 3, [decided], "Crow", among: ["Crow", "Fish Crow"])
+    scene(people)
+  })
+}
+
+// Starting on data that an older build saved
+
+// The last build without corrections (7c78d60) saved this. It has the editions of `with_wrens`, and
+// five birds on the plains that were ruled Winter Wren.
+pub const saved_before_corrections: [(Str, [u8])] = embed "saved_before_corrections/"
+
+// The last build that protected only the filed name (5256952) saved this. Its rulings have no
+// `led_to`.
+// - Edition 2 renames Bullocks to Bullock's, edition 3 merges that and Baltimore into Northern, and
+//   edition 4 splits them, with only Baltimore in the east. A Bullocks, a Bullock's and a Northern
+//   were filed there.
+// - Edition 2 also splits Wren into Pacific and Winter, and a Wren was filed on the plains.
+// - Draft 5 splits Baltimore into Baltimore and Orchard, and Winter into Winter and Aleutian. Under
+//   it, the Bullocks was ruled a Baltimore, and the Wren a Pacific.
+pub const saved_before_protected_rulings: [(Str, [u8])] = embed "saved_before_protected_rulings/"
+
+// A scene can't check a password that a real server has hashed, so it's given a new admin, ann, who
+// has these duties.
+pub fn with_saved_data(files: [(Str, [u8])], duties: Str, scene: fn(TestClient)) {
+  settings: [Str] = ["DATA=.", "ADMIN_NAME=ann", "ADMIN_PASSWORD=ann password"]
+  scenarios.run(main.main, settings: settings, files: files, () => {
+    ann = log_in("ann")
+    set_duties(ann, "ann", duties)
+    scene(ann)
   })
 }
 
@@ -160,9 +235,23 @@ pub fn filing(edition: Int, sightings: [Text]) -> Text {
 }
 
 // Files one record, and returns its id.
-pub fn People.file(self, edition: Int, species: Str, region: Str, date: Str, count: Int) -> Text {
+pub fn People.file(
+  self,
+  edition: Int,
+  species: Str,
+  region: Str,
+  date: Str = "1985-06-20",
+  count: Int = 5,
+) -> Text {
   @recorder.post("/records", filing(edition, [sighting(species, region, date, count)]))
     .text_at("ids.0")
+}
+
+// Files some Wrens under edition 1, and lets a second pass, so that what follows has a later time.
+pub fn People.file_wrens(self, region: Str, count: Int = 5) -> Text {
+  id = @file(1, "Wren", region, count: count)
+  wait(1s)
+  id
 }
 
 pub const wrens: List<Text> = ["Winter Wren", "Pacific Wren"]
