@@ -1,7 +1,7 @@
 // A filter that's mistyped is refused, since what it finds would look like a real count.
 import random
 import server/scenarios
-import ./model { pick }
+import ./generators { mistyped, pick }
 import ./scenes { addition, refusal, with_count, with_orioles }
 
 with scenarios
@@ -63,17 +63,6 @@ const listing: List<(Text, Text)> = [
   ("from", ""),
   ("limit", "5"),
 ]
-
-// Returns the text with one slip of the fingers in it.
-pub fn mistyped(edit rng: random.Rng, text: Str) -> Text {
-  at = rng.below(text.size)
-  match rng.below(4) {
-    0 => "{text[..at]}{text[at + 1..]}"
-    1 => "{text[..at + 1]}{text[at..]}"
-    2 => text.upper_ascii()
-    else => "{text}{pick(edit rng, [" ", "[]", ".x", ";", "?", "é", "\n"])}"
-  }
-}
 
 fn query_of(pairs: [(Text, Text)]) -> Text {
   pairs.map(((name, value)) => "{name.percent_encode()}={value.percent_encode()}").join("&")

@@ -7,7 +7,10 @@ import time
 import server/scenarios { TestClient, wait }
 import ./checklist { Addition }
 import ./editions { Edition }
-import ./model { pick }
+import ./generators {
+  pick, random_changes, random_correction, random_observation, random_selection,
+}
+import ./model
 import ./records { Correction, Record }
 import ./rulings { Decision, Ruling }
 import ./scenes { People, correct, rule, with_count, withdraw }
@@ -23,14 +26,14 @@ fn Count.published(self) -> List<Edition> { @made.filter(it => it.published_at i
 
 fn Count.has_published(self, name: Text) -> Bool {
   for number in 1..=@published().size {
-    if model.model_checklist(@made[..number]).has(name) { return true }
+    if model.species_listed(@made[..number]).has(name) { return true }
   }
 
   false
 }
 
 fn Count.draft(edit self, edit rng: random.Rng, people: People) {
-  changes = model.random_changes(edit rng, @published())
+  changes = random_changes(edit rng, :varied, @published())
   (sent, number) = (changes.map(it => json.encode(it)), @published().size + 1)
   if @made.get(number - 1)?.revision is some(revision) {
     expect people.redraft(number, revision, sent).status() == 200
@@ -55,33 +58,22 @@ fn saved_time(people: People, id: Str, path: Str) -> Moment {
 }
 
 fn Count.file(edit self, edit rng: random.Rng, people: People) {
-  seen = model.random_observation(edit rng, @published())
+  seen = random_observation(edit rng, @published())
   id = people.file(seen.edition, seen.species, seen.region, "{seen.date}", seen.count)
   filed_at = saved_time(people, id, "filed_at")
   @ids.push(id)
   @filed.push(Record { observation: seen, filed_by: "recorder", filed_at })
 }
 
-fn current(record: Record) -> VersionView {
-  seen = model.model_corrected(record)
-  VersionView {
-    version: 1 + record.corrections.size,
-    count: seen.count,
-    date: seen.date,
-    region: seen.region,
-    is_struck: model.model_is_struck(record),
-  }
-}
-
 // Returns the record's version, or now and then the one before or after.
 fn version_to_send(edit rng: random.Rng, record: Record) -> Int {
-  current(record).version + if rng.below(10) == 0 { pick(edit rng, [-1, 1]) } else { 0 }
+  model.current(record).version + if rng.below(10) == 0 { pick(edit rng, [-1, 1]) } else { 0 }
 }
 
 // Sends the values that a random correction changes, and some that it doesn't.
 fn Count.correct(edit self, edit rng: random.Rng, people: People) {
   at = rng.below(@filed.size)
-  (was, made) = (current(@filed[at]), model.random_correction(edit rng, @filed[at]))
+  (was, made) = (model.current(@filed[at]), random_correction(edit rng, @filed[at]))
   var values = List<Text>(), is_change = false
   for (name, value, differs) in [
     ("count", json.encode(made.count), made.count != was.count),
@@ -121,9 +113,9 @@ fn Count.wrong_revision(self, edit rng: random.Rng, edition: Int) -> Int? {
 // Asks for a ruling or a withdrawal, which has to be accepted just when the model allows it.
 fn Count.review(edit self, edit rng: random.Rng, people: People) {
   (at, edition) = (rng.below(@filed.size), 1 + rng.below(@made.size))
-  VersionView { version, region, is_struck, .. } = current(@filed[at])
+  VersionView { version, region, is_struck, .. } = model.current(@filed[at])
   reviewer = if region == "west" { people.western } else { people.northern }
-  among = model.model_choices(@made, @filed[at], edition)
+  among = model.choices(@made, @filed[at], edition)
   var decision: Decision? = none, is_possible = false, status = 0
   if rng.below(4) == 0 {
     is_possible = @filed[at].rulings.last_where(it => it.edition == edition)?.decision is not none
@@ -132,7 +124,7 @@ fn Count.review(edit self, edit rng: random.Rng, people: People) {
     species = pick(edit rng, if among.is_empty() { model.names } else { among })
     sent = version_to_send(edit rng, @filed[at])
     versions: List<Int>? = if sent == 1 and rng.below(2) == 0 { none } else { [sent] }
-    decision = model.model_decide(@made, @filed[at], edition, species, among)
+    decision = model.decide(@made, @filed[at], edition, species, among)
     is_possible = among.size > 1 and sent == version
     revision = @right_revision(edit rng, edition)
     status =
@@ -159,8 +151,13 @@ fn Count.review(edit self, edit rng: random.Rng, people: People) {
 // saved.
 fn Count.rule_unseen(self, edit rng: random.Rng, people: People) {
   (at, edition) = (rng.below(@filed.size), 1 + rng.below(@made.size))
-  reviewer = if current(@filed[at]).region == "west" { people.western } else { people.northern }
-  among = model.model_choices(@made, @filed[at], edition)
+  reviewer = if model.current(@filed[at]).region == "west" {
+    people.western
+  } else {
+    people.northern
+  }
+
+  among = model.choices(@made, @filed[at], edition)
   revision = @wrong_revision(edit rng, edition)
   reply = rule(reviewer, edition, [@ids[at]], among.first() else "Wren", among, revision)
   if revision is none {
@@ -174,20 +171,20 @@ fn check_record(reader: TestClient, made: [Edition], id: Str, record: Record) {
   shown = reader.get("/records/{id}")
   expect shown.json_at("observation") == json.encode(record.observation)
   expect shown.json_at("restated")
-    == json.encode(List.filled_by(made.size, i => model.model_restated(made, record, i + 1)))
+    == json.encode(List.filled_by(made.size, i => model.restated(made, record, i + 1)))
 
-  expect shown.json_at("current") == json.encode(current(record))
-  expect shown.json_at("changed_at") == json.encode(model.model_changed_at(made, record))
+  expect shown.json_at("current") == json.encode(model.current(record))
+  expect shown.json_at("changed_at") == json.encode(model.changed_at(made, record))
   expect shown.int_at("corrections.size") == record.corrections.size
   for i in 0..record.corrections.size {
     expect json.decode<VersionView>(shown.json_at("corrections.{i}"))
-      == current(Record { ..record, corrections: record.corrections[..i + 1] })
+      == model.current(Record { ..record, corrections: record.corrections[..i + 1] })
   }
 
   visible = record.rulings.filter(ruling => ruling.edition <= made.size)
   expect shown.int_at("rulings.size") == visible.size
   for i, ruling in visible {
-    is_in_force = model.model_decision(made, record, ruling.edition) is not none
+    is_in_force = model.chosen(made, record, ruling.edition) is not none
       and visible[i + 1..].all(later => later.edition != ruling.edition)
     expect shown.int_at("rulings.{i}.edition") == ruling.edition
     expect shown.text_at("rulings.{i}.reviewer") == ruling.reviewer
@@ -205,21 +202,6 @@ fn query_for(selection: Selection) -> Text {
   if selection.until is some(until) { query.add("&until={until}") }
   if selection.filed_as is some(name) { query.add("&filed_as={name}") }
   query
-}
-
-fn has_status(made: [Edition], record: Record, edition: Int, status: Str) -> Bool {
-  if model.model_is_struck(record) { return status == "struck" }
-  is_ambiguous = model.model_restated(made, record, edition).group.value.is_ambiguous
-  match status {
-    "" => true
-    "struck" => false
-    "corrected" => not record.corrections.is_empty()
-    "ambiguous" => is_ambiguous
-    "ruled" => model.model_decision(made, record, edition) is not none
-    else => is_ambiguous
-      and edition > record.observation.edition
-      and not model.model_restated(made, record, edition - 1).group.value.is_ambiguous
-  }
 }
 
 // Reads a list two records at a time, and returns each one's JSON.
@@ -259,28 +241,28 @@ fn Count.check_counts(
     return
   }
 
-  selected = @filed.filter(record => model.model_selects(selection, record))
+  selected = @filed.filter(record => model.selects(selection, record))
   expect reader.get("/editions/{edition}/totals?{query}").body
-    == json.encode(model.model_totals(made, selected, edition))
+    == json.encode(model.totals_of(made, selected, edition))
 
   preview = reader.get("/editions/{edition}/preview?{query}")
-  counted = selected.map(current).filter(it => not it.is_struck)
+  counted = selected.map(model.current).filter(it => not it.is_struck)
   regions = Set.of(counted.map(it => it.region)).keys().sorted()
   expect preview.int_at("regions.size") == regions.size
   previewed: List<Text> = ["ambiguous", "newly_ambiguous", "ruled"]
   for status in previewed + ["", "corrected", "struck"] {
-    found = selected.filter(record => has_status(made, record, edition, status))
+    found = selected.filter(record => model.has_status(made, record, edition, status))
     path = "/editions/{edition}/records?status={status}{query}"
     page = reader.get("{path}&limit=1000")
     expect page.int_at("records.size") == found.size
     var changed = List<Text>()
     for i, record in found {
       expect page.json_at("records.{i}.observation") == json.encode(record.observation)
-      expect page.json_at("records.{i}.current") == json.encode(current(record))
+      expect page.json_at("records.{i}.current") == json.encode(model.current(record))
       expect page.json_at("records.{i}.restated")
-        == json.encode(model.model_restated(made, record, edition))
+        == json.encode(model.restated(made, record, edition))
 
-      changed_at = model.model_changed_at(made, record)
+      changed_at = model.changed_at(made, record)
       expect page.json_at("records.{i}.changed_at") == json.encode(changed_at)
       if changed_at >= changed_since { changed.push(page.json_at("records.{i}")) }
     }
@@ -289,7 +271,7 @@ fn Count.check_counts(
 
     if not previewed.has(status) { continue }
     for i, region in regions {
-      counts = found.map(current).filter(it => it.region == region).map(it => it.count)
+      counts = found.map(model.current).filter(it => it.region == region).map(it => it.count)
       expect preview.text_at("regions.{i}.region") == region
       expect preview.json_at("regions.{i}.{status}")
         == json.encode(Tally { birds: counts.sum(), records: counts.size })
@@ -305,7 +287,7 @@ fn check_trace(reader: TestClient, made: [Edition], name: Text) {
   for edition in 1..=made.size {
     var descendants: List<Text> = [name], latest = List<Text>()
     for later in made[edition..] {
-      descendants = descendants.flat_map(was => model.model_successors(later.changes, was))
+      descendants = descendants.flat_map(was => model.successors_of(later.changes, was))
       descendants = model.names.filter(it => descendants.has(it))
     }
 
@@ -318,7 +300,7 @@ fn check_trace(reader: TestClient, made: [Edition], name: Text) {
       }
     }
 
-    if model.model_checklist(made[..edition]).has(name) {
+    if model.species_listed(made[..edition]).has(name) {
       expect latest == [json.encode(descendants)]
     } else {
       expect latest.is_empty()
@@ -332,10 +314,10 @@ fn Count.check_reads(self, edit rng: random.Rng, reader: TestClient, made: [Edit
   for name in model.names { check_trace(reader, made, name) }
   for edition in 1..=made.size {
     expect reader.get("/editions/{edition}/species").json_at("species")
-      == json.encode(model.model_checklist(made[..edition]))
-    for selection in [Selection {}, model.random_selection(edit rng)] {
+      == json.encode(model.species_listed(made[..edition]))
+    for selection in [Selection {}, random_selection(edit rng)] {
       // This may be the time of a ruling that the reader doesn't see.
-      since = model.model_changed_at(@made, pick(edit rng, @filed)) + 1ms * rng.below(2)
+      since = model.changed_at(@made, pick(edit rng, @filed)) + 1ms * rng.below(2)
       @check_counts(reader, made, edition, selection, since)
     }
   }

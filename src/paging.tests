@@ -2,8 +2,7 @@
 import json
 import random
 import server/scenarios { Reply, TestClient, day, kill, start, wait }
-import ./filters { mistyped }
-import ./model { pick }
+import ./generators { mistyped, pick }
 import ./scenes {
   People, column, ids_in, log_in, saved_before_protected_rulings, sign_up, with_count,
   with_saved_data, with_server,

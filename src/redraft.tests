@@ -3,7 +3,7 @@
 import json
 import random
 import server/scenarios
-import ./model { pick }
+import ./generators { pick }
 import ./scenes { anywhere, merger, rename, rule, split, with_count }
 
 with scenarios
