@@ -2,7 +2,7 @@
 import random
 import server/scenarios
 import ./generators { mistyped, pick }
-import ./scenes { addition, refusal, with_count, with_orioles }
+import ./scenes { addition, refusal, with_count, with_orioles, with_plains }
 
 with scenarios
 
@@ -47,6 +47,23 @@ test "a `since` that's later than `until` is refused, and equal dates are one da
 
     one_day = people.volunteer.get("/editions/1/totals?since=1985-06-20&until=1985-06-20")
     expect one_day.int_at("birds") == 5
+  })
+}
+
+test "a query with several faults is refused for the first, in a fixed order" {
+  with_plains(["Wren"], people => {
+    _ = people.file_wrens("east")
+    dates = "since=1990-01-01&until=1980-01-01"
+    for (edition, query, expected) in [
+      (9, "regoin=east&region=south&filed_as=Jay&{dates}&from=zzz", "400 unknown_name regoin"),
+      (9, "region=south&filed_as=Jay&{dates}&from=zzz", "404 not_found"),
+      (1, "region=south&filed_as=Jay&{dates}&from=zzz", "400 unknown_region region"),
+      (1, "filed_as=Jay&{dates}&from=zzz", "400 not_listed filed_as"),
+      (1, "{dates}&from=zzz", "400 after_until since"),
+      (1, "from=zzz", "400 bad_cursor from"),
+    ] {
+      expect refusal(people.volunteer.get("/editions/{edition}/records?{query}")) == expected
+    }
   })
 }
 

@@ -2,7 +2,7 @@
 import tasks
 import server/access_test { Customer }
 import server/request_search
-import server/scenarios { Reply, anonymous, day, wait }
+import server/scenarios { Reply, anonymous }
 import server/two_worlds
 import ./scenes {
   People, add_region, addition, anywhere, appointed, correct, draft_body, filing, log_in, rule,
@@ -131,14 +131,5 @@ test "whatever fails, a filing is kept whole once it's acknowledged, and a retry
     for number in 1..=2 {
       expect people.editor.get("/editions/{number}/totals").int_at("birds") == 202
     }
-  })
-}
-
-test "an old session needs the password to delete the account" {
-  with_server(() => {
-    ann = sign_up("ann")
-    wait(day)
-    expect ann.delete("/me").status() == 403
-    expect ann.call("DELETE", "/me", `{"password":"ann password"}`).status() == 204
   })
 }

@@ -4,8 +4,8 @@ import random
 import server/scenarios { Reply, TestClient, day, kill, start, wait }
 import ./generators { mistyped, pick }
 import ./scenes {
-  People, column, ids_in, log_in, saved_before_protected_rulings, sign_up, with_count,
-  with_saved_data, with_server,
+  People, column, filing, ids_in, log_in, saved_before_protected_rulings, sighting, sign_up,
+  with_count, with_plains, with_saved_data, with_server,
 }
 
 with scenarios
@@ -22,6 +22,28 @@ fn file_three(people: People) -> List<Text> {
 }
 
 fn names_in(page: Reply) -> List<Text> { column<Text>(page, "members", "name") }
+
+test "the largest counts add up, and a page has 100 records unless its `limit` says otherwise" {
+  with_plains(["Wren"], people => {
+    (reader, flock) = (people.volunteer, sighting("Wren", "east", "1985-06-20", 1_000_000_000))
+    reply = people.recorder.post("/records", filing(1, List.filled(101, flock)))
+    filed = json.decode<List<Text>>(reply.json_at("ids"))
+    expect reader.get("/editions/1/totals").int_at("birds") == 101_000_000_000
+
+    first = reader.get(record_list)
+    last = reader.get("{record_list}?from={first.text_at("next")}")
+    expect ids_in(first) == filed[..100] and ids_in(last) == [filed[100]]
+    expect json.parse(last.body).at("next").opt_text() is none
+    for limit in [0, 1_001] {
+      refused = reader.get("{record_list}?limit={limit}")
+      expect (refused.status(), refused.text_at("field")) == (400, "limit")
+    }
+
+    too_many = sighting("Wren", "east", "1985-06-20", 1_000_000_001)
+    refused = people.recorder.post("/records", filing(1, [too_many]))
+    expect (refused.status(), refused.text_at("field")) == (400, "records[0].count")
+  })
+}
 
 test "a list of records takes a real `next`, also after a restart, and nothing else" {
   with_count(people => {

@@ -180,6 +180,21 @@ test "a rename before a merger protects the new spelling of a ruled name" {
   })
 }
 
+test "a name stays protected through renames that come after the merger" {
+  with_plains(["Mallard", "Mexican"], people => {
+    before = people.file(1, "Mallard", "west")
+    people.publish([merger(["Mallard", "Mexican"], "Mallard")])
+    after = people.file(2, "Mallard", "west")
+    people.publish([rename("Mallard", "Wild Duck")])
+    people.publish([rename("Wild Duck", "Greenhead")])
+    people.publish([
+      split("Greenhead", [found_in("Greenhead", ["east"]), found_in("Mexican", ["west"])]),
+    ])
+    expect standing(people.volunteer, before).label(5) == "Greenhead / Mexican"
+    expect standing(people.volunteer, after).label(5) == "Mexican"
+  })
+}
+
 test "the names of saved records are protected too, which doesn't count as a change to them" {
   with_saved_data(saved_before_protected_rulings, duties: `{"is_editor":true}`, ann => {
     expect eastern_labels(ann) == [either, either, "Baltimore"]

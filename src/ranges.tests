@@ -1,3 +1,6 @@
+import server/scenarios
+import ./scenes { add_region, anywhere, in_season, split, standing, with_plains, with_ranges }
+
 fn includes(range: Str, region: Str, date: Str) -> Bool {
   json.decode<Ranges>("[{range}]")
     .include(region, time.Date.parse(date) else panic("that's no date"))
@@ -51,4 +54,19 @@ test "ranges are found in any order, and are shown as they were written" {
     date = time.Date.parse("1990-{day}") else panic("that's no date")
     expect regions.filter(region => ranges.include(region, date)).join(" ") == found
   }
+}
+
+test "a range has neither 29 February after 02-28, nor a region that's added later" with scenarios {
+  with_plains(["Wren"], people => {
+    winter = with_ranges("Winter", [in_season(["east"], "11-01", "02-28")])
+    people.publish([split("Wren", [anywhere("Pacific"), winter])])
+    add_region(people.admin, "south")
+    for (region, date, label) in [
+      ("east", "1984-02-28", "Pacific / Winter"),
+      ("east", "1984-02-29", "Pacific"),
+      ("south", "1984-02-28", "Pacific"),
+    ] {
+      expect standing(people.volunteer, people.file(1, "Wren", region, date)).label(2) == label
+    }
+  })
 }

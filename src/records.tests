@@ -1,4 +1,4 @@
-import server/scenarios { day, wait }
+import server/scenarios
 import ./scenes { filing, sighting, with_count, wren_split }
 
 with scenarios
@@ -49,18 +49,6 @@ test "a date before 1800 is refused, with the rest of its filing" {
     expect people.recorder.post("/records", filing(1, [good, earliest])).status() == 201
     expect people.volunteer.get("/editions/1/totals?since=0001-01-01").int_at("birds") == 27
     expect people.volunteer.get("/editions/1/totals?until=0198-06-20").int_at("birds") == 0
-  })
-}
-
-test "a filing that's retried after a weekend is counted once" {
-  with_count(people => {
-    importer = people.recorder.with_header("idempotency-key", "batch-1")
-    body = filing(1, [sighting("Wren", "east", "1975-12-20", 7)])
-    expect importer.post("/records", body).status() == 201
-    wait(day * 3)
-    retry = importer.post("/records", body)
-    expect people.volunteer.get("/editions/1/totals").int_at("birds") == 7
-    expect (retry.status(), retry.text_at("error")) == (409, "already_done")
   })
 }
 

@@ -1,8 +1,34 @@
-// Sends the same few filings again and again, with random delays and mishaps between them.
+// A filing that's sent again under its `idempotency-key` is counted once.
 import server/scenarios { day, hour, kill, start, wait }
-import ./scenes { appointed, filing, log_in, set_duties, sighting, with_count }
+import ./scenes {
+  appointed, filing, log_in, refusal, set_duties, sighting, with_count, with_plains,
+}
 
 with scenarios
+
+test "on its first day, a retry has to be the same bytes" {
+  with_plains(["Wren"], people => {
+    importer = people.recorder.with_header("idempotency-key", "batch-1")
+    body = filing(1, [sighting("Wren", "east", "1985-06-20", 5)])
+    id = importer.post("/records", body).text_at("ids.0")
+    retry = importer.post("/records", body)
+    expect (retry.status(), retry.text_at("ids.0")) == (201, id)
+    expect refusal(importer.post("/records", body.replace(",", ", "))) == "409 key_reused"
+    expect people.volunteer.get("/editions/1/totals").int_at("birds") == 5
+  })
+}
+
+test "a filing that's retried after a weekend is counted once" {
+  with_count(people => {
+    importer = people.recorder.with_header("idempotency-key", "batch-1")
+    body = filing(1, [sighting("Wren", "east", "1975-12-20", 7)])
+    expect importer.post("/records", body).status() == 201
+    wait(day * 3)
+    retry = importer.post("/records", body)
+    expect people.volunteer.get("/editions/1/totals").int_at("birds") == 7
+    expect (retry.status(), retry.text_at("error")) == (409, "already_done")
+  })
+}
 
 type Choice = Int where 0 <= it <= 1
 type Delay = an_hour | two_days | ten_years
@@ -37,6 +63,7 @@ fn send(edit first: Map<(Int, Int), Int>, recorder: Int, key: Int, contents: Int
   }
 }
 
+// Sends the same few filings again and again, with random delays and mishaps between them.
 test "each recorder's key files its birds just once, whenever it's sent" (events: Events) {
   set_time_limit(120s)
   with_count(people => {

@@ -1,8 +1,8 @@
 import tasks
 import server/scenarios { day, kill, start, wait }
 import ./scenes {
-  People, Standing, anywhere, appointed, draft_body, found_in, listed, merger, refusal, rename,
-  rule, saved_before_protected_rulings, set_duties, split, standing, total_lines, two_wrens,
+  People, Standing, anywhere, appointed, column, draft_body, found_in, listed, merger, refusal,
+  rename, rule, saved_before_protected_rulings, set_duties, split, standing, total_lines, two_wrens,
   with_count, with_plains, with_saved_data, withdraw, wren_split,
 }
 
@@ -50,6 +50,24 @@ test "a ruling can be replaced or withdrawn after publication, and each is kept"
     expect withdraw(people.northern, 2, [id]).text_at("error") == "no_ruling"
     expect total_lines(people.editor, 2) == undecided
     expect people.volunteer.get("/records/{id}").int_at("rulings.size") == 3
+  })
+}
+
+test "one reviewer can replace or withdraw another's ruling" {
+  with_plains(["Wren"], people => {
+    id = people.file_wrens("east")
+    people.publish([split("Wren", [anywhere("Pacific"), anywhere("Winter")])])
+    ann = appointed(people.admin, "ann", `{"reviews":["east"]}`)
+    bob = appointed(people.admin, "bob", `{"reviews":["east"]}`)
+    expect rule(ann, 2, [id], "Winter", ["Pacific", "Winter"]).status() == 204
+    expect rule(bob, 2, [id], "Pacific", ["Pacific", "Winter"]).status() == 204
+    expect standing(people.volunteer, id).label(2) == "Pacific"
+
+    expect withdraw(ann, 2, [id]).status() == 204
+    expect standing(people.volunteer, id)
+      == Standing { labels: ["Wren", "Pacific / Winter"], in_force: [false, false, false] }
+    expect column<Text>(people.volunteer.get("/records/{id}"), "rulings", "reviewer")
+      == ["ann", "bob", "ann"]
   })
 }
 
@@ -125,6 +143,30 @@ test "a ruling lapses when the draft gains a successor that its reviewer didn't 
     _ = people.redraft(2, 2, [three_way_split])
     expect total_lines(people.editor, 2) == ["Arctic Wren / Pacific Wren / Winter Wren: 5"]
     expect standing(people.northern, id).in_force == [false]
+  })
+}
+
+test "a ruling lapses while the ranges give one species, and no status then lists its record" {
+  with_plains(["Kite"], people => {
+    (id, reviewer) = (people.file(1, "Kite", "west"), people.western)
+    (black, red) = (anywhere("Black"), anywhere("Red"))
+    _ = people.draft([split("Kite", [black, red])])
+    expect rule(reviewer, 2, [id], "Red", ["Black", "Red"]).status() == 204
+
+    for (revision, change, certain) in [
+      (1, split("Kite", [black, found_in("Red", ["east"])]), "Black"),
+      (2, split("Kite", [found_in("Black", ["east"]), red]), "Red"),
+    ] {
+      expect people.redraft(2, revision, [change]).status() == 200
+      expect standing(reviewer, id) == Standing { labels: ["Kite", certain], in_force: [false] }
+      expect reviewer.get("/records/{id}").json_at("restated.1.is_ambiguous") == "false"
+      expect listed(reviewer, 2, "status=ambiguous").is_empty()
+      expect listed(reviewer, 2, "status=ruled").is_empty()
+    }
+
+    expect people.redraft(2, 3, [split("Kite", [black, red])]).status() == 200
+    expect standing(reviewer, id) == Standing { labels: ["Kite", "Red"], in_force: [true] }
+    expect listed(reviewer, 2, "status=ruled") == [id]
   })
 }
 
