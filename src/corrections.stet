@@ -6,7 +6,8 @@ import server/http { Request, Response, SignedIn }
 import server/saved_state { Tx }
 import server/verbs { Verbs }
 import ./access
-import ./records { Correction, Count, about_record }
+import ./records { Correction, Count }
+import ./refusals { about_record }
 import ./regions { RegionCode }
 import ./review { Reason }
 import ./state { database, State }

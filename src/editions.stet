@@ -6,6 +6,7 @@ import server/http { Created, Request, Response, SignedIn }
 import server/verbs { Verbs }
 import ./access
 import ./checklist { Change, Flaw }
+import ./refusals { bad_field }
 import ./regions
 import ./state { database, State }
 
@@ -175,5 +176,5 @@ fn refusal(flaw: Flaw) -> error.Error {
     :listed_twice => "gives a species the name of another"
   }
 
-  error.with_field(error.bad_request(reason, "{flaw.problem}"), "changes[{flaw.at}]")
+  bad_field("changes[{flaw.at}]", reason, "{flaw.problem}")
 }

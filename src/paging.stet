@@ -1,7 +1,7 @@
 // The part of a query that asks for one page of a long list.
 import crc
-import error
 import server/http
+import ./refusals { bad_field }
 
 pub type PageSize = Int where 1 <= it <= 1_000
 
@@ -16,7 +16,7 @@ pub fn check_cursor(cursor: Str, first_id: fn(Str) -> Text?) {
 
   // The store skips a line break, though none of its cursors needs escaping in a URL.
   if cursor.percent_encode() != cursor or first_id(cursor) == first_id("") {
-    fail error.with_field(error.bad_request("isn't the `next` of a page", "bad_cursor"), "from")
+    fail bad_field("from", "isn't the `next` of a page", "bad_cursor")
   }
 }
 

@@ -11,6 +11,7 @@ import ./checklist { Name }
 import ./history { History }
 import ./lineage
 import ./receipts
+import ./refusals { about_record, bad_field }
 import ./regions { RegionCode }
 import ./rulings { Decision, Ruling }
 import ./state { database, State }
@@ -136,8 +137,7 @@ fn file(caller: SignedIn<Text>, request: Request, filing: Filing) -> Response {
     var ids = List<Text>()
     for at, new in filing.records {
       if not listed.has(new.species) {
-        refusal = error.bad_request("isn't a species of that edition", "not_listed")
-        fail error.with_field(refusal, "records[{at}].species")
+        fail bad_field("records[{at}].species", "isn't a species of that edition", "not_listed")
       }
 
       check_date(new.date, tx.now, at)
@@ -156,7 +156,7 @@ fn file(caller: SignedIn<Text>, request: Request, filing: Filing) -> Response {
 
 fn published_species(state: State, edition: Int) -> Set<Text> {
   if not state.is_published(edition) {
-    fail error.with_field(error.bad_request("isn't published", "not_published"), "edition")
+    fail bad_field("edition", "isn't published", "not_published")
   }
 
   state.species_in(edition)
@@ -165,13 +165,11 @@ fn published_species(state: State, edition: Int) -> Set<Text> {
 // Fails with 400 unless the request's record at this position may be given this date.
 pub fn check_date(date: time.Date, now: Moment, at: Int) {
   if is_in_future(date, now) {
-    refusal = error.bad_request("is in the future", "future_date")
-    fail error.with_field(refusal, "records[{at}].date")
+    fail bad_field("records[{at}].date", "is in the future", "future_date")
   }
 
   if date.year < 1800 {
-    refusal = error.bad_request("is before 1800", "early_date")
-    fail error.with_field(refusal, "records[{at}].date")
+    fail bad_field("records[{at}].date", "is before 1800", "early_date")
   }
 }
 
@@ -183,10 +181,6 @@ pub fn check_version(record: Record, sent: Int, at: Int) {
   if sent != record.version() {
     fail about_record(at, error.conflict("is at version {record.version()}", "stale_version"))
   }
-}
-
-pub fn about_record(at: Int, take refusal: error.Error) -> error.Error {
-  error.with_field(refusal, "records[{at}]")
 }
 
 pub data RecordView is Json {

@@ -3,6 +3,7 @@ import error
 import json { Json }
 import server/http { Created, Request, Response, SignedIn, Staff }
 import server/verbs { Verbs }
+import ./refusals { bad_field }
 import ./state { database, State }
 
 pub type RegionCode = Text
@@ -44,6 +45,6 @@ fn add(admin: Staff<Text>, request: Request, new: NewRegion) -> Response {
 // Fails with 400 if the input's `field` names a region that there isn't.
 pub fn check_exists(state: State, code: Str, field: Str) {
   if not state.regions.has(code) {
-    fail error.with_field(error.bad_request("names an unknown region", "unknown_region"), field)
+    fail bad_field(field, "names an unknown region", "unknown_region")
   }
 }

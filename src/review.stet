@@ -9,7 +9,8 @@ import ./checklist { Name }
 import ./editions { Edition }
 import ./history { History }
 import ./lineage
-import ./records { Record, about_record }
+import ./records { Record }
+import ./refusals { about_record, bad_field }
 import ./rulings { Decision, Ruling }
 import ./state { database, State }
 
@@ -72,7 +73,7 @@ fn rule_on_each(edit state: State, tx: Tx, history: History, number: Int, new: N
   among: List<Text> = new.among.sorted()
   versions = new.versions else List.filled(new.records.size, 1)
   if versions.size != new.records.size {
-    fail error.with_field(error.bad_request("must have one for each record"), "versions")
+    fail bad_field("versions", "must have one for each record")
   }
 
   for at, id in new.records {
@@ -94,7 +95,7 @@ fn rule_on_each(edit state: State, tx: Tx, history: History, number: Int, new: N
     }
 
     if not choices.has(new.species) {
-      fail error.with_field(error.bad_request("isn't in the group", "not_in_group"), "species")
+      fail bad_field("species", "isn't in the group", "not_in_group")
     }
 
     decision = history.decide(reviewed, number, new.species, among)
@@ -106,8 +107,7 @@ fn rule_on_each(edit state: State, tx: Tx, history: History, number: Int, new: N
 // An edit of the draft can give the same names to other birds.
 fn check_revision(edition: Edition, sent: Int?) {
   if sent is none and not edition.is_published() {
-    refusal = error.bad_request("is needed for a ruling under a draft", "revision_needed")
-    fail error.with_field(refusal, "revision")
+    fail bad_field("revision", "is needed for a ruling under a draft", "revision_needed")
   }
 
   if sent is some(revision) and revision != edition.revision {

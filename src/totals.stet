@@ -1,7 +1,6 @@
 // Adds up the records under one edition.
 part proofs/totals
 
-import error
 import format
 import json { Json }
 import time
@@ -13,6 +12,7 @@ import ./editions
 import ./history { Group, History }
 import ./lineage
 import ./records { Record, Records, Sighting }
+import ./refusals { bad_field }
 import ./regions
 import ./state { database, State }
 import ./views { GroupView }
@@ -32,7 +32,7 @@ pub const selection_names: List<Text> = ["region", "since", "until", "filed_as"]
 pub fn check_query_names(request: Request, known: [Text]) {
   query = request.target().cut('?').1 else return
   unknown = url.parse_query(query).first_where(it => not known.has(it.name))?.name else return
-  fail error.with_field(error.bad_request("isn't used by this route", "unknown_name"), unknown)
+  fail bad_field(unknown, "isn't used by this route", "unknown_name")
 }
 
 spec fn Selection.asks_for(self, seen: Sighting) -> Bool {
@@ -56,12 +56,11 @@ pub fn Selection.check_sense(self, state: State, member_id: Str) {
   if @region is some(region) { regions.check_exists(state, region, field: "region") }
   if @filed_as is some(name)
       and not editions.have_published(access.visible_editions(state, member_id), name) {
-    refusal = error.bad_request("isn't a species of any published edition", "not_listed")
-    fail error.with_field(refusal, "filed_as")
+    fail bad_field("filed_as", "isn't a species of any published edition", "not_listed")
   }
 
   if @since is some(since) and @until is some(until) and since > until {
-    fail error.with_field(error.bad_request("is later than `until`", "after_until"), "since")
+    fail bad_field("since", "is later than `until`", "after_until")
   }
 }
 
