@@ -2,8 +2,14 @@
 import server/account
 import server/http { Anyone, NoLimit, Request, Response, SignedIn }
 import server/members
+import server/saved_state { Tx }
 import server/verbs { Verbs }
 import ./state { database, State }
+
+// Returns the name that this change's rulings and corrections are signed with.
+pub fn author_name(tx: Tx) -> Text {
+  tx.members.get(tx.user_id)?.name else panic("a change's author is a member")
+}
 
 pub fn add_routes(edit router: http.Router<Text>) {
   router.write("POST /logout", log_out)

@@ -6,10 +6,11 @@ import server/http { Request, Response, SignedIn }
 import server/saved_state { Tx }
 import server/verbs { Verbs }
 import ./access
+import ./accounts
+import ./batches { Reason }
 import ./records { Correction, Count }
 import ./refusals { about_record }
 import ./regions { RegionCode }
-import ./review { Reason }
 import ./state { database, State }
 
 pub fn add_routes(edit router: http.Router<Text>) {
@@ -60,8 +61,8 @@ fn make_corrections(caller: SignedIn<Text>, request: Request, new: NewCorrection
 
 fn checked_correction(state: State, tx: Tx, entry: Entry, at: Int, reason: Str) -> Correction {
   record = state.records.get(entry.id) else fail about_record(at, error.not_found())
-  records.check_version(record, entry.version, at)
-  if entry.date is some(sent) { records.check_date(sent, tx.now, at) }
+  batches.check_version(record, entry.version, at)
+  if entry.date is some(sent) { batches.check_date(sent, tx.now, at) }
   if entry.region is some(code) {
     regions.check_exists(state, code, field: "records[{at}].region")
   }
@@ -78,6 +79,6 @@ fn checked_correction(state: State, tx: Tx, entry: Entry, at: Int, reason: Str) 
     fail about_record(at, error.bad_request("changes nothing", "no_change"))
   }
 
-  author = tx.members.get(tx.user_id) else panic("a change's author is a member")
-  Correction { count, date, region, is_struck, reason, recorder: author.name, made_at: tx.now }
+  recorder = accounts.author_name(tx)
+  Correction { count, date, region, is_struck, reason, recorder, made_at: tx.now }
 }

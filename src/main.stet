@@ -35,9 +35,10 @@ import ./accounts
 import ./corrections
 import ./duties
 import ./editions
+import ./filings
 import ./preview
 import ./privacy
-import ./records
+import ./record_detail
 import ./regions
 import ./review
 import ./state { admin_role, database }
@@ -49,8 +50,9 @@ fn add_routes(edit router: http.Router<Text>) {
   corrections.add_routes(edit router)
   duties.add_routes(edit router)
   editions.add_routes(edit router)
+  filings.add_routes(edit router)
   preview.add_routes(edit router)
-  records.add_routes(edit router)
+  record_detail.add_routes(edit router)
   regions.add_routes(edit router)
   review.add_routes(edit router)
   totals.add_routes(edit router)

@@ -11,6 +11,7 @@ import ./history { History }
 import ./lineage
 import ./paging { Paging }
 import ./preview { Filter }
+import ./record_detail
 import ./records { Record }
 import ./rulings { Ruling }
 import ./state { State }
@@ -40,7 +41,7 @@ fn reply_to(state: State, member_id: Str, get: Get) -> Text {
       json.encode(preview.summary_reply(state, member_id, number, selection))
     :record_list(number, selection, filter, paging) =>
       json.encode(preview.list_reply(state, member_id, number, selection, filter, paging))
-    :record(id) => json.encode(records.reply(state, member_id, id))
+    :record(id) => json.encode(record_detail.reply(state, member_id, id))
     :trace(name) => json.encode(trace.reply(state, member_id, name))
   }
 }

@@ -5,6 +5,8 @@ import server/http { Request, Response, SignedIn }
 import server/saved_state { Tx }
 import server/verbs { Verbs }
 import ./access
+import ./accounts
+import ./batches { Reason }
 import ./checklist { Name }
 import ./editions { Edition }
 import ./history { History }
@@ -23,9 +25,6 @@ pub fn add_routes(edit router: http.Router<Text>) {
 
 type RecordIds = List<Text>
   where 1 <= it.size <= 1_000 and Set.of(it).size == it.size, "must have 1 to 1,000 different ids"
-
-pub type Reason = Text
-  where not it.is_blank() and it.char_count() <= 1_000, "must have 1 to 1,000 characters"
 
 // `among` is the group as the reviewer saw it, in any order, and `revision` is the edition's as
 // they read it. So is each of `versions`, of the record at the same position.
@@ -84,7 +83,7 @@ fn rule_on_each(edit state: State, tx: Tx, history: History, number: Int, new: N
     invariant every i in 0..at { names_version(old state, new.records[i], new.versions, i) }
 
     reviewed = record_to_review(state, tx, id, at)
-    records.check_version(reviewed, versions[at], at)
+    batches.check_version(reviewed, versions[at], at)
     choices = history.choices(reviewed, number)
     if choices.size < 2 {
       fail about_record(at, error.conflict("has no successors to choose from", "not_ambiguous"))
@@ -148,8 +147,8 @@ fn signed_ruling(
   take decision: Decision?,
   reason: Str,
 ) -> Ruling {
-  reviewer = tx.members.get(tx.user_id) else panic("a change's author is a member")
-  Ruling { edition, decision, reason, reviewer: reviewer.name, made_at: tx.now, version }
+  reviewer = accounts.author_name(tx)
+  Ruling { edition, decision, reason, reviewer, made_at: tx.now, version }
 }
 
 fn record_to_review(state: State, tx: Tx, id: Str, at: Int) -> Record {

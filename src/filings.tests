@@ -3,17 +3,6 @@ import ./scenes { filing, sighting, with_count, wren_split }
 
 with scenarios
 
-test "a record keeps what its observer reported, after its species is split" {
-  with_count(people => {
-    id = people.file(1, "Wren", "east", "1975-12-20", 7)
-    people.publish([wren_split])
-    expect people.volunteer.get("/records/{id}").json_at("observation")
-      == `{"edition":1,"species":"Wren","region":"east","date":"1975-12-20","count":7,`
-        + `"observer":"A. Wilson"}`
-    expect people.volunteer.get("/records/nothing").status() == 404
-  })
-}
-
 test "a filing's ids are in the order of its records" {
   with_count(people => {
     sightings = [1, 2, 3].map(count => sighting("Wren", "east", "1975-12-20", count))
@@ -89,32 +78,5 @@ test "a record uses the names of a published edition" {
     expect people.recorder.post("/records", filing(2, [new_name])).status() == 201
     expect people.recorder.post("/records", filing(1, [old_name])).status() == 201
     expect people.recorder.post("/records", filing(2, [old_name])).text_at("error") == "not_listed"
-  })
-}
-
-test "a date may be tomorrow's only once that has begun somewhere" {
-  date = time.Date.of(1970, 1, 2) else panic("that's a date")
-  expect is_in_future(date, Moment.epoch() + 9h + 59m)
-  expect not is_in_future(date, Moment.epoch() + 10h)
-}
-
-test "a record is shown under each edition that the caller may see" {
-  with_count(people => {
-    path = "/records/{people.file(1, "Wren", "north", "1975-12-20", 7)}"
-    _ = people.draft([wren_split])
-    expect people.volunteer.get(path).json_at("restated")
-      == `[{"edition":1,"label":"Wren","is_ambiguous":false,"species":["Wren"]}]`
-    expect people.northern.get(path).json_at("restated.1")
-      == `{"edition":2,"label":"Pacific Wren / Winter Wren","is_ambiguous":true,`
-        + `"species":["Pacific Wren","Winter Wren"],"ambiguous_since":2}`
-  })
-}
-
-test "a record is filed at version 1, with no corrections" {
-  with_count(people => {
-    shown = people.volunteer.get("/records/{people.file(1, "Wren", "east", "1975-12-20", 7)}")
-    current = `{"version":1,"count":7,"date":"1975-12-20","region":"east","is_struck":false}`
-    expect shown.json_at("current") == current and shown.json_at("corrections") == "[]"
-    expect people.volunteer.get("/editions/1/records").json_at("records.0.current") == current
   })
 }
