@@ -2,8 +2,8 @@
 import time
 import server/scenarios { TestClient, kill, move_clock, start, wait }
 import ./scenes {
-  correct, correct_all, entry, filing, ids_in, listed, refusal, rename, rule,
-  saved_before_corrections, sighting, with_saved_data, with_wrens, withdraw,
+  correct, correct_all, entry, filing, ids_in, listed, new_record, refusal, rename, rule,
+  saved_before_corrections, with_saved_data, with_wrens, withdraw,
 }
 
 with scenarios
@@ -127,7 +127,7 @@ test "a new edition isn't a change to a record, even if it renames its species" 
 test "a repeated filing or a refused request isn't a change to a record" {
   with_wrens((people, plainsman) => {
     importer = people.recorder.with_header("idempotency-key", "sheet-1")
-    sheet = filing(1, [sighting("Wren", "plains", "1985-06-20", 5)])
+    sheet = filing(1, [new_record("Wren", "plains", "1985-06-20", 5)])
     id = importer.post("/records", sheet).text_at("ids.0")
 
     wait(1s)

@@ -1,8 +1,8 @@
 import tasks
 import server/scenarios { day, kill, start, wait }
 import ./scenes {
-  People, appointed, correct, correct_all, entry, filing, listed, refusal, rule,
-  saved_before_corrections, sighting, standing, total_lines, with_saved_data, with_wrens, withdraw,
+  People, appointed, correct, correct_all, entry, filing, listed, new_record, refusal, rule,
+  saved_before_corrections, standing, total_lines, with_saved_data, with_wrens, withdraw,
 }
 
 with scenarios
@@ -202,7 +202,7 @@ test "a struck record counts nowhere until it's restored" {
   with_wrens((people, plainsman) => {
     (first, reader) = (people.file_wrens("plains", 12), people.volunteer)
     importer = people.recorder.with_header("idempotency-key", "sheet-1")
-    sheet = filing(1, [sighting("Wren", "plains", "1985-06-20", 12)])
+    sheet = filing(1, [new_record("Wren", "plains", "1985-06-20", 12)])
     second = importer.post("/records", sheet).text_at("ids.0")
 
     expect totals_after(people, second, 1, `"is_struck":true`) == ["{group}: 12"]

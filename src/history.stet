@@ -6,7 +6,7 @@ import json { Json }
 import ./checklist { Change, Successor }
 import ./editions { Edition }
 import ./lineage
-import ./records { Observation, Record, Sighting }
+import ./records { Observation, Record, RecordVersion }
 import ./rulings { Decision }
 
 // A species that an older edition has no name for, as it was called by the edition that added it.
@@ -123,26 +123,26 @@ pub fn History.restate(self, record: Record, edition: Int) -> Restated {
   Restated { group: @carry_back(record.observation, edition) }
 }
 
-fn History.carry_back(self, seen: Observation, edition: Int) -> Group {
-  require 1 <= edition <= seen.edition <= @last_edition()
-  claim @is_older_group(seen, edition, result)
+fn History.carry_back(self, filed: Observation, edition: Int) -> Group {
+  require 1 <= edition <= filed.edition <= @last_edition()
+  claim @is_older_group(filed, edition, result)
 
-  var group = Group { species: [seen.species] }
-  for at in reverse edition..seen.edition { @steps[at].undo(edit group, at + 1) }
+  var group = Group { species: [filed.species] }
+  for at in reverse edition..filed.edition { @steps[at].undo(edit group, at + 1) }
   group
 }
 
 // The group has just the species that the reported one came from. Any that were added after this
 // edition are listed apart.
-spec fn History.is_older_group(self, seen: Observation, edition: Int, group: Group) -> Bool {
+spec fn History.is_older_group(self, filed: Observation, edition: Int, group: Group) -> Bool {
   lineage.is_ascending(group.species)
     and every name: Text {
-      group.species.has(name) == lineage.is_ancestor(@editions, seen, edition, name)
+      group.species.has(name) == lineage.is_ancestor(@editions, filed, edition, name)
     }
     and every later: LaterSpecies {
       group.added_later.has(later)
         == (later.added_in > edition
-          and lineage.is_added_ancestor(@editions, seen, later.added_in, later.name))
+          and lineage.is_added_ancestor(@editions, filed, later.added_in, later.name))
     }
 }
 
@@ -164,10 +164,10 @@ fn History.carry_forward(self, record: Record, edition: Int) -> Carried {
     number <= edition and lineage.last_decision(record, number) is not none
   }
 
-  seen = record.current()
-  var species: List<Text> = [seen.species], ambiguous_since: Int? = none, ruled_in: Int? = none
+  current = record.current()
+  var species: List<Text> = [current.species], ambiguous_since: Int? = none, ruled_in: Int? = none
   var names = Names {}
-  for at in seen.edition..edition {
+  for at in current.edition..edition {
     invariant lineage.is_ascending(species)
     invariant every name: Text {
       species.has(name) == lineage.counts_as(@editions, record, at, name)
@@ -181,10 +181,10 @@ fn History.carry_forward(self, record: Record, edition: Int) -> Carried {
     // The ruling's meaning goes by the names that were protected before this edition.
     (step, number) = (@steps[at], at + 1)
     ruled = rulings.covering(record, number)
-    is_as_meant = ruled is some(made) and step.keeps_meaning(made, seen, names.protected)
+    is_as_meant = ruled is some(made) and step.keeps_meaning(made, current, names.protected)
     prove is_as_meant
       == (ruled is some(made) and lineage.keeps_meaning(@editions, record, number, made))
-    @apply_changes(record, seen, number, edit species, edit names)
+    @apply_changes(record, current, number, edit species, edit names)
 
     proof given_by_step(@editions, record, number)
     proof settles_as_decided(@editions, record, number, species)
@@ -218,13 +218,13 @@ spec fn History.are_names(self, record: Record, edition: Int, names: Names) -> B
 fn History.apply_changes(
   self,
   record: Record,
-  seen: Sighting,
+  current: RecordVersion,
   edition: Int,
   edit species: List<Text>,
   edit names: Names,
 ) {
   proved require 1 <= record.observation.edition < edition <= @last_edition()
-  proved require seen == lineage.current(record) and @are_names(record, edition - 1, names)
+  proved require current == lineage.current(record) and @are_names(record, edition - 1, names)
   proved require lineage.is_ascending(species) and every name: Text {
     species.has(name) == lineage.counts_as(@editions, record, edition - 1, name)
   }
@@ -239,7 +239,7 @@ fn History.apply_changes(
   }
 
   claim every name: Text {
-    (names.given.has(name) or name == seen.species)
+    (names.given.has(name) or name == current.species)
       == is_inherited(@editions, record, edition, name)
   }
 
@@ -249,8 +249,8 @@ fn History.apply_changes(
   if not species.any(name => step.successors.has(name)) { return }
 
   // A merger only protects names from the next edition on, so they're carried last.
-  carried = step.carry(species, seen, names.protected)
-  names.given.push_unique(seen.species)
+  carried = step.carry(species, current, names.protected)
+  names.given.push_unique(current.species)
   proof spelled_is_inherited(step, @editions, record, edition, species, names.given)
   step.carry_names(species, edit names)
   species = carried
@@ -266,10 +266,10 @@ pub fn History.choices(self, record: Record, edition: Int) -> List<Text> {
 
   claim lineage.is_ascending(result)
 
-  seen = record.current()
-  if edition <= seen.edition { return [] }
+  current = record.current()
+  if edition <= current.edition { return [] }
   earlier = @carry_forward(record, edition - 1)
-  @steps[edition - 1].carry(earlier.restated.group.species, seen, earlier.protected)
+  @steps[edition - 1].carry(earlier.restated.group.species, current, earlier.protected)
 }
 
 // Returns the decision to save for a choice of this species, which says what that choice means.
@@ -293,11 +293,11 @@ pub fn History.decide(
       == any was in result.formerly { lineage.leads(@editions, record, edition, was, now) }
   }
 
-  (step, seen) = (@steps[edition - 1], record.current())
+  (step, current) = (@steps[edition - 1], record.current())
   Carried { restated, protected } = @carry_forward(record, edition - 1)
-  formerly = restated.group.species.filter(was => step.leads(was, chosen, seen, protected))
+  formerly = restated.group.species.filter(was => step.leads(was, chosen, current, protected))
 
   // Several species only lead to the same one by a merger, so one list does for all of them.
-  led_to = step.carry(formerly, seen, protected)
+  led_to = step.carry(formerly, current, protected)
   Decision { species: chosen, among, formerly, led_to }
 }

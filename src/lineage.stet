@@ -3,15 +3,15 @@
 // none of that code.
 import ./checklist { Change, Successor }
 import ./editions { Edition }
-import ./records { Observation, Record, Sighting }
+import ./records { Observation, Record, RecordVersion }
 import ./rulings { Decision, Ruling }
 
 // A record is filed at version 1, and its first correction makes version 2.
-pub spec fn as_of(record: Record, version: Int) -> Sighting {
+pub spec fn as_of(record: Record, version: Int) -> RecordVersion {
   Observation { edition, species, region, date, count, .. } = record.observation
-  filed = Sighting { version, edition, species, region, date, count, is_struck: false }
+  filed = RecordVersion { version, edition, species, region, date, count, is_struck: false }
   made = record.corrections.get(version - 2) else return filed
-  Sighting {
+  RecordVersion {
     ..filed,
     region: made.region,
     date: made.date,
@@ -20,7 +20,7 @@ pub spec fn as_of(record: Record, version: Int) -> Sighting {
   }
 }
 
-pub spec fn current(record: Record) -> Sighting { as_of(record, 1 + record.corrections.size) }
+pub spec fn current(record: Record) -> RecordVersion { as_of(record, 1 + record.corrections.size) }
 
 pub spec fn replaces(change: Change, name: Text) -> Bool {
   match change {
@@ -36,22 +36,30 @@ pub spec fn replaces(change: Change, name: Text) -> Bool {
 pub spec fn is_candidate(
   successors: [Successor],
   name: Text,
-  seen: Sighting,
+  current: RecordVersion,
   is_protected: Bool,
 ) -> Bool {
-  fits_none = every successor in successors { not successor.is_found_at(seen.region, seen.date) }
+  fits_none = every successor in successors {
+    not successor.is_found_at(current.region, current.date)
+  }
+
   any successor in successors {
     successor.name == name
-      and (fits_none or is_protected or successor.is_found_at(seen.region, seen.date))
+      and (fits_none or is_protected or successor.is_found_at(current.region, current.date))
   }
 }
 
-pub spec fn leads_to(change: Change, now: Text, seen: Sighting, is_protected: Bool) -> Bool {
+pub spec fn leads_to(
+  change: Change,
+  now: Text,
+  current: RecordVersion,
+  is_protected: Bool,
+) -> Bool {
   match change {
     :add(_) => false
     :rename(rename) => rename.to == now
     :merge(merger) => merger.to == now
-    :split(split) => is_candidate(split.into, now, seen, is_protected)
+    :split(split) => is_candidate(split.into, now, current, is_protected)
   }
 }
 
@@ -67,11 +75,11 @@ pub spec fn becomes(
   changes: [Change],
   was: Text,
   now: Text,
-  seen: Sighting,
+  current: RecordVersion,
   is_protected: Bool,
 ) -> Bool {
   change = change_replacing(changes, was) else return now == was
-  leads_to(change, now, seen, is_protected)
+  leads_to(change, now, current, is_protected)
 }
 
 pub spec fn merges(changes: [Change], name: Text) -> Bool {
@@ -87,20 +95,23 @@ pub spec fn renamed_to(changes: [Change], name: Text) -> Text? {
 
 // Whether the editions' changes allow that the bird was of this species, if there's no ruling and
 // only its filed name is ever protected.
-pub spec fn allows(editions: [Edition], seen: Sighting, edition: Int, name: Text) -> Bool {
-  if edition <= seen.edition or not 1 <= edition <= editions.size { return name == seen.species }
-  is_protected = name == seen.species and allows_merger(editions, seen, edition - 1)
+pub spec fn allows(editions: [Edition], current: RecordVersion, edition: Int, name: Text) -> Bool {
+  if edition <= current.edition or not 1 <= edition <= editions.size {
+    return name == current.species
+  }
+
+  is_protected = name == current.species and allows_merger(editions, current, edition - 1)
   any was: Text {
-    allows(editions, seen, edition - 1, was)
-      and becomes(editions[edition - 1].changes, was, name, seen, is_protected)
+    allows(editions, current, edition - 1, was)
+      and becomes(editions[edition - 1].changes, was, name, current, is_protected)
   }
 }
 
 // Whether an edition after the record's own, up to this one, has merged a species that was allowed.
-pub spec fn allows_merger(editions: [Edition], seen: Sighting, edition: Int) -> Bool {
-  if edition <= seen.edition or not 1 <= edition <= editions.size { return false }
-  allows_merger(editions, seen, edition - 1) or any was: Text {
-    allows(editions, seen, edition - 1, was) and merges(editions[edition - 1].changes, was)
+pub spec fn allows_merger(editions: [Edition], current: RecordVersion, edition: Int) -> Bool {
+  if edition <= current.edition or not 1 <= edition <= editions.size { return false }
+  allows_merger(editions, current, edition - 1) or any was: Text {
+    allows(editions, current, edition - 1, was) and merges(editions[edition - 1].changes, was)
   }
 }
 
@@ -337,12 +348,12 @@ pub spec fn came_from(changes: [Change], was: Text, now: Text) -> Bool {
 }
 
 // Whether the reported species came from this one, which is of the same edition or an older one.
-pub spec fn is_ancestor(editions: [Edition], seen: Observation, edition: Int, name: Text) -> Bool {
-  decreases max(seen.edition - edition, 0)
+pub spec fn is_ancestor(editions: [Edition], filed: Observation, edition: Int, name: Text) -> Bool {
+  decreases max(filed.edition - edition, 0)
 
-  if edition >= seen.edition or not 0 <= edition < editions.size { return name == seen.species }
+  if edition >= filed.edition or not 0 <= edition < editions.size { return name == filed.species }
   any now: Text {
-    is_ancestor(editions, seen, edition + 1, now)
+    is_ancestor(editions, filed, edition + 1, now)
       and came_from(editions[edition].changes, name, now)
   }
 }
@@ -350,12 +361,12 @@ pub spec fn is_ancestor(editions: [Edition], seen: Observation, edition: Int, na
 // Whether it came from a species that this edition added.
 pub spec fn is_added_ancestor(
   editions: [Edition],
-  seen: Observation,
+  filed: Observation,
   edition: Int,
   name: Text,
 ) -> Bool {
-  1 <= edition <= min(seen.edition, editions.size)
-    and is_ancestor(editions, seen, edition, name)
+  1 <= edition <= min(filed.edition, editions.size)
+    and is_ancestor(editions, filed, edition, name)
     and change_introducing(editions[edition - 1].changes, name) is some(:add(_))
 }
 

@@ -5,8 +5,8 @@ import server/request_search
 import server/scenarios { Reply, anonymous }
 import server/two_worlds
 import ./scenes {
-  People, add_region, addition, anywhere, appointed, correct, draft_body, filing, log_in, rule,
-  sighting, sign_up, split, with_count, with_server, withdraw, wren_split,
+  People, add_region, addition, anywhere, appointed, correct, draft_body, filing, log_in,
+  new_record, rule, sign_up, split, with_count, with_server, withdraw, wren_split,
 }
 
 with scenarios
@@ -21,8 +21,8 @@ fn set_up(name: Str) -> Customer {
   first = worker.post("/editions", draft_body([addition([name])])).int_at("number")
   _ = worker.post("/editions/{first}/publish", `{"revision":1}`)
 
-  seen = sighting(name, name, "1975-12-20", 2)
-  filed = worker.post("/records", filing(first, [seen, seen, seen]))
+  sent = new_record(name, name, "1975-12-20", 2)
+  filed = worker.post("/records", filing(first, [sent, sent, sent]))
   ids: List<Text> = [filed.text_at("ids.0"), filed.text_at("ids.1")]
 
   second = worker.post("/editions", draft_body([])).int_at("number")
@@ -106,7 +106,10 @@ test "nor can they tell from what's ruled or filed after it" {
 }
 
 fn file_pair(people: People, i: Int) -> Reply {
-  pair = [sighting("Wren", "north", "1975-06-20", 1), sighting("Crow", "east", "1975-06-20", 100)]
+  pair = [
+    new_record("Wren", "north", "1975-06-20", 1),
+    new_record("Crow", "east", "1975-06-20", 100),
+  ]
   people.recorder.with_header("idempotency-key", "key-{i}").post("/records", filing(1, pair))
 }
 

@@ -17,12 +17,12 @@ pub const names: List<Text> = ["Crow", "Jay", "Lark", "Owl", "Raven", "Rook", "W
 
 // Returns the observation as it would be if each correction had overwritten it.
 pub fn corrected(record: Record) -> Observation {
-  var seen = record.observation
+  var latest = record.observation
   for made in record.corrections {
-    seen = Observation { ..seen, count: made.count, date: made.date, region: made.region }
+    latest = Observation { ..latest, count: made.count, date: made.date, region: made.region }
   }
 
-  seen
+  latest
 }
 
 // Walks the calendar from the season's first day to its last.
@@ -36,10 +36,10 @@ fn in_season(season: Season, date: time.Date) -> Bool {
   }
 }
 
-fn fits(successor: Successor, seen: Observation) -> Bool {
+fn fits(successor: Successor, latest: Observation) -> Bool {
   for range in successor.ranges.written.value {
-    if range.regions.size > 0 and not range.regions.has(seen.region) { continue }
-    if range.season is some(season) and not in_season(season, seen.date) { continue }
+    if range.regions.size > 0 and not range.regions.has(latest.region) { continue }
+    if range.season is some(season) and not in_season(season, latest.date) { continue }
     return true
   }
 
@@ -99,15 +99,15 @@ fn protects(made: [Edition], record: Record, edition: Int, name: Text) -> Bool {
 
 // Returns whether a bird that was `was` before this edition may be `now` under it.
 fn becomes(made: [Edition], record: Record, edition: Int, was: Text, now: Text) -> Bool {
-  seen = corrected(record)
+  latest = corrected(record)
   for change in made[edition - 1].changes {
     match change {
       :rename(rename) if rename.from == was => return rename.to == now
       :merge(merger) if merger.from.has(was) => return merger.to == now
       :split(split) if split.from == was => {
         successor = split.into.first_where(it => it.name == now) else return false
-        return fits(successor, seen)
-          or not split.into.any(it => fits(it, seen))
+        return fits(successor, latest)
+          or not split.into.any(it => fits(it, latest))
           or protects(made, record, edition, now)
       }
       else => {}
@@ -156,10 +156,10 @@ pub fn species_listed(made: [Edition]) -> List<Text> {
 
 // Returns the species that the record may be, and those that were added later, with their editions.
 pub fn group_of(made: [Edition], record: Record, edition: Int) -> (List<Text>, List<(Int, Text)>) {
-  seen = record.observation
-  if edition == seen.edition { return ([seen.species], []) }
+  filed = record.observation
+  if edition == filed.edition { return ([filed.species], []) }
 
-  if edition < seen.edition {
+  if edition < filed.edition {
     (later, added) = group_of(made, record, edition + 1)
     changes = made[edition].changes
     unlisted = later.filter(now => not names.any(was => came_from(changes, was, now)))
@@ -245,12 +245,12 @@ pub fn restated(made: [Edition], record: Record, edition: Int) -> RestatedView {
 }
 
 pub fn current(record: Record) -> VersionView {
-  seen = corrected(record)
+  latest = corrected(record)
   VersionView {
     version: 1 + record.corrections.size,
-    count: seen.count,
-    date: seen.date,
-    region: seen.region,
+    count: latest.count,
+    date: latest.date,
+    region: latest.region,
     is_struck: is_struck(record),
   }
 }
@@ -265,10 +265,10 @@ pub fn changed_at(made: [Edition], record: Record) -> Moment {
 }
 
 pub fn selects(selection: Selection, record: Record) -> Bool {
-  seen = corrected(record)
-  (selection.region else seen.region) == seen.region
-    and (selection.filed_as else seen.species) == seen.species
-    and (selection.since else seen.date) <= seen.date <= (selection.until else seen.date)
+  latest = corrected(record)
+  (selection.region else latest.region) == latest.region
+    and (selection.filed_as else latest.species) == latest.species
+    and (selection.since else latest.date) <= latest.date <= (selection.until else latest.date)
 }
 
 // Returns whether a list with this `status` has the record.

@@ -58,11 +58,11 @@ fn saved_time(people: People, id: Str, path: Str) -> Moment {
 }
 
 fn Count.file(edit self, edit rng: random.Rng, people: People) {
-  seen = random_observation(edit rng, @published())
-  id = people.file(seen.edition, seen.species, seen.region, "{seen.date}", seen.count)
+  filed = random_observation(edit rng, @published())
+  id = people.file(filed.edition, filed.species, filed.region, "{filed.date}", filed.count)
   filed_at = saved_time(people, id, "filed_at")
   @ids.push(id)
-  @filed.push(Record { observation: seen, filed_by: "recorder", filed_at })
+  @filed.push(Record { observation: filed, filed_by: "recorder", filed_at })
 }
 
 // Returns the record's version, or now and then the one before or after.

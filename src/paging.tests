@@ -4,7 +4,7 @@ import random
 import server/scenarios { Reply, TestClient, day, kill, start, wait }
 import ./generators { mistyped, pick }
 import ./scenes {
-  People, column, filing, ids_in, log_in, saved_before_protected_rulings, sighting, sign_up,
+  People, column, filing, ids_in, log_in, new_record, saved_before_protected_rulings, sign_up,
   with_count, with_plains, with_saved_data, with_server,
 }
 
@@ -25,7 +25,7 @@ fn names_in(page: Reply) -> List<Text> { column<Text>(page, "members", "name") }
 
 test "the largest counts add up, and a page has 100 records unless its `limit` says otherwise" {
   with_plains(["Wren"], people => {
-    (reader, flock) = (people.volunteer, sighting("Wren", "east", "1985-06-20", 1_000_000_000))
+    (reader, flock) = (people.volunteer, new_record("Wren", "east", "1985-06-20", 1_000_000_000))
     reply = people.recorder.post("/records", filing(1, List.filled(101, flock)))
     filed = json.decode<List<Text>>(reply.json_at("ids"))
     expect reader.get("/editions/1/totals").int_at("birds") == 101_000_000_000
@@ -39,7 +39,7 @@ test "the largest counts add up, and a page has 100 records unless its `limit` s
       expect (refused.status(), refused.text_at("field")) == (400, "limit")
     }
 
-    too_many = sighting("Wren", "east", "1985-06-20", 1_000_000_001)
+    too_many = new_record("Wren", "east", "1985-06-20", 1_000_000_001)
     refused = people.recorder.post("/records", filing(1, [too_many]))
     expect (refused.status(), refused.text_at("field")) == (400, "records[0].count")
   })

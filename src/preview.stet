@@ -5,7 +5,7 @@ import server/verbs { Verbs }
 import ./access
 import ./history { History, Restated }
 import ./paging { Paging, check_cursor }
-import ./records { Observation, Record, Records, Sighting }
+import ./records { Observation, Record, Records, RecordVersion }
 import ./state { database, State }
 import ./totals { Selection, Tally }
 import ./views { RestatedView, VersionView }
@@ -21,13 +21,13 @@ pub fn add_routes(edit router: http.Router<Text>) {
 // and `ruled` ones are settled by a ruling under this edition.
 pub type Status = ambiguous | newly_ambiguous | ruled | corrected | struck
 
-fn Status.describes(self, seen: Sighting, restated: Restated, edition: Int) -> Bool {
+fn Status.describes(self, current: RecordVersion, restated: Restated, edition: Int) -> Bool {
   match self {
     :ambiguous => restated.group.is_ambiguous()
     :newly_ambiguous => restated.ambiguous_since == edition
     :ruled => restated.ruled_in == edition
-    :corrected => seen.version > 1
-    :struck => seen.is_struck
+    :corrected => current.version > 1
+    :struck => current.is_struck
   }
 }
 
@@ -38,10 +38,10 @@ pub data RegionSummary is Json {
   ruled: Tally = Tally {},
 }
 
-fn RegionSummary.add(edit self, seen: Sighting, restated: Restated, edition: Int) {
-  if Status.ambiguous.describes(seen, restated, edition) { @ambiguous.add(seen) }
-  if Status.newly_ambiguous.describes(seen, restated, edition) { @newly_ambiguous.add(seen) }
-  if Status.ruled.describes(seen, restated, edition) { @ruled.add(seen) }
+fn RegionSummary.add(edit self, current: RecordVersion, restated: Restated, edition: Int) {
+  if Status.ambiguous.describes(current, restated, edition) { @ambiguous.add(current) }
+  if Status.newly_ambiguous.describes(current, restated, edition) { @newly_ambiguous.add(current) }
+  if Status.ruled.describes(current, restated, edition) { @ruled.add(current) }
 }
 
 pub data Preview is Json { edition: Int, regions: List<RegionSummary> }
@@ -71,11 +71,11 @@ fn by_region(
   var summaries = Map<Text, RegionSummary>()
   for row in records.all() {
     record = row.value()
-    seen = record.current()
-    if seen.is_struck or not selection.includes(seen) { continue }
+    current = record.current()
+    if current.is_struck or not selection.includes(current) { continue }
     edit summary =
-      summaries.get_or_insert_by(seen.region, () => RegionSummary { region: seen.region })
-    summary.add(seen, history.restate(record, edition), edition)
+      summaries.get_or_insert_by(current.region, () => RegionSummary { region: current.region })
+    summary.add(current, history.restate(record, edition), edition)
   }
 
   summaries.values().sorted_by(it => it.region[..])
@@ -150,18 +150,20 @@ fn listed_record(
     listed.changed_at == record.changed_at(history.last_edition())
   }
 
-  seen = record.current()
-  if seen.is_struck and filter.status is not some(:struck) { return none }
-  if not selection.includes(seen) { return none }
+  current = record.current()
+  if current.is_struck and filter.status is not some(:struck) { return none }
+  if not selection.includes(current) { return none }
   changed_at = record.changed_at(history.last_edition())
   if filter.changed_since is some(since) and changed_at < since { return none }
   restated = history.restate(record, edition)
-  if filter.status is some(status) and not status.describes(seen, restated, edition) { return none }
+  if filter.status is some(status) and not status.describes(current, restated, edition) {
+    return none
+  }
 
   ListedRecord {
     id,
     observation: record.observation,
-    current: views.version_view(seen),
+    current: views.version_view(current),
     changed_at,
     restated: views.restated_view(restated, edition),
   }

@@ -8,8 +8,8 @@ import ./rulings { Ruling }
 
 pub type Count = Int where 1 <= it <= 1_000_000_000
 
-// What the observer reported. A name may mean another species in another edition, so it's kept with
-// the edition that the observer went by.
+// What the observer reported, as it was filed. No correction changes it. A name may mean another
+// species in another edition, so it's kept with the edition that the observer went by.
 pub data Observation is Json {
   edition: Int,
   species: Text,
@@ -39,8 +39,9 @@ pub data Record {
   corrections: List<Correction> = [],
 }
 
-// What a record says at one version. It borrows its texts, since totals make one for every record.
-pub data Sighting {
+// What a record says at one version, with the corrections up to that one applied. It borrows its
+// texts, since totals make one for every record.
+pub data RecordVersion {
   version: Int,
   edition: Int,
   species: Str,
@@ -52,24 +53,25 @@ pub data Sighting {
 
 pub fn Record.version(self) -> Int { @corrections.size + 1 }
 
-pub fn Record.current(self) -> Sighting {
+// A record is counted, filtered and reviewed by these values.
+pub fn Record.current(self) -> RecordVersion {
   claim result == lineage.current(self)
 
   @as_of(@version())
 }
 
-pub fn Record.as_of(self, version: Int) -> Sighting {
+pub fn Record.as_of(self, version: Int) -> RecordVersion {
   require 1 <= version <= @version()
   claim result == lineage.as_of(self, version)
 
   Observation { edition, species, .. } = @observation
   if version == 1 {
     Observation { region, date, count, .. } = @observation
-    return Sighting { version, edition, species, region, date, count, is_struck: false }
+    return RecordVersion { version, edition, species, region, date, count, is_struck: false }
   }
 
   Correction { region, date, count, is_struck, .. } = @corrections[version - 2]
-  Sighting { version, edition, species, region, date, count, is_struck }
+  RecordVersion { version, edition, species, region, date, count, is_struck }
 }
 
 // Returns when the record last changed, for a member who sees the editions up to `last_edition`. A

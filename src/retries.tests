@@ -1,7 +1,7 @@
 // A filing that's sent again under its `idempotency-key` is counted once.
 import server/scenarios { day, hour, kill, start, wait }
 import ./scenes {
-  appointed, filing, log_in, refusal, set_duties, sighting, with_count, with_plains,
+  appointed, filing, log_in, new_record, refusal, set_duties, with_count, with_plains,
 }
 
 with scenarios
@@ -9,7 +9,7 @@ with scenarios
 test "on its first day, a retry has to be the same bytes" {
   with_plains(["Wren"], people => {
     importer = people.recorder.with_header("idempotency-key", "batch-1")
-    body = filing(1, [sighting("Wren", "east", "1985-06-20", 5)])
+    body = filing(1, [new_record("Wren", "east", "1985-06-20", 5)])
     id = importer.post("/records", body).text_at("ids.0")
     retry = importer.post("/records", body)
     expect (retry.status(), retry.text_at("ids.0")) == (201, id)
@@ -21,7 +21,7 @@ test "on its first day, a retry has to be the same bytes" {
 test "a filing that's retried after a weekend is counted once" {
   with_count(people => {
     importer = people.recorder.with_header("idempotency-key", "batch-1")
-    body = filing(1, [sighting("Wren", "east", "1975-12-20", 7)])
+    body = filing(1, [new_record("Wren", "east", "1975-12-20", 7)])
     expect importer.post("/records", body).status() == 201
     wait(day * 3)
     retry = importer.post("/records", body)
@@ -47,7 +47,7 @@ fn birds_in(contents: Int) -> Int { 7 + 100 * contents }
 
 // Sends a filing. `first` has what each recorder first sent under each key.
 fn send(edit first: Map<(Int, Int), Int>, recorder: Int, key: Int, contents: Int) {
-  body = filing(1, [sighting("Wren", "east", "1975-12-20", birds_in(contents))])
+  body = filing(1, [new_record("Wren", "east", "1975-12-20", birds_in(contents))])
   reply =
     log_in(recorders[recorder]).with_header("idempotency-key", "key-{key}").post("/records", body)
   earlier = first.get((recorder, key)) else {

@@ -220,7 +220,7 @@ pub fn People.publish(self, changes: [Text]) {
   expect @publish_draft(@draft(changes).int_at("number")).status() == 200
 }
 
-pub fn sighting(species: Str, region: Str, date: Str, count: Int) -> Text {
+pub fn new_record(species: Str, region: Str, date: Str, count: Int) -> Text {
   json.object()
     .put("species", species)
     .put("region", region)
@@ -230,8 +230,8 @@ pub fn sighting(species: Str, region: Str, date: Str, count: Int) -> Text {
     .finish()
 }
 
-pub fn filing(edition: Int, sightings: [Text]) -> Text {
-  "\{\"edition\":{edition},\"records\":[{sightings.join(",")}]}"
+pub fn filing(edition: Int, new_records: [Text]) -> Text {
+  "\{\"edition\":{edition},\"records\":[{new_records.join(",")}]}"
 }
 
 // Files one record, and returns its id.
@@ -243,7 +243,7 @@ pub fn People.file(
   date: Str = "1985-06-20",
   count: Int = 5,
 ) -> Text {
-  @recorder.post("/records", filing(edition, [sighting(species, region, date, count)]))
+  @recorder.post("/records", filing(edition, [new_record(species, region, date, count)]))
     .text_at("ids.0")
 }
 

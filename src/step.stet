@@ -109,10 +109,10 @@ fn add_predecessors(edit predecessors: Map<Text, List<Text>>, change: Change) {
 
 // Returns the species that a bird of any of `species`, seen there and then, may be after this step.
 // `protected` has the names that earlier steps have protected for its record.
-fn Step.carry(self, species: [Text], seen: Sighting, protected: [Text]) -> List<Text> {
+fn Step.carry(self, species: [Text], current: RecordVersion, protected: [Text]) -> List<Text> {
   claim every now: Text {
     result.has(now) == any was in species {
-      lineage.becomes(@changes, was, now, seen, protected.has(now))
+      lineage.becomes(@changes, was, now, current, protected.has(now))
     }
   }
 
@@ -122,12 +122,12 @@ fn Step.carry(self, species: [Text], seen: Sighting, protected: [Text]) -> List<
   for at, name in species {
     invariant every now: Text {
       carried.has(now) == any was in species[..at] {
-        lineage.becomes(@changes, was, now, seen, protected.has(now))
+        lineage.becomes(@changes, was, now, current, protected.has(now))
       }
     }
 
     if @successors.get(name) is some(successors) {
-      carried.append(candidates(successors, seen, protected))
+      carried.append(candidates(successors, current, protected))
     } else {
       carried.push(name)
     }
@@ -181,47 +181,49 @@ fn Step.add_new_spellings(self, species: [Text], edit names: List<Text>) {
 }
 
 // Whether a bird of the species `was` may be of `now` after this step.
-fn Step.leads(self, was: Text, now: Text, seen: Sighting, protected: [Text]) -> Bool {
-  claim result == lineage.becomes(@changes, was, now, seen, protected.has(now))
+fn Step.leads(self, was: Text, now: Text, current: RecordVersion, protected: [Text]) -> Bool {
+  claim result == lineage.becomes(@changes, was, now, current, protected.has(now))
 
-  @carry([was], seen, protected).has(now)
+  @carry([was], current, protected).has(now)
 }
 
 // Whether the chosen species still has all of the birds that the reviewer meant by it, and shares
 // them with no species that it didn't then.
-fn Step.keeps_meaning(self, decision: Decision, seen: Sighting, protected: [Text]) -> Bool {
+fn Step.keeps_meaning(self, decision: Decision, current: RecordVersion, protected: [Text]) -> Bool {
   claim result == every was in decision.formerly {
-    lineage.becomes(@changes, was, decision.species, seen, protected.has(decision.species))
+    lineage.becomes(@changes, was, decision.species, current, protected.has(decision.species))
       and every now: Text {
-        if lineage.becomes(@changes, was, now, seen, protected.has(now)) {
+        if lineage.becomes(@changes, was, now, current, protected.has(now)) {
           decision.led_to.size == 0 or decision.led_to.has(now)
         }
       }
   }
 
   decision.formerly.all(was => {
-    leads_to = @carry([was], seen, protected)
+    leads_to = @carry([was], current, protected)
     leads_to.has(decision.species)
       and (decision.led_to.is_empty() or leads_to.all(now => decision.led_to.has(now)))
   })
 }
 
-fn candidates(successors: [Successor], seen: Sighting, protected: [Text]) -> List<Text> {
+fn candidates(successors: [Successor], current: RecordVersion, protected: [Text]) -> List<Text> {
   claim every name: Text {
-    result.has(name) == lineage.is_candidate(successors, name, seen, protected.has(name))
+    result.has(name) == lineage.is_candidate(successors, name, current, protected.has(name))
   }
 
   // Someone told a protected name apart before a merger, so ranges alone can't rule it out.
   var names = List<Text>(), fits_any = false
   for at, successor in successors {
-    invariant fits_any == any done in successors[..at] { done.is_found_at(seen.region, seen.date) }
+    invariant fits_any
+      == any done in successors[..at] { done.is_found_at(current.region, current.date) }
     invariant every name: Text {
       names.has(name) == any done in successors[..at] {
-        done.name == name and (protected.has(name) or done.is_found_at(seen.region, seen.date))
+        done.name == name
+          and (protected.has(name) or done.is_found_at(current.region, current.date))
       }
     }
 
-    fits = successor.fits(seen.region, seen.date)
+    fits = successor.fits(current.region, current.date)
     if fits or protected.has(successor.name) { names.push(successor.name) }
     fits_any = fits_any or fits
   }

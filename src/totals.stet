@@ -11,7 +11,7 @@ import ./access
 import ./editions
 import ./history { Group, History }
 import ./lineage
-import ./records { Record, Records, Sighting }
+import ./records { Record, Records, RecordVersion }
 import ./refusals { bad_field }
 import ./regions
 import ./state { database, State }
@@ -35,19 +35,19 @@ pub fn check_query_names(request: Request, known: [Text]) {
   fail bad_field(unknown, "isn't used by this route", "unknown_name")
 }
 
-spec fn Selection.asks_for(self, seen: Sighting) -> Bool {
-  (@region is none or @region == seen.region)
-    and (@filed_as is none or @filed_as == seen.species)
-    and (@since else seen.date) <= seen.date <= (@until else seen.date)
+spec fn Selection.asks_for(self, current: RecordVersion) -> Bool {
+  (@region is none or @region == current.region)
+    and (@filed_as is none or @filed_as == current.species)
+    and (@since else current.date) <= current.date <= (@until else current.date)
 }
 
-pub fn Selection.includes(self, seen: Sighting) -> Bool {
-  claim result == @asks_for(seen)
+pub fn Selection.includes(self, current: RecordVersion) -> Bool {
+  claim result == @asks_for(current)
 
-  if @region is some(region) and seen.region != region { return false }
-  if @since is some(since) and seen.date < since { return false }
-  if @until is some(until) and seen.date > until { return false }
-  if @filed_as is some(name) and seen.species != name { return false }
+  if @region is some(region) and current.region != region { return false }
+  if @since is some(since) and current.date < since { return false }
+  if @until is some(until) and current.date > until { return false }
+  if @filed_as is some(name) and current.species != name { return false }
   true
 }
 
@@ -66,8 +66,8 @@ pub fn Selection.check_sense(self, state: State, member_id: Str) {
 
 pub data Tally is Json { birds: Int = 0, records: Int = 0 }
 
-pub fn Tally.add(edit self, seen: Sighting) {
-  @birds += seen.count
+pub fn Tally.add(edit self, current: RecordVersion) {
+  @birds += current.count
   @records += 1
 }
 
@@ -77,8 +77,8 @@ spec fn birds_reported(records: SpecMap<Text, Record>, selection: Selection) -> 
 }
 
 spec fn birds_selected(record: Record, selection: Selection) -> Int {
-  seen = lineage.current(record)
-  if not seen.is_struck and selection.asks_for(seen) { seen.count } else { 0 }
+  current = lineage.current(record)
+  if not current.is_struck and selection.asks_for(current) { current.count } else { 0 }
 }
 
 // Only claims call this. They can't add up calls of `restate` itself, which may not return.
@@ -124,18 +124,18 @@ spec fn doubt_tallied(tallies: Map<Group, Tally>) -> Int {
   tallies.entry_list().sum(entry => if entry.key.size() > 1 { entry.value.birds } else { 0 })
 }
 
-fn count_in_group(edit tallies: Map<Group, Tally>, group: Group, seen: Sighting) {
+fn count_in_group(edit tallies: Map<Group, Tally>, group: Group, current: RecordVersion) {
   claim tallies.values().sum(tally => tally.birds)
-    == (old tallies).values().sum(tally => tally.birds) + seen.count
+    == (old tallies).values().sum(tally => tally.birds) + current.count
   claim every other: Group {
     birds_tallied(tallies, other)
-      == birds_tallied(old tallies, other) + if other == group { Int(seen.count) } else { 0 }
+      == birds_tallied(old tallies, other) + if other == group { Int(current.count) } else { 0 }
   }
 
   claim doubt_tallied(tallies)
-    == doubt_tallied(old tallies) + if group.size() > 1 { Int(seen.count) } else { 0 }
+    == doubt_tallied(old tallies) + if group.size() > 1 { Int(current.count) } else { 0 }
 
-  tallies.get_or_insert(group, Tally {}).add(seen)
+  tallies.get_or_insert(group, Tally {}).add(current)
 }
 
 fn tally_by_group(
@@ -170,10 +170,10 @@ fn tally_by_group(
     proof one_row_apart(left, row.key(), record, selection)
     proof one_row_apart_by_group(left, row.key(), record, history, selection, edition)
     spec left = left.without(row.key())
-    seen = record.current()
-    if not seen.is_struck and selection.includes(seen) {
+    current = record.current()
+    if not current.is_struck and selection.includes(current) {
       group = history.restate(record, edition).group
-      count_in_group(edit tallies, group, seen)
+      count_in_group(edit tallies, group, current)
     }
   }
 

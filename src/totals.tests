@@ -1,5 +1,7 @@
 import server/scenarios
-import ./scenes { People, addition, filing, merger, sighting, total_lines, with_count, wren_split }
+import ./scenes {
+  People, addition, filing, merger, new_record, total_lines, with_count, wren_split,
+}
 
 with scenarios
 
@@ -80,11 +82,11 @@ test "a draft's totals are for editors and reviewers" {
 
 test "nothing is counted from a filing that's refused" {
   with_count(people => {
-    sightings = [
-      sighting("Wren", "east", "1975-12-20", 7),
-      sighting("Jay", "east", "1975-12-20", 7),
+    new_records = [
+      new_record("Wren", "east", "1975-12-20", 7),
+      new_record("Jay", "east", "1975-12-20", 7),
     ]
-    expect people.recorder.post("/records", filing(1, sightings)).status() == 400
+    expect people.recorder.post("/records", filing(1, new_records)).status() == 400
     expect people.volunteer.get("/editions/1/totals").body
       == `{"edition":1,"birds":0,"ambiguous_birds":0,"lines":[]}`
   })

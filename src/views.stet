@@ -3,7 +3,7 @@ import format
 import json { Json }
 import time
 import ./history { Group, LaterSpecies, Restated }
-import ./records { Sighting }
+import ./records { RecordVersion }
 
 // `label` names every species of the group, so a client that shows only that still shows the doubt.
 pub data GroupView is Json {
@@ -54,7 +54,7 @@ pub data VersionView is Json {
   is_struck: Bool,
 }
 
-pub fn version_view(seen: Sighting) -> VersionView {
-  Sighting { version, count, date, region, is_struck, .. } = seen
+pub fn version_view(values: RecordVersion) -> VersionView {
+  RecordVersion { version, count, date, region, is_struck, .. } = values
   VersionView { version, count, date, region, is_struck }
 }

@@ -84,10 +84,10 @@ proof fn step_is_lineage(
     protected.has(name) == lineage.protects(editions, record, edition - 1, name)
   }
 
-  spec seen = lineage.current(record)
+  spec current = lineage.current(record)
   claim every now: Text {
     lineage.fits(editions, record, edition, now) == any was in group {
-      lineage.becomes(step.changes, was, now, seen, protected.has(now))
+      lineage.becomes(step.changes, was, now, current, protected.has(now))
     }
   }
 
@@ -139,19 +139,19 @@ proof fn split_keeps_protected(editions: [Edition], record: Record, edition: Int
 proof fn unruled_keeps_allowed(editions: [Edition], record: Record, edition: Int) {
   require 1 <= record.observation.edition <= edition <= editions.size
 
-  spec seen = lineage.current(record)
-  claim lineage.is_given(editions, record, edition, seen.species)
+  spec current = lineage.current(record)
+  claim lineage.is_given(editions, record, edition, current.species)
   claim if lineage.ruled_in(editions, record, edition) is none {
     every name: Text {
-      if lineage.allows(editions, seen, edition, name) {
+      if lineage.allows(editions, current, edition, name) {
         lineage.counts_as(editions, record, edition, name)
       }
     }
   }
 
   claim if lineage.ruled_in(editions, record, edition) is none
-      and lineage.allows_merger(editions, seen, edition) {
-    lineage.protects(editions, record, edition, seen.species)
+      and lineage.allows_merger(editions, current, edition) {
+    lineage.protects(editions, record, edition, current.species)
   }
 
   if edition > record.observation.edition { unruled_keeps_allowed(editions, record, edition - 1) }
@@ -160,18 +160,18 @@ proof fn unruled_keeps_allowed(editions: [Edition], record: Record, edition: Int
 proof fn stays_within_allowed(editions: [Edition], record: Record, edition: Int) {
   require 1 <= record.observation.edition <= edition <= editions.size
 
-  spec seen = lineage.current(record)
+  spec current = lineage.current(record)
   spec is_plain = lineage.protects_only_filed_name(editions, record, edition - 1)
   claim if is_plain {
     every name: Text {
       if lineage.counts_as(editions, record, edition, name) {
-        lineage.allows(editions, seen, edition, name)
+        lineage.allows(editions, current, edition, name)
       }
     }
   }
 
-  claim if is_plain and lineage.protects(editions, record, edition, seen.species) {
-    lineage.allows_merger(editions, seen, edition)
+  claim if is_plain and lineage.protects(editions, record, edition, current.species) {
+    lineage.allows_merger(editions, current, edition)
   }
 
   if edition > record.observation.edition {
