@@ -4,10 +4,10 @@ import time
 import ./checklist { Addition, Change, Merger, Rename, Split, Successor }
 import ./editions { Edition }
 import ./model { names }
+import ./queries { Selection }
 import ./ranges { MonthDay, Range, Ranges, Season }
 import ./records { Correction, Observation, Record }
 import ./rulings { Decision, Ruling }
-import ./totals { Selection }
 
 const region_codes: List<Text> = ["east", "north", "west"]
 const days: List<(Int, Int)> = [(1, 1), (2, 29), (3, 1), (6, 15), (6, 16), (12, 31)]

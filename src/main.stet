@@ -21,7 +21,7 @@
 // 14. A ruling under a draft names its revision: the claim in `review.make_rulings`.
 // 15. A struck record isn't ruled on: `State.rules`.
 // 16. `changed_since` keeps just the records that have changed since then:
-//     `preview.changed_since_only_narrows`.
+//     `record_list.changed_since_only_narrows`.
 
 import cores
 import settings
@@ -39,6 +39,7 @@ import ./filings
 import ./preview
 import ./privacy
 import ./record_detail
+import ./record_list
 import ./regions
 import ./review
 import ./state { admin_role, database }
@@ -53,6 +54,7 @@ fn add_routes(edit router: http.Router<Text>) {
   filings.add_routes(edit router)
   preview.add_routes(edit router)
   record_detail.add_routes(edit router)
+  record_list.add_routes(edit router)
   regions.add_routes(edit router)
   review.add_routes(edit router)
   totals.add_routes(edit router)

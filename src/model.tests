@@ -6,10 +6,11 @@ import time
 import ./checklist { Change, Successor }
 import ./editions { Edition }
 import ./history { LaterSpecies }
+import ./queries { Selection }
 import ./ranges { Season }
 import ./records { Observation, Record }
 import ./rulings { Decision }
-import ./totals { Line, Selection, Totals }
+import ./totals { Line, Totals }
 import ./views { GroupView, RestatedView, VersionView }
 
 // The model knows only these names, which are in order. With so few, they're often reused.

@@ -3,10 +3,11 @@ import random
 import ./generators { pick, random_editions, random_observation, random_record, random_selection }
 import ./history { History }
 import ./model
+import ./queries { Selection }
 import ./records { Record }
 import ./rulings { Ruling }
 import ./state { State }
-import ./totals { Selection }
+import ./totals
 import ./views
 
 test "records and totals agree with the model under every edition" (seed: u64) {

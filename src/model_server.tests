@@ -11,10 +11,11 @@ import ./generators {
   pick, random_changes, random_correction, random_observation, random_selection,
 }
 import ./model
+import ./queries { Selection }
 import ./records { Correction, Record }
 import ./rulings { Decision, Ruling }
 import ./scenes { People, correct, rule, with_count, withdraw }
-import ./totals { Selection, Tally }
+import ./totals { Tally }
 import ./views { VersionView }
 
 with scenarios

@@ -10,12 +10,14 @@ import ./editions { Edition }
 import ./history { History }
 import ./lineage
 import ./paging { Paging }
-import ./preview { Filter }
+import ./preview
+import ./queries { Selection }
 import ./record_detail
+import ./record_list { Filter }
 import ./records { Record }
 import ./rulings { Ruling }
 import ./state { State }
-import ./totals { Selection }
+import ./totals
 import ./trace
 
 // Every GET route that reads the editions or the records. Add a case for each new one.
@@ -37,10 +39,9 @@ fn reply_to(state: State, member_id: Str, get: Get) -> Text {
     :edition(number) => json.encode(editions.edition_reply(state, member_id, number))
     :species(number) => json.encode(editions.species_reply(state, member_id, number))
     :totals(number, selection) => json.encode(totals.reply(state, member_id, number, selection))
-    :preview(number, selection) =>
-      json.encode(preview.summary_reply(state, member_id, number, selection))
+    :preview(number, selection) => json.encode(preview.reply(state, member_id, number, selection))
     :record_list(number, selection, filter, paging) =>
-      json.encode(preview.list_reply(state, member_id, number, selection, filter, paging))
+      json.encode(record_list.reply(state, member_id, number, selection, filter, paging))
     :record(id) => json.encode(record_detail.reply(state, member_id, id))
     :trace(name) => json.encode(trace.reply(state, member_id, name))
   }

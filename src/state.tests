@@ -3,6 +3,7 @@
 import time
 import server/members
 import ./checklist { Addition, Change, Rename }
+import ./queries { Selection }
 import ./records { Observation }
 import ./rulings { Ruling }
 import ./totals
@@ -182,7 +183,7 @@ test "no new record is dated before 1800" {
 test "an earlier record that's already saved still counts, and can be ruled on" {
   var before = sample(), tx = saved_state.fake_tx("", Moment.epoch())
   before.records.put("wrens", dated("0198-06-20"))
-  expect totals.reply(before, "volunteer", 1, totals.Selection {}).birds == 3
+  expect totals.reply(before, "volunteer", 1, Selection {}).birds == 3
 
   id = members.add_account(edit tx, "ann", members.no_password(), database).id
   saved_state.act_as(edit tx, id)

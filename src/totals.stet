@@ -3,66 +3,15 @@ part proofs/totals
 
 import format
 import json { Json }
-import time
-import url
 import server/http { Request, SignedIn }
 import server/verbs { Verbs }
 import ./access
-import ./editions
 import ./history { Group, History }
 import ./lineage
+import ./queries { Selection, names_in }
 import ./records { Record, Records, RecordVersion }
-import ./refusals { bad_field }
-import ./regions
 import ./state { database, State }
 import ./views { GroupView }
-
-// Which records to count. It goes only by their current values, so it selects the same records
-// under every edition. Both dates are included.
-pub data Selection is http.Query {
-  region: Text? = none,
-  since: time.Date? = none,
-  until: time.Date? = none,
-  filed_as: Text? = none,
-}
-
-pub const selection_names: List<Text> = ["region", "since", "until", "filed_as"]
-
-// The library skips a query name that no input has, so a mistyped filter would select every record.
-pub fn check_query_names(request: Request, known: [Text]) {
-  query = request.target().cut('?').1 else return
-  unknown = url.parse_query(query).first_where(it => not known.has(it.name))?.name else return
-  fail bad_field(unknown, "isn't used by this route", "unknown_name")
-}
-
-spec fn Selection.asks_for(self, current: RecordVersion) -> Bool {
-  (@region is none or @region == current.region)
-    and (@filed_as is none or @filed_as == current.species)
-    and (@since else current.date) <= current.date <= (@until else current.date)
-}
-
-pub fn Selection.includes(self, current: RecordVersion) -> Bool {
-  claim result == @asks_for(current)
-
-  if @region is some(region) and current.region != region { return false }
-  if @since is some(since) and current.date < since { return false }
-  if @until is some(until) and current.date > until { return false }
-  if @filed_as is some(name) and current.species != name { return false }
-  true
-}
-
-// A misspelled region or species, or swapped dates, would otherwise look like a count of no birds.
-pub fn Selection.check_sense(self, state: State, member_id: Str) {
-  if @region is some(region) { regions.check_exists(state, region, field: "region") }
-  if @filed_as is some(name)
-      and not editions.have_published(access.visible_editions(state, member_id), name) {
-    fail bad_field("filed_as", "isn't a species of any published edition", "not_listed")
-  }
-
-  if @since is some(since) and @until is some(until) and since > until {
-    fail bad_field("since", "is later than `until`", "after_until")
-  }
-}
 
 pub data Tally is Json { birds: Int = 0, records: Int = 0 }
 
@@ -180,11 +129,8 @@ fn tally_by_group(
   tallies
 }
 
-// Such a read may go past the usual limit on CPU time, but gives way to other requests.
-pub const reads_every_record: http.Options = http.Options { slow: :cut }
-
 pub fn add_routes(edit router: http.Router<Text>) {
-  router.with(reads_every_record, group => group.read("GET /editions/:number/totals", show))
+  router.with(queries.reads_every_record, group => group.read("GET /editions/:number/totals", show))
 }
 
 pub data Line is Json { group: format.Flat<GroupView>, birds: Int, records: Int }
@@ -193,7 +139,7 @@ pub data Totals is Json { edition: Int, birds: Int, ambiguous_birds: Int, lines:
 spec fn Line.counted(self) -> Group { @group.value.group() }
 
 fn show(caller: SignedIn<Text>, request: Request, number: Int, selection: Selection) -> Totals {
-  check_query_names(request, selection_names)
+  queries.check_names(request, names_in<Selection>)
   database.read(request, state => reply(state, caller.id, number, selection))
 }
 
