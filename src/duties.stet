@@ -3,8 +3,9 @@
 import error
 import json { Json }
 import server/http { Request, Response, SignedIn, Staff }
+import server/members { Member }
 import server/verbs { Verbs }
-import ./paging { Paging, check_cursor, with_checksum, without_checksum }
+import ./paging { Paging }
 import ./regions { RegionCode }
 import ./state { database }
 
@@ -29,19 +30,15 @@ data MemberPage is Json { members: List<MemberView>, next: Text? }
 
 fn list_members(_: Staff<Text>, paging: Paging) -> MemberPage {
   (state, everyone) = (database.state(), database.members())
-
-  // A `next` from an older build has no checksum.
-  checked = without_checksum(paging.from)
-  if checked is none {
-    check_cursor(paging.from, from => everyone.list(from, 1).items.first()?.id)
-  }
-
-  page = everyone.list(checked else paging.from, paging.limit)
-  members = page.items.map(member => {
+  page = paging.read_with_checksum<Member>(
+    member => member.id,
+    (from, limit) => everyone.list(from, limit),
+  )
+  shown = page.items.map(member => {
     MemberView { id: member.id, name: member.name, duties: state.duties_of(member.id) }
   })
 
-  MemberPage { members, next: page.next.map(cursor => with_checksum(cursor)) }
+  MemberPage { members: shown, next: page.next }
 }
 
 fn appoint(admin: Staff<Text>, request: Request, id: Str, duties: Duties) -> Response {

@@ -5,7 +5,7 @@ import server/http { Request, SignedIn }
 import server/verbs { Verbs }
 import ./access
 import ./history { History }
-import ./paging { Paging, check_cursor }
+import ./paging { Paging }
 import ./queries { Selection, Status, names_in }
 import ./records { Observation, Record, Records }
 import ./state { database, State }
@@ -64,8 +64,9 @@ fn record_page(
   paging: Paging,
 ) -> RecordPage {
   // No record is ever removed, so every real cursor goes past the first.
-  check_cursor(paging.from, from => records.all().page<Text>(from, 1, (id, _) => id).items.first())
-  page = records.all().page(paging.from, paging.limit, (id, record) => {
+  cursor =
+    paging.checked_cursor(from => records.all().page<Text>(from, 1, (id, _) => id).items.first())
+  page = records.all().page(cursor, paging.limit, (id, record) => {
     listed_record(id, record, history, edition, selection, filter)
   })
 
