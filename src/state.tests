@@ -209,14 +209,6 @@ test "what an observer reported is never overwritten or removed" {
     == rule
 }
 
-test "a filing's key is never forgotten" {
-  var before = sample(), tx = saved_state.fake_tx("recorder", Moment.epoch())
-  receipts.use_key(edit before, tx, "first", "wrens")
-  id = before.receipts.all().keys()[0]
-  expect first_broken(before, edit tx, state => state.receipts.remove(id))
-    == "a filing's key is never forgotten"
-}
-
 fn ruling(reason: Str) -> Ruling {
   Ruling { edition: 2, decision: none, reason, reviewer: "ann", made_at: Moment.epoch() }
 }
@@ -331,4 +323,12 @@ test "a ruling is made on its record's current version" {
 test "a struck record isn't ruled on" {
   struck = corrected(Correction { ..correction(), is_struck: true })
   expect broken_by_ann("western", struck, add_ruling) == "a struck record isn't ruled on"
+}
+
+test "a filing's key is never forgotten" {
+  var before = sample(), tx = saved_state.fake_tx("recorder", Moment.epoch())
+  receipts.use_key(edit before, tx, "first", "wrens")
+  id = before.receipts.all().keys()[0]
+  expect first_broken(before, edit tx, state => state.receipts.remove(id))
+    == "a filing's key is never forgotten"
 }
