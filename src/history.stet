@@ -1,13 +1,13 @@
 // Carries a record from the edition that it was filed under to any other. Nothing that's worked out
 // here is stored, so it can't go stale when a draft is edited or an old record is filed late.
-part step, proofs/history
+part names, standing, step, proofs/history
 
 import json { Json }
 import ./checklist { Change, Successor }
 import ./editions { Edition }
 import ./lineage
 import ./records { Observation, Record, RecordVersion }
-import ./rulings { Decision }
+import ./rulings { Decision, Ruling }
 
 // A species that an older edition has no name for, as it was called by the edition that added it.
 pub data LaterSpecies is Json { name: Text, added_in: Int }
@@ -36,12 +36,6 @@ pub fn History.last_edition(self) -> Int { @steps.size }
 // How a record counts under one edition. `ambiguous_since` is the edition whose split made it
 // ambiguous, if one did, and `ruled_in` is that of the last ruling that this rests on.
 pub data Restated { group: Group, ambiguous_since: Int? = none, ruled_in: Int? = none }
-
-// The names that a record's observer and its standing rulings have given it so far, in each of
-// their spellings. Those that it had before a merger are `protected`, so a later split keeps any
-// successor that has one. Most records' species never change, so `given` only gets the filed name
-// once one does.
-data Names { given: List<Text> = [], protected: List<Text> = [] }
 
 // A record under one edition, with the names that the next edition has to keep.
 data Carried { restated: Restated, protected: List<Text> }
@@ -166,7 +160,7 @@ fn History.carry_forward(self, record: Record, edition: Int) -> Carried {
 
   current = record.current()
   var species: List<Text> = [current.species], ambiguous_since: Int? = none, ruled_in: Int? = none
-  var names = Names {}
+  var names = Names { filed: current.species }
   for at in current.edition..edition {
     invariant lineage.is_ascending(species)
     invariant every name: Text {
@@ -178,26 +172,9 @@ fn History.carry_forward(self, record: Record, edition: Int) -> Carried {
     invariant ambiguous_since == lineage.ambiguous_since(@editions, record, at)
     invariant @are_names(record, at, names)
 
-    // The ruling's meaning goes by the names that were protected before this edition.
-    (step, number) = (@steps[at], at + 1)
-    ruled = rulings.covering(record, number)
-    is_as_meant = ruled is some(made) and step.keeps_meaning(made, current, names.protected)
-    prove is_as_meant
-      == (ruled is some(made) and lineage.keeps_meaning(@editions, record, number, made))
-    @apply_changes(record, current, number, edit species, edit names)
-
-    proof given_by_step(@editions, record, number)
-    proof settles_as_decided(@editions, record, number, species)
-    if ruled is some(decision) and is_as_meant and decision.settles(species) {
-      species = [decision.species]
-      ruled_in = number
-      names.given.push_unique(decision.species)
-    }
-
-    prove every name: Text {
-      species.has(name) == lineage.counts_as(@editions, record, number, name)
-    }
-
+    number = at + 1
+    is_ruled = @apply_edition(record, current, number, edit species, edit names)
+    if is_ruled { ruled_in = number }
     proof several_by_size(@editions, record, number, species)
     ambiguous_since = if species.size > 1 { ambiguous_since else number } else { none }
   }
@@ -209,20 +186,20 @@ fn History.carry_forward(self, record: Record, edition: Int) -> Carried {
 spec fn History.are_names(self, record: Record, edition: Int, names: Names) -> Bool {
   every name: Text {
     names.protected.has(name) == lineage.protects(@editions, record, edition, name)
-      and (names.given.has(name) or name == record.observation.species)
-        == lineage.is_given(@editions, record, edition, name)
+      and names.is_given(name) == lineage.is_given(@editions, record, edition, name)
   }
 }
 
-// Takes a record's group and names through this edition's changes, but not its ruling.
-fn History.apply_changes(
+// Takes a record's group and names through this edition's changes and its ruling, and returns
+// whether one stands. It's inline because totals call it for every record and every edition.
+inline fn History.apply_edition(
   self,
   record: Record,
   current: RecordVersion,
   edition: Int,
   edit species: List<Text>,
   edit names: Names,
-) {
+) -> Bool {
   proved require 1 <= record.observation.edition < edition <= @last_edition()
   proved require current == lineage.current(record) and @are_names(record, edition - 1, names)
   proved require lineage.is_ascending(species) and every name: Text {
@@ -231,29 +208,43 @@ fn History.apply_changes(
 
   claim lineage.is_ascending(species)
   claim every name: Text {
-    species.has(name) == lineage.fits(@editions, record, edition, name)
+    species.has(name) == lineage.counts_as(@editions, record, edition, name)
   }
 
-  claim every name: Text {
-    names.protected.has(name) == lineage.protects(@editions, record, edition, name)
-  }
-
-  claim every name: Text {
-    (names.given.has(name) or name == current.species)
-      == is_inherited(@editions, record, edition, name)
-  }
+  claim @are_names(record, edition, names)
+  claim result == (lineage.decided(@editions, record, edition) is not none)
 
   step = @steps[edition - 1]
   proof step_is_lineage(step, @editions, record, edition, species, names.protected)
+  proof spelled_is_inherited(step, @editions, record, edition, species, names)
   proof protected_by_step(@editions, record, edition)
-  if not species.any(name => step.successors.has(name)) { return }
+  proof given_by_step(@editions, record, edition)
 
-  // A merger only protects names from the next edition on, so they're carried last.
-  carried = step.carry(species, current, names.protected)
-  names.given.push_unique(current.species)
-  proof spelled_is_inherited(step, @editions, record, edition, species, names.given)
-  step.carry_names(species, edit names)
-  species = carried
+  // Most editions leave a record's species alone, though a reviewer may still rule under one.
+  var chosen: Text? = none
+  if species.any(name => step.successors.has(name)) {
+    fitting = step.carry(species, current, names.protected)
+    chosen = @standing_choice(record, edition, fitting, names.protected)
+
+    // A merger only protects names from the next edition on, and not that of this edition's ruling.
+    step.carry_names(species, edit names)
+    species = fitting
+  } else if rulings.latest(record.rulings, edition) is not none {
+    chosen = @standing_choice(record, edition, species, names.protected)
+  }
+
+  prove every name: Text {
+    names.protected.has(name) == lineage.protects(@editions, record, edition, name)
+  }
+
+  prove every name: Text {
+    names.is_given(name) == is_inherited(@editions, record, edition, name)
+  }
+
+  ruled_name = chosen else return false
+  names.later.push_unique(ruled_name)
+  species = [ruled_name]
+  true
 }
 
 // Returns the species that a reviewer may choose from under this edition, whether or not one has

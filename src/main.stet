@@ -3,8 +3,9 @@
 // What enforces each of the rules in NOTES.md:
 // 1. Every edition has the same total: the claims on `totals.totals`.
 // 2. A record stays in its group unless a ruling stands: the claims on `History.restate`.
-// 3. A ruling decides only what its reviewer saw: the claims on `History.restate`, `History.decide`
-//    and `review.rule_on_each`, and `State.rules`, which ties a ruling to its record's version.
+// 3. A ruling decides only what its reviewer saw: `History.standing_choice` says when one stands.
+//    See its claim, those on `History.restate`, `History.decide` and `review.rule_on_each`, and
+//    `State.rules`, which ties a ruling to its record's version.
 // 4. After a merger, ranges don't rule out a given name: the claims on `History.restate`.
 // 5. A published checklist never changes: `State.rules`.
 // 6. An edition's changes fit the one before: `State.rules`, and the claims on

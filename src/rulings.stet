@@ -1,8 +1,7 @@
-// Reviewers' rulings on ambiguous records.
+// Reviewers' rulings on ambiguous records, as they're stored. standing.stet says when one stands.
 import json { Json }
 import server/store
 import ./lineage
-import ./records { Record }
 
 // `among` is the group that the reviewer chose from. An edit of a draft can give a name to other
 // birds, so `formerly` says what the choice meant: the species of the edition before that the
@@ -29,34 +28,10 @@ pub data Ruling {
   version: Int = 1,
 }
 
-// A reviewer who accepted some birds hasn't accepted more, or the same ones at another place or
-// time.
-fn Ruling.covers(self, record: Record) -> Bool {
-  claim result == lineage.reviewer_saw(record, self)
-
-  (then, now) = (record.as_of(@version), record.current())
-  now.count <= then.count and now.date == then.date and now.region == then.region
-}
-
-// A record's group can change after a ruling, if a draft is edited or a ruling under an earlier
-// edition changes. The decision then lapses, unless it's still possible and the reviewer considered
-// every alternative.
-pub fn Decision.settles(self, group: [Text]) -> Bool {
-  group.size > 1 and group.has(@species) and group.all(name => @among.has(name))
-}
-
 // Returns the position of the ruling that counts under this edition, which is the latest.
 pub fn latest(rulings: [Ruling], edition: Int) -> Int? {
   claim lineage.last_ruling(rulings, edition)
     == if result is some(at) { some(rulings[at]) } else { none }
 
   rulings.find_last_where(ruling => ruling.edition == edition)
-}
-
-// Returns the decision under this edition, if it still covers the record.
-pub fn covering(record: Record, edition: Int) -> Decision? {
-  claim result == lineage.last_decision(record, edition)
-
-  ruling = record.rulings[try latest(record.rulings, edition)]
-  if ruling.covers(record) { ruling.decision } else { none }
 }

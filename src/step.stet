@@ -138,72 +138,11 @@ fn Step.carry(self, species: [Text], current: RecordVersion, protected: [Text]) 
   carried
 }
 
-// Takes a record's names through this step. `species` is its group before the step.
-fn Step.carry_names(self, species: [Text], edit names: Names) {
-  claim every now: Text {
-    names.given.has(now) == @spells(species, old names.given, now)
-  }
-
-  claim every now: Text {
-    names.protected.has(now)
-      == if any was in species { lineage.merges(@changes, was) } {
-        @spells(species, old names.given, now)
-      } else {
-        @spells(species, old names.protected, now)
-      }
-  }
-
-  @add_new_spellings(species, edit names.given)
-  if species.any(name => @merged.has(name)) {
-    names.protected = names.given
-  } else {
-    @add_new_spellings(species, edit names.protected)
-  }
-}
-
-// Whether this is one of `names`, or the new name of one that's among these species.
-spec fn Step.spells(self, species: [Text], names: [Text], now: Text) -> Bool {
-  names.has(now)
-    or any was in species { names.has(was) and lineage.renamed_to(@changes, was) == now }
-}
-
-// Adds the new name of each of these species that has one of `names` and is renamed.
-fn Step.add_new_spellings(self, species: [Text], edit names: List<Text>) {
-  claim every now: Text { names.has(now) == @spells(species, old names, now) }
-
-  // An edition's changes take effect at once, so a name that's added here isn't renamed again.
-  var spellings = List<Text>()
-  for was in species {
-    if @renamed.get(was) is some(now) and names.has(was) { spellings.push(now) }
-  }
-
-  names.append(spellings)
-}
-
 // Whether a bird of the species `was` may be of `now` after this step.
 fn Step.leads(self, was: Text, now: Text, current: RecordVersion, protected: [Text]) -> Bool {
   claim result == lineage.becomes(@changes, was, now, current, protected.has(now))
 
   @carry([was], current, protected).has(now)
-}
-
-// Whether the chosen species still has all of the birds that the reviewer meant by it, and shares
-// them with no species that it didn't then.
-fn Step.keeps_meaning(self, decision: Decision, current: RecordVersion, protected: [Text]) -> Bool {
-  claim result == every was in decision.formerly {
-    lineage.becomes(@changes, was, decision.species, current, protected.has(decision.species))
-      and every now: Text {
-        if lineage.becomes(@changes, was, now, current, protected.has(now)) {
-          decision.led_to.size == 0 or decision.led_to.has(now)
-        }
-      }
-  }
-
-  decision.formerly.all(was => {
-    leads_to = @carry([was], current, protected)
-    leads_to.has(decision.species)
-      and (decision.led_to.is_empty() or leads_to.all(now => decision.led_to.has(now)))
-  })
 }
 
 fn candidates(successors: [Successor], current: RecordVersion, protected: [Text]) -> List<Text> {

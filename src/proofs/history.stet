@@ -11,14 +11,14 @@ proof fn several_by_size(editions: [Edition], record: Record, edition: Int, grou
   claim lineage.has_several(editions, record, edition) == (group.size > 1)
 }
 
-proof fn settles_as_decided(editions: [Edition], record: Record, edition: Int, group: List<Text>) {
+proof fn settles_as_decided(editions: [Edition], record: Record, edition: Int, group: [Text]) {
   require 1 <= edition <= editions.size, lineage.is_ascending(group)
   require every name: Text {
     group.has(name) == lineage.fits(editions, record, edition, name)
   }
 
   claim if lineage.last_decision(record, edition) is some(decision)
-      and decision.settles(group)
+      and settles_group(decision, group)
       and lineage.keeps_meaning(editions, record, edition, decision) {
     lineage.decided(editions, record, edition) == decision.species
   } else {
@@ -108,7 +108,7 @@ proof fn spelled_is_inherited(
   record: Record,
   edition: Int,
   group: [Text],
-  given: [Text],
+  names: Names,
 ) {
   require 1 <= record.observation.edition < edition <= editions.size,
     step.changes == editions[edition - 1].changes
@@ -117,11 +117,11 @@ proof fn spelled_is_inherited(
   }
 
   require every name: Text {
-    given.has(name) == lineage.is_given(editions, record, edition - 1, name)
+    names.is_given(name) == lineage.is_given(editions, record, edition - 1, name)
   }
 
   claim every now: Text {
-    step.spells(group, given, now) == is_inherited(editions, record, edition, now)
+    step.spells_given(group, names, now) == is_inherited(editions, record, edition, now)
   }
 }
 
