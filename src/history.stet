@@ -162,15 +162,14 @@ fn History.carry_forward(self, record: Record, edition: Int) -> Carried {
   var species: List<Text> = [current.species], ambiguous_since: Int? = none, ruled_in: Int? = none
   var names = Names { filed: current.species }
   for at in current.edition..edition {
-    invariant lineage.is_ascending(species)
+    // Each variable is what lineage.stet gives for edition `at`.
     invariant every name: Text {
       species.has(name) == lineage.counts_as(@editions, record, at, name)
     }
 
-    invariant if ruled_in is some(last) { last <= at }
+    invariant @are_names(record, at, names)
     invariant ruled_in == lineage.ruled_in(@editions, record, at)
     invariant ambiguous_since == lineage.ambiguous_since(@editions, record, at)
-    invariant @are_names(record, at, names)
 
     number = at + 1
     is_ruled = @apply_edition(record, current, number, edit species, edit names)

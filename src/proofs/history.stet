@@ -174,8 +174,5 @@ proof fn stays_within_allowed(editions: [Edition], record: Record, edition: Int)
     lineage.allows_merger(editions, current, edition)
   }
 
-  if edition > record.observation.edition {
-    stays_within_allowed(editions, record, edition - 1)
-    if edition - 1 > record.observation.edition { protected_by_step(editions, record, edition - 1) }
-  }
+  if edition > record.observation.edition { stays_within_allowed(editions, record, edition - 1) }
 }
