@@ -25,11 +25,26 @@ pub fn send(api: web.Client, method: Str, path: Url, body: Str) {
   _ = api.request(path, web.Request { method, body: :bytes("application/json", copy body.bytes) })
 }
 
-pub fn timed<E>(what: Literal, work: fn() fails E) {
+pub fn time_taken<E>(work: fn() fails E) -> Duration {
   started = Clock.monotonic()
   work()
-  Log.line("{what}: {(Clock.monotonic() - started).ms()} ms")
+  Clock.monotonic() - started
 }
+
+pub fn timed<E>(what: Literal, work: fn() fails E) {
+  Log.line("{what}: {time_taken(work).ms()} ms")
+}
+
+// These write the JSON of a split, and of its parts.
+pub fn split(from: Str, into: [Text]) -> Text {
+  json.object().put("type", "split").put("from", from).raw_list("into", into).finish()
+}
+
+pub fn successor(name: Str, ranges: [Text]) -> Text {
+  json.object().put("name", name).raw_list("ranges", ranges).finish()
+}
+
+pub fn all_year(regions: [Text]) -> Text { json.object().texts("regions", regions).finish() }
 
 pub fn publish(api: web.Client, edition: Int, changes: Str) {
   send(api, "POST", "/editions", `{"title":"Checklist","changes":[` + changes + "]}")

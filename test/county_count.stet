@@ -3,7 +3,7 @@
 import exec
 import json { Json }
 import web
-import ./built { publish, send, start, timed }
+import ./built { all_year, publish, send, split, start, successor, time_taken, timed }
 
 const region_count = 3_000
 const filing_size = 1_000
@@ -31,38 +31,33 @@ fn filing(region: Str) -> Text {
   "\{\"edition\":1,\"records\":[{List.filled(filing_size, record).join(",")}]}"
 }
 
-fn one_range(regions: [Text]) -> Text { "\{\"regions\":{json.encode(regions)}}" }
+fn one_range(regions: [Text]) -> List<Text> { [all_year(regions)] }
 
-fn backwards(regions: [Text]) -> Text { one_range(regions.reversed()) }
+fn backwards(regions: [Text]) -> List<Text> { [all_year(regions.reversed())] }
 
-fn range_for_each(regions: [Text]) -> Text { regions.map(it => one_range([it])).join(",") }
+fn range_for_each(regions: [Text]) -> List<Text> { regions.map(it => all_year([it])) }
 
 fn in_season(regions: [Text], from: Str, to: Str) -> Text {
   season = json.object().put("from", from).put("to", to)
   json.object().put("regions", regions).object("season", season).finish()
 }
 
-fn seasons_for_each(regions: [Text]) -> Text {
-  regions
-    .map(it => "{in_season([it], "11-01", "03-31")},{in_season([it], "06-01", "06-30")}")
-    .join(",")
+fn seasons_for_each(regions: [Text]) -> List<Text> {
+  regions.flat_map(it => [in_season([it], "11-01", "03-31"), in_season([it], "06-01", "06-30")])
 }
 
 // A draft with two of these is about as large as one may be.
-fn with_repeats(regions: [Text]) -> Text {
+fn with_repeats(regions: [Text]) -> List<Text> {
   repeated = List.filled(30, codes(0, 2_000)).flat_map(it => it)
-  "{in_season(repeated, "11-01", "03-31")},{one_range(regions)}"
+  [in_season(repeated, "11-01", "03-31"), all_year(regions)]
 }
 
 // `ranges` writes the ranges of a successor that's found in these regions.
-fn split(ranges: fn([Text]) -> Text) -> Text {
-  `{"type":"split","from":"Wren","into":[`
-    + `{"name":"Pacific Wren","ranges":[`
-    + ranges(codes(0, 2_000))
-    + "]},"
-    + `{"name":"Winter Wren","ranges":[`
-    + ranges(codes(1_000, 2_000))
-    + "]}]}"
+fn wren_split(ranges: fn([Text]) -> List<Text>) -> Text {
+  split("Wren", [
+    successor("Pacific Wren", ranges(codes(0, 2_000))),
+    successor("Winter Wren", ranges(codes(1_000, 2_000))),
+  ])
 }
 
 // Each answer takes about a second. The limit leaves room for a slow machine.
@@ -93,12 +88,6 @@ fn check_none_ruled(api: web.Client) {
   }
 }
 
-fn time_taken<E>(work: fn() fails E) -> Duration {
-  started = Clock.monotonic()
-  work()
-  Clock.monotonic() - started
-}
-
 fn redraft(api: web.Client, revision: Int, change: Str) {
   send(
     api,
@@ -111,9 +100,14 @@ fn redraft(api: web.Client, revision: Int, change: Str) {
 // However an editor writes the ranges, the totals take about as long as if there were none. Returns
 // the revision that this leaves the draft at.
 fn check_ways_to_write(api: web.Client) -> Int {
-  send(api, "POST", "/editions", `{"title":"T","changes":[` + split(_ => "") + "]}")
+  send(api, "POST", "/editions", `{"title":"T","changes":[` + wren_split(_ => []) + "]}")
   unranged = time_taken(() => _ = api.get("/editions/2/totals"))
-  ways = [split(backwards), split(range_for_each), split(seasons_for_each), split(with_repeats)]
+  ways = [
+    wren_split(backwards),
+    wren_split(range_for_each),
+    wren_split(seasons_for_each),
+    wren_split(with_repeats),
+  ]
   for at, change in ways {
     redraft(api, at + 1, change)
     taken = time_taken(() => check_totals(api))
@@ -131,7 +125,7 @@ fn main() {
   timed("filing", () => for i in 0..region_count { send(api, "POST", "/records", filing(code(i))) })
 
   revision = check_ways_to_write(api)
-  redraft(api, revision, split(one_range))
+  redraft(api, revision, wren_split(one_range))
   send(api, "POST", "/editions/2/publish", "\{\"revision\":{revision + 1}}")
   promptly("totals", () => check_totals(api))
   promptly("preview", () => check_preview(api))

@@ -4,7 +4,7 @@
 import exec
 import json { Json }
 import web
-import ./built { publish, send, start, timed }
+import ./built { all_year, publish, send, split, start, successor, timed }
 
 const species_count = 11_000
 const edition_count = 50
@@ -25,8 +25,7 @@ fn splits(edition: Int) -> Text {
   List
     .filled_by(10, i => {
       name = bird(edition * 10 + i)
-      `{"type":"split","from":"NAME","into":[{"name":"NAME"},`.replace("NAME", name)
-        + `{"name":"Western NAME","ranges":[{"regions":["r0"]}]}]}`.replace("NAME", name)
+      split(name, [successor(name, []), successor("Western {name}", [all_year(["r0"])])])
     })
     .join(",")
 }
