@@ -33,7 +33,7 @@ None.
 ## Other rules
 ### Regions and editions
 - Regions don't overlap, and are never renamed or removed.
-- There's one draft at a time. It can't be deleted, but all of its changes can be replaced.
+- A draft can't be deleted, but all of its changes can be replaced.
 - An edition's changes take effect at once, and each species is in at most one of them. So moving part
   of one species into another takes two editions.
 - No species is ever dropped from the checklist, except into a successor.
@@ -60,10 +60,10 @@ None.
 ### Rulings
 - A reviewer rules only on an ambiguous record, and chooses one species of its group for all of its
   birds. So they can't overrule a range, even for a vagrant with a photograph.
-- A ruling applies from its edition on, and not to earlier ones. The latest under each edition counts.
+- A ruling applies from its edition on, and not to earlier ones.
 - A ruling's `revision` is checked once the caller is known to see the edition. Then each record is
   checked for 404, 403, `struck`, `stale_version` and its group, in that order.
-- A lapsed ruling is still shown, as not in force, and can still be withdrawn.
+- A lapsed ruling can still be withdrawn.
 - To replace a ruling, `among` has to be the group as it would be without it. If that has shrunk since,
   no route shows it until the ruling is withdrawn.
 
