@@ -1,6 +1,6 @@
 // Publishes revised bird checklists, and restates past counts under each edition.
 //
-// What enforces each of the rules in NOTES.md:
+// What enforces each of the rules in NOTES.md. Those of `State.rules` are in rules.stet.
 // 1. Every edition has the same total: the claims on `totals.totals`.
 // 2. A record stays in its group unless a ruling stands: the claims on `History.restate`.
 // 3. A ruling decides only what its reviewer saw: `History.standing_choice` says when one stands.
