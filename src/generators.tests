@@ -52,7 +52,7 @@ fn random_split(edit rng: random.Rng, from: Text, size: Int, new_names: [Text]) 
 
 // A `varied` history has up to seven editions, with every kind of change and every name. It seldom
 // has a ruling or a rename that's followed by a merger and then a split. A `tangled` one often
-// does, since each of its eight editions after the first reuses the same four names.
+// does, since it has eight editions, whose changes reuse the same four names.
 pub type HistoryKind = varied | tangled
 
 fn varied_change(edit rng: random.Rng) -> Change {
